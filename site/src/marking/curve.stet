@@ -1,0 +1,84 @@
+// A stroke as a fixed number of evenly spaced points, so that any two can be compared point by
+// point, however fast or slowly they were drawn.
+import ./ink { Line }
+
+const curve_size = 16
+
+pub data Vector { x: F64 = 0.0, y: F64 = 0.0 }
+pub Vector is vector
+
+pub fn Vector.inner(self, other: Vector) -> F64 { @x * other.x + @y * other.y }
+pub fn Vector.squared(self) -> F64 { @inner(self) }
+pub fn Vector.length(self) -> F64 { @squared().sqrt() }
+
+pub fn vectors(line: Line) -> List<Vector> {
+  line.map(point => Vector { x: F64(point.x), y: F64(point.y) })
+}
+
+pub fn path_length(path: [Vector]) -> F64 {
+  var total = 0.0
+  for i in 1..path.size { total += (path[i] - path[i - 1]).length() }
+  total
+}
+
+pub type Curve { pub readonly points: List<Vector> }
+
+pub fn Curve.new(path: [Vector]) -> Curve {
+  require not path.is_empty()
+
+  spacing = path_length(path) / F64(curve_size - 1)
+  var points: List<Vector> = [path[0]], passed = 0.0
+  for i in 1..path.size {
+    step = path[i] - path[i - 1]
+    while points.size < curve_size - 1 and F64(points.size) * spacing < passed + step.length() {
+      points.push(path[i - 1] + step * ((F64(points.size) * spacing - passed) / step.length()))
+    }
+
+    passed += step.length()
+  }
+
+  points.grow_to(curve_size, path[path.size - 1])
+  Curve { points }
+}
+
+pub fn Curve.of_line(line: Line) -> Curve { Curve(vectors(line)) }
+
+pub fn Curve.start(self) -> Vector { @points[0] }
+pub fn Curve.end(self) -> Vector { @points[curve_size - 1] }
+pub fn Curve.chord(self) -> Vector { @end() - @start() }
+pub fn Curve.length(self) -> F64 { path_length(@points) }
+pub fn Curve.reversed(self) -> Curve { Curve { points: @points.reversed() } }
+
+pub fn Curve.center(self) -> Vector {
+  var total = Vector {}
+  for point in @points { total += point }
+  total / F64(curve_size)
+}
+
+pub fn Curve.moved(self, move: fn(Vector) -> Vector) -> Curve {
+  Curve { points: @points.map(move) }
+}
+
+// How two curves differ. `place` is the squared distance between their centers. `form` is the mean
+// squared distance between their points once the centers coincide, taken from whichever ends suit.
+pub data Gap { place: F64, form: F64, is_reversed: Bool }
+
+pub fn gap(curve: Curve, model: Curve) -> Gap {
+  offset = curve.center() - model.center()
+  var forward = 0.0, backward = 0.0
+  for i, point in model.points {
+    forward += (curve.points[i] - offset - point).squared()
+    backward += (curve.points[curve_size - 1 - i] - offset - point).squared()
+  }
+
+  Gap {
+    place: offset.squared(),
+    form: min(forward, backward) / F64(curve_size),
+    is_reversed: backward < forward,
+  }
+}
+
+// The curve, turned round if it runs the other way from the model.
+pub fn Curve.along(self, model: Curve) -> Curve {
+  if gap(self, model).is_reversed { @reversed() } else { self }
+}

@@ -1,0 +1,58 @@
+// Decides which drawn stroke is meant for which model stroke, once the two lie over each other.
+import ./assignment { cheapest_assignment }
+import ./curve { Curve, gap }
+
+// Two strokes that cost this much aren't paired. It's a squared distance in the frame.
+const too_far = 330.0 * 330.0
+
+// A stroke in the wrong place is likelier than one with the wrong form, so form counts for more.
+const form_weight = 3.0
+
+pub data Pair { drawn: Size, model: Size }
+
+// Every pair names two strokes that exist, and no stroke is in two pairs.
+pub spec fn is_one_to_one(pairs: [Pair], drawn_count: Int, model_count: Int) -> Bool {
+  (every pair in pairs { pair.drawn < drawn_count and pair.model < model_count })
+    and every j in 0..pairs.size {
+      every i in 0..j {
+        pairs[i].drawn != pairs[j].drawn and pairs[i].model != pairs[j].model
+      }
+    }
+}
+
+pub fn cost(drawn: Curve, model: Curve) -> F64 {
+  difference = gap(drawn, model)
+  min(difference.place + form_weight * difference.form, too_far)
+}
+
+// The pairs with the least total cost, in the model's order.
+pub fn pair_up(drawn: [Curve], model: [Curve]) -> List<Pair> {
+  claim is_one_to_one(result, drawn.size, model.size)
+
+  costs = cost_table(drawn, model)
+  proposed = cheapest_assignment(costs)
+  var pairs = List<Pair>()
+  for column in 0..model.size {
+    row = proposed[column]
+
+    // The solver isn't proved, so this doesn't take its word that the row is free.
+    is_free = row < drawn.size and not pairs.any(pair => pair.drawn == row)
+    if is_free and costs[row][column] < too_far { pairs.push(Pair { drawn: row, model: column }) }
+  }
+
+  pairs
+}
+
+// The table is made square with strokes that match nothing.
+fn cost_table(drawn: [Curve], model: [Curve]) -> List<List<F64>> {
+  size = max(drawn.size, model.size)
+  List.filled_by(size, row => List.filled_by(size, column => {
+    if row < drawn.size and column < model.size { cost(drawn[row], model[column]) } else { too_far }
+  }))
+}
+
+// What the pairs cost, along with each model stroke that they leave out.
+pub fn total_cost(pairs: [Pair], drawn: [Curve], model: [Curve]) -> F64 {
+  pairs.sum(pair => cost(drawn[pair.drawn], model[pair.model]))
+    + too_far * F64(model.size - pairs.size)
+}
