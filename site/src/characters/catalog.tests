@@ -1,6 +1,4 @@
-pub fn named(id: Str) -> Character {
-  built_in.first_where(character => character.id == id) else panic("no such character")
-}
+import ../marking/hand { named }
 
 // These are the counts that a dictionary gives.
 const by_stroke_count = [

@@ -1,0 +1,122 @@
+// Lays a drawing over its model. Matching their boxes isn't enough, since one missing or stray
+// stroke changes the box, and would put every other stroke in the wrong place.
+import ./curve { Curve, Vector, gap }
+import ./pairing { Pair, cost, pair_up, total_cost }
+
+const anchors_tried = 4
+const guesses_refined = 6
+const refinements = 4
+
+// How much further one axis may be scaled than the drawing as a whole.
+const most_stretch = 1.6
+
+// Stops a drawing with almost no height, such as one bar, from being stretched by its wobble.
+const stiffness = 0.05
+
+// A stroke that costs this much has half a say in the placement. It's a squared distance.
+const doubtful_cost = 110.0 * 110.0
+
+// Takes a point of the drawing to where it lies on the model.
+pub data Placement { scale: Vector = Vector { x: 1.0, y: 1.0 }, shift: Vector = Vector {} }
+
+pub fn Placement.apply(self, point: Vector) -> Vector {
+  Vector { x: point.x * @scale.x, y: point.y * @scale.y } + @shift
+}
+
+pub fn Placement.undo(self, point: Vector) -> Vector {
+  Vector { x: (point.x - @shift.x) / @scale.x, y: (point.y - @shift.y) / @scale.y }
+}
+
+// The placement with this scale that takes `from` to `to`.
+fn pinned(scale: Vector, from: Vector, to: Vector) -> Placement {
+  Placement { scale, shift: to - Placement { scale }.apply(from) }
+}
+
+type Trial { placement: Placement, placed: List<Curve>, pairs: List<Pair>, cost: F64 }
+
+fn Trial.new(placement: Placement, drawn: [Curve], model: [Curve]) -> Trial {
+  placed = drawn.map(curve => curve.moved(point => placement.apply(point)))
+  pairs = pair_up(placed, model)
+  Trial { placement, placed, pairs, cost: total_cost(pairs, placed, model) }
+}
+
+pub fn align(drawn: [Curve], model: [Curve]) -> Placement {
+  trials = guesses(drawn, model).map(guess => Trial(guess, drawn, model))
+  promising = trials.sorted_by(trial => trial.cost)
+  refined = promising.first_items(guesses_refined).map(trial => refine(trial, drawn, model))
+  best = refined.min_by(trial => trial.cost) else panic("there's always one guess")
+  best.placement
+}
+
+// Either the two frames agree, or one of the longest drawn strokes is some stroke of the model.
+fn guesses(drawn: [Curve], model: [Curve]) -> List<Placement> {
+  var found: List<Placement> = [Placement {}]
+  longest = drawn.sorted_by(curve => -curve.length())
+  for anchor in longest.first_items(anchors_tried) {
+    for target in model {
+      if anchor.length() == 0.0 or target.length() == 0.0 { continue }
+      scale = target.length() / anchor.length()
+      found.push(pinned(Vector { x: scale, y: scale }, anchor.center(), target.center()))
+    }
+  }
+
+  found
+}
+
+fn refine(start: Trial, drawn: [Curve], model: [Curve]) -> Trial {
+  var trial = start
+  for _ in 0..refinements {
+    trial = Trial(best_fit(pulls(trial, drawn, model)) else break, drawn, model)
+  }
+
+  trial
+}
+
+// A point of the drawing, the point of the model that it should lie on, and how much that matters.
+type Pull { from: Vector, to: Vector, weight: F64 }
+
+// A stroke that fits badly pulls less, so that the others aren't blamed for it.
+fn pulls(trial: Trial, drawn: [Curve], model: [Curve]) -> List<Pull> {
+  var found = List<Pull>()
+  for pair in trial.pairs {
+    (placed, target) = (trial.placed[pair.drawn], model[pair.model])
+    weight = doubtful_cost / (doubtful_cost + cost(placed, target))
+    facing = if gap(placed, target).is_reversed { target.reversed() } else { target }
+    for i, from in drawn[pair.drawn].points {
+      found.push(Pull { from, to: facing.points[i], weight })
+    }
+  }
+
+  found
+}
+
+// Weighted least squares. It's none if the pulls don't settle a size.
+fn best_fit(pulls: [Pull]) -> Placement? {
+  if pulls.is_empty() { return none }
+  from = average(pulls, pull => pull.from)
+  to = average(pulls, pull => pull.to)
+  spread = average(pulls, pull => product(pull.from - from, pull.from - from))
+  agreement = average(pulls, pull => product(pull.from - from, pull.to - to))
+  if spread.x + spread.y < 1.0 or agreement.x + agreement.y < 1.0 { return none }
+
+  overall = (agreement.x + agreement.y) / (spread.x + spread.y)
+  tie = stiffness * (spread.x + spread.y)
+  scale = Vector {
+    x: limited((agreement.x + tie * overall) / (spread.x + tie), overall),
+    y: limited((agreement.y + tie * overall) / (spread.y + tie), overall),
+  }
+
+  pinned(scale, from, to)
+}
+
+fn limited(scale: F64, overall: F64) -> F64 {
+  scale.clamp(overall / most_stretch, overall * most_stretch)
+}
+
+fn product(a: Vector, b: Vector) -> Vector { Vector { x: a.x * b.x, y: a.y * b.y } }
+
+fn average(pulls: [Pull], value: fn(Pull) -> Vector) -> Vector {
+  var total = Vector {}
+  for pull in pulls { total += value(pull) * pull.weight }
+  total / pulls.sum(pull => pull.weight)
+}

@@ -1,0 +1,56 @@
+// Writes characters as a person might, for the tests.
+import random
+import ../characters/catalog { built_in }
+import ../characters/character { Character }
+import ../characters/figure { drawn }
+import ./curve { Curve, Vector }
+import ./ink { Line, Point }
+
+pub fn named(id: Str) -> Character {
+  built_in.first_where(character => character.id == id) else panic("no such character")
+}
+
+pub fn model_of(id: Str) -> List<Line> { named(id).strokes }
+
+// Strokes in the notation of the built-in characters.
+pub fn strokes(notation: [Str]) -> List<Line> { drawn(notation).strokes }
+
+pub fn without(lines: [Line], at: Int) -> List<Line> { lines[..at] + lines[at + 1..] }
+
+// The whole character leans and is a little out of proportion. Each stroke is also a little off in
+// its place, its length and its angle, and shakes.
+pub fn handwritten(model: [Line], seed: Int) -> List<Line> {
+  var rng = random.new(seed)
+  width = 1.0 + 0.12 * spread(edit rng)
+  lean = 0.06 * spread(edit rng)
+  var drawing = List<Line>()
+  for line in model {
+    path = wobbled(Curve.of_line(line), edit rng)
+    drawing.push(path.map(point => rounded(Vector {
+      x: width * point.x + lean * point.y,
+      y: point.y,
+    })))
+  }
+
+  drawing
+}
+
+fn wobbled(curve: Curve, edit rng: random.Rng) -> List<Vector> {
+  center = curve.center() + Vector { x: spread(edit rng), y: spread(edit rng) } * 22.0
+  size = 1.0 + 0.1 * spread(edit rng)
+  turn = 0.08 * spread(edit rng)
+  var path = List<Vector>()
+  for point in curve.points {
+    arm = (point - curve.center()) * size
+    shake = Vector { x: spread(edit rng), y: spread(edit rng) } * 4.0
+    path.push(center + arm + Vector { x: -arm.y, y: arm.x } * turn + shake)
+  }
+
+  path
+}
+
+fn spread(edit rng: random.Rng) -> F64 { 2.0 * rng.float() - 1.0 }
+
+fn rounded(point: Vector) -> Point {
+  Point { x: point.x.round().to_int_clamped(), y: point.y.round().to_int_clamped() }
+}

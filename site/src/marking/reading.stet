@@ -1,0 +1,54 @@
+// All that can be told from the ink alone, without knowing which stroke came first.
+import ./alignment { Placement, align }
+import ./curve { Curve, vectors }
+import ./frame { framed }
+import ./ink { Line }
+import ./pairing { Pair, is_one_to_one, pair_up }
+
+pub data Reading { pairs: List<Pair>, extra: List<Size>, missing: List<Size>, placement: Placement }
+
+// A stroke is listed as extra or missing exactly when it's in no pair.
+pub spec fn names_the_unpaired(
+  pairs: [Pair],
+  extra: [Size],
+  missing: [Size],
+  drawn_count: Int,
+  model_count: Int,
+) -> Bool {
+  (every at: Size {
+    extra.has(at) == (at < drawn_count and not pairs.any(p => p.drawn == at))
+  })
+    and every at: Size {
+      missing.has(at) == (at < model_count and not pairs.any(p => p.model == at))
+    }
+}
+
+// `ink` has been framed, and `model` hasn't.
+pub fn read_ink(ink: [Line], model: [Line]) -> Reading {
+  claim is_one_to_one(result.pairs, ink.size, model.size)
+  claim names_the_unpaired(result.pairs, result.extra, result.missing, ink.size, model.size)
+
+  targets = framed(model).map(Curve.of_line)
+  placement = align(ink.map(Curve.of_line), targets)
+
+  // Stretching moves a stroke's corners along it, so its points are spaced out again afterward.
+  placed = ink.map(line => Curve(vectors(line).map(point => placement.apply(point))))
+  pairs = pair_up(placed, targets)
+  Reading {
+    pairs,
+    extra: left_out(ink.size, pairs.map(pair => pair.drawn)),
+    missing: left_out(model.size, pairs.map(pair => pair.model)),
+    placement,
+  }
+}
+
+fn left_out(count: Size, used: [Size]) -> List<Size> {
+  claim every at: Size { result.has(at) == (at < count and not used.has(at)) }
+
+  var found = List<Size>()
+  for at in 0..count {
+    if not used.has(at) { found.push(at) }
+  }
+
+  found
+}
