@@ -61,7 +61,8 @@ pub fn Curve.moved(self, move: fn(Vector) -> Vector) -> Curve {
 
 // How two curves differ. `place` is the squared distance between their centers. `form` is the mean
 // squared distance between their points once the centers coincide, taken from whichever ends suit.
-pub data Gap { place: F64, form: F64, is_reversed: Bool }
+// `form_if_turned` takes it from the other ends.
+pub data Gap { place: F64, form: F64, form_if_turned: F64, is_reversed: Bool }
 
 pub fn gap(curve: Curve, model: Curve) -> Gap {
   offset = curve.center() - model.center()
@@ -74,6 +75,7 @@ pub fn gap(curve: Curve, model: Curve) -> Gap {
   Gap {
     place: offset.squared(),
     form: min(forward, backward) / F64(curve_size),
+    form_if_turned: max(forward, backward) / F64(curve_size),
     is_reversed: backward < forward,
   }
 }

@@ -2,16 +2,27 @@
 import ./alignment { Placement }
 import ./frame { Zoom, framed, is_zoomed }
 import ./ink { Line }
+import ./order { Misorder, is_in_order, is_true_of, misordered }
 import ./pairing { Pair, is_one_to_one }
-import ./reading { names_the_unpaired, read_ink }
+import ./reading { Reading, names_the_unpaired, read_ink }
+import ./sorting { Sorted, sort_strokes }
 
 // `extra` and a pair's `drawn` count the strokes as they were drawn. Every other number is that of
 // a stroke of the model.
-pub data Mark { pairs: List<Pair>, extra: List<Size>, missing: List<Size>, placement: Placement }
+pub data Mark {
+  pairs: List<Pair>,
+  extra: List<Size>,
+  missing: List<Size>,
+  misordered: List<Misorder>,
+  backward: List<Size>,
+  placement: Placement,
+}
 
 pub fn mark(drawing: [Line], model: [Line]) -> Mark {
   claim is_one_to_one(result.pairs, drawing.size, model.size)
   claim names_the_unpaired(result.pairs, result.extra, result.missing, drawing.size, model.size)
+  claim result.misordered.is_empty() == is_in_order(result.pairs)
+  claim every slip in result.misordered { is_true_of(slip, result.pairs) }
 
   mark_framed(framed(drawing), model)
 }
@@ -21,18 +32,34 @@ pub fn mark(drawing: [Line], model: [Line]) -> Mark {
 fn mark_framed(lines: [Line], model: [Line]) -> Mark {
   claim is_one_to_one(result.pairs, lines.size, model.size)
   claim names_the_unpaired(result.pairs, result.extra, result.missing, lines.size, model.size)
+  claim result.misordered.is_empty() == is_in_order(result.pairs)
+  claim every slip in result.misordered { is_true_of(slip, result.pairs) }
+  claim if read_ink(sort_strokes(lines).ink, model) returns reading { repeats(result, reading) }
 
-  turns = lines.sorted_indexes((a, b) => a < b)
-  reading = read_ink(turns.map(turn => lines[turn]), model)
+  Sorted { ink, turns } = sort_strokes(lines)
+  reading = read_ink(ink, model)
   pairs = reading.pairs.map(pair => Pair { drawn: turns[pair.drawn], model: pair.model })
-  extra = reading.extra.map(at => Size(turns[at]))
+  extra = reading.extra.map(at => turns[at])
   prove every at in 0..lines.size { extra.has(turns[at]) == reading.extra.has(at) }
   prove every at in 0..lines.size {
     pairs.any(pair => pair.drawn == turns[at]) == reading.pairs.any(pair => pair.drawn == at)
   }
 
   prove every turn in turns { extra.has(turn) != pairs.any(pair => pair.drawn == turn) }
-  Mark { pairs, extra, missing: reading.missing, placement: reading.placement }
+  Mark {
+    pairs,
+    extra,
+    missing: reading.missing,
+    misordered: misordered(pairs),
+    backward: reading.backward,
+    placement: reading.placement,
+  }
+}
+
+spec fn repeats(found: Mark, reading: Reading) -> Bool {
+  found.extra.size == reading.extra.size
+    and found.missing == reading.missing
+    and found.backward == reading.backward
 }
 
 // Overall size and position never affect the mark.
@@ -43,4 +70,21 @@ pub proof fn size_and_place_never_count(before: [Line], after: [Line], zoom: Zoo
   }
 
   frame.zoom_is_lost(before, after, zoom)
+}
+
+// The order of the strokes changes nothing in the mark but the order. So a correct shape that's
+// drawn out of order is marked only for that.
+pub proof fn order_counts_only_as_order(drawing: [Line], shuffled: [Line], model: [Line]) {
+  require is_permutation(drawing, shuffled)
+  claim if mark(drawing, model) returns first {
+    if mark(shuffled, model) returns second {
+      first.extra.size == second.extra.size
+        and first.missing == second.missing
+        and first.backward == second.backward
+    }
+  }
+
+  frame.order_is_kept_apart(drawing, shuffled)
+  (first, second) = (framed(drawing), framed(shuffled))
+  sorting.order_is_lost(first, second, sort_strokes(first).ink, sort_strokes(second).ink)
 }

@@ -56,3 +56,31 @@ test "any scribble can be marked against any model" (drawing: List<Line>, model:
   expect found.pairs.size + found.missing.size == model.size
   expect found.placement.scale.x > 0.0 and found.placement.scale.y > 0.0
 }
+
+test "any two strokes that are swapped are marked for order" {
+  for character in built_in {
+    for at in 1..character.strokes.size {
+      var drawing = handwritten(character.strokes, at)
+      drawing.swap(at - 1, at)
+      found = mark(drawing, character.strokes)
+      expect (character.id, found.misordered)
+        == (character.id, [Misorder { stroke: at, other: at - 1 }])
+    }
+  }
+}
+
+test "any stroke that's drawn from the wrong end is marked for direction, and not for order" {
+  for character in built_in {
+    for at in 0..character.strokes.size {
+      var drawing = handwritten(character.strokes, at)
+      drawing[at] = drawing[at].reversed()
+      found = mark(drawing, character.strokes)
+      expect (character.id, found.backward, found.misordered) == (character.id, [at], [])
+    }
+  }
+}
+
+test "a missing or an extra stroke doesn't put the others out of order" {
+  expect mark(without(model_of("木"), 1), model_of("木")).misordered == []
+  expect mark(strokes(["80,5 90,15"]) + model_of("木"), model_of("木")).misordered == []
+}

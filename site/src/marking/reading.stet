@@ -1,11 +1,20 @@
 // All that can be told from the ink alone, without knowing which stroke came first.
 import ./alignment { Placement, align }
-import ./curve { Curve, vectors }
+import ./curve { Curve, gap, vectors }
 import ./frame { framed }
 import ./ink { Line }
 import ./pairing { Pair, is_one_to_one, pair_up }
 
-pub data Reading { pairs: List<Pair>, extra: List<Size>, missing: List<Size>, placement: Placement }
+// A stroke is only backward if its form is this much closer to the model's when it's turned round.
+const clear_margin = 0.6
+
+pub data Reading {
+  pairs: List<Pair>,
+  extra: List<Size>,
+  missing: List<Size>,
+  backward: List<Size>,
+  placement: Placement,
+}
 
 // A stroke is listed as extra or missing exactly when it's in no pair.
 pub spec fn names_the_unpaired(
@@ -38,8 +47,17 @@ pub fn read_ink(ink: [Line], model: [Line]) -> Reading {
     pairs,
     extra: left_out(ink.size, pairs.map(pair => pair.drawn)),
     missing: left_out(model.size, pairs.map(pair => pair.model)),
+    backward: pairs
+      .filter(pair => runs_backward(placed[pair.drawn], targets[pair.model]))
+      .map(pair => pair.model),
     placement,
   }
+}
+
+// A stroke that lies across its model has the wrong shape, and runs neither way along it.
+fn runs_backward(drawn: Curve, model: Curve) -> Bool {
+  difference = gap(drawn, model)
+  difference.is_reversed and difference.form < clear_margin * difference.form_if_turned
 }
 
 fn left_out(count: Size, used: [Size]) -> List<Size> {

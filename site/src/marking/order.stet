@@ -1,0 +1,67 @@
+// Finds the strokes that were drawn out of turn.
+import ./pairing { Pair }
+
+// `stroke` was drawn on the wrong side of `other`. Both are strokes of the model.
+pub data Misorder { stroke: Size, other: Size }
+
+fn are_swapped(a: Pair, b: Pair) -> Bool {
+  (a.model < b.model and a.drawn > b.drawn) or (a.model > b.model and a.drawn < b.drawn)
+}
+
+// Whichever of two strokes comes first in the model wasn't drawn later.
+pub spec fn is_in_order(pairs: [Pair]) -> Bool {
+  every a in pairs {
+    every b in pairs {
+      if a.model < b.model { a.drawn <= b.drawn }
+    }
+  }
+}
+
+pub spec fn is_true_of(slip: Misorder, pairs: [Pair]) -> Bool {
+  any a in pairs {
+    any b in pairs {
+      a.model == slip.stroke and b.model == slip.other and not is_in_order([a, b])
+    }
+  }
+}
+
+// One stroke that's drawn early pushes all that it skips out of place, but it's only one mistake.
+// So this blames the stroke that's on the wrong side of the most others, until the rest agree.
+pub fn misordered(pairs: [Pair]) -> List<Misorder> {
+  claim result.is_empty() == is_in_order(pairs)
+  claim every slip in result { is_true_of(slip, pairs) }
+
+  var rest = pairs.list(), found = List<Misorder>()
+  loop {
+    invariant every pair in rest { pairs.has(pair) }
+    invariant if found.is_empty() { rest == pairs } else { not is_in_order(pairs) }
+    invariant every slip in found { is_true_of(slip, pairs) }
+
+    (at, other) = worst_offender(rest) else return found
+    found.push(Misorder { stroke: rest[at].model, other: other.model })
+    rest.remove(at)
+  }
+}
+
+// That stroke's position, and the furthest stroke that it has passed.
+fn worst_offender(pairs: [Pair]) -> (Int, Pair)? {
+  claim (result is none) == is_in_order(pairs)
+  claim if result is some((at, other)) {
+    0 <= at < pairs.size and pairs.has(other) and are_swapped(pairs[at], other)
+  }
+
+  var worst: (Int, Pair)? = none, most_passed = 0
+  for at, pair in pairs {
+    invariant if worst is none {
+      most_passed == 0 and every a in pairs[..at] {
+        every b in pairs { not are_swapped(a, b) }
+      }
+    }
+
+    passed = pairs.filter(other => are_swapped(pair, other))
+    furthest = passed.max_by(other => (other.model - pair.model).abs()) else continue
+    if passed.size >= most_passed { (worst, most_passed) = ((at, furthest), passed.size) }
+  }
+
+  worst
+}
