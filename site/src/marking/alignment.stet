@@ -13,8 +13,8 @@ const most_stretch = 1.6
 // Stops a drawing with almost no height, such as one bar, from being stretched by its wobble.
 const stiffness = 0.05
 
-// A stroke that costs this much has half a say in the placement. It's a squared distance.
-const doubtful_cost = 110.0 * 110.0
+// A stroke that costs this much has a quarter of a say in the placement. It's a squared distance.
+const doubtful_cost = 130.0 * 130.0
 
 // Takes a point of the drawing to where it lies on the model.
 pub data Placement { scale: Vector = Vector { x: 1.0, y: 1.0 }, shift: Vector = Vector {} }
@@ -80,7 +80,7 @@ fn pulls(trial: Trial, drawn: [Curve], model: [Curve]) -> List<Pull> {
   var found = List<Pull>()
   for pair in trial.pairs {
     (placed, target) = (trial.placed[pair.drawn], model[pair.model])
-    weight = doubtful_cost / (doubtful_cost + cost(placed, target))
+    weight = (doubtful_cost / (doubtful_cost + cost(placed, target))).powi(2)
     facing = if gap(placed, target).is_reversed { target.reversed() } else { target }
     for i, from in drawn[pair.drawn].points {
       found.push(Pull { from, to: facing.points[i], weight })

@@ -49,6 +49,11 @@ pub fn Curve.chord(self) -> Vector { @end() - @start() }
 pub fn Curve.length(self) -> F64 { path_length(@points) }
 pub fn Curve.reversed(self) -> Curve { Curve { points: @points.reversed() } }
 
+// Straight or gently curved, with no corner or hook.
+pub fn Curve.is_plain(self) -> Bool { @chord().length() >= 0.92 * @length() }
+
+pub fn Curve.is_bar(self) -> Bool { @is_plain() and @chord().x.abs() > 4.0 * @chord().y.abs() }
+
 pub fn Curve.center(self) -> Vector {
   var total = Vector {}
   for point in @points { total += point }

@@ -5,6 +5,7 @@ import ./ink { Line }
 import ./order { Misorder, is_in_order, is_true_of, misordered }
 import ./pairing { Pair, is_one_to_one }
 import ./reading { Reading, names_the_unpaired, read_ink }
+import ./shape { Misshape, Stretch }
 import ./sorting { Sorted, sort_strokes }
 
 // `extra` and a pair's `drawn` count the strokes as they were drawn. Every other number is that of
@@ -15,7 +16,18 @@ pub data Mark {
   missing: List<Size>,
   misordered: List<Misorder>,
   backward: List<Size>,
+  misshapen: List<Misshape>,
+  stretch: Stretch?,
   placement: Placement,
+}
+
+// The ink that's left on the page is the character, however it got there.
+pub fn Mark.looks_right(self) -> Bool {
+  @extra.is_empty() and @missing.is_empty() and @misshapen.is_empty() and @stretch is none
+}
+
+pub fn Mark.is_perfect(self) -> Bool {
+  @looks_right() and @misordered.is_empty() and @backward.is_empty()
 }
 
 pub fn mark(drawing: [Line], model: [Line]) -> Mark {
@@ -52,6 +64,8 @@ fn mark_framed(lines: [Line], model: [Line]) -> Mark {
     missing: reading.missing,
     misordered: misordered(pairs),
     backward: reading.backward,
+    misshapen: reading.misshapen,
+    stretch: reading.stretch,
     placement: reading.placement,
   }
 }
@@ -60,6 +74,8 @@ spec fn repeats(found: Mark, reading: Reading) -> Bool {
   found.extra.size == reading.extra.size
     and found.missing == reading.missing
     and found.backward == reading.backward
+    and found.misshapen == reading.misshapen
+    and found.stretch == reading.stretch
 }
 
 // Overall size and position never affect the mark.
@@ -81,6 +97,8 @@ pub proof fn order_counts_only_as_order(drawing: [Line], shuffled: [Line], model
       first.extra.size == second.extra.size
         and first.missing == second.missing
         and first.backward == second.backward
+        and first.misshapen == second.misshapen
+        and first.stretch == second.stretch
     }
   }
 

@@ -4,6 +4,7 @@ import ./curve { Curve, gap, vectors }
 import ./frame { framed }
 import ./ink { Line }
 import ./pairing { Pair, is_one_to_one, pair_up }
+import ./shape { Match, Misshape, Stretch, misshapen, stretch }
 
 // A stroke is only backward if its form is this much closer to the model's when it's turned round.
 const clear_margin = 0.6
@@ -13,6 +14,8 @@ pub data Reading {
   extra: List<Size>,
   missing: List<Size>,
   backward: List<Size>,
+  misshapen: List<Misshape>,
+  stretch: Stretch?,
   placement: Placement,
 }
 
@@ -43,6 +46,12 @@ pub fn read_ink(ink: [Line], model: [Line]) -> Reading {
   // Stretching moves a stroke's corners along it, so its points are spaced out again afterward.
   placed = ink.map(line => Curve(vectors(line).map(point => placement.apply(point))))
   pairs = pair_up(placed, targets)
+  matches = pairs.map(pair => Match {
+    stroke: pair.model,
+    drawn: placed[pair.drawn].along(targets[pair.model]),
+    model: targets[pair.model],
+  })
+
   Reading {
     pairs,
     extra: left_out(ink.size, pairs.map(pair => pair.drawn)),
@@ -50,6 +59,8 @@ pub fn read_ink(ink: [Line], model: [Line]) -> Reading {
     backward: pairs
       .filter(pair => runs_backward(placed[pair.drawn], targets[pair.model]))
       .map(pair => pair.model),
+    misshapen: misshapen(matches),
+    stretch: if pairs.is_empty() { none } else { stretch(placement) },
     placement,
   }
 }
