@@ -1,0 +1,69 @@
+// A mark as a list of corrections, each under one of the four headings that are tracked separately.
+import ../marking/mark { Mark }
+import ../marking/order { Misorder }
+import ../marking/shape { Misshape, Stretch }
+
+pub table Aspect | label: Str {
+  strokes        | "Strokes"
+  order          | "Order"
+  direction      | "Direction"
+  shape          | "Shape"
+}
+
+pub type Fault =
+  | missing(Size)
+  | extra(Size)
+  | misordered(Misorder)
+  | backward(Size)
+  | misshapen(Misshape)
+  | stretched(Stretch)
+
+pub fn Fault.aspect(self) -> Aspect {
+  match self {
+    :missing(_) | :extra(_) => :strokes
+    :misordered(_) => :order
+    :backward(_) => :direction
+    :misshapen(_) | :stretched(_) => :shape
+  }
+}
+
+// The stroke of the model that the fault is about.
+pub fn Fault.stroke(self) -> Size? {
+  match self {
+    :missing(at) | :backward(at) => at
+    :misordered(slip) => slip.stroke
+    :misshapen(found) => found.stroke
+    :extra(_) | :stretched(_) => none
+  }
+}
+
+pub fn faults(mark: Mark) -> List<Fault> {
+  claim every at: Size { result.has(:missing(at)) == mark.missing.has(at) }
+  claim every at: Size { result.has(:extra(at)) == mark.extra.has(at) }
+  claim result.is_empty() == mark.is_perfect()
+  claim if mark.looks_right() and mark.backward.is_empty() {
+    every fault in result { fault.aspect() == :order }
+  }
+
+  var found = mark.missing.map(at => Fault.missing(at))
+  found.append(mark.extra.sorted().map(at => Fault.extra(at)))
+  found.append(mark.misordered.sorted_by(slip => slip.stroke).map(slip => Fault.misordered(slip)))
+  found.append(mark.backward.map(at => Fault.backward(at)))
+  found.append(mark.misshapen.map(misshape => Fault.misshapen(misshape)))
+  if mark.stretch is some(stretch) { found.push(:stretched(stretch)) }
+  found
+}
+
+pub type Verdict = right | wrong | unjudged
+
+// A scribble earns no credit for an order, a direction or a shape that couldn't be judged.
+pub fn verdict(mark: Mark, aspect: Aspect) -> Verdict {
+  if faults(mark).any(fault => fault.aspect() == aspect) { return :wrong }
+  pairs_needed = match aspect {
+    :strokes => 0
+    :order => 2
+    :direction | :shape => 1
+  }
+
+  if mark.pairs.size >= pairs_needed or mark.is_perfect() { :right } else { :unjudged }
+}

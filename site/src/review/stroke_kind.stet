@@ -1,0 +1,47 @@
+// What a stroke is called, and which way it runs. These are read from its form, so they suit a
+// tutor's characters as well as the built-in ones.
+import ../marking/curve { Curve }
+import ../marking/frame { framed }
+import ../marking/ink { Line }
+
+// In the frame, where the whole character is 1000 across.
+const longest_dot = 290.0
+
+pub table Kind | label: Str {
+  horizontal   | "horizontal"
+  vertical     | "vertical"
+  left_sweep   | "left sweep"
+  right_sweep  | "right sweep"
+  rising       | "rising stroke"
+  dot          | "dot"
+  hooked       | "hooked stroke"
+  turning      | "turning stroke"
+}
+
+fn curve_of(lines: [Line], at: Size) -> Curve { Curve.of_line(framed(lines)[at]) }
+
+pub fn kind_of(lines: [Line], at: Size) -> Kind {
+  curve = curve_of(lines, at)
+  chord = curve.chord()
+  if not curve.is_plain() {
+    return if is_hooked(curve) { :hooked } else { :turning }
+  }
+
+  if curve.is_bar() { return :horizontal }
+  if chord.y.abs() > 6.0 * chord.x.abs() { return :vertical }
+  if curve.length() <= longest_dot { return :dot }
+  if chord.x * chord.y > 0.0 { return :right_sweep }
+  if chord.y > 0.0 { :left_sweep } else { :rising }
+}
+
+// It only turns in its last quarter.
+fn is_hooked(curve: Curve) -> Bool { Curve(curve.points[..curve.points.size * 3 / 4]).is_plain() }
+
+pub fn course_of(lines: [Line], at: Size) -> Text {
+  chord = curve_of(lines, at).chord()
+  (from_side, to_side) = if chord.x >= 0.0 { ("left", "right") } else { ("right", "left") }
+  (from_end, to_end) = if chord.y >= 0.0 { ("top", "bottom") } else { ("bottom", "top") }
+  if chord.x.abs() > 4.0 * chord.y.abs() { return "from {from_side} to {to_side}" }
+  if chord.y.abs() > 6.0 * chord.x.abs() { return "from {from_end} to {to_end}" }
+  "from {from_end} {from_side} to {to_end} {to_side}"
+}

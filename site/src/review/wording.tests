@@ -1,0 +1,44 @@
+import ../marking/hand { model_of, named, strokes, without }
+import ../marking/mark { mark }
+import ./fault { faults }
+
+fn corrections(drawing: [Line], id: Str) -> List<Text> {
+  faults(mark(drawing, model_of(id))).map(fault => describe(fault, named(id), drawing))
+}
+
+fn kinds(id: Str) -> List<Text> {
+  List.filled_by(model_of(id).size, at => kind_of(model_of(id), at).label)
+}
+
+test "strokes are called what a teacher would call them" {
+  expect kinds("木") == ["horizontal", "vertical", "left sweep", "right sweep"]
+  expect kinds("口") == ["vertical", "turning stroke", "horizontal"]
+  expect kinds("子") == ["turning stroke", "hooked stroke", "horizontal"]
+  expect kinds("村")[3..] == ["dot", "horizontal", "hooked stroke", "dot"]
+  expect kinds("人") == ["left sweep", "right sweep"]
+}
+
+test "a missing stroke is named with its part, and an extra one by when it was drawn" {
+  expect corrections(without(model_of("休"), 4), "休")
+    == ["Stroke 5, the left sweep in “tree”, is missing."]
+  expect corrections(without(model_of("岩"), 7), "岩")
+    == ["Stroke 8, the horizontal in “mouth”, is missing."]
+  expect corrections(model_of("本"), "木") == ["Your 5th stroke, a horizontal, is extra."]
+}
+
+test "a correction says what to do instead" {
+  [a, b, c, d] = model_of("木") else panic("a tree has four strokes")
+  expect corrections([b, a, c, d], "木")
+    == ["Stroke 2, the vertical, came too early. It goes after stroke 1."]
+  expect corrections([b, c, d, a], "木")
+    == ["Stroke 1, the horizontal, came too late. It goes before stroke 4."]
+  expect corrections([a.reversed(), b, c.reversed(), d], "木") == [
+    "Stroke 1, the horizontal, was drawn backward. It runs from left to right.",
+    "Stroke 3, the left sweep, was drawn backward. It runs from top right to bottom left.",
+  ]
+  expect corrections(strokes(["33,32 67,32"]) + [b, c, d], "木")
+    == ["Stroke 1, the horizontal, is too short."]
+}
+
+expect [1, 2, 3, 4, 11, 12, 13, 21, 22].map(ordinal).join(" ")
+  == "1st 2nd 3rd 4th 11th 12th 13th 21st 22nd"
