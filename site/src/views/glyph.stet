@@ -1,0 +1,41 @@
+// Draws characters from their strokes, so the page needs no Japanese font.
+import ../characters/character { Character }
+import ../marking/curve { Curve, Vector }
+import ../marking/ink { Line }
+
+const seconds_a_stroke = 0.55
+
+pub fn path_of(line: Line) -> Text { "M {line.map(point => "{point.x} {point.y}").join(" L ")}" }
+
+// A place just short of where a stroke starts, for its label.
+pub fn before_start(line: Line, distance: F64) -> Vector {
+  curve = Curve.of_line(line)
+  heading = curve.points[2] - curve.start()
+  if heading.length() == 0.0 { return curve.start() }
+  curve.start() - heading * (distance / heading.length())
+}
+
+// The dotted cross of practice paper.
+pub view Guides() { <path class="guides" d="M 500 0 V 1000 M 0 500 H 1000"/> }
+
+// A character that writes itself, and numbers each stroke as it goes.
+pub view Demonstration(character: Character) {
+  <svg class="square demonstration" viewBox="0 0 1000 1000" role="img" aria-label="The model">
+    <Guides/>
+    for at, line in character.strokes key at { <path class="ink faint" d={path_of(line)}/> }
+    for at, line in character.strokes key at {
+      <path
+        class="ink writing"
+        d={path_of(line)}
+        pathLength="1"
+        style.animation-delay="{0.3 + F64(at) * seconds_a_stroke}s"
+      />
+    }
+    for at, line in character.strokes key at {
+      spot = before_start(line, 58.0)
+      <text class="stroke-number" x={spot.x.clamp(40.0, 960.0)} y={spot.y.clamp(40.0, 960.0)}>
+        "{at + 1}"
+      </text>
+    }
+  </svg>
+}

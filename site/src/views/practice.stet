@@ -1,0 +1,95 @@
+// The drill: a prompt, the pad, and the corrections.
+import icons { Icon }
+import ../state/drill
+import ./corrections { Corrections }
+import ./glyph { Demonstration, path_of }
+import ./pad { Pad }
+
+var is_tracing = false
+
+pub view Practice() {
+  <main class="desk">
+    <Prompt key={drill.character.id}/>
+    <section class="sheet" aria-label="Your writing">
+      <div class="paper">
+        <Pad key={drill.character.id} strokes={drill.drawing} on.stroke={drill.add_stroke(value)}>
+          if @is_tracing and drill.is_model_shown {
+            for at, line in drill.character.strokes key at {
+              <path class="ink faint" d={path_of(line)}/>
+            }
+          } else if drill.drawing.is_empty() {
+            <text class="invitation" x="500" y="930">"Write here, any size you like"</text>
+          }
+        </Pad>
+      </div>
+      if drill.result is none { <WritingButtons/> } else { <ReviewButtons/> }
+    </section>
+    <section class="margin" aria-label="Notes" aria-live="polite">
+      if drill.result is some(mark) {
+        <Corrections mark={mark} character={drill.character} drawing={drill.drawing}/>
+      } else {
+        <Advice/>
+      }
+    </section>
+  </main>
+}
+
+view Prompt() {
+  var replays = 0
+
+  <section class="prompt" aria-label="Prompt">
+    <div class="question">
+      <p class="eyebrow">"Write the character for"</p>
+      <h1>{drill.character.meaning}</h1>
+      <p class="reading">{drill.character.reading}</p>
+    </div>
+    <div class="model">
+      if drill.is_model_shown {
+        <div class="paper"><Demonstration key={@replays} character={drill.character}/></div>
+        <div class="model-tools">
+          <button class="ghost small" on.click={@replays += 1}>"Replay"</button>
+          <label><input type="checkbox" role="switch" checked={edit @is_tracing}/>"Trace"</label>
+        </div>
+      } else {
+        <button class="plain paper covered" on.click={drill.show_model()}>
+          <Icon name={icons.eye}/>"Show me"
+        </button>
+      }
+    </div>
+  </section>
+}
+
+view WritingButtons() {
+  <div class="tools">
+    <button disabled={drill.drawing.is_empty()} on.click={drill.undo()}>
+      <Icon name={icons.undo_2}/>"Undo"
+    </button>
+    <button disabled={drill.drawing.is_empty()} on.click={drill.clear()}>"Clear"</button>
+    <button class="ghost end" on.click={drill.move_on()}>"Skip"</button>
+    <button class="primary" disabled={not drill.can_check} on.click={drill.check()}>"Check"</button>
+  </div>
+  if drill.is_full {
+    <p class="alert warning">"The pad is full. Undo a stroke, or clear it."</p>
+  }
+}
+
+view ReviewButtons() {
+  <div class="tools">
+    <button on.click={drill.clear()}><Icon name={icons.rotate_ccw}/>"Try again"</button>
+    <button class="primary end" autofocus on.click={drill.move_on()}>
+      "Next"<Icon name={icons.arrow_right}/>
+    </button>
+  </div>
+}
+
+view Advice() {
+  <h2>"What the red pen looks for"</h2>
+  <dl class="advice">
+    <div>
+      <dt>"Strokes"</dt><dd>"None missing and none extra. A corner is often one stroke."</dd>
+    </div>
+    <div><dt>"Order"</dt><dd>"Mostly top before bottom, and left before right."</dd></div>
+    <div><dt>"Direction"</dt><dd>"Across from the left, and down from the top."</dd></div>
+    <div><dt>"Shape"</dt><dd>"Each stroke’s length, angle and place among the others."</dd></div>
+  </dl>
+}

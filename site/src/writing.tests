@@ -1,0 +1,26 @@
+// Steps that the page tests share.
+import test_tabs { BrowserTab, css }
+import ./marking/ink { Line }
+
+pub const pad = css(".pad")
+
+pub fn write(tab: BrowserTab, strokes: [Line]) {
+  for line in strokes {
+    for at, point in line {
+      tab.point_at(pad, F64(point.x), F64(point.y))
+      if at == 0 { tab.pointer_down() }
+    }
+
+    tab.pointer_up()
+  }
+}
+
+pub fn hand_in(tab: BrowserTab, strokes: [Line]) {
+  write(tab, strokes)
+  tab.click("Check")
+}
+
+pub fn strokes_on_pad(tab: BrowserTab) -> Int { tab.count(css(".pad .drawn")) }
+pub fn prompt(tab: BrowserTab) -> Text { tab.texts(css("h1")).join("") }
+pub fn verdicts(tab: BrowserTab) -> List<Text> { tab.texts(css(".verdicts li")) }
+pub fn corrections(tab: BrowserTab) -> List<Text> { tab.texts(css(".corrections li")) }
