@@ -51,6 +51,7 @@ h1, h2 { font-family: var(--font-heading); }
   stroke-linejoin: round;
 }
 
+.ink.lit { stroke: var(--red-pen); }
 .ink.faint { stroke: var(--faint-ink); }
 
 .pad { --nib: 26; cursor: crosshair; touch-action: none; }

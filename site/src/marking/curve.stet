@@ -1,6 +1,6 @@
 // A stroke as a fixed number of evenly spaced points, so that any two can be compared point by
 // point, however fast or slowly they were drawn.
-import ./ink { Line }
+import ./ink { Line, Point, reach }
 
 const curve_size = 16
 
@@ -10,6 +10,11 @@ pub Vector is vector
 pub fn Vector.inner(self, other: Vector) -> F64 { @x * other.x + @y * other.y }
 pub fn Vector.squared(self) -> F64 { @inner(self) }
 pub fn Vector.length(self) -> F64 { @squared().sqrt() }
+pub fn Vector.degrees(self) -> F64 { @y.atan2(@x).to_degrees() }
+
+pub fn Vector.rounded(self) -> Point {
+  Point { x: @x.round().to_int_clamped(-reach, reach), y: @y.round().to_int_clamped(-reach, reach) }
+}
 
 pub fn vectors(line: Line) -> List<Vector> {
   line.map(point => Vector { x: F64(point.x), y: F64(point.y) })

@@ -12,6 +12,17 @@ pub fn framed(drawing: [Line]) -> List<Line> {
   drawing.map(line => line.map(point => fit(point, box)))
 }
 
+// The same, with room left round it.
+pub fn framed_with_margin(drawing: [Line], margin: Int) -> List<Line> {
+  require 0 <= margin < frame_size / 2
+
+  inner = frame_size - 2 * margin
+  framed(drawing).map(line => line.map(point => Point {
+    x: margin + point.x * inner / frame_size,
+    y: margin + point.y * inner / frame_size,
+  }))
+}
+
 fn fit(point: Point, box: Bounds) -> Point {
   require box.holds(point)
 

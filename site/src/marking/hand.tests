@@ -4,7 +4,7 @@ import ../characters/catalog { built_in }
 import ../characters/character { Character }
 import ../characters/figure { drawn }
 import ./curve { Curve, Vector }
-import ./ink { Line, Point }
+import ./ink { Line }
 
 pub fn named(id: Str) -> Character {
   built_in.first_where(character => character.id == id) else panic("no such character")
@@ -26,10 +26,9 @@ pub fn handwritten(model: [Line], seed: Int) -> List<Line> {
   var drawing = List<Line>()
   for line in model {
     path = wobbled(Curve.of_line(line), edit rng)
-    drawing.push(path.map(point => rounded(Vector {
-      x: width * point.x + lean * point.y,
-      y: point.y,
-    })))
+    drawing.push(
+      path.map(point => Vector { x: width * point.x + lean * point.y, y: point.y }.rounded())
+    )
   }
 
   drawing
@@ -50,7 +49,3 @@ fn wobbled(curve: Curve, edit rng: random.Rng) -> List<Vector> {
 }
 
 fn spread(edit rng: random.Rng) -> F64 { 2.0 * rng.float() - 1.0 }
-
-fn rounded(point: Vector) -> Point {
-  Point { x: point.x.round().to_int_clamped(), y: point.y.round().to_int_clamped() }
-}

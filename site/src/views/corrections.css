@@ -19,3 +19,6 @@
 .corrections { display: grid; gap: 0.5rem; margin: 0; padding-inline-start: 1.6rem; list-style: upper-alpha; }
 .corrections li { margin: 0; padding-inline-start: 0.2rem; }
 .corrections li::marker { color: var(--red-pen); font-weight: 700; }
+
+.lookalike { display: flex; gap: 0.75rem; align-items: center; margin: 0; }
+.lookalike .paper { flex: none; width: 3rem; padding: 0.2rem; }

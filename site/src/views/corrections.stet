@@ -4,10 +4,13 @@ import ../characters/character { Character }
 import ../marking/ink { Line }
 import ../marking/mark { Mark }
 import ../review/fault { Aspect, faults, verdict }
+import ../review/lookalike { reads_as }
 import ../review/wording { describe }
+import ./glyph { Glyph }
 
-pub view Corrections(mark: Mark, character: Character, drawing: [Line]) {
+pub view Corrections(mark: Mark, character: Character, drawing: [Line], library: [Character]) {
   live found = faults(mark)
+  live lookalike = if mark.looks_right() { none } else { reads_as(drawing, character, library) }
 
   <h2>{headline(mark)}</h2>
   <ul class="verdicts" aria-label="Verdicts">
@@ -28,6 +31,12 @@ pub view Corrections(mark: Mark, character: Character, drawing: [Line]) {
     <ol class="corrections" aria-label="Corrections">
       for at, fault in @found key at { <li>{describe(fault, character, drawing)}</li> }
     </ol>
+  }
+  if @lookalike is some(other) {
+    <p class="lookalike">
+      <span class="paper"><Glyph character={other}/></span>
+      <span>"On a proof, this would be read as " <strong>"“{other.meaning}”"</strong> "."</span>
+    </p>
   }
 }
 

@@ -18,6 +18,15 @@ pub fn before_start(line: Line, distance: F64) -> Vector {
 // The dotted cross of practice paper.
 pub view Guides() { <path class="guides" d="M 500 0 V 1000 M 0 500 H 1000"/> }
 
+// The strokes in `lit` are drawn in red. There's always a word beside it, so it has no label.
+pub view Glyph(character: Character, lit: [Size] = []) {
+  <svg class="square" viewBox="0 0 1000 1000" aria-hidden="true">
+    for at, line in character.strokes key at {
+      <path class="ink" class.lit={lit.has(at)} d={path_of(line)}/>
+    }
+  </svg>
+}
+
 // A character that writes itself, and numbers each stroke as it goes.
 pub view Demonstration(character: Character) {
   <svg class="square demonstration" viewBox="0 0 1000 1000" role="img" aria-label="The model">

@@ -1,5 +1,6 @@
 // The square that's written on, with a finger, a pen or a mouse.
-import ../marking/ink { Line, Point, pad_size, reach }
+import ../marking/curve { Vector }
+import ../marking/ink { Line, Point, pad_size }
 import ./glyph { Guides, path_of }
 
 // The stroke that's being drawn, and the pointer that's drawing it.
@@ -57,9 +58,5 @@ pub view Pad(strokes: [Line], on.stroke: Line, children: view()) {
 }
 
 fn point_of(event: PointerEvent) -> Point {
-  Point { x: on_pad(event.x, event.width), y: on_pad(event.y, event.height) }
-}
-
-fn on_pad(pixels: F64, side: F64) -> Int {
-  (pixels * F64(pad_size) / side).round().to_int_clamped(-reach, reach)
+  (Vector { x: event.x / event.width, y: event.y / event.height } * F64(pad_size)).rounded()
 }

@@ -1,8 +1,10 @@
 // The drill: a prompt, the pad, and the corrections.
 import icons { Icon }
+import ../characters/catalog { built_in }
 import ../state/drill
 import ./corrections { Corrections }
 import ./glyph { Demonstration, path_of }
+import ./marked_sheet { MarkedSheet }
 import ./pad { Pad }
 
 var is_tracing = false
@@ -11,22 +13,24 @@ pub view Practice() {
   <main class="desk">
     <Prompt key={drill.character.id}/>
     <section class="sheet" aria-label="Your writing">
-      <div class="paper">
-        <Pad key={drill.character.id} strokes={drill.drawing} on.stroke={drill.add_stroke(value)}>
-          if @is_tracing and drill.is_model_shown {
-            for at, line in drill.character.strokes key at {
-              <path class="ink faint" d={path_of(line)}/>
-            }
-          } else if drill.drawing.is_empty() {
-            <text class="invitation" x="500" y="930">"Write here, any size you like"</text>
-          }
-        </Pad>
-      </div>
-      if drill.result is none { <WritingButtons/> } else { <ReviewButtons/> }
+      if drill.result is some(mark) {
+        <div class="paper">
+          <MarkedSheet mark={mark} model={drill.character.strokes} drawing={drill.drawing}/>
+        </div>
+        <ReviewButtons/>
+      } else {
+        <div class="paper"><BlankSheet key={drill.character.id}/></div>
+        <WritingButtons/>
+      }
     </section>
     <section class="margin" aria-label="Notes" aria-live="polite">
       if drill.result is some(mark) {
-        <Corrections mark={mark} character={drill.character} drawing={drill.drawing}/>
+        <Corrections
+          mark={mark}
+          character={drill.character}
+          drawing={drill.drawing}
+          library={built_in}
+        />
       } else {
         <Advice/>
       }
@@ -57,6 +61,16 @@ view Prompt() {
       }
     </div>
   </section>
+}
+
+view BlankSheet() {
+  <Pad strokes={drill.drawing} on.stroke={drill.add_stroke(value)}>
+    if @is_tracing and drill.is_model_shown {
+      for at, line in drill.character.strokes key at { <path class="ink faint" d={path_of(line)}/> }
+    } else if drill.drawing.is_empty() {
+      <text class="invitation" x="500" y="930">"Write here, any size you like"</text>
+    }
+  </Pad>
 }
 
 view WritingButtons() {

@@ -1,0 +1,36 @@
+// Brings the model to the drawing's own size and place, so that the two can be seen together.
+import ../marking/curve { Vector, vectors }
+import ../marking/frame { frame_size, framed, framed_with_margin }
+import ../marking/ink { Line, bounds, pad_size }
+import ../marking/mark { Mark }
+
+const margin = 110
+const least_margin = 20
+
+pub data Overlay { drawing: List<Line>, model: List<Line> }
+
+// The drawing stays where it was written, unless the two would be hard to see there.
+pub fn overlay(drawing: [Line], model: [Line], mark: Mark) -> Overlay {
+  require not drawing.is_empty()
+
+  both = drawing + laid_over(drawing, model, mark)
+  shown = if is_easy_to_see(both) { both } else { framed_with_margin(both, margin) }
+  Overlay { drawing: shown[..drawing.size], model: shown[drawing.size..] }
+}
+
+fn laid_over(drawing: [Line], model: [Line], mark: Mark) -> List<Line> {
+  box = bounds(drawing)
+  scale = F64(box.extent()) / F64(frame_size)
+  center = Vector { x: F64(box.left + box.right), y: F64(box.top + box.bottom) } / 2.0
+  frame_center = Vector { x: F64(frame_size), y: F64(frame_size) } / 2.0
+  framed(model).map(line => vectors(line).map(point => {
+    (center + (mark.placement.undo(point) - frame_center) * scale).rounded()
+  }))
+}
+
+fn is_easy_to_see(lines: [Line]) -> Bool {
+  box = bounds(lines)
+  box.extent() >= pad_size / 2
+    and min(box.left, box.top) >= least_margin
+    and max(box.right, box.bottom) <= pad_size - least_margin
+}

@@ -1,0 +1,98 @@
+// The drawing as it comes back: the model in blue pencil under it, and the corrections in red.
+import math { tau }
+import ../marking/curve { Curve, Vector }
+import ../marking/ink { Line }
+import ../marking/mark { Mark }
+import ../review/fault { Fault, faults }
+import ../review/overlay { Overlay, overlay }
+import ./glyph { Guides, before_start, path_of }
+
+const tag_spacing = 62.0
+
+pub view MarkedSheet(mark: Mark, model: [Line], drawing: [Line]) {
+  live shown = overlay(drawing, model, mark)
+  live found = faults(mark)
+  live wrong = @found.filter_map(fault => drawn_stroke(fault, mark))
+
+  <svg class="square marked" viewBox="0 0 1000 1000" role="img" aria-label="Your writing, marked">
+    <Guides/>
+    for at, line in @shown.model key at {
+      <path class="ink model" class.missing={mark.missing.has(at)} d={path_of(line)}/>
+    }
+    for at, line in @shown.drawing key at {
+      <path class="ink drawn" class.lit={@wrong.has(at)} d={path_of(line)}/>
+    }
+    for at in mark.backward { <Arrow line={@shown.model[at]}/> }
+    for at, spot in tag_spots(@found, mark, @shown) key at {
+      <g class="tag" transform="translate({spot.x.round()} {spot.y.round()})">
+        <circle r="29"/>
+        <text>{letter(at)}</text>
+      </g>
+    }
+    if mark.is_perfect() { <FlowerCircle/> }
+  </svg>
+}
+
+fn drawn_stroke(fault: Fault, mark: Mark) -> Size? {
+  if fault is :extra(at) { return at }
+  mark.pairs.first_where(pair => pair.model == fault.stroke())?.drawn
+}
+
+// The letters of the list of corrections: A to Z, and then AA.
+fn letter(at: Int) -> Text {
+  last = "{Char(u8(Int('A') + at % 26))}"
+  if at < 26 { last } else { letter(at / 26 - 1) + last }
+}
+
+// Each tag goes at the start of its stroke, and moves along if an earlier one is there.
+fn tag_spots(found: [Fault], mark: Mark, shown: Overlay) -> List<Vector> {
+  var spots = List<Vector>()
+  for fault in found {
+    wanted = tag_spot(fault, mark, shown)
+    var spot = Vector { x: wanted.x.clamp(35.0, 965.0), y: wanted.y.clamp(35.0, 965.0) }
+    step = if spot.y < 500.0 { tag_spacing } else { -tag_spacing }
+    while spots.any(other => (other - spot).length() < tag_spacing - 1.0) { spot.y += step }
+    spots.push(spot)
+  }
+
+  spots
+}
+
+fn tag_spot(fault: Fault, mark: Mark, shown: Overlay) -> Vector {
+  if drawn_stroke(fault, mark) is some(at) { return before_start(shown.drawing[at], 52.0) }
+  if fault.stroke() is some(at) { return Curve.of_line(shown.model[at]).points[8] }
+  Vector { x: 60.0, y: 60.0 }
+}
+
+// Runs beside the first stretch of a stroke, the way that the stroke should go.
+view Arrow(line: Line) {
+  live curve = Curve.of_line(line)
+  live angle = (@curve.points[5] - @curve.points[1]).degrees()
+
+  <path
+    class="arrow"
+    transform="translate({@curve.points[1].x.round()} {@curve.points[1].y.round()}) rotate({@angle.round()})"
+    d="M 0 -52 H 130 M 104 -72 L 130 -52 L 104 -32"
+  />
+}
+
+// A hanamaru: the spiral with petals that a Japanese teacher draws on good work.
+view FlowerCircle() {
+  <path class="flower writing" transform="translate(868 132)" pathLength="1" d={flower}/>
+}
+
+const flower: Text = flower_path()
+
+fn flower_path() -> Text {
+  var path = "M 0 0"
+  for step in 1..=60 { path.add(" L {polar(F64(step), F64(step) / 24.0)}") }
+  for petal in 1..=7 {
+    path.add(" A 28 28 0 1 1 {polar(62.0, 2.5 + F64(petal) / 7.0)}")
+  }
+
+  path
+}
+
+fn polar(radius: F64, turns: F64) -> Text {
+  "{(radius * (turns * tau).cos()).to_fixed(1)} {(radius * (turns * tau).sin()).to_fixed(1)}"
+}

@@ -1,0 +1,34 @@
+import test_tabs { css, open_tab }
+import ../marking/hand { model_of, strokes }
+import ../writing { hand_in }
+
+expect [0, 1, 25, 26, 27, 52].map(letter) == ["A", "B", "Z", "AA", "AB", "BA"]
+
+test "the strokes at fault are the ones in red, and each correction has a tag" with test_tabs {
+  tab = open_tab("/")
+  hand_in(tab, strokes(["50,8 50,93", "86,31 14,33", "48,34 10,79", "78,8 88,18"]))
+  expect tab.attribute(css(".drawn:not(.lit)"), "d") == "M 480 340 L 100 790"
+  expect tab.count(css(".drawn.lit")) == 3
+  expect tab.texts(css(".tag")) == ["A", "B", "C", "D"] and tab.count(css(".corrections li")) == 4
+  expect tab.count(css(".flower")) == 0
+
+  // The missing stroke is the right sweep, and the arrow points right along the bar.
+  sweep = tab.bounding_box(css(".model.missing"))
+  sheet = tab.bounding_box(css(".marked"))
+  expect sweep.x > sheet.x + 0.45 * sheet.width and sweep.height > 0.35 * sheet.height
+  expect (tab.attribute(css(".arrow"), "transform") else "").ends_with("rotate(-2)")
+}
+
+test "a clean copy gets a flower and no red strokes" with test_tabs {
+  tab = open_tab("/")
+  hand_in(tab, model_of("木"))
+  expect (tab.count(css(".flower")), tab.count(css(".marked .lit")), tab.count(css(".tag")))
+    == (1, 0, 0)
+  expect tab.count(css(".lookalike")) == 0
+}
+
+test "a drawing that's some other character is told which" with test_tabs {
+  tab = open_tab("/")
+  hand_in(tab, model_of("本"))
+  expect tab.texts(css(".lookalike strong")) == ["“book, origin”"]
+}
