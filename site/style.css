@@ -18,6 +18,12 @@
 }
 
 html, body { background: var(--desk); }
+
+button:not(.primary, .ghost, .plain, .link, .danger), .button:not(.primary) {
+  background: var(--paper);
+  box-shadow: inset 0 0 0 1px var(--rule);
+}
+
 h1, h2 { font-family: var(--font-heading); }
 
 .eyebrow {

@@ -1,6 +1,6 @@
 // A stroke as a fixed number of evenly spaced points, so that any two can be compared point by
 // point, however fast or slowly they were drawn.
-import ./ink { Line, Point, reach }
+import ./ink { Line, Point, pad_size, reach }
 
 const curve_size = 16
 
@@ -11,6 +11,16 @@ pub fn Vector.inner(self, other: Vector) -> F64 { @x * other.x + @y * other.y }
 pub fn Vector.squared(self) -> F64 { @inner(self) }
 pub fn Vector.length(self) -> F64 { @squared().sqrt() }
 pub fn Vector.degrees(self) -> F64 { @y.atan2(@x).to_degrees() }
+
+// A vector of zero has no direction, and stays zero.
+pub fn Vector.with_length(self, length: F64) -> Vector {
+  if @length() == 0.0 { self } else { self * (length / @length()) }
+}
+
+pub fn Vector.kept_on_pad(self, margin: F64) -> Vector {
+  limit = F64(pad_size) - margin
+  Vector { x: @x.clamp(margin, limit), y: @y.clamp(margin, limit) }
+}
 
 pub fn Vector.rounded(self) -> Point {
   Point { x: @x.round().to_int_clamped(-reach, reach), y: @y.round().to_int_clamped(-reach, reach) }
@@ -53,6 +63,10 @@ pub fn Curve.end(self) -> Vector { @points[curve_size - 1] }
 pub fn Curve.chord(self) -> Vector { @end() - @start() }
 pub fn Curve.length(self) -> F64 { path_length(@points) }
 pub fn Curve.reversed(self) -> Curve { Curve { points: @points.reversed() } }
+
+pub fn Curve.before_start(self, distance: F64) -> Vector {
+  @start() - (@points[2] - @start()).with_length(distance)
+}
 
 // Straight or gently curved, with no corner or hook.
 pub fn Curve.is_plain(self) -> Bool { @chord().length() >= 0.92 * @length() }

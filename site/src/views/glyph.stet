@@ -1,19 +1,11 @@
 // Draws characters from their strokes, so the page needs no Japanese font.
 import ../characters/character { Character }
-import ../marking/curve { Curve, Vector }
+import ../characters/numbering { number_spots }
 import ../marking/ink { Line }
 
 const seconds_a_stroke = 0.55
 
 pub fn path_of(line: Line) -> Text { "M {line.map(point => "{point.x} {point.y}").join(" L ")}" }
-
-// A place just short of where a stroke starts, for its label.
-pub fn before_start(line: Line, distance: F64) -> Vector {
-  curve = Curve.of_line(line)
-  heading = curve.points[2] - curve.start()
-  if heading.length() == 0.0 { return curve.start() }
-  curve.start() - heading * (distance / heading.length())
-}
 
 // The dotted cross of practice paper.
 pub view Guides() { <path class="guides" d="M 500 0 V 1000 M 0 500 H 1000"/> }
@@ -40,11 +32,8 @@ pub view Demonstration(character: Character) {
         style.animation-delay="{0.3 + F64(at) * seconds_a_stroke}s"
       />
     }
-    for at, line in character.strokes key at {
-      spot = before_start(line, 58.0)
-      <text class="stroke-number" x={spot.x.clamp(40.0, 960.0)} y={spot.y.clamp(40.0, 960.0)}>
-        "{at + 1}"
-      </text>
+    for at, spot in number_spots(character.strokes) key at {
+      <text class="stroke-number" x={spot.x.round()} y={spot.y.round()}>"{at + 1}"</text>
     }
   </svg>
 }

@@ -5,7 +5,7 @@ import ../marking/ink { Line }
 import ../marking/mark { Mark }
 import ../review/fault { Fault, faults }
 import ../review/overlay { Overlay, overlay }
-import ./glyph { Guides, before_start, path_of }
+import ./glyph { Guides, path_of }
 
 const tag_spacing = 62.0
 
@@ -48,8 +48,7 @@ fn letter(at: Int) -> Text {
 fn tag_spots(found: [Fault], mark: Mark, shown: Overlay) -> List<Vector> {
   var spots = List<Vector>()
   for fault in found {
-    wanted = tag_spot(fault, mark, shown)
-    var spot = Vector { x: wanted.x.clamp(35.0, 965.0), y: wanted.y.clamp(35.0, 965.0) }
+    var spot = tag_spot(fault, mark, shown).kept_on_pad(35.0)
     step = if spot.y < 500.0 { tag_spacing } else { -tag_spacing }
     while spots.any(other => (other - spot).length() < tag_spacing - 1.0) { spot.y += step }
     spots.push(spot)
@@ -59,7 +58,10 @@ fn tag_spots(found: [Fault], mark: Mark, shown: Overlay) -> List<Vector> {
 }
 
 fn tag_spot(fault: Fault, mark: Mark, shown: Overlay) -> Vector {
-  if drawn_stroke(fault, mark) is some(at) { return before_start(shown.drawing[at], 52.0) }
+  if drawn_stroke(fault, mark) is some(at) {
+    return Curve.of_line(shown.drawing[at]).before_start(52.0)
+  }
+
   if fault.stroke() is some(at) { return Curve.of_line(shown.model[at]).points[8] }
   Vector { x: 60.0, y: 60.0 }
 }
