@@ -14,7 +14,7 @@ pub view Guides() { <path class="guides" d="M 500 0 V 1000 M 0 500 H 1000"/> }
 pub view Glyph(character: Character, lit: [Size] = []) {
   <svg class="square" viewBox="0 0 1000 1000" aria-hidden="true">
     for at, line in character.strokes key at {
-      <path class="ink" class.lit={lit.has(at)} d={path_of(line)}/>
+      <path class="ink" class.lit={lit.has(Size(at))} d={path_of(line)}/>
     }
   </svg>
 }

@@ -17,10 +17,10 @@ pub view MarkedSheet(mark: Mark, model: [Line], drawing: [Line]) {
   <svg class="square marked" viewBox="0 0 1000 1000" role="img" aria-label="Your writing, marked">
     <Guides/>
     for at, line in @shown.model key at {
-      <path class="ink model" class.missing={mark.missing.has(at)} d={path_of(line)}/>
+      <path class="ink model" class.missing={mark.missing.has(Size(at))} d={path_of(line)}/>
     }
     for at, line in @shown.drawing key at {
-      <path class="ink drawn" class.lit={@wrong.has(at)} d={path_of(line)}/>
+      <path class="ink drawn" class.lit={@wrong.has(Size(at))} d={path_of(line)}/>
     }
     for at in mark.backward { <Arrow line={@shown.model[at]}/> }
     for at, spot in tag_spots(@found, mark, @shown) key at {

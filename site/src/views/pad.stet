@@ -24,7 +24,7 @@ pub view Pad(strokes: [Line], on.stroke: Line, children: view()) {
   fn extend(event: PointerEvent) {
     point = point_of(event)
     if edit @touch is some(held) and held.pointer == event.id and held.points.last() != point {
-      held.points = held.points + [point]
+      held.points.push(point)
     }
   }
 

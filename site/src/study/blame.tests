@@ -1,0 +1,24 @@
+import ../marking/hand { model_of, named, strokes, without }
+import ../marking/mark { mark }
+
+fn blamed(drawing: [Line], id: Str) -> List<Text> {
+  faulty_parts(mark(drawing, model_of(id)), named(id), drawing)
+}
+
+test "only the part with the mistake is blamed" {
+  expect blamed(model_of("休"), "休") == []
+  expect blamed(without(model_of("休"), 0), "休") == ["person"]
+  expect blamed(without(model_of("休"), 4), "休") == ["tree"]
+  expect blamed(model_of("休").map(line => line.reversed()), "休") == ["person", "tree"]
+  expect blamed(without(model_of("白"), 0), "白") == []
+}
+
+test "a part inside a part is blamed along with it" {
+  expect blamed(without(model_of("岩"), 7), "岩") == ["stone", "mouth"]
+}
+
+test "an extra stroke is blamed on the part that it's in" {
+  expect blamed(model_of("明") + strokes(["11,32 36,32"]), "明") == ["sun"]
+  expect blamed(model_of("明") + strokes(["5,88 12,95"]), "明") == []
+  expect blamed(model_of("口") + strokes(["5,88 12,95"]), "口") == ["mouth"]
+}

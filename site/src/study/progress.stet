@@ -1,0 +1,93 @@
+// All that's remembered about the learner, and what it says she should write next.
+import json { Json }
+import ../characters/character { Character }
+import ../marking/mark { Mark }
+import ./record { Record }
+import ./reminders { Reminder, is_relative, is_waiting, remind }
+
+const turns_after_a_skip = 25
+
+pub data Progress {
+  turn: Size = 0,
+  last: Text = "",
+  records: Map<Text, Record> = Map(),
+  reminders: List<Reminder> = [],
+  slips_by_part: Map<Text, Size> = Map(),
+}
+
+pub Progress is Json
+
+pub data Attempt {
+  character: Character,
+  mark: Mark,
+  faulty_parts: List<Text>,
+  is_from_memory: Bool,
+}
+
+pub fn Progress.record(self, id: Str) -> Record { @records.get(id) else Record {} }
+
+pub fn Progress.add(edit self, attempt: Attempt, library: [Character]) {
+  spec written = attempt.character
+
+  // A mistake in a part that's shared leaves another character with that part waiting.
+  claim every part in attempt.faulty_parts {
+    if library.any(other => is_relative(other, written, part)) {
+      any other in library {
+        is_relative(other, written, part) and is_waiting(@reminders, other.id)
+      }
+    }
+  }
+
+  // Nothing else is ever brought up.
+  claim every one in @reminders {
+    (old @reminders).has(one)
+      or (attempt.faulty_parts.has(one.part)
+        and any other in library { other.id == one.id and is_relative(other, written, one.part) })
+  }
+
+  claim @last == written.id
+
+  id = attempt.character.id
+  @visit(id)
+  @records.get_or_insert(id, Record {}).add(attempt.mark, attempt.is_from_memory, @turn)
+
+  // A character that she has met makes a better reminder than a new one, and the stalest is best.
+  choices = library.sorted_by(other => (@record(other.id).tries() == 0, @record(other.id).seen))
+  for part in attempt.faulty_parts {
+    @slips_by_part.get_or_insert(part, 0) += 1
+    remind(edit @reminders, choices, attempt.character, part)
+  }
+}
+
+pub fn Progress.skip(edit self, id: Str) {
+  @visit(id)
+  edit record = @records.get_or_insert(id, Record {})
+  record.seen = @turn
+  record.due = @turn + turns_after_a_skip
+}
+
+// Several tries at one character are one turn.
+fn Progress.visit(edit self, id: Str) {
+  if id != @last { @turn += 1 }
+  @last = id
+  @reminders.retain(one => one.id != id)
+}
+
+// What's waiting comes first, then what's due, then something new, and then what's nearest due.
+pub fn Progress.next(self, library: [Character]) -> Character {
+  require not library.is_empty()
+  claim library.has(result)
+  claim if library.any(other => other.id != @last) { result.id != @last }
+  claim if library.any(other => other.id != @last and is_waiting(@reminders, other.id)) {
+    is_waiting(@reminders, result.id)
+  }
+
+  library.min_by(character => @urgency(character.id)) else panic("the library is empty")
+}
+
+fn Progress.urgency(self, id: Str) -> (Int, Int) {
+  if id == @last { return (4, 0) }
+  if @reminders.find_where(one => one.id == id) is some(place) { return (0, place) }
+  record = @records.get(id) else return (2, 0)
+  (if record.due <= @turn { 1 } else { 3 }, record.due)
+}

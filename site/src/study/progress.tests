@@ -1,0 +1,97 @@
+import ../characters/catalog { built_in }
+import ../marking/hand { model_of, named, without }
+import ../marking/ink { Line }
+import ../marking/mark { mark }
+import ./blame { faulty_parts }
+import ./record { Tally }
+
+fn write(edit progress: Progress, id: Str, drawing: [Line], is_from_memory: Bool = true) {
+  found = mark(drawing, model_of(id))
+  attempt = Attempt {
+    character: named(id),
+    mark: found,
+    faulty_parts: faulty_parts(found, named(id), drawing),
+    is_from_memory,
+  }
+
+  progress.add(attempt, built_in)
+}
+
+// Writes whatever is asked for without a mistake, and returns what that was.
+fn carry_on(edit progress: Progress, turns: Int) -> Text {
+  var asked = ""
+  for _ in 0..turns {
+    id = progress.next(built_in).id
+    write(edit progress, id, model_of(id), is_from_memory: progress.record(id).tries() > 0)
+    asked.add(id)
+  }
+
+  asked
+}
+
+test "a new character comes back three turns later, among more new ones" {
+  var progress = Progress {}
+  expect carry_on(edit progress, 10) == "木口人日木口人日本休"
+}
+
+test "a mistake in a part brings up two others that have it, and then the character itself" {
+  var progress = Progress {}
+  write(edit progress, "明", without(model_of("明"), 2))
+  expect progress.reminders
+    == [Reminder { id: "日", part: "sun" }, Reminder { id: "早", part: "sun" }]
+  expect carry_on(edit progress, 4) == "日早木明"
+}
+
+test "making the same mistake again doesn't lengthen the queue" {
+  var progress = Progress {}
+  for _ in 0..3 { write(edit progress, "休", without(model_of("休"), 4)) }
+  expect progress.reminders.map(one => one.id) == ["木", "本"]
+  expect (progress.turn, progress.slips_by_part.get("tree")) == (1, 3)
+}
+
+test "relatives that she has met come up before those that she hasn't" {
+  var progress = Progress {}
+  write(edit progress, "森", model_of("森"))
+  write(edit progress, "木", without(model_of("木"), 0))
+  expect progress.reminders.map(one => one.id) == ["森", "本"]
+}
+
+test "order, direction and shape are counted separately" {
+  var progress = Progress {}
+  write(edit progress, "十", model_of("十").reversed())
+  write(edit progress, "十", [model_of("十")[1].reversed(), model_of("十")[0]])
+  write(edit progress, "十", without(model_of("十"), 0))
+  record = progress.record("十")
+  expect record.strokes == Tally { right: 2, wrong: 1 } and record.order == Tally { wrong: 2 }
+  expect record.direction == Tally { right: 2, wrong: 1 } and record.shape == Tally { right: 3 }
+}
+
+test "copying doesn't count toward learning a character, and a mistake starts it over" {
+  var progress = Progress {}
+  for _ in 0..3 {
+    write(edit progress, "十", model_of("十"), is_from_memory: false)
+  }
+
+  expect progress.record("十").streak == 0
+  for _ in 0..3 { write(edit progress, "十", model_of("十")) }
+  expect progress.record("十").is_learned()
+  write(edit progress, "十", model_of("十").reversed())
+  expect progress.record("十").streak == 0
+}
+
+test "skipping goes on to other characters, and drops a reminder" {
+  var progress = Progress { reminders: [Reminder { id: "森", part: "tree" }] }, asked = ""
+  for _ in 0..4 {
+    id = progress.next(built_in).id
+    progress.skip(id)
+    asked.add(id)
+  }
+
+  expect asked == "森木口人" and progress.record("森").tries() == 0
+}
+
+test "someone who keeps writing well learns every character" {
+  var progress = Progress {}
+  _ = carry_on(edit progress, 400)
+  expect built_in.all(character => progress.record(character.id).is_learned())
+}
