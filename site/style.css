@@ -87,6 +87,48 @@ h1, h2 { font-family: var(--font-heading); }
   to { stroke-dashoffset: 0; }
 }
 
+/* Rows of small characters */
+
+.tiles {
+  display: grid;
+  grid-template-columns: repeat(auto-fill, minmax(var(--tile, 5.5rem), 1fr));
+  gap: 1rem 0.75rem;
+  margin: 0;
+  padding: 0;
+  list-style: none;
+}
+
+.tiles > li { min-width: 0; margin: 0; }
+
+.tile {
+  position: relative;
+  display: grid;
+  grid-template-columns: minmax(0, 1fr);
+  gap: 0.25rem;
+  justify-items: center;
+  width: 100%;
+  padding: 0;
+  color: inherit;
+  text-align: center;
+  text-decoration: none;
+}
+
+.tile > .paper { width: 100%; padding: 10%; transition: border-color 0.15s; }
+.tile:hover > .paper { border-color: var(--red-pen); }
+.caption { max-width: 100%; font-size: 0.8rem; line-height: 1.2; overflow-wrap: anywhere; }
+
+.flag {
+  position: absolute;
+  top: -0.55rem;
+  padding: 0 0.35rem;
+  border-radius: 0.5rem;
+  background: var(--red-pen);
+  color: var(--paper);
+  font-size: 0.68rem;
+  font-weight: 700;
+  white-space: nowrap;
+}
+
 /* A large sheet to write on, with a column beside it. The drill and the tutor's screen share it. */
 
 .desk {

@@ -1,44 +1,76 @@
 // The character that's being asked for, and what has been written for it so far.
-import ../characters/catalog { built_in }
 import ../characters/character { Character }
 import ../marking/ink { Line }
-import ../marking/mark { Mark, mark }
+import ../marking/mark { mark }
+import ../study/blame { faulty_parts }
+import ../study/progress { Attempt }
+import ./learner
+import ./library
 
 // This leaves room for extra strokes in the largest character, and keeps marking quick.
 const max_drawn = 40
 
-pub var character: Character = built_in[0]
-pub var drawing = List<Line>()
-pub var result: Mark? = none
-pub var is_model_shown = true
+// `reminder` is the part whose mistake brought this character up. Once the model has been shown,
+// nothing more in this turn counts as written from memory.
+pub data Turn { character: Character, is_new: Bool, reminder: Text?, is_model_shown: Bool }
 
+pub var turn = next_turn()
+pub var drawing = List<Line>()
+pub var attempt: Attempt? = none
+
+pub live character = @turn.character
 pub live is_full = @drawing.size >= max_drawn
-pub live can_check = @result is none and not @drawing.is_empty()
+pub live can_check = @attempt is none and not @drawing.is_empty()
+
+fn next_turn() -> Turn { turn_for(learner.progress.next(library.all)) }
+
+fn turn_for(asked: Character) -> Turn {
+  is_new = learner.progress.record(asked.id).tries() == 0
+  reminder = learner.progress.reminders.first_where(one => one.id == asked.id)?.part
+  Turn { character: asked, is_new, reminder, is_model_shown: is_new }
+}
 
 pub fn add_stroke(line: Line) {
-  if @result is none and not @is_full { @drawing.push(line) }
+  if @attempt is none and not @is_full { @drawing.push(line) }
 }
 
 pub fn undo() {
-  if @result is none { @drawing.pop() }
+  if @attempt is none { @drawing.pop() }
 }
 
 pub fn clear() {
   @drawing = []
-  @result = none
+  @attempt = none
 }
 
-pub fn show_model() { @is_model_shown = true }
+pub fn show_model() { @turn.is_model_shown = true }
 
 pub fn check() {
   if not @can_check { return }
-  @result = mark(@drawing, @character.strokes)
-  @is_model_shown = true
+  found = mark(@drawing, @character.strokes)
+  checked = Attempt {
+    character: @character,
+    mark: found,
+    faulty_parts: faulty_parts(found, @character, @drawing),
+    is_from_memory: not @turn.is_model_shown,
+  }
+
+  learner.add(checked, library.all)
+  @attempt = checked
+  show_model()
 }
 
 pub fn move_on() {
-  at = built_in.find(@character) else 0
-  @character = built_in[(at + 1) % built_in.size]
-  @is_model_shown = false
+  // After Try again, the character has already had its turn, and a miss should still come back
+  // soon.
+  if learner.progress.last != @character.id { learner.skip(@character.id) }
+  @turn = next_turn()
+  clear()
+}
+
+// She picked this one by sight, so it isn't a test of memory.
+pub fn practice(chosen: Character) {
+  @turn = turn_for(chosen)
+  show_model()
   clear()
 }

@@ -1,21 +1,28 @@
 // The drill: a prompt, the pad, and the corrections.
 import icons { Icon }
-import ../characters/catalog { built_in }
 import ../state/drill
+import ../state/library
+import ../study/progress { Attempt }
 import ./corrections { Corrections }
-import ./glyph { Demonstration, path_of }
+import ./glyph { path_of }
 import ./marked_sheet { MarkedSheet }
 import ./pad { Pad }
+import ./prompt { Prompt }
+import ./relatives { Relatives }
 
 var is_tracing = false
 
 pub view Practice() {
   <main class="desk">
-    <Prompt key={drill.character.id}/>
+    <Prompt key={drill.character.id} is_tracing={edit @is_tracing}/>
     <section class="sheet" aria-label="Your writing">
-      if drill.result is some(mark) {
+      if drill.attempt is some(attempt) {
         <div class="paper">
-          <MarkedSheet mark={mark} model={drill.character.strokes} drawing={drill.drawing}/>
+          <MarkedSheet
+            mark={attempt.mark}
+            model={attempt.character.strokes}
+            drawing={drill.drawing}
+          />
         </div>
         <ReviewButtons/>
       } else {
@@ -24,48 +31,24 @@ pub view Practice() {
       }
     </section>
     <section class="margin" aria-label="Notes" aria-live="polite">
-      if drill.result is some(mark) {
-        <Corrections
-          mark={mark}
-          character={drill.character}
-          drawing={drill.drawing}
-          library={built_in}
-        />
-      } else {
-        <Advice/>
-      }
+      if drill.attempt is some(attempt) { <Notes attempt={attempt}/> } else { <Advice/> }
     </section>
   </main>
 }
 
-view Prompt() {
-  var replays = 0
-
-  <section class="prompt" aria-label="Prompt">
-    <div class="question">
-      <p class="eyebrow">"Write the character for"</p>
-      <h1>{drill.character.meaning}</h1>
-      <p class="reading">{drill.character.reading}</p>
-    </div>
-    <div class="model">
-      if drill.is_model_shown {
-        <div class="paper"><Demonstration key={@replays} character={drill.character}/></div>
-        <div class="model-tools">
-          <button class="ghost small" on.click={@replays += 1}>"Replay"</button>
-          <label><input type="checkbox" role="switch" checked={edit @is_tracing}/>"Trace"</label>
-        </div>
-      } else {
-        <button class="plain paper covered" on.click={drill.show_model()}>
-          <Icon name={icons.eye}/>"Show me"
-        </button>
-      }
-    </div>
-  </section>
+view Notes(attempt: Attempt) {
+  <Corrections
+    mark={attempt.mark}
+    character={attempt.character}
+    drawing={drill.drawing}
+    library={library.all}
+  />
+  for part in attempt.faulty_parts { <Relatives character={attempt.character} part={part}/> }
 }
 
 view BlankSheet() {
   <Pad strokes={drill.drawing} on.stroke={drill.add_stroke(value)}>
-    if @is_tracing and drill.is_model_shown {
+    if @is_tracing and drill.turn.is_model_shown {
       for at, line in drill.character.strokes key at { <path class="ink faint" d={path_of(line)}/> }
     } else if drill.drawing.is_empty() {
       <text class="invitation" x="500" y="930">"Write here, any size you like"</text>

@@ -1,0 +1,86 @@
+import test_tabs { BrowserTab, css, open_tab, role, wait }
+import ../marking/hand { model_of, without }
+import ../writing { hand_in, prompt, strokes_on_pad, write }
+
+with test_tabs
+
+fn is_model_shown(tab: BrowserTab) -> Bool { tab.is_visible(role(:img, "The model")) }
+
+// A second press in the same place is ignored if it comes too soon.
+fn go_on(tab: BrowserTab, button: Str) {
+  wait(1s)
+  tab.click(button)
+  wait(1s)
+}
+
+// Copies the tree, and skips until it comes back.
+fn meet_tree(tab: BrowserTab) {
+  hand_in(tab, model_of("木"))
+  go_on(tab, "Next")
+  for _ in 0..3 { go_on(tab, "Skip") }
+}
+
+test "a mistake in a shared part shows its relatives, and they're asked for next" {
+  tab = open_tab("/")
+  hand_in(tab, model_of("木"))
+  expect tab.count(css(".relatives")) == 0
+  go_on(tab, "Next")
+  hand_in(tab, without(model_of("口"), 2))
+  expect tab.texts(css(".relatives h3")) == ["The part “mouth” is in these too"]
+  expect tab.texts(css(".relatives .caption")) == [
+    "stone", "right (side)", "old", "middle", "name", "add", "say", "boulder", "goods", "measure",
+  ]
+  expect tab.texts(css(".tile:has(.flag) .caption")) == ["stone", "right (side)"]
+  expect tab.count(css(".relatives li:first-child .lit")) == 3
+
+  go_on(tab, "Next")
+  expect prompt(tab) == "stone" and tab.is_visible("Brought up by a mistake in “mouth”.")
+  go_on(tab, "Skip")
+  expect prompt(tab) == "right (side)"
+}
+
+test "what's waiting is still waiting after a reload" {
+  tab = open_tab("/")
+  hand_in(tab, without(model_of("木"), 0))
+  tab.reload()
+  expect prompt(tab) == "book, origin" and tab.is_visible("Brought up by a mistake in “tree”.")
+}
+
+test "a relative can be practiced at once" {
+  tab = open_tab("/")
+  hand_in(tab, without(model_of("木"), 0))
+  tab.click("Practice forest")
+  expect prompt(tab) == "forest" and strokes_on_pad(tab) == 0 and is_model_shown(tab)
+}
+
+test "a new character is shown, and comes back covered to be written from memory" {
+  tab = open_tab("/")
+  expect is_model_shown(tab)
+  meet_tree(tab)
+  expect prompt(tab) == "tree" and not is_model_shown(tab)
+  hand_in(tab, model_of("木"))
+  expect tab.texts(css(".standing")) == ["1 of 3 from memory"]
+
+  // The model is in view by now, so a second clean copy isn't from memory.
+  go_on(tab, "Try again")
+  hand_in(tab, model_of("木"))
+  expect tab.texts(css(".standing")) == ["1 of 3 from memory"]
+}
+
+test "after Show me, it can be traced, and doesn't count as from memory" {
+  tab = open_tab("/")
+  tab.click("Trace")
+  meet_tree(tab)
+  expect tab.count(css(".pad .faint")) == 0
+  tab.click("Show me")
+  expect tab.count(css(".pad .faint")) == 4
+  hand_in(tab, model_of("木"))
+  expect tab.texts(css(".standing")) == ["0 of 3 from memory"]
+}
+
+test "Skip throws away a half-written character" {
+  tab = open_tab("/")
+  write(tab, model_of("十"))
+  tab.click("Skip")
+  expect prompt(tab) == "mouth" and strokes_on_pad(tab) == 0
+}

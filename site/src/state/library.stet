@@ -1,0 +1,5 @@
+// The characters that can be asked for.
+import ../characters/catalog { built_in }
+import ../characters/character { Character }
+
+pub live all: List<Character> = built_in

@@ -1,0 +1,36 @@
+// The other characters that have a part in which a mistake was just made.
+import ../characters/character { Character }
+import ../state/drill
+import ../state/learner
+import ../state/library
+import ../study/reminders { relatives }
+import ./glyph { Glyph }
+
+pub view Relatives(character: Character, part: Str) {
+  live others = relatives(library.all, character, part).sorted_by(other => not is_waiting(other))
+
+  if not @others.is_empty() {
+    <section class="relatives" aria-label="Characters with “{part}”">
+      <h3>"The part " <em>"“{part}”"</em> " is in these too"</h3>
+      <ul class="tiles">
+        for other in @others {
+          <li>
+            <button
+              class="plain tile"
+              aria-label="Practice {other.meaning}"
+              on.click={drill.practice(other)}
+            >
+              <span class="paper"><Glyph character={other} lit={other.strokes_of(part)}/></span>
+              <span class="caption">{other.meaning}</span>
+              if is_waiting(other) { <span class="flag">"Coming up"</span> }
+            </button>
+          </li>
+        }
+      </ul>
+    </section>
+  }
+}
+
+fn is_waiting(character: Character) -> Bool {
+  learner.progress.reminders.any(one => one.id == character.id)
+}
