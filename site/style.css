@@ -159,3 +159,38 @@ h1, h2 { font-family: var(--font-heading); }
   .desk > .sheet { grid-area: auto; }
   .tools > .primary { min-width: 5rem; }
 }
+
+/* Buttons that are switched on and off, in a row that wraps */
+
+.chips { display: flex; flex-wrap: wrap; gap: 0.4rem; }
+
+.chip-button {
+  display: inline-flex;
+  flex: none;
+  gap: 0.35rem;
+  align-items: center;
+  justify-content: center;
+  width: auto;
+  min-width: 2.1rem;
+  min-height: 2.1rem;
+  padding: 0 0.7rem;
+  border: 1px solid var(--rule);
+  border-radius: 1.1rem;
+  background: var(--paper);
+  font-size: 0.875rem;
+}
+
+.chip-button:hover { border-color: var(--red-pen); }
+
+.chip-button[aria-pressed="true"] {
+  border-color: var(--red-pen);
+  background: color-mix(in srgb, var(--red-pen) 14%, var(--paper));
+  box-shadow: inset 0 0 0 1px var(--red-pen);
+}
+
+/* Screens that are read from top to bottom */
+
+.flow { max-width: 66rem; }
+.flow > section { border-color: var(--rule); }
+.flow h1 { font-size: 2rem; }
+.flow h2 { font-size: 1.35rem; }

@@ -1,3 +1,8 @@
-import ./views/practice { Practice }
+// Each screen gives its own address.
+import calls { CallError }
+import ./screens/character
+import ./screens/characters
+import ./screens/layout { Layout, NotFound }
+import ./screens/practice
 
-view Page() { <Practice/> }
+view UnknownAddress(error: CallError) at else in Layout { <NotFound what="page"/> }

@@ -3,16 +3,18 @@ import icons { Icon }
 import ../state/drill
 import ../state/library
 import ../study/progress { Attempt }
-import ./corrections { Corrections }
-import ./glyph { path_of }
-import ./marked_sheet { MarkedSheet }
-import ./pad { Pad }
-import ./prompt { Prompt }
-import ./relatives { Relatives }
+import ../views/corrections { Corrections }
+import ../views/glyph { path_of }
+import ../views/marked_sheet { MarkedSheet }
+import ../views/pad { Pad }
+import ../views/prompt { Prompt }
+import ../views/relatives { Relatives }
+import ./layout { Layout }
 
 var is_tracing = false
 
-pub view Practice() {
+view Practice() at "/" in Layout {
+  <title>"Kanji Stroke by Stroke"</title>
   <main class="desk">
     <Prompt key={drill.character.id} is_tracing={edit @is_tracing}/>
     <section class="sheet" aria-label="Your writing">
