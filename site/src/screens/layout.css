@@ -2,4 +2,4 @@
 .shell > header { border-color: var(--rule); }
 .brand { font-family: var(--font-heading); font-size: 1.15rem; }
 .seal { --ink: #fffdf8; --nib: 105; width: 1.75rem; padding: 0.3rem; border-radius: 4px; background: #c8401f; }
-nav a[aria-current] { color: var(--red-pen); }
+nav a[aria-current] { background: var(--paper); color: var(--red-pen); }

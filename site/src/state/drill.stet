@@ -12,7 +12,7 @@ const max_drawn = 40
 
 // `reminder` is the part whose mistake brought this character up. Once the model has been shown,
 // nothing more in this turn counts as written from memory.
-pub data Turn { character: Character, is_new: Bool, reminder: Text?, is_model_shown: Bool }
+pub data Turn { character: Character, reminder: Text?, is_model_shown: Bool }
 
 pub var turn = next_turn()
 pub var drawing = List<Line>()
@@ -27,7 +27,7 @@ fn next_turn() -> Turn { turn_for(learner.progress.next(library.all)) }
 fn turn_for(asked: Character) -> Turn {
   is_new = learner.progress.record(asked.id).tries() == 0
   reminder = learner.progress.reminders.first_where(one => one.id == asked.id)?.part
-  Turn { character: asked, is_new, reminder, is_model_shown: is_new }
+  Turn { character: asked, reminder, is_model_shown: is_new }
 }
 
 pub fn add_stroke(line: Line) {

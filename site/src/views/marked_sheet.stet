@@ -44,7 +44,7 @@ fn letter(at: Int) -> Text {
   if at < 26 { last } else { letter(at / 26 - 1) + last }
 }
 
-// Each tag goes at the start of its stroke, and moves along if an earlier one is there.
+// A tag goes at the start of a drawn stroke or the end of a missing one, unless another is there.
 fn tag_spots(found: [Fault], mark: Mark, shown: Overlay) -> List<Vector> {
   var spots = List<Vector>()
   for fault in found {
@@ -62,7 +62,10 @@ fn tag_spot(fault: Fault, mark: Mark, shown: Overlay) -> Vector {
     return Curve.of_line(shown.drawing[at]).before_start(52.0)
   }
 
-  if fault.stroke() is some(at) { return Curve.of_line(shown.model[at]).points[8] }
+  if fault.stroke() is some(at) {
+    return Curve.of_line(shown.model[at]).reversed().before_start(52.0)
+  }
+
   Vector { x: 60.0, y: 60.0 }
 }
 

@@ -40,7 +40,7 @@ view Standing() {
     <p class="reminder">"Brought up by a mistake in “{part}”."</p>
   }
   <p class="standing">
-    if drill.turn.is_new {
+    if @record.tries() == 0 {
       "New. Copy it now, and it will come back to be written from memory."
     } else {
       <Streak record={@record}/>

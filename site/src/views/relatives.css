@@ -1,4 +1,4 @@
-.relatives { display: grid; gap: 0.9rem; }
+.relatives { display: grid; gap: 1rem; margin-top: 0.5rem; }
 .relatives h3 { margin: 0; font-size: 1rem; font-weight: 600; }
 .relatives em { color: var(--red-pen); font-style: normal; }
 .relatives .tiles { --tile: 4.3rem; gap: 0.6rem 0.5rem; }
