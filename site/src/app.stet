@@ -4,5 +4,6 @@ import ./screens/character
 import ./screens/characters
 import ./screens/layout { Layout, NotFound }
 import ./screens/practice
+import ./screens/progress
 
 view UnknownAddress(error: CallError) at else in Layout { <NotFound what="page"/> }

@@ -13,7 +13,7 @@ import ../views/tile { Tiles }
 import ./layout { Layout, NotFound }
 
 view CharacterScreen(id: Text) at "/characters/{id}" in Layout {
-  if library.all.first_where(character => character.id == id) is some(character) {
+  if library.find(id) is some(character) {
     <title>"The character for “{character.meaning}”"</title>
     <main class="flow">
       <Introduction character={character}/>

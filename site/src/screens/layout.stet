@@ -1,6 +1,7 @@
 // The bar that's on every screen.
 import icons { Icon }
 import router
+import widgets/dialog
 import ../characters/catalog { built_in }
 import ../views/glyph { Glyph }
 
@@ -20,9 +21,13 @@ pub view Layout(children: view()) {
         <a href="/characters" aria-current={current("characters")}>
           <Icon name={icons.layout_grid}/>"Characters"
         </a>
+        <a href="/progress" aria-current={current("progress")}>
+          <Icon name={icons.chart_no_axes_column}/>"Progress"
+        </a>
       </nav>
     </header>
     children()
+    <dialog.ConfirmDialog/>
   </div>
 }
 

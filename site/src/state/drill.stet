@@ -64,6 +64,10 @@ pub fn move_on() {
   // After Try again, the character has already had its turn, and a miss should still come back
   // soon.
   if learner.progress.last != @character.id { learner.skip(@character.id) }
+  begin_next()
+}
+
+pub fn begin_next() {
   @turn = next_turn()
   clear()
 }

@@ -8,3 +8,4 @@ pub live progress = @saved.value
 
 pub fn add(attempt: Attempt, library: [Character]) { @saved.change(it => it.add(attempt, library)) }
 pub fn skip(id: Str) { @saved.change(it => it.skip(id)) }
+pub fn forget() { @saved.set(Progress {}) }
