@@ -6,4 +6,4 @@ import ./screens/layout { Layout, NotFound }
 import ./screens/practice
 import ./screens/progress
 
-view UnknownAddress(error: CallError) at else in Layout { <NotFound what="page"/> }
+view UnknownAddress(_: CallError) at else in Layout { <NotFound what="page"/> }

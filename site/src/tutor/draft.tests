@@ -1,0 +1,55 @@
+import ../characters/catalog { built_in }
+import ../marking/hand { handwritten, model_of }
+import ../marking/ink { Point, bounds }
+import ../marking/mark { mark }
+
+fn drawn(strokes: [Line]) -> Draft {
+  var draft = Draft("new")
+  for line in strokes { draft.add_stroke(line) }
+  (draft.meaning, draft.reading) = ("apricot", "anzu")
+  draft
+}
+
+test "a tutor's own drawing, and the learner's copy of it, are clean copies" {
+  for character in built_in {
+    drawing = handwritten(character.strokes, 4)
+    model = drawn(drawing).finish(built_in).strokes
+    expect mark(drawing, model).is_perfect() and mark(handwritten(model, 5), model).is_perfect()
+  }
+}
+
+test "a small, shaky stroke becomes a full-sized, straight one" {
+  shaky: Line = List.filled_by(401, i => Point { x: 500 + i, y: 100 + i % 2 })
+  model = drawn([shaky]).finish([]).strokes
+  expect model[0].size == 2 and bounds(model).left == 90 and bounds(model).right == 910
+}
+
+test "a draft isn't finished until it can be asked for" {
+  expect Draft("new").finish([]) fails Problem.no_strokes
+  var draft = drawn(model_of("十"))
+  draft.meaning = "\u{3000}"
+  expect draft.finish([]) fails Problem.no_meaning
+  (draft.meaning, draft.reading) = (" Tree", "")
+  expect draft.finish([]) fails Problem.no_reading
+  draft.reading = "ki · moku"
+  expect draft.finish(built_in) fails Problem.same_prompt
+  draft.add_part(" ", [])
+  expect draft.finish([]) fails Problem.unnamed_part
+  draft.rename_part(0, "Ten ")
+  expect draft.finish([]) fails Problem.empty_part
+  draft.toggle(0, 1)
+  draft.toggle(0, 0)
+  expect draft.finish([]).parts == [Part { name: "ten", strokes: [0, 1] }]
+}
+
+test "a character that's being changed doesn't clash with itself" {
+  expect Draft.of(built_in[0]).finish(built_in) succeeds
+}
+
+test "undoing a stroke takes it out of its parts" {
+  var draft = drawn(model_of("本"))
+  draft.add_part("tree", [0, 1, 2, 3])
+  draft.add_part("bar", [4])
+  draft.truncate(3)
+  expect draft.parts == [Part { name: "tree", strokes: [0, 1, 2] }]
+}
