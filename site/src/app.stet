@@ -5,5 +5,6 @@ import ./screens/characters
 import ./screens/layout { Layout, NotFound }
 import ./screens/practice
 import ./screens/progress
+import ./screens/tutor
 
 view UnknownAddress(_: CallError) at else in Layout { <NotFound what="page"/> }

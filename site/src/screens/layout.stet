@@ -2,6 +2,7 @@
 import icons { Icon }
 import router
 import widgets/dialog
+import widgets/toasts
 import ../characters/catalog { built_in }
 import ../views/glyph { Glyph }
 
@@ -24,10 +25,14 @@ pub view Layout(children: view()) {
         <a href="/progress" aria-current={current("progress")}>
           <Icon name={icons.chart_no_axes_column}/>"Progress"
         </a>
+        <a href="/tutor" aria-current={current("tutor")}>
+          <Icon name={icons.graduation_cap}/>"Tutor"
+        </a>
       </nav>
     </header>
     children()
     <dialog.ConfirmDialog/>
+    <toasts.ToastList/>
   </div>
 }
 

@@ -30,6 +30,14 @@ fn turn_for(asked: Character) -> Turn {
   Turn { character: asked, reminder, is_model_shown: is_new }
 }
 
+// A tutor may change or delete the character while it's being asked for, even from another tab.
+task follow_library {
+  restart on library.all
+
+  latest = library.find(@character.id) else return begin_next()
+  if latest != @character { practice(latest) }
+}
+
 pub fn add_stroke(line: Line) {
   if @attempt is none and not @is_full { @drawing.push(line) }
 }

@@ -1,7 +1,35 @@
-// The characters that can be asked for.
+// The characters that can be asked for: those that a tutor has added, and the built-in ones.
+import json { Json }
+import storage
 import ../characters/catalog { built_in }
 import ../characters/character { Character }
 
-pub live all: List<Character> = built_in
+data Added { characters: List<Character> = [] }
+Added is Json
+
+// A character that's already there keeps its place.
+fn Added.put(edit self, character: Character) {
+  match @characters.find_where(other => other.id == character.id) {
+    some(at) => @characters[at] = character
+    none => @characters.push(character)
+  }
+}
+
+live saved = storage.slot("characters", Added {})
+
+pub live added = @saved.value.characters
+
+// A tutor adds a character because it's needed, so it's introduced ahead of the built-in ones.
+pub live all: List<Character> = @added + built_in
 
 pub fn find(id: Str) -> Character? { @all.first_where(character => character.id == id) }
+
+// Returns false if the browser wouldn't keep them.
+pub fn save(characters: [Character]) -> Bool {
+  @saved.change(it => for character in characters { it.put(character) })
+  not @saved.has_failed
+}
+
+pub fn remove(id: Str) {
+  @saved.change(it => it.characters.retain(other => other.id != id))
+}

@@ -32,8 +32,12 @@ pub view Demonstration(character: Character) {
         style.animation-delay="{0.3 + F64(at) * seconds_a_stroke}s"
       />
     }
-    for at, spot in number_spots(character.strokes) key at {
-      <text class="stroke-number" x={spot.x.round()} y={spot.y.round()}>"{at + 1}"</text>
-    }
+    <StrokeNumbers strokes={character.strokes}/>
   </svg>
+}
+
+pub view StrokeNumbers(strokes: [Line]) {
+  for at, spot in number_spots(strokes) key at {
+    <text class="stroke-number" x={spot.x.round()} y={spot.y.round()}>"{at + 1}"</text>
+  }
 }

@@ -1,0 +1,104 @@
+import test_tabs { BrowserTab, css, open_tab, role, wait }
+import ../marking/hand { handwritten, model_of, strokes, without }
+import ../marking/ink { Line }
+import ../writing { corrections, hand_in, prompt, strokes_on_pad, write }
+
+with test_tabs
+
+// 杏 is a tree over a mouth.
+pub fn apricot() -> List<Line> {
+  strokes([
+    "14,24 86,22", "50,6 50,56", "48,25 10,55", "52,25 91,53",
+    "27,64 30,93", "28,65 74,64 70,92", "30,90 70,89",
+  ])
+}
+
+fn add(tab: BrowserTab, meaning: Str, drawing: [Line]) {
+  write(tab, drawing)
+  tab.type("Meaning", meaning)
+  tab.type("Reading", "yomi")
+  tab.click("Save character")
+}
+
+fn added(tab: BrowserTab) -> List<Text> { tab.texts(css(".added .caption")) }
+
+test "a tutor's character is kept, asked for, marked, and shares its part with others" {
+  set_time_limit(120s)
+  tab = open_tab("/tutor")
+  write(tab, apricot())
+  tab.click("Add a part")
+  tab.type("Name of part 1", "Mouth")
+  for stroke in 5..=7 { tab.click("Stroke {stroke} in part 1") }
+  expect tab.count(css(".picked")) == 3
+  add(tab, "apricot", [])
+  expect added(tab) == ["apricot"] and strokes_on_pad(tab) == 0 and tab.value("Meaning") == ""
+
+  tab.visit("/")
+  expect prompt(tab) == "apricot" and tab.is_visible("yomi")
+  hand_in(tab, without(apricot(), 6))
+  expect corrections(tab) == ["Stroke 7, the horizontal in “mouth”, is missing."]
+  expect tab.texts(css(".tile:has(.flag) .caption")) == ["mouth", "stone"]
+}
+
+test "a half-filled form says what it lacks, and loses nothing" {
+  tab = open_tab("/tutor")
+  expect tab.count(css(".alert")) == 0
+  tab.click("Save character")
+  expect tab.texts(css(".alert")) == ["Draw the character first."]
+  write(tab, model_of("十"))
+  expect tab.texts(css(".alert")) == ["Give it a meaning."]
+  tab.type("Meaning", "cross")
+  tab.click("Characters")
+  tab.click("Tutor")
+  expect strokes_on_pad(tab) == 2 and tab.value("Meaning") == "cross" and added(tab) == []
+}
+
+test "a character can be changed in place, and the drill follows" {
+  set_time_limit(120s)
+  tab = open_tab("/tutor")
+  add(tab, "cross", model_of("十"))
+  other = open_tab("/")
+  expect prompt(other) == "cross"
+  tab.click("Change cross")
+  tab.click("Undo stroke")
+  add(tab, "one", [])
+  expect added(tab) == ["one"] and prompt(other) == "one"
+  hand_in(other, strokes(["30,70 60,70"]))
+  expect other.is_visible("Clean copy. Nothing to correct.")
+}
+
+test "opening a character asks before it replaces unsaved work" {
+  tab = open_tab("/tutor")
+  add(tab, "cross", model_of("十"))
+  write(tab, model_of("三"))
+  tab.click("Change cross")
+  tab.click("Cancel")
+  expect strokes_on_pad(tab) == 3
+  wait(1s)
+  tab.click("Change cross")
+  tab.click("Discard")
+  expect strokes_on_pad(tab) == 2 and prompt(tab) == "Change “cross”"
+}
+
+test "a deleted character leaves the drill, and Undo brings it back" {
+  tab = open_tab("/tutor")
+  add(tab, "cross", model_of("十"))
+  other = open_tab("/")
+  tab.click("Delete cross")
+  expect added(tab) == [] and prompt(other) == "tree"
+  tab.click("Undo")
+  expect added(tab) == ["cross"]
+}
+
+test "if the browser can't keep a character, it stays on the pad" {
+  tab = open_tab("/tutor")
+  tab.set_storage_full(true)
+  add(tab, "cross", model_of("十"))
+  expect strokes_on_pad(tab) == 2 and not tab.is_visible("Saved “cross”.")
+  tab.set_storage_full(false)
+  wait(1s)
+  tab.click("Save character")
+  expect tab.is_visible("Saved “cross”.")
+  tab.reload()
+  expect added(tab) == ["cross"]
+}
