@@ -1,12 +1,12 @@
-import test_tabs { BrowserTab, css, open_tab, role, wait }
-import ../marking/hand { handwritten, model_of, strokes, without }
+import test_tabs { BrowserTab, css, open_tab, wait }
+import ../marking/hand { model_of, strokes, without }
 import ../marking/ink { Line }
 import ../writing { corrections, hand_in, prompt, strokes_on_pad, write }
 
 with test_tabs
 
 // 杏 is a tree over a mouth.
-pub fn apricot() -> List<Line> {
+fn apricot() -> List<Line> {
   strokes([
     "14,24 86,22", "50,6 50,56", "48,25 10,55", "52,25 91,53",
     "27,64 30,93", "28,65 74,64 70,92", "30,90 70,89",
@@ -38,6 +38,20 @@ test "a tutor's character is kept, asked for, marked, and shares its part with o
   hand_in(tab, without(apricot(), 6))
   expect corrections(tab) == ["Stroke 7, the horizontal in “mouth”, is missing."]
   expect tab.texts(css(".tile:has(.flag) .caption")) == ["mouth", "stone"]
+}
+
+test "known parts are suggested, and one press names each" {
+  tab = open_tab("/tutor")
+  write(tab, apricot())
+  expect tab.texts(css(".suggestion")) == ["Strokes 1–4 are “tree”", "Strokes 5–7 are “mouth”"]
+  tab.click("Strokes 5–7 are “mouth”")
+  expect tab.value("Name of part 1") == "mouth"
+  expect tab.texts(css(".part [aria-pressed=true]")) == ["5", "6", "7"]
+  expect tab.texts(css(".suggestion")) == ["Strokes 1–4 are “tree”"]
+  tab.click("Undo stroke")
+  expect tab.texts(css(".part [aria-pressed=true]")) == ["5", "6"]
+  tab.click("Remove part 1")
+  expect tab.count(css(".part")) == 0 and tab.count(css(".picked")) == 0
 }
 
 test "a half-filled form says what it lacks, and loses nothing" {

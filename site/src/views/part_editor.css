@@ -5,3 +5,5 @@
 .part .chips { gap: 0.3rem; align-items: center; font-size: 0.875rem; }
 .part .chips > span { margin-inline-end: 0.3rem; }
 .part .chip-button { padding: 0; }
+.parts > .row { --gap: 0.4rem; }
+.suggestion { color: var(--red-pen); }

@@ -6,12 +6,18 @@ import ../characters/families { families }
 import ../state/library
 import ../state/workshop
 import ../tutor/draft { part_name }
+import ../tutor/recognition { suggested_parts }
 
 // `active` is the part that was last touched, whose strokes are picked out on the pad.
 pub view PartEditor(edit active: Size?) {
-  fn add_part() {
+  // These are apart from the rest of the draft, so that typing a meaning doesn't start a search.
+  live strokes = workshop.draft.strokes
+  live parts = workshop.draft.parts
+  live suggestions = suggested_parts(@strokes, @parts, library.all)
+
+  fn add_part(name: Str, its_strokes: [Size]) {
     @active = workshop.draft.parts.size
-    workshop.change(it => it.add_part("", []))
+    workshop.change(it => it.add_part(name, its_strokes))
   }
 
   <fieldset class="parts">
@@ -31,11 +37,17 @@ pub view PartEditor(edit active: Size?) {
       </div>
     }
     <div class="row">
+      for part in @suggestions key part.strokes[0] {
+        <button type="button" class="small suggestion" on.click={add_part(part.name, part.strokes)}>
+          <Icon name={icons.sparkles}/>
+          "Strokes {part.strokes[0] + 1}–{part.strokes[0] + part.strokes.size} are “{part.name}”"
+        </button>
+      }
       <button
         type="button"
         class="small"
         disabled={workshop.draft.strokes.is_empty()}
-        on.click={add_part()}
+        on.click={add_part("", [])}
       >
         <Icon name={icons.plus}/>"Add a part"
       </button>
