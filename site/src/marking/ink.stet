@@ -16,6 +16,10 @@ pub Point is Ordered
 // The points of one stroke, in the order that the pen passed them.
 pub type Line = List<Point> where it.size >= 1
 
+pub fn is_on_pad(lines: [Line]) -> Bool {
+  lines.all(line => line.all(point => 0 <= point.x <= pad_size and 0 <= point.y <= pad_size))
+}
+
 pub data Bounds { left: Coordinate, top: Coordinate, right: Coordinate, bottom: Coordinate }
 
 pub fn Bounds.width(self) -> Int { @right - @left }

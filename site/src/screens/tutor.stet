@@ -4,6 +4,7 @@ import ../characters/character { max_strokes }
 import ../state/library
 import ../state/workshop
 import ../views/glyph { Glyph, StrokeNumbers, path_of }
+import ../views/handout_buttons { HandoutButtons }
 import ../views/pad { Pad }
 import ../views/part_editor { PartEditor }
 import ./layout { Layout }
@@ -95,7 +96,7 @@ view ModelSheet(active_part: Size?) {
 
 view AddedCharacters() {
   <section class="added">
-    <h2>"Characters you’ve added"</h2>
+    <header><h2>"Added characters"</h2><HandoutButtons/></header>
     if library.added.is_empty() {
       <p class="muted">
         "None yet. They’re kept in this browser, and are the next new characters in the drill."

@@ -116,3 +116,19 @@ test "if the browser can't keep a character, it stays on the pad" {
   tab.reload()
   expect added(tab) == ["cross"]
 }
+
+test "a file carries the characters to a learner's browser, and opening it twice adds them once" {
+  tutor = open_tab("/tutor")
+  expect tutor.is_disabled("Download for a learner")
+  add(tutor, "cross", model_of("十"))
+  tutor.click("Download for a learner")
+
+  learner = open_tab("/tutor", browser: "learner")
+  learner.add_file("notes.json", "application/json", "[1, 2]")
+  learner.add_file("handout.json", "application/json", tutor.downloads()[0].body)
+  learner.type(css("input[type=file]"), "notes.json")
+  expect learner.is_visible("That isn’t a file of characters from this page.")
+    and added(learner) == []
+  for _ in 0..2 { learner.type(css("input[type=file]"), "handout.json") }
+  expect learner.is_visible("Took in 1 character.") and added(learner) == ["cross"]
+}

@@ -1,7 +1,7 @@
 // A character that a tutor is drawing or changing.
 import unicode
 import ../characters/character { Character, Part, max_strokes }
-import ../marking/ink { Line }
+import ../marking/ink { Line, is_on_pad }
 import ./tidy { tidied }
 
 pub type Draft {
@@ -10,6 +10,8 @@ pub type Draft {
   pub reading: Text = "",
   pub readonly strokes: List<Line> = [],
   pub readonly parts: List<Part> = [],
+  // Tidying rounds, so doing it again at each save would wear a model away.
+  is_tidy: Bool = false,
 }
   claim @strokes.size <= max_strokes
   // A part never names a stroke that has been undone.
@@ -30,7 +32,7 @@ pub fn Draft.new(id: Str) -> Draft { Draft { id } }
 
 pub fn Draft.of(character: Character) -> Draft {
   Character { id, meaning, reading, strokes, parts } = character
-  Draft { id, meaning, reading, strokes, parts }
+  Draft { id, meaning, reading, strokes, parts, is_tidy: is_on_pad(strokes) }
 }
 
 pub fn Draft.is_blank(self) -> Bool {
@@ -40,7 +42,9 @@ pub fn Draft.is_blank(self) -> Bool {
 pub fn Draft.is_full(self) -> Bool { @strokes.size == max_strokes }
 
 pub fn Draft.add_stroke(edit self, line: Line) {
-  if not @is_full() { @strokes.push(line) }
+  if @is_full() { return }
+  @strokes.push(line)
+  @is_tidy = false
 }
 
 // Keeps the first strokes. A part that loses all of its strokes goes with them.
@@ -55,6 +59,7 @@ pub fn Draft.truncate(edit self, count: Size) {
 
   @parts = kept
   @strokes.truncate(count)
+  @is_tidy = false
 }
 
 pub fn Draft.add_part(edit self, name: Str, strokes: [Size]) {
@@ -95,7 +100,7 @@ pub fn Draft.finish(self, library: [Character]) -> Character fails Problem {
     id: @id,
     meaning: unicode.trim(@meaning),
     reading: unicode.trim(@reading),
-    strokes: tidied(@strokes),
+    strokes: if @is_tidy { @strokes } else { tidied(@strokes) },
     parts: @parts.map(part => Part {
       name: part_name(part.name),
       strokes: each_once(part.strokes),

@@ -1,0 +1,37 @@
+import ../characters/catalog { built_in }
+import ../characters/character { Part }
+import ../marking/hand { named }
+
+fn tutors(number: Int, meaning: Str) -> Character {
+  draft = Draft.of(Character {
+    ..named("休"),
+    id: "00000000-0000-4000-8000-00000000000{number}",
+    meaning,
+  })
+
+  draft.finish([]) catch _ { panic("the draft is complete") }
+}
+
+test "a handout reads back, also where its characters are already in the library" {
+  characters = [tutors(1, "nap"), tutors(2, "pause")]
+  expect read_handout(write_handout(characters), built_in + characters)
+    == Contents { accepted: characters }
+}
+
+test "a character is left out if it has a built-in one's id, or any other's prompt" {
+  characters = [
+    Character { ..named("木"), meaning: "wood" },
+    tutors(1, "rest"),
+    tutors(2, "nap"),
+    tutors(3, "Nap"),
+  ]
+  expect read_handout(write_handout(characters), built_in)
+    == Contents { accepted: [tutors(2, "nap")], refused: 3 }
+}
+
+test "a damaged file is refused whole" {
+  text = write_handout([tutors(1, "nap")])
+  expect read_handout(text[..text.size - 1], []) is none
+  expect read_handout(text.replace("[2,3,4,5]", "[2,3,4,6]"), []) is none
+  expect read_handout(`{"turn": 3}`, []) is none
+}

@@ -1,0 +1,41 @@
+// Downloads the added characters as a file, and opens such a file.
+import browser
+import icons { Icon }
+import uploads
+import widgets/toasts
+import ../state/library
+import ../tutor/handout { read_handout, write_handout }
+
+// A browser keeps about this much for a page, so a larger file can't be a handout.
+const largest_file = 5_000_000
+
+pub view HandoutButtons() {
+  <div class="row">
+    <button disabled={library.added.is_empty()} on.click={download()}>
+      <Icon name={icons.download}/>"Download for a learner"
+    </button>
+    <uploads.FileButton accept=".json" on.files={for file in value { open(file) }}>
+      <Icon name={icons.folder_open}/>"Open a tutor’s file"
+    </uploads.FileButton>
+  </div>
+}
+
+fn download() {
+  Files.download(File([write_handout(library.added)], "kanji-handout.json"))
+}
+
+action open(file: File) {
+  queue if running
+
+  text = if Files.size(file) <= largest_file { await Files.read_text(file) } else { none }
+  contents = read_handout(text else "", library.all)
+    else return toasts.show("That isn’t a file of characters from this page.", kind: :error)
+
+  if not library.save(contents.accepted) { return }
+  summary = "Took in {contents.accepted.size.with_noun("character", "characters")}."
+  if contents.refused == 0 { return toasts.show(summary, kind: :success) }
+  toasts.show(
+    "{summary} Left out {contents.refused} as incomplete or already here.",
+    kind: :warning,
+  )
+}
