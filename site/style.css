@@ -19,7 +19,7 @@
 
 html, body { background: var(--desk); }
 
-button:not(.primary, .ghost, .plain, .link, .danger), .button:not(.primary) {
+:is(.tools, .row, main > header) > button:not(.primary, .ghost) {
   background: var(--paper);
   box-shadow: inset 0 0 0 1px var(--rule);
 }
@@ -158,6 +158,8 @@ h1, h2 { font-family: var(--font-heading); }
 
   .desk > .sheet { grid-area: auto; }
   .tools > .primary { min-width: 5rem; }
+  .invitation { font-size: 42px; }
+  .tiles { --tile: 4.75rem; }
 }
 
 /* Buttons that are switched on and off, in a row that wraps */

@@ -67,3 +67,17 @@ test "a full pad says so, and takes no more strokes" {
   expect strokes_on_pad(tab) == 40
     and tab.is_visible("The pad is full. Undo a stroke, or clear it.")
 }
+
+test "every screen fits a phone, and the first correction is in view" {
+  set_time_limit(120s)
+  tab = open_tab("/")
+  tab.resize(360, 740)
+  hand_in(tab, model_of("木").reversed())
+  first = tab.bounding_box(css(".corrections li:first-child"))
+  expect first.y + first.height <= tab.bounding_box(css("nav")).y
+  expect not tab.overflows_horizontally(css("html"))
+  for address in ["/", "/characters", "/characters/森", "/progress", "/tutor"] {
+    tab.visit(address)
+    expect not tab.overflows_horizontally(css("html"))
+  }
+}

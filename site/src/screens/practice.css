@@ -5,3 +5,11 @@
 .advice div { display: grid; grid-template-columns: 5.5rem 1fr; }
 .advice dt { margin: 0; color: var(--red-pen); font-size: inherit; font-weight: 600; }
 .advice dd { margin: 0; color: var(--muted-foreground); }
+
+/* On a phone the sheet shrinks once it's marked, so that the corrections are in view. */
+@media (max-width: 48rem) {
+  .desk > .sheet.returned { grid-template-columns: minmax(0, 13.5rem) minmax(7.5rem, 1fr); align-items: end; }
+  .returned .tools { flex-direction: column; }
+  .returned .tools > .end { margin: 0; }
+  .margin { gap: 0.7rem; padding-top: 0.8rem; }
+}

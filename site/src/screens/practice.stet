@@ -17,7 +17,7 @@ view Practice() at "/" in Layout {
   <title>"Kanji Stroke by Stroke"</title>
   <main class="desk">
     <Prompt key={drill.character.id} is_tracing={edit @is_tracing}/>
-    <section class="sheet" aria-label="Your writing">
+    <section class="sheet" class.returned={drill.attempt is not none} aria-label="Your writing">
       if drill.attempt is some(attempt) {
         <div class="paper">
           <MarkedSheet

@@ -36,7 +36,10 @@ view ProgressScreen() at "/progress" in Layout {
     } else {
       <Scores record={totals(learner.progress, library.all)}/>
       <Troubles/>
-      <section><h2>"By character"</h2><RecordTable written={@written}/></section>
+      <section>
+        <h2>"By character"</h2>
+        <div class="paper ledger"><RecordTable written={@written}/></div>
+      </section>
     }
   </main>
 }

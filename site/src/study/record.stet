@@ -11,6 +11,7 @@ pub Tally is Json
 
 pub fn Tally.judged(self) -> Int { @right + @wrong }
 
+// It's rounded down, so that 100% means no mistake at all.
 pub fn Tally.percent(self) -> Int? {
   if @judged() == 0 { none } else { 100 * @right / @judged() }
 }

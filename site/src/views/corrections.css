@@ -22,3 +22,8 @@
 
 .lookalike { display: flex; gap: 0.75rem; align-items: center; margin: 0; }
 .lookalike .paper { flex: none; width: 3rem; padding: 0.2rem; }
+
+@media (max-width: 48rem) {
+  .verdicts { gap: 0.25rem; }
+  .verdicts li { gap: 0.2rem; padding-inline: 0.35rem 0.5rem; font-size: 0.8rem; }
+}

@@ -7,3 +7,7 @@
 
 .tag circle { fill: var(--paper); stroke: var(--red-pen); stroke-width: 5; }
 .tag text { fill: var(--red-pen); font-size: 34px; font-weight: 700; text-anchor: middle; dominant-baseline: central; }
+
+@media (max-width: 48rem) {
+  .tag > * { scale: 1.45; }
+}

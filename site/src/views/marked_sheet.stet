@@ -7,7 +7,7 @@ import ../review/fault { Fault, faults }
 import ../review/overlay { Overlay, overlay }
 import ./glyph { Guides, path_of }
 
-const tag_spacing = 62.0
+const tag_spacing = 80.0
 
 pub view MarkedSheet(mark: Mark, model: [Line], drawing: [Line]) {
   live shown = overlay(drawing, model, mark)
@@ -48,7 +48,7 @@ fn letter(at: Int) -> Text {
 fn tag_spots(found: [Fault], mark: Mark, shown: Overlay) -> List<Vector> {
   var spots = List<Vector>()
   for fault in found {
-    var spot = tag_spot(fault, mark, shown).kept_on_pad(35.0)
+    var spot = tag_spot(fault, mark, shown).kept_on_pad(48.0)
     step = if spot.y < 500.0 { tag_spacing } else { -tag_spacing }
     while spots.any(other => (other - spot).length() < tag_spacing - 1.0) { spot.y += step }
     spots.push(spot)

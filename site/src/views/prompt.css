@@ -27,6 +27,6 @@
 @media (max-width: 48rem) {
   .prompt { gap: 0.75rem; }
   .question h1 { font-size: 1.9rem; }
-  .model { width: 8.75rem; min-height: 11rem; }
+  .model { --number-size: 92px; width: 8.75rem; min-height: 11rem; }
   .model-tools button { padding-inline: 0.2rem; }
 }
