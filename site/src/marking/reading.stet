@@ -52,6 +52,11 @@ pub fn read_ink(ink: [Line], model: [Line]) -> Reading {
     model: targets[pair.model],
   })
 
+  flawed = misshapen(matches)
+
+  // A misshapen stroke can drag the placement out of proportion, so that's only trusted without
+  // one.
+  is_placement_trusted = flawed.is_empty() and not pairs.is_empty()
   Reading {
     pairs,
     extra: left_out(ink.size, pairs.map(pair => pair.drawn)),
@@ -59,8 +64,8 @@ pub fn read_ink(ink: [Line], model: [Line]) -> Reading {
     backward: pairs
       .filter(pair => runs_backward(placed[pair.drawn], targets[pair.model]))
       .map(pair => pair.model),
-    misshapen: misshapen(matches),
-    stretch: if pairs.is_empty() { none } else { stretch(placement) },
+    misshapen: flawed,
+    stretch: if is_placement_trusted { stretch(placement) } else { none },
     placement,
   }
 }

@@ -99,3 +99,7 @@ test "a character that's stretched is told so once, and its strokes aren't blame
   tall: List<Line> = model_of("休").map(line => line.map(p => Point { x: p.x, y: 2 * p.y }))
   expect (mark(tall, model_of("休")).stretch, flaws(tall, "休")) == (:too_narrow, [])
 }
+
+test "bars of the wrong lengths aren't taken for a stretched character" {
+  expect mark(handwritten(model_of("士"), 1), model_of("土")).stretch is none
+}
