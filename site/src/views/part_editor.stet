@@ -57,6 +57,10 @@ pub view PartEditor(edit active: Size?) {
 
 view PartRow(index: Size, part: Part) {
   live known = families(library.all).map(family => family.part)
+  live typed = part_name(part.name)
+
+  // Once a name is complete, the list closes, since it would cover the strokes.
+  live options = if @known.has(@typed) { [] } else { @known.filter(name => name.contains(@typed)) }
 
   <div class="part-name">
     <combobox.Combobox
@@ -64,7 +68,8 @@ view PartRow(index: Size, part: Part) {
       placeholder="Its name, such as tree"
       maxlength="24"
       text={part.name}
-      options={@known.filter(name => name.contains(part_name(part.name)))}
+      options={@options}
+      no_options=""
       on.input={workshop.change(it => it.rename_part(index, value))}
       on.pick={workshop.change(it => it.rename_part(index, value))}
     >
