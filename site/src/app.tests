@@ -81,3 +81,28 @@ test "every screen fits a phone, and the first correction is in view" {
     expect not tab.overflows_horizontally(css("html"))
   }
 }
+
+test "the keys undo, check, try again and move on, each only when its button could" {
+  tab = open_tab("/")
+  tab.press("c")
+  tab.press("n")
+  expect prompt(tab) == "tree" and verdicts(tab) == []
+  write(tab, model_of("本"))
+  tab.press("ctrl+z")
+  tab.press("r")
+  tab.press("c")
+  expect tab.is_visible("Clean copy. Nothing to correct.")
+  tab.press("r")
+  expect strokes_on_pad(tab) == 0 and verdicts(tab) == []
+  hand_in(tab, model_of("木"))
+  tab.press("n")
+  expect prompt(tab) == "mouth"
+}
+
+test "the keys still work after coming back from another screen" {
+  tab = open_tab("/characters")
+  tab.click("Practice")
+  write(tab, model_of("木"))
+  tab.press("c")
+  expect tab.is_visible("Clean copy. Nothing to correct.")
+}

@@ -1,6 +1,9 @@
 .margin { display: grid; gap: 0.9rem; align-content: start; padding-top: 1.1rem; border-top: 1px solid var(--rule); }
 .margin :global(h2) { margin: 0; font-size: 1.35rem; }
 
+.keys { margin: 0; color: var(--muted-foreground); font-size: 0.8rem; text-align: center; }
+.keys > span { display: inline-flex; gap: 0.35rem; align-items: center; margin-inline: 0.6rem; }
+
 .advice { display: grid; gap: 0.55rem; margin: 0; }
 .advice div { display: grid; grid-template-columns: 5.5rem 1fr; }
 .advice dt { margin: 0; color: var(--red-pen); font-size: inherit; font-weight: 600; }

@@ -1,5 +1,6 @@
 // The drill: a prompt, the pad, and the corrections.
 import icons { Icon }
+import widgets/shortcuts { Command }
 import ../state/drill
 import ../state/library
 import ../study/progress { Attempt }
@@ -11,11 +12,36 @@ import ../views/prompt { Prompt }
 import ../views/relatives { Relatives }
 import ./layout { Layout }
 
+type Step = undo | check | retry | next
+
 var is_tracing = false
+var listener = shortcuts.Listener()
+
+live commands: List<Command<Step>> = if drill.attempt is none {
+  [
+    Command { id: :undo, label: "Undo", keys: "mod+z" },
+    Command { id: :check, label: "Check", keys: "c" },
+  ]
+} else {
+  [
+    Command { id: :retry, label: "Try again", keys: "r" },
+    Command { id: :next, label: "Next", keys: "n" },
+  ]
+}
+
+fn press(key: KeyEvent) {
+  step = @listener.press(key, @commands) else return
+  match step {
+    :undo => drill.undo()
+    :check => drill.check()
+    :retry => drill.clear()
+    :next => drill.move_on()
+  }
+}
 
 view Practice() at "/" in Layout {
   <title>"Kanji Stroke by Stroke"</title>
-  <main class="desk">
+  <main class="desk" on.keydown={press(event)}>
     <Prompt key={drill.character.id} is_tracing={edit @is_tracing}/>
     <section class="sheet" class.returned={drill.attempt is not none} aria-label="Your writing">
       if drill.attempt is some(attempt) {
@@ -31,6 +57,11 @@ view Practice() at "/" in Layout {
         <div class="paper"><BlankSheet key={drill.character.id}/></div>
         <WritingButtons/>
       }
+      <p class="keys wide-only">
+        for command in @commands key command.id {
+          <span><shortcuts.KeyCaps keys={command.keys}/>{command.label}</span>
+        }
+      </p>
     </section>
     <section class="margin" aria-label="Notes" aria-live="polite">
       if drill.attempt is some(attempt) { <Notes attempt={attempt}/> } else { <Advice/> }
