@@ -66,7 +66,7 @@ pub const inch = drawn(["10,34 90,32", "66,8 66,92 50,85", "26,51 ~35,58 40,68"]
 pub const lid = drawn(["50,7 50,25", "10,27 90,25"]).named("lid")
 
 pub const speech = joined([
-  drawn(["38,9 62,9", "11,24 89,23", "29,39 71,38", "29,53 71,52"]),
+  drawn(["44,6 57,13", "11,24 89,23", "29,39 71,38", "29,53 71,52"]),
   mouth.within(27, 67, 73, 93),
 ]).named("speech")
 

@@ -27,6 +27,33 @@ test "ordinary handwriting is marked perfect" {
   expect refused == []
 }
 
+// These were written out apart from the models, with a beginner's square corners and straight
+// sweeps.
+const plain_writing = [
+  ("口", "30,25 30,75 | 30,25 70,25 70,75 | 30,75 70,75"),
+  ("人", "50,15 15,85 | 45,35 85,85"),
+  ("木", "15,30 85,30 | 50,10 50,90 | 50,30 15,90 | 50,30 85,90"),
+  ("川", "25,15 25,85 | 50,15 50,85 | 75,15 75,85"),
+  ("三", "25,30 75,30 | 30,50 70,50 | 15,70 85,70"),
+  ("十", "17,52 15,50 85,50 83,47 | 47,13 50,15 50,85 53,82"),
+  ("火", "22,30 32,48 | 78,30 66,48 | 50,12 50,50 15,88 | 50,50 85,88"),
+  ("女", "45,10 28,60 80,88 | 68,38 ~60,75 20,90 | 12,38 88,38"),
+  ("力", "20,35 78,35 72,85 60,80 | 48,12 45,50 18,88"),
+  ("文", "47,8 53,22 | 15,28 85,28 | 70,30 18,88 | 30,30 84,88"),
+  ("休", "35,15 10,50 | 24,33 24,88 | 42,35 92,35 | 67,12 67,88 | 67,35 42,72 | 67,35 92,72"),
+  (
+    "言",
+    "45,5 55,15 | 15,22 85,22 | 30,36 70,36 | 30,50 70,50 | 30,64 30,90 | 30,64 70,64 70,90 | 30,90 70,90",
+  ),
+]
+
+test "plain writing that doesn't copy the model's hand is marked perfect" {
+  for (id, notation) in plain_writing {
+    drawing = strokes(notation.split('|').list())
+    expect (id, mark(drawing, model_of(id)).is_perfect()) == (id, true)
+  }
+}
+
 test "no character passes for another" {
   set_time_limit(120s)
   for asked in built_in {

@@ -8,7 +8,7 @@ import ./stroke_kind { course_of, kind_of }
 
 pub fn describe(fault: Fault, character: Character, drawing: [Line]) -> Text {
   match fault {
-    :missing(at) => "{subject(character, at)} is missing."
+    :missing(at) => "{subject(character, at)} is missing.{corner_hint(character, at)}"
     :extra(at) => "Your {ordinal(at + 1)} stroke, a {kind_of(drawing, at).label}, is extra."
     :misordered(slip) => "{subject(character, slip.stroke)} {describe_turn(slip)}"
     :backward(at) =>
@@ -32,6 +32,11 @@ fn subject(character: Character, at: Size) -> Text {
   }
 
   "Stroke {at + 1}, the {kind_of(character.strokes, at).label}{place},"
+}
+
+// A beginner who lifts the pen at a corner can't see what's missing, since all the ink is there.
+fn corner_hint(character: Character, at: Size) -> Str {
+  if kind_of(character.strokes, at) == :turning { " It turns without lifting the pen." } else { "" }
 }
 
 fn describe_turn(slip: Misorder) -> Text {

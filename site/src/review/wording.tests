@@ -26,6 +26,15 @@ test "a missing stroke is named with its part, and an extra one by when it was d
   expect corrections(model_of("本"), "木") == ["Your 5th stroke, a horizontal, is extra."]
 }
 
+test "a corner that's written as two strokes is explained" {
+  expect corrections(strokes(["30,30 30,70", "30,30 70,30", "70,30 70,70", "30,70 70,70"]), "口")
+    == [
+      "Stroke 2, the turning stroke, is missing. It turns without lifting the pen.",
+      "Your 2nd stroke, a horizontal, is extra.",
+      "Your 3rd stroke, a vertical, is extra.",
+    ]
+}
+
 test "a correction says what to do instead" {
   [a, b, c, d] = model_of("木") else panic("a tree has four strokes")
   expect corrections([b, a, c, d], "木")
