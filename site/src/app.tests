@@ -106,3 +106,15 @@ test "the keys still work after coming back from another screen" {
   tab.press("c")
   expect tab.is_visible("Clean copy. Nothing to correct.")
 }
+
+test "pressing things at random breaks nothing" {
+  set_time_limit(120s)
+  tab = open_tab("/")
+  hand_in(tab, without(model_of("木"), 0))
+  tab.run_random_steps(40)
+  tab.visit("/tutor")
+  write(tab, model_of("古"))
+  tab.run_random_steps(40)
+  tab.visit("/")
+  expect tab.is_visible("Write the character for")
+}

@@ -12,7 +12,12 @@ const max_drawn = 40
 
 // `reminder` is the part whose mistake brought this character up. Once the model has been shown,
 // nothing more in this turn counts as written from memory.
-pub data Turn { character: Character, reminder: Text?, is_model_shown: Bool }
+pub data Turn {
+  character: Character,
+  reminder: Text?,
+  is_model_shown: Bool,
+  was_checked: Bool = false,
+}
 
 pub var turn = next_turn()
 pub var drawing = List<Line>()
@@ -65,13 +70,14 @@ pub fn check() {
 
   learner.add(checked, library.all)
   @attempt = checked
+  @turn.was_checked = true
   show_model()
 }
 
 pub fn move_on() {
   // After Try again, the character has already had its turn, and a miss should still come back
   // soon.
-  if learner.progress.last != @character.id { learner.skip(@character.id) }
+  if not @turn.was_checked { learner.skip(@character.id) }
   begin_next()
 }
 

@@ -84,3 +84,14 @@ test "Skip throws away a half-written character" {
   tab.click("Skip")
   expect prompt(tab) == "mouth" and strokes_on_pad(tab) == 0
 }
+
+test "Next isn't taken for a skip when another tab has been used in between" {
+  set_time_limit(120s)
+  (tab, other) = (open_tab("/"), open_tab("/characters/川"))
+  hand_in(tab, model_of("木"))
+  other.click("Write it")
+  hand_in(other, model_of("川"))
+  go_on(tab, "Next")
+  for _ in 0..2 { go_on(tab, "Skip") }
+  expect prompt(tab) == "tree"
+}
