@@ -1,4 +1,5 @@
 // A mark as a list of corrections, each under one of the four headings that are tracked separately.
+import ../marking/ink { Line }
 import ../marking/mark { Mark }
 import ../marking/order { Misorder }
 import ../marking/shape { Misshape, Stretch }
@@ -66,4 +67,18 @@ pub fn verdict(mark: Mark, aspect: Aspect) -> Verdict {
   }
 
   if mark.pairs.size >= pairs_needed or mark.is_perfect() { :right } else { :unjudged }
+}
+
+// The brief's own rule, from the pad to the list of corrections.
+pub proof fn out_of_order_is_only_that(correct: [Line], shuffled: [Line], model: [Line]) {
+  require is_permutation(correct, shuffled)
+  claim if mark.mark(correct, model) returns first {
+    if mark.mark(shuffled, model) returns second {
+      if first.is_perfect() {
+        every fault in faults(second) { fault.aspect() == :order }
+      }
+    }
+  }
+
+  mark.order_counts_only_as_order(correct, shuffled, model)
 }

@@ -1,5 +1,5 @@
 import ../marking/hand { model_of, without }
-import ../marking/ink { Line, Point }
+import ../marking/ink { Point }
 import ../marking/mark { mark }
 
 fn verdicts(drawing: [Line], id: Str) -> List<Verdict> {
