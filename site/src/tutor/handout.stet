@@ -15,9 +15,10 @@ pub data Contents { accepted: List<Character> = [], refused: Size = 0 }
 // drawn here, and needs a tutor's kind of id, so that it can't stand in for a built-in one.
 pub fn read_handout(text: Str, library: [Character]) -> Contents? {
   handout = try json.try_decode<Handout>(text)
-  var contents = Contents {}
+  var contents = Contents {}, known = library.list()
   for character in handout.characters {
-    if admitted(character, library + contents.accepted) is some(checked) {
+    if admitted(character, known) is some(checked) {
+      known.push(checked)
       contents.accepted.push(checked)
     } else {
       contents.refused += 1
