@@ -86,6 +86,7 @@ proof fn point_follows(point: Point, image: Point, zoom: Zoom, from: Bounds, to:
   require carries(zoom, point, image), carries_box(zoom, from, to)
   claim fit(point, from) == fit(image, to)
 
+  // The box grows by the same ratio as the distances in it, so each fraction stays the same.
   prove zoom.down * to.extent() == zoom.up * from.extent()
 
   ratio_is_kept(

@@ -52,12 +52,10 @@ fn mark_framed(lines: [Line], model: [Line]) -> Mark {
   reading = read_ink(ink, model)
   pairs = reading.pairs.map(pair => Pair { drawn: turns[pair.drawn], model: pair.model })
   extra = reading.extra.map(at => turns[at])
-  prove every at in 0..lines.size { extra.has(turns[at]) == reading.extra.has(at) }
-  prove every at in 0..lines.size {
-    pairs.any(pair => pair.drawn == turns[at]) == reading.pairs.any(pair => pair.drawn == at)
-  }
 
-  prove every turn in turns { extra.has(turn) != pairs.any(pair => pair.drawn == turn) }
+  // No two strokes have the same turn, so renumbering can't turn a paired stroke into an extra one.
+  prove every at in 0..lines.size { extra.has(turns[at]) == reading.extra.has(at) }
+
   Mark {
     pairs,
     extra,

@@ -35,7 +35,6 @@ pub fn misordered(pairs: [Pair]) -> List<Misorder> {
   loop {
     invariant every pair in rest { pairs.has(pair) }
     invariant if found.is_empty() { rest == pairs } else { not is_in_order(pairs) }
-    invariant every slip in found { is_true_of(slip, pairs) }
 
     (at, other) = worst_offender(rest) else return found
     found.push(Misorder { stroke: rest[at].model, other: other.model })

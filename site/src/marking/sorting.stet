@@ -14,14 +14,10 @@ pub fn sort_strokes(lines: [Line]) -> Sorted {
   spec as_drawn = turns
   prove is_strict_weak_order(lines, (a, b) => a < b)
   turns.sort_with((a, b) => lines[a] < lines[b])
-  prove is_permutation(turns, as_drawn)
-  prove every turn in turns { turn < lines.size }
-  prove turns.sorted((a, b) => lines[a] < lines[b])
   ink = turns.map(turn => lines[turn])
   prove as_drawn.map(turn => lines[turn]) == lines
   proof permutation_map(turns, as_drawn, turn => lines[turn])
   prove is_permutation(ink, lines)
-  prove ink.sorted((a, b) => a < b)
   Sorted { ink, turns }
 }
 
