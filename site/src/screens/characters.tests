@@ -26,6 +26,21 @@ test "a character's screen goes through its strokes, and lists its relatives" {
   expect tab.texts(css("a .caption")) == ["rice field", "farm plot", "power", "add"]
 }
 
+test "the model is written and numbered in order, and each step shows where the pen comes down" {
+  tab = open_tab("/characters/十")
+  (first, second) = (css(".writing:nth-of-type(4)"), css(".writing:nth-of-type(5)"))
+  expect tab.attribute(first, "d") == "M 100 470 L 900 450"
+  expect (tab.attribute(first, "style") else "").contains("0.3s")
+  expect (tab.attribute(second, "style") else "").contains("0.85")
+  expect tab.texts(css(".stroke-number")) == ["1", "2"]
+  expect tab.attribute(css(".steps li:first-child .pen-down"), "cx") == "100"
+}
+
+test "a part's button shows it in its simplest character" {
+  tab = open_tab("/characters")
+  expect tab.count(css(`[aria-label="Part: tree"] .ink`)) == 4
+}
+
 test "Write it starts the drill on that character, and its screen then has its record" {
   tab = open_tab("/characters/十")
   expect tab.count(css(".scores")) == 0

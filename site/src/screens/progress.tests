@@ -41,6 +41,7 @@ test "the totals add up each heading over the characters" {
     "Direction 87% 7 of 8 right",
     "Shape 62% 5 of 8 right",
   ]
+  expect (tab.attribute(css(".scores > :first-child .bar span"), "style") else "").contains("75%")
 }
 
 test "the table has a row for each character that was written, and can be sorted" {

@@ -53,6 +53,15 @@ test "a relative can be practiced at once" {
   expect prompt(tab) == "forest" and strokes_on_pad(tab) == 0 and is_model_shown(tab)
 }
 
+test "a character that she knows, and picks by sight, doesn't count as from memory" {
+  tab = open_tab("/")
+  hand_in(tab, model_of("木"))
+  tab.visit("/characters/木")
+  tab.click("Write it")
+  hand_in(tab, model_of("木"))
+  expect tab.texts(css(".standing")) == ["0 of 3 from memory"]
+}
+
 test "a new character is shown, and comes back covered to be written from memory" {
   tab = open_tab("/")
   expect is_model_shown(tab)

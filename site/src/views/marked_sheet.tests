@@ -19,6 +19,12 @@ test "the strokes at fault are the ones in red, and each correction has a tag" w
   expect (tab.attribute(css(".arrow"), "transform") else "").ends_with("rotate(-2)")
 }
 
+test "of two strokes that were swapped, the one that's named is the one in red" with test_tabs {
+  tab = open_tab("/")
+  hand_in(tab, strokes(["50,8 50,93", "14,33 86,31", "48,34 10,79", "52,34 91,77"]))
+  expect tab.attribute(css(".drawn.lit"), "d") == "M 500 80 L 500 930"
+}
+
 test "a clean copy gets a flower and no red strokes" with test_tabs {
   tab = open_tab("/")
   hand_in(tab, model_of("木"))
