@@ -133,7 +133,7 @@ h1, h2 { font-family: var(--font-heading); }
 
 .desk {
   display: grid;
-  grid-template-columns: minmax(0, clamp(18rem, 100dvh - 13rem, 36rem)) minmax(20rem, 31rem);
+  grid-template-columns: minmax(22rem, clamp(22rem, 100dvh - 13rem, 36rem)) minmax(20rem, 31rem);
   grid-template-rows: auto 1fr;
   gap: 1.25rem 2.5rem;
   align-content: start;

@@ -118,3 +118,10 @@ test "pressing things at random breaks nothing" {
   tab.visit("/")
   expect tab.is_visible("Write the character for")
 }
+
+test "on a tablet, the pad doesn't cover the prompt" {
+  tab = open_tab("/")
+  tab.resize(780, 700)
+  expect not tab.bounding_box(css(".pad")).overlaps(tab.bounding_box(css(".prompt")))
+  expect not tab.overflows_horizontally(css("html"))
+}

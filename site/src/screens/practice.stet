@@ -40,6 +40,13 @@ fn press(key: KeyEvent) {
 }
 
 view Practice() at "/" in Layout {
+  // On a phone, the button that leads to another character may be far below the prompt.
+  task show_prompt {
+    restart on drill.character.id
+
+    Window.scroll("html", 0, 0)
+  }
+
   <title>"Kanji Stroke by Stroke"</title>
   <main class="desk" on.keydown={press(event)}>
     <Prompt key={drill.character.id} is_tracing={edit @is_tracing}/>

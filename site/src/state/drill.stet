@@ -81,14 +81,12 @@ pub fn move_on() {
   begin_next()
 }
 
-pub fn begin_next() {
-  @turn = next_turn()
+fn begin(next: Turn) {
+  @turn = next
   clear()
 }
 
+pub fn begin_next() { begin(next_turn()) }
+
 // She picked this one by sight, so it isn't a test of memory.
-pub fn practice(chosen: Character) {
-  @turn = turn_for(chosen)
-  show_model()
-  clear()
-}
+pub fn practice(chosen: Character) { begin(Turn { ..turn_for(chosen), is_model_shown: true }) }

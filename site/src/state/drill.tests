@@ -104,3 +104,12 @@ test "Next isn't taken for a skip when another tab has been used in between" {
   for _ in 0..2 { go_on(tab, "Skip") }
   expect prompt(tab) == "tree"
 }
+
+test "on a phone, picking a relative far down the page brings the new prompt into view" {
+  tab = open_tab("/")
+  tab.resize(360, 640)
+  hand_in(tab, without(model_of("木"), 0))
+  tab.click("Practice forest")
+  wait(1s)
+  expect tab.bounding_box(css("h1")).y > 50.0
+}

@@ -24,7 +24,7 @@
 
 .covered:hover { background: var(--paper); color: var(--foreground); }
 
-@media (max-width: 48rem) {
+@media (max-width: 62rem) {
   .prompt { gap: 0.75rem; }
   .question h1 { font-size: 1.9rem; }
   .model { --number-size: 92px; width: 8.75rem; min-height: 11rem; }
