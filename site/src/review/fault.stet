@@ -41,6 +41,7 @@ pub fn Fault.stroke(self) -> Size? {
 pub fn faults(mark: Mark) -> List<Fault> {
   claim every at: Size { result.has(:missing(at)) == mark.missing.has(at) }
   claim every at: Size { result.has(:extra(at)) == mark.extra.has(at) }
+  claim result.any(fault => fault.aspect() == :order) == not mark.misordered.is_empty()
   claim result.is_empty() == mark.is_perfect()
   claim if mark.looks_right() and mark.backward.is_empty() {
     every fault in result { fault.aspect() == :order }
