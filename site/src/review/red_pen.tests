@@ -1,0 +1,21 @@
+// What the learner is told about a drawing, for the tests.
+import ../characters/character { Character }
+import ../marking/ink { Line }
+import ../marking/mark { mark }
+import ../study/blame { faulty_parts }
+import ./fault { Aspect, faults, verdict }
+import ./wording { describe }
+
+pub fn corrections(drawing: [Line], character: Character) -> List<Text> {
+  faults(mark(drawing, character.strokes)).map(fault => describe(fault, character, drawing))
+}
+
+pub fn wrong_headings(drawing: [Line], character: Character) -> List<Aspect> {
+  found = mark(drawing, character.strokes)
+  Aspect.all.filter(aspect => verdict(found, aspect) != :right)
+}
+
+// The parts whose relatives are brought up.
+pub fn blamed(drawing: [Line], character: Character) -> List<Text> {
+  faulty_parts(mark(drawing, character.strokes), character, drawing)
+}
