@@ -3,8 +3,9 @@ import random
 import ../characters/catalog { built_in }
 import ../characters/character { Character }
 import ../characters/figure { drawn }
+import ../tutor/tidy { tidied }
 import ./curve { Curve, Vector }
-import ./ink { Line }
+import ./ink { Line, Point }
 
 pub fn named(id: Str) -> Character {
   built_in.first_where(character => character.id == id) else panic("no such character")
@@ -49,3 +50,12 @@ fn wobbled(curve: Curve, edit rng: random.Rng) -> List<Vector> {
 }
 
 fn spread(edit rng: random.Rng) -> F64 { 2.0 * rng.float() - 1.0 }
+
+pub fn shifted(line: Line, dx: Int, dy: Int) -> Line {
+  line.map(point => Point { x: point.x + dx, y: point.y + dy })
+}
+
+// The character as a tutor would have drawn it, with the same parts.
+pub fn by_a_tutor(character: Character) -> Character {
+  Character { ..character, strokes: tidied(handwritten(character.strokes, 4)) }
+}
