@@ -56,6 +56,9 @@ in marking/shape.stet haven't been tried on real hands.
   needed. The models were drawn for this page, and haven't been checked by a teacher.
 - A small hook may be left off, and a sweep may be straight. Which bar is longer, and what sticks out
   past what, do count. So does a character that's about half again too wide or too narrow.
+- **Strokes that should meet.** Where a stroke of the model begins or ends on another (within 6% of
+  the model's longer side), a gap of more than **a sixth** of the drawing's longer side is corrected.
+  The correction is on whichever of the two has strayed further, in place of its other faults of shape.
 - A stroke that's nothing like its model is called extra, and the model's is called missing. A tap
   that doesn't move leaves no ink.
 - A character is learned after three clean copies from memory in a row. A try doesn't count toward

@@ -36,6 +36,22 @@ pub fn path_length(path: [Vector]) -> F64 {
   total
 }
 
+// From a point to the nearest point of a segment.
+pub fn distance(point: Vector, from: Vector, to: Vector) -> F64 {
+  step = to - from
+  if step.squared() == 0.0 { return (point - from).length() }
+  share = ((point - from).inner(step) / step.squared()).clamp(0.0, 1.0)
+  (point - from - step * share).length()
+}
+
+pub fn path_distance(point: Vector, path: [Vector]) -> F64 {
+  require not path.is_empty()
+
+  var least = (point - path[0]).length()
+  for i in 1..path.size { least = min(least, distance(point, path[i - 1], path[i])) }
+  least
+}
+
 pub type Curve { pub readonly points: List<Vector> }
 
 pub fn Curve.new(path: [Vector]) -> Curve {
@@ -102,9 +118,4 @@ pub fn gap(curve: Curve, model: Curve) -> Gap {
     form_if_turned: max(forward, backward) / F64(curve_size),
     is_reversed: backward < forward,
   }
-}
-
-// The curve, turned round if it runs the other way from the model.
-pub fn Curve.along(self, model: Curve) -> Curve {
-  if gap(self, model).is_reversed { @reversed() } else { self }
 }

@@ -1,6 +1,6 @@
 // Decides which drawn stroke is meant for which model stroke, once the two lie over each other.
 import ./assignment { cheapest_assignment }
-import ./curve { Curve, gap }
+import ./curve { Curve, Vector, gap }
 
 // Two strokes that cost this much aren't paired. It's a squared distance in the frame.
 const too_far = 330.0 * 330.0
@@ -18,6 +18,27 @@ pub spec fn is_one_to_one(pairs: [Pair], drawn_count: Int, model_count: Int) -> 
         pairs[i].drawn != pairs[j].drawn and pairs[i].model != pairs[j].model
       }
     }
+}
+
+// A drawn stroke and the one it's meant for, running the same way. `ink` is the stroke where it was
+// written, and `drawn` is the same one placed on the model.
+pub data Match { stroke: Size, ink: List<Vector>, drawn: Curve, model: Curve }
+
+pub fn Match.new(stroke: Size, ink: [Vector], drawn: Curve, model: Curve) -> Match {
+  if gap(drawn, model).is_reversed {
+    Match { stroke, ink: ink.reversed(), drawn: drawn.reversed(), model }
+  } else {
+    Match { stroke, ink, drawn, model }
+  }
+}
+
+pub fn Match.reversed(self) -> Match {
+  Match {
+    stroke: @stroke,
+    ink: @ink.reversed(),
+    drawn: @drawn.reversed(),
+    model: @model.reversed(),
+  }
 }
 
 pub fn cost(drawn: Curve, model: Curve) -> F64 {

@@ -3,8 +3,9 @@ import ./alignment { Placement, align }
 import ./curve { Curve, gap, vectors }
 import ./frame { framed }
 import ./ink { Line }
-import ./pairing { Pair, is_one_to_one, pair_up }
-import ./shape { Match, Misshape, Stretch, misshapen, stretch }
+import ./junction { openings }
+import ./pairing { Match, Pair, is_one_to_one, pair_up }
+import ./shape { Misshape, Stretch, misshapen, stretch }
 
 // A stroke is only backward if its form is this much closer to the model's when it's turned round.
 const clear_margin = 0.6
@@ -40,19 +41,18 @@ pub fn read_ink(ink: [Line], model: [Line]) -> Reading {
   claim is_one_to_one(result.pairs, ink.size, model.size)
   claim names_the_unpaired(result.pairs, result.extra, result.missing, ink.size, model.size)
 
-  targets = framed(model).map(Curve.of_line)
+  lines = framed(model)
+  targets = lines.map(Curve.of_line)
   placement = align(ink.map(Curve.of_line), targets)
 
   // Stretching moves a stroke's corners along it, so its points are spaced out again afterward.
   placed = ink.map(line => Curve(vectors(line).map(point => placement.apply(point))))
   pairs = pair_up(placed, targets)
-  matches = pairs.map(pair => Match {
-    stroke: pair.model,
-    drawn: placed[pair.drawn].along(targets[pair.model]),
-    model: targets[pair.model],
+  matches = pairs.map(pair => {
+    Match(pair.model, vectors(ink[pair.drawn]), placed[pair.drawn], targets[pair.model])
   })
 
-  flawed = misshapen(matches)
+  flawed = misshapen(matches, openings(matches, lines))
 
   // A misshapen stroke can drag the placement out of proportion, so that's only trusted without
   // one.

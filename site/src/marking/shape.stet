@@ -3,6 +3,8 @@
 import ./alignment { Placement }
 import ./crossing { crossing }
 import ./curve { Curve, Vector, gap }
+import ./junction { Opening }
+import ./pairing { Match }
 
 const most_drift = 135.0
 const most_length_ratio = 1.42
@@ -29,6 +31,7 @@ pub type Side = left | right | high | low
 
 // A number in a flaw is another stroke of the model.
 pub type Flaw =
+  | should_meet(Size)
   | wrong_slope
   | wrong_bend
   | should_be_longer_than(Size)
@@ -42,12 +45,13 @@ pub type Stretch = too_wide | too_narrow
 
 pub data Misshape { stroke: Size, flaw: Flaw }
 
-// A drawn stroke, placed on the model and turned to run the same way, and the one it's meant for.
-pub data Match { stroke: Size, drawn: Curve, model: Curve }
-
-// A stroke gets only its worst flaw, since the others often follow from it.
-pub fn misshapen(matches: [Match]) -> List<Misshape> {
-  matches.filter_map(one => Misshape { stroke: one.stroke, flaw: try worst_flaw(one, matches) })
+// A stroke gets only its gaps or else its worst flaw, since the others often follow from that.
+pub fn misshapen(matches: [Match], openings: [Opening]) -> List<Misshape> {
+  gaps = openings.map(open => Misshape { stroke: open.stroke, flaw: :should_meet(open.other) })
+  others = matches
+    .filter(one => not openings.any(open => open.is_due_to(one.stroke)))
+    .filter_map(one => Misshape { stroke: one.stroke, flaw: try worst_flaw(one, matches) })
+  (gaps + others).sorted_by(found => found.stroke)
 }
 
 fn worst_flaw(one: Match, all: [Match]) -> Flaw? {

@@ -49,6 +49,7 @@ fn describe_turn(slip: Misorder) -> Text {
 
 fn describe_flaw(flaw: Flaw) -> Text {
   match flaw {
+    :should_meet(other) => "should meet stroke {other + 1}"
     :wrong_slope => "is at the wrong angle"
     :wrong_bend => "doesn’t bend as the model does"
     :should_be_longer_than(other) => "should be longer than stroke {other + 1}"

@@ -1,5 +1,5 @@
 // Turns a tutor's drawing into a model: the usual size, centered, and without the hand's tremor.
-import ../marking/curve { Vector, vectors }
+import ../marking/curve { distance, vectors }
 import ../marking/frame { framed_with_margin }
 import ../marking/ink { Line }
 
@@ -25,12 +25,4 @@ fn simplified(line: Line) -> Line {
 
   if line.size > 1 { kept.push(line[line.size - 1]) }
   kept
-}
-
-// From a point to the nearest point of a segment.
-fn distance(point: Vector, from: Vector, to: Vector) -> F64 {
-  step = to - from
-  if step.squared() == 0.0 { return (point - from).length() }
-  share = ((point - from).inner(step) / step.squared()).clamp(0.0, 1.0)
-  (point - from - step * share).length()
 }

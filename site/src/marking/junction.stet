@@ -1,0 +1,69 @@
+// Finds the gaps in a drawing where one stroke of the model begins or ends on another.
+import ./curve { Curve, Vector, path_distance, vectors }
+import ./frame { frame_size }
+import ./ink { Line }
+import ./pairing { Match }
+
+// An end of a model's stroke is on another stroke if it's this near, since their ink then touches.
+const touching = 60.0
+
+const widest_gap = F64(frame_size) / 6.0
+
+// A gap between two strokes that should meet at `at`. `stroke` has strayed further from there than
+// `other`, and the gap is shared if `other` has strayed as well.
+pub data Opening { stroke: Size, other: Size, is_shared: Bool, at: Vector }
+
+pub fn Opening.is_due_to(self, stroke: Size) -> Bool {
+  stroke == @stroke or (@is_shared and stroke == @other)
+}
+
+// Each gap once. `model` has been framed.
+pub fn openings(matches: [Match], model: [Line]) -> List<Opening> {
+  var found = List<(F64, Opening)>()
+  for one in matches {
+    for end in [one, one.reversed()] {
+      for other in matches {
+        if other.stroke == one.stroke { continue }
+        slack = path_distance(end.model.start(), vectors(model[other.stroke]))
+        if slack <= touching and opening_at_start(end, other) is some(opening) {
+          found.push((slack, opening))
+        }
+      }
+    }
+  }
+
+  // A gap is named after the two strokes that meet most squarely there.
+  var kept = List<Opening>()
+  for (_, opening) in found.sorted_by(((slack, _)) => slack) {
+    if not kept.any(earlier => is_same_gap(earlier, opening)) { kept.push(opening) }
+  }
+
+  kept.sorted_by(opening => opening.other)
+}
+
+fn opening_at_start(one: Match, other: Match) -> Opening? {
+  // A stroke that starts too early passes through the other and leaves no gap, so all of its first
+  // half counts.
+  points = Curve(one.ink).points
+  if points[..=points.size / 2].any(point => path_distance(point, other.ink) <= widest_gap) {
+    return none
+  }
+
+  at = one.model.start()
+  (stray, other_stray) = ((one.drawn.start() - at).length(), path_distance(at, other.drawn.points))
+  is_shared = min(stray, other_stray) > widest_gap / 2.0
+  if stray >= other_stray {
+    Opening { stroke: one.stroke, other: other.stroke, is_shared, at }
+  } else {
+    Opening { stroke: other.stroke, other: one.stroke, is_shared, at }
+  }
+}
+
+// At a corner each stroke ends on the other, and at the heart of 木 a sweep begins on three.
+fn is_same_gap(a: Opening, b: Opening) -> Bool {
+  if a.stroke == b.stroke {
+    return a.other == b.other or (a.at - b.at).length() <= 2.0 * touching
+  }
+
+  a.stroke == b.other and a.other == b.stroke
+}
