@@ -59,6 +59,10 @@ in marking/shape.stet haven't been tried on real hands.
 - **Strokes that should meet.** Where a stroke of the model begins or ends on another (within 6% of
   the model's longer side), a gap of more than **a sixth** of the drawing's longer side is corrected.
   The correction is on whichever of the two has strayed further, in place of its other faults of shape.
+- **A stroke that runs on.** A straight or gently curved stroke that lies along its model is that
+  stroke, up to **2.6 times** the model's length. It's told that it's too long, or what it shouldn't
+  stick out past, and the strokes that it passes aren't blamed. In a character of two or three
+  strokes, the fault may be put as one of proportion, such as that 十 is too wide.
 - A stroke that's nothing like its model is called extra, and the model's is called missing. A tap
   that doesn't move leaves no ink.
 - A character is learned after three clean copies from memory in a row. A try doesn't count toward

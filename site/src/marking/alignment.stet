@@ -1,7 +1,7 @@
 // Lays a drawing over its model. Matching their boxes isn't enough, since one missing or stray
 // stroke changes the box, and would put every other stroke in the wrong place.
 import ./curve { Curve, Vector, gap }
-import ./pairing { Pair, cost, pair_up, total_cost }
+import ./pairing { Pair, cost, is_overrun, pair_up, total_cost }
 
 const anchors_tried = 4
 const guesses_refined = 6
@@ -9,6 +9,10 @@ const refinements = 4
 
 // How much further one axis may be scaled than the drawing as a whole.
 const most_stretch = 1.6
+
+// The same, if a stroke runs on. Otherwise one bar would be stretched to fit, and the next be taken
+// to have run on.
+const most_stretch_with_overrun = 1.1
 
 // Stops a drawing with almost no height, such as one bar, from being stretched by its wobble.
 const stiffness = 0.05
@@ -66,7 +70,9 @@ fn guesses(drawn: [Curve], model: [Curve]) -> List<Placement> {
 fn refine(start: Trial, drawn: [Curve], model: [Curve]) -> Trial {
   var trial = start
   for _ in 0..refinements {
-    trial = Trial(best_fit(pulls(trial, drawn, model)) else break, drawn, model)
+    has_overrun = trial.pairs.any(pair => is_overrun(trial.placed[pair.drawn], model[pair.model]))
+    most = if has_overrun { most_stretch_with_overrun } else { most_stretch }
+    trial = Trial(best_fit(pulls(trial, drawn, model), most) else break, drawn, model)
   }
 
   trial
@@ -75,11 +81,13 @@ fn refine(start: Trial, drawn: [Curve], model: [Curve]) -> Trial {
 // A point of the drawing, the point of the model that it should lie on, and how much that matters.
 type Pull { from: Vector, to: Vector, weight: F64 }
 
-// A stroke that fits badly pulls less, so that the others aren't blamed for it.
+// A stroke that fits badly pulls less, so that the others aren't blamed for it. One that runs on
+// doesn't pull at all, since its points don't answer to the model's.
 fn pulls(trial: Trial, drawn: [Curve], model: [Curve]) -> List<Pull> {
   var found = List<Pull>()
   for pair in trial.pairs {
     (placed, target) = (trial.placed[pair.drawn], model[pair.model])
+    if is_overrun(placed, target) { continue }
     weight = (doubtful_cost / (doubtful_cost + cost(placed, target))).powi(2)
     facing = if gap(placed, target).is_reversed { target.reversed() } else { target }
     for i, from in drawn[pair.drawn].points {
@@ -91,7 +99,7 @@ fn pulls(trial: Trial, drawn: [Curve], model: [Curve]) -> List<Pull> {
 }
 
 // Weighted least squares. It's none if the pulls don't settle a size.
-fn best_fit(pulls: [Pull]) -> Placement? {
+fn best_fit(pulls: [Pull], most: F64) -> Placement? {
   if pulls.is_empty() { return none }
   from = average(pulls, pull => pull.from)
   to = average(pulls, pull => pull.to)
@@ -102,15 +110,15 @@ fn best_fit(pulls: [Pull]) -> Placement? {
   overall = (agreement.x + agreement.y) / (spread.x + spread.y)
   tie = stiffness * (spread.x + spread.y)
   scale = Vector {
-    x: limited((agreement.x + tie * overall) / (spread.x + tie), overall),
-    y: limited((agreement.y + tie * overall) / (spread.y + tie), overall),
+    x: limited((agreement.x + tie * overall) / (spread.x + tie), overall, most),
+    y: limited((agreement.y + tie * overall) / (spread.y + tie), overall, most),
   }
 
   pinned(scale, from, to)
 }
 
-fn limited(scale: F64, overall: F64) -> F64 {
-  scale.clamp(overall / most_stretch, overall * most_stretch)
+fn limited(scale: F64, overall: F64, most: F64) -> F64 {
+  scale.clamp(overall / most, overall * most)
 }
 
 fn product(a: Vector, b: Vector) -> Vector { Vector { x: a.x * b.x, y: a.y * b.y } }

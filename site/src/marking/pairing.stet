@@ -1,9 +1,13 @@
 // Decides which drawn stroke is meant for which model stroke, once the two lie over each other.
 import ./assignment { cheapest_assignment }
 import ./curve { Curve, Vector, gap }
+import ./overrun { overrun_offset }
 
 // Two strokes that cost this much aren't paired. It's a squared distance in the frame.
 const too_far = 330.0 * 330.0
+
+// A stroke that runs on along its model costs no more than this for it, so that it's still paired.
+const overrun_cost = 150.0 * 150.0
 
 // A stroke in the wrong place is likelier than one with the wrong form, so form counts for more.
 const form_weight = 3.0
@@ -42,6 +46,15 @@ pub fn Match.reversed(self) -> Match {
 }
 
 pub fn cost(drawn: Curve, model: Curve) -> F64 {
+  usual = misfit(drawn, model)
+  if usual <= overrun_cost { return usual }
+  offset = overrun_offset(drawn, model) else return usual
+  min(usual, overrun_cost + offset)
+}
+
+pub fn is_overrun(drawn: Curve, model: Curve) -> Bool { cost(drawn, model) < misfit(drawn, model) }
+
+fn misfit(drawn: Curve, model: Curve) -> F64 {
   difference = gap(drawn, model)
   min(difference.place + form_weight * difference.form, too_far)
 }

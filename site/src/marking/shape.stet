@@ -1,7 +1,7 @@
 // Judges the shape and proportion of strokes that have been paired. Distances are in the frame,
 // where the whole character is 1000 across.
 import ./alignment { Placement }
-import ./crossing { crossing }
+import ./crossing { Crossing, crossing }
 import ./curve { Curve, Vector, gap }
 import ./junction { Opening }
 import ./pairing { Match }
@@ -10,6 +10,9 @@ const most_drift = 135.0
 const most_length_ratio = 1.42
 const unnoticed_length = 150.0
 const most_aspect_ratio = 1.45
+
+// A short stroke that has nearly doubled is noticed sooner.
+const glaring_ratio = 1.8
 
 // How far a stroke's points may stray once it has its model's center and length. A long stroke gets
 // more room than a dot does.
@@ -20,8 +23,10 @@ const most_form_room = 115.0
 // The cosine of the angle, 14°, from which a wrong form is put down to its slope.
 const aligned = 0.97
 
-// A bar that's this much longer than another in the model has to be the longer one.
+// A bar that's this much longer than another in the model has to be the longer one. It isn't
+// blamed if the other is too long, and it has `full_length` of its own model.
 const telling_ratio = 1.35
+const full_length = 0.9
 
 // Strokes cross if all four ends stick out by `clear_crossing`, and don't if one is under `touch`.
 const clear_crossing = 115.0
@@ -78,6 +83,7 @@ fn form_flaw(one: Match) -> Flaw? {
 
 fn length_flaw(one: Match) -> Flaw? {
   (drawn, model) = (one.drawn.length(), one.model.length())
+  if drawn > model * glaring_ratio and drawn - model > unnoticed_length / 2.0 { return :too_long }
   if (drawn - model).abs() <= unnoticed_length { return none }
   if drawn > model * most_length_ratio { return :too_long }
   if model > drawn * most_length_ratio { :too_short } else { none }
@@ -97,21 +103,35 @@ fn clash(one: Match, other: Match) -> Flaw? {
   is_outdone = one.model.length() >= telling_ratio * other.model.length()
     and one.drawn.length() <= other.drawn.length()
   if is_outdone and are_stacked_bars(one.model, other.model) {
-    return :should_be_longer_than(other.stroke)
+    is_others_fault =
+      length_flaw(other) is :too_long and one.drawn.length() >= full_length * one.model.length()
+    if not is_others_fault { return :should_be_longer_than(other.stroke) }
   }
 
-  // Of two strokes, the one with the shorter end is the one to lengthen or to stop.
+  // Of two strokes, the one with the shorter end is the one to lengthen.
   (wanted, made) = (crossing(one.model, other.model), crossing(one.drawn, other.drawn))
   if clear_crossing <= wanted.first <= wanted.second and made.depth() < touch {
     return :should_cross(other.stroke)
   }
 
-  if clear_crossing <= made.first <= made.second and wanted.depth() < touch {
+  if made.depth() >= clear_crossing and wanted.depth() < touch and should_stop(one, other, made) {
     return :should_not_cross(other.stroke)
   }
 
   none
 }
+
+// Of two strokes that shouldn't cross, that's the one that has run on, or else has the shorter end.
+fn should_stop(one: Match, other: Match, made: Crossing) -> Bool {
+  (growth, other_growth) = (surplus(one), surplus(other))
+  if max(growth, other_growth) >= clear_crossing {
+    growth >= other_growth
+  } else {
+    made.first <= made.second
+  }
+}
+
+fn surplus(one: Match) -> F64 { one.drawn.length() - one.model.length() }
 
 fn are_stacked_bars(long: Curve, short: Curve) -> Bool {
   long.is_bar()
