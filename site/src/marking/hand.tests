@@ -11,6 +11,11 @@ pub fn named(id: Str) -> Character {
   built_in.first_where(character => character.id == id) else panic("no such character")
 }
 
+// A character that has these strokes, and no parts.
+pub fn character_of(lines: [Line]) -> Character {
+  Character { id: "new", meaning: "apricot", reading: "anzu", strokes: lines, parts: [] }
+}
+
 pub fn model_of(id: Str) -> List<Line> { named(id).strokes }
 
 // Strokes in the notation of the built-in characters.

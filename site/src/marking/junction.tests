@@ -2,7 +2,7 @@ import ../characters/catalog { built_in }
 import ../characters/character { Character }
 import ../review/red_pen { blamed, corrections, wrong_headings }
 import ./curve { Vector, vectors }
-import ./hand { by_a_tutor, named, shifted, strokes }
+import ./hand { by_a_tutor, character_of, named, shifted, strokes }
 import ./ink { Line, bounds }
 
 test "eight doesn't pass for person" {
@@ -153,13 +153,9 @@ test "one gap gets one correction, and two get two" {
 }
 
 test "a gap is found at a sharp corner, and where two strokes meet twice" {
-  ring = Character {
-    ..named("口"),
-    strokes: strokes(["10,10 10,90 90,90", "10,10 90,10 90,90"]),
-    parts: [],
-  }
+  ring = character_of(strokes(["10,10 10,90 90,90", "10,10 90,10 90,90"]))
 
   expect gaps(strokes(["10,10 10,90 72,90", "10,10 90,10 90,90"]), ring).size == 1
-  arrow = Character { ..ring, strokes: strokes(["10,10 80,50 10,90", "84,50 84,90"]) }
+  arrow = character_of(strokes(["10,10 80,50 10,90", "84,50 84,90"]))
   expect gaps(strokes(["10,10 80,50 10,90", "97,50 97,90"]), arrow).size == 1
 }

@@ -1,4 +1,5 @@
 // Marks a drawing against its model, and states the rules that every mark keeps.
+import ../characters/character { Character }
 import ./alignment { Placement }
 import ./frame { Zoom, framed, is_zoomed }
 import ./ink { Line }
@@ -30,26 +31,30 @@ pub fn Mark.is_perfect(self) -> Bool {
   @looks_right() and @misordered.is_empty() and @backward.is_empty()
 }
 
-pub fn mark(drawing: [Line], model: [Line]) -> Mark {
-  claim is_one_to_one(result.pairs, drawing.size, model.size)
-  claim names_the_unpaired(result.pairs, result.extra, result.missing, drawing.size, model.size)
+pub fn mark(drawing: [Line], character: Character) -> Mark {
+  claim is_one_to_one(result.pairs, drawing.size, character.strokes.size)
+  claim names_the_unpaired(
+    result.pairs, result.extra, result.missing, drawing.size, character.strokes.size,
+  )
   claim result.misordered.is_empty() == is_in_order(result.pairs)
   claim every slip in result.misordered { is_true_of(slip, result.pairs) }
 
-  mark_framed(framed(drawing), model)
+  mark_framed(framed(drawing), character)
 }
 
 // The strokes are sorted by their coordinates before they're read, so nothing that's read from
 // them can depend on the order in which they were drawn, even where two pairings tie.
-fn mark_framed(lines: [Line], model: [Line]) -> Mark {
-  claim is_one_to_one(result.pairs, lines.size, model.size)
-  claim names_the_unpaired(result.pairs, result.extra, result.missing, lines.size, model.size)
+fn mark_framed(lines: [Line], character: Character) -> Mark {
+  claim is_one_to_one(result.pairs, lines.size, character.strokes.size)
+  claim names_the_unpaired(
+    result.pairs, result.extra, result.missing, lines.size, character.strokes.size,
+  )
   claim result.misordered.is_empty() == is_in_order(result.pairs)
   claim every slip in result.misordered { is_true_of(slip, result.pairs) }
-  claim if read_ink(sort_strokes(lines).ink, model) returns reading { repeats(result, reading) }
+  claim if read_ink(sort_strokes(lines).ink, character) returns reading { repeats(result, reading) }
 
   Sorted { ink, turns } = sort_strokes(lines)
-  reading = read_ink(ink, model)
+  reading = read_ink(ink, character)
   pairs = reading.pairs.map(pair => Pair { drawn: turns[pair.drawn], model: pair.model })
   extra = reading.extra.map(at => turns[at])
 
@@ -77,10 +82,15 @@ spec fn repeats(found: Mark, reading: Reading) -> Bool {
 }
 
 // Overall size and position never affect the mark.
-pub proof fn size_and_place_never_count(before: [Line], after: [Line], zoom: Zoom, model: [Line]) {
+pub proof fn size_and_place_never_count(
+  before: [Line],
+  after: [Line],
+  zoom: Zoom,
+  character: Character,
+) {
   require is_zoomed(before, after, zoom)
-  claim if mark(before, model) returns first {
-    if mark(after, model) returns second { identical(first, second) }
+  claim if mark(before, character) returns first {
+    if mark(after, character) returns second { identical(first, second) }
   }
 
   frame.zoom_is_lost(before, after, zoom)
@@ -88,10 +98,10 @@ pub proof fn size_and_place_never_count(before: [Line], after: [Line], zoom: Zoo
 
 // The order of the strokes changes nothing in the mark but the order. So a correct shape that's
 // drawn out of order is marked only for that.
-pub proof fn order_counts_only_as_order(drawing: [Line], shuffled: [Line], model: [Line]) {
+pub proof fn order_counts_only_as_order(drawing: [Line], shuffled: [Line], character: Character) {
   require is_permutation(drawing, shuffled)
-  claim if mark(drawing, model) returns first {
-    if mark(shuffled, model) returns second {
+  claim if mark(drawing, character) returns first {
+    if mark(shuffled, character) returns second {
       first.extra.size == second.extra.size
         and first.missing == second.missing
         and first.backward == second.backward

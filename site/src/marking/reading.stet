@@ -1,4 +1,5 @@
 // All that can be told from the ink alone, without knowing which stroke came first.
+import ../characters/character { Character }
 import ./alignment { Placement, align }
 import ./curve { Curve, gap, vectors }
 import ./frame { framed }
@@ -36,13 +37,15 @@ pub spec fn names_the_unpaired(
     }
 }
 
-// `ink` has been framed, and `model` hasn't.
-pub fn read_ink(ink: [Line], model: [Line]) -> Reading {
-  claim is_one_to_one(result.pairs, ink.size, model.size)
-  claim names_the_unpaired(result.pairs, result.extra, result.missing, ink.size, model.size)
+// `ink` has been framed, and the character's strokes haven't.
+pub fn read_ink(ink: [Line], character: Character) -> Reading {
+  claim is_one_to_one(result.pairs, ink.size, character.strokes.size)
+  claim names_the_unpaired(
+    result.pairs, result.extra, result.missing, ink.size, character.strokes.size,
+  )
 
-  lines = framed(model)
-  targets = lines.map(Curve.of_line)
+  model = framed(character.strokes)
+  targets = model.map(Curve.of_line)
   placement = align(ink.map(Curve.of_line), targets)
 
   // Stretching moves a stroke's corners along it, so its points are spaced out again afterward.
@@ -52,7 +55,7 @@ pub fn read_ink(ink: [Line], model: [Line]) -> Reading {
     Match(pair.model, vectors(ink[pair.drawn]), placed[pair.drawn], targets[pair.model])
   })
 
-  flawed = misshapen(matches, openings(matches, lines))
+  flawed = misshapen(matches, openings(matches, model))
 
   // A misshapen stroke can drag the placement out of proportion, so that's only trusted without
   // one.

@@ -1,11 +1,11 @@
 import random
 import ../characters/catalog { built_in }
-import ./hand { handwritten, model_of, strokes, without }
+import ./hand { handwritten, model_of, named, strokes, without }
 import ./ink { Line, Point }
 import ./mark { mark }
 
 fn flaws(drawing: [Line], id: Str) -> List<(Size, Flaw)> {
-  mark(drawing, model_of(id)).misshapen.map(found => (found.stroke, found.flaw))
+  mark(drawing, named(id)).misshapen.map(found => (found.stroke, found.flaw))
 }
 
 // The character, with one stroke written otherwise.
@@ -19,7 +19,7 @@ test "ordinary handwriting is marked perfect" {
   var refused = List<(Text, Int, List<Misshape>)>()
   for character in built_in {
     for seed in 0..20 {
-      found = mark(handwritten(character.strokes, seed), character.strokes)
+      found = mark(handwritten(character.strokes, seed), character)
       if not found.is_perfect() { refused.push((character.id, seed, found.misshapen)) }
     }
   }
@@ -50,7 +50,7 @@ const plain_writing = [
 test "plain writing that doesn't copy the model's hand is marked perfect" {
   for (id, notation) in plain_writing {
     drawing = strokes(notation.split('|').list())
-    expect (id, mark(drawing, model_of(id)).is_perfect()) == (id, true)
+    expect (id, mark(drawing, named(id)).is_perfect()) == (id, true)
   }
 }
 
@@ -59,7 +59,7 @@ test "no character passes for another" {
   for asked in built_in {
     for written in built_in {
       if written.id == asked.id or written.strokes.size != asked.strokes.size { continue }
-      found = mark(handwritten(written.strokes, 3), asked.strokes)
+      found = mark(handwritten(written.strokes, 3), asked)
       expect (asked.id, written.id, found.looks_right()) == (asked.id, written.id, false)
     }
   }
@@ -70,15 +70,15 @@ test "neither order nor direction ever costs a mark for shape" {
   for character in built_in {
     var drawing = handwritten(character.strokes, 2)
     rng.shuffle(edit drawing)
-    expect mark(drawing, character.strokes).looks_right()
-    expect mark(drawing.map(line => line.reversed()), character.strokes).looks_right()
+    expect mark(drawing, character).looks_right()
+    expect mark(drawing.map(line => line.reversed()), character).looks_right()
   }
 }
 
 test "leaving a stroke out doesn't spoil the shape of the rest" {
   for character in built_in {
     for at in 0..character.strokes.size {
-      found = mark(without(character.strokes, at), character.strokes)
+      found = mark(without(character.strokes, at), character)
       expect (character.id, found.misshapen, found.stretch) == (character.id, [], none)
     }
   }
@@ -96,7 +96,7 @@ test "a stroke is blamed for its own length, place, slope or bend" {
 }
 
 test "a diagonal in place of a corner is another stroke altogether" {
-  found = mark(strokes(["20,27 25,78", "21,29 74,76", "25,73 75,72"]), model_of("口"))
+  found = mark(strokes(["20,27 25,78", "21,29 74,76", "25,73 75,72"]), named("口"))
   expect (found.extra, found.missing) == ([1], [1])
 }
 
@@ -122,11 +122,11 @@ test "a hook may be left off, and a sweep may be straight" {
 
 test "a character that's stretched is told so once, and its strokes aren't blamed" {
   wide: List<Line> = model_of("日").map(line => line.map(p => Point { x: 2 * p.x, y: p.y }))
-  expect (mark(wide, model_of("日")).stretch, flaws(wide, "日")) == (:too_wide, [])
+  expect (mark(wide, named("日")).stretch, flaws(wide, "日")) == (:too_wide, [])
   tall: List<Line> = model_of("休").map(line => line.map(p => Point { x: p.x, y: 2 * p.y }))
-  expect (mark(tall, model_of("休")).stretch, flaws(tall, "休")) == (:too_narrow, [])
+  expect (mark(tall, named("休")).stretch, flaws(tall, "休")) == (:too_narrow, [])
 }
 
 test "bars of the wrong lengths aren't taken for a stretched character" {
-  expect mark(handwritten(model_of("士"), 1), model_of("土")).stretch is none
+  expect mark(handwritten(model_of("士"), 1), named("土")).stretch is none
 }

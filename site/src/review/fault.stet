@@ -1,4 +1,5 @@
 // A mark as a list of corrections, each under one of the four headings that are tracked separately.
+import ../characters/character { Character }
 import ../marking/ink { Line }
 import ../marking/mark { Mark }
 import ../marking/order { Misorder }
@@ -71,15 +72,15 @@ pub fn verdict(mark: Mark, aspect: Aspect) -> Verdict {
 }
 
 // The brief's own rule, from the pad to the list of corrections.
-pub proof fn out_of_order_is_only_that(correct: [Line], shuffled: [Line], model: [Line]) {
+pub proof fn out_of_order_is_only_that(correct: [Line], shuffled: [Line], character: Character) {
   require is_permutation(correct, shuffled)
-  claim if mark.mark(correct, model) returns first {
-    if mark.mark(shuffled, model) returns second {
+  claim if mark.mark(correct, character) returns first {
+    if mark.mark(shuffled, character) returns second {
       if first.is_perfect() {
         every fault in faults(second) { fault.aspect() == :order }
       }
     }
   }
 
-  mark.order_counts_only_as_order(correct, shuffled, model)
+  mark.order_counts_only_as_order(correct, shuffled, character)
 }

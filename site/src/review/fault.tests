@@ -1,9 +1,9 @@
-import ../marking/hand { model_of, without }
+import ../marking/hand { model_of, named, without }
 import ../marking/ink { Point }
 import ../marking/mark { mark }
 
 fn verdicts(drawing: [Line], id: Str) -> List<Verdict> {
-  Aspect.all.map(aspect => verdict(mark(drawing, model_of(id)), aspect))
+  Aspect.all.map(aspect => verdict(mark(drawing, named(id)), aspect))
 }
 
 test "each kind of mistake costs only its own heading" {

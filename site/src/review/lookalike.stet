@@ -7,6 +7,6 @@ pub fn reads_as(drawing: [Line], asked: Character, library: [Character]) -> Char
   library.first_where(other => {
     other.id != asked.id
       and other.strokes.size == drawing.size
-      and mark(drawing, other.strokes).looks_right()
+      and mark(drawing, other).looks_right()
   })
 }

@@ -1,9 +1,9 @@
-import ../marking/hand { model_of }
+import ../marking/hand { model_of, named }
 import ../marking/ink { Point }
 import ../marking/mark { mark }
 
 fn over(drawing: [Line], id: Str) -> Overlay {
-  overlay(drawing, model_of(id), mark(drawing, model_of(id)))
+  overlay(drawing, model_of(id), mark(drawing, named(id)))
 }
 
 fn is_close(a: Line, b: Line) -> Bool {

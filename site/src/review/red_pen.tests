@@ -7,15 +7,15 @@ import ./fault { Aspect, faults, verdict }
 import ./wording { describe }
 
 pub fn corrections(drawing: [Line], character: Character) -> List<Text> {
-  faults(mark(drawing, character.strokes)).map(fault => describe(fault, character, drawing))
+  faults(mark(drawing, character)).map(fault => describe(fault, character, drawing))
 }
 
 pub fn wrong_headings(drawing: [Line], character: Character) -> List<Aspect> {
-  found = mark(drawing, character.strokes)
+  found = mark(drawing, character)
   Aspect.all.filter(aspect => verdict(found, aspect) != :right)
 }
 
 // The parts whose relatives are brought up.
 pub fn blamed(drawing: [Line], character: Character) -> List<Text> {
-  faulty_parts(mark(drawing, character.strokes), character, drawing)
+  faulty_parts(mark(drawing, character), character, drawing)
 }

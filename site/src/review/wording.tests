@@ -3,7 +3,7 @@ import ../marking/mark { mark }
 import ./fault { faults }
 
 fn corrections(drawing: [Line], id: Str) -> List<Text> {
-  faults(mark(drawing, model_of(id))).map(fault => describe(fault, named(id), drawing))
+  faults(mark(drawing, named(id))).map(fault => describe(fault, named(id), drawing))
 }
 
 fn kinds(id: Str) -> List<Text> {

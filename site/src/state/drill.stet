@@ -60,7 +60,7 @@ pub fn show_model() { @turn.is_model_shown = true }
 
 pub fn check() {
   if not @can_check { return }
-  found = mark(@drawing, @character.strokes)
+  found = mark(@drawing, @character)
   checked = Attempt {
     character: @character,
     mark: found,

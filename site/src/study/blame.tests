@@ -2,7 +2,7 @@ import ../marking/hand { model_of, named, strokes, without }
 import ../marking/mark { mark }
 
 fn blamed(drawing: [Line], id: Str) -> List<Text> {
-  faulty_parts(mark(drawing, model_of(id)), named(id), drawing)
+  faulty_parts(mark(drawing, named(id)), named(id), drawing)
 }
 
 test "only the part with the mistake is blamed" {

@@ -6,7 +6,7 @@ import ./blame { faulty_parts }
 import ./record { Tally }
 
 fn write(edit progress: Progress, id: Str, drawing: [Line], is_from_memory: Bool = true) {
-  found = mark(drawing, model_of(id))
+  found = mark(drawing, named(id))
   attempt = Attempt {
     character: named(id),
     mark: found,

@@ -13,8 +13,9 @@ fn drawn(strokes: [Line]) -> Draft {
 test "a tutor's own drawing, and the learner's copy of it, are clean copies" {
   for character in built_in {
     drawing = handwritten(character.strokes, 4)
-    model = drawn(drawing).finish(built_in).strokes
-    expect mark(drawing, model).is_perfect() and mark(handwritten(model, 5), model).is_perfect()
+    model = drawn(drawing).finish(built_in)
+    expect mark(drawing, model).is_perfect()
+      and mark(handwritten(model.strokes, 5), model).is_perfect()
   }
 }
 
