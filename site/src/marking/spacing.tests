@@ -1,6 +1,7 @@
+import random
 import ../characters/character { Character }
 import ../review/red_pen { blamed, corrections, wrong_headings }
-import ./hand { named, shifted, strokes }
+import ./hand { by_a_tutor, handwritten, named, shifted, strokes, without }
 import ./ink { Line, bounds }
 
 // Moves some strokes by these percentages of the model's longer side.
@@ -52,4 +53,160 @@ test "field above power doesn't pass for man, in either order" {
     "Stroke 7, the left sweep in “power”, came too early. It goes after stroke 5.",
     apart,
   ]
+}
+
+// Every part that stands to one side in a built-in character: its strokes, counted from 1, the way
+// that leads away from the rest, and the names in the correction.
+const layouts = [
+  ("休", 1, 2, -1, 0, "person tree"),
+  ("明", 1, 4, -1, 0, "sun moon"),
+  ("男", 6, 7, 0, 1, "field power"),
+  ("好", 4, 6, 1, 0, "woman child"),
+  ("文", 1, 2, 0, -1, "lid"),
+  ("字", 1, 3, 0, -1, "roof child"),
+  ("石", 3, 5, 0, 1, "mouth"),
+  ("石", 3, 5, 1, 0, "mouth"),
+  ("右", 3, 5, 0, 1, "mouth"),
+  ("古", 3, 5, 0, 1, "ten mouth"),
+  ("早", 5, 6, 0, 1, "sun ten"),
+  ("白", 2, 5, 0, 1, "sun"),
+  ("林", 5, 8, 1, 0, "tree tree"),
+  ("体", 1, 2, -1, 0, "person root"),
+  ("分", 3, 4, 0, 1, "sword"),
+  ("天", 2, 4, 0, 1, "big"),
+  ("安", 4, 6, 0, 1, "roof woman"),
+  ("名", 4, 6, 0, 1, "mouth"),
+  ("名", 4, 6, 1, 0, "mouth"),
+  ("加", 3, 5, 1, 0, "power mouth"),
+  ("仕", 3, 5, 1, 0, "person samurai"),
+  ("見", 1, 5, 0, -1, "eye"),
+  ("村", 5, 7, 1, 0, "tree inch"),
+  ("言", 5, 7, 0, 1, "mouth"),
+  ("畑", 5, 9, 1, 0, "fire field"),
+  ("岩", 4, 8, 0, 1, "mountain stone"),
+  ("岩", 6, 8, 0, 1, "mouth"),
+  ("品", 1, 3, 0, -1, "mouth"),
+  ("品", 4, 6, -1, 0, "mouth"),
+  ("品", 7, 9, 1, 0, "mouth"),
+  ("計", 8, 9, 1, 0, "speech ten"),
+  ("計", 5, 7, 0, 1, "mouth"),
+  ("時", 1, 4, -1, 0, "sun"),
+  ("時", 5, 7, 0, -1, "earth"),
+  ("時", 8, 10, 0, 1, "inch"),
+  ("校", 1, 4, -1, 0, "tree"),
+  ("校", 5, 6, 0, -1, "lid"),
+  ("森", 1, 4, 0, -1, "tree"),
+  ("森", 5, 8, -1, 0, "tree"),
+  ("森", 9, 12, 1, 0, "tree"),
+]
+
+type Layout { character: Character, part: List<Size>, right: Int, down: Int, correction: Text }
+
+fn all_layouts() -> List<Layout> {
+  layouts.map(((id, first, last, right, down, names)) => Layout {
+    character: named(id),
+    part: List.filled_by(last - first + 1, at => first - 1 + at),
+    right,
+    down,
+    correction: match names.cut(' ') {
+      (name, none) => "The part “{name}” is too far from the rest of the character."
+      (name, some(other)) if name == other => "The two “{name}” parts are too far apart."
+      (name, some(other)) => "The parts “{name}” and “{other}” are too far apart."
+    },
+  })
+}
+
+fn Layout.spread(self, drawing: [Line], percent: Int) -> List<Line> {
+  moved(drawing, @character, @part, @right * percent, @down * percent)
+}
+
+test "a part that's a third or more too far away gets that one correction, and no blame" {
+  set_time_limit(120s)
+  for layout in all_layouts() {
+    for character in [copy layout.character, by_a_tutor(layout.character)] {
+      for percent in [34, 50, 100, 300] {
+        drawing = Layout { ..layout, character }.spread(character.strokes, percent)
+        expect (character.id, percent, corrections(drawing, character))
+          == (character.id, percent, [layout.correction])
+        expect blamed(drawing, character) == []
+      }
+    }
+  }
+}
+
+test "a shaky hand changes nothing: a tenth passes, and two fifths get the one correction" {
+  set_time_limit(120s)
+  for layout in all_layouts() {
+    character = layout.character
+    expect corrections(layout.spread(character.strokes, 10), character) == []
+    for seed in 0..4 {
+      drawing = handwritten(character.strokes, seed)
+      expect (character.id, seed, corrections(layout.spread(drawing, 10), character))
+        == (character.id, seed, [])
+      expect (character.id, seed, corrections(layout.spread(drawing, 40), character))
+        == (character.id, seed, [layout.correction])
+    }
+  }
+}
+
+test "no gap between parts, of any width, gets two corrections or faults a stroke's own shape" {
+  set_time_limit(120s)
+  for layout in all_layouts() {
+    for percent in 12..34 by 2 {
+      told = corrections(layout.spread(layout.character.strokes, percent), layout.character)
+      is_fair =
+        told.size <= 1 and told.all(one => one == layout.correction or one.contains("should meet"))
+      expect (layout.character.id, percent, is_fair) == (layout.character.id, percent, true)
+    }
+  }
+}
+
+test "parts that stand apart are found whatever the order and direction of the strokes" {
+  var rng = random.new(7)
+  for layout in all_layouts() {
+    var drawing: List<Line> =
+      layout.spread(layout.character.strokes, 35).map(line => line.reversed())
+    rng.shuffle(edit drawing)
+    told = corrections(drawing, layout.character)
+    expect told.filter(one => not one.contains("came too") and not one.contains("backward"))
+      == [layout.correction]
+  }
+}
+
+test "a mistake within a part that stands apart is still corrected, and blamed on that part" {
+  apart = "The parts “sun” and “moon” are too far apart."
+  for percent in [35, 150] {
+    drawing = spread("明", "moon", percent, 0)
+    expect corrections(without(drawing, 6), named("明"))
+      == ["Stroke 7, the horizontal in “moon”, is missing.", apart]
+    expect blamed(without(drawing, 6), named("明")) == ["moon"]
+    for (dot, part) in [
+      ("20,28 26,36", "sun"),
+      ("{65 + percent * 83 / 100},20 {71 + percent * 83 / 100},26", "moon"),
+    ] {
+      expect corrections(drawing + strokes([dot]), named("明"))
+        == ["Your 9th stroke, a dot, is extra.", apart]
+      expect blamed(drawing + strokes([dot]), named("明")) == [part]
+    }
+  }
+}
+
+test "two gaps get two corrections, and a part that's away on the slant gets one" {
+  drawing = moved(spread("時", "sun", -35, 0), named("時"), [7, 8, 9], 0, 35)
+  expect corrections(drawing, named("時")).sorted() == [
+    "The part “inch” is too far from the rest of the character.",
+    "The part “sun” is too far from the rest of the character.",
+  ]
+  expect corrections(spread("名", "mouth", 35, 35), named("名"))
+    == ["The part “mouth” is too far from the rest of the character."]
+}
+
+test "parts that are crowded, or that cut through the rest, aren't said to be apart" {
+  for layout in all_layouts() {
+    told = corrections(layout.spread(layout.character.strokes, -25), layout.character)
+    expect (layout.character.id, told.has(layout.correction)) == (layout.character.id, false)
+  }
+
+  expect corrections(moved(named("本").strokes, named("本"), [4], 0, 27), named("本"))
+    == ["Stroke 5, the horizontal, should cut through stroke 2."]
 }
