@@ -59,6 +59,11 @@ in marking/shape.stet haven't been tried on real hands.
 - **Strokes that should meet.** Where a stroke of the model begins or ends on another (within 6% of
   the model's longer side), a gap of more than **a sixth** of the drawing's longer side is corrected.
   The correction is on whichever of the two has strayed further, in place of its other faults of shape.
+- **Parts too far apart.** A named part that's beside, above or below the rest is corrected if its gap
+  exceeds the model's by more than **a fifth** of the closed-up character's longer side. So is one
+  that's over a tenth too far, if that keeps two strokes from meeting. The strokes are judged with the
+  gap closed, and the correction counts against no part. A part that cuts through the rest, as in 本,
+  isn't beside it.
 - **A stroke that runs on.** A straight or gently curved stroke that lies along its model is that
   stroke, up to **2.6 times** the model's length. It's told that it's too long, or what it shouldn't
   stick out past, and the strokes that it passes aren't blamed. In a character of two or three

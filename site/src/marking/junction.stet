@@ -9,12 +9,12 @@ const touching = 60.0
 
 const widest_gap = F64(frame_size) / 6.0
 
-// A gap between two strokes that should meet at `at`. `stroke` has strayed further from there than
-// `other`, and the gap is shared if `other` has strayed as well.
-pub data Opening { stroke: Size, other: Size, is_shared: Bool, at: Vector }
+// A gap between two strokes that should meet at `at`. `stroke` is further from there than
+// `other`, and `strays` counts those of the two that are well away from it.
+pub data Opening { stroke: Size, other: Size, strays: Size, at: Vector }
 
 pub fn Opening.is_due_to(self, stroke: Size) -> Bool {
-  stroke == @stroke or (@is_shared and stroke == @other)
+  stroke == @stroke or (@strays == 2 and stroke == @other)
 }
 
 // Each gap once. `model` has been framed.
@@ -51,11 +51,11 @@ fn opening_at_start(one: Match, other: Match) -> Opening? {
 
   at = one.model.start()
   (stray, other_stray) = ((one.drawn.start() - at).length(), path_distance(at, other.drawn.points))
-  is_shared = min(stray, other_stray) > widest_gap / 2.0
+  strays = [stray, other_stray].count(distance => distance > widest_gap / 2.0)
   if stray >= other_stray {
-    Opening { stroke: one.stroke, other: other.stroke, is_shared, at }
+    Opening { stroke: one.stroke, other: other.stroke, strays, at }
   } else {
-    Opening { stroke: other.stroke, other: one.stroke, is_shared, at }
+    Opening { stroke: other.stroke, other: one.stroke, strays, at }
   }
 }
 

@@ -123,7 +123,14 @@ test "a stroke that's drawn a fifth away from another is never a clean copy" {
     for (dx, dy) in [(1, 0), (-1, 0), (0, 1), (0, -1)] {
       drawing = touch.pulled_away(0.2, dx, dy) else continue
       told = corrections(drawing, touch.character)
-      is_named = told.any(one => is_about(one, touch.stroke))
+
+      // The dot of 白 is all that isn't its sun, so moving that is moving the parts apart.
+      is_named = if touch.character.id == "白" and touch.stroke == 0 {
+        told == ["The part “sun” is too far from the rest of the character."]
+      } else {
+        told.any(one => is_about(one, touch.stroke))
+      }
+
       expect (touch.name(), is_named) == (touch.name(), true)
       tried += 1
     }

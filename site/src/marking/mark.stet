@@ -6,11 +6,13 @@ import ./ink { Line }
 import ./order { Misorder, is_in_order, is_true_of, misordered }
 import ./pairing { Pair, is_one_to_one }
 import ./reading { Reading, names_the_unpaired, read_ink }
+import ./seam { Split }
 import ./shape { Misshape, Stretch }
 import ./sorting { Sorted, sort_strokes }
+import ./spacing { Closing }
 
 // `extra` and a pair's `drawn` count the strokes as they were drawn. Every other number is that of
-// a stroke of the model.
+// a stroke of the model. `placement` lays the drawing on the model once `closings` have been made.
 pub data Mark {
   pairs: List<Pair>,
   extra: List<Size>,
@@ -18,13 +20,19 @@ pub data Mark {
   misordered: List<Misorder>,
   backward: List<Size>,
   misshapen: List<Misshape>,
+  apart: List<Split>,
   stretch: Stretch?,
   placement: Placement,
+  closings: List<Closing>,
 }
 
 // The ink that's left on the page is the character, however it got there.
 pub fn Mark.looks_right(self) -> Bool {
-  @extra.is_empty() and @missing.is_empty() and @misshapen.is_empty() and @stretch is none
+  @extra.is_empty()
+    and @missing.is_empty()
+    and @misshapen.is_empty()
+    and @apart.is_empty()
+    and @stretch is none
 }
 
 pub fn Mark.is_perfect(self) -> Bool {
@@ -68,8 +76,10 @@ fn mark_framed(lines: [Line], character: Character) -> Mark {
     misordered: misordered(pairs),
     backward: reading.backward,
     misshapen: reading.misshapen,
+    apart: reading.apart,
     stretch: reading.stretch,
     placement: reading.placement,
+    closings: reading.closings,
   }
 }
 
@@ -78,6 +88,7 @@ spec fn repeats(found: Mark, reading: Reading) -> Bool {
     and found.missing == reading.missing
     and found.backward == reading.backward
     and found.misshapen == reading.misshapen
+    and found.apart == reading.apart
     and found.stretch == reading.stretch
 }
 
@@ -106,6 +117,7 @@ pub proof fn order_counts_only_as_order(drawing: [Line], shuffled: [Line], chara
         and first.missing == second.missing
         and first.backward == second.backward
         and first.misshapen == second.misshapen
+        and first.apart == second.apart
         and first.stretch == second.stretch
     }
   }

@@ -1,12 +1,15 @@
 // All that can be told from the ink alone, without knowing which stroke came first.
 import ../characters/character { Character }
-import ./alignment { Placement, align }
-import ./curve { Curve, gap, vectors }
+import ./alignment { Placement }
+import ./curve { Curve, gap }
+import ./fit { Fit }
 import ./frame { framed }
 import ./ink { Line }
 import ./junction { openings }
-import ./pairing { Match, Pair, is_one_to_one, pair_up }
+import ./pairing { Pair, is_one_to_one }
+import ./seam { Split }
 import ./shape { Misshape, Stretch, misshapen, stretch }
+import ./spacing { Closing, closed_up }
 
 // A stroke is only backward if its form is this much closer to the model's when it's turned round.
 const clear_margin = 0.6
@@ -17,8 +20,10 @@ pub data Reading {
   missing: List<Size>,
   backward: List<Size>,
   misshapen: List<Misshape>,
+  apart: List<Split>,
   stretch: Stretch?,
   placement: Placement,
+  closings: List<Closing>,
 }
 
 // A stroke is listed as extra or missing exactly when it's in no pair.
@@ -46,16 +51,17 @@ pub fn read_ink(ink: [Line], character: Character) -> Reading {
 
   model = framed(character.strokes)
   targets = model.map(Curve.of_line)
-  placement = align(ink.map(Curve.of_line), targets)
+  spacing = closed_up(ink, model, character.parts)
+  Fit { placement, placed, pairs, .. } = spacing.fit
+  matches = spacing.fit.matches(ink, targets)
+  unmet = openings(matches, model)
+  apart = spacing.apart(unmet)
 
-  // Stretching moves a stroke's corners along it, so its points are spaced out again afterward.
-  placed = ink.map(line => Curve(vectors(line).map(point => placement.apply(point))))
-  pairs = pair_up(placed, targets)
-  matches = pairs.map(pair => {
-    Match(pair.model, vectors(ink[pair.drawn]), placed[pair.drawn], targets[pair.model])
-  })
-
-  flawed = misshapen(matches, openings(matches, model))
+  // Strokes that don't meet because their parts are apart have had their correction.
+  flawed = misshapen(
+    matches,
+    unmet.filter(open => not apart.any(split => split.divides(open.stroke, open.other))),
+  )
 
   // A misshapen stroke can drag the placement out of proportion, so that's only trusted without
   // one.
@@ -68,8 +74,10 @@ pub fn read_ink(ink: [Line], character: Character) -> Reading {
       .filter(pair => runs_backward(placed[pair.drawn], targets[pair.model]))
       .map(pair => pair.model),
     misshapen: flawed,
+    apart,
     stretch: if is_placement_trusted { stretch(placement) } else { none },
     placement,
+    closings: spacing.closings,
   }
 }
 

@@ -29,7 +29,7 @@ const telling_ratio = 1.35
 const full_length = 0.9
 
 // Strokes cross if all four ends stick out by `clear_crossing`, and don't if one is under `touch`.
-const clear_crossing = 115.0
+pub const clear_crossing = 115.0
 const touch = 30.0
 
 pub type Side = left | right | high | low

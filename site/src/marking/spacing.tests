@@ -1,7 +1,7 @@
 import random
-import ../characters/character { Character }
+import ../characters/character { Character, Part }
 import ../review/red_pen { blamed, corrections, wrong_headings }
-import ./hand { by_a_tutor, handwritten, named, shifted, strokes, without }
+import ./hand { by_a_tutor, character_of, handwritten, named, shifted, strokes, without }
 import ./ink { Line, bounds }
 
 // Moves some strokes by these percentages of the model's longer side.
@@ -48,11 +48,9 @@ test "field above power doesn't pass for man, in either order" {
   drawing = spread("男", "power", 0, 35)
   apart = "The parts “field” and “power” are too far apart."
   expect corrections(drawing, named("男")) == [apart]
-  expect corrections(drawing[5..] + drawing[..5], named("男")) == [
-    "Stroke 6, the turning stroke in “power”, came too early. It goes after stroke 5.",
-    "Stroke 7, the left sweep in “power”, came too early. It goes after stroke 5.",
-    apart,
-  ]
+  swapped = drawing[5..] + drawing[..5]
+  expect wrong_headings(swapped, named("男")) == [:order, :shape]
+  expect corrections(swapped, named("男")).filter(one => not one.contains("came too")) == [apart]
 }
 
 // Every part that stands to one side in a built-in character: its strokes, counted from 1, the way
@@ -134,17 +132,19 @@ test "a part that's a third or more too far away gets that one correction, and n
   }
 }
 
-test "a shaky hand changes nothing: a tenth passes, and two fifths get the one correction" {
+test "a tenth passes, and so does a twentieth in a shaky hand, where two fifths get the correction" {
   set_time_limit(120s)
   for layout in all_layouts() {
     character = layout.character
     expect corrections(layout.spread(character.strokes, 10), character) == []
     for seed in 0..4 {
       drawing = handwritten(character.strokes, seed)
-      expect (character.id, seed, corrections(layout.spread(drawing, 10), character))
+      expect (character.id, seed, corrections(layout.spread(drawing, 5), character))
         == (character.id, seed, [])
-      expect (character.id, seed, corrections(layout.spread(drawing, 40), character))
-        == (character.id, seed, [layout.correction])
+      for percent in [40, 60] {
+        expect (character.id, seed, corrections(layout.spread(drawing, percent), character))
+          == (character.id, seed, [layout.correction])
+      }
     }
   }
 }
@@ -154,8 +154,7 @@ test "no gap between parts, of any width, gets two corrections or faults a strok
   for layout in all_layouts() {
     for percent in 12..34 by 2 {
       told = corrections(layout.spread(layout.character.strokes, percent), layout.character)
-      is_fair =
-        told.size <= 1 and told.all(one => one == layout.correction or one.contains("should meet"))
+      is_fair = told.is_empty() or told == [layout.correction]
       expect (layout.character.id, percent, is_fair) == (layout.character.id, percent, true)
     }
   }
@@ -209,4 +208,33 @@ test "parts that are crowded, or that cut through the rest, aren't said to be ap
 
   expect corrections(moved(named("本").strokes, named("本"), [4], 0, 27), named("本"))
     == ["Stroke 5, the horizontal, should cut through stroke 2."]
+}
+
+test "a tutor's three parts in a row can come apart at either side, or at both" {
+  row = Character {
+    ..character_of(strokes([
+      "10,20 10,80", "10,20 30,20 30,80", "10,80 30,80", "38,40 62,40", "50,10 50,90",
+      "82,10 70,50", "78,30 92,88",
+    ])),
+    parts: [
+      Part { name: "box", strokes: [0, 1, 2] },
+      Part { name: "cross", strokes: [3, 4] },
+      Part { name: "legs", strokes: [5, 6] },
+    ],
+  }
+
+  box = "The part “box” is too far from the rest of the character."
+  legs = "The part “legs” is too far from the rest of the character."
+  for percent in [34, 60, 120] {
+    left = moved(row.strokes, row, [0, 1, 2], -percent, 0)
+    expect corrections(left, row) == [box]
+    expect corrections(moved(row.strokes, row, [5, 6], percent, 0), row) == [legs]
+    expect (percent, corrections(moved(left, row, [5, 6], percent, 0), row).sorted())
+      == (percent, [box, legs])
+  }
+}
+
+test "any scribble can be marked against any parts" (drawing: List<Line>, at: u8) {
+  character = all_layouts()[Int(at) % layouts.size].character
+  expect blamed(drawing, character).all(name => character.has_part(name))
 }

@@ -3,6 +3,7 @@ import ../characters/character { Character }
 import ../marking/ink { Line }
 import ../marking/mark { Mark }
 import ../marking/order { Misorder }
+import ../marking/seam { Split }
 import ../marking/shape { Misshape, Stretch }
 
 pub table Aspect | label: Str {
@@ -18,6 +19,7 @@ pub type Fault =
   | misordered(Misorder)
   | backward(Size)
   | misshapen(Misshape)
+  | apart(Split)
   | stretched(Stretch)
 
 pub fn Fault.aspect(self) -> Aspect {
@@ -25,7 +27,7 @@ pub fn Fault.aspect(self) -> Aspect {
     :missing(_) | :extra(_) => :strokes
     :misordered(_) => :order
     :backward(_) => :direction
-    :misshapen(_) | :stretched(_) => :shape
+    :misshapen(_) | :apart(_) | :stretched(_) => :shape
   }
 }
 
@@ -35,7 +37,7 @@ pub fn Fault.stroke(self) -> Size? {
     :missing(at) | :backward(at) => at
     :misordered(slip) => slip.stroke
     :misshapen(found) => found.stroke
-    :extra(_) | :stretched(_) => none
+    :extra(_) | :apart(_) | :stretched(_) => none
   }
 }
 
@@ -53,6 +55,7 @@ pub fn faults(mark: Mark) -> List<Fault> {
   found.append(mark.misordered.sorted_by(slip => slip.stroke).map(slip => Fault.misordered(slip)))
   found.append(mark.backward.map(at => Fault.backward(at)))
   found.append(mark.misshapen.map(misshape => Fault.misshapen(misshape)))
+  found.append(mark.apart.map(split => Fault.apart(split)))
   if mark.stretch is some(stretch) { found.push(:stretched(stretch)) }
   found
 }

@@ -23,9 +23,20 @@ fn laid_over(drawing: [Line], model: [Line], mark: Mark) -> List<Line> {
   scale = F64(box.extent()) / F64(frame_size)
   center = Vector { x: F64(box.left + box.right), y: F64(box.top + box.bottom) } / 2.0
   frame_center = Vector { x: F64(frame_size), y: F64(frame_size) } / 2.0
-  framed(model).map(line => vectors(line).map(point => {
-    (center + (mark.placement.undo(point) - frame_center) * scale).rounded()
+  lines = framed(model)
+  List.filled_by(lines.size, at => vectors(lines[at]).map(point => {
+    (center + (mark.placement.undo(point) - shift_of(at, mark) - frame_center) * scale).rounded()
   }))
+}
+
+// Each part of the model goes under the drawing's, however far that is from the rest.
+fn shift_of(stroke: Size, mark: Mark) -> Vector {
+  var total = Vector {}
+  for closing in mark.closings {
+    if closing.seam.split.strokes.has(stroke) { total += closing.shift }
+  }
+
+  total
 }
 
 fn is_easy_to_see(lines: [Line]) -> Bool {

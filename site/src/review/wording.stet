@@ -2,6 +2,7 @@
 import ../characters/character { Character }
 import ../marking/ink { Line }
 import ../marking/order { Misorder }
+import ../marking/seam { Split }
 import ../marking/shape { Flaw }
 import ./fault { Fault }
 import ./stroke_kind { course_of, kind_of }
@@ -14,6 +15,7 @@ pub fn describe(fault: Fault, character: Character, drawing: [Line]) -> Text {
     :backward(at) =>
       "{subject(character, at)} was drawn backward. It runs {course_of(character.strokes, at)}."
     :misshapen(found) => "{subject(character, found.stroke)} {describe_flaw(found.flaw)}."
+    :apart(split) => describe_gap(split)
     :stretched(:too_wide) => "The whole character is too wide for its height."
     :stretched(:too_narrow) => "The whole character is too narrow for its height."
   }
@@ -61,6 +63,14 @@ fn describe_flaw(flaw: Flaw) -> Text {
     :too_far(:right) => "is too far right"
     :too_far(:high) => "is too high"
     :too_far(:low) => "is too low"
+  }
+}
+
+fn describe_gap(split: Split) -> Text {
+  match split.other_name {
+    none => "The part “{split.name}” is too far from the rest of the character."
+    some(other) if other == split.name => "The two “{other}” parts are too far apart."
+    some(other) => "The parts “{split.name}” and “{other}” are too far apart."
   }
 }
 

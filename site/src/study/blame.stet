@@ -14,7 +14,10 @@ pub fn faulty_parts(mark: Mark, character: Character, drawing: [Line]) -> List<T
   claim every name in result { character.has_part(name) }
   claim if mark.is_perfect() { result.is_empty() }
 
-  found = faults(mark)
+  // Standing apart isn't a mistake in any part.
+  claim if faults(mark).all(fault => fault is :apart(_)) { result.is_empty() }
+
+  found = faults(mark).filter(fault => fault is not :apart(_))
   var names = List<Text>()
   if found.is_empty() { return names }
   for part in character.parts {
