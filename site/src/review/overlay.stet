@@ -1,8 +1,9 @@
 // Brings the model to the drawing's own size and place, so that the two can be seen together.
-import ../marking/curve { Vector, vectors }
+import ../marking/curve { Curve, Vector, vectors }
 import ../marking/frame { frame_size, framed, framed_with_margin }
 import ../marking/ink { Line, bounds, pad_size }
 import ../marking/mark { Mark }
+import ../marking/seam { Split }
 
 const margin = 110
 const least_margin = 20
@@ -37,6 +38,21 @@ fn shift_of(stroke: Size, mark: Mark) -> Vector {
   }
 
   total
+}
+
+// The shortest way across the white between a part that stands apart and the rest, as they're
+// shown.
+pub fn Overlay.bridge(self, split: Split, mark: Mark) -> (Vector, Vector) {
+  (part, rest) = (@points_of(split.strokes, mark), @points_of(split.others, mark))
+  spans = part.flat_map(from => rest.map(to => (from, to)))
+  spans.min_by(((from, to)) => (to - from).squared()) else panic("a gap has ink on both sides")
+}
+
+fn Overlay.points_of(self, strokes: [Size], mark: Mark) -> List<Vector> {
+  strokes.flat_map(at => {
+    drawn = mark.pairs.first_where(pair => pair.model == at)?.drawn
+    Curve.of_line(if drawn is some(turn) { @drawing[turn] } else { @model[at] }).points
+  })
 }
 
 fn is_easy_to_see(lines: [Line]) -> Bool {

@@ -1,4 +1,4 @@
-import ../marking/hand { model_of, named }
+import ../marking/hand { model_of, named, shifted }
 import ../marking/ink { Point }
 import ../marking/mark { mark }
 
@@ -19,6 +19,12 @@ test "a missing stroke is shown where it belongs in her drawing" {
   shown = over(whole[2..], "休")
   expect shown.drawing == whole[2..]
   for at, line in whole { expect is_close(shown.model[at], line) }
+}
+
+test "each part of the model goes under its own part of a drawing that has come apart" {
+  whole = model_of("明")
+  shown = over(whole[..4] + whole[4..].map(line => shifted(line, 400, 0)), "明")
+  for at, line in shown.drawing { expect is_close(shown.model[at], line) }
 }
 
 test "a tiny drawing is enlarged, with the model still on it" {

@@ -23,6 +23,7 @@ pub view MarkedSheet(mark: Mark, model: [Line], drawing: [Line]) {
       <path class="ink drawn" class.lit={@wrong.has(Size(at))} d={path_of(line)}/>
     }
     for at in mark.backward { <Arrow line={@shown.model[at]}/> }
+    for at, split in mark.apart key at { <CloseUp bridge={@shown.bridge(split, mark)}/> }
     for at, spot in tag_spots(@found, mark, @shown) key at {
       <g class="tag" transform="translate({spot.x.round()} {spot.y.round()})">
         <circle r="29"/>
@@ -44,7 +45,8 @@ fn letter(at: Int) -> Text {
   if at < 26 { last } else { letter(at / 26 - 1) + last }
 }
 
-// A tag goes at the start of a drawn stroke or the end of a missing one, unless another is there.
+// A tag goes at the start of a drawn stroke, at the end of a missing one, or beside a gap between
+// parts, unless another is there.
 fn tag_spots(found: [Fault], mark: Mark, shown: Overlay) -> List<Vector> {
   var spots = List<Vector>()
   for fault in found {
@@ -66,6 +68,12 @@ fn tag_spot(fault: Fault, mark: Mark, shown: Overlay) -> Vector {
     return Curve.of_line(shown.model[at]).reversed().before_start(52.0)
   }
 
+  if fault is :apart(split) {
+    (from, to) = shown.bridge(split, mark)
+    return (from + to) / 2.0
+      + Vector { x: to.y - from.y, y: from.x - to.x }.with_length(tag_spacing)
+  }
+
   Vector { x: 60.0, y: 60.0 }
 }
 
@@ -78,6 +86,19 @@ view Arrow(line: Line) {
     class="arrow"
     transform="translate({@curve.points[1].x.round()} {@curve.points[1].y.round()}) rotate({@angle.round()})"
     d="M 0 -52 H 130 M 104 -72 L 130 -52 L 104 -32"
+  />
+}
+
+// Two arrows that point at each other, across a gap between parts.
+view CloseUp(bridge: (Vector, Vector)) {
+  live middle = (bridge.0 + bridge.1) / 2.0
+  live across = bridge.1 - bridge.0
+  live reach = max(@across.length() / 2.0 - 30.0, 55.0).round()
+
+  <path
+    class="arrow close-up"
+    transform="translate({@middle.x.round()} {@middle.y.round()}) rotate({@across.degrees().round()})"
+    d="M {-@reach} 0 H -10 M -36 -20 L -10 0 L -36 20 M {@reach} 0 H 10 M 36 -20 L 10 0 L 36 20"
   />
 }
 

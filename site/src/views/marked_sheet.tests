@@ -1,6 +1,6 @@
 import test_tabs { css, open_tab }
 import ../marking/hand { model_of, strokes }
-import ../writing { hand_in }
+import ../writing { corrections, hand_in, verdicts }
 
 expect [0, 1, 25, 26, 27, 52].map(letter) == ["A", "B", "Z", "AA", "AB", "BA"]
 
@@ -31,6 +31,38 @@ test "a clean copy gets a flower and no red strokes" with test_tabs {
   expect (tab.count(css(".flower")), tab.count(css(".marked .lit")), tab.count(css(".tag")))
     == (1, 0, 0)
   expect tab.count(css(".lookalike")) == 0
+}
+
+const rest_apart = [
+  "22,20 15,38 4,52", "15,40 15,80", "50,37 90,36", "70,20 70,80", "69,38 61,57 48,70",
+  "71,38 79,57 92,69",
+]
+
+test "parts that stand apart get arrows and a tag in the gap, and bring nothing up" with test_tabs {
+  tab = open_tab("/characters/休")
+  tab.click("Write it")
+  hand_in(tab, strokes(rest_apart))
+  expect corrections(tab) == ["The parts “person” and “tree” are too far apart."]
+  expect verdicts(tab) == ["Strokes right", "Order right", "Direction right", "Shape wrong"]
+  expect tab.texts(css("h2")) == ["1 correction"] and tab.texts(css(".tag")) == ["A"]
+  expect (tab.count(css(".marked .lit")), tab.count(css(".flower")), tab.count(css(".relatives")))
+    == (0, 0, 0)
+
+  // The person's vertical is at 15% of the way across, and the tree begins at 48%.
+  sheet = tab.bounding_box(css(".marked"))
+  for part in [css(".close-up"), css(".tag")] {
+    box = tab.bounding_box(part)
+    expect box.x > sheet.x + 0.15 * sheet.width and box.x + box.width < sheet.x + 0.5 * sheet.width
+  }
+}
+
+test "eight, written for person, is corrected and brings up another person" with test_tabs {
+  tab = open_tab("/characters/人")
+  tab.click("Write it")
+  hand_in(tab, strokes(["40,15 35,58 10,86", "60,25 70,62 91,86"]))
+  expect corrections(tab) == ["Stroke 2, the right sweep, should meet stroke 1."]
+  expect tab.attribute(css(".drawn.lit"), "d") == "M 600 250 L 700 620 L 910 860"
+  expect tab.texts(css(".tile:has(.flag) .caption")) == ["rest", "body"]
 }
 
 test "a drawing that's some other character is told which" with test_tabs {
