@@ -112,6 +112,7 @@ fn gap_between(
 // A very wide gap spoils the pairing, but it leaves a band of white right through the drawing. So
 // the strokes are paired again with such bands closed, each at the first seam that it suits.
 fn surest_pairs(fit: Fit, open: [Seam], paths: [List<Vector>], model: [Curve]) -> List<Pair> {
+  if fit.pairs.size == model.size { return fit.pairs }
   var closed = paths.list(), taken = List<(Vector, List<Size>)>()
   for seam in open {
     band = widest_band(seam, paths) else continue
