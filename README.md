@@ -43,12 +43,33 @@ returns is only tested.
   nothing unrelated is added to the queue. What's waiting is asked for first, though never the
   character that was just written. Which part an *extra* stroke counts against is only tested, and so
   is the code that joins these steps.
+- **Parts that stand too far apart bring nothing up.** If that's a drawing's only kind of correction,
+  it counts against no part. Finding the gap is only tested.
 
 Everything else is tested and not proved: direction, the limits on shape, the schedule, the totals,
 the tutor's tools, saving and all that's drawn. Among other things, the tests check that every
 built-in character passes in shaky handwriting, that none passes for another, and that whichever
-stroke is left out or reversed is the one that's named. That handwriting is simulated, so the limits
-in marking/shape.stet haven't been tried on real hands.
+stroke is left out or reversed is the one that's named. They also open a gap at every junction, move
+every part away, and double every straight stroke, and check what's said. That a wide gap is never a
+clean copy rests on those tests. The handwriting is simulated, so the limits in marking/ haven't been
+tried on real hands.
+
+## Gaps and long strokes
+
+These are all corrected under Shape, in a tutor's characters too.
+
+- **Strokes that should meet.** Where a stroke of the model begins or ends on another (to within 6%
+  of the model's longer side), a gap of more than **a sixth** of the drawing's longer side gets one
+  correction. It goes on whichever stroke has strayed further, in place of its other faults of shape.
+- **Parts too far apart.** A named part that's beside, above or below the rest gets one correction if
+  its gap exceeds the model's by more than **a fifth** of the closed-up character's longer side. From
+  a tenth, it gets one if that gap is what keeps two strokes from meeting. Red arrows show the gap,
+  and the strokes are judged with it closed. A part that cuts through the rest, as in 本, isn't beside
+  it, and a gap that's better explained by a short stroke is put down to that stroke.
+- **A stroke that runs on.** A straight or gently curved stroke that lies along its model is that
+  stroke, up to **2.6 times** the model's length, which is twice with room for an unsteady hand. It's
+  told that it's too long, or what it shouldn't stick out past. In a character of two or three
+  strokes, running on at both ends may be put as a fault of proportion, such as that 十 is too wide.
 
 ## Choices where the brief was silent
 
@@ -56,18 +77,6 @@ in marking/shape.stet haven't been tried on real hands.
   needed. The models were drawn for this page, and haven't been checked by a teacher.
 - A small hook may be left off, and a sweep may be straight. Which bar is longer, and what sticks out
   past what, do count. So does a character that's about half again too wide or too narrow.
-- **Strokes that should meet.** Where a stroke of the model begins or ends on another (within 6% of
-  the model's longer side), a gap of more than **a sixth** of the drawing's longer side is corrected.
-  The correction is on whichever of the two has strayed further, in place of its other faults of shape.
-- **Parts too far apart.** A named part that's beside, above or below the rest is corrected if its gap
-  exceeds the model's by more than **a fifth** of the closed-up character's longer side. So is one
-  that's over a tenth too far, if that keeps two strokes from meeting. The strokes are judged with the
-  gap closed, and the correction counts against no part. A part that cuts through the rest, as in 本,
-  isn't beside it.
-- **A stroke that runs on.** A straight or gently curved stroke that lies along its model is that
-  stroke, up to **2.6 times** the model's length. It's told that it's too long, or what it shouldn't
-  stick out past, and the strokes that it passes aren't blamed. In a character of two or three
-  strokes, the fault may be put as one of proportion, such as that 十 is too wide.
 - A stroke that's nothing like its model is called extra, and the model's is called missing. A tap
   that doesn't move leaves no ink.
 - A character is learned after three clean copies from memory in a row. A try doesn't count toward
