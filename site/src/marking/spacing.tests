@@ -1,5 +1,5 @@
 import random
-import ../characters/character { Character, Part }
+import ../characters/character { Character, Model, Part }
 import ../review/red_pen { blamed, corrections, wrong_headings }
 import ./hand { by_a_tutor, character_of, handwritten, named, shifted, strokes, without }
 import ./ink { Line, bounds }
@@ -234,7 +234,11 @@ test "a tutor's three parts in a row can come apart at either side, or at both" 
   }
 }
 
-test "any scribble can be marked against any parts" (drawing: List<Line>, at: u8) {
-  character = all_layouts()[Int(at) % layouts.size].character
-  expect blamed(drawing, character).all(name => character.has_part(name))
+test "any scribble can be marked against any parts" (drawing: List<Line>, model: Model, cut: u8) {
+  first = List.filled_by(Int(cut) % model.size + 1, at => Size(at))
+  odd = Character { ..character_of(model), parts: [Part { name: "first", strokes: first }] }
+  for character in [odd, all_layouts()[Int(cut) % layouts.size].character] {
+    expect blamed(drawing, character).all(name => character.has_part(name))
+    expect blamed(model, character).all(name => character.has_part(name))
+  }
 }
