@@ -1,3 +1,6 @@
+import ../review/red_pen { corrections }
+import ./hand { model_of, named }
+
 // `sequence` has the model's strokes as they were drawn.
 fn slips(sequence: [Size]) -> List<(Size, Size)> {
   pairs = List.filled_by(sequence.size, drawn => Pair { drawn, model: sequence[drawn] })
@@ -12,10 +15,52 @@ test "of two strokes that are swapped, the one that came early is blamed" {
 }
 
 test "one stroke that's far out of turn is one mistake" {
-  expect slips([4, 0, 1, 2, 3]) == [(4, 0)]
-  expect slips([1, 2, 3, 4, 0]) == [(0, 4)]
+  expect slips([4, 0, 1, 2, 3]) == [(4, 3)]
+  expect slips([1, 2, 3, 4, 0]) == [(0, 1)]
 }
 
 test "when two parts are swapped, the shorter is blamed" {
-  expect slips([2, 3, 4, 5, 0, 1]).sorted() == [(0, 5), (1, 5)]
+  expect slips([2, 3, 4, 5, 0, 1]).sorted() == [(0, 2), (1, 2)]
+}
+
+// What's said of the model's own strokes, drawn in this order and counted from 1.
+fn told(id: Str, numbers: [Int]) -> List<Text> {
+  corrections(numbers.map(number => model_of(id)[number - 1]), named(id))
+}
+
+test "a stroke that came too early goes after the last one that it skipped" {
+  bar = "Stroke 3, the horizontal, came too early. It goes after stroke 2."
+  expect told("女", [3, 1, 2]) == [bar] and told("女", [1, 3, 2]) == [bar]
+  expect told("目", [1, 2, 5, 3, 4])
+    == ["Stroke 5, the horizontal, came too early. It goes after stroke 4."]
+}
+
+test "a stroke that came too late goes before the first one that it let pass" {
+  expect told("田", [1, 2, 4, 5, 3])
+    == ["Stroke 3, the vertical, came too late. It goes before stroke 4."]
+}
+
+test "the strokes of a part that's out of turn are all sent to the same place" {
+  expect told("男", [6, 7, 1, 2, 3, 4, 5]) == [
+    "Stroke 6, the turning stroke in “power”, came too early. It goes after stroke 5.",
+    "Stroke 7, the left sweep in “power”, came too early. It goes after stroke 5.",
+  ]
+  expect told("休", [3, 4, 5, 6, 1, 2]) == [
+    "Stroke 1, the left sweep in “person”, came too late. It goes before stroke 3.",
+    "Stroke 2, the vertical in “person”, came too late. It goes before stroke 3.",
+  ]
+}
+
+test "a stroke that's out of turn itself can be the place for another" {
+  expect told("三", [3, 2, 1]) == [
+    "Stroke 2, the horizontal, came too early. It goes after stroke 1.",
+    "Stroke 3, the horizontal, came too early. It goes after stroke 2.",
+  ]
+}
+
+test "a missing stroke is never the place" {
+  expect told("男", [6, 1, 2, 3, 4, 7]) == [
+    "Stroke 5, the horizontal in “field”, is missing.",
+    "Stroke 6, the turning stroke in “power”, came too early. It goes after stroke 4.",
+  ]
 }

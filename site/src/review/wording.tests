@@ -40,7 +40,7 @@ test "a correction says what to do instead" {
   expect corrections([b, a, c, d], "木")
     == ["Stroke 2, the vertical, came too early. It goes after stroke 1."]
   expect corrections([b, c, d, a], "木")
-    == ["Stroke 1, the horizontal, came too late. It goes before stroke 4."]
+    == ["Stroke 1, the horizontal, came too late. It goes before stroke 2."]
   expect corrections([a.reversed(), b, c.reversed(), d], "木") == [
     "Stroke 1, the horizontal, was drawn backward. It runs from left to right.",
     "Stroke 3, the left sweep, was drawn backward. It runs from top right to bottom left.",
