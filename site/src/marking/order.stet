@@ -17,12 +17,55 @@ pub spec fn is_in_order(pairs: [Pair]) -> Bool {
   }
 }
 
+// The two strokes were drawn the wrong way round, and `other` is where `stroke` belongs: no stroke
+// that's numbered between them was drawn on the wrong side of `stroke` too.
 pub spec fn is_true_of(slip: Misorder, pairs: [Pair]) -> Bool {
   any a in pairs {
     any b in pairs {
-      a.model == slip.stroke and b.model == slip.other and not is_in_order([a, b])
+      a.model == slip.stroke
+        and b.model == slip.other
+        and not is_in_order([a, b])
+        and every c in pairs {
+          if b.model < c.model < a.model or a.model < c.model < b.model { is_in_order([a, c]) }
+        }
     }
   }
+}
+
+// They're in order once this stroke is left out.
+spec fn is_in_order_without(stroke: Size, pairs: [Pair]) -> Bool {
+  every a in pairs {
+    every b in pairs {
+      if a.model < b.model and a.model != stroke and b.model != stroke { a.drawn <= b.drawn }
+    }
+  }
+}
+
+// When a stroke is drawn by someone who does just as she's told. Turns are doubled, to leave room
+// for the stroke that moves right before or after `place`.
+spec fn turn_as_told(pair: Pair, slip: Misorder, place: Pair) -> Int {
+  if pair.model != slip.stroke { return 2 * pair.drawn }
+  if slip.stroke > slip.other { 2 * place.drawn + 1 } else { 2 * place.drawn - 1 }
+}
+
+spec fn is_mended_by(slip: Misorder, pairs: [Pair]) -> Bool {
+  every place in pairs {
+    every a in pairs {
+      every b in pairs {
+        if place.model == slip.other and a.model < b.model {
+          turn_as_told(a, slip, place) < turn_as_told(b, slip, place)
+        }
+      }
+    }
+  }
+}
+
+// If just one stroke is out of turn, there's one correction, and doing as it says gives the model's
+// order.
+pub proof fn doing_as_told_mends_the_order(pairs: [Pair], stray: Size, count: Size) {
+  require pairing.is_one_to_one(pairs, count, count)
+  require not is_in_order(pairs), is_in_order_without(stray, pairs)
+  claim if misordered(pairs) returns slips { slips.size == 1 and is_mended_by(slips[0], pairs) }
 }
 
 // One stroke that's drawn early pushes all that it skips out of place, but it's only one mistake.

@@ -1,5 +1,7 @@
+import ../characters/catalog { built_in }
 import ../review/red_pen { corrections }
-import ./hand { model_of, named }
+import ./hand { by_a_tutor, model_of, named }
+import ./mark { mark }
 
 // `sequence` has the model's strokes as they were drawn.
 fn slips(sequence: [Size]) -> List<(Size, Size)> {
@@ -63,4 +65,39 @@ test "a missing stroke is never the place" {
     "Stroke 5, the horizontal in “field”, is missing.",
     "Stroke 6, the turning stroke in “power”, came too early. It goes after stroke 4.",
   ]
+}
+
+test "wherever one stroke is moved, doing as its correction says gives the model's order" {
+  set_time_limit(120s)
+  for character in built_in + [by_a_tutor(named("森"))] {
+    right = List.filled_by(character.strokes.size, at => Size(at))
+    for from in right {
+      for to in right {
+        if from == to { continue }
+        var sequence = copy right
+        sequence.insert(to, sequence.remove(from))
+        [slip] = mark(sequence.map(at => character.strokes[at]), character).misordered
+          else panic("one stroke is one correction")
+        sequence.retain(at => at != slip.stroke)
+        place = sequence.find(slip.other) else panic("the place is a stroke that was drawn")
+        sequence.insert(if slip.stroke > slip.other { place + 1 } else { place }, slip.stroke)
+        expect (character.id, from, to, sequence) == (character.id, from, to, right)
+      }
+    }
+  }
+}
+
+test "in any order, with any strokes left out, the nearest stroke passed is the place" (
+  numbers: List<u8>,
+) {
+  var sequence = List<Size>()
+  for number in numbers { sequence.push_unique(number % 12) }
+  for (stroke, other) in slips(sequence) {
+    turn = sequence.find(stroke) else panic("the stroke was drawn")
+    if stroke > other {
+      expect sequence[turn..].filter(later => later < stroke).max() == other
+    } else {
+      expect sequence[..turn].filter(earlier => earlier > stroke).min() == other
+    }
+  }
 }
