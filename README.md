@@ -35,6 +35,12 @@ returns is only tested.
 - **A correct shape drawn out of order is marked only for order.** If a drawing has no corrections,
   the same strokes in any other order have none but for order. There's such a correction exactly when
   two paired strokes were swapped. Which drawings count as correct is only tested.
+- **A correction of order says where the stroke belongs.** One that came too early goes after the
+  highest-numbered stroke that should have come before it, and didn't. One that came too late goes
+  before the lowest-numbered stroke that should have come after it, and didn't. So the two were really
+  drawn the wrong way round, and a missing or an extra stroke is never the place. Several strokes may
+  be sent to the same place. If just one stroke is out of turn, there's one correction, and doing as
+  it says gives the model's order. The words are only tested.
 - **Overall size and position never affect the mark.** Two drawings that differ only by an
   enlargement and a move get identical marks. The pad rounds each point to a thousandth of its width
   first, and the pad is only tested.

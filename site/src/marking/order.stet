@@ -1,7 +1,8 @@
 // Finds the strokes that were drawn out of turn.
 import ./pairing { Pair }
 
-// `stroke` was drawn on the wrong side of `other`. Both are strokes of the model.
+// `stroke` was drawn on the wrong side of `other`, and belongs next to it. Both are strokes of the
+// model.
 pub data Misorder { stroke: Size, other: Size }
 
 fn are_swapped(a: Pair, b: Pair) -> Bool {
@@ -41,6 +42,17 @@ spec fn is_in_order_without(stroke: Size, pairs: [Pair]) -> Bool {
   }
 }
 
+// No stroke is in two pairs, and just one is out of turn.
+spec fn is_one_slip(pairs: [Pair]) -> Bool {
+  (every j in 0..pairs.size {
+    every i in 0..j {
+      pairs[i].drawn != pairs[j].drawn and pairs[i].model != pairs[j].model
+    }
+  })
+    and not is_in_order(pairs)
+    and any stray in pairs { is_in_order_without(stray.model, pairs) }
+}
+
 // When a stroke is drawn by someone who does just as she's told. Turns are doubled, to leave room
 // for the stroke that moves right before or after `place`.
 spec fn turn_as_told(pair: Pair, slip: Misorder, place: Pair) -> Int {
@@ -62,9 +74,8 @@ spec fn is_mended_by(slip: Misorder, pairs: [Pair]) -> Bool {
 
 // If just one stroke is out of turn, there's one correction, and doing as it says gives the model's
 // order.
-pub proof fn doing_as_told_mends_the_order(pairs: [Pair], stray: Size, count: Size) {
-  require pairing.is_one_to_one(pairs, count, count)
-  require not is_in_order(pairs), is_in_order_without(stray, pairs)
+pub proof fn doing_as_told_mends_the_order(pairs: [Pair]) {
+  require is_one_slip(pairs)
   claim if misordered(pairs) returns slips { slips.size == 1 and is_mended_by(slips[0], pairs) }
 }
 
@@ -73,23 +84,60 @@ pub proof fn doing_as_told_mends_the_order(pairs: [Pair], stray: Size, count: Si
 pub fn misordered(pairs: [Pair]) -> List<Misorder> {
   claim result.is_empty() == is_in_order(pairs)
   claim every slip in result { is_true_of(slip, pairs) }
+  claim if is_one_slip(pairs) {
+    result.size == 1 and is_in_order_without(result[0].stroke, pairs)
+  }
 
   var rest = pairs.list(), found = List<Misorder>()
   loop {
     invariant every pair in rest { pairs.has(pair) }
     invariant if found.is_empty() { rest == pairs } else { not is_in_order(pairs) }
+    invariant if is_one_slip(pairs) and not found.is_empty() {
+      found.size == 1 and is_in_order_without(found[0].stroke, pairs) and is_in_order(rest)
+    }
 
-    (at, other) = worst_offender(rest) else return found
-    found.push(Misorder { stroke: rest[at].model, other: other.model })
+    (at, furthest) = worst_offender(rest) else return found
+    proof if is_one_slip(pairs) { worst_is_the_slip(pairs, rest[at], furthest) }
+    found.push(Misorder {
+      stroke: rest[at].model,
+      other: place_of(rest[at], furthest, pairs).model,
+    })
+
     rest.remove(at)
   }
 }
 
-// That stroke's position, and the furthest stroke that it has passed.
+// The nearest stroke that `pair` has passed, on the same side of it as `furthest`. That may be one
+// that's out of turn itself.
+fn place_of(pair: Pair, furthest: Pair, pairs: [Pair]) -> Pair {
+  proved require pairs.has(pair), pairs.has(furthest), are_swapped(pair, furthest)
+  claim is_true_of(Misorder { stroke: pair.model, other: result.model }, pairs)
+
+  var place = furthest
+  for at, other in pairs {
+    invariant pairs.has(place) and are_swapped(pair, place)
+    invariant every seen in pairs[..at] {
+      if place.model < seen.model < pair.model or pair.model < seen.model < place.model {
+        not are_swapped(pair, seen)
+      }
+    }
+
+    is_nearer = place.model < other.model < pair.model or pair.model < other.model < place.model
+    if is_nearer and are_swapped(pair, other) { place = other }
+  }
+
+  place
+}
+
+// That stroke's position, and the furthest stroke that it has passed, which says whether it came
+// early or late.
 fn worst_offender(pairs: [Pair]) -> (Int, Pair)? {
   claim (result is none) == is_in_order(pairs)
   claim if result is some((at, other)) {
-    0 <= at < pairs.size and pairs.has(other) and are_swapped(pairs[at], other)
+    0 <= at < pairs.size
+      and pairs.has(other)
+      and are_swapped(pairs[at], other)
+      and every pair in pairs { passes(pair, pairs) <= passes(pairs[at], pairs) }
   }
 
   var worst: (Int, Pair)? = none, most_passed = 0
@@ -100,10 +148,37 @@ fn worst_offender(pairs: [Pair]) -> (Int, Pair)? {
       }
     }
 
+    invariant every seen in pairs[..at] { passes(seen, pairs) <= most_passed }
+    invariant if worst is some((found, _)) {
+      0 <= found < at and passes(pairs[found], pairs) == most_passed
+    }
+
     passed = pairs.filter(other => are_swapped(pair, other))
     furthest = passed.max_by(other => (other.model - pair.model).abs()) else continue
     if passed.size >= most_passed { (worst, most_passed) = ((at, furthest), passed.size) }
   }
 
   worst
+}
+
+spec fn passes(pair: Pair, pairs: [Pair]) -> Int { pairs.count(other => are_swapped(pair, other)) }
+
+// Any other stroke has passed only the stray one. So if it's the worst, the two are neighbors, and
+// either can be blamed.
+proof fn worst_is_the_slip(pairs: [Pair], worst: Pair, other: Pair) {
+  require is_one_slip(pairs), pairs.has(worst), pairs.has(other), are_swapped(worst, other)
+  require every pair in pairs { passes(pair, pairs) <= passes(worst, pairs) }
+  claim is_in_order_without(worst.model, pairs)
+
+  if is_in_order_without(worst.model, pairs) { return }
+  prove is_in_order_without(other.model, pairs)
+  prove every pair in pairs {
+    if are_swapped(worst, pair) { pair == other }
+  }
+
+  prove passes(worst, pairs) <= 1
+  prove passes(other, pairs) <= 1
+  prove every pair in pairs {
+    if are_swapped(other, pair) { pair == worst }
+  }
 }
