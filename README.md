@@ -51,14 +51,16 @@ returns is only tested.
   is the code that joins these steps.
 - **Parts that stand too far apart bring nothing up.** If that's a drawing's only kind of correction,
   it counts against no part. Finding the gap is only tested.
+- **A part that's found to be too small is corrected,** and that counts against the part. Finding it is
+  only tested.
 
 Everything else is tested and not proved: direction, the limits on shape, the schedule, the totals,
 the tutor's tools, saving and all that's drawn. Among other things, the tests check that every
 built-in character passes in shaky handwriting, that none passes for another, and that whichever
 stroke is left out or reversed is the one that's named. They also open a gap at every junction, move
-every part away, and double every straight stroke, and check what's said. That a wide gap is never a
-clean copy rests on those tests. The handwriting is simulated, so the limits in marking/ haven't been
-tried on real hands.
+every part away, shrink parts, and double every straight stroke, and check what's said. That a wide
+gap or a small part isn't a clean copy rests on those tests. The handwriting is simulated, so the
+limits in marking/ haven't been tried on real hands.
 
 ## Gaps and long strokes
 
@@ -76,6 +78,25 @@ These are all corrected under Shape, in a tutor's characters too.
   stroke, up to **2.6 times** the model's length, which is twice with room for an unsteady hand. It's
   told that it's too long, or what it shouldn't stick out past. In a character of two or three
   strokes, running on at both ends may be put as a fault of proportion, such as that 十 is too wide.
+
+## Parts that are too small
+
+A named part that's written at under **seven tenths** of the scale of the rest of the character gets
+one correction under Shape, in a tutor's characters too. It counts against that part, and any that
+it's in or that's in it. Its strokes are shown in red, and are judged as if it were full size, so it's
+only told that it's apart as well if it would still be.
+
+Each stroke's size is compared with its model's, and a part's scale is the median of its strokes'.
+Size is relative, so of two parts, one that's half again too large makes the other too small. The
+rule doesn't cover these, which are left to the limits on each stroke, and may pass:
+
+- **A part with just one other stroke,** unless it has shrunk away from that stroke, as the 日 of 白
+  can. So it never covers the 口 that the stem of 中 cuts through, or the 木 of 本, 未 and 末.
+- **Several small parts that make up most of the character,** unless they've left a gap. Without one,
+  it may be the remaining part that's too large.
+- **A part of one stroke,** or one that has a stroke of about full size (85% or more), as when it's
+  only too narrow or too flat.
+- **Strokes that aren't a named part,** such as the legs of 見.
 
 ## Choices where the brief was silent
 

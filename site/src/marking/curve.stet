@@ -95,6 +95,13 @@ pub fn Curve.center(self) -> Vector {
   total / F64(curve_size)
 }
 
+// How far the points are from the center, on the whole. A tremor adds to the length, but not to
+// this.
+pub fn Curve.radius(self) -> F64 {
+  center = @center()
+  (@points.sum(point => (point - center).squared()) / F64(curve_size)).sqrt()
+}
+
 pub fn Curve.moved(self, move: fn(Vector) -> Vector) -> Curve {
   Curve { points: @points.map(move) }
 }

@@ -1,5 +1,5 @@
 // Marks a drawing against its model, and states the rules that every mark keeps.
-import ../characters/character { Character }
+import ../characters/character { Character, Part }
 import ./alignment { Placement }
 import ./frame { Zoom, framed, is_zoomed }
 import ./ink { Line }
@@ -12,7 +12,8 @@ import ./sorting { Sorted, sort_strokes }
 import ./spacing { Closing }
 
 // `extra` and a pair's `drawn` count the strokes as they were drawn. Every other number is that of
-// a stroke of the model. `placement` lays the drawing on the model once `closings` have been made.
+// a stroke of the model. `placement` lays the drawing on the model once the `small` parts have been
+// enlarged, and `closings` have been made.
 pub data Mark {
   pairs: List<Pair>,
   extra: List<Size>,
@@ -20,6 +21,7 @@ pub data Mark {
   misordered: List<Misorder>,
   backward: List<Size>,
   misshapen: List<Misshape>,
+  small: List<Part>,
   apart: List<Split>,
   stretch: Stretch?,
   placement: Placement,
@@ -31,6 +33,7 @@ pub fn Mark.looks_right(self) -> Bool {
   @extra.is_empty()
     and @missing.is_empty()
     and @misshapen.is_empty()
+    and @small.is_empty()
     and @apart.is_empty()
     and @stretch is none
 }
@@ -76,6 +79,7 @@ fn mark_framed(lines: [Line], character: Character) -> Mark {
     misordered: misordered(pairs),
     backward: reading.backward,
     misshapen: reading.misshapen,
+    small: reading.small,
     apart: reading.apart,
     stretch: reading.stretch,
     placement: reading.placement,
@@ -88,6 +92,7 @@ spec fn repeats(found: Mark, reading: Reading) -> Bool {
     and found.missing == reading.missing
     and found.backward == reading.backward
     and found.misshapen == reading.misshapen
+    and found.small == reading.small
     and found.apart == reading.apart
     and found.stretch == reading.stretch
 }
@@ -117,6 +122,7 @@ pub proof fn order_counts_only_as_order(drawing: [Line], shuffled: [Line], chara
         and first.missing == second.missing
         and first.backward == second.backward
         and first.misshapen == second.misshapen
+        and first.small == second.small
         and first.apart == second.apart
         and first.stretch == second.stretch
     }

@@ -90,3 +90,14 @@ pub fn total_cost(pairs: [Pair], drawn: [Curve], model: [Curve]) -> F64 {
   pairs.sum(pair => cost(drawn[pair.drawn], model[pair.model]))
     + too_far * F64(model.size - pairs.size)
 }
+
+pub fn left_out(count: Size, used: [Size]) -> List<Size> {
+  claim every at: Size { result.has(at) == (at < count and not used.has(at)) }
+
+  var found = List<Size>()
+  for at in 0..count {
+    if not used.has(at) { found.push(at) }
+  }
+
+  found
+}

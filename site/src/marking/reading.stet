@@ -1,15 +1,16 @@
 // All that can be told from the ink alone, without knowing which stroke came first.
-import ../characters/character { Character }
+import ../characters/character { Character, Part }
 import ./alignment { Placement }
 import ./curve { Curve, gap }
 import ./fit { Fit }
 import ./frame { framed }
 import ./ink { Line }
 import ./junction { openings }
-import ./pairing { Pair, is_one_to_one }
+import ./pairing { Pair, is_one_to_one, left_out }
 import ./seam { Split }
 import ./shape { Misshape, Stretch, misshapen, stretch }
-import ./spacing { Closing, closed_up }
+import ./sizing { Sizing, sized_up }
+import ./spacing { Closing }
 
 // A stroke is only backward if its form is this much closer to the model's when it's turned round.
 const clear_margin = 0.6
@@ -20,6 +21,7 @@ pub data Reading {
   missing: List<Size>,
   backward: List<Size>,
   misshapen: List<Misshape>,
+  small: List<Part>,
   apart: List<Split>,
   stretch: Stretch?,
   placement: Placement,
@@ -51,9 +53,9 @@ pub fn read_ink(ink: [Line], character: Character) -> Reading {
 
   model = framed(character.strokes)
   targets = model.map(Curve.of_line)
-  spacing = closed_up(ink, model, character.parts)
+  Sizing { small, ink: enlarged, spacing } = sized_up(ink, model, character.parts)
   Fit { placement, placed, pairs, .. } = spacing.fit
-  matches = spacing.fit.matches(ink, targets)
+  matches = spacing.fit.matches(enlarged, targets)
   unmet = openings(matches, model)
   apart = spacing.apart(unmet)
 
@@ -74,6 +76,7 @@ pub fn read_ink(ink: [Line], character: Character) -> Reading {
       .filter(pair => runs_backward(placed[pair.drawn], targets[pair.model]))
       .map(pair => pair.model),
     misshapen: flawed,
+    small,
     apart,
     stretch: if is_placement_trusted { stretch(placement) } else { none },
     placement,
@@ -85,15 +88,4 @@ pub fn read_ink(ink: [Line], character: Character) -> Reading {
 fn runs_backward(drawn: Curve, model: Curve) -> Bool {
   difference = gap(drawn, model)
   difference.is_reversed and difference.form < clear_margin * difference.form_if_turned
-}
-
-fn left_out(count: Size, used: [Size]) -> List<Size> {
-  claim every at: Size { result.has(at) == (at < count and not used.has(at)) }
-
-  var found = List<Size>()
-  for at in 0..count {
-    if not used.has(at) { found.push(at) }
-  }
-
-  found
 }

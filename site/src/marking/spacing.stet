@@ -46,7 +46,7 @@ pub fn closed_up(ink: [Line], model: [Line], parts: [Part]) -> Spacing {
     pairs = surest_pairs(fit, open, paths, targets)
     gaps = open.filter_map(seam => paired_gap(seam, pairs, paths, targets))
     widest = gaps.max_by(closing => closing.excess) else break
-    closed = with_shift(paths, widest.shift, members(widest.seam.split, pairs, paths))
+    closed = with_shift(paths, widest.shift, members(widest.seam.split.strokes, pairs, paths))
     closed_fit = Fit(closed, targets)
 
     // If closing up fits no better, then some other fault left the gap, and that's corrected.
@@ -130,11 +130,11 @@ fn surest_pairs(fit: Fit, open: [Seam], paths: [List<Vector>], model: [Curve]) -
 }
 
 // The drawn strokes of a part. One that's in no pair goes with the nearest one that is.
-fn members(split: Split, pairs: [Pair], paths: [List<Vector>]) -> List<Size> {
+pub fn members(part: [Size], pairs: [Pair], paths: [List<Vector>]) -> List<Size> {
   List.filled_by(paths.size, at => Size(at)).filter(at => {
     center = Curve(paths[at]).center()
     nearest = pairs.min_by(pair => (pair.drawn != at, path_distance(center, paths[pair.drawn])))
-    nearest is some(pair) and split.strokes.has(pair.model)
+    nearest is some(pair) and part.has(pair.model)
   })
 }
 

@@ -1,5 +1,5 @@
 // A mark as a list of corrections, each under one of the four headings that are tracked separately.
-import ../characters/character { Character }
+import ../characters/character { Character, Part }
 import ../marking/ink { Line }
 import ../marking/mark { Mark }
 import ../marking/order { Misorder }
@@ -19,6 +19,7 @@ pub type Fault =
   | misordered(Misorder)
   | backward(Size)
   | misshapen(Misshape)
+  | small(Part)
   | apart(Split)
   | stretched(Stretch)
 
@@ -27,23 +28,25 @@ pub fn Fault.aspect(self) -> Aspect {
     :missing(_) | :extra(_) => :strokes
     :misordered(_) => :order
     :backward(_) => :direction
-    :misshapen(_) | :apart(_) | :stretched(_) => :shape
+    :misshapen(_) | :small(_) | :apart(_) | :stretched(_) => :shape
   }
 }
 
-// The stroke of the model that the fault is about.
-pub fn Fault.stroke(self) -> Size? {
+// The strokes of the model that the fault is about.
+pub fn Fault.strokes(self) -> List<Size> {
   match self {
-    :missing(at) | :backward(at) => at
-    :misordered(slip) => slip.stroke
-    :misshapen(found) => found.stroke
-    :extra(_) | :apart(_) | :stretched(_) => none
+    :missing(at) | :backward(at) => [at]
+    :misordered(slip) => [slip.stroke]
+    :misshapen(found) => [found.stroke]
+    :small(part) => part.strokes
+    :extra(_) | :apart(_) | :stretched(_) => []
   }
 }
 
 pub fn faults(mark: Mark) -> List<Fault> {
   claim every at: Size { result.has(:missing(at)) == mark.missing.has(at) }
   claim every at: Size { result.has(:extra(at)) == mark.extra.has(at) }
+  claim every part in mark.small { result.has(:small(part)) }
   claim result.any(fault => fault.aspect() == :order) == not mark.misordered.is_empty()
   claim result.is_empty() == mark.is_perfect()
   claim if mark.looks_right() and mark.backward.is_empty() {
@@ -55,6 +58,7 @@ pub fn faults(mark: Mark) -> List<Fault> {
   found.append(mark.misordered.sorted_by(slip => slip.stroke).map(slip => Fault.misordered(slip)))
   found.append(mark.backward.map(at => Fault.backward(at)))
   found.append(mark.misshapen.map(misshape => Fault.misshapen(misshape)))
+  found.append(mark.small.map(part => Fault.small(part)))
   found.append(mark.apart.map(split => Fault.apart(split)))
   if mark.stretch is some(stretch) { found.push(:stretched(stretch)) }
   found

@@ -15,6 +15,7 @@ pub fn describe(fault: Fault, character: Character, drawing: [Line]) -> Text {
     :backward(at) =>
       "{subject(character, at)} was drawn backward. It runs {course_of(character.strokes, at)}."
     :misshapen(found) => "{subject(character, found.stroke)} {describe_flaw(found.flaw)}."
+    :small(part) => "The part “{part.name}” is too small for the rest of the character."
     :apart(split) => describe_gap(split)
     :stretched(:too_wide) => "The whole character is too wide for its height."
     :stretched(:too_narrow) => "The whole character is too narrow for its height."

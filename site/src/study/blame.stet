@@ -11,6 +11,10 @@ pub fn faulty_parts(mark: Mark, character: Character, drawing: [Line]) -> List<T
     if faults(mark).any(fault => is_on_a_stroke_of(part, fault)) { result.has(part.name) }
   }
 
+  claim every part in character.parts {
+    if mark.small.has(part) { result.has(part.name) }
+  }
+
   claim every name in result { character.has_part(name) }
   claim if mark.is_perfect() { result.is_empty() }
 
@@ -33,7 +37,7 @@ pub fn faulty_parts(mark: Mark, character: Character, drawing: [Line]) -> List<T
 }
 
 fn is_on_a_stroke_of(part: Part, fault: Fault) -> Bool {
-  fault.stroke() is some(at) and part.strokes.has(at)
+  fault.strokes().any(at => part.strokes.has(at))
 }
 
 // An extra stroke belongs to no part, so it counts against the one that it was drawn in.

@@ -12,7 +12,7 @@ const tag_spacing = 80.0
 pub view MarkedSheet(mark: Mark, model: [Line], drawing: [Line]) {
   live shown = overlay(drawing, model, mark)
   live found = faults(mark)
-  live wrong = @found.filter_map(fault => drawn_stroke(fault, mark))
+  live wrong = @found.flat_map(fault => drawn_strokes(fault, mark))
 
   <svg class="square marked" viewBox="0 0 1000 1000" role="img" aria-label="Your writing, marked">
     <Guides/>
@@ -34,9 +34,9 @@ pub view MarkedSheet(mark: Mark, model: [Line], drawing: [Line]) {
   </svg>
 }
 
-fn drawn_stroke(fault: Fault, mark: Mark) -> Size? {
-  if fault is :extra(at) { return at }
-  mark.pairs.first_where(pair => pair.model == fault.stroke())?.drawn
+fn drawn_strokes(fault: Fault, mark: Mark) -> List<Size> {
+  if fault is :extra(at) { return [at] }
+  mark.pairs.filter(pair => fault.strokes().has(pair.model)).map(pair => pair.drawn)
 }
 
 // The letters of the list of corrections: A to Z, and then AA.
@@ -60,11 +60,11 @@ fn tag_spots(found: [Fault], mark: Mark, shown: Overlay) -> List<Vector> {
 }
 
 fn tag_spot(fault: Fault, mark: Mark, shown: Overlay) -> Vector {
-  if drawn_stroke(fault, mark) is some(at) {
+  if drawn_strokes(fault, mark).first() is some(at) {
     return Curve.of_line(shown.drawing[at]).before_start(52.0)
   }
 
-  if fault.stroke() is some(at) {
+  if fault.strokes().first() is some(at) {
     return Curve.of_line(shown.model[at]).reversed().before_start(52.0)
   }
 

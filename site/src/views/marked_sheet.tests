@@ -56,6 +56,23 @@ test "parts that stand apart get arrows and a tag in the gap, and bring nothing 
   }
 }
 
+const small_field = [
+  "9,34 10,55", "44,29 35,45", "26,10 25,48 20,68 7,90", "28,61 40,76", "59,37 60,70",
+  "59,38 84,37 83,71", "72,38 72,67", "60,53 83,52", "60,68 83,68",
+]
+
+test "a small part is in red, with one tag, and brings up only its own relatives" with test_tabs {
+  tab = open_tab("/characters/畑")
+  tab.click("Write it")
+  hand_in(tab, strokes(small_field))
+  expect corrections(tab) == ["The part “field” is too small for the rest of the character."]
+  expect verdicts(tab) == ["Strokes right", "Order right", "Direction right", "Shape wrong"]
+  expect (tab.count(css(".drawn.lit")), tab.count(css(".flower")), tab.texts(css(".tag")))
+    == (5, 0, ["A"])
+  expect tab.texts(css(".relatives h3")) == ["The part “field” is in these too"]
+  expect tab.texts(css(".tile:has(.flag) .caption")) == ["rice field", "man"]
+}
+
 test "eight, written for person, is corrected and brings up another person" with test_tabs {
   tab = open_tab("/characters/人")
   tab.click("Write it")
