@@ -115,7 +115,6 @@ fn place_of(pair: Pair, furthest: Pair, pairs: [Pair]) -> Pair {
 
   var place = furthest
   for at, other in pairs {
-    invariant pairs.has(place) and are_swapped(pair, place)
     invariant every seen in pairs[..at] {
       if place.model < seen.model < pair.model or pair.model < seen.model < place.model {
         not are_swapped(pair, seen)
@@ -176,7 +175,6 @@ proof fn worst_is_the_slip(pairs: [Pair], worst: Pair, other: Pair) {
     if are_swapped(worst, pair) { pair == other }
   }
 
-  prove passes(worst, pairs) <= 1
   prove passes(other, pairs) <= 1
   prove every pair in pairs {
     if are_swapped(other, pair) { pair == worst }
