@@ -1,6 +1,6 @@
 // The square that's written on, with a finger, a pen or a mouse.
-import ../marking/curve { Vector }
-import ../marking/ink { Line, Point, pad_size }
+import ../marking/ink { Line, Point }
+import ../marking/trace { pad_point, steadied, tremor_on }
 import ./glyph { Guides, path_of }
 
 // The stroke that's being drawn, and the pointer that's drawing it.
@@ -37,7 +37,9 @@ pub view Pad(strokes: [Line], on.stroke: Line, children: view()) {
     extend(event)
 
     // A tap that never moved leaves no ink. Any movement counts, so that size doesn't matter.
-    if release(event) is some(line) and line.size > 1 { on.stroke(line) }
+    if release(event) is some(line) and line.size > 1 {
+      on.stroke(steadied(line, tremor_on(event.width)))
+    }
   }
 
   <svg
@@ -57,6 +59,4 @@ pub view Pad(strokes: [Line], on.stroke: Line, children: view()) {
   </svg>
 }
 
-fn point_of(event: PointerEvent) -> Point {
-  (Vector { x: event.x / event.width, y: event.y / event.height } * F64(pad_size)).rounded()
-}
+fn point_of(event: PointerEvent) -> Point { pad_point(event.x, event.y, event.width, event.height) }

@@ -1,6 +1,8 @@
-import test_tabs { css, open_tab }
+import test_tabs { BrowserTab, css, open_tab, wait }
+import ../marking/curve { Vector }
+import ../marking/finger { Finger }
 import ../marking/hand { model_of }
-import ../writing { pad, strokes_on_pad, write }
+import ../writing { corrections, pad, strokes_on_pad, write }
 
 with test_tabs
 
@@ -40,4 +42,37 @@ test "a stroke that's interrupted is dropped, and the next one works" {
   expect strokes_on_pad(tab) == 0 and tab.count(css(".wet")) == 0
   write(tab, model_of("十"))
   expect strokes_on_pad(tab) == 2
+}
+
+// Writes with a pointer that only ever lands on whole pixels.
+fn write_on_pixels(tab: BrowserTab, drawing: [Line], finger: Finger) {
+  box = tab.bounding_box(pad)
+  corner = Vector { x: box.x.ceil() - box.x, y: box.y.ceil() - box.y }
+  for pixels in finger.reports(drawing, 1) {
+    for at, pixel in pixels {
+      place = (corner + pixel) * (1000.0 / box.width)
+      tab.point_at(pad, place.x, place.y)
+      if at == 0 { tab.pointer_down() }
+    }
+
+    tab.pointer_up()
+  }
+}
+
+test "on a phone, resting at the ends of each stroke doesn't change the mark, large or small" {
+  set_time_limit(120s)
+  tab = open_tab("/")
+  tab.resize(360, 740)
+  var drawing = model_of("木")
+  drawing.swap(0, 1)
+  for finger in [
+    Finger { size: 60, left: 220, top: 220, rest: 30, step: 30.0 },
+    Finger { size: 280, rest: 8, wander: 2, step: 150.0 },
+  ] {
+    write_on_pixels(tab, drawing, finger)
+    tab.click("Check")
+    expect corrections(tab) == ["Stroke 2, the vertical, came too early. It goes after stroke 1."]
+    wait(1s)
+    tab.click("Try again")
+  }
 }
