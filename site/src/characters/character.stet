@@ -17,7 +17,11 @@ pub data Character { key id: Text, meaning: Text, reading: Text, strokes: Model,
 
 pub Character is Json
 
-pub fn Character.has_part(self, name: Str) -> Bool { @parts.any(part => part.name == name) }
+pub fn Character.has_part(self, name: Str) -> Bool {
+  claim result == any part in @parts { part.name == name }
+
+  @parts.any(part => part.name == name)
+}
 
 // Each name once, although "grove" has two trees.
 pub fn Character.part_names(self) -> List<Text> {

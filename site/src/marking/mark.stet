@@ -28,8 +28,22 @@ pub data Mark {
   closings: List<Closing>,
 }
 
+// How many mistakes of each kind were found. Claims are stated by these and not by the code's own
+// tests, so that a slip in one of those can't change a claim with it.
+pub spec fn Mark.stroke_mistakes(self) -> Int { @missing.size + @extra.size }
+
+pub spec fn Mark.shape_mistakes(self) -> Int {
+  @misshapen.size + @small.size + @apart.size + (if @stretch is none { 0 } else { 1 })
+}
+
+pub spec fn Mark.mistakes(self) -> Int {
+  @stroke_mistakes() + @misordered.size + @backward.size + @shape_mistakes()
+}
+
 // The ink that's left on the page is the character, however it got there.
 pub fn Mark.looks_right(self) -> Bool {
+  claim result == (@stroke_mistakes() + @shape_mistakes() == 0)
+
   @extra.is_empty()
     and @missing.is_empty()
     and @misshapen.is_empty()
@@ -39,6 +53,8 @@ pub fn Mark.looks_right(self) -> Bool {
 }
 
 pub fn Mark.is_perfect(self) -> Bool {
+  claim result == (@mistakes() == 0)
+
   @looks_right() and @misordered.is_empty() and @backward.is_empty()
 }
 

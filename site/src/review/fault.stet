@@ -24,6 +24,10 @@ pub type Fault =
   | stretched(Stretch)
 
 pub fn Fault.aspect(self) -> Aspect {
+  claim (result == :strokes) == (self is :missing(_) | :extra(_))
+  claim (result == :order) == (self is :misordered(_))
+  claim (result == :direction) == (self is :backward(_))
+
   match self {
     :missing(_) | :extra(_) => :strokes
     :misordered(_) => :order
@@ -34,6 +38,8 @@ pub fn Fault.aspect(self) -> Aspect {
 
 // The strokes of the model that the fault is about.
 pub fn Fault.strokes(self) -> List<Size> {
+  claim every at: Size { result.has(at) == is_about(self, at) }
+
   match self {
     :missing(at) | :backward(at) => [at]
     :misordered(slip) => [slip.stroke]
@@ -43,7 +49,46 @@ pub fn Fault.strokes(self) -> List<Size> {
   }
 }
 
+// A stroke isn't at fault just because a correction measures another against it.
+spec fn is_about(fault: Fault, at: Size) -> Bool {
+  fault == :missing(at)
+    or fault == :backward(at)
+    or (fault is :misordered(slip) and slip.stroke == at)
+    or (fault is :misshapen(found) and found.stroke == at)
+    or (fault is :small(part) and part.strokes.has(at))
+}
+
+pub spec fn is_found_in(mark: Mark, fault: Fault) -> Bool {
+  match fault {
+    :missing(at) => mark.missing.has(at)
+    :extra(at) => mark.extra.has(at)
+    :misordered(slip) => mark.misordered.has(slip)
+    :backward(at) => mark.backward.has(at)
+    :misshapen(found) => mark.misshapen.has(found)
+    :small(part) => mark.small.has(part)
+    :apart(split) => mark.apart.has(split)
+    :stretched(way) => mark.stretch == way
+  }
+}
+
+// Each mistake in the mark, as a correction.
+pub spec fn all_found(mark: Mark) -> [Fault] {
+  mark.missing.map(at => Fault.missing(at))
+    + mark.extra.map(at => Fault.extra(at))
+    + mark.misordered.map(slip => Fault.misordered(slip))
+    + mark.backward.map(at => Fault.backward(at))
+    + mark.misshapen.map(found => Fault.misshapen(found))
+    + mark.small.map(part => Fault.small(part))
+    + mark.apart.map(split => Fault.apart(split))
+    + if mark.stretch is some(way) { [Fault.stretched(way)] } else { [] }
+}
+
 pub fn faults(mark: Mark) -> List<Fault> {
+  // No correction is dropped, repeated or made up.
+  claim is_permutation(result, all_found(mark))
+  claim result.size == mark.mistakes()
+  claim every fault: Fault { result.has(fault) == is_found_in(mark, fault) }
+
   claim every at: Size { result.has(:missing(at)) == mark.missing.has(at) }
   claim every at: Size { result.has(:extra(at)) == mark.extra.has(at) }
   claim every part in mark.small { result.has(:small(part)) }
@@ -53,14 +98,19 @@ pub fn faults(mark: Mark) -> List<Fault> {
     every fault in result { fault.aspect() == :order }
   }
 
+  (extra, slips) = (mark.extra.sorted(), mark.misordered.sorted_by(slip => slip.stroke))
+  proof permutation_map(extra, mark.extra, at => Fault.extra(at))
+  proof permutation_map(slips, mark.misordered, slip => Fault.misordered(slip))
+
   var found = mark.missing.map(at => Fault.missing(at))
-  found.append(mark.extra.sorted().map(at => Fault.extra(at)))
-  found.append(mark.misordered.sorted_by(slip => slip.stroke).map(slip => Fault.misordered(slip)))
+  found.append(extra.map(at => Fault.extra(at)))
+  found.append(slips.map(slip => Fault.misordered(slip)))
   found.append(mark.backward.map(at => Fault.backward(at)))
   found.append(mark.misshapen.map(misshape => Fault.misshapen(misshape)))
   found.append(mark.small.map(part => Fault.small(part)))
   found.append(mark.apart.map(split => Fault.apart(split)))
   if mark.stretch is some(stretch) { found.push(:stretched(stretch)) }
+  prove if mark.misordered.first() is some(slip) { found.has(:misordered(slip)) }
   found
 }
 

@@ -9,6 +9,8 @@ pub data Reminder { id: Text, part: Text }
 pub Reminder is Json
 
 pub fn is_relative(other: Character, of: Character, part: Str) -> Bool {
+  claim result == (other.id != of.id and any own in other.parts { own.name == part })
+
   other.id != of.id and other.has_part(part)
 }
 
