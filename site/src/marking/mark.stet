@@ -3,7 +3,9 @@ import ../characters/character { Character, Part }
 import ./alignment { Placement }
 import ./frame { Zoom, framed, is_zoomed }
 import ./ink { Line }
-import ./order { Misorder, is_in_order, is_true_of, misordered }
+import ./order {
+  Misorder, covers_every_swap, is_in_order, is_mended_by, is_one_slip, is_true_of, misordered,
+}
 import ./pairing { Pair, is_one_to_one }
 import ./reading { Reading, names_the_unpaired, read_ink }
 import ./seam { Split }
@@ -65,6 +67,16 @@ pub fn mark(drawing: [Line], character: Character) -> Mark {
   )
   claim result.misordered.is_empty() == is_in_order(result.pairs)
   claim every slip in result.misordered { is_true_of(slip, result.pairs) }
+  claim covers_every_swap(result.misordered, result.pairs)
+  claim result.misordered.all_distinct(slip => slip.stroke)
+  claim if is_one_slip(result.pairs) {
+    result.misordered.size == 1 and is_mended_by(result.misordered[0], result.pairs)
+  }
+
+  // No stroke is named twice as extra, missing or backward, and a missing one has no direction.
+  claim result.extra.all_distinct(at => at) and result.missing.all_distinct(at => at)
+  claim result.backward.all_distinct(at => at)
+  claim every at in result.backward { result.pairs.any(pair => pair.model == at) }
 
   mark_framed(framed(drawing), character)
 }
@@ -78,7 +90,19 @@ fn mark_framed(lines: [Line], character: Character) -> Mark {
   )
   claim result.misordered.is_empty() == is_in_order(result.pairs)
   claim every slip in result.misordered { is_true_of(slip, result.pairs) }
-  claim if read_ink(sort_strokes(lines).ink, character) returns reading { repeats(result, reading) }
+  claim covers_every_swap(result.misordered, result.pairs)
+  claim result.misordered.all_distinct(slip => slip.stroke)
+  claim if is_one_slip(result.pairs) {
+    result.misordered.size == 1 and is_mended_by(result.misordered[0], result.pairs)
+  }
+
+  claim result.extra.all_distinct(at => at) and result.missing.all_distinct(at => at)
+  claim result.backward.all_distinct(at => at)
+  claim every at in result.backward { result.pairs.any(pair => pair.model == at) }
+  claim if read_ink(sort_strokes(lines).ink, character) returns reading {
+    repeats(result, reading)
+      and is_same_ink(result.pairs, lines, reading.pairs, sort_strokes(lines).ink)
+  }
 
   Sorted { ink, turns } = sort_strokes(lines)
   reading = read_ink(ink, character)
@@ -87,6 +111,7 @@ fn mark_framed(lines: [Line], character: Character) -> Mark {
 
   // No two strokes have the same turn, so renumbering can't turn a paired stroke into an extra one.
   prove every at in 0..lines.size { extra.has(turns[at]) == reading.extra.has(at) }
+  proof if is_one_slip(pairs) { order.doing_as_told_mends_the_order(pairs) }
 
   Mark {
     pairs,
@@ -113,6 +138,13 @@ spec fn repeats(found: Mark, reading: Reading) -> Bool {
     and found.stretch == reading.stretch
 }
 
+// Each stroke of the model is paired with the same ink in both, whenever that was drawn.
+spec fn is_same_ink(pairs: [Pair], lines: [Line], others: [Pair], other_lines: [Line]) -> Bool {
+  pairs.size == others.size and every at, pair in pairs {
+    pair.model == others[at].model and lines.get(pair.drawn) == other_lines.get(others[at].drawn)
+  }
+}
+
 // Overall size and position never affect the mark.
 pub proof fn size_and_place_never_count(
   before: [Line],
@@ -134,7 +166,8 @@ pub proof fn order_counts_only_as_order(drawing: [Line], shuffled: [Line], chara
   require is_permutation(drawing, shuffled)
   claim if mark(drawing, character) returns first {
     if mark(shuffled, character) returns second {
-      first.extra.size == second.extra.size
+      is_same_ink(first.pairs, framed(drawing), second.pairs, framed(shuffled))
+        and first.extra.size == second.extra.size
         and first.missing == second.missing
         and first.backward == second.backward
         and first.misshapen == second.misshapen

@@ -43,7 +43,7 @@ spec fn is_in_order_without(stroke: Size, pairs: [Pair]) -> Bool {
 }
 
 // No stroke is in two pairs, and just one is out of turn.
-spec fn is_one_slip(pairs: [Pair]) -> Bool {
+pub spec fn is_one_slip(pairs: [Pair]) -> Bool {
   (every j in 0..pairs.size {
     every i in 0..j {
       pairs[i].drawn != pairs[j].drawn and pairs[i].model != pairs[j].model
@@ -60,13 +60,24 @@ spec fn turn_as_told(pair: Pair, slip: Misorder, place: Pair) -> Int {
   if slip.stroke > slip.other { 2 * place.drawn + 1 } else { 2 * place.drawn - 1 }
 }
 
-spec fn is_mended_by(slip: Misorder, pairs: [Pair]) -> Bool {
+pub spec fn is_mended_by(slip: Misorder, pairs: [Pair]) -> Bool {
   every place in pairs {
     every a in pairs {
       every b in pairs {
         if place.model == slip.other and a.model < b.model {
           turn_as_told(a, slip, place) < turn_as_told(b, slip, place)
         }
+      }
+    }
+  }
+}
+
+// Of any two strokes that were drawn the wrong way round, at least one is corrected.
+pub spec fn covers_every_swap(slips: [Misorder], pairs: [Pair]) -> Bool {
+  every a in pairs {
+    every b in pairs {
+      if a.model < b.model and a.drawn > b.drawn {
+        any slip in slips { slip.stroke == a.model or slip.stroke == b.model }
       }
     }
   }
@@ -84,6 +95,8 @@ pub proof fn doing_as_told_mends_the_order(pairs: [Pair]) {
 pub fn misordered(pairs: [Pair]) -> List<Misorder> {
   claim result.is_empty() == is_in_order(pairs)
   claim every slip in result { is_true_of(slip, pairs) }
+  claim covers_every_swap(result, pairs)
+  claim if pairs.all_distinct(pair => pair.model) { result.all_distinct(slip => slip.stroke) }
   claim if is_one_slip(pairs) {
     result.size == 1 and is_in_order_without(result[0].stroke, pairs)
   }
@@ -91,6 +104,18 @@ pub fn misordered(pairs: [Pair]) -> List<Misorder> {
   var rest = pairs.list(), found = List<Misorder>()
   loop {
     invariant every pair in rest { pairs.has(pair) }
+    invariant every pair in pairs {
+      rest.has(pair) or found.any(slip => slip.stroke == pair.model)
+    }
+
+    invariant if pairs.all_distinct(pair => pair.model) {
+      rest.all_distinct(pair => pair.model)
+        and found.all_distinct(slip => slip.stroke)
+        and every slip in found {
+          every pair in rest { pair.model != slip.stroke }
+        }
+    }
+
     invariant if found.is_empty() { rest == pairs } else { not is_in_order(pairs) }
     invariant if is_one_slip(pairs) and not found.is_empty() {
       found.size == 1 and is_in_order_without(found[0].stroke, pairs) and is_in_order(rest)

@@ -93,6 +93,7 @@ pub fn total_cost(pairs: [Pair], drawn: [Curve], model: [Curve]) -> F64 {
 
 pub fn left_out(count: Size, used: [Size]) -> List<Size> {
   claim every at: Size { result.has(at) == (at < count and not used.has(at)) }
+  claim result.all_distinct(at => at)
 
   var found = List<Size>()
   for at in 0..count {

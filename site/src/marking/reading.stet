@@ -50,6 +50,9 @@ pub fn read_ink(ink: [Line], character: Character) -> Reading {
   claim names_the_unpaired(
     result.pairs, result.extra, result.missing, ink.size, character.strokes.size,
   )
+  claim result.extra.all_distinct(at => at) and result.missing.all_distinct(at => at)
+  claim result.backward.all_distinct(at => at)
+  claim every at in result.backward { result.pairs.any(pair => pair.model == at) }
 
   model = framed(character.strokes)
   targets = model.map(Curve.of_line)

@@ -2,7 +2,7 @@
 import ../characters/character { Character, Part }
 import ../marking/ink { Line }
 import ../marking/mark { Mark }
-import ../marking/order { Misorder }
+import ../marking/order { Misorder, is_mended_by, is_one_slip }
 import ../marking/seam { Split }
 import ../marking/shape { Misshape, Stretch }
 
@@ -140,4 +140,32 @@ pub proof fn out_of_order_is_only_that(correct: [Line], shuffled: [Line], charac
   }
 
   mark.order_counts_only_as_order(correct, shuffled, character)
+}
+
+// One stroke out of turn gets one correction of order in the list, and obeying it mends the order.
+pub proof fn one_slip_is_one_correction(drawing: [Line], character: Character) {
+  claim if mark.mark(drawing, character) returns found {
+    if is_one_slip(found.pairs) {
+      faults(found).count(fault => fault is :misordered(_)) == 1 and every fault in faults(found) {
+        if fault is :misordered(slip) { is_mended_by(slip, found.pairs) }
+      }
+    }
+  }
+
+  slips_are_counted(mark.mark(drawing, character))
+}
+
+proof fn slips_are_counted(mark: Mark) {
+  claim faults(mark).count(fault => fault is :misordered(_)) == mark.misordered.size
+
+  before = mark.missing.map(at => Fault.missing(at)) + mark.extra.map(at => Fault.extra(at))
+  slips = mark.misordered.map(slip => Fault.misordered(slip))
+  after = all_found(mark)[before.size + slips.size..]
+  prove all_found(mark) == before + slips + after
+  prove every fault in before { fault is not :misordered(_) }
+  prove every fault in after { fault is not :misordered(_) }
+  prove before.count(fault => fault is :misordered(_)) == 0
+  prove after.count(fault => fault is :misordered(_)) == 0
+  prove slips.count(fault => fault is :misordered(_)) == slips.size
+  prove all_found(mark).count(fault => fault is :misordered(_)) == slips.size
 }
