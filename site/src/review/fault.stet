@@ -116,9 +116,32 @@ pub fn faults(mark: Mark) -> List<Fault> {
 
 pub type Verdict = right | wrong | unjudged
 
+pub spec fn mistakes_under(mark: Mark, aspect: Aspect) -> Int {
+  match aspect {
+    :strokes => mark.stroke_mistakes()
+    :order => mark.misordered.size
+    :direction => mark.backward.size
+    :shape => mark.shape_mistakes()
+  }
+}
+
+// It takes two strokes to have an order, and one to have a direction or a shape. A clean copy is
+// right under every heading, even if it's just one stroke.
+pub spec fn earns_credit(mark: Mark, aspect: Aspect) -> Bool {
+  mark.mistakes() == 0
+    or (mistakes_under(mark, aspect) == 0
+      and (aspect != :order or mark.pairs.size >= 2)
+      and (aspect == :strokes or mark.pairs.size >= 1))
+}
+
 // A scribble earns no credit for an order, a direction or a shape that couldn't be judged.
 pub fn verdict(mark: Mark, aspect: Aspect) -> Verdict {
-  if faults(mark).any(fault => fault.aspect() == aspect) { return :wrong }
+  claim (result == :wrong) == (mistakes_under(mark, aspect) > 0)
+  claim (result == :right) == earns_credit(mark, aspect)
+
+  found = faults(mark)
+  proof each_heading_is_listed(mark, found, aspect)
+  if found.any(fault => fault.aspect() == aspect) { return :wrong }
   pairs_needed = match aspect {
     :strokes => 0
     :order => 2
@@ -126,6 +149,20 @@ pub fn verdict(mark: Mark, aspect: Aspect) -> Verdict {
   }
 
   if mark.pairs.size >= pairs_needed or mark.is_perfect() { :right } else { :unjudged }
+}
+
+proof fn each_heading_is_listed(mark: Mark, found: [Fault], aspect: Aspect) {
+  require every fault: Fault { found.has(fault) == is_found_in(mark, fault) }
+  claim found.any(fault => fault.aspect() == aspect) == (mistakes_under(mark, aspect) > 0)
+
+  prove if mark.missing.first() is some(at) { found.has(:missing(at)) }
+  prove if mark.extra.first() is some(at) { found.has(:extra(at)) }
+  prove if mark.misordered.first() is some(slip) { found.has(:misordered(slip)) }
+  prove if mark.backward.first() is some(at) { found.has(:backward(at)) }
+  prove if mark.misshapen.first() is some(misshape) { found.has(:misshapen(misshape)) }
+  prove if mark.small.first() is some(part) { found.has(:small(part)) }
+  prove if mark.apart.first() is some(split) { found.has(:apart(split)) }
+  prove if mark.stretch is some(way) { found.has(:stretched(way)) }
 }
 
 // The brief's own rule, from the pad to the list of corrections.
@@ -140,6 +177,23 @@ pub proof fn out_of_order_is_only_that(correct: [Line], shuffled: [Line], charac
   }
 
   mark.order_counts_only_as_order(correct, shuffled, character)
+}
+
+// Whatever else is wrong with a drawing, its order changes no heading but Order.
+pub proof fn order_has_its_own_heading(
+  drawing: [Line],
+  shuffled: [Line],
+  character: Character,
+  aspect: Aspect,
+) {
+  require is_permutation(drawing, shuffled), aspect != :order
+  claim if mark.mark(drawing, character) returns first {
+    if mark.mark(shuffled, character) returns second {
+      verdict(first, aspect) == verdict(second, aspect)
+    }
+  }
+
+  mark.order_counts_only_as_order(drawing, shuffled, character)
 }
 
 // One stroke out of turn gets one correction of order in the list, and obeying it mends the order.

@@ -2,7 +2,7 @@
 import json { Json }
 import ../characters/character { Character }
 import ../marking/mark { Mark }
-import ./record { Record }
+import ./record { Record, counts_the_try, streak_after }
 import ./reminders { Reminder, is_relative, is_waiting, remind }
 
 const turns_after_a_skip = 25
@@ -47,6 +47,17 @@ pub fn Progress.add(edit self, attempt: Attempt, library: [Character]) {
 
   claim @last == written.id
 
+  // The try goes on this character's record, and on no other.
+  claim counts_the_try(old @record(written.id), @record(written.id), attempt.mark)
+  claim @record(written.id).streak
+    == streak_after(old @record(written.id).streak, attempt.mark, attempt.is_from_memory)
+  claim every other: Text {
+    other == written.id or @records.get(other) == (old @records).get(other)
+  }
+
+  // Whatever else was waiting still is.
+  claim every one in old @reminders { one.id == written.id or @reminders.has(one) }
+
   id = attempt.character.id
   @visit(id)
   @records.get_or_insert(id, Record {}).add(attempt.mark, attempt.is_from_memory, @turn)
@@ -60,6 +71,14 @@ pub fn Progress.add(edit self, attempt: Attempt, library: [Character]) {
 }
 
 pub fn Progress.skip(edit self, id: Str) {
+  // A skip is neither a clean copy nor a mistake.
+  claim Record { ..@record(id), seen: 0, due: 0 } == Record { ..old @record(id), seen: 0, due: 0 }
+  claim every other: Text {
+    other == id or @records.get(other) == (old @records).get(other)
+  }
+
+  claim @reminders == (old @reminders).filter(one => one.id != id)
+
   @visit(id)
   edit record = @records.get_or_insert(id, Record {})
   record.seen = @turn

@@ -1,7 +1,7 @@
 // How one character has gone so far.
 import json { Json }
 import ../marking/mark { Mark }
-import ../review/fault { Aspect, Verdict, verdict }
+import ../review/fault { Aspect, Verdict, earns_credit, mistakes_under, verdict }
 
 // A character is learned once it has been written from memory this many times running.
 pub const streak_to_learn = 3
@@ -13,6 +13,12 @@ pub fn Tally.judged(self) -> Int { @right + @wrong }
 
 // It's rounded down, so that 100% means no mistake at all.
 pub fn Tally.percent(self) -> Int? {
+  claim (result is none) == (@right + @wrong == 0)
+  claim (result == 100) == (@right > 0 and @wrong == 0)
+  claim if result is some(percent) {
+    percent * (@right + @wrong) <= 100 * @right < (percent + 1) * (@right + @wrong)
+  }
+
   if @judged() == 0 { none } else { 100 * @right / @judged() }
 }
 
@@ -38,7 +44,12 @@ pub data Record {
 pub Record is Json
 
 pub fn Record.tries(self) -> Int { @strokes.judged() }
-pub fn Record.is_learned(self) -> Bool { @streak >= streak_to_learn }
+
+pub fn Record.is_learned(self) -> Bool {
+  claim result == (@streak >= 3)
+
+  @streak >= streak_to_learn
+}
 
 pub fn Record.tally(self, aspect: Aspect) -> edit Tally {
   match aspect {
@@ -49,8 +60,32 @@ pub fn Record.tally(self, aspect: Aspect) -> edit Tally {
   }
 }
 
+spec fn is_tallied(before: Tally, after: Tally, mark: Mark, aspect: Aspect) -> Bool {
+  after.right == before.right + Int(earns_credit(mark, aspect))
+    and after.wrong == before.wrong + Int(mistakes_under(mark, aspect) > 0)
+}
+
+// Each heading counts the try by its own mistakes, and by no others.
+pub spec fn counts_the_try(before: Record, after: Record, mark: Mark) -> Bool {
+  is_tallied(before.strokes, after.strokes, mark, :strokes)
+    and is_tallied(before.order, after.order, mark, :order)
+    and is_tallied(before.direction, after.direction, mark, :direction)
+    and is_tallied(before.shape, after.shape, mark, :shape)
+}
+
+pub spec fn streak_after(streak: Int, mark: Mark, is_from_memory: Bool) -> Int {
+  if mark.mistakes() > 0 { 0 } else { streak + Int(is_from_memory) }
+}
+
 // Copying the model is good practice, but only memory lengthens the streak.
 pub fn Record.add(edit self, mark: Mark, is_from_memory: Bool, turn: Size) {
+  claim counts_the_try(old self, self, mark)
+  claim @streak == streak_after(old @streak, mark, is_from_memory)
+
+  // She's never told that she has learned a character that she has just copied, or got wrong.
+  claim if @is_learned() and not old @is_learned() { is_from_memory }
+  claim if @is_learned() { mark.mistakes() == 0 }
+
   for aspect in Aspect.all { @tally(aspect).count(verdict(mark, aspect)) }
   if not mark.is_perfect() { @streak = 0 } else if is_from_memory { @streak += 1 }
   @seen = turn
