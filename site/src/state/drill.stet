@@ -32,7 +32,7 @@ fn next_turn() -> Turn { turn_for(learner.progress.next(library.all)) }
 fn turn_for(asked: Character) -> Turn {
   is_new = learner.progress.record(asked.id).tries() == 0
   reminder = learner.progress.reminders.first_where(one => one.id == asked.id)?.part
-  Turn { character: asked, reminder, is_model_shown: is_new }
+  Turn { character: asked, reminder, is_model_shown: is_new or learner.shown == asked.id }
 }
 
 // A tutor may change or delete the character while it's being asked for, even from another tab.
@@ -56,7 +56,10 @@ pub fn clear() {
   @attempt = none
 }
 
-pub fn show_model() { @turn.is_model_shown = true }
+pub fn show_model() {
+  @turn.is_model_shown = true
+  learner.show(@character.id)
+}
 
 pub fn check() {
   if not @can_check { return }
@@ -78,6 +81,7 @@ pub fn move_on() {
   // After Try again, the character has already had its turn, and a miss should still come back
   // soon.
   if not @turn.was_checked { learner.skip(@character.id) }
+  learner.cover()
   begin_next()
 }
 
@@ -89,4 +93,7 @@ fn begin(next: Turn) {
 pub fn begin_next() { begin(next_turn()) }
 
 // She picked this one by sight, so it isn't a test of memory.
-pub fn practice(chosen: Character) { begin(Turn { ..turn_for(chosen), is_model_shown: true }) }
+pub fn practice(chosen: Character) {
+  begin(turn_for(chosen))
+  show_model()
+}

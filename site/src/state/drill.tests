@@ -87,6 +87,24 @@ test "after Show me, it can be traced, and doesn't count as from memory" {
   expect tab.texts(css(".standing")) == ["0 of 3 from memory"]
 }
 
+test "a reload doesn't make a character that she has just been shown count as from memory" {
+  set_time_limit(120s)
+  tab = open_tab("/")
+  meet_tree(tab)
+  tab.reload()
+  expect prompt(tab) == "tree" and not is_model_shown(tab)
+  tab.click("Show me")
+  tab.reload()
+  expect prompt(tab) == "tree" and is_model_shown(tab)
+  hand_in(tab, model_of("木"))
+  expect tab.texts(css(".standing")) == ["0 of 3 from memory"]
+
+  // It's covered again in its next turn.
+  go_on(tab, "Next")
+  for _ in 0..3 { go_on(tab, "Skip") }
+  expect prompt(tab) == "tree" and not is_model_shown(tab)
+}
+
 test "Skip throws away a half-written character" {
   tab = open_tab("/")
   write(tab, model_of("十"))
