@@ -3,10 +3,29 @@ import ../characters/character { Character, Part }
 import ../marking/curve { Curve }
 import ../marking/ink { Line, bounds }
 import ../marking/mark { Mark }
-import ../review/fault { Fault, faults }
+import ../review/fault { Fault, faults, is_found_in }
 import ../review/overlay { overlay }
 
+// The stroke is missing, out of turn, backward or misshapen, or it's in a part that's too small.
+spec fn is_wrong(stroke: Size, mark: Mark) -> Bool {
+  mark.missing.has(stroke)
+    or mark.misordered.any(slip => slip.stroke == stroke)
+    or mark.backward.has(stroke)
+    or mark.misshapen.any(found => found.stroke == stroke)
+    or mark.small.any(part => part.strokes.has(stroke))
+}
+
+// A part that's the whole character answers for every mistake but a gap between its own parts.
+spec fn has_mistake(part: Part, mark: Mark, character: Character) -> Bool {
+  part.strokes.any(stroke => is_wrong(stroke, mark))
+    or (part.strokes.size == character.strokes.size and mark.mistakes() > mark.apart.size)
+}
+
 pub fn faulty_parts(mark: Mark, character: Character, drawing: [Line]) -> List<Text> {
+  claim every part in character.parts {
+    if has_mistake(part, mark, character) { result.has(part.name) }
+  }
+
   claim every part in character.parts {
     if faults(mark).any(fault => is_on_a_stroke_of(part, fault)) { result.has(part.name) }
   }
@@ -15,6 +34,16 @@ pub fn faulty_parts(mark: Mark, character: Character, drawing: [Line]) -> List<T
     if mark.small.has(part) { result.has(part.name) }
   }
 
+  // No part is blamed for another's mistake, and no slip is counted twice.
+  claim every name in result {
+    any part in character.parts {
+      part.name == name
+        and (has_mistake(part, mark, character)
+          or (not mark.extra.is_empty() and has_stray_stroke(part, mark, character, drawing)))
+    }
+  }
+
+  claim result.all_distinct(name => name)
   claim every name in result { character.has_part(name) }
   claim if mark.is_perfect() { result.is_empty() }
 
@@ -22,9 +51,20 @@ pub fn faulty_parts(mark: Mark, character: Character, drawing: [Line]) -> List<T
   claim if faults(mark).all(fault => fault is :apart(_)) { result.is_empty() }
 
   found = faults(mark).filter(fault => fault is not :apart(_))
+  proof faults_are_the_mistakes(mark, faults(mark), found)
+  prove every part in character.parts {
+    if mark.small.has(part) {
+      is_wrong(part.strokes[0], mark) and has_mistake(part, mark, character)
+    }
+  }
+
   var names = List<Text>()
   if found.is_empty() { return names }
-  for part in character.parts {
+  for at, part in character.parts {
+    invariant every seen in character.parts[..at] {
+      if has_mistake(seen, mark, character) { names.has(seen.name) }
+    }
+
     is_whole = part.strokes.size == character.strokes.size
     if is_whole
         or found.any(fault => is_on_a_stroke_of(part, fault))
@@ -34,6 +74,23 @@ pub fn faulty_parts(mark: Mark, character: Character, drawing: [Line]) -> List<T
   }
 
   names
+}
+
+proof fn faults_are_the_mistakes(mark: Mark, all: [Fault], found: [Fault]) {
+  require every fault: Fault { all.has(fault) == is_found_in(mark, fault) }
+  require found == all.filter(fault => fault is not :apart(_))
+  claim found.is_empty() == (mark.mistakes() == mark.apart.size)
+  claim every stroke: Size {
+    is_wrong(stroke, mark) == found.any(fault => fault.strokes().has(stroke))
+  }
+
+  prove every at in mark.missing { found.has(:missing(at)) }
+  prove every at in mark.extra { found.has(:extra(at)) }
+  prove every slip in mark.misordered { found.has(:misordered(slip)) }
+  prove every at in mark.backward { found.has(:backward(at)) }
+  prove every misshape in mark.misshapen { found.has(:misshapen(misshape)) }
+  prove every part in mark.small { found.has(:small(part)) }
+  prove if mark.stretch is some(way) { found.has(:stretched(way)) }
 }
 
 fn is_on_a_stroke_of(part: Part, fault: Fault) -> Bool {

@@ -1,4 +1,6 @@
+import ../characters/catalog { built_in }
 import ../marking/hand { model_of, named, strokes, without }
+import ../marking/ink { Point }
 import ../marking/mark { mark }
 
 fn blamed(drawing: [Line], id: Str) -> List<Text> {
@@ -21,4 +23,27 @@ test "an extra stroke is blamed on the part that it's in" {
   expect blamed(model_of("明") + strokes(["11,32 36,32"]), "明") == ["sun"]
   expect blamed(model_of("明") + strokes(["5,88 12,95"]), "明") == []
   expect blamed(model_of("口") + strokes(["5,88 12,95"]), "口") == ["mouth"]
+}
+
+test "a dot in the middle of any part is blamed on the parts that it's in, and on no others" {
+  var tried = 0
+  for character in built_in {
+    for part in character.parts {
+      box = bounds(part.strokes.map(at => character.strokes[at]))
+      spot = Point { x: (box.left + box.right) / 2, y: (box.top + box.bottom) / 2 }
+      dot: Line = [Point { x: spot.x - 8, y: spot.y - 8 }, Point { x: spot.x + 8, y: spot.y + 8 }]
+      var around = List<Text>()
+      for other in character.parts {
+        if bounds(other.strokes.map(at => character.strokes[at])).holds(spot) {
+          around.push_unique(other.name)
+        }
+      }
+
+      expect (character.id, blamed(character.strokes + [dot], character.id))
+        == (character.id, around)
+      if around.size < character.part_names().size { tried += 1 }
+    }
+  }
+
+  expect tried > 30
 }
