@@ -53,6 +53,7 @@ pub fn path_distance(point: Vector, path: [Vector]) -> F64 {
 }
 
 pub type Curve { pub readonly points: List<Vector> }
+  claim @points.size == curve_size
 
 pub fn Curve.new(path: [Vector]) -> Curve {
   require not path.is_empty()

@@ -2,12 +2,13 @@
 import ./alignment { Placement, align }
 import ./curve { Curve, Vector, vectors }
 import ./ink { Line }
-import ./pairing { Match, Pair, is_one_to_one, pair_up, total_cost }
+import ./pairing { Match, Pair, is_cheapest, is_one_to_one, pair_up, total_cost }
 
 pub data Fit { placement: Placement, placed: List<Curve>, pairs: List<Pair>, cost: F64 }
 
 pub fn Fit.new(paths: [List<Vector>], model: [Curve]) -> Fit {
   claim is_one_to_one(result.pairs, paths.size, model.size)
+  claim is_cheapest(result.pairs, result.placed, model)
 
   placement = align(paths.map(path => Curve(path)), model)
 

@@ -1,10 +1,14 @@
 // Decides which drawn stroke is meant for which model stroke, once the two lie over each other.
-import ./assignment { cheapest_assignment }
+import ./assignment { cheapest_assignment, is_square, saving }
 import ./curve { Curve, Vector, gap }
 import ./overrun { overrun_offset }
 
 // Two strokes that cost this much aren't paired. It's a squared distance in the frame.
-const too_far = 330.0 * 330.0
+pub const most_cost = 330 * 330
+const too_far = F64(most_cost)
+
+// The solver is given whole numbers, so that its sums are exact.
+pub type Cost = Int where 0 <= it <= most_cost
 
 // A stroke that runs on along its model costs no more than this for it, so that it's still paired.
 const overrun_cost = 150.0 * 150.0
@@ -59,29 +63,88 @@ fn misfit(drawn: Curve, model: Curve) -> F64 {
   min(difference.place + form_weight * difference.form, too_far)
 }
 
+fn whole_cost(drawn: Curve, model: Curve) -> Cost {
+  claim never panics
+
+  cost(drawn, model).to_int_clamped(0, most_cost)
+}
+
+// What the pairs cost, along with each model stroke that they leave out, in whole numbers.
+spec fn price(pairs: [Pair], drawn: [Curve], model: [Curve]) -> Int {
+  require is_one_to_one(pairs, drawn.size, model.size)
+
+  pairs.sum(pair => whole_cost(drawn[pair.drawn], model[pair.model]))
+    + most_cost * (model.size - pairs.size)
+}
+
+// No other way of pairing the strokes costs less.
+pub spec fn is_cheapest(pairs: [Pair], drawn: [Curve], model: [Curve]) -> Bool {
+  opaque
+
+  is_one_to_one(pairs, drawn.size, model.size) and every other: List<Pair> {
+    if is_one_to_one(other, drawn.size, model.size) {
+      price(pairs, drawn, model) <= price(other, drawn, model)
+    }
+  }
+}
+
 // The pairs with the least total cost, in the model's order.
 pub fn pair_up(drawn: [Curve], model: [Curve]) -> List<Pair> {
   claim is_one_to_one(result, drawn.size, model.size)
+  claim is_cheapest(result, drawn, model)
+  claim every pair in result { whole_cost(drawn[pair.drawn], model[pair.model]) < most_cost }
 
   costs = cost_table(drawn, model)
-  proposed = cheapest_assignment(costs)
-  var pairs = List<Pair>()
-  for column in 0..model.size {
-    row = proposed[column]
-
-    // The solver isn't proved, so this doesn't take its word that the row is free.
-    is_free = row < drawn.size and not pairs.any(pair => pair.drawn == row)
-    if is_free and costs[row][column] < too_far { pairs.push(Pair { drawn: row, model: column }) }
+  cells = cheapest_assignment(costs)
+  pairs = cells.filter(cell => costs[cell.drawn][cell.model] < most_cost)
+  prove is_one_to_one(pairs, drawn.size, model.size)
+  prove saving(pairs, costs) == saving(cells, costs)
+  proof saving_lowers_the_price(pairs, costs, drawn, model)
+  prove every other: List<Pair> {
+    if is_one_to_one(other, drawn.size, model.size) {
+      price(pairs, drawn, model) <= price(other, drawn, model)
+    }
+  } by {
+    saving_lowers_the_price(other, costs, drawn, model)
   }
 
   pairs
 }
 
+proof fn saving_lowers_the_price(
+  pairs: [Pair],
+  costs: [List<Cost>],
+  drawn: [Curve],
+  model: [Curve],
+) {
+  require is_one_to_one(pairs, drawn.size, model.size), is_table_of(costs, drawn, model)
+  claim price(pairs, drawn, model) == most_cost * model.size - saving(pairs, costs)
+}
+
+spec fn is_table_of(costs: [List<Cost>], drawn: [Curve], model: [Curve]) -> Bool {
+  is_square(costs) and costs.size == max(drawn.size, model.size) and every row in 0..costs.size {
+    every column in 0..costs.size {
+      costs[row][column]
+        == if row < drawn.size and column < model.size {
+          whole_cost(drawn[row], model[column])
+        } else {
+          most_cost
+        }
+    }
+  }
+}
+
 // The table is made square with strokes that match nothing.
-fn cost_table(drawn: [Curve], model: [Curve]) -> List<List<F64>> {
+fn cost_table(drawn: [Curve], model: [Curve]) -> List<List<Cost>> {
+  claim is_table_of(result, drawn, model)
+
   size = max(drawn.size, model.size)
   List.filled_by(size, row => List.filled_by(size, column => {
-    if row < drawn.size and column < model.size { cost(drawn[row], model[column]) } else { too_far }
+    if row < drawn.size and column < model.size {
+      whole_cost(drawn[row], model[column])
+    } else {
+      most_cost
+    }
   }))
 }
 
