@@ -1,7 +1,7 @@
 // Lays a drawing over its model. Matching their boxes isn't enough, since one missing or stray
 // stroke changes the box, and would put every other stroke in the wrong place.
 import ./curve { Curve, Vector, gap }
-import ./pairing { Pair, cost, is_overrun, pair_up, total_cost }
+import ./pairing { Pair, cost, is_one_to_one, is_overrun, pair_up, total_cost }
 
 const anchors_tried = 4
 const guesses_refined = 6
@@ -38,7 +38,13 @@ fn pinned(scale: Vector, from: Vector, to: Vector) -> Placement {
 
 type Trial { placement: Placement, placed: List<Curve>, pairs: List<Pair>, cost: F64 }
 
+spec fn Trial.is_of(self, drawn: [Curve], model: [Curve]) -> Bool {
+  @placed.size == drawn.size and is_one_to_one(@pairs, drawn.size, model.size)
+}
+
 fn Trial.new(placement: Placement, drawn: [Curve], model: [Curve]) -> Trial {
+  claim result.is_of(drawn, model)
+
   placed = drawn.map(curve => curve.moved(point => placement.apply(point)))
   pairs = pair_up(placed, model)
   Trial { placement, placed, pairs, cost: total_cost(pairs, placed, model) }
@@ -54,6 +60,8 @@ pub fn align(drawn: [Curve], model: [Curve]) -> Placement {
 
 // Either the two frames agree, or one of the longest drawn strokes is some stroke of the model.
 fn guesses(drawn: [Curve], model: [Curve]) -> List<Placement> {
+  claim not result.is_empty()
+
   var found: List<Placement> = [Placement {}]
   longest = drawn.sorted_by(curve => -curve.length())
   for anchor in longest.first_items(anchors_tried) {
@@ -68,6 +76,8 @@ fn guesses(drawn: [Curve], model: [Curve]) -> List<Placement> {
 }
 
 fn refine(start: Trial, drawn: [Curve], model: [Curve]) -> Trial {
+  proved require start.is_of(drawn, model)
+
   var trial = start
   for _ in 0..refinements {
     has_overrun = trial.pairs.any(pair => is_overrun(trial.placed[pair.drawn], model[pair.model]))
@@ -84,6 +94,8 @@ type Pull { from: Vector, to: Vector, weight: F64 }
 // A stroke that fits badly pulls less, so that the others aren't blamed for it. One that runs on
 // doesn't pull at all, since its points don't answer to the model's.
 fn pulls(trial: Trial, drawn: [Curve], model: [Curve]) -> List<Pull> {
+  proved require trial.is_of(drawn, model)
+
   var found = List<Pull>()
   for pair in trial.pairs {
     (placed, target) = (trial.placed[pair.drawn], model[pair.model])

@@ -1,6 +1,6 @@
 // Finds the white that a distant part leaves right through a drawing, without pairing its strokes.
 import ./curve { Vector }
-import ./seam { Seam, span }
+import ./seam { Seam, are_under, span }
 
 // A part that's away on the slant may still overlap the rest, by this much of the frame.
 const most_overlap = 150.0
@@ -10,6 +10,10 @@ pub data Band { width: F64, before: List<Size>, beyond: List<Size> }
 
 // Only a band with about as many strokes beyond it as the part has can be the part's.
 pub fn widest_band(seam: Seam, paths: [List<Vector>]) -> Band? {
+  claim if result is some(band) {
+    are_under(paths.size, band.before) and are_under(paths.size, band.beyond)
+  }
+
   spans = paths.map(path => span(path, seam.outward))
   order = List.filled_by(paths.size, at => Size(at)).sorted_by(at => spans[at].near)
   var widest: Band? = none, reached = -F64.infinity()

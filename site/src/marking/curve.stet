@@ -27,7 +27,13 @@ pub fn Vector.rounded(self) -> Point {
 }
 
 pub fn vectors(line: Line) -> List<Vector> {
+  claim result.size == line.size
+
   line.map(point => Vector { x: F64(point.x), y: F64(point.y) })
+}
+
+pub spec fn have_points(paths: [List<Vector>]) -> Bool {
+  every path in paths { not path.is_empty() }
 }
 
 pub fn path_length(path: [Vector]) -> F64 {

@@ -1,13 +1,18 @@
 // Some strokes, laid over a model and paired with its strokes.
 import ./alignment { Placement, align }
-import ./curve { Curve, Vector, vectors }
+import ./curve { Curve, Vector, have_points, vectors }
 import ./ink { Line }
 import ./pairing { Match, Pair, is_cheapest, is_one_to_one, pair_up, total_cost }
 
 pub data Fit { placement: Placement, placed: List<Curve>, pairs: List<Pair>, cost: F64 }
 
+pub spec fn Fit.is_of(self, drawn_count: Int, model_count: Int) -> Bool {
+  @placed.size == drawn_count and is_one_to_one(@pairs, drawn_count, model_count)
+}
+
 pub fn Fit.new(paths: [List<Vector>], model: [Curve]) -> Fit {
-  claim is_one_to_one(result.pairs, paths.size, model.size)
+  proved require have_points(paths)
+  claim result.is_of(paths.size, model.size)
   claim is_cheapest(result.pairs, result.placed, model)
 
   placement = align(paths.map(path => Curve(path)), model)
@@ -19,6 +24,9 @@ pub fn Fit.new(paths: [List<Vector>], model: [Curve]) -> Fit {
 }
 
 pub fn Fit.matches(self, ink: [Line], model: [Curve]) -> List<Match> {
+  proved require @is_of(ink.size, model.size)
+  claim every one in result { one.stroke < model.size }
+
   @pairs.map(pair => {
     Match(pair.model, vectors(ink[pair.drawn]), @placed[pair.drawn], model[pair.model])
   })

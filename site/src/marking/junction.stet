@@ -19,6 +19,8 @@ pub fn Opening.is_due_to(self, stroke: Size) -> Bool {
 
 // Each gap once. `model` has been framed.
 pub fn openings(matches: [Match], model: [Line]) -> List<Opening> {
+  proved require every one in matches { one.stroke < model.size }
+
   var found = List<(F64, Opening)>()
   for one in matches {
     for end in [one, one.reversed()] {

@@ -61,6 +61,8 @@ pub fn Mark.is_perfect(self) -> Bool {
 }
 
 pub fn mark(drawing: [Line], character: Character) -> Mark {
+  claim never panics
+  claim terminates
   claim is_one_to_one(result.pairs, drawing.size, character.strokes.size)
   claim names_the_unpaired(
     result.pairs, result.extra, result.missing, drawing.size, character.strokes.size,
@@ -84,6 +86,8 @@ pub fn mark(drawing: [Line], character: Character) -> Mark {
 // The strokes are sorted by their coordinates before they're read, so nothing that's read from
 // them can depend on the order in which they were drawn, even where two pairings tie.
 fn mark_framed(lines: [Line], character: Character) -> Mark {
+  claim never panics
+  claim terminates
   claim is_one_to_one(result.pairs, lines.size, character.strokes.size)
   claim names_the_unpaired(
     result.pairs, result.extra, result.missing, lines.size, character.strokes.size,
@@ -106,6 +110,8 @@ fn mark_framed(lines: [Line], character: Character) -> Mark {
 
   Sorted { ink, turns } = sort_strokes(lines)
   reading = read_ink(ink, character)
+  prove every pair in reading.pairs { pair.drawn < turns.size }
+  prove every at in reading.extra { at < turns.size }
   pairs = reading.pairs.map(pair => Pair { drawn: turns[pair.drawn], model: pair.model })
   extra = reading.extra.map(at => turns[at])
 

@@ -30,9 +30,18 @@ pub spec fn is_one_to_one(pairs: [Pair], drawn_count: Int, model_count: Int) -> 
 
 // A drawn stroke and the one it's meant for, running the same way. `ink` is the stroke where it was
 // written, and `drawn` is the same one placed on the model.
-pub data Match { stroke: Size, ink: List<Vector>, drawn: Curve, model: Curve }
+pub type Match {
+  pub readonly stroke: Size,
+  pub readonly ink: List<Vector>,
+  pub readonly drawn: Curve,
+  pub readonly model: Curve,
+}
+  claim not @ink.is_empty()
 
 pub fn Match.new(stroke: Size, ink: [Vector], drawn: Curve, model: Curve) -> Match {
+  proved require not ink.is_empty()
+  claim result.stroke == stroke
+
   if gap(drawn, model).is_reversed {
     Match { stroke, ink: ink.reversed(), drawn: drawn.reversed(), model }
   } else {
@@ -150,6 +159,8 @@ fn cost_table(drawn: [Curve], model: [Curve]) -> List<List<Cost>> {
 
 // What the pairs cost, along with each model stroke that they leave out.
 pub fn total_cost(pairs: [Pair], drawn: [Curve], model: [Curve]) -> F64 {
+  proved require is_one_to_one(pairs, drawn.size, model.size)
+
   pairs.sum(pair => cost(drawn[pair.drawn], model[pair.model]))
     + too_far * F64(model.size - pairs.size)
 }
@@ -157,11 +168,22 @@ pub fn total_cost(pairs: [Pair], drawn: [Curve], model: [Curve]) -> F64 {
 pub fn left_out(count: Size, used: [Size]) -> List<Size> {
   claim every at: Size { result.has(at) == (at < count and not used.has(at)) }
   claim result.all_distinct(at => at)
+  claim if used.all_distinct(at => at) { result.size == count - used.count(at => at < count) }
 
   var found = List<Size>()
   for at in 0..count {
+    invariant if used.all_distinct(one => one) { found.size == at - used.count(one => one < at) }
+
+    proof if used.all_distinct(one => one) { one_more_is_counted(used, at) }
     if not used.has(at) { found.push(at) }
   }
 
   found
+}
+
+proof fn one_more_is_counted(used: [Size], at: Size) {
+  require used.all_distinct(one => one)
+  claim used.count(one => one < at + 1) == used.count(one => one < at) + Int(used.has(at))
+
+  if not used.is_empty() { one_more_is_counted(used[..used.size - 1], at) }
 }

@@ -46,6 +46,8 @@ pub spec fn names_the_unpaired(
 
 // `ink` has been framed, and the character's strokes haven't.
 pub fn read_ink(ink: [Line], character: Character) -> Reading {
+  claim never panics
+  claim terminates
   claim is_one_to_one(result.pairs, ink.size, character.strokes.size)
   claim names_the_unpaired(
     result.pairs, result.extra, result.missing, ink.size, character.strokes.size,
@@ -58,6 +60,7 @@ pub fn read_ink(ink: [Line], character: Character) -> Reading {
   targets = model.map(Curve.of_line)
   Sizing { small, ink: enlarged, spacing } = sized_up(ink, model, character.parts)
   Fit { placement, placed, pairs, .. } = spacing.fit
+  prove every pair in pairs { pair.drawn < placed.size and pair.model < targets.size }
   matches = spacing.fit.matches(enlarged, targets)
   unmet = openings(matches, model)
   apart = spacing.apart(unmet)

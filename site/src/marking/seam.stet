@@ -15,6 +15,14 @@ pub data Split { name: Text, strokes: List<Size>, other_name: Text?, others: Lis
 
 pub fn Split.divides(self, a: Size, b: Size) -> Bool { @strokes.has(a) != @strokes.has(b) }
 
+pub spec fn are_under(count: Int, strokes: [Size]) -> Bool {
+  every at in strokes { at < count }
+}
+
+pub spec fn Split.is_of(self, count: Int) -> Bool {
+  are_under(count, @strokes) and are_under(count, @others)
+}
+
 // `outward` leads from the others to the part.
 pub data Seam { split: Split, outward: Vector }
 
@@ -25,12 +33,18 @@ pub fn Seam.white(self, part: [Vector], rest: [Vector]) -> F64 {
 
 // The seams with the most white come first.
 pub fn seams(parts: [Part], model: [Curve]) -> List<Seam> {
+  claim every seam in result { seam.split.is_of(model.size) }
+
   var found = List<(F64, Seam)>()
   for split in splits(parts, model.size) {
+    invariant every entry in found { entry.1.split.is_of(model.size) }
+
     if cuts_through(split, model) { continue }
     part = split.strokes.flat_map(at => model[at].points)
     rest = split.others.flat_map(at => model[at].points)
     for outward in [rightward, -rightward, downward, -downward] {
+      invariant every entry in found { entry.1.split.is_of(model.size) }
+
       seam = Seam { split: copy split, outward }
       offset = span(part, outward).middle() - span(rest, outward).middle()
       white = seam.white(part, rest)
@@ -43,6 +57,8 @@ pub fn seams(parts: [Part], model: [Curve]) -> List<Seam> {
 
 // Two parts that make up the character are one split.
 fn splits(parts: [Part], count: Size) -> List<Split> {
+  claim every split in result { split.is_of(count) }
+
   all = List.filled_by(count, at => Size(at))
   groups = parts.map(part => all.filter(at => part.strokes.has(at)))
   var found = List<Split>()
@@ -58,6 +74,8 @@ fn splits(parts: [Part], count: Size) -> List<Split> {
 
 // The tree in 本 isn't beside its bar, wherever their middles are.
 fn cuts_through(split: Split, model: [Curve]) -> Bool {
+  proved require split.is_of(model.size)
+
   split.strokes.any(
     a => split.others.any(b => crossing(model[a], model[b]).depth() >= clear_crossing)
   )

@@ -16,8 +16,10 @@ pub data Sizing { small: List<Part>, ink: List<Line>, spacing: Spacing }
 
 // `ink` and `model` have both been framed.
 pub fn sized_up(ink: [Line], model: [Line], parts: [Part]) -> Sizing {
+  claim never panics
+  claim terminates
   claim result.ink.size == ink.size
-  claim is_one_to_one(result.spacing.fit.pairs, ink.size, model.size)
+  claim result.spacing.fit.is_of(ink.size, model.size)
 
   spacing = closed_up(ink, model, parts)
   (drawn, targets) = (ink.map(Curve.of_line), model.map(Curve.of_line))
@@ -46,9 +48,13 @@ pub fn sized_up(ink: [Line], model: [Line], parts: [Part]) -> Sizing {
 // If the model was fitted to a small part, the other strokes may be too large to be paired. So if
 // as many are extra as are missing, they're also tried in pairs by size.
 fn likely_pairings(pairs: [Pair], drawn: [Curve], model: [Curve]) -> List<List<Pair>> {
+  proved require is_one_to_one(pairs, drawn.size, model.size)
+  claim every likely in result { is_one_to_one(likely, drawn.size, model.size) }
+
   if drawn.size != model.size or pairs.size == model.size { return [pairs.list()] }
   extra = left_out(drawn.size, pairs.map(pair => pair.drawn)).sorted_by(at => drawn[at].radius())
   missing = left_out(model.size, pairs.map(pair => pair.model)).sorted_by(at => model[at].radius())
+  prove extra.size == drawn.size - pairs.size and missing.size == model.size - pairs.size
   guessed = List.filled_by(extra.size, at => Pair { drawn: extra[at], model: missing[at] })
   [pairs.list(), pairs + guessed]
 }
@@ -58,6 +64,9 @@ type Written { stroke: Size, scale: F64, drawn: Vector, model: Vector }
 
 // The smallest scale comes first. A speck has none, and is left out.
 fn as_written(pairs: [Pair], drawn: [Curve], model: [Curve]) -> List<Written> {
+  proved require is_one_to_one(pairs, drawn.size, model.size)
+  claim every one in result { pairs.any(pair => pair.model == one.stroke) }
+
   found = pairs.filter_map(pair => {
     (line, target) = (drawn[pair.drawn], model[pair.model])
     if min(line.radius(), target.radius()) < 1.0 { return none }
@@ -73,6 +82,10 @@ type Growth { part: Part, factor: F64, from: Vector, to: Vector }
 
 // A part inside a small part grows with it.
 fn growths(parts: [Part], written: [Written], has_gap: Bool) -> List<Growth> {
+  claim every growth in result {
+    parts.has(growth.part) and written.any(one => growth.part.strokes.has(one.stroke))
+  }
+
   var found = List<Growth>()
   for part in parts.sorted_by(part => -part.strokes.size) {
     if found.any(outer => outer.part.strokes.any(at => part.strokes.has(at))) { continue }
@@ -84,6 +97,10 @@ fn growths(parts: [Part], written: [Written], has_gap: Bool) -> List<Growth> {
 
 // It's none if the part is large enough.
 fn growth_of(part: Part, parts: [Part], written: [Written], has_gap: Bool) -> Growth? {
+  claim if result is some(growth) {
+    growth.part == part and written.any(one => part.strokes.has(one.stroke))
+  }
+
   own = written.filter(one => part.strokes.has(one.stroke))
   rest = written.filter(one => not part.strokes.has(one.stroke))
   if own.size < 2 { return none }
@@ -127,6 +144,9 @@ fn center(strokes: [Written], place: fn(Written) -> Vector) -> Vector {
 // The part grows toward its place, but about some point of its own box. So one that was written far
 // from its place is still far from it.
 fn Growth.applied(self, ink: [Line], chosen: [Size]) -> List<Line> {
+  proved require not chosen.is_empty(), every at in chosen { at < ink.size }
+  claim result.size == ink.size
+
   box = bounds(chosen.map(at => ink[at]))
   ideal = @from + (@from - @to) / (@factor - 1.0)
   pivot = Vector {

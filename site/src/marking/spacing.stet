@@ -1,12 +1,12 @@
 // Closes the gaps between a drawing's parts, so that its strokes are judged without them.
 import ../characters/character { Part }
 import ./band { widest_band }
-import ./curve { Curve, Vector, path_distance, vectors }
+import ./curve { Curve, Vector, have_points, path_distance, vectors }
 import ./fit { Fit }
 import ./ink { Line }
 import ./junction { Opening, openings }
 import ./pairing { Pair, is_one_to_one }
-import ./seam { Seam, Split, longer_side, seams }
+import ./seam { Seam, Split, are_under, longer_side, seams }
 import ./shape { misshapen, stretch }
 
 // How much wider than the model's a gap may be, as shares of the closed-up character's longer side.
@@ -35,17 +35,20 @@ pub fn Spacing.apart(self, unmet: [Opening]) -> List<Split> {
 
 // `ink` and `model` have both been framed.
 pub fn closed_up(ink: [Line], model: [Line], parts: [Part]) -> Spacing {
-  claim is_one_to_one(result.fit.pairs, ink.size, model.size)
+  claim never panics
+  claim terminates
+  claim result.fit.is_of(ink.size, model.size)
 
   targets = model.map(Curve.of_line)
   var paths = ink.map(vectors), open = seams(parts, targets)
   var fit = Fit(paths, targets), closings = List<Closing>()
   loop {
-    invariant paths.size == ink.size and is_one_to_one(fit.pairs, ink.size, model.size)
+    invariant paths.size == ink.size and have_points(paths) and fit.is_of(ink.size, model.size)
+    invariant every seam in open { seam.split.is_of(model.size) }
+    decreases open.size
 
     pairs = surest_pairs(fit, open, paths, targets)
-    gaps = open.filter_map(seam => paired_gap(seam, pairs, paths, targets))
-    widest = gaps.max_by(closing => closing.excess) else break
+    (at, widest) = widest_gap(open, pairs, paths, targets) else break
     closed = with_shift(paths, widest.shift, members(widest.seam.split.strokes, pairs, paths))
     closed_fit = Fit(closed, targets)
 
@@ -55,14 +58,36 @@ pub fn closed_up(ink: [Line], model: [Line], parts: [Part]) -> Spacing {
     }
 
     (paths, fit) = (closed, closed_fit)
-    open.retain(seam => seam != widest.seam)
+    open.remove(at)
     closings.push(widest)
   }
 
   Spacing { fit, closings }
 }
 
+// The closing, and which of the seams it's at.
+fn widest_gap(
+  open: [Seam],
+  pairs: [Pair],
+  paths: [List<Vector>],
+  model: [Curve],
+) -> (Int, Closing)? {
+  proved require have_points(paths), is_one_to_one(pairs, paths.size, model.size)
+  claim if result is some((at, _)) { 0 <= at < open.size }
+
+  var gaps = List<(Int, Closing)>()
+  for at, seam in open {
+    invariant every gap in gaps { 0 <= gap.0 < open.size }
+
+    if paired_gap(seam, pairs, paths, model) is some(closing) { gaps.push((at, closing)) }
+  }
+
+  gaps.max_by(((_, closing)) => closing.excess)
+}
+
 fn has_flaw(fit: Fit, ink: [Line], model: [Line]) -> Bool {
+  proved require fit.is_of(ink.size, model.size)
+
   matches = fit.matches(ink, model.map(Curve.of_line))
   not misshapen(matches, openings(matches, model)).is_empty() or stretch(fit.placement) is not none
 }
@@ -72,6 +97,8 @@ type Half { drawn: List<Size>, model: List<Size> }
 
 // It's none unless most of each side's strokes were paired.
 fn paired_gap(seam: Seam, pairs: [Pair], paths: [List<Vector>], model: [Curve]) -> Closing? {
+  proved require have_points(paths), is_one_to_one(pairs, paths.size, model.size)
+
   part = half_of(pairs.filter(pair => seam.split.strokes.has(pair.model)))
   rest = half_of(pairs.filter(pair => seam.split.others.has(pair.model)))
   if 2 * part.model.size < seam.split.strokes.size or 2 * rest.model.size < seam.split.others.size {
@@ -93,6 +120,11 @@ fn gap_between(
   paths: [List<Vector>],
   model: [Curve],
 ) -> Closing? {
+  proved require have_points(paths),
+    are_under(paths.size, part.drawn),
+    are_under(paths.size, rest.drawn)
+  proved require are_under(model.size, part.model), are_under(model.size, rest.model)
+
   // The gap spoils the drawing's size, so the length of its ink gives the scale.
   ink_length = (part.drawn + rest.drawn).sum(at => Curve(paths[at]).length())
   scale = ink_length / max((part.model + rest.model).sum(at => model[at].length()), 1.0)
@@ -112,6 +144,10 @@ fn gap_between(
 // A very wide gap spoils the pairing, but it leaves a band of white right through the drawing. So
 // the strokes are paired again with such bands closed, each at the first seam that it suits.
 fn surest_pairs(fit: Fit, open: [Seam], paths: [List<Vector>], model: [Curve]) -> List<Pair> {
+  proved require have_points(paths), fit.is_of(paths.size, model.size)
+  proved require every seam in open { seam.split.is_of(model.size) }
+  claim is_one_to_one(result, paths.size, model.size)
+
   if fit.pairs.size == model.size { return fit.pairs }
   var closed = paths.list(), taken = List<(Vector, List<Size>)>()
   for seam in open {
@@ -131,14 +167,40 @@ fn surest_pairs(fit: Fit, open: [Seam], paths: [List<Vector>], model: [Curve]) -
 
 // The drawn strokes of a part. One that's in no pair goes with the nearest one that is.
 pub fn members(part: [Size], pairs: [Pair], paths: [List<Vector>]) -> List<Size> {
-  List.filled_by(paths.size, at => Size(at)).filter(at => {
-    center = Curve(paths[at]).center()
-    nearest = pairs.min_by(pair => (pair.drawn != at, path_distance(center, paths[pair.drawn])))
-    nearest is some(pair) and part.has(pair.model)
-  })
+  proved require have_points(paths), every pair in pairs { pair.drawn < paths.size }
+  claim are_under(paths.size, result)
+  claim if pairs.all_distinct(pair => pair.drawn) {
+    every pair in pairs { result.has(pair.drawn) == part.has(pair.model) }
+  }
+
+  var found = List<Size>()
+  for at in 0..paths.size {
+    invariant are_under(at, found)
+    invariant if pairs.all_distinct(pair => pair.drawn) {
+      every pair in pairs {
+        found.has(pair.drawn) == (pair.drawn < at and part.has(pair.model))
+      }
+    }
+
+    nearest = pairs.first_where(pair => pair.drawn == at) else nearest_pair(paths[at], pairs, paths)
+    if nearest is some(pair) and part.has(pair.model) { found.push(at) }
+  }
+
+  found
+}
+
+fn nearest_pair(path: [Vector], pairs: [Pair], paths: [List<Vector>]) -> Pair? {
+  proved require not path.is_empty(),
+    have_points(paths),
+    every pair in pairs { pair.drawn < paths.size }
+
+  center = Curve(path).center()
+  pairs.min_by(pair => path_distance(center, paths[pair.drawn]))
 }
 
 fn with_shift(paths: [List<Vector>], shift: Vector, chosen: [Size]) -> List<List<Vector>> {
+  claim result.size == paths.size and if have_points(paths) { have_points(result) }
+
   List.filled_by(paths.size, at => {
     if chosen.has(at) { paths[at].map(point => point + shift) } else { paths[at] }
   })

@@ -84,6 +84,8 @@ pub spec fn all_found(mark: Mark) -> [Fault] {
 }
 
 pub fn faults(mark: Mark) -> List<Fault> {
+  claim never panics
+
   // No correction is dropped, repeated or made up.
   claim is_permutation(result, all_found(mark))
   claim result.size == mark.mistakes()

@@ -13,6 +13,7 @@ pub data Overlay { drawing: List<Line>, model: List<Line> }
 // The drawing stays where it was written, unless the two would be hard to see there.
 pub fn overlay(drawing: [Line], model: [Line], mark: Mark) -> Overlay {
   require not drawing.is_empty()
+  claim result.drawing.size == drawing.size and result.model.size == model.size
 
   both = drawing + laid_over(drawing, model, mark)
   shown = if is_easy_to_see(both) { both } else { framed_with_margin(both, margin) }

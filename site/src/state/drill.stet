@@ -1,8 +1,6 @@
 // The character that's being asked for, and what has been written for it so far.
 import ../characters/character { Character }
 import ../marking/ink { Line }
-import ../marking/mark { mark }
-import ../study/blame { faulty_parts }
 import ../study/progress { Attempt }
 import ./learner
 import ./library
@@ -63,14 +61,7 @@ pub fn show_model() {
 
 pub fn check() {
   if not @can_check { return }
-  found = mark(@drawing, @character)
-  checked = Attempt {
-    character: @character,
-    mark: found,
-    faulty_parts: faulty_parts(found, @character, @drawing),
-    is_from_memory: not @turn.is_model_shown,
-  }
-
+  checked = Attempt(@drawing, @character, not @turn.is_model_shown)
   learner.add(checked, library.all)
   @attempt = checked
   @turn.was_checked = true

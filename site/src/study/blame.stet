@@ -22,6 +22,9 @@ spec fn has_mistake(part: Part, mark: Mark, character: Character) -> Bool {
 }
 
 pub fn faulty_parts(mark: Mark, character: Character, drawing: [Line]) -> List<Text> {
+  proved require every at in mark.extra { at < drawing.size }
+  claim never panics
+  claim terminates
   claim every part in character.parts {
     if has_mistake(part, mark, character) { result.has(part.name) }
   }
@@ -99,6 +102,9 @@ fn is_on_a_stroke_of(part: Part, fault: Fault) -> Bool {
 
 // An extra stroke belongs to no part, so it counts against the one that it was drawn in.
 fn has_stray_stroke(part: Part, mark: Mark, character: Character, drawing: [Line]) -> Bool {
+  proved require character.parts.has(part), every at in mark.extra { at < drawing.size }
+  claim never panics
+
   if mark.extra.is_empty() { return false }
   shown = overlay(drawing, character.strokes, mark)
   box = bounds(part.strokes.map(at => shown.model[at]))

@@ -1,7 +1,9 @@
 // All that's remembered about the learner, and what it says she should write next.
 import json { Json }
 import ../characters/character { Character }
-import ../marking/mark { Mark }
+import ../marking/ink { Line }
+import ../marking/mark { Mark, mark }
+import ./blame { faulty_parts }
 import ./record { Record, counts_the_try, streak_after }
 import ./reminders { Reminder, is_relative, is_waiting, remind }
 
@@ -22,6 +24,23 @@ pub data Attempt {
   mark: Mark,
   faulty_parts: List<Text>,
   is_from_memory: Bool,
+}
+
+// All that Check works out from a drawing.
+pub fn Attempt.new(drawing: [Line], character: Character, is_from_memory: Bool) -> Attempt {
+  claim never panics
+  claim terminates
+  claim result.character == character and result.is_from_memory == is_from_memory
+  claim identical(result.mark, mark(drawing, character))
+  claim result.faulty_parts == faulty_parts(result.mark, character, drawing)
+
+  found = mark(drawing, character)
+  Attempt {
+    character,
+    mark: found,
+    faulty_parts: faulty_parts(found, character, drawing),
+    is_from_memory,
+  }
 }
 
 pub fn Progress.record(self, id: Str) -> Record { @records.get(id) else Record {} }

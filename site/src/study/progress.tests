@@ -1,20 +1,9 @@
 import ../characters/catalog { built_in }
 import ../marking/hand { model_of, named, without }
-import ../marking/ink { Line }
-import ../marking/mark { mark }
-import ./blame { faulty_parts }
 import ./record { Tally }
 
 fn write(edit progress: Progress, id: Str, drawing: [Line], is_from_memory: Bool = true) {
-  found = mark(drawing, named(id))
-  attempt = Attempt {
-    character: named(id),
-    mark: found,
-    faulty_parts: faulty_parts(found, named(id), drawing),
-    is_from_memory,
-  }
-
-  progress.add(attempt, built_in)
+  progress.add(Attempt(drawing, named(id), is_from_memory), built_in)
 }
 
 // Writes whatever is asked for without a mistake, and returns what that was.
