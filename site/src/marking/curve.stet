@@ -36,6 +36,12 @@ pub spec fn have_points(paths: [List<Vector>]) -> Bool {
   every path in paths { not path.is_empty() }
 }
 
+pub fn paths_of(lines: [Line]) -> List<List<Vector>> {
+  claim result.size == lines.size and have_points(result)
+
+  lines.map(vectors)
+}
+
 pub fn path_length(path: [Vector]) -> F64 {
   var total = 0.0
   for i in 1..path.size { total += (path[i] - path[i - 1]).length() }
@@ -80,6 +86,12 @@ pub fn Curve.new(path: [Vector]) -> Curve {
 }
 
 pub fn Curve.of_line(line: Line) -> Curve { Curve(vectors(line)) }
+
+pub fn curves_of(lines: [Line]) -> List<Curve> {
+  claim result.size == lines.size
+
+  lines.map(Curve.of_line)
+}
 
 pub fn Curve.start(self) -> Vector { @points[0] }
 pub fn Curve.end(self) -> Vector { @points[curve_size - 1] }

@@ -17,30 +17,72 @@ pub fn Opening.is_due_to(self, stroke: Size) -> Bool {
   stroke == @stroke or (@strays == 2 and stroke == @other)
 }
 
+// In the model, `one` starts on `other`. As they were drawn, no point of its first half comes
+// within a sixth of the frame of it.
+spec fn starts_away_from(one: Match, other: Match, model: [Line]) -> Bool {
+  require other.stroke < model.size
+
+  one.stroke != other.stroke
+    and path_distance(one.model.start(), vectors(model[other.stroke])) <= 60.0
+    and every point in Curve(one.ink).points[..=8] {
+      path_distance(point, other.ink) > 1000.0 / 6.0
+    }
+}
+
+spec fn is_left_open(one: Match, matches: [Match], model: [Line]) -> Bool {
+  require every other in matches { other.stroke < model.size }
+
+  any other in matches { starts_away_from(one, other, model) }
+}
+
 // Each gap once. `model` has been framed.
 pub fn openings(matches: [Match], model: [Line]) -> List<Opening> {
   proved require every one in matches { one.stroke < model.size }
+  claim every one in matches {
+    if is_left_open(one, matches, model) or is_left_open(one.reversed(), matches, model) {
+      not result.is_empty()
+    }
+  }
 
   var found = List<(F64, Opening)>()
-  for one in matches {
-    for end in [one, one.reversed()] {
-      for other in matches {
-        if other.stroke == one.stroke { continue }
-        slack = path_distance(end.model.start(), vectors(model[other.stroke]))
-        if slack <= touching and opening_at_start(end, other) is some(opening) {
-          found.push((slack, opening))
-        }
-      }
+  for at, one in matches {
+    invariant not found.is_empty() or every seen in matches[..at] {
+      not is_left_open(seen, matches, model) and not is_left_open(seen.reversed(), matches, model)
     }
+
+    found.append(openings_at_start(one, matches, model))
+    found.append(openings_at_start(one.reversed(), matches, model))
   }
 
   // A gap is named after the two strokes that meet most squarely there.
   var kept = List<Opening>()
-  for (_, opening) in found.sorted_by(((slack, _)) => slack) {
+  for at, (_, opening) in found.sorted_by(((slack, _)) => slack) {
+    invariant at == 0 or not kept.is_empty()
+
     if not kept.any(earlier => is_same_gap(earlier, opening)) { kept.push(opening) }
   }
 
   kept.sorted_by(opening => opening.other)
+}
+
+// Each comes with how far the two strokes are from meeting in the model.
+fn openings_at_start(one: Match, matches: [Match], model: [Line]) -> List<(F64, Opening)> {
+  proved require every other in matches { other.stroke < model.size }
+  claim if is_left_open(one, matches, model) { not result.is_empty() }
+
+  var found = List<(F64, Opening)>()
+  for at, other in matches {
+    invariant not found.is_empty()
+      or every seen in matches[..at] { not starts_away_from(one, seen, model) }
+
+    if other.stroke == one.stroke { continue }
+    slack = path_distance(one.model.start(), vectors(model[other.stroke]))
+    if slack <= touching and opening_at_start(one, other) is some(opening) {
+      found.push((slack, opening))
+    }
+  }
+
+  found
 }
 
 fn opening_at_start(one: Match, other: Match) -> Opening? {

@@ -7,7 +7,7 @@ import ./order {
   Misorder, covers_every_swap, is_in_order, is_mended_by, is_one_slip, is_true_of, misordered,
 }
 import ./pairing { Pair, is_one_to_one }
-import ./reading { Reading, names_the_unpaired, read_ink }
+import ./reading { Reading, has_wide_gap, names_the_unpaired, read_ink }
 import ./seam { Split }
 import ./shape { Misshape, Stretch }
 import ./sorting { Sorted, sort_strokes }
@@ -79,6 +79,13 @@ pub fn mark(drawing: [Line], character: Character) -> Mark {
   claim result.extra.all_distinct(at => at) and result.missing.all_distinct(at => at)
   claim result.backward.all_distinct(at => at)
   claim every at in result.backward { result.pairs.any(pair => pair.model == at) }
+
+  // A wide gap is never a clean copy, whatever the marker goes on to put it down to.
+  claim if has_wide_gap(sort_strokes(framed(drawing)).ink, character) returns true {
+    not result.looks_right()
+  }
+
+  claim every part in result.small { character.parts.has(part) }
 
   mark_framed(framed(drawing), character)
 }

@@ -52,6 +52,8 @@ pub data Misshape { stroke: Size, flaw: Flaw }
 
 // A stroke gets only its gaps or else its worst flaw, since the others often follow from that.
 pub fn misshapen(matches: [Match], openings: [Opening]) -> List<Misshape> {
+  claim if not openings.is_empty() { not result.is_empty() }
+
   gaps = openings.map(open => Misshape { stroke: open.stroke, flaw: :should_meet(open.other) })
   others = matches
     .filter(one => not openings.any(open => open.is_due_to(one.stroke)))

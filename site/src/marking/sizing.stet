@@ -1,9 +1,9 @@
 // Finds the parts that were written too small, and enlarges them, so that the strokes are judged
 // without that fault.
 import ../characters/character { Part }
-import ./curve { Curve, Vector, vectors }
+import ./curve { Curve, Vector, curves_of, paths_of, vectors }
 import ./ink { Line, bounds }
-import ./pairing { Pair, is_one_to_one, left_out }
+import ./pairing { Pair, is_cheapest, is_one_to_one, left_out }
 import ./spacing { Spacing, closed_up, members }
 
 // A part is too small if it's written at under `least_share` of the scale of the rest, and none of
@@ -19,17 +19,23 @@ pub fn sized_up(ink: [Line], model: [Line], parts: [Part]) -> Sizing {
   claim never panics
   claim terminates
   claim result.ink.size == ink.size
+  claim every part in result.small { parts.has(part) }
+  claim if result.small.is_empty() {
+    identical(result.ink, ink) and identical(result.spacing, closed_up(ink, model, parts))
+  }
+
+  claim is_cheapest(result.spacing.fit.pairs, result.spacing.fit.placed, curves_of(model))
   claim result.spacing.fit.is_of(ink.size, model.size)
 
   spacing = closed_up(ink, model, parts)
-  (drawn, targets) = (ink.map(Curve.of_line), model.map(Curve.of_line))
+  (drawn, targets) = (curves_of(ink), curves_of(model))
   has_gap = not spacing.closings.is_empty()
   for pairs in likely_pairings(spacing.fit.pairs, drawn, targets) {
     found = growths(parts, as_written(pairs, drawn, targets), has_gap)
     if found.is_empty() { continue }
     var enlarged = ink.list()
     for growth in found {
-      enlarged = growth.applied(enlarged, members(growth.part.strokes, pairs, ink.map(vectors)))
+      enlarged = growth.applied(enlarged, members(growth.part.strokes, pairs, paths_of(ink)))
     }
 
     // Unless enlarging fits better, and its pairs show the same parts to be small, some other fault

@@ -1,11 +1,11 @@
 // Closes the gaps between a drawing's parts, so that its strokes are judged without them.
 import ../characters/character { Part }
 import ./band { widest_band }
-import ./curve { Curve, Vector, have_points, path_distance, vectors }
+import ./curve { Curve, Vector, curves_of, have_points, path_distance, paths_of }
 import ./fit { Fit }
 import ./ink { Line }
 import ./junction { Opening, openings }
-import ./pairing { Pair, is_one_to_one }
+import ./pairing { Pair, is_cheapest, is_one_to_one }
 import ./seam { Seam, Split, are_under, longer_side, seams }
 import ./shape { misshapen, stretch }
 
@@ -23,6 +23,13 @@ pub data Spacing { fit: Fit, closings: List<Closing> }
 // The parts to correct, each once, though it may be away both across and down. A smaller gap counts
 // too if it alone keeps two strokes from meeting, since it's the part that has to move.
 pub fn Spacing.apart(self, unmet: [Opening]) -> List<Split> {
+  claim every closing in @closings {
+    if closing.excess > 0.2 { result.has(closing.seam.split) }
+  }
+
+  claim every split in result { @closings.any(closing => closing.seam.split == split) }
+  claim result.all_distinct(split => split)
+
   var found = List<Split>()
   for closing in @closings {
     split = closing.seam.split
@@ -33,18 +40,43 @@ pub fn Spacing.apart(self, unmet: [Opening]) -> List<Split> {
   found
 }
 
+// How far the furthest part is measured to stand apart, before any gap is closed. It's for claims.
+pub fn widest_excess(ink: [Line], model: [Line], parts: [Part]) -> F64? {
+  (paths, targets) = (paths_of(ink), curves_of(model))
+  open = seams(parts, targets)
+  pairs = surest_pairs(Fit(paths, targets), open, paths, targets)
+  (_, widest) = try widest_gap(open, pairs, paths, targets)
+  widest.excess
+}
+
 // `ink` and `model` have both been framed.
 pub fn closed_up(ink: [Line], model: [Line], parts: [Part]) -> Spacing {
   claim never panics
   claim terminates
   claim result.fit.is_of(ink.size, model.size)
+  claim is_cheapest(result.fit.pairs, result.fit.placed, curves_of(model))
 
-  targets = model.map(Curve.of_line)
-  var paths = ink.map(vectors), open = seams(parts, targets)
+  // A wide gap is closed up to be corrected, unless the strokes have some other flaw as they stand.
+  claim if widest_excess(ink, model, parts) is some(excess) and excess > 0.2 {
+    result.closings.any(closing => closing.excess > 0.2)
+      or (has_flaw(result.fit, ink, model) returns _ and has_flaw(result.fit, ink, model))
+  }
+
+  targets = curves_of(model)
+  var paths = paths_of(ink), open = seams(parts, targets)
   var fit = Fit(paths, targets), closings = List<Closing>()
   loop {
     invariant paths.size == ink.size and have_points(paths) and fit.is_of(ink.size, model.size)
     invariant every seam in open { seam.split.is_of(model.size) }
+    invariant is_cheapest(fit.pairs, fit.placed, targets)
+    invariant if closings.is_empty() {
+      identical(paths, paths_of(ink))
+        and identical(open, seams(parts, targets))
+        and identical(fit, Fit(paths, targets))
+    } else {
+      if widest_excess(ink, model, parts) is some(excess) { closings[0].excess == excess }
+    }
+
     decreases open.size
 
     pairs = surest_pairs(fit, open, paths, targets)
@@ -74,10 +106,20 @@ fn widest_gap(
 ) -> (Int, Closing)? {
   proved require have_points(paths), is_one_to_one(pairs, paths.size, model.size)
   claim if result is some((at, _)) { 0 <= at < open.size }
+  claim every seam in open {
+    if paired_gap(seam, pairs, paths, model) is some(gap) {
+      result is some((_, widest)) and widest.excess >= gap.excess
+    }
+  }
 
   var gaps = List<(Int, Closing)>()
   for at, seam in open {
-    invariant every gap in gaps { 0 <= gap.0 < open.size }
+    invariant every gap in gaps { 0 <= gap.0 < open.size and gap.1.excess > unnoticed_excess }
+    invariant every seen in open[..at] {
+      if paired_gap(seen, pairs, paths, model) is some(gap) {
+        any entry in gaps { entry.1.excess == gap.excess }
+      }
+    }
 
     if paired_gap(seam, pairs, paths, model) is some(closing) { gaps.push((at, closing)) }
   }
@@ -88,7 +130,7 @@ fn widest_gap(
 fn has_flaw(fit: Fit, ink: [Line], model: [Line]) -> Bool {
   proved require fit.is_of(ink.size, model.size)
 
-  matches = fit.matches(ink, model.map(Curve.of_line))
+  matches = fit.matches(ink, curves_of(model))
   not misshapen(matches, openings(matches, model)).is_empty() or stretch(fit.placement) is not none
 }
 
@@ -98,6 +140,7 @@ type Half { drawn: List<Size>, model: List<Size> }
 // It's none unless most of each side's strokes were paired.
 fn paired_gap(seam: Seam, pairs: [Pair], paths: [List<Vector>], model: [Curve]) -> Closing? {
   proved require have_points(paths), is_one_to_one(pairs, paths.size, model.size)
+  claim if result is some(gap) { gap.excess > unnoticed_excess }
 
   part = half_of(pairs.filter(pair => seam.split.strokes.has(pair.model)))
   rest = half_of(pairs.filter(pair => seam.split.others.has(pair.model)))
@@ -124,6 +167,7 @@ fn gap_between(
     are_under(paths.size, part.drawn),
     are_under(paths.size, rest.drawn)
   proved require are_under(model.size, part.model), are_under(model.size, rest.model)
+  claim if result is some(gap) { gap.excess > unnoticed_excess }
 
   // The gap spoils the drawing's size, so the length of its ink gives the scale.
   ink_length = (part.drawn + rest.drawn).sum(at => Curve(paths[at]).length())
