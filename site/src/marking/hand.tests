@@ -2,7 +2,7 @@
 import random
 import ../characters/catalog { built_in }
 import ../characters/character { Character }
-import ../characters/figure { drawn }
+import ../characters/figure { Figure, drawn, joined }
 import ../tutor/tidy { tidied }
 import ./curve { Curve, Vector }
 import ./ink { Line, Point }
@@ -63,4 +63,25 @@ pub fn shifted(line: Line, dx: Int, dy: Int) -> Line {
 // The character as a tutor would have drawn it, with the same parts.
 pub fn by_a_tutor(character: Character) -> Character {
   Character { ..character, strokes: tidied(handwritten(character.strokes, 4)) }
+}
+
+pub type Cut = Int where 35 <= it <= 65
+
+// A character that a tutor might add, whose two parts are built-in characters. The first has `cut`
+// percent of the room.
+pub data Compound { first: u8, second: u8, cut: Cut, is_stacked: Bool }
+
+pub fn Compound.character(self) -> Character {
+  simple = built_in.filter(one => one.strokes.size <= 6)
+  first = Figure { strokes: simple[Int(@first) % simple.size].strokes }.named("first")
+  second = Figure { strokes: simple[Int(@second) % simple.size].strokes }.named("second")
+  whole = joined(
+    if @is_stacked {
+      [first.within(10, 8, 90, @cut - 2), second.within(10, @cut + 2, 90, 92)]
+    } else {
+      [first.within(8, 10, @cut - 2, 90), second.within(@cut + 2, 10, 92, 90)]
+    }
+  )
+
+  Character { ..character_of(whole.strokes), parts: whole.parts }
 }

@@ -2,8 +2,9 @@ import ../characters/catalog { built_in }
 import ../characters/character { Character }
 import ../review/red_pen { blamed, corrections, wrong_headings }
 import ./curve { Vector, vectors }
-import ./hand { by_a_tutor, character_of, named, shifted, strokes }
+import ./hand { by_a_tutor, character_of, handwritten, named, shifted, strokes }
 import ./ink { Line, bounds }
+import ./mark { mark }
 
 test "eight doesn't pass for person" {
   eight = strokes(["40,15 35,58 10,86", "60,25 70,62 91,86"])
@@ -165,4 +166,25 @@ test "a gap is found at a sharp corner, and where two strokes meet twice" {
   expect gaps(strokes(["10,10 10,90 72,90", "10,10 90,10 90,90"]), ring).size == 1
   arrow = character_of(strokes(["10,10 80,50 10,90", "84,50 84,90"]))
   expect gaps(strokes(["10,10 80,50 10,90", "97,50 97,90"]), arrow).size == 1
+}
+
+type Shift = Int where -400 <= it <= 400
+
+test "in a shaky hand, no stroke that's moved a fifth away from one that it should meet passes" (
+  which: u8,
+  stroke: u8,
+  dx: Shift,
+  dy: Shift,
+  seed: u16,
+) {
+  character = built_in[Int(which) % built_in.size]
+  (model, at) = (character.strokes, Int(stroke) % character.strokes.size)
+  var drawing = handwritten(model, seed)
+  drawing[at] = shifted(drawing[at], dx, dy)
+  ends = [vectors(model[at])[0], vectors(model[at])[model[at].size - 1]]
+  for other in 0..model.size {
+    if white(ends, other, model) <= 0.05 and white(dots(drawing[at]), other, drawing) >= 0.2 {
+      expect not mark(drawing, character).looks_right()
+    }
+  }
 }

@@ -2,8 +2,9 @@ import random
 import ../characters/catalog { built_in }
 import ../characters/character { Character, Part }
 import ../review/red_pen { blamed, corrections, wrong_headings }
-import ./hand { by_a_tutor, handwritten, model_of, named, shifted, strokes, without }
+import ./hand { Compound, by_a_tutor, handwritten, model_of, named, shifted, strokes, without }
 import ./ink { Line, Point, bounds }
+import ./mark { mark }
 
 // Resizes some strokes about a point of their own box, which is so many halves across and down it.
 fn resized(
@@ -177,4 +178,44 @@ test "a lone stroke, or one part of three, that's too large is corrected itself"
   expect corrections(resized(model_of("天"), [0], 170), named("天"))
     == ["Stroke 1, the horizontal, is too long."]
   expect blamed(resized(model_of("時"), [4, 5, 6], 150), named("時")) == ["earth"]
+}
+
+type Small = Int where 1 <= it <= 68
+type Halves = Int where 0 <= it <= 2
+
+// How small a part is written, and toward which side or corner of its place.
+type Shrinking { percent: Small, across: Halves, down: Halves, seed: u16 }
+
+fn Shrinking.expect_corrected(self, character: Character, part: Part) {
+  steady = resized(character.strokes, part.strokes, @percent, across: @across, down: @down)
+  expect not mark(steady, character).looks_right()
+
+  // A shaky hand writes each stroke up to a tenth larger or smaller.
+  shaky = resized(
+    handwritten(character.strokes, @seed),
+    part.strokes,
+    @percent * 8 / 10,
+    across: @across,
+    down: @down,
+  )
+  expect not mark(shaky, character).looks_right()
+}
+
+test "no part under seven tenths is a clean copy, in any character of two parts" (
+  compound: Compound,
+  is_first: Bool,
+  shrinking: Shrinking,
+) {
+  character = compound.character()
+  shrinking.expect_corrected(character, character.parts[Int(not is_first)])
+}
+
+test "nor in a built-in character, beside two or more other strokes" (
+  which: u8,
+  shrinking: Shrinking,
+) {
+  parts =
+    covered_parts().filter(((character, part)) => character.strokes.size - part.strokes.size >= 2)
+  (character, part) = parts[Int(which) % parts.size]
+  shrinking.expect_corrected(character, part)
 }

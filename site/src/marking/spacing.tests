@@ -1,8 +1,11 @@
 import random
 import ../characters/character { Character, Model, Part }
 import ../review/red_pen { blamed, corrections, wrong_headings }
-import ./hand { by_a_tutor, character_of, handwritten, named, shifted, strokes, without }
+import ./frame { framed }
+import ./hand { Compound, by_a_tutor, character_of, handwritten, named, shifted, strokes, without }
 import ./ink { Line, bounds }
+import ./mark { mark }
+import ./reading { has_wide_gap }
 
 // Moves some strokes by these percentages of the model's longer side.
 fn moved(
@@ -241,4 +244,48 @@ test "any scribble can be marked against any parts" (drawing: List<Line>, model:
     expect blamed(drawing, character).all(name => character.has_part(name))
     expect blamed(model, character).all(name => character.has_part(name))
   }
+}
+
+// As percentages of the model's longer side. A shaky hand can take back some of the gap itself.
+type Wide = Int where 22 <= it <= 400
+const shaky_allowance = 18
+
+test "no two parts that are over a fifth too far apart are a clean copy" (
+  compound: Compound,
+  percent: Wide,
+  seed: u16,
+) {
+  character = compound.character()
+  expect corrections(character.strokes, character) == []
+  (right, down) = if compound.is_stacked { (0, 1) } else { (1, 0) }
+  layout = Layout { character, part: character.parts[1].strokes, right, down, correction: "" }
+  layout.expect_corrected(percent, seed)
+}
+
+test "nor is a built-in character whose part is that far away" (
+  which: u8,
+  percent: Wide,
+  seed: u16,
+) {
+  all_layouts()[Int(which) % layouts.size].expect_corrected(percent, seed)
+}
+
+fn Layout.expect_corrected(self, percent: Int, seed: Int) {
+  steady = @spread(@character.strokes, percent)
+  shaky = @spread(handwritten(@character.strokes, seed), percent + shaky_allowance)
+  expect not mark(steady, @character).looks_right()
+  expect not mark(shaky, @character).looks_right()
+}
+
+// Otherwise the claim on `mark` about wide gaps would be about nothing.
+test "a wide gap is measured as one, and the model's own isn't" {
+  for layout in all_layouts() {
+    found = [0, 34].map(percent => {
+      has_wide_gap(framed(layout.spread(layout.character.strokes, percent)), layout.character)
+    })
+
+    expect (layout.character.id, found) == (layout.character.id, [false, true])
+  }
+
+  expect has_wide_gap(framed(strokes(["40,15 35,58 10,86", "60,25 70,62 91,86"])), named("人"))
 }

@@ -1,6 +1,6 @@
 // The square that's written on, with a finger, a pen or a mouse.
 import ../marking/ink { Line, Point }
-import ../marking/trace { pad_point, steadied, tremor_on }
+import ../marking/pointer { pad_point, steadied, tremor_on }
 import ./glyph { Guides, path_of }
 
 // The stroke that's being drawn, and the pointer that's drawing it.

@@ -25,19 +25,39 @@ pub fn steadied(line: Line, tremor: Int) -> Line {
 
   // No ink is made up, none but a tremor is lost, and the stroke keeps its ends.
   claim every point in result { line.has(point) }
-  claim every point in line { result.any(kept => is_within(tremor, kept, point)) }
+  claim every point in line {
+    any near in line {
+      is_within(tremor, near, point)
+        and (result.has(near) or is_within(tremor, near, line[line.size - 1]))
+    }
+  }
+
   claim result[0] == line[0] and result[result.size - 1] == line[line.size - 1]
 
   var kept: Line = [line[0]]
-  for point in line {
+  for at, point in line {
+    invariant every seen in line[..at] {
+      any near in kept { is_within(tremor, near, seen) }
+    }
+
+    invariant at == 0 or is_within(tremor, kept[kept.size - 1], line[at - 1])
+
     last = kept[kept.size - 1]
     (dx, dy) = (point.x - last.x, point.y - last.y)
     if dx * dx + dy * dy > tremor * tremor { kept.push(point) }
   }
 
   lifted = line[line.size - 1]
-  if kept[kept.size - 1] != lifted { kept.push(lifted) }
+  if kept[kept.size - 1] == lifted { return kept }
+
+  // If the pen came back from the last point, then that was part of its rest too.
+  if kept.size > 1 and turns_back(kept[kept.size - 2], kept[kept.size - 1], lifted) { kept.pop() }
+  kept.push(lifted)
   kept
+}
+
+fn turns_back(from: Point, at: Point, to: Point) -> Bool {
+  (at.x - from.x) * (to.x - at.x) + (at.y - from.y) * (to.y - at.y) <= 0
 }
 
 spec fn is_within(distance: Int, a: Point, b: Point) -> Bool {

@@ -98,6 +98,11 @@ test "a mistake gets the same corrections at any size and place on a screen" {
   }
 }
 
+test "a small mouth's last stroke doesn't stick out for a tremor that went past its end" {
+  drawing = through_pad(model_of("口"), Finger { size: 62, left: 10, rest: 10 }, phone, 4)
+  expect faults(mark(drawing, named("口"))) == []
+}
+
 type Pixels = Int where 60 <= it <= 328
 
 test "any model passes at any size from 60 pixels, in any place" (
