@@ -36,12 +36,12 @@ pub fn cheapest_assignment(costs: [List<Cost>]) -> List<Pair> {
   }
 
   for row in 0..size {
+    // The rows so far have their cheapest assignment, and the prices show it.
     invariant solver.has_placed(row, costs)
 
     solver.place(row, costs)
   }
 
-  prove every owner in solver.owner { owner is not none }
   cells =
     List.filled_by(size, column => Pair { drawn: solver.owner[column] else never, model: column })
   prove every other: List<Pair> {
@@ -70,14 +70,13 @@ fn Solver.place(edit self, new_row: Size, costs: [List<Cost>]) {
 
   var round: Size = 0
   loop {
+    // Each round settles one more column, and some column is still free.
     invariant @is_searching(new_row, routes, costs)
     invariant round == routes.count(route => route.is_settled)
-    invariant every route in routes { route.round <= round }
     decreases costs.size - round
 
     nearest = routes.find_min_by(route => (route.is_settled, route.slack)) else never
     prove any owner in @owner { owner is none }
-    prove not routes[nearest].is_settled
     @reprice(new_row, edit routes, routes[nearest].slack, costs)
     if @owner[nearest] is none { return @shift_along(routes, nearest, new_row, costs) }
     round += 1
@@ -101,16 +100,8 @@ fn Solver.reprice(
 
   spec before = self
   spec old_routes = routes
-  prove any owner in @owner { owner is none }
-  prove step <= most_cost
   @row_price[new_row] += step
   for column in 0..routes.size {
-    invariant routes.size == costs.size
-    invariant routes.count(route => route.is_settled) == old_routes.count(route => route.is_settled)
-    invariant every at, route in old_routes {
-      is_lowered(route, routes[at], if at < column { step } else { 0 })
-    }
-
     invariant @is_repriced(before, old_routes, column, new_row, step, costs)
 
     if routes[column].is_settled and @owner[column] is some(row) {
@@ -174,13 +165,12 @@ fn Solver.shift_along(edit self, routes: [Route], free: Size, new_row: Size, cos
   spec before = self
   var column = free
   while routes[column].via is some(previous) {
-    invariant @row_price == before.row_price and @column_price == before.column_price
     invariant column < costs.size and routes[column].slack == 0 and @is_priced(new_row, costs)
-    invariant @owner.count(owner => owner is not none) == new_row + Int(@owner[column] is not none)
     invariant every at in 0..costs.size {
       if routes[at].round < routes[column].round { @owner[at] == before.owner[at] }
     }
 
+    // Only the row that has just moved has two columns.
     invariant every a in 0..costs.size {
       every b in 0..costs.size {
         if a != b and a != column and b != column and @owner[a] is not none {

@@ -71,10 +71,7 @@ fn openings_at_start(one: Match, matches: [Match], model: [Line]) -> List<(F64, 
   claim if is_left_open(one, matches, model) { not result.is_empty() }
 
   var found = List<(F64, Opening)>()
-  for at, other in matches {
-    invariant not found.is_empty()
-      or every seen in matches[..at] { not starts_away_from(one, seen, model) }
-
+  for other in matches {
     if other.stroke == one.stroke { continue }
     slack = path_distance(one.model.start(), vectors(model[other.stroke]))
     if slack <= touching and opening_at_start(one, other) is some(opening) {

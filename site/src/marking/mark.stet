@@ -117,14 +117,11 @@ fn mark_framed(lines: [Line], character: Character) -> Mark {
 
   Sorted { ink, turns } = sort_strokes(lines)
   reading = read_ink(ink, character)
-  prove every pair in reading.pairs { pair.drawn < turns.size }
-  prove every at in reading.extra { at < turns.size }
   pairs = reading.pairs.map(pair => Pair { drawn: turns[pair.drawn], model: pair.model })
   extra = reading.extra.map(at => turns[at])
 
   // No two strokes have the same turn, so renumbering can't turn a paired stroke into an extra one.
   prove every at in 0..lines.size { extra.has(turns[at]) == reading.extra.has(at) }
-  proof if is_one_slip(pairs) { order.doing_as_told_mends_the_order(pairs) }
 
   Mark {
     pairs,

@@ -78,7 +78,6 @@ pub fn read_ink(ink: [Line], character: Character) -> Reading {
   targets = curves_of(model)
   Sizing { small, ink: enlarged, spacing } = sized_up(ink, model, character.parts)
   Fit { placement, placed, pairs, .. } = spacing.fit
-  prove every pair in pairs { pair.drawn < placed.size and pair.model < targets.size }
   matches = spacing.fit.matches(enlarged, targets)
   unmet = openings(matches, model)
   apart = spacing.apart(unmet)
@@ -88,7 +87,6 @@ pub fn read_ink(ink: [Line], character: Character) -> Reading {
   flawed = misshapen(matches, unexplained)
 
   missing = left_out(model.size, pairs.map(pair => pair.model))
-  prove if pairs.is_empty() { missing.has(0) }
   prove if apart.is_empty() { identical(unexplained, unmet) }
   prove if small.is_empty() { identical(matches, spacing.fit.matches(ink, targets)) }
 

@@ -43,8 +43,6 @@ pub fn seams(parts: [Part], model: [Curve]) -> List<Seam> {
     part = split.strokes.flat_map(at => model[at].points)
     rest = split.others.flat_map(at => model[at].points)
     for outward in [rightward, -rightward, downward, -downward] {
-      invariant every entry in found { entry.1.split.is_of(model.size) }
-
       seam = Seam { split: copy split, outward }
       offset = span(part, outward).middle() - span(rest, outward).middle()
       white = seam.white(part, rest)

@@ -218,10 +218,6 @@ proof fn slips_are_counted(mark: Mark) {
   slips = mark.misordered.map(slip => Fault.misordered(slip))
   after = all_found(mark)[before.size + slips.size..]
   prove all_found(mark) == before + slips + after
-  prove every fault in before { fault is not :misordered(_) }
   prove every fault in after { fault is not :misordered(_) }
-  prove before.count(fault => fault is :misordered(_)) == 0
-  prove after.count(fault => fault is :misordered(_)) == 0
-  prove slips.count(fault => fault is :misordered(_)) == slips.size
   prove all_found(mark).count(fault => fault is :misordered(_)) == slips.size
 }

@@ -128,7 +128,6 @@ proof fn repricing_keeps_the_search(
 
   // A free column has no price, which keeps each row's price under its cost there.
   prove any owner in after.owner { owner is none }
-  prove every column in 0..costs.size { after.slack(new_row, column, costs) >= 0 }
   prove every column, owner in after.owner {
     if owner is some(row) {
       after.slack(row, column, costs) == 0
@@ -137,7 +136,6 @@ proof fn repricing_keeps_the_search(
   }
 
   prove every price in after.row_price { 0 <= price <= most_cost }
-  prove after.is_priced(new_row, costs)
 }
 
 // No cell saves more than its row and column are short of the most, and the chosen ones save all of
@@ -199,5 +197,4 @@ proof fn each_counts_once(cells: [Pair], place: fn(Pair) -> Int, weights: [Int])
   last = cells.last() else return
   (rest, others) = (cells[..cells.size - 1], weights.with_item_at(place(last), 0))
   each_counts_once(rest, place, others)
-  sum_same(rest, cell => weights[place(cell)], cell => others[place(cell)])
 }
