@@ -24,43 +24,76 @@ Serve the site at the top of its domain, with index.html as the answer to any un
 
 ## The rules that it keeps
 
-These are proved for every drawing and every model, whenever the marking returns. That it always
-returns is only tested.
+These are proved for every drawing and every model, except where it says otherwise. The proofs take
+for granted that Stet's libraries work as they say, and that memory doesn't run out.
 
+- **Marking always ends, and never panics.** That covers the mark, the list of corrections and the
+  parts that are blamed. How long it takes isn't proved, and nor is putting it into words or pictures.
 - **Each drawn stroke is paired with at most one model stroke,** and each model stroke with at most
-  one drawn stroke. The solver that proposes pairs isn't proved, so each pair is checked as it's
-  taken. That they're the *right* pairs is only tested.
+  one drawn stroke. Once the drawing has been laid over the model, no other pairing costs less, with
+  each cost rounded down to a whole number. How it's laid, and what a pair costs, are only tested. So
+  that they're the pairs that she *meant* is only tested.
 - **Extra and missing strokes are always named.** The corrections list a stroke as extra or missing
-  exactly when it's in no pair. The words that name it are only tested.
+  exactly when it's in no pair, and only once. The words that name it are only tested.
+- **Each mistake that's found is one correction.** None is dropped, repeated or made up.
 - **A correct shape drawn out of order is marked only for order.** If a drawing has no corrections,
   the same strokes in any other order have none but for order. There's such a correction exactly when
-  two paired strokes were swapped. Which drawings count as correct is only tested.
+  two paired strokes were swapped. In any drawing, the order changes neither which ink is paired with
+  which stroke, nor any heading but Order. Which drawings count as correct is only tested.
 - **A correction of order says where the stroke belongs.** One that came too early goes after the
   highest-numbered stroke that should have come before it, and didn't. One that came too late goes
   before the lowest-numbered stroke that should have come after it, and didn't. So the two were really
   drawn the wrong way round, and a missing or an extra stroke is never the place. Several strokes may
-  be sent to the same place. If just one stroke is out of turn, there's one correction, and doing as
-  it says gives the model's order. The words are only tested.
+  be sent to the same place. Of any two that were swapped, at least one is corrected, and none twice.
+  If just one stroke is out of turn, the list has one correction of order, and doing as it says gives
+  the model's order. With more, that the corrections are few is only tested, as the words are.
+- **Strokes, order, direction and shape are tracked separately.** A heading is wrong exactly when
+  there's a mistake of its own kind. Otherwise it's right, unless too few strokes were paired to judge
+  it. A try adds just that to each of the character's four tallies, and changes no other character's.
+  A skip changes no tally or streak. Adding up several characters' tallies is only tested.
+- **A character is learned only from memory.** Its streak grows only by a clean copy that's from
+  memory, any mistake ends it, and it takes three. That a try isn't from memory once the model has
+  been shown, even after a reload, is only tested.
 - **Overall size and position never affect the mark.** Two drawings that differ only by an
-  enlargement and a move get identical marks. The pad rounds each point to a thousandth of its width
-  first, and the pad is only tested.
-- **A mistake in a part brings up another character with that part,** if there is one. A correction on
-  one of a part's strokes counts against that part. Recording it leaves such a character waiting, and
-  nothing unrelated is added to the queue. What's waiting is asked for first, though never the
-  character that was just written. Which part an *extra* stroke counts against is only tested, and so
-  is the code that joins these steps.
+  enlargement and a move get identical marks. That's proved of the strokes that the pad hands on. The
+  screen's pixels come before that, and are only tested: see "Pixels and resting fingers" below.
+- **A mistake counts against its own part, and no other.** A part is blamed if one of its strokes is
+  missing, out of turn, backward, misshapen or in a small part. A part that's the whole character is
+  blamed for any mistake but parts standing apart. Nothing else blames a part but an extra stroke,
+  and which parts *that* counts against is only tested.
+- **A mistake in a part brings up another character with that part,** if there is one. Recording it
+  leaves such a character waiting, nothing unrelated is added to the queue, and only the character
+  that was written or skipped leaves it. What's waiting is asked for first, though never the character
+  that was just written. The handlers that take these steps in turn are only tested.
+- **A wide gap is never a clean copy, once it's been measured.** If the marker measures a part to be
+  over a fifth too far away, or a gap of over a sixth between paired strokes that should meet, then
+  there's a correction under Strokes or Shape. That its measure agrees with a ruler is only tested.
 - **Parts that stand too far apart bring nothing up.** If that's a drawing's only kind of correction,
-  it counts against no part. Finding the gap is only tested.
+  it counts against no part.
 - **A part that's found to be too small is corrected,** and that counts against the part. Finding it is
   only tested.
 
-Everything else is tested and not proved: direction, the limits on shape, the schedule, the totals,
-the tutor's tools, saving and all that's drawn. Among other things, the tests check that every
-built-in character passes in shaky handwriting, that none passes for another, and that whichever
+Everything else is tested and not proved: finding a wrong direction, the limits on shape, the
+schedule, the tutor's tools, saving and all that's drawn. Among other things, the tests check that
+every built-in character passes in shaky handwriting, that none passes for another, and that whichever
 stroke is left out or reversed is the one that's named. They also open a gap at every junction, move
-every part away, shrink parts, and double every straight stroke, and check what's said. That a wide
-gap or a small part isn't a clean copy rests on those tests. The handwriting is simulated, so the
-limits in marking/ haven't been tried on real hands.
+every part away, shrink parts, and double every straight stroke, and check what's said. Gaps and small
+parts are tried at generated sizes too, and in generated characters of two parts, where none may be a
+clean copy. The handwriting is simulated, so the limits in marking/ haven't been tried on real hands.
+
+## Pixels and resting fingers
+
+A finger that rests still wanders, and that mustn't count as ink. So the pad leaves out each point
+that's within **six pixels** of the last one that it kept. It's proved that the stroke keeps its two
+ends, that no point is made up, and that none is lost that's further than that from the points that
+are kept, or twice that by the end. It's also proved that every step but the last is longer than that,
+however long the finger rests.
+
+The tests write through whole pixels, from 60 pixels across to a phone's whole pad, with a finger that
+rests at both ends of each stroke. It wanders by a pixel, or by two in larger writing. Every model
+passes, and mistakes get the same corrections. A pixel is a larger share of small writing, so a stroke
+that's nearly wrong can still fall on either side of a limit: at 60 pixels, about 3 shaky drawings in
+1,000 get a correction. Smaller writing isn't tested.
 
 ## Gaps and long strokes
 
@@ -107,8 +140,9 @@ rule doesn't cover these, which are left to the limits on each stroke, and may p
 - A stroke that's nothing like its model is called extra, and the model's is called missing. A tap
   that doesn't move leaves no ink.
 - A character is learned after three clean copies from memory in a row. A try doesn't count toward
-  that once the model has been shown, and any mistake starts the count again. Reviews are spaced by
-  how many characters have been asked for, and not by days.
+  that once the model has been shown in that turn, and any mistake starts the count again. Looking it
+  up under Characters isn't noticed. Reviews are spaced by how many characters have been asked for,
+  and not by days.
 - Each faulty part brings up two relatives, those already met first. Parts are the same if their
   names are.
 - A tutor's character has at most 30 strokes, and the pad takes 40. Anyone can use the Tutor screen.
@@ -118,6 +152,7 @@ rule doesn't cover these, which are left to the limits on each stroke, and may p
 It's in site/src. marking/ turns ink into a mark, starting from mark.stet. review/ turns a mark into
 corrections, study/ keeps the record and chooses what's next, characters/ has the models, and tutor/
 makes new ones. None of those has a var or a view. state/ has the vars, and screens/ and views/ draw.
+marking/proofs/ shows why the solver's pairs are the cheapest.
 
 The page uses Stet's look, icons, data table, dialog, toasts, combobox, shortcuts and file button. It
 leaves out extra/undo, since Undo only takes back the last stroke, and extra/sortable, since a
