@@ -85,9 +85,9 @@ clean copy. The handwriting is simulated, so the limits in marking/ haven't been
 
 A finger that rests still wanders, and that mustn't count as ink. So the pad leaves out each point
 that's within **six pixels** of the last one that it kept. It's proved that the stroke keeps its two
-ends, that no point is made up, and that none is lost that's further than that from the points that
-are kept, or twice that by the end. It's also proved that every step but the last is longer than that,
-however long the finger rests.
+ends, that no point is made up, and that every step but the last is longer than that limit, however
+long the finger rests. A point that's left out is within the limit of one that's kept, or within twice
+the limit of the stroke's end. Turning pixels into the pad's units is only tested.
 
 The tests write through whole pixels, from 60 pixels across to a phone's whole pad, with a finger that
 rests at both ends of each stroke. It wanders by a pixel, or by two in larger writing. Every model
