@@ -105,3 +105,14 @@ test "a long upper bar doesn't excuse a short lower one" {
       .has("Stroke 3, the horizontal, should be longer than stroke 1.")
   }
 }
+
+test "a stroke that stops halfway is too short, and not missing" {
+  drawing = strokes(["20,20 80,18", "27,51 73,49", "9,84 50,83"])
+  expect wrong_headings(drawing, named("三")) == [:shape]
+  expect corrections(drawing, named("三"))
+    == ["Stroke 3, the horizontal, should be longer than stroke 1."]
+  expect corrections(
+    strokes(["14,33 86,31", "50,8 50,50", "48,34 10,79", "52,34 91,77"]),
+    named("木"),
+  ) == ["Stroke 2, the vertical, is too short."]
+}
