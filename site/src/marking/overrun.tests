@@ -116,3 +116,28 @@ test "a stroke that stops halfway is too short, and not missing" {
     named("木"),
   ) == ["Stroke 2, the vertical, is too short."]
 }
+
+// The pen follows just these of the stroke's sixteen points.
+fn stretch_of(line: Line, from: Int, to: Int) -> Line {
+  Curve.of_line(line).points[from..=to].map(point => point.rounded())
+}
+
+test "any half of a plain stroke is that stroke, in a shaky hand and for a tutor's model" {
+  set_time_limit(120s)
+  var misread = List<(Text, Size, Int)>()
+  for original in built_in {
+    for at in plain_strokes(original) {
+      for character in [copy original, by_a_tutor(original)] {
+        for (from, to) in [(0, 8), (7, 15), (4, 11), (0, 10)] {
+          var drawing = handwritten(character.strokes, at)
+          drawing[at] = stretch_of(drawing[at], from, to)
+          if wrong_headings(drawing, character).any(aspect => aspect != :shape) {
+            misread.push((character.id, at, from))
+          }
+        }
+      }
+    }
+  }
+
+  expect (misread.size, misread) == (0, [])
+}
