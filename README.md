@@ -95,7 +95,7 @@ passes, and mistakes get the same corrections. A pixel is a larger share of smal
 that's nearly wrong can still fall on either side of a limit: at 60 pixels, about 3 shaky drawings in
 1,000 get a correction. Smaller writing isn't tested.
 
-## Gaps and long strokes
+## Gaps, and long and short strokes
 
 These are all corrected under Shape, in a tutor's characters too.
 
@@ -111,6 +111,8 @@ These are all corrected under Shape, in a tutor's characters too.
   stroke, up to **2.6 times** the model's length, which is twice with room for an unsteady hand. It's
   told that it's too long, or what it shouldn't stick out past. In a character of two or three
   strokes, running on at both ends may be put as a fault of proportion, such as that 十 is too wide.
+- **A stroke that stops short.** In the same way, one that lies along its model is that stroke, down
+  to **half** its length. A long one is corrected under Shape, and a dot at half its length may pass.
 
 ## Parts that are too small
 

@@ -13,6 +13,10 @@ pub type Cost = Int where 0 <= it <= most_cost
 // A stroke that runs on along its model costs no more than this for it, so that it's still paired.
 const overrun_cost = 150.0 * 150.0
 
+// The same, for one that stops short. It costs nearly the most, or else a drawing that's laid on
+// too small would seem to fit.
+const shortfall_cost = 280.0 * 280.0
+
 // A stroke in the wrong place is likelier than one with the wrong form, so form counts for more.
 const form_weight = 3.0
 
@@ -61,10 +65,15 @@ pub fn Match.reversed(self) -> Match {
 pub fn cost(drawn: Curve, model: Curve) -> F64 {
   usual = misfit(drawn, model)
   if usual <= overrun_cost { return usual }
-  offset = overrun_offset(drawn, model) else return usual
-  min(usual, overrun_cost + offset)
+  if overrun_offset(drawn, model) is some(offset) { return min(usual, overrun_cost + offset) }
+  if usual <= shortfall_cost { return usual }
+
+  // A stroke stops short if it's the model that runs on along it.
+  offset = overrun_offset(model, drawn) else return usual
+  min(usual, shortfall_cost + offset)
 }
 
+// The stroke lies along its model, and one of the two runs on well past the other.
 pub fn is_overrun(drawn: Curve, model: Curve) -> Bool { cost(drawn, model) < misfit(drawn, model) }
 
 fn misfit(drawn: Curve, model: Curve) -> F64 {
