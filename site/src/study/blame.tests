@@ -1,5 +1,5 @@
 import ../characters/catalog { built_in }
-import ../marking/hand { model_of, named, strokes, without }
+import ../marking/hand { model_of, named, shifted, strokes, without }
 import ../marking/ink { Point }
 import ../marking/mark { mark }
 
@@ -46,4 +46,9 @@ test "a dot in the middle of any part is blamed on the parts that it's in, and o
   }
 
   expect tried > 30
+}
+
+test "going over a stroke again counts against its part, even at the part's edge" {
+  again = shifted(model_of("明")[0], -15, 0)
+  expect blamed(model_of("明") + [again], "明") == ["sun"]
 }
