@@ -1,5 +1,5 @@
 import ../characters/catalog { built_in }
-import ../marking/hand { model_of, named, shifted, strokes, without }
+import ../marking/hand { by_a_tutor, handwritten, model_of, named, shifted, strokes, without }
 import ../marking/ink { Point }
 import ../marking/mark { mark }
 
@@ -51,4 +51,25 @@ test "a dot in the middle of any part is blamed on the parts that it's in, and o
 test "going over a stroke again counts against its part, even at the part's edge" {
   again = shifted(model_of("明")[0], -15, 0)
   expect blamed(model_of("明") + [again], "明") == ["sun"]
+}
+
+test "any stroke that's written twice counts against its own parts, and no others" {
+  set_time_limit(120s)
+  var misblamed = List<(Text, Int)>()
+  for original in built_in {
+    for character in [copy original, by_a_tutor(original)] {
+      for at in 0..character.strokes.size {
+        own = character.parts.filter(part => part.strokes.has(Size(at))).map(part => part.name)
+        for (dx, dy) in [(-20, -20), (20, 20)] {
+          drawing = handwritten(character.strokes, at)
+          twice = drawing + [shifted(drawing[at], dx, dy)]
+          if faulty_parts(mark(twice, character), character, twice) != own {
+            misblamed.push((character.id, at))
+          }
+        }
+      }
+    }
+  }
+
+  expect misblamed == []
 }
