@@ -141,6 +141,8 @@ rule doesn't cover these, which are left to the limits on each stroke, and may p
   past what, do count. So does a character that's about half again too wide or too narrow.
 - A stroke that's nothing like its model is called extra, and the model's is called missing. A tap
   that doesn't move leaves no ink.
+- An extra stroke that goes over another counts against that stroke's parts. Any other counts against
+  the parts whose boxes its middle is in.
 - A character is learned after three clean copies from memory in a row. A try doesn't count toward
   that once the model has been shown in that turn, and any mistake starts the count again. Looking it
   up under Characters isn't noticed. Reviews are spaced by how many characters have been asked for,

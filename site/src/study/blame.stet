@@ -1,10 +1,20 @@
 // Finds the parts of a character in which a mistake was made.
 import ../characters/character { Character, Part }
-import ../marking/curve { Curve }
+import ../marking/curve { Curve, curves_of, gap }
+import ../marking/frame { framed }
 import ../marking/ink { Line, bounds }
 import ../marking/mark { Mark }
+import ../marking/pairing { Pair }
 import ../review/fault { Fault, faults, is_found_in }
 import ../review/overlay { overlay }
+
+// One stroke goes over another if their points are this near on the whole, in the frame.
+const same_ink = 60.0
+
+spec fn is_of(mark: Mark, drawing: [Line]) -> Bool {
+  (every at in mark.extra { at < drawing.size })
+    and every pair in mark.pairs { pair.drawn < drawing.size }
+}
 
 // The stroke is missing, out of turn, backward or misshapen, or it's in a part that's too small.
 spec fn is_wrong(stroke: Size, mark: Mark) -> Bool {
@@ -22,7 +32,7 @@ spec fn has_mistake(part: Part, mark: Mark, character: Character) -> Bool {
 }
 
 pub fn faulty_parts(mark: Mark, character: Character, drawing: [Line]) -> List<Text> {
-  proved require every at in mark.extra { at < drawing.size }
+  proved require is_of(mark, drawing)
   claim never panics
   claim terminates
   claim every part in character.parts {
@@ -100,13 +110,31 @@ fn is_on_a_stroke_of(part: Part, fault: Fault) -> Bool {
   fault.strokes().any(at => part.strokes.has(at))
 }
 
-// An extra stroke belongs to no part, so it counts against the one that it was drawn in.
+// An extra stroke belongs to no part. It counts as the stroke that it goes over, or else against
+// the parts that it was drawn in.
 fn has_stray_stroke(part: Part, mark: Mark, character: Character, drawing: [Line]) -> Bool {
-  proved require character.parts.has(part), every at in mark.extra { at < drawing.size }
+  proved require character.parts.has(part), is_of(mark, drawing)
   claim never panics
 
   if mark.extra.is_empty() { return false }
   shown = overlay(drawing, character.strokes, mark)
   box = bounds(part.strokes.map(at => shown.model[at]))
-  mark.extra.any(at => box.holds(Curve.of_line(shown.drawing[at]).center().rounded()))
+  curves = curves_of(framed(drawing))
+  mark.extra.any(at => match gone_over(curves[at], mark.pairs, curves) {
+    some(stroke) => part.strokes.has(stroke)
+    none => box.holds(Curve.of_line(shown.drawing[at]).center().rounded())
+  })
+}
+
+// The stroke of the model whose ink `extra` repeats.
+fn gone_over(extra: Curve, pairs: [Pair], drawn: [Curve]) -> Size? {
+  proved require every pair in pairs { pair.drawn < drawn.size }
+
+  misfits = pairs.map(pair => {
+    difference = gap(extra, drawn[pair.drawn])
+    (difference.place + difference.form, pair.model)
+  })
+
+  (misfit, stroke) = try misfits.min_by(((misfit, _)) => misfit)
+  if misfit <= same_ink * same_ink { stroke } else { none }
 }
