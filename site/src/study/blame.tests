@@ -73,3 +73,10 @@ test "any stroke that's written twice counts against its own parts, and no other
 
   expect misblamed == []
 }
+
+test "an extra stroke at the edge of a part gets the same blame in small writing and in large" {
+  drawing = model_of("明") + strokes(["18,72 26,72"])
+  small: List<Line> = drawing.map(line => line.map(p => Point { x: p.x / 5, y: p.y / 5 }))
+  large: List<Line> = small.map(line => line.map(p => Point { x: 5 * p.x, y: 5 * p.y }))
+  expect blamed(small, "明") == blamed(large, "明")
+}
