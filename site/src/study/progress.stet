@@ -1,6 +1,7 @@
 // All that's remembered about the learner, and what it says she should write next.
 import json { Json }
 import ../characters/character { Character }
+import ../marking/frame { Zoom, is_zoomed }
 import ../marking/ink { Line }
 import ../marking/mark { Mark, mark }
 import ./blame { faulty_parts }
@@ -41,6 +42,23 @@ pub fn Attempt.new(drawing: [Line], character: Character, is_from_memory: Bool) 
     faulty_parts: faulty_parts(found, character, drawing),
     is_from_memory,
   }
+}
+
+// Overall size and position affect nothing that's recorded, down to the parts that are blamed.
+pub proof fn size_and_place_are_never_recorded(
+  before: [Line],
+  after: [Line],
+  zoom: Zoom,
+  character: Character,
+  is_from_memory: Bool,
+) {
+  require is_zoomed(before, after, zoom)
+  claim identical(
+    Attempt(before, character, is_from_memory),
+    Attempt(after, character, is_from_memory),
+  )
+
+  frame.zoom_is_lost(before, after, zoom)
 }
 
 pub fn Progress.record(self, id: Str) -> Record { @records.get(id) else Record {} }
