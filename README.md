@@ -55,8 +55,9 @@ for granted that Stet's libraries work as they say, and that memory doesn't run 
   memory, any mistake ends it, and it takes three. That a try isn't from memory once the model has
   been shown, even after a reload, is only tested.
 - **Overall size and position never affect the mark.** Two drawings that differ only by an
-  enlargement and a move get identical marks. That's proved of the strokes that the pad hands on. The
-  screen's pixels come before that, and are only tested: see "Pixels and resting fingers" below.
+  enlargement and a move get identical marks, and have the same parts blamed. That's proved of the
+  strokes that the pad hands on. The screen's pixels come before that, and are only tested: see
+  "Pixels and resting fingers" below.
 - **A mistake counts against its own part, and no other.** A part is blamed if one of its strokes is
   missing, out of turn, backward, misshapen or in a small part. A part that's the whole character is
   blamed for any mistake but parts standing apart. Nothing else blames a part but an extra stroke,

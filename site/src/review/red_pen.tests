@@ -2,7 +2,7 @@
 import ../characters/character { Character }
 import ../marking/ink { Line }
 import ../marking/mark { mark }
-import ../study/blame { faulty_parts }
+import ../study/progress { Attempt }
 import ./fault { Aspect, faults, verdict }
 import ./wording { describe }
 
@@ -17,5 +17,5 @@ pub fn wrong_headings(drawing: [Line], character: Character) -> List<Aspect> {
 
 // The parts whose relatives are brought up.
 pub fn blamed(drawing: [Line], character: Character) -> List<Text> {
-  faulty_parts(mark(drawing, character), character, drawing)
+  Attempt(drawing, character, false).faulty_parts
 }

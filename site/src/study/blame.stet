@@ -1,7 +1,6 @@
 // Finds the parts of a character in which a mistake was made.
 import ../characters/character { Character, Part }
 import ../marking/curve { Curve, curves_of, gap }
-import ../marking/frame { framed }
 import ../marking/ink { Line, bounds }
 import ../marking/mark { Mark }
 import ../marking/pairing { Pair }
@@ -31,6 +30,7 @@ spec fn has_mistake(part: Part, mark: Mark, character: Character) -> Bool {
     or (part.strokes.size == character.strokes.size and mark.mistakes() > mark.apart.size)
 }
 
+// `drawing` has been framed.
 pub fn faulty_parts(mark: Mark, character: Character, drawing: [Line]) -> List<Text> {
   proved require is_of(mark, drawing)
   claim never panics
@@ -119,7 +119,7 @@ fn has_stray_stroke(part: Part, mark: Mark, character: Character, drawing: [Line
   if mark.extra.is_empty() { return false }
   shown = overlay(drawing, character.strokes, mark)
   box = bounds(part.strokes.map(at => shown.model[at]))
-  curves = curves_of(framed(drawing))
+  curves = curves_of(drawing)
   mark.extra.any(at => match gone_over(curves[at], mark.pairs, curves) {
     some(stroke) => part.strokes.has(stroke)
     none => box.holds(Curve.of_line(shown.drawing[at]).center().rounded())

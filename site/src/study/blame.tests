@@ -1,11 +1,9 @@
 import ../characters/catalog { built_in }
 import ../marking/hand { by_a_tutor, handwritten, model_of, named, shifted, strokes, without }
 import ../marking/ink { Point }
-import ../marking/mark { mark }
+import ../review/red_pen
 
-fn blamed(drawing: [Line], id: Str) -> List<Text> {
-  faulty_parts(mark(drawing, named(id)), named(id), drawing)
-}
+fn blamed(drawing: [Line], id: Str) -> List<Text> { red_pen.blamed(drawing, named(id)) }
 
 test "only the part with the mistake is blamed" {
   expect blamed(model_of("休"), "休") == []
@@ -63,9 +61,7 @@ test "any stroke that's written twice counts against its own parts, and no other
         for (dx, dy) in [(-20, -20), (20, 20)] {
           drawing = handwritten(character.strokes, at)
           twice = drawing + [shifted(drawing[at], dx, dy)]
-          if faulty_parts(mark(twice, character), character, twice) != own {
-            misblamed.push((character.id, at))
-          }
+          if red_pen.blamed(twice, character) != own { misblamed.push((character.id, at)) }
         }
       }
     }

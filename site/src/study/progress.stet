@@ -1,7 +1,7 @@
 // All that's remembered about the learner, and what it says she should write next.
 import json { Json }
 import ../characters/character { Character }
-import ../marking/frame { Zoom, is_zoomed }
+import ../marking/frame { Zoom, framed, is_zoomed }
 import ../marking/ink { Line }
 import ../marking/mark { Mark, mark }
 import ./blame { faulty_parts }
@@ -33,13 +33,13 @@ pub fn Attempt.new(drawing: [Line], character: Character, is_from_memory: Bool) 
   claim terminates
   claim result.character == character and result.is_from_memory == is_from_memory
   claim identical(result.mark, mark(drawing, character))
-  claim result.faulty_parts == faulty_parts(result.mark, character, drawing)
+  claim result.faulty_parts == faulty_parts(result.mark, character, framed(drawing))
 
   found = mark(drawing, character)
   Attempt {
     character,
     mark: found,
-    faulty_parts: faulty_parts(found, character, drawing),
+    faulty_parts: faulty_parts(found, character, framed(drawing)),
     is_from_memory,
   }
 }
