@@ -1,5 +1,8 @@
-import test_tabs { BrowserTab, css, open_tab, role, wait }
+import json
+import test_tabs { BrowserTab, css, open_blank_tab, open_tab, role, wait }
 import ../marking/hand { model_of, without }
+import ../study/progress { Progress }
+import ../study/record { Record, Tally }
 import ../writing { hand_in, prompt, strokes_on_pad, write }
 
 with test_tabs
@@ -130,4 +133,31 @@ test "on a phone, picking a relative far down the page brings the new prompt int
   tab.click("Practice forest")
   wait(1s)
   expect tab.bounding_box(css("h1")).y > 50.0
+}
+
+// The tree has been written once, and is due to be written from memory.
+fn asked_for_tree() -> BrowserTab {
+  var saved = Progress { turn: 4 }
+  saved.records["木"] = Record { strokes: Tally { right: 1 } }
+  tab = open_blank_tab()
+  tab.store(:local, "progress", json.encode(saved))
+  tab.visit("/")
+  expect prompt(tab) == "tree" and not is_model_shown(tab)
+  tab
+}
+
+test "a character isn't learned by writing it once in each of three tabs" {
+  set_time_limit(120s)
+  tabs = [asked_for_tree(), open_tab("/"), open_tab("/")]
+  for tab in tabs { hand_in(tab, model_of("木")) }
+  expect tabs[2].texts(css(".standing")) == ["1 of 3 from memory"]
+}
+
+test "a character that she has just looked up isn't from memory" {
+  tab = asked_for_tree()
+  tab.click("Characters")
+  tab.click("tree")
+  tab.click("Practice")
+  hand_in(tab, model_of("木"))
+  expect tab.texts(css(".standing")) == ["0 of 3 from memory"]
 }
