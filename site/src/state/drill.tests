@@ -135,10 +135,10 @@ test "on a phone, picking a relative far down the page brings the new prompt int
   expect tab.bounding_box(css("h1")).y > 50.0
 }
 
-// The tree has been written once, and is due to be written from memory.
+// The tree and the mouth have been written once, and are due to be written from memory.
 fn asked_for_tree() -> BrowserTab {
   var saved = Progress { turn: 4 }
-  saved.records["木"] = Record { strokes: Tally { right: 1 } }
+  for id in ["木", "口"] { saved.records[id] = Record { strokes: Tally { right: 1 } } }
   tab = open_blank_tab()
   tab.store(:local, "progress", json.encode(saved))
   tab.visit("/")
@@ -160,4 +160,47 @@ test "a character that she has just looked up isn't from memory" {
   tab.click("Practice")
   hand_in(tab, model_of("木"))
   expect tab.texts(css(".standing")) == ["0 of 3 from memory"]
+}
+
+type Sight = show_me | characters | progress | its_own_screen
+
+fn see_tree(tab: BrowserTab, sight: Sight) {
+  match sight {
+    :show_me => return tab.click("Show me")
+    :characters => tab.click("Characters")
+    :progress => tab.click("Progress")
+    :its_own_screen => tab.visit("/characters/木")
+  }
+
+  tab.click("Practice")
+}
+
+type Sequel = nothing | reload | skip | another_character
+
+test "once she has seen the model anywhere, in any tab, it stays uncovered for the turn" (
+  sight: Sight,
+  sequel: Sequel,
+) {
+  tab = asked_for_tree()
+  other = open_tab("/")
+  see_tree(other, sight)
+  expect is_model_shown(other)
+  match sequel {
+    :nothing => {}
+    :reload => tab.reload()
+    :skip => go_on(other, "Skip")
+    :another_character => {
+      other.visit("/characters/川")
+      other.click("Write it")
+    }
+  }
+
+  expect prompt(tab) == "tree" and is_model_shown(tab)
+}
+
+test "a look at another screen doesn't uncover the next character" {
+  tab = asked_for_tree()
+  see_tree(tab, :progress)
+  go_on(tab, "Skip")
+  expect prompt(tab) == "mouth" and not is_model_shown(tab)
 }
