@@ -53,7 +53,7 @@ for granted that Stet's libraries work as they say, and that memory doesn't run 
   A skip changes no tally or streak. Adding up several characters' tallies is only tested.
 - **A character is learned only from memory.** Its streak grows only by a clean copy that's from
   memory, any mistake ends it, and it takes three. That a try isn't from memory once the model has
-  been shown, even after a reload, is only tested.
+  been shown, even after a reload or in another tab, is only tested.
 - **Overall size and position never affect the mark.** Two drawings that differ only by an
   enlargement and a move get identical marks, and have the same parts blamed. That's proved of the
   strokes that the pad hands on. The screen's pixels come before that, and are only tested: see
@@ -145,9 +145,9 @@ rule doesn't cover these, which are left to the limits on each stroke, and may p
 - An extra stroke that goes over another counts against that stroke's parts. Any other counts against
   the parts whose boxes its middle is in.
 - A character is learned after three clean copies from memory in a row. A try doesn't count toward
-  that once the model has been shown in that turn, and any mistake starts the count again. Looking it
-  up under Characters isn't noticed. Reviews are spaced by how many characters have been asked for,
-  and not by days.
+  that once the model has been shown in that turn, in any tab, and any mistake starts the count again.
+  The other screens show the characters, so going to one uncovers the model. Reviews are spaced by how
+  many characters have been asked for, and not by days.
 - Each faulty part brings up two relatives, those already met first. Parts are the same if their
   names are.
 - A tutor's character has at most 30 strokes, and the pad takes 40. Anyone can use the Tutor screen.

@@ -4,11 +4,19 @@ import router
 import widgets/dialog
 import widgets/toasts
 import ../characters/catalog { built_in }
+import ../state/drill
 import ../views/glyph { Glyph }
 
 live section = router.segments().first() else ""
 
 pub view Layout(children: view()) {
+  // The other screens show characters beside their meanings, so going there is like Show me.
+  task uncover_model {
+    restart on @section, drill.character.id
+
+    if not @section.is_empty() { drill.show_model() }
+  }
+
   <div class="shell">
     <header>
       <a class="brand" href="/">

@@ -2,6 +2,7 @@
 import ../characters/character { Character }
 import ../marking/ink { Line }
 import ../study/progress { Attempt }
+import ../study/record { Record }
 import ./learner
 import ./library
 
@@ -9,10 +10,11 @@ import ./library
 const max_drawn = 40
 
 // `reminder` is the part whose mistake brought this character up. Once the model has been shown,
-// nothing more in this turn counts as written from memory.
+// nothing more in this turn counts as written from memory. `record` is as it was at the start.
 pub data Turn {
   character: Character,
   reminder: Text?,
+  record: Record,
   is_model_shown: Bool,
   was_checked: Bool = false,
 }
@@ -28,9 +30,17 @@ pub live can_check = @attempt is none and not @drawing.is_empty()
 fn next_turn() -> Turn { turn_for(learner.progress.next(library.all)) }
 
 fn turn_for(asked: Character) -> Turn {
-  is_new = learner.progress.record(asked.id).tries() == 0
+  record = learner.progress.record(asked.id)
   reminder = learner.progress.reminders.first_where(one => one.id == asked.id)?.part
-  Turn { character: asked, reminder, is_model_shown: is_new or learner.shown == asked.id }
+  is_model_shown = record.tries() == 0 or learner.shown == asked.id
+  Turn { character: asked, reminder, record, is_model_shown }
+}
+
+// Another tab may be showing the same model, or have had this turn while this one wasn't looking.
+task follow_other_tabs {
+  run while learner.shown == @character.id or learner.progress.record(@character.id) != @turn.record
+
+  @turn.is_model_shown = true
 }
 
 // A tutor may change or delete the character while it's being asked for, even from another tab.

@@ -177,10 +177,10 @@ fn see_tree(tab: BrowserTab, sight: Sight) {
 
 type Sequel = nothing | reload | skip | another_character
 
-test "once she has seen the model anywhere, in any tab, it stays uncovered for the turn" (
-  sight: Sight,
-  sequel: Sequel,
-) {
+test "once she has seen the model anywhere, in any tab, it stays uncovered for the turn" {
+  set_time_limit(120s)
+  sight: Sight = each(:show_me, :characters, :progress, :its_own_screen)
+  sequel: Sequel = each(:nothing, :reload, :skip, :another_character)
   tab = asked_for_tree()
   other = open_tab("/")
   see_tree(other, sight)
