@@ -132,3 +132,13 @@ test "a file carries the characters to a learner's browser, and opening it twice
   for _ in 0..2 { learner.type(css("input[type=file]"), "handout.json") }
   expect learner.is_visible("Took in 1 character.") and added(learner) == ["cross"]
 }
+
+test "a character that's half drawn is still there after a reload" {
+  tab = open_tab("/tutor")
+  write(tab, apricot())
+  tab.click("Strokes 5–7 are “mouth”")
+  tab.type("Meaning", "apricot")
+  tab.reload()
+  expect strokes_on_pad(tab) == 7 and tab.value("Meaning") == "apricot"
+  expect tab.texts(css(".part [aria-pressed=true]")) == ["5", "6", "7"]
+}
