@@ -1,6 +1,8 @@
-import test_tabs { BrowserTab, css, open_tab, wait }
-import ../marking/hand { model_of, strokes, without }
+import test_tabs { BrowserTab, css, open_blank_tab, open_tab, wait }
+import ../characters/character { Character }
+import ../marking/hand { model_of, named, strokes, without }
 import ../marking/ink { Line }
+import ../tutor/handout { write_handout }
 import ../writing { corrections, hand_in, prompt, strokes_on_pad, write }
 
 with test_tabs
@@ -141,4 +143,62 @@ test "a character that's half drawn is still there after a reload" {
   tab.reload()
   expect strokes_on_pad(tab) == 7 and tab.value("Meaning") == "apricot"
   expect tab.texts(css(".part [aria-pressed=true]")) == ["5", "6", "7"]
+}
+
+fn tutors(number: Int, meaning: Str) -> Character {
+  Character { ..named("休"), id: "00000000-0000-4000-8000-00000000000{number}", meaning }
+}
+
+fn with_added(characters: [Character]) -> BrowserTab {
+  tab = open_blank_tab()
+  tab.store(:local, "characters", write_handout(characters))
+  tab.visit("/tutor")
+  tab
+}
+
+test "no one step loses a tutor's unsaved work, unless they say that it may" {
+  set_time_limit(120s)
+  tab = with_added([tutors(1, "nap"), tutors(2, "pause")])
+  tab.click("Change nap")
+  tab.click("Undo stroke")
+  tab.type("Meaning", "doze")
+  match each(
+    "reload",
+    "other tab",
+    "Clear",
+    "Cancel",
+    "Change pause",
+    "Delete nap",
+    "Delete pause",
+  ) {
+    "reload" => tab.reload()
+    "other tab" => open_tab("/tutor").close()
+    button => tab.click(button)
+  }
+
+  if tab.is_visible("Discard") { tab.press("escape") }
+  expect (strokes_on_pad(tab), tab.count(css(".part")), tab.value("Meaning")) == (5, 2, "doze")
+}
+
+test "Clear and Cancel do throw the work away, once the tutor has agreed" {
+  tab = with_added([tutors(1, "nap")])
+  tab.click("Change nap")
+  tab.type("Meaning", "doze")
+  button = each("Clear", "Cancel")
+  tab.click(button)
+  tab.click("Discard")
+  expect (strokes_on_pad(tab), tab.value("Meaning"))
+    == (0, if button == "Clear" { "doze" } else { "" })
+  expect added(tab) == ["nap"]
+}
+
+test "Undo doesn't bring a deleted character back over one that has been saved since" {
+  tab = with_added([tutors(1, "nap")])
+  tab.click("Change nap")
+  tab.type("Meaning", "doze")
+  tab.click("Delete nap")
+  tab.click("Save character")
+  wait(1s)
+  tab.click("Undo")
+  expect added(tab) == ["doze"]
 }
