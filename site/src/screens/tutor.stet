@@ -54,7 +54,7 @@ view Tutor() at "/tutor" in Layout {
       <div class="tools">
         <button class="primary">"Save character"</button>
         if workshop.original is not none {
-          <button type="button" class="ghost" on.click={workshop.discard()}>"Cancel"</button>
+          <button type="button" class="ghost" on.click={await workshop.cancel()}>"Cancel"</button>
         }
       </div>
     </form>
@@ -84,9 +84,7 @@ view ModelSheet(active_part: Size?) {
       >
         <Icon name={icons.undo_2}/>"Undo stroke"
       </button>
-      <button disabled={@strokes.is_empty()} on.click={workshop.change(it => it.truncate(0))}>
-        "Clear"
-      </button>
+      <button disabled={@strokes.is_empty()} on.click={await workshop.clear()}>"Clear"</button>
     </div>
     if workshop.draft.is_full() {
       <p class="alert warning">"A character can have at most {max_strokes} strokes."</p>

@@ -202,3 +202,15 @@ test "Undo doesn't bring a deleted character back over one that has been saved s
   tab.click("Undo")
   expect added(tab) == ["doze"]
 }
+
+test "two tabs work on one draft, so neither saves over the other's changes" {
+  tab = with_added([tutors(1, "nap")])
+  other = open_tab("/tutor")
+  tab.click("Change nap")
+  tab.type("Meaning", "doze")
+  other.type("Reading", "utatane")
+  tab.click("Save character")
+  expect added(other) == ["doze"] and strokes_on_pad(other) == 0
+  other.click("Change doze")
+  expect tab.value("Reading") == "utatane"
+}

@@ -1,4 +1,5 @@
-// The tutor's draft. It's kept here so that it survives a look at another screen.
+// The tutor's draft. It's kept in the browser, so it survives a reload, and every tab shares it.
+import storage
 import uuid
 import widgets/dialog
 import widgets/toasts
@@ -6,7 +7,9 @@ import ../characters/character { Character }
 import ../tutor/draft { Draft }
 import ./library
 
-pub var draft = blank_draft()
+// A new character has no id until it's saved.
+live kept = storage.slot("draft", Draft(""))
+pub live draft = @kept.value
 
 // A draft's problem isn't pointed out until the tutor has tried to save it.
 var was_refused = false
@@ -20,16 +23,37 @@ live has_unsaved_work = if @original is some(saved) {
   not @draft.is_blank()
 }
 
-fn blank_draft() -> Draft { Draft("{uuid.v4(Random.bytes(16))}") }
+pub fn change(make_change: pure fn(edit Draft)) { @kept.change(make_change) }
 
-pub fn change(make_change: fn(edit Draft)) { make_change(edit @draft) }
-
-pub fn discard() {
-  @draft = blank_draft()
+fn begin(next: Draft) {
+  @kept.set(next)
   @was_refused = false
 }
 
+fn may_discard() -> Bool {
+  not @has_unsaved_work or await dialog.confirm("Discard what’s on the pad?", accept: "Discard")
+}
+
+pub fn clear() {
+  if await may_discard() { change(it => it.truncate(0)) }
+}
+
+pub fn cancel() {
+  if await may_discard() { begin(Draft("")) }
+}
+
+pub fn reopen(character: Character) {
+  if not await may_discard() { return }
+  begin(Draft.of(character))
+  Window.focus("meaning")
+}
+
 pub fn save() {
+  if @draft.id.is_empty() {
+    id = "{uuid.v4(Random.bytes(16))}"
+    change(it => it.id = copy id)
+  }
+
   character = @draft.finish(library.all) catch _ {
     @was_refused = true
     return
@@ -37,26 +61,16 @@ pub fn save() {
 
   if not library.save([character]) { return }
   toasts.show("Saved “{character.meaning}”.", kind: :success)
-  discard()
-}
-
-pub fn reopen(character: Character) {
-  if @has_unsaved_work
-      and not await dialog.confirm("Discard what’s on the pad?", accept: "Discard") {
-    return
-  }
-
-  @draft = Draft.of(character)
-  @was_refused = false
-  Window.focus("meaning")
+  begin(Draft(""))
 }
 
 pub action delete(character: Character) {
   overlap if running
 
+  if @draft.id == character.id and not @has_unsaved_work { begin(Draft("")) }
   library.remove(character.id)
-  if @draft.id == character.id { discard() }
-  if await toasts.show_with_button("Deleted “{character.meaning}”.", "Undo") {
-    _ = library.save([character])
-  }
+  if not await toasts.show_with_button("Deleted “{character.meaning}”.", "Undo") { return }
+
+  // Changes to it may have been saved in the meantime.
+  if library.find(character.id) is none { _ = library.save([character]) }
 }

@@ -1,4 +1,5 @@
 // A character that a tutor is drawing or changing.
+import json { Json }
 import unicode
 import ../characters/character { Character, Part, max_strokes }
 import ../marking/ink { Line, is_on_pad }
@@ -18,6 +19,8 @@ pub type Draft {
   claim every part in @parts {
     every at in part.strokes { at < @strokes.size }
   }
+
+pub Draft is Json
 
 pub table Problem | message: Str {
   no_strokes      | "Draw the character first."
