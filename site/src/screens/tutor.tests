@@ -214,3 +214,20 @@ test "two tabs work on one draft, so neither saves over the other's changes" {
   other.click("Change doze")
   expect tab.value("Reading") == "utatane"
 }
+
+fn open_file(tab: BrowserTab, characters: [Character]) {
+  tab.add_file("handout.json", "application/json", write_handout(characters))
+  tab.type(css("input[type=file]"), "handout.json")
+}
+
+test "opening an older file asks before it replaces a character that has been changed since" {
+  tab = with_added([tutors(1, "doze")])
+  open_file(tab, [tutors(1, "nap")])
+  expect added(tab) == ["doze"]
+  tab.click("Cancel")
+  expect added(tab) == ["doze"]
+  open_file(tab, [tutors(1, "nap")])
+  wait(1s)
+  tab.click("Replace")
+  expect added(tab) == ["nap"]
+}
