@@ -231,3 +231,20 @@ test "opening an older file asks before it replaces a character that has been ch
   tab.click("Replace")
   expect added(tab) == ["nap"]
 }
+
+test "a file changes nothing that's saved without a yes, whatever differs in it" {
+  set_time_limit(120s)
+  (nap, pause) = (tutors(1, "nap"), tutors(2, "pause"))
+  other = each(
+    Character { ..nap, meaning: "doze" },
+    Character { ..nap, reading: "hirune" },
+    Character { ..nap, strokes: nap.strokes.reversed() },
+    Character { ..nap, parts: [] },
+  )
+
+  tab = with_added([nap, pause])
+  open_file(tab, [tutors(3, "halt"), pause, other])
+  expect tab.is_visible("Replace 1 character?")
+  tab.press("escape")
+  expect tab.stored(:local, "characters") == write_handout([nap, pause])
+}
