@@ -2,19 +2,32 @@
 import browser
 import icons { Icon }
 import uploads
+import widgets/dialog
 import widgets/toasts
+import ../characters/character { Character }
 import ../state/library
 import ../tutor/handout { read_handout, write_handout }
 
 // A browser keeps about this much for a page, so a larger file can't be a handout.
 const largest_file = 5_000_000
 
+var chosen = List<File>()
+
+// The file button replaces its field after each choice, which would withdraw a question that its own
+// handler had asked.
+task open_chosen {
+  run while not @chosen.is_empty()
+
+  for file in @chosen { open(file) }
+  @chosen = []
+}
+
 pub view HandoutButtons() {
   <div class="row">
     <button disabled={library.added.is_empty()} on.click={download()}>
       <Icon name={icons.download}/>"Download for a learner"
     </button>
-    <uploads.FileButton accept=".json" on.files={for file in value { open(file) }}>
+    <uploads.FileButton accept=".json" on.files={@chosen.extend(value)}>
       <Icon name={icons.folder_open}/>"Open a tutor’s file"
     </uploads.FileButton>
   </div>
@@ -31,11 +44,24 @@ action open(file: File) {
   contents = read_handout(text else "", library.all)
     else return toasts.show("That isn’t a file of characters from this page.", kind: :error)
 
-  if not library.save(contents.accepted) { return }
+  if not await may_replace(contents.accepted) or not library.save(contents.accepted) { return }
   summary = "Took in {contents.accepted.size.with_noun("character", "characters")}."
   if contents.refused == 0 { return toasts.show(summary, kind: :success) }
   toasts.show(
     "{summary} Left out {contents.refused} as incomplete or already here.",
     kind: :warning,
+  )
+}
+
+// Nothing says which copy is the newer, so that's left to whoever opens the file.
+fn may_replace(incoming: [Character]) -> Bool {
+  changed = library.added.filter(own => incoming.any(other => other.id == own.id and other != own))
+  if changed.is_empty() { return true }
+  names = changed.map(own => "“{own.meaning}”").join(", ")
+  await dialog.confirm(
+    "Replace {changed.size.with_noun("character", "characters")}?",
+    detail: "The file has a different version of {names}.",
+    accept: "Replace",
+    is_destructive: true,
   )
 }
