@@ -35,3 +35,9 @@ test "a damaged file is refused whole" {
   expect read_handout(text.replace("[2,3,4,5]", "[2,3,4,6]"), []) is none
   expect read_handout(`{"turn": 3}`, []) is none
 }
+
+test "a prompt that the tutor has moved to another character is taken in" {
+  swapped = [tutors(1, "pause"), tutors(2, "nap")]
+  expect read_handout(write_handout(swapped), built_in + [tutors(1, "nap"), tutors(2, "pause")])
+    == Contents { accepted: swapped }
+}
