@@ -41,3 +41,34 @@ test "a prompt that the tutor has moved to another character is taken in" {
   expect read_handout(write_handout(swapped), built_in + [tutors(1, "nap"), tutors(2, "pause")])
     == Contents { accepted: swapped }
 }
+
+type Few = Int where 0 <= it <= 3
+
+fn characters_of(entries: [(Few, Few)]) -> List<Character> {
+  entries.first_items(6).map(((number, meaning)) => tutors(number, "meaning {meaning}"))
+}
+
+fn are_distinct(characters: [Character]) -> Bool {
+  Set.of(characters.map(one => one.id)).size == characters.size
+    and Set.of(characters.map(one => one.meaning)).size == characters.size
+}
+
+test "a file is taken in whole if that leaves no clash, and never leaves one" (
+  saved: List<(Few, Few)>,
+  filed: List<(Few, Few)>,
+) {
+  var library = List<Character>()
+  for one in characters_of(saved) {
+    if are_distinct(library + [one]) { library.push(one) }
+  }
+
+  file = characters_of(filed)
+  contents = read_handout(write_handout(file), library) else panic("it's a handout")
+  expect are_distinct(after_saving(contents.accepted, library))
+  expect contents.accepted.size + contents.refused == file.size
+  if are_distinct(after_saving(file, library)) { expect contents.accepted == file }
+}
+
+fn after_saving(incoming: [Character], library: [Character]) -> List<Character> {
+  library.filter(own => not incoming.any(other => other.id == own.id)) + incoming
+}
