@@ -87,14 +87,18 @@ pub fn Draft.problem(self, library: [Character]) -> Problem? {
   if @strokes.is_empty() { return :no_strokes }
   if unicode.trim(@meaning).is_empty() { return :no_meaning }
   if unicode.trim(@reading).is_empty() { return :no_reading }
-  if library.any(other => other.id != @id and @has_prompt_of(other)) { return :same_prompt }
+  prompt = prompt_key(@meaning, @reading)
+  if library.any(other => other.id != @id and prompt_key(other.meaning, other.reading) == prompt) {
+    return :same_prompt
+  }
+
   if @parts.any(part => part_name(part.name).is_empty()) { return :unnamed_part }
   if @parts.any(part => part.strokes.is_empty()) { :empty_part } else { none }
 }
 
-fn Draft.has_prompt_of(self, other: Character) -> Bool {
-  unicode.name_key(@meaning) == unicode.name_key(other.meaning)
-    and unicode.name_key(@reading) == unicode.name_key(other.reading)
+// Two prompts that read the same have the same key.
+pub fn prompt_key(meaning: Str, reading: Str) -> (Text, Text) {
+  (unicode.name_key(meaning), unicode.name_key(reading))
 }
 
 pub fn Draft.finish(self, library: [Character]) -> Character fails Problem {
