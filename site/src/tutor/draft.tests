@@ -54,3 +54,12 @@ test "undoing a stroke takes it out of its parts" {
   draft.truncate(3)
   expect draft.parts == [Part { name: "tree", strokes: [0, 1, 2] }]
 }
+
+test "a name is the same however a Japanese keyboard has typed it" {
+  var draft = drawn(model_of("木"))
+  draft.add_part("Ｔｒｅｅ", [0, 1, 2, 3])
+  expect draft.finish(built_in).has_part("tree")
+  expect part_name("ｷﾍﾝ") == part_name("キヘン") and part_name("は\u{3099}") == part_name("ば")
+  (draft.meaning, draft.reading) = ("ｔｒｅｅ", "ki　·　MOKU")
+  expect draft.finish(built_in) fails Problem.same_prompt
+}
