@@ -149,7 +149,7 @@ rule doesn't cover these, which are left to the limits on each stroke, and may p
   The other screens show the characters, so going to one uncovers the model. Reviews are spaced by how
   many characters have been asked for, and not by days.
 - Each faulty part brings up two relatives, those already met first. Parts are the same if their
-  names are.
+  names are, whatever their case, and in full-width letters too.
 - A tutor's character has at most 30 strokes, and the pad takes 40. Anyone can use the Tutor screen.
 - A tutor's unsaved work outlasts a reload, is the same in every tab, and is only discarded after a
   question. A learner's half-written character isn't kept over a reload.

@@ -80,8 +80,8 @@ pub fn Draft.toggle(edit self, index: Size, stroke: Size) {
   }
 }
 
-// Parts are matched by name, so "Tree " has to become "tree".
-pub fn part_name(typed: Str) -> Text { unicode.lower(unicode.trim(typed)) }
+// Parts are matched by name, so "Tree " has to become "tree", and so does a full-width "ｔｒｅｅ".
+pub fn part_name(typed: Str) -> Text { unicode.lower(unicode.trim(unicode.nfkc(typed))) }
 
 pub fn Draft.problem(self, library: [Character]) -> Problem? {
   if @strokes.is_empty() { return :no_strokes }
@@ -98,7 +98,7 @@ pub fn Draft.problem(self, library: [Character]) -> Problem? {
 
 // Two prompts that read the same have the same key.
 pub fn prompt_key(meaning: Str, reading: Str) -> (Text, Text) {
-  (unicode.name_key(meaning), unicode.name_key(reading))
+  (unicode.name_key(unicode.nfkc(meaning)), unicode.name_key(unicode.nfkc(reading)))
 }
 
 pub fn Draft.finish(self, library: [Character]) -> Character fails Problem {
