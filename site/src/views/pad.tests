@@ -76,3 +76,9 @@ test "on a phone, resting at the ends of each stroke doesn't change the mark, la
     tab.click("Try again")
   }
 }
+
+test "a touch that trembles and ends where it began shows as a dot, so that she can undo it" {
+  tab = open_tab("/")
+  write(tab, [[Point { x: 800, y: 100 }, Point { x: 803, y: 100 }, Point { x: 800, y: 100 }]])
+  expect tab.attribute(css(".drawn"), "d") == "M 800 100 L 800 100"
+}
