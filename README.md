@@ -141,7 +141,7 @@ rule doesn't cover these, which are left to the limits on each stroke, and may p
 - A small hook may be left off, and a sweep may be straight. Which bar is longer, and what sticks out
   past what, do count. So does a character that's about half again too wide or too narrow.
 - A stroke that's nothing like its model is called extra, and the model's is called missing. A tap
-  that doesn't move leaves no ink.
+  that doesn't move leaves no ink, and one that moves at all leaves a dot, which counts as a stroke.
 - An extra stroke that goes over another counts against that stroke's parts. Any other counts against
   the parts whose boxes its middle is in.
 - A character is learned after three clean copies from memory in a row. A try doesn't count toward

@@ -5,7 +5,11 @@ import ../marking/ink { Line }
 
 const seconds_a_stroke = 0.55
 
-pub fn path_of(line: Line) -> Text { "M {line.map(point => "{point.x} {point.y}").join(" L ")}" }
+// A lone point is only painted if the path has a segment, so that's given one of no length.
+pub fn path_of(line: Line) -> Text {
+  points = line.map(point => "{point.x} {point.y}")
+  "M {points[0]} L {points[min(1, points.size - 1)..].join(" L ")}"
+}
 
 // The dotted cross of practice paper.
 pub view Guides() { <path class="guides" d="M 500 0 V 1000 M 0 500 H 1000"/> }
