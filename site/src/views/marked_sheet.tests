@@ -1,5 +1,7 @@
 import test_tabs { css, open_tab }
-import ../marking/hand { model_of, strokes }
+import ../characters/character { Character }
+import ../marking/hand { model_of, named, strokes }
+import ../marking/mark { mark }
 import ../writing { corrections, hand_in, verdicts }
 
 expect [0, 1, 25, 26, 27, 52].map(letter) == ["A", "B", "Z", "AA", "AB", "BA"]
@@ -86,4 +88,21 @@ test "a drawing that's some other character is told which" with test_tabs {
   tab = open_tab("/")
   hand_in(tab, model_of("本"))
   expect tab.texts(css(".lookalike strong")) == ["“book, origin”"]
+}
+
+// Each tag is a circle that's 58 across.
+fn are_tags_readable(drawing: [Line], character: Character) -> Bool {
+  found = mark(drawing, character)
+  spots = tag_spots(faults(found), found, overlay(drawing, character.strokes, found))
+  spots.all(spot => {
+    min(spot.x, spot.y) >= 29.0
+      and max(spot.x, spot.y) <= 971.0
+      and spots.count(other => (other - spot).length() < 58.0) == 1
+  })
+}
+
+fn backward(lines: [Line]) -> List<Line> { lines.reversed().map(line => line.reversed()) }
+
+test "a character that's written wholly backward has all of its tags on the sheet" {
+  expect are_tags_readable(backward(model_of("明")), named("明"))
 }
