@@ -1,4 +1,5 @@
 import test_tabs { css, open_tab }
+import ../characters/catalog { built_in }
 import ../characters/character { Character }
 import ../marking/hand { model_of, named, strokes }
 import ../marking/mark { mark }
@@ -105,4 +106,20 @@ fn backward(lines: [Line]) -> List<Line> { lines.reversed().map(line => line.rev
 
 test "a character that's written wholly backward has all of its tags on the sheet" {
   expect are_tags_readable(backward(model_of("明")), named("明"))
+}
+
+test "whichever character she writes, forward or backward, every tag can be read" {
+  set_time_limit(120s)
+  var unreadable = List<(Text, Text)>()
+  for asked in built_in.filter(one => one.strokes.size >= 7) {
+    for written in built_in {
+      if not [copy written.strokes, backward(written.strokes)].all(
+        ink => are_tags_readable(ink, asked)
+      ) {
+        unreadable.push((asked.id, written.id))
+      }
+    }
+  }
+
+  expect (unreadable.size, unreadable) == (0, [])
 }
