@@ -8,6 +8,8 @@ import ../review/overlay { Overlay, overlay }
 import ./glyph { Guides, path_of }
 
 const tag_spacing = 80.0
+const tag_margin = 48.0
+const tags_across = 12
 
 pub view MarkedSheet(mark: Mark, model: [Line], drawing: [Line]) {
   live shown = overlay(drawing, model, mark)
@@ -49,14 +51,23 @@ fn letter(at: Int) -> Text {
 // parts, unless another is there.
 fn tag_spots(found: [Fault], mark: Mark, shown: Overlay) -> List<Vector> {
   var spots = List<Vector>()
-  for fault in found {
-    var spot = tag_spot(fault, mark, shown).kept_on_pad(48.0)
-    step = if spot.y < 500.0 { tag_spacing } else { -tag_spacing }
-    while spots.any(other => (other - spot).length() < tag_spacing - 1.0) { spot.y += step }
-    spots.push(spot)
+  for fault in found { spots.push(clear_spot(tag_spot(fault, mark, shown), spots)) }
+  spots
+}
+
+// The nearest spot on the sheet that has room. If it's full, the tags have to overlap.
+fn clear_spot(wanted: Vector, taken: [Vector]) -> Vector {
+  start = wanted.kept_on_pad(tag_margin)
+  var choices = List<Vector>()
+  for across in -tags_across..=tags_across {
+    for down in -tags_across..=tags_across {
+      spot = start + Vector { x: F64(across), y: F64(down) } * tag_spacing
+      if spot == spot.kept_on_pad(tag_margin) { choices.push(spot) }
+    }
   }
 
-  spots
+  clear = choices.filter(spot => taken.all(other => (other - spot).length() >= tag_spacing - 1.0))
+  clear.min_by(spot => (spot - start).squared()) else start
 }
 
 fn tag_spot(fault: Fault, mark: Mark, shown: Overlay) -> Vector {
