@@ -22,6 +22,21 @@ experimental, and it has only been tried in Chromium.
 
 Serve the site at the top of its domain, with index.html as the answer to any unknown path.
 
+## Open questions
+
+- **Should a relative that she has just seen count as from memory?** After a mistake, the page pictures
+  the characters that are coming up, and then asks for them covered. That counts today, as does 正,
+  which is the page's own logo. They could be shown for copying instead, which would slow learning them.
+- **How small may she write?** The brief says that size never counts, but pixels do. With a resting
+  finger, 1 of the 55 models gets a correction at 40 pixels across, and 9 at 20. The pad could ask her
+  to write larger, and not mark it.
+- **Should shape be stricter?** These are clean copies today: many parts at half their width or half
+  their height, the 口 of 中 at three fifths, 三 with three equal bars, and 孑 for 子. Tighter limits
+  would need trying on real hands.
+- **Should a slight touch be ink?** One that moves by a pixel leaves a dot, which is an extra stroke
+  unless she undoes it. Ignoring it would lose real dots in small writing.
+- **Should a character stay learned when a tutor redraws it?** It keeps its record today.
+
 ## The rules that it keeps
 
 These are proved for every drawing and every model, except where it says otherwise. The proofs take
@@ -46,7 +61,8 @@ for granted that Stet's libraries work as they say, and that memory doesn't run 
   drawn the wrong way round, and a missing or an extra stroke is never the place. Several strokes may
   be sent to the same place. Of any two that were swapped, at least one is corrected, and none twice.
   If just one stroke is out of turn, the list has one correction of order, and doing as it says gives
-  the model's order. With more, that the corrections are few is only tested, as the words are.
+  the model's order. With more, the corrections aren't always the fewest that would do. The words are
+  only tested.
 - **Strokes, order, direction and shape are tracked separately.** A heading is wrong exactly when
   there's a mistake of its own kind. Otherwise it's right, unless too few strokes were paired to judge
   it. A try adds just that to each of the character's four tallies, and changes no other character's.
@@ -78,9 +94,10 @@ Everything else is tested and not proved: finding a wrong direction, the limits 
 schedule, the tutor's tools, saving and all that's drawn. Among other things, the tests check that
 every built-in character passes in shaky handwriting, that none passes for another, and that whichever
 stroke is left out or reversed is the one that's named. They also open a gap at every junction, move
-every part away, shrink parts, and double every straight stroke, and check what's said. Gaps and small
-parts are tried at generated sizes too, and in generated characters of two parts, where none may be a
-clean copy. The handwriting is simulated, so the limits in marking/ haven't been tried on real hands.
+every part away, shrink parts, double and halve every straight stroke, and write every stroke twice,
+and check what's said. Gaps and small parts are tried at generated sizes too, and in generated
+characters of two parts, where none may be a clean copy. The handwriting is simulated, so the limits in
+marking/ haven't been tried on real hands.
 
 ## Pixels and resting fingers
 
@@ -94,7 +111,7 @@ The tests write through whole pixels, from 60 pixels across to a phone's whole p
 rests at both ends of each stroke. It wanders by a pixel, or by two in larger writing. Every model
 passes, and mistakes get the same corrections. A pixel is a larger share of small writing, so a stroke
 that's nearly wrong can still fall on either side of a limit: at 60 pixels, about 3 shaky drawings in
-1,000 get a correction. Smaller writing isn't tested.
+1,000 get a correction. Smaller writing isn't tested, and does worse.
 
 ## Gaps, and long and short strokes
 
