@@ -13,8 +13,8 @@ const largest_file = 5_000_000
 
 var chosen = List<File>()
 
-// The file button replaces its field after each choice, which would withdraw a question that its own
-// handler had asked.
+// The file button replaces its field after each choice, which would withdraw a question that its
+// own handler had asked.
 task open_chosen {
   run while not @chosen.is_empty()
 
