@@ -1,5 +1,5 @@
 // Steps that the page tests share.
-import test_tabs { BrowserTab, css }
+import test_tabs { BrowserTab, css, role, wait }
 import ./marking/ink { Line }
 
 pub const pad = css(".pad")
@@ -20,6 +20,15 @@ pub fn hand_in(tab: BrowserTab, strokes: [Line]) {
   tab.click("Check")
 }
 
+// A second press in the same place is ignored if it comes too soon.
+pub fn go_on(tab: BrowserTab, button: Str) {
+  wait(1s)
+  tab.click(button)
+  wait(1s)
+}
+
+pub fn is_model_shown(tab: BrowserTab) -> Bool { tab.is_visible(role(:img, "The model")) }
+pub fn standing(tab: BrowserTab) -> Text { tab.texts(css(".standing")).join("") }
 pub fn strokes_on_pad(tab: BrowserTab) -> Int { tab.count(css(".pad .drawn")) }
 pub fn prompt(tab: BrowserTab) -> Text { tab.texts(css("h1")).join("") }
 pub fn verdicts(tab: BrowserTab) -> List<Text> { tab.texts(css(".verdicts li")) }

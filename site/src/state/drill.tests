@@ -1,20 +1,11 @@
 import json
-import test_tabs { BrowserTab, css, open_blank_tab, open_tab, role, wait }
+import test_tabs { BrowserTab, css, open_blank_tab, open_tab, wait }
 import ../marking/hand { model_of, without }
 import ../study/progress { Progress }
 import ../study/record { Record, Tally }
-import ../writing { hand_in, prompt, strokes_on_pad, write }
+import ../writing { go_on, hand_in, is_model_shown, prompt, strokes_on_pad, write }
 
 with test_tabs
-
-fn is_model_shown(tab: BrowserTab) -> Bool { tab.is_visible(role(:img, "The model")) }
-
-// A second press in the same place is ignored if it comes too soon.
-fn go_on(tab: BrowserTab, button: Str) {
-  wait(1s)
-  tab.click(button)
-  wait(1s)
-}
 
 // Copies the tree, and skips until it comes back.
 fn meet_tree(tab: BrowserTab) {
