@@ -24,9 +24,6 @@ Serve the site at the top of its domain, with index.html as the answer to any un
 
 ## Open questions
 
-- **Should a relative that she has just seen count as from memory?** After a mistake, the page pictures
-  the characters that are coming up, and then asks for them covered. That counts today, as does 正,
-  which is the page's own logo. They could be shown for copying instead, which would slow learning them.
 - **How small may she write?** The brief says that size never counts, but pixels do. With a resting
   finger, 1 of the 55 models gets a correction at 40 pixels across, and 9 at 20. The pad could ask her
   to write larger, and not mark it.
@@ -167,6 +164,9 @@ rule doesn't cover these, which are left to the limits on each stroke, and may p
   many characters have been asked for, and not by days.
 - Each faulty part brings up two relatives, those already met first. Parts are the same if their
   names are, whatever their case, and in full-width letters too.
+- A relative that's flagged "Coming up", and that she has written before, has its picture covered in
+  every list beside the corrections, whichever mistake brought it up. It's then asked for covered, and
+  counts as from memory. Pressing its tile practices it with the model shown, which doesn't count.
 - A tutor's character has at most 30 strokes, and the pad takes 40. Anyone can use the Tutor screen.
 - A tutor's unsaved work outlasts a reload, is the same in every tab, and is only discarded after a
   question. A learner's half-written character isn't kept over a reload.

@@ -1,4 +1,5 @@
 // The other characters that have a part in which a mistake was just made.
+import icons { Icon }
 import ../characters/character { Character }
 import ../state/drill
 import ../state/learner
@@ -20,7 +21,11 @@ pub view Relatives(character: Character, part: Str) {
               aria-label="Practice {other.meaning}"
               on.click={drill.practice(other)}
             >
-              <span class="paper"><Glyph character={other} lit={other.strokes_of(part)}/></span>
+              if is_coming_from_memory(other) {
+                <span class="paper cover"><Icon name={icons.eye_off}/></span>
+              } else {
+                <span class="paper"><Glyph character={other} lit={other.strokes_of(part)}/></span>
+              }
               <span class="caption">{other.meaning}</span>
               if is_waiting(other) { <span class="flag">"Coming up"</span> }
             </button>
@@ -33,4 +38,9 @@ pub view Relatives(character: Character, part: Str) {
 
 fn is_waiting(character: Character) -> Bool {
   learner.progress.reminders.any(one => one.id == character.id)
+}
+
+// It will be asked for covered, so a picture of it now would give her the answer.
+fn is_coming_from_memory(character: Character) -> Bool {
+  is_waiting(character) and learner.progress.record(character.id).tries() > 0
 }
