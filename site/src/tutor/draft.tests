@@ -63,3 +63,11 @@ test "a name is the same however a Japanese keyboard has typed it" {
   (draft.meaning, draft.reading) = ("ｔｒｅｅ", "ki　·　MOKU")
   expect draft.finish(built_in) fails Problem.same_prompt
 }
+
+test "a stray stroke that's undone leaves a saved character's strokes as they were" {
+  saved = drawn(handwritten(model_of("子"), 4)).finish([])
+  var draft = Draft.of(saved)
+  draft.add_stroke([Point { x: 500, y: 500 }])
+  draft.truncate(saved.strokes.size)
+  expect draft.finish([]) == saved
+}
