@@ -71,3 +71,24 @@ test "a stray stroke that's undone leaves a saved character's strokes as they we
   draft.truncate(saved.strokes.size)
   expect draft.finish([]) == saved
 }
+
+type PadStep = stray | undo | put_back
+
+test "a character is saved with the same strokes whenever the pad has them, and else tidied" (
+  which: u8,
+  steps: List<PadStep>,
+) {
+  saved = drawn(handwritten(built_in[Int(which) % built_in.size].strokes, 4)).finish([])
+  var draft = Draft.of(saved)
+  for step in steps {
+    count = draft.strokes.size
+    match step {
+      :stray => draft.add_stroke([Point { x: 500, y: 500 }])
+      :undo => if count > 1 { draft.truncate(count - 1) }
+      :put_back => if saved.strokes.get(count) is some(line) { draft.add_stroke(line) }
+    }
+
+    wanted = if draft.strokes == saved.strokes { saved.strokes } else { tidied(draft.strokes) }
+    expect draft.finish([]).strokes == wanted
+  }
+}
