@@ -13,6 +13,8 @@ pub type Draft {
   pub readonly parts: List<Part> = [],
   // Tidying rounds, so doing it again at each save would wear a model away.
   is_tidy: Bool = false,
+  // The model as it was before the pad was touched, which Undo may bring back.
+  untouched: List<Line> = [],
 }
   claim @strokes.size <= max_strokes
   // A part never names a stroke that has been undone.
@@ -44,10 +46,15 @@ pub fn Draft.is_blank(self) -> Bool {
 
 pub fn Draft.is_full(self) -> Bool { @strokes.size == max_strokes }
 
+fn Draft.touch(edit self) {
+  if @is_tidy { @untouched = @strokes }
+  @is_tidy = false
+}
+
 pub fn Draft.add_stroke(edit self, line: Line) {
   if @is_full() { return }
+  @touch()
   @strokes.push(line)
-  @is_tidy = false
 }
 
 // Keeps the first strokes. A part that loses all of its strokes goes with them.
@@ -60,9 +67,9 @@ pub fn Draft.truncate(edit self, count: Size) {
     }
   }
 
+  @touch()
   @parts = kept
   @strokes.truncate(count)
-  @is_tidy = false
 }
 
 pub fn Draft.add_part(edit self, name: Str, strokes: [Size]) {
@@ -107,7 +114,7 @@ pub fn Draft.finish(self, library: [Character]) -> Character fails Problem {
     id: @id,
     meaning: unicode.trim(@meaning),
     reading: unicode.trim(@reading),
-    strokes: if @is_tidy { @strokes } else { tidied(@strokes) },
+    strokes: if @is_tidy or @strokes == @untouched { @strokes } else { tidied(@strokes) },
     parts: @parts.map(part => Part {
       name: part_name(part.name),
       strokes: each_once(part.strokes),
