@@ -1,8 +1,9 @@
-import test_tabs { BrowserTab, css, open_blank_tab, open_tab, wait }
+import test_tabs { css, open_tab, wait }
 import ../characters/character { Character }
-import ../marking/hand { model_of, named, strokes, without }
+import ../marking/hand { model_of, strokes, without }
 import ../marking/ink { Line }
 import ../tutor/handout { write_handout }
+import ../tutoring { add, added, open_file, tutors, with_added }
 import ../writing { corrections, hand_in, prompt, strokes_on_pad, write }
 
 with test_tabs
@@ -14,15 +15,6 @@ fn apricot() -> List<Line> {
     "27,64 30,93", "28,65 74,64 70,92", "30,90 70,89",
   ])
 }
-
-fn add(tab: BrowserTab, meaning: Str, drawing: [Line]) {
-  write(tab, drawing)
-  tab.type("Meaning", meaning)
-  tab.type("Reading", "yomi")
-  tab.click("Save character")
-}
-
-fn added(tab: BrowserTab) -> List<Text> { tab.texts(css(".added .caption")) }
 
 test "a tutor's character is kept, asked for, marked, and shares its part with others" {
   set_time_limit(120s)
@@ -145,17 +137,6 @@ test "a character that's half drawn is still there after a reload" {
   expect tab.texts(css(".part [aria-pressed=true]")) == ["5", "6", "7"]
 }
 
-fn tutors(number: Int, meaning: Str) -> Character {
-  Character { ..named("休"), id: "00000000-0000-4000-8000-00000000000{number}", meaning }
-}
-
-fn with_added(characters: [Character]) -> BrowserTab {
-  tab = open_blank_tab()
-  tab.store(:local, "characters", write_handout(characters))
-  tab.visit("/tutor")
-  tab
-}
-
 test "no one step loses a tutor's unsaved work, unless they say that it may" {
   set_time_limit(120s)
   tab = with_added([tutors(1, "nap"), tutors(2, "pause")])
@@ -213,11 +194,6 @@ test "two tabs work on one draft, so neither saves over the other's changes" {
   expect added(other) == ["doze"] and strokes_on_pad(other) == 0
   other.click("Change doze")
   expect tab.value("Reading") == "utatane"
-}
-
-fn open_file(tab: BrowserTab, characters: [Character]) {
-  tab.add_file("handout.json", "application/json", write_handout(characters))
-  tab.type(css("input[type=file]"), "handout.json")
 }
 
 test "opening an older file asks before it replaces a character that has been changed since" {

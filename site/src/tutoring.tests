@@ -1,0 +1,32 @@
+// Steps on the Tutor screen that the page tests share.
+import test_tabs { BrowserTab, css, open_blank_tab }
+import ./characters/character { Character }
+import ./marking/hand { named }
+import ./marking/ink { Line }
+import ./tutor/handout { write_handout }
+import ./writing { write }
+
+pub fn add(tab: BrowserTab, meaning: Str, drawing: [Line]) {
+  write(tab, drawing)
+  tab.type("Meaning", meaning)
+  tab.type("Reading", "yomi")
+  tab.click("Save character")
+}
+
+pub fn added(tab: BrowserTab) -> List<Text> { tab.texts(css(".added .caption")) }
+
+pub fn tutors(number: Int, meaning: Str) -> Character {
+  Character { ..named("休"), id: "00000000-0000-4000-8000-00000000000{number}", meaning }
+}
+
+pub fn with_added(characters: [Character]) -> BrowserTab {
+  tab = open_blank_tab()
+  tab.store(:local, "characters", write_handout(characters))
+  tab.visit("/tutor")
+  tab
+}
+
+pub fn open_file(tab: BrowserTab, characters: [Character]) {
+  tab.add_file("handout.json", "application/json", write_handout(characters))
+  tab.type(css("input[type=file]"), "handout.json")
+}
