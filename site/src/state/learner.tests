@@ -1,6 +1,7 @@
-import test_tabs { BrowserTab, css, open_tab }
-import ../marking/hand { strokes }
+import test_tabs { BrowserTab, css, open_blank_tab, open_tab, wait }
+import ../marking/hand { shifted, strokes }
 import ../marking/ink { Line }
+import ../tutor/handout { read_handout, write_handout }
 import ../tutoring { open_file, tutors }
 import ../writing { go_on, hand_in, is_model_shown, prompt, standing, write }
 
@@ -94,4 +95,100 @@ test "the same file leaves it learned, and a corrected one starts it over after 
   open_file(tab, [king(corrected)])
   go_on(tab, "Replace")
   expect summary(tab) == as_new
+}
+
+const queen = tutors(2, "queen")
+
+// King, queen and tree are learned, as the page saved that before it kept any strokes with it.
+fn with_old_records() -> BrowserTab {
+  record = `{"streak":3,"seen":5,"due":55,"strokes":{"right":4,"wrong":0}}`
+  records = [king(swapped).id, queen.id, "木"].map(id => "\"{id}\":{record}").join(",")
+  tab = open_blank_tab()
+  tab.store(:local, "characters", write_handout([king(swapped), queen]))
+  tab.store(:local, "progress", `{"turn":9,"slips_by_part":{"tree":2},"records":{` + records + "}}")
+  tab.visit("/tutor")
+  tab
+}
+
+// The meaning and the number of tries in each row of Progress.
+fn tries(tab: BrowserTab) -> List<Text> {
+  tab.click("Progress")
+  rows = tab.texts(css("tbody tr")).map(row => row.words().list()[..2].join(" "))
+  expect tab.texts(css(".troubles li")) == ["tree 2 mistakes"]
+  tab.click("Tutor")
+  rows.sorted()
+}
+
+type Version = same | renamed | with_a_part | reordered | reversed | nudged
+
+fn king_as(version: Version) -> Character {
+  match version {
+    :same => king(swapped)
+    :renamed => Character { ..king(swapped), meaning: "ruler", reading: "ou" }
+    :with_a_part => Character { ..king(swapped), parts: [queen.parts[0]] }
+    :reordered => king(corrected)
+    :reversed => king([swapped[0].reversed()] + swapped[1..])
+    :nudged => king(swapped[..3] + [shifted(swapped[3], 1, 0)])
+  }
+}
+
+// `stored` is a change that this page didn't make, such as one in a tab that has an older build.
+type Step =
+  | file(Version)
+  | refused_file(Version)
+  | stored(Version)
+  | save(is_shortened: Bool, is_deleted_first: Bool)
+  | delete(is_undone: Bool)
+  | reload
+
+fn saved_king(tab: BrowserTab) -> Character? {
+  contents = try read_handout(try tab.stored(:local, "characters"), [])
+  contents.accepted.first_where(one => one.id != queen.id)
+}
+
+fn take_step(tab: BrowserTab, step: Step) {
+  match step {
+    :file(version) | :refused_file(version) => {
+      open_file(tab, [king_as(version), queen])
+      if tab.is_visible("Replace") {
+        go_on(tab, if step is :file(_) { "Replace" } else { "Cancel" })
+      }
+    }
+    :stored(version) => tab.store(:local, "characters", write_handout([king_as(version), queen]))
+    :save(is_shortened, is_deleted_first) => {
+      current = saved_king(tab) else return
+      tab.click("Change {current.meaning}")
+      tab.type("Reading", "{current.reading}u")
+      if is_shortened and current.strokes.size > 1 { tab.click("Undo stroke") }
+      if is_deleted_first { tab.click("Delete {current.meaning}") }
+      tab.click("Save character")
+    }
+    :delete(is_undone) => {
+      current = saved_king(tab) else return
+      tab.click("Delete {current.meaning}")
+      if is_undone { tab.click("Undo") }
+    }
+    :reload => tab.reload()
+  }
+
+  wait(1m)
+}
+
+test "her record lasts until the strokes first differ, however they come to, and no other goes" (
+  steps: List<Step>,
+) {
+  set_time_limit(120s)
+  tab = with_old_records()
+  other = open_tab("/tutor")
+  var is_kept = true
+  for step in steps.first_items(4) {
+    take_step(tab, step)
+    var wanted: List<Text> = ["queen 4", "tree 4"]
+    if saved_king(tab) is some(current) {
+      if current.strokes != swapped { is_kept = false }
+      if is_kept { wanted.push("{current.meaning} 4") }
+    }
+
+    expect tries(tab) == wanted.sorted() and tries(other) == wanted.sorted()
+  }
 }
