@@ -32,7 +32,6 @@ Serve the site at the top of its domain, with index.html as the answer to any un
   would need trying on real hands.
 - **Should a slight touch be ink?** One that moves by a pixel leaves a dot, which is an extra stroke
   unless she undoes it. Ignoring it would lose real dots in small writing.
-- **Should a character stay learned when a tutor redraws it?** It keeps its record today.
 
 ## The rules that it keeps
 
@@ -162,6 +161,12 @@ rule doesn't cover these, which are left to the limits on each stroke, and may p
   that once the model has been shown in that turn, in any tab, and any mistake starts the count again.
   The other screens show the characters, so going to one uncovers the model. Reviews are spaced by how
   many characters have been asked for, and not by days.
+- An added character starts over when its strokes change in any way, their order and direction too,
+  and whatever changed them. Its streak and tallies go, and it's asked for as a new one. If a mistake
+  had brought it up, it's still waiting. It keeps its record through any other change, and through
+  Delete and Undo. The counts of mistakes by part stay.
+- Her progress keeps a copy of the strokes that each such record is of. A record that was saved without
+  one is taken to be of the strokes that its character has when the page first finds the two together.
 - Each faulty part brings up two relatives, those already met first. Parts are the same if their
   names are, whatever their case, and in full-width letters too.
 - A relative that's flagged "Coming up", and that she has written before, has its picture covered in

@@ -2,9 +2,27 @@
 import storage
 import ../characters/character { Character }
 import ../study/progress { Attempt, Progress }
+import ./library
 
 live saved = storage.slot("progress", Progress {})
-pub live progress = @saved.value
+
+// It never has a record of strokes that have since changed, even before that has been saved.
+pub live progress = {
+  var followed = copy @saved.value
+  followed.follow(library.added)
+  followed
+}
+
+// This hears of a change to the strokes whoever made it. One that the browser wouldn't keep is
+// undone by a reload, so it mustn't cost her the record.
+task follow_library {
+  run while library.is_saved
+  restart on library.added
+
+  if @progress != @saved.value {
+    change(_ => {})
+  }
+}
 
 // The character whose model has been shown in this turn. It's saved so that a reload can't cover
 // it.
@@ -14,6 +32,16 @@ pub live shown = @saved_shown.value
 pub fn show(id: Str) { @saved_shown.set(id) }
 pub fn cover() { @saved_shown.set("") }
 
-pub fn add(attempt: Attempt, library: [Character]) { @saved.change(it => it.add(attempt, library)) }
-pub fn skip(id: Str) { @saved.change(it => it.skip(id)) }
+// A try mustn't go on a record of other strokes, and a first one has to say which it's of.
+fn change(make_change: pure fn(edit Progress)) {
+  added = library.added
+  @saved.change(it => {
+    it.follow(added)
+    make_change(edit it)
+    it.follow(added)
+  })
+}
+
+pub fn add(attempt: Attempt, characters: [Character]) { change(it => it.add(attempt, characters)) }
+pub fn skip(id: Str) { change(it => it.skip(id)) }
 pub fn forget() { @saved.set(Progress {}) }

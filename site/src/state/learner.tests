@@ -1,6 +1,7 @@
+import random
 import test_tabs { BrowserTab, css, open_blank_tab, open_tab, wait }
 import ../marking/hand { shifted, strokes }
-import ../marking/ink { Line }
+import ../marking/ink { Line, Point }
 import ../tutor/handout { read_handout, write_handout }
 import ../tutoring { open_file, tutors }
 import ../writing { go_on, hand_in, is_model_shown, prompt, standing, write }
@@ -174,15 +175,30 @@ fn take_step(tab: BrowserTab, step: Step) {
   wait(1m)
 }
 
-test "her record lasts until the strokes first differ, however they come to, and no other goes" (
-  steps: List<Step>,
-) {
+fn every_step() -> List<Step> {
+  var steps: List<Step> = [:delete(false), :delete(true), :reload]
+  for is_shortened in [false, true] {
+    steps.extend([:save(is_shortened, false), :save(is_shortened, true)])
+  }
+
+  for version in Version.all {
+    steps.extend([:file(version), :refused_file(version), :stored(version)])
+  }
+
+  steps
+}
+
+// Each step comes first once, and three that are drawn follow it.
+test "her record lasts until the strokes first differ, however they come to, and no other goes" {
   set_time_limit(120s)
+  steps = every_step()
+  first = each(0..steps.size)
+  var rng = random.new(first)
   tab = with_old_records()
   other = open_tab("/tutor")
   var is_kept = true
-  for step in steps.first_items(4) {
-    take_step(tab, step)
+  for at in [first, rng.below(steps.size), rng.below(steps.size), rng.below(steps.size)] {
+    take_step(tab, steps[at])
     var wanted: List<Text> = ["queen 4", "tree 4"]
     if saved_king(tab) is some(current) {
       if current.strokes != swapped { is_kept = false }
@@ -191,4 +207,36 @@ test "her record lasts until the strokes first differ, however they come to, and
 
     expect tries(tab) == wanted.sorted() and tries(other) == wanted.sorted()
   }
+}
+
+test "a deleted character starts over if it comes back with other strokes, and stays so" {
+  tab = with_old_records()
+  tab.click("Delete king")
+  tab.reload()
+  for drawing in [corrected, swapped] {
+    open_file(tab, [king(drawing)])
+    if tab.is_visible("Replace") { go_on(tab, "Replace") }
+    expect tries(tab) == ["queen 4", "tree 4"]
+  }
+}
+
+test "strokes that were changed while the page was closed start it over too" {
+  with_old_records().close()
+  tab = open_blank_tab()
+  tab.store(:local, "characters", write_handout([king(corrected), queen]))
+  tab.visit("/")
+  expect prompt(tab) == "king" and standing(tab).starts_with("New.") and is_model_shown(tab)
+}
+
+// Storage has room for her progress, and none for a model with so many points.
+test "a change that the browser wouldn't keep doesn't cost her the record" {
+  set_time_limit(120s)
+  tab = with_old_records()
+  expect tab.bounding_box(css("main")).width > 0.0  // Only Chromium's storage has a size.
+  tab.store(:local, "filler", "x".repeat(5 * 1024 * 1024 - 8000))
+  open_file(tab, [king([List.filled_by(1000, x => Point { x, y: 500 })])])
+  go_on(tab, "Replace")
+  expect tries(tab) == ["queen 4", "tree 4"]
+  tab.reload()
+  expect tries(tab) == ["king 4", "queen 4", "tree 4"]
 }

@@ -18,6 +18,7 @@ fn Added.put(edit self, character: Character) {
 live saved = storage.slot("characters", Added {})
 
 pub live added = @saved.value.characters
+pub live is_saved = not @saved.has_failed
 
 // A tutor adds a character because it's needed, so it's introduced ahead of the built-in ones.
 pub live all: List<Character> = @added + built_in
@@ -27,7 +28,7 @@ pub fn find(id: Str) -> Character? { @all.first_where(character => character.id 
 // Returns false if the browser wouldn't keep them.
 pub fn save(characters: [Character]) -> Bool {
   @saved.change(it => for character in characters { it.put(character) })
-  not @saved.has_failed
+  @is_saved
 }
 
 pub fn remove(id: Str) {

@@ -1,6 +1,6 @@
 // All that's remembered about the learner, and what it says she should write next.
 import json { Json }
-import ../characters/character { Character }
+import ../characters/character { Character, Model }
 import ../marking/frame { Zoom, framed, is_zoomed }
 import ../marking/ink { Line }
 import ../marking/mark { Mark, mark }
@@ -16,6 +16,8 @@ pub data Progress {
   records: Map<Text, Record> = Map(),
   reminders: List<Reminder> = [],
   slips_by_part: Map<Text, Size> = Map(),
+  // The strokes that each added character's record is of. Like the record, they outlast a Delete.
+  models: Map<Text, Model> = Map(),
 }
 
 pub Progress is Json
@@ -62,6 +64,25 @@ pub proof fn size_and_place_are_never_recorded(
 }
 
 pub fn Progress.record(self, id: Str) -> Record { @records.get(id) else Record {} }
+
+fn Progress.is_of_other_strokes(self, character: Character) -> Bool {
+  @models.get(character.id) is some(model) and model != character.strokes
+}
+
+// Starts each of a tutor's characters over if its strokes have changed. A record that has no model
+// yet is taken to be of the strokes that its character has now.
+pub fn Progress.follow(edit self, added: [Character]) {
+  redrawn = added.filter(character => @is_of_other_strokes(character))
+  for character in redrawn {
+    @records.swap_remove(character.id)
+    @models.swap_remove(character.id)
+    if @last == character.id { @last = "" }
+  }
+
+  for character in added {
+    if @records.has(character.id) { @models[character.id] = character.strokes }
+  }
+}
 
 pub fn Progress.add(edit self, attempt: Attempt, library: [Character]) {
   spec written = attempt.character

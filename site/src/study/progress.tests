@@ -84,3 +84,19 @@ test "someone who keeps writing well learns every character" {
   _ = carry_on(edit progress, 400)
   expect built_in.all(character => progress.record(character.id).is_learned())
 }
+
+test "a character whose strokes have changed is asked for just as a newly added one is" {
+  first = Character { ..named("十"), id: "added" }
+  second = Character { ..first, strokes: first.strokes.reversed() }
+  var progress = Progress {}
+  if each(false, true) {
+    progress.skip("added")
+  } else {
+    for _ in 0..3 { progress.add(Attempt(first.strokes, first, true), [first]) }
+  }
+
+  progress.follow([first])
+  expect progress.next([first] + built_in).id == "木"
+  progress.follow([second])
+  expect progress == Progress { turn: 1 } and progress.next([second] + built_in) == second
+}
