@@ -176,6 +176,7 @@ rule doesn't cover these, which are left to the limits on each stroke, and may p
 - A tutor's unsaved work outlasts a reload, is the same in every tab, and is only discarded after a
   question. A learner's half-written character isn't kept over a reload.
 - A file that would change characters that are already here asks first, and a no takes in none of it.
+  The question names those that she has written and that would start over.
 
 ## The code
 

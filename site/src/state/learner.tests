@@ -91,6 +91,7 @@ test "the same file leaves it learned, and a corrected one starts it over after 
   open_file(tab, [king(swapped)])
   expect summary(tab) == as_learned
   open_file(tab, [king(corrected)])
+  expect tab.has_text(css("dialog"), "“king” would start over")
   go_on(tab, "Cancel")
   expect summary(tab) == as_learned
   open_file(tab, [king(corrected)])
@@ -207,6 +208,24 @@ test "her record lasts until the strokes first differ, however they come to, and
 
     expect tries(tab) == wanted.sorted() and tries(other) == wanted.sorted()
   }
+}
+
+test "the question names just those that she has written and whose strokes differ" {
+  jack = tutors(3, "jack")
+  tab = with_old_records()
+  open_file(tab, [jack])
+  others = [
+    Character { ..queen, reading: "joou" },
+    Character { ..jack, strokes: jack.strokes.reversed() },
+  ]
+  open_file(tab, others)
+  expect tab.is_visible("The file has a different version of “queen”, “jack”.")
+  go_on(tab, "Cancel")
+  open_file(tab, [king_as(:reversed)] + others)
+  expect tab.is_visible(
+    "The file has a different version of “king”, “queen”, “jack”. "
+      + "“king” would start over as new, since the strokes differ."
+  )
 }
 
 test "a deleted character starts over if it comes back with other strokes, and stays so" {

@@ -5,6 +5,7 @@ import uploads
 import widgets/dialog
 import widgets/toasts
 import ../characters/character { Character }
+import ../state/learner
 import ../state/library
 import ../tutor/handout { read_handout, write_handout }
 
@@ -57,11 +58,22 @@ action open(file: File) {
 fn may_replace(incoming: [Character]) -> Bool {
   changed = library.added.filter(own => incoming.any(other => other.id == own.id and other != own))
   if changed.is_empty() { return true }
-  names = changed.map(own => "“{own.meaning}”").join(", ")
+  var detail = "The file has a different version of {names(changed)}."
+  starting_over = changed.filter(own => {
+    learner.progress.record(own.id).tries() > 0
+      and incoming.any(other => other.id == own.id and other.strokes != own.strokes)
+  })
+
+  if not starting_over.is_empty() {
+    detail.add(" {names(starting_over)} would start over as new, since the strokes differ.")
+  }
+
   await dialog.confirm(
     "Replace {changed.size.with_noun("character", "characters")}?",
-    detail: "The file has a different version of {names}.",
+    detail: detail,
     accept: "Replace",
     is_destructive: true,
   )
 }
+
+fn names(characters: [Character]) -> Text { characters.map(one => "“{one.meaning}”").join(", ") }
