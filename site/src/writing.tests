@@ -1,5 +1,7 @@
 // Steps that the page tests share.
 import test_tabs { BrowserTab, css, role, wait }
+import ./marking/curve { Vector }
+import ./marking/finger { Finger }
 import ./marking/ink { Line }
 
 pub const pad = css(".pad")
@@ -8,6 +10,21 @@ pub fn write(tab: BrowserTab, strokes: [Line]) {
   for line in strokes {
     for at, point in line {
       tab.point_at(pad, F64(point.x), F64(point.y))
+      if at == 0 { tab.pointer_down() }
+    }
+
+    tab.pointer_up()
+  }
+}
+
+// Writes with a pointer that only ever lands on whole pixels.
+pub fn write_on_pixels(tab: BrowserTab, drawing: [Line], finger: Finger) {
+  box = tab.bounding_box(pad)
+  corner = Vector { x: box.x.ceil() - box.x, y: box.y.ceil() - box.y }
+  for pixels in finger.reports(drawing, 1) {
+    for at, pixel in pixels {
+      place = (corner + pixel) * (1000.0 / box.width)
+      tab.point_at(pad, place.x, place.y)
       if at == 0 { tab.pointer_down() }
     }
 

@@ -1,8 +1,7 @@
-import test_tabs { BrowserTab, css, open_tab, wait }
-import ../marking/curve { Vector }
+import test_tabs { css, open_tab, wait }
 import ../marking/finger { Finger }
 import ../marking/hand { model_of }
-import ../writing { corrections, pad, strokes_on_pad, write }
+import ../writing { corrections, pad, strokes_on_pad, write, write_on_pixels }
 
 with test_tabs
 
@@ -42,21 +41,6 @@ test "a stroke that's interrupted is dropped, and the next one works" {
   expect strokes_on_pad(tab) == 0 and tab.count(css(".wet")) == 0
   write(tab, model_of("十"))
   expect strokes_on_pad(tab) == 2
-}
-
-// Writes with a pointer that only ever lands on whole pixels.
-fn write_on_pixels(tab: BrowserTab, drawing: [Line], finger: Finger) {
-  box = tab.bounding_box(pad)
-  corner = Vector { x: box.x.ceil() - box.x, y: box.y.ceil() - box.y }
-  for pixels in finger.reports(drawing, 1) {
-    for at, pixel in pixels {
-      place = (corner + pixel) * (1000.0 / box.width)
-      tab.point_at(pad, place.x, place.y)
-      if at == 0 { tab.pointer_down() }
-    }
-
-    tab.pointer_up()
-  }
 }
 
 test "on a phone, resting at the ends of each stroke doesn't change the mark, large or small" {

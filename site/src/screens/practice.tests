@@ -1,0 +1,73 @@
+import json
+import test_tabs { BrowserTab, css, open_blank_tab }
+import ../marking/finger { Finger }
+import ../marking/hand { model_of }
+import ../marking/ink { Line, Point, bounds }
+import ../study/progress { Progress }
+import ../study/record { Record, Tally }
+import ../writing {
+  go_on, hand_in, is_model_shown, pad, prompt, standing, strokes_on_pad, verdicts, write_on_pixels,
+}
+
+with test_tabs
+
+const too_small = "That’s too small to mark. Write it larger."
+const desktop = (1280, 800)
+const phone = (360, 740)
+
+// The character is asked for covered, in a window of this size.
+fn asked_for(id: Str, streak: Size, window: (Int, Int)) -> BrowserTab {
+  var saved = Progress { turn: 4 }
+  saved.records[id] = Record { streak, strokes: Tally { right: 1 + streak } }
+  tab = open_blank_tab()
+  tab.resize(window.0, window.1)
+  tab.store(:local, "progress", json.encode(saved))
+  tab.visit("/")
+  expect not is_model_shown(tab)
+  tab
+}
+
+// Stretches a drawing to be this many pixels wide and high on the tab's pad.
+fn stretched(tab: BrowserTab, drawing: [Line], width: F64, height: F64) -> List<Line> {
+  box = bounds(drawing)
+  units = 1000.0 / tab.bounding_box(pad).width
+  (x_scale, y_scale) = (width * units / F64(box.width()), height * units / F64(box.height()))
+  drawing.map(line => line.map(point => Point {
+    x: 300 + (F64(point.x - box.left) * x_scale).round().to_int_clamped(0, 700),
+    y: 300 + (F64(point.y - box.top) * y_scale).round().to_int_clamped(0, 700),
+  }))
+}
+
+// The model, with its longer side this many pixels.
+fn across(tab: BrowserTab, id: Str, pixels: F64) -> List<Line> {
+  box = bounds(model_of(id))
+  scale = pixels / F64(box.extent())
+  stretched(tab, model_of(id), F64(box.width()) * scale, F64(box.height()) * scale)
+}
+
+test "a perfect character that's 20 pixels across isn't told that it's wrong" {
+  tab = asked_for("子", 2, desktop)
+  write_on_pixels(tab, model_of("子"), Finger { size: 20, left: 100, top: 100 })
+  tab.click("Check")
+  expect (verdicts(tab), standing(tab)) == ([], "2 of 3 from memory")
+  expect tab.is_visible(too_small)
+}
+
+test "at 45 pixels it isn't a try, and at 55 it's a clean copy from memory" {
+  set_time_limit(120s)
+  tab = asked_for("木", 0, each(desktop, phone))
+  before = tab.stored(:local, "progress")
+  hand_in(tab, across(tab, "木", 45.0))
+  expect tab.is_visible(too_small) and strokes_on_pad(tab) == 4 and not is_model_shown(tab)
+  expect tab.stored(:local, "progress") == before and standing(tab) == "0 of 3 from memory"
+  go_on(tab, "Clear")
+  expect not tab.is_visible(too_small)
+  hand_in(tab, across(tab, "木", 55.0))
+  expect tab.is_visible("Clean copy. Nothing to correct.") and standing(tab) == "1 of 3 from memory"
+}
+
+test "a wide, flat character is marked, since its longer side is over the limit" {
+  tab = asked_for("三", 0, desktop)
+  hand_in(tab, stretched(tab, model_of("三"), 120.0, 30.0))
+  expect verdicts(tab).size == 4 and not tab.is_visible(too_small)
+}
