@@ -1,10 +1,17 @@
 // Each screen gives its own address.
 import calls { CallError }
+import ./marking/pointer { is_too_small }
 import ./screens/character
 import ./screens/characters
 import ./screens/layout { Layout, NotFound }
 import ./screens/practice
 import ./screens/progress
 import ./screens/tutor
+import ./state/learner
+import ./study/progress as study
+
+// On any screen, a try is only recorded if its own ink was found to be large enough to mark.
+claim before learner.add(attempt, _) { study.Attempt.new returned attempt }
+claim before study.Attempt.new(drawing, _, _) { is_too_small(drawing, _) returned false }
 
 view UnknownAddress(_: CallError) at else in Layout { <NotFound what="page"/> }

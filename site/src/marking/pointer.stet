@@ -1,10 +1,13 @@
 // Turns the places that a pointer reports, in the screen's pixels, into a stroke on the pad.
 import ./curve { Vector }
-import ./ink { Line, Point, pad_size }
+import ./ink { Line, Point, bounds, pad_size, reach }
 
 // A finger that's at rest still wanders, by up to two pixels each way. Strokes are compared along
 // their length, so that would count as ink, and the smaller the writing the more it would count.
 const tremor_pixels = 6.0
+
+// In writing that's smaller than this, the pixels themselves bend the strokes enough to be marked.
+const least_pixels = 50.0
 
 // `x` and `y` are measured from the corner of a pad that's `width` by `height` pixels.
 pub fn pad_point(x: F64, y: F64, width: F64, height: F64) -> Point {
@@ -14,6 +17,26 @@ pub fn pad_point(x: F64, y: F64, width: F64, height: F64) -> Point {
 // In the pad's own units, for a pad that's `width` pixels wide.
 pub fn tremor_on(width: F64) -> Int {
   (tremor_pixels * F64(pad_size) / width).round().to_int_clamped(0, pad_size)
+}
+
+// The smallest size that can be marked, in the same units.
+pub fn least_size_on(width: F64) -> Int {
+  (least_pixels * F64(pad_size) / width).ceil().to_int_clamped(0, reach)
+}
+
+pub fn is_too_small(drawing: [Line], least_size: Int) -> Bool {
+  require not drawing.is_empty()
+
+  // Any two points will do, in any strokes, if they're far enough apart across or down.
+  claim result == every one in drawing {
+    every other in drawing {
+      every a in one {
+        every b in other { a.x - b.x < least_size and a.y - b.y < least_size }
+      }
+    }
+  }
+
+  bounds(drawing).extent() < least_size
 }
 
 // Leaves out the points at which the pen had only trembled since the last one that was kept.

@@ -17,6 +17,9 @@ fn through_pad(drawing: [Line], finger: Finger, width: F64, seed: Int) -> List<L
 expect pad_point(82.0, 246.0, phone, phone) == Point { x: 250, y: 750 }
 expect (tremor_on(phone), tremor_on(desktop)) == (18, 11)
 
+// 152 units are 49.9 pixels on the phone, and 89 are 49.8 on the desktop.
+expect (least_size_on(phone), least_size_on(desktop), least_size_on(500.0)) == (153, 90, 100)
+
 test "a rest is left out, at a corner as at the ends" {
   points: Line = [
     (0, 0), (3, 0), (0, 3), (3, 3), (90, 0), (93, 3), (87, 0), (90, 90), (93, 90), (90, 93),
