@@ -22,16 +22,18 @@ experimental, and it has only been tried in Chromium.
 
 Serve the site at the top of its domain, with index.html as the answer to any unknown path.
 
-## Open questions
+## Limits
 
-- **How small may she write?** The brief says that size never counts, but pixels do. With a resting
-  finger, 1 of the 55 models gets a correction at 40 pixels across, and 9 at 20. The pad could ask her
-  to write larger, and not mark it.
-- **Should shape be stricter?** These are clean copies today: many parts at half their width or half
-  their height, the 口 of 中 at three fifths, 三 with three equal bars, and 孑 for 子. Tighter limits
-  would need trying on real hands.
-- **Should a slight touch be ink?** One that moves by a pixel leaves a dot, which is an extra stroke
-  unless she undoes it. Ignoring it would lose real dots in small writing.
+- **Writing under 50 pixels isn't marked.** That's the longer side of all her ink, along the middle of
+  its strokes, as the pad shows it when she presses Check. The page asks her to write it larger. It
+  isn't a try, so her ink stays, and a covered model stays covered. The tutor's pad has no such limit.
+- **Shape is lenient.** These are clean copies: many parts at half their width or half their height,
+  the 口 of 中 at three fifths, 三 with three equal bars, and 孑 for 子.
+- **A touch that moves at all is ink.** One that moves by a pixel leaves a dot, which is an extra stroke
+  unless she undoes it.
+- **Some pictures uncover nothing.** The logo is 正, and the corrections picture any character that hers
+  would be read as. Both are always shown, and those characters still count as from memory. The other
+  screens picture every character too, and only uncover the one that's being asked for.
 
 ## The rules that it keeps
 
@@ -70,6 +72,10 @@ for granted that Stet's libraries work as they say, and that memory doesn't run 
   enlargement and a move get identical marks, and have the same parts blamed. That's proved of the
   strokes that the pad hands on. The screen's pixels come before that, and are only tested: see
   "Pixels and resting fingers" below.
+- **Writing that's too small to mark changes nothing that's recorded.** Ink is too small exactly when
+  no two of its points are as far apart as the limit, across or down. Check then saves nothing, and no
+  handler records a try unless its ink has passed that test. Measuring the pad, turning 50 pixels into
+  its units, and that larger writing is marked, are only tested.
 - **A mistake counts against its own part, and no other.** A part is blamed if one of its strokes is
   missing, out of turn, backward, misshapen or in a small part. A part that's the whole character is
   blamed for any mistake but parts standing apart. Nothing else blames a part but an extra stroke,
@@ -107,7 +113,8 @@ The tests write through whole pixels, from 60 pixels across to a phone's whole p
 rests at both ends of each stroke. It wanders by a pixel, or by two in larger writing. Every model
 passes, and mistakes get the same corrections. A pixel is a larger share of small writing, so a stroke
 that's nearly wrong can still fall on either side of a limit: at 60 pixels, about 3 shaky drawings in
-1,000 get a correction. Smaller writing isn't tested, and does worse.
+1,000 get a correction. Those sizes are of the model's whole square, whose ink is about 50 pixels across
+at 60. Smaller writing does worse, which is why it isn't marked.
 
 ## Gaps, and long and short strokes
 

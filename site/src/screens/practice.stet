@@ -1,5 +1,6 @@
 // The drill: a prompt, the pad, and the corrections.
 import icons { Icon }
+import page
 import widgets/shortcuts { Command }
 import ../state/drill
 import ../state/library
@@ -29,11 +30,16 @@ live commands: List<Command<Step>> = if drill.attempt is none {
   ]
 }
 
+// The window may have been resized since she wrote, so the pad is measured now.
+fn check() {
+  if page.rect(".pad") is some(pad) { drill.check(pad.width) }
+}
+
 fn press(key: KeyEvent) {
   step = @listener.press(key, @commands) else return
   match step {
     :undo => drill.undo()
-    :check => drill.check()
+    :check => check()
     :retry => drill.clear()
     :next => drill.move_on()
   }
@@ -61,7 +67,12 @@ view Practice() at "/" in Layout {
         </div>
         <ReviewButtons/>
       } else {
-        <div class="paper"><BlankSheet key={drill.character.id}/></div>
+        <div class="paper">
+          <BlankSheet key={drill.character.id}/>
+          if drill.was_too_small {
+            <p class="too-small" role="alert">"That’s too small to mark. Write it larger."</p>
+          }
+        </div>
         <WritingButtons/>
       }
       <p class="keys wide-only">
@@ -91,7 +102,7 @@ view BlankSheet() {
     if @is_tracing and drill.turn.is_model_shown {
       for at, line in drill.character.strokes key at { <path class="ink faint" d={path_of(line)}/> }
     } else if drill.drawing.is_empty() {
-      <text class="invitation" x="500" y="930">"Write here, any size you like"</text>
+      <text class="invitation" x="500" y="930">"Write here"</text>
     }
   </Pad>
 }
@@ -103,7 +114,7 @@ view WritingButtons() {
     </button>
     <button disabled={drill.drawing.is_empty()} on.click={drill.clear()}>"Clear"</button>
     <button class="ghost end" on.click={drill.move_on()}>"Skip"</button>
-    <button class="primary" disabled={not drill.can_check} on.click={drill.check()}>"Check"</button>
+    <button class="primary" disabled={not drill.can_check} on.click={check()}>"Check"</button>
   </div>
   if drill.is_full {
     <p class="alert warning">"The pad is full. Undo a stroke, or clear it."</p>

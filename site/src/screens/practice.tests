@@ -6,7 +6,8 @@ import ../marking/ink { Line, Point, bounds }
 import ../study/progress { Progress }
 import ../study/record { Record, Tally }
 import ../writing {
-  go_on, hand_in, is_model_shown, pad, prompt, standing, strokes_on_pad, verdicts, write_on_pixels,
+  go_on, hand_in, is_model_shown, pad, prompt, standing, strokes_on_pad, verdicts, write,
+  write_on_pixels,
 }
 
 with test_tabs
@@ -70,4 +71,64 @@ test "a wide, flat character is marked, since its longer side is over the limit"
   tab = asked_for("三", 0, desktop)
   hand_in(tab, stretched(tab, model_of("三"), 120.0, 30.0))
   expect verdicts(tab).size == 4 and not tab.is_visible(too_small)
+}
+
+test "the limit is 50 pixels across or down, on either pad, by the button or the key" {
+  set_time_limit(120s)
+  tab = asked_for("十", 2, each(desktop, phone))
+  (width, height, is_by_key) = each((51.0, 10.0, true), (10.0, 51.0, false))
+  before = tab.stored(:local, "progress")
+  for drawing in [
+    stretched(tab, model_of("十"), 49.0, 49.0),
+    stretched(tab, model_of("十"), width, height),
+  ] {
+    expect verdicts(tab) == [] and tab.stored(:local, "progress") == before
+    write(tab, drawing)
+    if is_by_key { tab.press("c") } else { tab.click("Check") }
+    if tab.is_visible(too_small) { tab.click("Clear") }
+  }
+
+  expect verdicts(tab).size == 4
+}
+
+test "it's the size when she presses Check that counts, and not when she wrote" {
+  tab = asked_for("十", 0, desktop)
+  write(tab, across(tab, "十", 60.0))
+  tab.resize(phone.0, phone.1)
+  tab.click("Check")
+  expect tab.is_visible(too_small)
+  message = tab.bounding_box(css("[role=alert]", text: too_small))
+  expect message.y + message.height <= tab.bounding_box(css("nav")).y
+  tab.resize(desktop.0, desktop.1)
+  tab.click("Check")
+  expect not tab.is_visible(too_small) and standing(tab) == "1 of 3 from memory"
+}
+
+test "the message goes when her ink or the character changes" {
+  set_time_limit(120s)
+  tab = asked_for("木", 0, desktop)
+  expect tab.texts(css(".invitation")) == ["Write here"]
+  hand_in(tab, across(tab, "木", 30.0))
+  expect tab.is_visible(too_small)
+  step = each("another stroke", "Undo", "Skip")
+  if step == "another stroke" {
+    // It begins on the message, and all her ink together is then large enough.
+    write(tab, [[Point { x: 500, y: 940 }, Point { x: 520, y: 940 }]])
+  } else {
+    tab.click(step)
+  }
+
+  expect not tab.is_visible(too_small)
+  match step {
+    "another stroke" => {
+      tab.click("Check")
+      expect verdicts(tab).size == 4
+    }
+    "Undo" => expect strokes_on_pad(tab) == 3
+    else => {
+      // She hadn't had her try, so it's put off as any skipped character is.
+      progress = json.decode<Progress>(tab.stored(:local, "progress") else "")
+      expect prompt(tab) == "mouth" and progress.record("木").due == 30
+    }
+  }
 }

@@ -1,6 +1,7 @@
 // The character that's being asked for, and what has been written for it so far.
 import ../characters/character { Character }
 import ../marking/ink { Line }
+import ../marking/pointer { is_too_small, least_size_on }
 import ../study/progress { Attempt }
 import ../study/record { Record }
 import ./learner
@@ -22,6 +23,9 @@ pub data Turn {
 pub var turn = next_turn()
 pub var drawing = List<Line>()
 pub var attempt: Attempt? = none
+
+// Check has refused the ink that's on the pad now.
+pub var was_too_small = false
 
 pub live character = @turn.character
 pub live is_full = @drawing.size >= max_drawn
@@ -52,16 +56,21 @@ task follow_library {
 }
 
 pub fn add_stroke(line: Line) {
-  if @attempt is none and not @is_full { @drawing.push(line) }
+  if @attempt is not none or @is_full { return }
+  @drawing.push(line)
+  @was_too_small = false
 }
 
 pub fn undo() {
-  if @attempt is none { @drawing.pop() }
+  if @attempt is not none { return }
+  @drawing.pop()
+  @was_too_small = false
 }
 
 pub fn clear() {
   @drawing = []
   @attempt = none
+  @was_too_small = false
 }
 
 pub fn show_model() {
@@ -69,8 +78,14 @@ pub fn show_model() {
   learner.show(@character.id)
 }
 
-pub fn check() {
+// The pad is `pad_width` pixels across.
+pub fn check(pad_width: F64) {
+  // Writing that's too small isn't a try, so nothing at all is saved.
+  claim Storage.set never called or is_too_small returned false
+
   if not @can_check { return }
+  @was_too_small = is_too_small(@drawing, least_size_on(pad_width))
+  if @was_too_small { return }
   checked = Attempt(@drawing, @character, not @turn.is_model_shown)
   learner.add(checked, library.all)
   @attempt = checked
