@@ -67,15 +67,21 @@ for granted that Stet's libraries work as they say, and that memory doesn't run 
   A skip changes no tally or streak. Adding up several characters' tallies is only tested.
 - **A character is learned only from memory.** Its streak grows only by a clean copy that's from
   memory, any mistake ends it, and it takes three. That a try isn't from memory once the model has
-  been shown, even after a reload or in another tab, is only tested.
+  been shown, even after a reload or in another tab, is only tested. So is that the lists of relatives
+  never picture one that's flagged as coming up and will be asked for covered.
+- **Her record of a character goes when its strokes change, and no other change to it loses that
+  record.** Each time that her progress is brought up to date with the added characters, just the
+  records of other strokes go, even if the character was deleted in between. The queue and the counts
+  of mistakes by part stay. That the page does so after every change, and that saving a character or
+  opening a file alters no stroke by itself, are only tested.
 - **Overall size and position never affect the mark.** Two drawings that differ only by an
   enlargement and a move get identical marks, and have the same parts blamed. That's proved of the
   strokes that the pad hands on. The screen's pixels come before that, and are only tested: see
   "Pixels and resting fingers" below.
-- **Writing that's too small to mark changes nothing that's recorded.** Ink is too small exactly when
-  no two of its points are as far apart as the limit, across or down. Check then saves nothing, and no
-  handler records a try unless its ink has passed that test. Measuring the pad, turning 50 pixels into
-  its units, and that larger writing is marked, are only tested.
+- **Writing that's too small to mark changes nothing that's recorded.** No handler records a try unless
+  its ink has been found large enough, which is exactly when two of its points are as far apart as the
+  limit, across or down. Measuring the pad, turning 50 pixels into its units, that a covered model stays
+  covered and that larger writing is marked are only tested.
 - **A mistake counts against its own part, and no other.** A part is blamed if one of its strokes is
   missing, out of turn, backward, misshapen or in a small part. A part that's the whole character is
   blamed for any mistake but parts standing apart. Nothing else blames a part but an extra stroke,

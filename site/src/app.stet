@@ -7,11 +7,10 @@ import ./screens/layout { Layout, NotFound }
 import ./screens/practice
 import ./screens/progress
 import ./screens/tutor
-import ./state/learner
 import ./study/progress as study
 
 // On any screen, a try is only recorded if its own ink was found to be large enough to mark.
-claim before learner.add(attempt, _) { study.Attempt.new returned attempt }
+claim before study.Progress.add(_, attempt, _) { study.Attempt.new returned attempt }
 claim before study.Attempt.new(drawing, _, _) { is_too_small(drawing, _) returned false }
 
 view UnknownAddress(_: CallError) at else in Layout { <NotFound what="page"/> }

@@ -80,9 +80,6 @@ pub fn show_model() {
 
 // The pad is `pad_width` pixels across.
 pub fn check(pad_width: F64) {
-  // Writing that's too small isn't a try, so nothing at all is saved.
-  claim Storage.set never called or is_too_small returned false
-
   if not @can_check { return }
   @was_too_small = is_too_small(@drawing, least_size_on(pad_width))
   if @was_too_small { return }

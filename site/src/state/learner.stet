@@ -7,11 +7,7 @@ import ./library
 live saved = storage.slot("progress", Progress {})
 
 // It never has a record of strokes that have since changed, even before that has been saved.
-pub live progress = {
-  var followed = copy @saved.value
-  followed.follow(library.added)
-  followed
-}
+pub live progress = @saved.value.following(library.added)
 
 // This hears of a change to the strokes whoever made it. One that the browser wouldn't keep is
 // undone by a reload, so it mustn't cost her the record.

@@ -72,6 +72,28 @@ fn Progress.is_of_other_strokes(self, character: Character) -> Bool {
 // Starts each of a tutor's characters over if its strokes have changed. A record that has no model
 // yet is taken to be of the strokes that its character has now.
 pub fn Progress.follow(edit self, added: [Character]) {
+  // Just the records of other strokes go, and they go whole.
+  claim every id: Text {
+    if any one in added { one.id == id and (old self).is_of_other_strokes(one) } {
+      @records.get(id) is none
+    } else {
+      @records.get(id) == (old @records).get(id)
+    }
+  }
+
+  // Each record that's left says which strokes it's of, and a deleted character's still does.
+  claim every one in added {
+    if @records.has(one.id) {
+      any same in added { same.id == one.id and @models.get(one.id) == same.strokes }
+    }
+  }
+
+  claim every id: Text {
+    (any one in added { one.id == id }) or @models.get(id) == (old @models).get(id)
+  }
+
+  claim @reminders == old @reminders and @slips_by_part == old @slips_by_part
+
   redrawn = added.filter(character => @is_of_other_strokes(character))
   for character in redrawn {
     @records.swap_remove(character.id)
@@ -82,6 +104,32 @@ pub fn Progress.follow(edit self, added: [Character]) {
   for character in added {
     if @records.has(character.id) { @models[character.id] = character.strokes }
   }
+}
+
+pub fn Progress.following(self, added: [Character]) -> Progress {
+  var followed = copy self
+  followed.follow(added)
+  followed
+}
+
+// `was` is changed to `now`, and may be deleted in between. She keeps her record of it if the
+// strokes are the same, whatever else differs, and is never credited for strokes she didn't write.
+pub proof fn a_record_lasts_as_long_as_its_strokes(
+  progress: Progress,
+  before: [Character],
+  between: [Character],
+  after: [Character],
+  was: Character,
+  now: Character,
+) {
+  require was.id == now.id and before.has(was) and after.has(now)
+  require every one in before { one.id != was.id or one == was }
+  require every one in between { one.id != was.id }
+  require every one in after { one.id != was.id or one == now }
+
+  spec earned = progress.following(before)
+  claim earned.following(between).following(after).records.get(was.id)
+    == if now.strokes == was.strokes { earned.records.get(was.id) } else { none }
 }
 
 pub fn Progress.add(edit self, attempt: Attempt, library: [Character]) {
@@ -103,7 +151,7 @@ pub fn Progress.add(edit self, attempt: Attempt, library: [Character]) {
         and any other in library { other.id == one.id and is_relative(other, written, one.part) })
   }
 
-  claim @last == written.id
+  claim @last == written.id and @models == old @models
 
   // The try goes on this character's record, and on no other.
   claim counts_the_try(old @record(written.id), @record(written.id), attempt.mark)
@@ -136,6 +184,7 @@ pub fn Progress.skip(edit self, id: Str) {
   }
 
   claim @reminders == (old @reminders).filter(one => one.id != id)
+  claim @models == old @models
 
   @visit(id)
   edit record = @records.get_or_insert(id, Record {})
