@@ -224,7 +224,7 @@ test "the question names just those that she has written and whose strokes diffe
   open_file(tab, [king_as(:reversed)] + others)
   expect tab.is_visible(
     "The file has a different version of “king”, “queen”, “jack”. "
-      + "“king” would start over as new, since the strokes differ."
+      + "Since the strokes differ, “king” would start over."
   )
 }
 

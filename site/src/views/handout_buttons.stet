@@ -65,7 +65,7 @@ fn may_replace(incoming: [Character]) -> Bool {
   })
 
   if not starting_over.is_empty() {
-    detail.add(" {names(starting_over)} would start over as new, since the strokes differ.")
+    detail.add(" Since the strokes differ, {names(starting_over)} would start over.")
   }
 
   await dialog.confirm(
