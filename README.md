@@ -34,6 +34,9 @@ Serve the site at the top of its domain, with index.html as the answer to any un
 - **Some pictures uncover nothing.** The logo is 正, and the corrections picture any character that hers
   would be read as. Both are always shown, and those characters still count as from memory. The other
   screens picture every character too, and only uncover the one that's being asked for.
+- **A browser keeps about 5 MB for the page.** An added character that she has written or skipped is
+  kept twice, so there's room for some 3,500 like the built-in ones. Past that, the page says that it
+  can't save.
 
 ## The rules that it keeps
 
