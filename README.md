@@ -7,10 +7,13 @@ back marked in red, with its strokes, order, direction and shape each judged sep
 - **Practice.** Write, and press Check. A new character is shown for you to copy or trace, and comes
   back later to be written from memory. A mistake in a part, such as the tree in 休, brings up other
   characters that have it. If your 土 would be read as 士, the page says so.
-- **Characters** has all 55, by part, and goes through each one stroke by stroke.
-- **Progress** shows how each heading, part and character has gone.
-- **Tutor.** Draw a character to add it. The page suggests the parts that it recognizes. Download the
-  added characters as a file, and open that in a learner's browser.
+- **Words.** Write a whole word or a proof mark on one pad, across or down, with no boxes. Each
+  character is corrected, and so are their order, their spacing and their sizes.
+- **Characters** has all 62, by part, and goes through each one stroke by stroke. The last seven are
+  the katakana of the proof marks.
+- **Progress** shows how each heading, part, character and word has gone.
+- **Tutor.** Draw a character to add it. The page suggests the parts that it recognizes. Pick two to
+  four characters to add a word. Download them all as a file, and open that in a learner's browser.
 
 There's no server, and everything is kept in the browser. It's written in Stet, whose pages are
 experimental, and it has only been tried in Chromium.
@@ -162,6 +165,58 @@ rule doesn't cover these, which are left to the limits on each stroke, and may p
 - **A part of one stroke,** or one that has a stroke of about full size (85% or more), as when it's
   only too narrow or too flat.
 - **Strokes that aren't a named part,** such as the legs of 見.
+
+## Words
+
+A word has two to four characters, and the pad takes its strokes and ten more. Everything is measured
+along the middle of the strokes.
+
+**Dividing her ink.** A clear gap is a stretch of the line of writing that no stroke enters, with ink on
+both sides. The ink is cut at clear gaps, into one piece for each character. The cut that's taken has
+the fewest strokes too many or too few, summed over its pieces. On a tie it has the greatest total width
+of gaps, and then it's the earliest. With too few clear gaps she's asked for them, and otherwise a piece
+that's under 50 pixels is too small to mark. Neither is a try.
+
+**When the cut misleads.** It counts strokes, and never looks at their shapes.
+
+- **Characters that overlap, when one has a gap of its own.** If 川 runs into 口, the cut falls inside
+  川. She's told of missing and extra strokes, and not asked for a gap, and it counts against both. The
+  same goes for 三 written down the page, for a character that's left out, and for a word that's written
+  the other way from the switch.
+- **A stroke too few in one character, and one too many in the next.** If a gap inside either makes the
+  counts come out right, a stroke is handed to the wrong character.
+- **A missing stroke, in a word that's tightly spaced.** If the 口 of 川口 lacks a stroke, and is nearer
+  to 川 than the strokes of 川 are to each other, it's given the last of those.
+- **A stray mark.** It goes to a neighbor, as an extra stroke. If two characters overlap, it may be
+  taken for a whole character, and she's then told that her writing is too small.
+
+**Marking.** Each piece is marked as if it had been written alone, so "your 4th stroke" counts within
+its character. The word also gets corrections of its own, and any correction ends its streak.
+
+- Under Order, once, if any stroke came before a stroke of an earlier character.
+- Under Shape, for neighbors whose gap is under **a twentieth** of the larger one's longer side, or over
+  **that whole side**.
+- Under Shape, for a character at under **seven tenths** of the largest scale. Its scale is its longer
+  side over its model's.
+
+The last two ignore characters that have missing or extra strokes.
+
+**Her record.** Words are introduced, covered, scheduled and learned as characters are, with their own
+records and their own count of turns. Each character in a word adds to its own tallies too.
+
+- A mistake in a character ends its streak, makes it due in three turns, counts against its parts and
+  leaves their relatives waiting in Practice.
+- A clean one changes neither its streak nor when it's due. If Practice hasn't introduced it yet, it's
+  still new there, and comes in its usual place with its model shown.
+- A word takes no turn in Practice, and takes no character out of its queue. The word's own corrections
+  count against no character or part.
+- Opening the list of words, or going to another screen, uncovers the word that's being asked for. The
+  page opens at Practice, so that only uncovers a word once she has been to Words.
+
+**The tutor's words** come ahead of the supplied ones, and no two words may have the same meaning and
+reading. They travel in the file under the rules for characters, and one that lacks a character is left
+out and counted. A word starts over when its characters or their strokes change. A character can't be
+deleted while a word uses it, and Undo can't bring back a word whose character has since been deleted.
 
 ## Choices where the brief was silent
 
