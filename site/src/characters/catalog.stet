@@ -101,12 +101,30 @@ pub const built_in: List<Character> = [
   kanji("森", "forest", "mori · SHIN", [
     tree.within(17, 5, 83, 49), left_tree.within(6, 50, 45, 95), tree.within(47, 50, 96, 95),
   ]),
+  katakana("ト", "to", ["38,9 38,92", "39,40 ~58,46 76,59"]),
+  katakana("ル", "ru", ["33,18 33,45 ~32,72 9,87", "56,12 56,85 ~78,76 93,54"]),
+  katakana("ツ", "tsu", ["13,24 ~21,34 25,48", "42,16 ~50,26 53,41", "88,19 ~79,75 29,93"]),
+  katakana("メ", "me", ["75,10 ~62,66 14,90", "29,34 ~58,50 82,76"]),
+  katakana("イ", "i", ["76,9 ~52,40 13,57", "53,37 53,93"]),
+  katakana("キ", "ki", ["18,33 80,25", "11,63 89,54", "43,8 56,93"]),
+  katakana("マ", "ma", ["10,23 89,21 ~74,50 50,67", "31,49 ~50,64 65,86"]),
 ]
 
 // A built-in character's id is the character itself.
 fn kanji(id: Str, meaning: Str, reading: Str, figures: [Figure]) -> Character {
   Figure { strokes, parts } = joined(figures)
   Character { id, meaning, reading, strokes, parts }
+}
+
+// These are here for the proof marks. They stand for sounds, and share no part with a kanji.
+fn katakana(id: Str, sound: Str, strokes: [Str]) -> Character {
+  Character {
+    id,
+    meaning: "katakana {sound}",
+    reading: sound,
+    strokes: drawn(strokes).strokes,
+    parts: [],
+  }
 }
 
 // A tree with a second bar above its own. Only the lengths of the two tell 未 from 末.

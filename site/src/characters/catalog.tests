@@ -2,8 +2,8 @@ import ../marking/hand { named }
 
 // These are the counts that a dictionary gives.
 const by_stroke_count = [
-  (2, "人十力刀"),
-  (3, "口三川山土士大女子上下"),
+  (2, "人十力刀トルメイマ"),
+  (3, "口三川山土士大女子上下ツキ"),
   (4, "木日月火文中分天"),
   (5, "本田正目石右古白未末加仕"),
   (6, "休好字早安名"),
@@ -20,6 +20,10 @@ test "every character has as many strokes as the dictionary says" {
   }
 
   expect by_stroke_count.sum(((_, ids)) => ids.char_count()) == built_in.size
+}
+
+test "the katakana come last" {
+  expect built_in[55..].map(character => character.id).join("") == "トルツメイキマ"
 }
 
 test "no two characters have the same prompt" {

@@ -51,7 +51,7 @@ test "a clean copy is one at any size and place on a screen, however long the fi
 
 // The finger lands and lifts a pixel or two from where it was meant to. That can carry a stroke
 // that's nearly wrong over the limit, as it does the last sweep of this 末.
-test "in a shaky hand, the screen changes the mark of just one drawing in 550" {
+test "in a shaky hand, the screen changes the mark of just one drawing in 620" {
   set_time_limit(120s)
   var changed = List<Text>()
   for seed, character in built_in {

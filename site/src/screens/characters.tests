@@ -6,12 +6,12 @@ with test_tabs
 
 test "picking a part shows just the characters that have it, with its strokes in red" {
   tab = open_tab("/characters")
-  expect tab.count(css(".tile")) == 55 and tab.count(css(".tile .lit")) == 0
+  expect tab.count(css(".tile")) == 62 and tab.count(css(".tile .lit")) == 0
   tab.click("Part: power")
   expect tab.texts(css(".caption")) == ["power", "man", "add"]
   expect tab.is_visible("3 characters with the part “power”.") and tab.count(css(".tile .lit")) == 6
   tab.click("Part: power")
-  expect tab.count(css(".tile")) == 55
+  expect tab.count(css(".tile")) == 62
 }
 
 test "a character's screen goes through its strokes, and lists its relatives" {

@@ -34,7 +34,7 @@ fn with_history() -> BrowserTab {
 
 test "the totals add up each heading over the characters" {
   tab = with_history()
-  expect tab.is_visible("2 of 55 characters written, and 1 learned.")
+  expect tab.is_visible("2 of 62 characters written, and 1 learned.")
   expect tab.texts(css(".scores > div")) == [
     "Strokes 75% 6 of 8 right",
     "Order 50% 3 of 6 right",
@@ -68,7 +68,7 @@ test "Start over asks first, and then forgets everything" {
   expect tab.texts(css(".troubles li")) == ["tree 1 mistake"]
   tab.click("Start over")
   tab.click("Forget my marks")
-  expect tab.is_visible("0 of 55 characters written, and 0 learned.")
+  expect tab.is_visible("0 of 62 characters written, and 0 learned.")
   tab.click("Write one")
   expect prompt(tab) == "tree" and tab.is_disabled("Check")
 }

@@ -8,8 +8,8 @@ import ../writing { go_on, hand_in, is_model_shown, prompt, standing, write }
 
 with test_tabs
 
-const as_learned = "1 of 56 characters written, and 1 learned."
-const as_new = "0 of 56 characters written, and 0 learned."
+const as_learned = "1 of 63 characters written, and 1 learned."
+const as_new = "0 of 63 characters written, and 0 learned."
 
 // 王 as a tutor first drew it, with its second and third strokes swapped.
 const swapped = strokes(["20,20 80,18", "26,51 74,49", "50,19 50,83", "10,84 90,82"])
