@@ -7,4 +7,6 @@ pub const max_characters = 4
 pub data Word { key id: Text, meaning: Text, reading: Text, characters: List<Character> }
   where min_characters <= characters.size <= max_characters
 
-pub fn Word.stroke_count(self) -> Int { @characters.sum(character => character.strokes.size) }
+pub fn Word.stroke_counts(self) -> List<Size> {
+  @characters.map(character => character.strokes.size)
+}
