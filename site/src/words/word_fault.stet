@@ -1,0 +1,59 @@
+// The corrections that a word gets as a whole, beside those of its characters.
+import ../characters/character { Character }
+import ../marking/ink { Line, bounds }
+import ../marking/mark { Mark }
+import ../review/fault { Aspect }
+import ./way { Way }
+
+// A number is a character's place in the word. A gap is the one after that character.
+pub type WordFault = out_of_turn | too_close(Size) | too_far_apart(Size) | too_small(Size)
+
+pub fn WordFault.aspect(self) -> Aspect {
+  if self == :out_of_turn { :order } else { :shape }
+}
+
+// What the word's own corrections need to know of one character. `side` is the longer side of its
+// ink, and `gap` is the white after it. It's whole if no stroke is missing or extra.
+pub data Measure { side: Int, model_side: Int, gap: Int, is_whole: Bool }
+
+pub fn measures(
+  pieces: [List<Line>],
+  characters: [Character],
+  marks: [Mark],
+  way: Way,
+) -> List<Measure> {
+  require characters.size == pieces.size, marks.size == pieces.size
+
+  List.filled_by(pieces.size, at => Measure {
+    side: bounds(pieces[at]).extent(),
+    model_side: bounds(characters[at].strokes).extent(),
+    gap: if at + 1 < pieces.size { way.gap(pieces[at], pieces[at + 1]) } else { 0 },
+    is_whole: marks[at].missing.is_empty() and marks[at].extra.is_empty(),
+  })
+}
+
+// `owners` says which character each stroke belongs to, in the order that they were drawn.
+pub fn word_faults(owners: [Int], sizes: [Measure]) -> List<WordFault> {
+  order: List<WordFault> = if owners.is_sorted() { [] } else { [:out_of_turn] }
+  order + shape_faults(sizes)
+}
+
+fn shape_faults(sizes: [Measure]) -> List<WordFault> {
+  var found = List<WordFault>()
+  for at, one in sizes {
+    if not one.is_whole { continue }
+    if sizes.any(other => other.is_whole and is_dwarfed(one, other)) { found.push(:too_small(at)) }
+    if sizes.get(at + 1) is some(next) and next.is_whole {
+      side = max(one.side, next.side)
+      if 20 * one.gap < side { found.push(:too_close(at)) }
+      if one.gap > side { found.push(:too_far_apart(at)) }
+    }
+  }
+
+  found
+}
+
+// Its scale is under seven tenths of the other's. That's multiplied out, so nothing is rounded.
+fn is_dwarfed(one: Measure, other: Measure) -> Bool {
+  10 * one.side * other.model_side < 7 * other.side * one.model_side
+}
