@@ -36,7 +36,7 @@ fn next_turn() -> Turn { turn_for(learner.progress.next(library.all)) }
 fn turn_for(asked: Character) -> Turn {
   record = learner.progress.record(asked.id)
   reminder = learner.progress.reminders.first_where(one => one.id == asked.id)?.part
-  is_model_shown = record.tries() == 0 or learner.shown == asked.id
+  is_model_shown = record.is_new() or learner.shown == asked.id
   Turn { character: asked, reminder, record, is_model_shown }
 }
 

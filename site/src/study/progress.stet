@@ -7,8 +7,8 @@ import ../marking/mark { Mark, mark }
 import ./blame { faulty_parts }
 import ./record { Record, counts_the_try, streak_after }
 import ./reminders { Reminder, is_relative, is_waiting, remind }
-
-const turns_after_a_skip = 25
+import ./word_attempt { WordAttempt }
+import ./word_progress { WordProgress }
 
 pub data Progress {
   turn: Size = 0,
@@ -18,6 +18,7 @@ pub data Progress {
   slips_by_part: Map<Text, Size> = Map(),
   // The strokes that each added character's record is of. Like the record, they outlast a Delete.
   models: Map<Text, Model> = Map(),
+  words: WordProgress = WordProgress {},
 }
 
 pub Progress is Json
@@ -167,9 +168,21 @@ pub fn Progress.add(edit self, attempt: Attempt, library: [Character]) {
   id = attempt.character.id
   @visit(id)
   @records.get_or_insert(id, Record {}).add(attempt.mark, attempt.is_from_memory, @turn)
+  @bring_up_relatives(attempt, library)
+}
 
+// A word takes no turn in Practice, and nothing there stops waiting because of it.
+pub fn Progress.add_word(edit self, attempt: WordAttempt, library: [Character]) {
+  @words.add(attempt)
+  for one in attempt.attempts {
+    @records.get_or_insert(one.character.id, Record {}).add_in_word(one.mark, @turn)
+    @bring_up_relatives(one, library)
+  }
+}
+
+fn Progress.bring_up_relatives(edit self, attempt: Attempt, library: [Character]) {
   // A character that she has met makes a better reminder than a new one, and the stalest is best.
-  choices = library.sorted_by(other => (@record(other.id).tries() == 0, @record(other.id).seen))
+  choices = library.sorted_by(other => (@record(other.id).is_new(), @record(other.id).seen))
   for part in attempt.faulty_parts {
     @slips_by_part.get_or_insert(part, 0) += 1
     remind(edit @reminders, choices, attempt.character, part)
@@ -187,9 +200,7 @@ pub fn Progress.skip(edit self, id: Str) {
   claim @models == old @models
 
   @visit(id)
-  edit record = @records.get_or_insert(id, Record {})
-  record.seen = @turn
-  record.due = @turn + turns_after_a_skip
+  @records.get_or_insert(id, Record {}).skip(@turn)
 }
 
 // Several tries at one character are one turn.
@@ -214,6 +225,5 @@ pub fn Progress.next(self, library: [Character]) -> Character {
 fn Progress.urgency(self, id: Str) -> (Int, Int) {
   if id == @last { return (4, 0) }
   if @reminders.find_where(one => one.id == id) is some(place) { return (0, place) }
-  record = @records.get(id) else return (2, 0)
-  (if record.due <= @turn { 1 } else { 3 }, record.due)
+  @record(id).urgency(@turn)
 }

@@ -1,10 +1,12 @@
-// How one character has gone so far.
+// How one character or word has gone so far.
 import json { Json }
 import ../marking/mark { Mark }
 import ../review/fault { Aspect, Verdict, earns_credit, mistakes_under, verdict }
 
 // A character is learned once it has been written from memory this many times running.
 pub const streak_to_learn = 3
+
+const turns_after_a_skip = 25
 
 pub data Tally { right: Size = 0, wrong: Size = 0 }
 pub Tally is Json
@@ -39,11 +41,16 @@ pub data Record {
   order: Tally = Tally {},
   direction: Tally = Tally {},
   shape: Tally = Tally {},
+  // How many of a character's tries were clean copies within a word.
+  clean_in_words: Size = 0,
 }
 
 pub Record is Json
 
 pub fn Record.tries(self) -> Int { @strokes.judged() }
+
+// Writing a character well in a word doesn't take the place of its introduction.
+pub fn Record.is_new(self) -> Bool { @tries() == @clean_in_words }
 
 pub fn Record.is_learned(self) -> Bool {
   claim result == (@streak >= 3)
@@ -86,10 +93,36 @@ pub fn Record.add(edit self, mark: Mark, is_from_memory: Bool, turn: Size) {
   claim if @is_learned() and not old @is_learned() { is_from_memory }
   claim if @is_learned() { mark.mistakes() == 0 }
 
-  for aspect in Aspect.all { @tally(aspect).count(verdict(mark, aspect)) }
-  if not mark.is_perfect() { @streak = 0 } else if is_from_memory { @streak += 1 }
+  @count(aspect => verdict(mark, aspect))
+  @schedule(mark.is_perfect(), is_from_memory, turn)
+}
+
+// A mistake in a word is like any other. A clean copy there only goes on the tallies.
+pub fn Record.add_in_word(edit self, mark: Mark, turn: Size) {
+  if not mark.is_perfect() { return @add(mark, false, turn) }
+  @count(aspect => verdict(mark, aspect))
+  @clean_in_words += 1
+}
+
+pub fn Record.count(edit self, verdict_on: fn(Aspect) -> Verdict) {
+  for aspect in Aspect.all { @tally(aspect).count(verdict_on(aspect)) }
+}
+
+pub fn Record.schedule(edit self, is_clean: Bool, is_from_memory: Bool, turn: Size) {
+  if not is_clean { @streak = 0 } else if is_from_memory { @streak += 1 }
   @seen = turn
   @due = turn + turns_until_due(if is_from_memory { @streak } else { 0 })
+}
+
+pub fn Record.skip(edit self, turn: Size) {
+  @seen = turn
+  @due = turn + turns_after_a_skip
+}
+
+// The least comes first: what's due, then what has never been asked for, then what's nearest due.
+pub fn Record.urgency(self, turn: Size) -> (Int, Int) {
+  if @is_new() and @due == 0 { return (2, 0) }
+  (if @due <= turn { 1 } else { 3 }, @due)
 }
 
 table turns_until_due(streak: Size) -> Size {

@@ -40,7 +40,7 @@ view Standing() {
     <p class="reminder">"Brought up by a mistake in “{part}”."</p>
   }
   <p class="standing">
-    if @record.tries() == 0 {
+    if @record.is_new() {
       "New. Copy it now, and it will come back to be written from memory."
     } else {
       <Streak record={@record}/>

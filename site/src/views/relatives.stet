@@ -42,5 +42,5 @@ fn is_waiting(character: Character) -> Bool {
 
 // It will be asked for covered, so a picture of it now would give her the answer.
 fn is_coming_from_memory(character: Character) -> Bool {
-  is_waiting(character) and learner.progress.record(character.id).tries() > 0
+  is_waiting(character) and not learner.progress.record(character.id).is_new()
 }
