@@ -29,7 +29,7 @@ pub var was_too_small = false
 
 pub live character = @turn.character
 pub live is_full = @drawing.size >= max_drawn
-pub live can_check = @attempt is none and not @drawing.is_empty()
+live can_check = @attempt is none and not @drawing.is_empty()
 
 fn next_turn() -> Turn { turn_for(learner.progress.next(library.all)) }
 

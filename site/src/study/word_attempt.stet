@@ -7,12 +7,7 @@ import ../words/way { Way }
 import ../words/word { Word }
 import ../words/word_fault { WordFault, measures, word_faults }
 import ./progress { Attempt }
-
-// Ink that's refused isn't a try.
-pub table Refusal | message: Str {
-  too_few_gaps    | "Write every character, with a clear gap between them."
-  too_small       | "That’s too small to mark. Write it larger."
-}
+import ./refusal { Refusal }
 
 // `pieces` and `attempts` have an item for each character, and `own` has the word's own
 // corrections.

@@ -2,8 +2,8 @@
 .margin :global(h2) { margin: 0; font-size: 1.35rem; }
 
 /* It's written on the paper, where a phone has it in view, and she can see and write through it. */
-.too-small { position: absolute; inset: auto 0.5rem 4%; margin: 0; pointer-events: none; }
-.too-small { color: var(--red-pen); font-weight: 600; text-align: center; }
+.refusal { position: absolute; inset: auto 0.5rem 4%; margin: 0; pointer-events: none; }
+.refusal { color: var(--red-pen); font-weight: 600; text-align: center; }
 
 .keys { margin: 0; color: var(--muted-foreground); font-size: 0.8rem; text-align: center; }
 .keys > span { display: inline-flex; gap: 0.35rem; align-items: center; margin-inline: 0.6rem; }
