@@ -7,6 +7,7 @@ import ./screens/layout { Layout, NotFound }
 import ./screens/practice
 import ./screens/progress
 import ./screens/tutor
+import ./screens/words
 import ./study/progress as study
 
 // On any screen, a try is only recorded if its own ink was found to be large enough to mark.

@@ -76,7 +76,7 @@ test "every screen fits a phone, and the first correction is in view" {
   first = tab.bounding_box(css(".corrections li:first-child"))
   expect first.y + first.height <= tab.bounding_box(css("nav")).y
   expect not tab.overflows_horizontally(css("html"))
-  for address in ["/", "/characters", "/characters/森", "/progress", "/tutor"] {
+  for address in ["/", "/words", "/characters", "/characters/森", "/progress", "/tutor"] {
     tab.visit(address)
     expect not tab.overflows_horizontally(css("html"))
   }

@@ -27,6 +27,7 @@ pub view Layout(children: view()) {
       </a>
       <nav aria-label="Screens">
         <a href="/" aria-current={current("")}><Icon name={icons.pen_line}/>"Practice"</a>
+        <a href="/words" aria-current={current("words")}><Icon name={icons.whole_word}/>"Words"</a>
         <a href="/characters" aria-current={current("characters")}>
           <Icon name={icons.layout_grid}/>"Characters"
         </a>

@@ -1,6 +1,7 @@
 // The drill: a prompt, the pad, and the corrections.
 import page
 import ../state/drill
+import ../state/learner
 import ../state/library
 import ../study/progress { Attempt }
 import ../study/refusal { Refusal }
@@ -42,7 +43,17 @@ view Practice() at "/" in Layout {
     on.step={take_step(value)}
   >
     view prompt() {
-      <Prompt key={drill.character.id} is_tracing={edit @is_tracing}/>
+      <Prompt
+        key={drill.character.id}
+        meaning={drill.character.meaning}
+        reading={drill.character.reading}
+        model={[drill.character]}
+        record={learner.progress.record(drill.character.id)}
+        reminder={drill.turn.reminder}
+        is_model_shown={drill.turn.is_model_shown}
+        is_tracing={edit @is_tracing}
+        on.show={drill.show_model()}
+      />
     }
     view sheet() {
       if drill.attempt is some(attempt) {

@@ -2,6 +2,7 @@
 import storage
 import ../characters/character { Character }
 import ../study/progress { Attempt, Progress }
+import ../study/word_attempt { WordAttempt }
 import ./library
 
 live saved = storage.slot("progress", Progress {})
@@ -28,6 +29,13 @@ pub live shown = @saved_shown.value
 pub fn show(id: Str) { @saved_shown.set(id) }
 pub fn cover() { @saved_shown.set("") }
 
+// The same, for the word that's being asked for.
+live saved_shown_word = storage.slot("shown_word", Text())
+pub live shown_word = @saved_shown_word.value
+
+pub fn show_word(id: Str) { @saved_shown_word.set(id) }
+pub fn cover_word() { @saved_shown_word.set("") }
+
 // A try mustn't go on a record of other strokes, and a first one has to say which it's of.
 fn change(make_change: pure fn(edit Progress)) {
   added = library.added
@@ -40,4 +48,10 @@ fn change(make_change: pure fn(edit Progress)) {
 
 pub fn add(attempt: Attempt, characters: [Character]) { change(it => it.add(attempt, characters)) }
 pub fn skip(id: Str) { change(it => it.skip(id)) }
+
+pub fn add_word(attempt: WordAttempt, characters: [Character]) {
+  change(it => it.add_word(attempt, characters))
+}
+
+pub fn skip_word(id: Str) { change(it => it.words.skip(id)) }
 pub fn forget() { @saved.set(Progress {}) }

@@ -3,6 +3,8 @@ import json { Json }
 import storage
 import ../characters/catalog { built_in }
 import ../characters/character { Character }
+import ../words/vocabulary { supplied }
+import ../words/word { Word }
 
 data Added { characters: List<Character> = [] }
 Added is Json
@@ -22,6 +24,7 @@ pub live is_saved = not @saved.has_failed
 
 // A tutor adds a character because it's needed, so it's introduced ahead of the built-in ones.
 pub live all: List<Character> = @added + built_in
+pub live words: List<Word> = supplied
 
 pub fn find(id: Str) -> Character? { @all.first_where(character => character.id == id) }
 

@@ -46,6 +46,14 @@ test "every supplied word is clean when it's set, either way, and in a shaky han
   }
 }
 
+test "the model that she can trace is a clean copy, and large enough for a phone" {
+  for word in supplied {
+    for way in Way.all {
+      expect WordAttempt(word.written(way), word, way, 153, false).is_perfect()
+    }
+  }
+}
+
 test "a missing stroke is listed under its own character" {
   expect told(without(set("川口"), 5), "川口") == ["2: Stroke 3, the horizontal, is missing."]
   expect told(without(set("日本"), 4), "日本")

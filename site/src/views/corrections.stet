@@ -3,19 +3,26 @@ import icons { Icon }
 import ../characters/character { Character }
 import ../marking/ink { Line }
 import ../marking/mark { Mark }
-import ../review/fault { Aspect, faults, verdict }
+import ../review/fault { Aspect, Verdict, faults, verdict }
 import ../review/lookalike { reads_as }
 import ../review/wording { describe }
 import ./glyph { Glyph }
 
 pub view Corrections(mark: Mark, character: Character, drawing: [Line], library: [Character]) {
-  live found = faults(mark)
-  live lookalike = if mark.looks_right() { none } else { reads_as(drawing, character, library) }
+  <Verdicts
+    outcomes={Aspect.all.map(aspect => verdict(mark, aspect))}
+    count={faults(mark).size}
+    is_legible={mark.looks_right()}
+  />
+  <CorrectionList mark={mark} character={character} drawing={drawing} library={library}/>
+}
 
-  <h2>{headline(mark)}</h2>
+// There's an outcome for each heading, and `count` corrections in all.
+pub view Verdicts(outcomes: [Verdict], count: Int, is_legible: Bool) {
+  <h2>{headline(count, is_legible)}</h2>
   <ul class="verdicts" aria-label="Verdicts">
     for aspect in Aspect.all {
-      outcome = verdict(mark, aspect)
+      outcome = outcomes[Int(aspect)]
       <li class="verdict-{outcome.name}">
         match outcome {
           :right => <Icon name={icons.circle_check}/>
@@ -27,10 +34,27 @@ pub view Corrections(mark: Mark, character: Character, drawing: [Line], library:
       </li>
     }
   </ul>
-  if not @found.is_empty() {
-    <ol class="corrections" aria-label="Corrections">
-      for at, fault in @found key at { <li>{describe(fault, character, drawing)}</li> }
-    </ol>
+}
+
+fn headline(count: Int, is_legible: Bool) -> Text {
+  if count == 0 { return "Clean copy. Nothing to correct." }
+  corrections = count.with_noun("correction", "corrections")
+  if is_legible { "Legible, with {corrections}" } else { corrections }
+}
+
+// One character's corrections. In a word, their letters go on from those before.
+pub view CorrectionList(
+  mark: Mark,
+  character: Character,
+  drawing: [Line],
+  library: [Character],
+  letters_used: Int = 0,
+) {
+  live sentences = faults(mark).map(fault => describe(fault, character, drawing))
+  live lookalike = if mark.looks_right() { none } else { reads_as(drawing, character, library) }
+
+  if not @sentences.is_empty() {
+    <Lettered sentences={@sentences} letters_used={letters_used}/>
   }
   if @lookalike is some(other) {
     <p class="lookalike">
@@ -40,8 +64,8 @@ pub view Corrections(mark: Mark, character: Character, drawing: [Line], library:
   }
 }
 
-fn headline(mark: Mark) -> Text {
-  if mark.is_perfect() { return "Clean copy. Nothing to correct." }
-  count = faults(mark).size.with_noun("correction", "corrections")
-  if mark.looks_right() { "Legible, with {count}" } else { count }
+pub view Lettered(sentences: [Text], letters_used: Int) {
+  <ol class="corrections" aria-label="Corrections" start={letters_used + 1}>
+    for at, sentence in sentences key at { <li>{sentence}</li> }
+  </ol>
 }

@@ -44,7 +44,9 @@ pub view Desk(
         <ReviewButtons on.step={on.step(value)}/>
       } else {
         <WritingButtons has_ink={has_ink} on.step={on.step(value)}/>
-        if is_full { <p class="alert warning">"The pad is full. Undo a stroke, or clear it."</p> }
+        if is_full {
+          <p class="alert warning">"The pad is full. Undo a stroke, or clear it."</p>
+        }
       }
       <p class="keys wide-only">
         for command in @commands key command.id {

@@ -23,8 +23,9 @@ pub view Glyph(character: Character, lit: [Size] = []) {
   </svg>
 }
 
-// A character that writes itself, and numbers each stroke as it goes.
-pub view Demonstration(character: Character) {
+// A character that writes itself, and numbers each stroke as it goes. In a word, it waits for the
+// strokes before it.
+pub view Demonstration(character: Character, strokes_before: Int = 0) {
   <svg class="square demonstration" viewBox="0 0 1000 1000" role="img" aria-label="The model">
     <Guides/>
     for at, line in character.strokes key at { <path class="ink faint" d={path_of(line)}/> }
@@ -33,7 +34,7 @@ pub view Demonstration(character: Character) {
         class="ink writing"
         d={path_of(line)}
         pathLength="1"
-        style.animation-delay="{0.3 + F64(at) * seconds_a_stroke}s"
+        style.animation-delay="{0.3 + F64(strokes_before + at) * seconds_a_stroke}s"
       />
     }
     <StrokeNumbers strokes={character.strokes}/>

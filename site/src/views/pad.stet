@@ -7,7 +7,7 @@ import ./glyph { Guides, path_of }
 data Touch { pointer: Int, is_pen: Bool, points: Line }
 
 // `children` is drawn under the ink.
-pub view Pad(strokes: [Line], on.stroke: Line, children: view()) {
+pub view Pad(strokes: [Line], on.stroke: Line, children: view(), has_guides: Bool = true) {
   var touch: Touch? = none
 
   fn begin(event: PointerEvent) {
@@ -52,7 +52,7 @@ pub view Pad(strokes: [Line], on.stroke: Line, children: view()) {
     on.pointerup={finish(event)}
     on.pointercancel={_ = release(event)}
   >
-    <Guides/>
+    if has_guides { <Guides/> }
     children()
     for at, line in strokes key at { <path class="ink drawn" d={path_of(line)}/> }
     if @touch is some(held) { <path class="ink wet" d={path_of(held.points)}/> }

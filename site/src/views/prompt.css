@@ -24,7 +24,15 @@
 
 .covered:hover { background: var(--paper); color: var(--foreground); }
 
+/* A word's model is too long to go beside the question. */
+.word { flex-direction: column; gap: 0.75rem; }
+.word .model { --side: 6.25rem; --number-size: 110px; display: flex; gap: 0.5rem; width: auto; min-height: 0; }
+.word .model > div.paper { display: grid; grid-auto-flow: column; grid-auto-columns: minmax(0, var(--side)); }
+.word .model-tools { flex-direction: column; justify-content: center; }
+.word .covered { grid-auto-flow: column; width: 12rem; height: calc(var(--side) + 2px); aspect-ratio: auto; }
+
 @media (max-width: 62rem) {
+  .word .model { --side: 4.5rem; }
   .prompt { gap: 0.75rem; }
   .question h1 { font-size: 1.9rem; }
   .model { --number-size: 92px; width: 8.75rem; min-height: 11rem; }

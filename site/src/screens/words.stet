@@ -1,0 +1,90 @@
+// The drill for whole words, which are written on one pad with no boxes.
+import page
+import ../state/learner
+import ../state/library
+import ../state/word_drill as drill
+import ../views/desk { Advice, Desk, Step }
+import ../views/glyph { path_of }
+import ../views/pad { Pad }
+import ../views/prompt { Prompt }
+import ../views/word_corrections { WordCorrections }
+import ../words/way { Way }
+import ./layout { Layout }
+
+var is_tracing = false
+
+fn take_step(step: Step) {
+  match step {
+    :undo => drill.undo()
+    :clear => drill.clear()
+    :check => if page.rect(".pad") is some(pad) { drill.check(pad.width) }
+    :next => drill.move_on()
+  }
+}
+
+view Words() at "/words" in Layout {
+  task show_prompt {
+    restart on drill.word.id
+
+    Window.scroll("html", 0, 0)
+  }
+
+  <title>"Words"</title>
+  <Desk
+    is_checked={drill.attempt is not none}
+    has_ink={not drill.drawing.is_empty()}
+    is_full={drill.is_full}
+    refusal={if drill.refusal is some(why) { why.message } else { none }}
+    on.step={take_step(value)}
+  >
+    view prompt() { <Question/> }
+    view sheet() { <div class="fine"><BlankSheet key={drill.word.id}/></div> }
+    view notes() {
+      if drill.attempt is some(attempt) {
+        <WordCorrections attempt={attempt} library={library.all}/>
+      } else {
+        <Advice
+          strokes="None missing and none extra, in each character."
+          order="Finish each character before you begin the next."
+          shape="Keep the characters one size, with a small clear gap between them."
+        />
+      }
+    }
+  </Desk>
+}
+
+view Question() {
+  <div class="question">
+    <Prompt
+      key={drill.word.id}
+      meaning={drill.word.meaning}
+      reading={drill.word.reading}
+      model={drill.word.characters}
+      record={learner.progress.words.record(drill.word.id)}
+      is_model_shown={drill.turn.is_model_shown}
+      is_tracing={edit @is_tracing}
+      on.show={drill.show_model()}
+    />
+    <div class="row">
+      <div class="segmented" role="group" aria-label="Line of writing">
+        for way in Way.all {
+          <button aria-pressed={drill.way == way} on.click={drill.choose_way(way)}>
+            {way.label}
+          </button>
+        }
+      </div>
+    </div>
+  </div>
+}
+
+view BlankSheet() {
+  <Pad strokes={drill.drawing} has_guides={false} on.stroke={drill.add_stroke(value)}>
+    if @is_tracing and drill.turn.is_model_shown {
+      for at, line in drill.word.written(drill.way) key at {
+        <path class="ink faint" d={path_of(line)}/>
+      }
+    } else if drill.drawing.is_empty() {
+      <text class="invitation" x="500" y="930">"Write {drill.way.name} the page"</text>
+    }
+  </Pad>
+}
