@@ -20,6 +20,13 @@ pub fn overlay(drawing: [Line], model: [Line], mark: Mark) -> Overlay {
   Overlay { drawing: shown[..drawing.size], model: shown[drawing.size..] }
 }
 
+// For a character that shares its sheet with others, and so can't be moved.
+pub fn overlay_in_place(drawing: [Line], model: [Line], mark: Mark) -> Overlay {
+  require not drawing.is_empty()
+
+  Overlay { drawing, model: laid_over(drawing, model, mark) }
+}
+
 fn laid_over(drawing: [Line], model: [Line], mark: Mark) -> List<Line> {
   box = bounds(drawing)
   scale = F64(box.extent()) / F64(frame_size)

@@ -5,6 +5,7 @@ import ../state/library
 import ../state/word_drill as drill
 import ../views/desk { Advice, Desk, Step }
 import ../views/glyph { path_of }
+import ../views/marked_word { MarkedWord }
 import ../views/pad { Pad }
 import ../views/prompt { Prompt }
 import ../views/word_corrections { WordCorrections }
@@ -38,7 +39,13 @@ view Words() at "/words" in Layout {
     on.step={take_step(value)}
   >
     view prompt() { <Question/> }
-    view sheet() { <div class="fine"><BlankSheet key={drill.word.id}/></div> }
+    view sheet() {
+      if drill.attempt is some(attempt) {
+        <MarkedWord attempt={attempt}/>
+      } else {
+        <div class="fine"><BlankSheet key={drill.word.id}/></div>
+      }
+    }
     view notes() {
       if drill.attempt is some(attempt) {
         <WordCorrections attempt={attempt} library={library.all}/>

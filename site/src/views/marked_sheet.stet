@@ -13,27 +13,38 @@ const tags_across = 12
 
 pub view MarkedSheet(mark: Mark, model: [Line], drawing: [Line]) {
   live shown = overlay(drawing, model, mark)
-  live found = faults(mark)
-  live wrong = @found.flat_map(fault => drawn_strokes(fault, mark))
 
   <svg class="square marked" viewBox="0 0 1000 1000" role="img" aria-label="Your writing, marked">
     <Guides/>
-    for at, line in @shown.model key at {
-      <path class="ink model" class.missing={mark.missing.has(Size(at))} d={path_of(line)}/>
-    }
-    for at, line in @shown.drawing key at {
-      <path class="ink drawn" class.lit={@wrong.has(Size(at))} d={path_of(line)}/>
-    }
-    for at in mark.backward { <Arrow line={@shown.model[at]}/> }
-    for at, split in mark.apart key at { <CloseUp bridge={@shown.bridge(split, mark)}/> }
-    for at, spot in tag_spots(@found, mark, @shown) key at {
-      <g class="tag" transform="translate({spot.x.round()} {spot.y.round()})">
-        <circle r="29"/>
-        <text>{letter(at)}</text>
-      </g>
-    }
+    <MarkedInk mark={mark} shown={@shown}/>
+    <Tags spots={tag_spots(faults(mark), mark, @shown)}/>
     if mark.is_perfect() { <FlowerCircle/> }
   </svg>
+}
+
+// One character. In a word it's smaller, and is marked with a finer pen.
+pub view MarkedInk(mark: Mark, shown: Overlay, is_fine: Bool = false) {
+  live wrong = faults(mark).flat_map(fault => drawn_strokes(fault, mark))
+
+  <g class.fine={is_fine}>
+    for at, line in shown.model key at {
+      <path class="ink model" class.missing={mark.missing.has(Size(at))} d={path_of(line)}/>
+    }
+    for at, line in shown.drawing key at {
+      <path class="ink drawn" class.lit={@wrong.has(Size(at))} d={path_of(line)}/>
+    }
+    for at in mark.backward { <Arrow line={shown.model[at]} is_fine={is_fine}/> }
+    for at, split in mark.apart key at { <CloseUp bridge={shown.bridge(split, mark)}/> }
+  </g>
+}
+
+pub view Tags(spots: [Vector]) {
+  for at, spot in spots key at {
+    <g class="tag" transform="translate({spot.x.round()} {spot.y.round()})">
+      <circle r="29"/>
+      <text>{letter(at)}</text>
+    </g>
+  }
 }
 
 fn drawn_strokes(fault: Fault, mark: Mark) -> List<Size> {
@@ -47,11 +58,14 @@ fn letter(at: Int) -> Text {
   if at < 26 { last } else { letter(at / 26 - 1) + last }
 }
 
-// A tag goes at the start of a drawn stroke, at the end of a missing one, or beside a gap between
-// parts, unless another is there.
 fn tag_spots(found: [Fault], mark: Mark, shown: Overlay) -> List<Vector> {
+  cleared(found.map(fault => tag_spot(fault, mark, shown) else Vector { x: 60.0, y: 60.0 }))
+}
+
+// Each tag goes where it's wanted, unless another is there.
+pub fn cleared(wanted: [Vector]) -> List<Vector> {
   var spots = List<Vector>()
-  for fault in found { spots.push(clear_spot(tag_spot(fault, mark, shown), spots)) }
+  for spot in wanted { spots.push(clear_spot(spot, spots)) }
   spots
 }
 
@@ -70,7 +84,9 @@ fn clear_spot(wanted: Vector, taken: [Vector]) -> Vector {
   clear.min_by(spot => (spot - start).squared()) else start
 }
 
-fn tag_spot(fault: Fault, mark: Mark, shown: Overlay) -> Vector {
+// A tag goes at the start of a drawn stroke, at the end of a missing one, or beside a gap between
+// parts. It's none for a fault of the whole character.
+pub fn tag_spot(fault: Fault, mark: Mark, shown: Overlay) -> Vector? {
   if drawn_strokes(fault, mark).first() is some(at) {
     return Curve.of_line(shown.drawing[at]).before_start(52.0)
   }
@@ -85,23 +101,29 @@ fn tag_spot(fault: Fault, mark: Mark, shown: Overlay) -> Vector {
       + Vector { x: to.y - from.y, y: from.x - to.x }.with_length(tag_spacing)
   }
 
-  Vector { x: 60.0, y: 60.0 }
+  none
 }
 
 // Runs beside the first stretch of a stroke, the way that the stroke should go.
-view Arrow(line: Line) {
+view Arrow(line: Line, is_fine: Bool) {
   live curve = Curve.of_line(line)
   live angle = (@curve.points[5] - @curve.points[1]).degrees()
 
   <path
     class="arrow"
     transform="translate({@curve.points[1].x.round()} {@curve.points[1].y.round()}) rotate({@angle.round()})"
-    d="M 0 -52 H 130 M 104 -72 L 130 -52 L 104 -32"
+    d={
+      if is_fine {
+        "M 0 -28 H 70 M 56 -39 L 70 -28 L 56 -17"
+      } else {
+        "M 0 -52 H 130 M 104 -72 L 130 -52 L 104 -32"
+      }
+    }
   />
 }
 
 // Two arrows that point at each other, across a gap between parts.
-view CloseUp(bridge: (Vector, Vector)) {
+pub view CloseUp(bridge: (Vector, Vector)) {
   live middle = (bridge.0 + bridge.1) / 2.0
   live across = bridge.1 - bridge.0
   live reach = max(@across.length() / 2.0 - 30.0, 55.0).round()
@@ -114,7 +136,7 @@ view CloseUp(bridge: (Vector, Vector)) {
 }
 
 // A hanamaru: the spiral with petals that a Japanese teacher draws on good work.
-view FlowerCircle() {
+pub view FlowerCircle() {
   <path class="flower writing" transform="translate(868 132)" pathLength="1" d={flower}/>
 }
 
