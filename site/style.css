@@ -98,6 +98,8 @@ h1, h2 { font-family: var(--font-heading); }
   list-style: none;
 }
 
+.tiles.word-tiles { --tile: 7rem; }
+.word-tiles .tile > .paper { padding: 0.6rem 0.4rem; }
 .tiles > li { min-width: 0; margin: 0; }
 
 .tile {

@@ -44,6 +44,12 @@ pub fn go_on(tab: BrowserTab, button: Str) {
   wait(1s)
 }
 
+// On the Words screen.
+pub fn pick(tab: BrowserTab, meaning: Str) {
+  go_on(tab, "Pick a word")
+  go_on(tab, "Write {meaning}")
+}
+
 pub fn is_model_shown(tab: BrowserTab) -> Bool { tab.is_visible(role(:img, "The model")) }
 pub fn standing(tab: BrowserTab) -> Text { tab.texts(css(".standing")).join("") }
 pub fn strokes_on_pad(tab: BrowserTab) -> Int { tab.count(css(".pad .drawn")) }

@@ -101,7 +101,7 @@ pub const built_in: List<Character> = [
   kanji("森", "forest", "mori · SHIN", [
     tree.within(17, 5, 83, 49), left_tree.within(6, 50, 45, 95), tree.within(47, 50, 96, 95),
   ]),
-  katakana("ト", "to", ["38,9 38,92", "39,40 ~58,46 76,59"]),
+  katakana("ト", "to", ["38,9 38,92", "38,40 ~58,46 76,59"]),
   katakana("ル", "ru", ["33,18 33,45 ~32,72 9,87", "56,12 56,85 ~78,76 93,54"]),
   katakana("ツ", "tsu", ["13,24 ~21,34 25,48", "42,16 ~50,26 53,41", "88,19 ~79,75 29,93"]),
   katakana("メ", "me", ["75,10 ~62,66 14,90", "29,34 ~58,50 82,76"]),

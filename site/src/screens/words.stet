@@ -1,4 +1,5 @@
 // The drill for whole words, which are written on one pad with no boxes.
+import icons { Icon }
 import page
 import ../state/learner
 import ../state/library
@@ -9,6 +10,7 @@ import ../views/marked_word { MarkedWord }
 import ../views/pad { Pad }
 import ../views/prompt { Prompt }
 import ../views/word_corrections { WordCorrections }
+import ../views/word_list { WordList }
 import ../words/way { Way }
 import ./layout { Layout }
 
@@ -24,6 +26,16 @@ fn take_step(step: Step) {
 }
 
 view Words() at "/words" in Layout {
+  var is_picking = false
+
+  // The list pictures every word beside its meaning, so opening it is like Show me.
+  task uncover_model {
+    run while @is_picking
+    restart on drill.word.id
+
+    drill.show_model()
+  }
+
   task show_prompt {
     restart on drill.word.id
 
@@ -38,7 +50,7 @@ view Words() at "/words" in Layout {
     refusal={if drill.refusal is some(why) { why.message } else { none }}
     on.step={take_step(value)}
   >
-    view prompt() { <Question/> }
+    view prompt() { <Question on.pick={@is_picking = true}/> }
     view sheet() {
       if drill.attempt is some(attempt) {
         <MarkedWord attempt={attempt}/>
@@ -58,9 +70,18 @@ view Words() at "/words" in Layout {
       }
     }
   </Desk>
+  if @is_picking {
+    <WordList
+      on.pick={
+        drill.practice(value)
+        @is_picking = false
+      }
+      on.close={@is_picking = false}
+    />
+  }
 }
 
-view Question() {
+view Question(on.pick) {
   <div class="question">
     <Prompt
       key={drill.word.id}
@@ -80,6 +101,7 @@ view Question() {
           </button>
         }
       </div>
+      <button class="end" on.click={on.pick()}><Icon name={icons.list}/>"Pick a word"</button>
     </div>
   </div>
 }

@@ -60,3 +60,14 @@ test "the pad takes the word's strokes and ten more" {
   expect strokes_on_pad(tab) == 14
     and tab.is_visible("The pad is full. Undo a stroke, or clear it.")
 }
+
+test "on a phone, Check is in view, and then the first correction" {
+  tab = open_tab("/words")
+  tab.resize(360, 740)
+  bottom = tab.bounding_box(css("nav")).y
+  check = tab.bounding_box("Check")
+  expect check.y + check.height <= bottom
+  hand_in(tab, without(set("トル"), 3))
+  first = tab.bounding_box(css(".corrections li"))
+  expect first.y + first.height <= bottom and not tab.overflows_horizontally(css("html"))
+}

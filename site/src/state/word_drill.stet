@@ -102,3 +102,9 @@ fn begin(next: Turn) {
 }
 
 pub fn begin_next() { begin(next_turn()) }
+
+// She picked this one by sight, so it isn't a test of memory.
+pub fn practice(chosen: Word) {
+  begin(turn_for(chosen))
+  show_model()
+}

@@ -38,3 +38,13 @@
   .model { --number-size: 92px; width: 8.75rem; min-height: 11rem; }
   .model-tools button { padding-inline: 0.2rem; }
 }
+
+/* On a phone the question is kept short, so that Check is in view. */
+@media (max-width: 48rem) {
+  .word { gap: 0.5rem; }
+  .word .question { display: flex; flex-wrap: wrap; gap: 0.25rem 0.75rem; align-items: baseline; }
+  .word .eyebrow { display: none; }
+  .word .question h1 { font-size: 1.6rem; }
+  .word .reading { margin: 0; }
+  .word .standing { width: 100%; }
+}
