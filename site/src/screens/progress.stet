@@ -1,14 +1,18 @@
-// How the four headings have gone, overall and for each character, and which parts give trouble.
+// How the four headings have gone, overall and for each character and word, and which parts give
+// trouble.
 import extra/data_table
 import widgets/dialog
 import ../review/fault { Aspect }
 import ../state/drill
 import ../state/learner
 import ../state/library
-import ../study/report { Row, rows, totals, troubles }
+import ../state/word_drill
+import ../study/record { Record }
+import ../study/report { Row, rows, totals, troubles, word_rows }
 import ../views/glyph { Glyph }
 import ../views/scores { Scores }
 import ../views/streak { Streak }
+import ../views/word_list { Glyphs }
 import ./layout { Layout }
 
 view ProgressScreen() at "/progress" in Layout {
@@ -22,7 +26,7 @@ view ProgressScreen() at "/progress" in Layout {
         <h1>"Progress"</h1>
         <p>"{@written.size} of {library.all.size} characters written, and {@learned} learned."</p>
       </hgroup>
-      if learner.progress.turn > 0 {
+      if learner.progress.turn > 0 or learner.progress.words.turn > 0 {
         <button on.click={await start_over()}>"Start over"</button>
       }
     </header>
@@ -38,14 +42,17 @@ view ProgressScreen() at "/progress" in Layout {
       <Troubles/>
       <section>
         <h2>"By character"</h2>
-        <div class="paper ledger"><RecordTable written={@written}/></div>
+        <RecordTable written={@written} heading="Character" label="Your record for each character">
+          view name(row) { <RowLink row={row}/> }
+        </RecordTable>
       </section>
     }
+    <WordRecords/>
   </main>
 }
 
 fn start_over() {
-  detail = "Your marks will be forgotten. Characters that a tutor added will stay."
+  detail = "Your marks will be forgotten. Characters and words that a tutor added will stay."
   if await dialog.confirm(
     "Start over?",
     detail: detail,
@@ -54,6 +61,7 @@ fn start_over() {
   ) {
     learner.forget()
     drill.begin_next()
+    word_drill.begin_next()
   }
 }
 
@@ -81,30 +89,55 @@ view Troubles() {
   }
 }
 
-view RecordTable(written: List<Row>) {
+view WordRecords() {
+  live written = word_rows(learner.progress, library.words)
+  live learned = library.words.count(word => learner.progress.words.record(word.id).is_learned())
+
+  if not @written.is_empty() {
+    <section class="words">
+      <h2>"By word"</h2>
+      <p class="muted">
+        "{@written.size} of {library.words.size} words written, and {@learned} learned."
+      </p>
+      <RecordTable written={@written} heading="Word" label="Your record for each word">
+        view name(row) {
+          <span class="row-name">
+            if library.find_word(row.id) is some(word) { <Glyphs characters={word.characters}/> }
+            {row.meaning}
+          </span>
+        }
+      </RecordTable>
+    </section>
+  }
+}
+
+// `name` draws a row's first cell, which is under `heading`.
+view RecordTable(written: List<Row>, heading: Str, label: Str, name: view(Row)) {
   live columns = [
-    data_table.column("meaning", "Character"),
+    data_table.column("meaning", heading),
     data_table.column("streak", "From memory"),
     data_table.column("tries", "Tries", numeric: true),
   ] + Aspect.all.map(aspect => data_table.column(aspect.name, aspect.label, numeric: true))
   live table = data_table.table(written, row => row.id, @columns, default_sort: "-tries")
 
-  <data_table.Table table={@table} label="Your record for each character">
-    view cell(row, field) {
-      text = @table.cell_text(row, field)
-      match field {
-        "meaning" => <RowLink row={row}/>
-        "streak" => <Streak record={learner.progress.record(row.id)}/>
-        "tries" => "{text}"
-        else => if text.is_empty() {
-          "–"
-        } else {
-          <span class.weak={text != "100"}>"{text}%"</span>
+  <div class="paper ledger">
+    <data_table.Table table={@table} label={label}>
+      view cell(row, field) {
+        text = @table.cell_text(row, field)
+        match field {
+          "meaning" => name(row)
+          "streak" => <Streak record={Record { streak: row.streak }}/>
+          "tries" => "{text}"
+          else => if text.is_empty() {
+            "–"
+          } else {
+            <span class.weak={text != "100"}>"{text}%"</span>
+          }
         }
       }
-    }
-  </data_table.Table>
-  <data_table.Footer table={@table}/>
+    </data_table.Table>
+    <data_table.Footer table={@table}/>
+  </div>
 }
 
 view RowLink(row: Row) {

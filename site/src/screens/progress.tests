@@ -3,7 +3,7 @@ import test_tabs { BrowserTab, css, open_blank_tab, open_tab }
 import ../marking/hand { model_of, without }
 import ../study/progress { Progress }
 import ../study/record { Record, Tally }
-import ../writing { hand_in, prompt }
+import ../writing { hand_in, prompt, standing }
 
 with test_tabs
 
@@ -86,4 +86,24 @@ test "a damaged record doesn't stop the drill" {
   tab.store(:local, "progress", `{"turn": -4`)
   tab.visit("/")
   expect prompt(tab) == "tree"
+}
+
+test "words have a table of their own, and Start over forgets them too" {
+  var saved = Progress {}
+  saved.words.turn = 3
+  saved.words.records["日本"] = Record { streak: 3, strokes: tally(4, 0), shape: tally(1, 3) }
+  saved.words.records["トル"] = Record { streak: 1, strokes: tally(1, 1), order: tally(2, 0) }
+  saved.words.records["ツメ"] = Record { due: 30 }
+  saved.words.records["gone"] = Record { streak: 5, strokes: tally(5, 0) }
+  tab = open_blank_tab()
+  tab.store(:local, "progress", json.encode(saved))
+  tab.visit("/progress")
+  expect tab.is_visible("2 of 24 words written, and 1 learned.")
+  expect tab.texts(css(".words tbody tr")) == ["Japan 4 100% – – 25%", "delete 2 50% 100% – –"]
+  expect tab.count(css(".words .done")) == 4 and tab.count(css(".words .glyphs svg")) == 4
+  tab.click("Start over")
+  tab.click("Forget my marks")
+  expect tab.count(css(".words")) == 0
+  tab.click("Words")
+  expect prompt(tab) == "delete" and standing(tab).starts_with("New.")
 }

@@ -27,6 +27,7 @@ pub live all: List<Character> = @added + built_in
 pub live words: List<Word> = supplied
 
 pub fn find(id: Str) -> Character? { @all.first_where(character => character.id == id) }
+pub fn find_word(id: Str) -> Word? { @words.first_where(word => word.id == id) }
 
 // Returns false if the browser wouldn't keep them.
 pub fn save(characters: [Character]) -> Bool {

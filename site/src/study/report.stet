@@ -1,8 +1,9 @@
-// Adds up the learner's progress. Only characters that are still in the library count.
+// Adds up the learner's progress. Only characters and words that are still in the library count.
 import fields
 import ../characters/character { Character }
 import ../characters/families { Family, families }
 import ../review/fault { Aspect }
+import ../words/word { Word }
 import ./progress { Progress }
 import ./record { Record }
 
@@ -46,14 +47,21 @@ pub Row is fields.Fields
 
 // A row for each character that has been written.
 pub fn rows(progress: Progress, library: [Character]) -> List<Row> {
-  all = library.map(character => row(character, progress.record(character.id)))
+  all = library.map(
+    character => row(character.id, character.meaning, progress.record(character.id))
+  )
   all.filter(one => one.tries > 0)
 }
 
-fn row(character: Character, record: Record) -> Row {
+pub fn word_rows(progress: Progress, words: [Word]) -> List<Row> {
+  all = words.map(word => row(word.id, word.meaning, progress.words.record(word.id)))
+  all.filter(one => one.tries > 0)
+}
+
+fn row(id: Str, meaning: Str, record: Record) -> Row {
   Row {
-    id: character.id,
-    meaning: character.meaning,
+    id,
+    meaning,
     streak: record.streak,
     tries: record.tries(),
     strokes: record.strokes.percent(),
