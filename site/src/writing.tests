@@ -50,6 +50,15 @@ pub fn pick(tab: BrowserTab, meaning: Str) {
   go_on(tab, "Write {meaning}")
 }
 
+pub fn skip_to(tab: BrowserTab, meaning: Str) {
+  for _ in 0..70 {
+    if prompt(tab) == meaning { return }
+    tab.click("Skip")
+  }
+
+  panic("it was never asked for")
+}
+
 pub fn is_model_shown(tab: BrowserTab) -> Bool { tab.is_visible(role(:img, "The model")) }
 pub fn standing(tab: BrowserTab) -> Text { tab.texts(css(".standing")).join("") }
 pub fn strokes_on_pad(tab: BrowserTab) -> Int { tab.count(css(".pad .drawn")) }

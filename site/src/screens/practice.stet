@@ -83,7 +83,9 @@ view Notes(attempt: Attempt) {
     drawing={drill.drawing}
     library={library.all}
   />
-  for part in attempt.faulty_parts { <Relatives character={attempt.character} part={part}/> }
+  for part in attempt.faulty_parts {
+    <Relatives character={attempt.character} part={part} on.pick={drill.practice(value)}/>
+  }
 }
 
 view BlankSheet() {

@@ -1,14 +1,18 @@
 // The drill for whole words, which are written on one pad with no boxes.
 import icons { Icon }
 import page
+import router
+import ../state/drill
 import ../state/learner
 import ../state/library
-import ../state/word_drill as drill
+import ../state/word_drill
+import ../study/word_attempt { WordAttempt }
 import ../views/desk { Advice, Desk, Step }
 import ../views/glyph { path_of }
 import ../views/marked_word { MarkedWord }
 import ../views/pad { Pad }
 import ../views/prompt { Prompt }
+import ../views/relatives { Relatives }
 import ../views/word_corrections { WordCorrections }
 import ../views/word_list { WordList }
 import ../words/way { Way }
@@ -18,10 +22,10 @@ var is_tracing = false
 
 fn take_step(step: Step) {
   match step {
-    :undo => drill.undo()
-    :clear => drill.clear()
-    :check => if page.rect(".pad") is some(pad) { drill.check(pad.width) }
-    :next => drill.move_on()
+    :undo => word_drill.undo()
+    :clear => word_drill.clear()
+    :check => if page.rect(".pad") is some(pad) { word_drill.check(pad.width) }
+    :next => word_drill.move_on()
   }
 }
 
@@ -31,36 +35,36 @@ view Words() at "/words" in Layout {
   // The list pictures every word beside its meaning, so opening it is like Show me.
   task uncover_model {
     run while @is_picking
-    restart on drill.word.id
+    restart on word_drill.word.id
 
-    drill.show_model()
+    word_drill.show_model()
   }
 
   task show_prompt {
-    restart on drill.word.id
+    restart on word_drill.word.id
 
     Window.scroll("html", 0, 0)
   }
 
   <title>"Words"</title>
   <Desk
-    is_checked={drill.attempt is not none}
-    has_ink={not drill.drawing.is_empty()}
-    is_full={drill.is_full}
-    refusal={if drill.refusal is some(why) { why.message } else { none }}
+    is_checked={word_drill.attempt is not none}
+    has_ink={not word_drill.drawing.is_empty()}
+    is_full={word_drill.is_full}
+    refusal={if word_drill.refusal is some(why) { why.message } else { none }}
     on.step={take_step(value)}
   >
     view prompt() { <Question on.pick={@is_picking = true}/> }
     view sheet() {
-      if drill.attempt is some(attempt) {
+      if word_drill.attempt is some(attempt) {
         <MarkedWord attempt={attempt}/>
       } else {
-        <div class="fine"><BlankSheet key={drill.word.id}/></div>
+        <div class="fine"><BlankSheet key={word_drill.word.id}/></div>
       }
     }
     view notes() {
-      if drill.attempt is some(attempt) {
-        <WordCorrections attempt={attempt} library={library.all}/>
+      if word_drill.attempt is some(attempt) {
+        <Notes attempt={attempt}/>
       } else {
         <Advice
           strokes="None missing and none extra, in each character."
@@ -73,7 +77,7 @@ view Words() at "/words" in Layout {
   if @is_picking {
     <WordList
       on.pick={
-        drill.practice(value)
+        word_drill.practice(value)
         @is_picking = false
       }
       on.close={@is_picking = false}
@@ -84,19 +88,19 @@ view Words() at "/words" in Layout {
 view Question(on.pick) {
   <div class="question">
     <Prompt
-      key={drill.word.id}
-      meaning={drill.word.meaning}
-      reading={drill.word.reading}
-      model={drill.word.characters}
-      record={learner.progress.words.record(drill.word.id)}
-      is_model_shown={drill.turn.is_model_shown}
+      key={word_drill.word.id}
+      meaning={word_drill.word.meaning}
+      reading={word_drill.word.reading}
+      model={word_drill.word.characters}
+      record={learner.progress.words.record(word_drill.word.id)}
+      is_model_shown={word_drill.turn.is_model_shown}
       is_tracing={edit @is_tracing}
-      on.show={drill.show_model()}
+      on.show={word_drill.show_model()}
     />
     <div class="row">
       <div class="segmented" role="group" aria-label="Line of writing">
         for way in Way.all {
-          <button aria-pressed={drill.way == way} on.click={drill.choose_way(way)}>
+          <button aria-pressed={word_drill.way == way} on.click={word_drill.choose_way(way)}>
             {way.label}
           </button>
         }
@@ -106,14 +110,30 @@ view Question(on.pick) {
   </div>
 }
 
+view Notes(attempt: WordAttempt) {
+  <WordCorrections attempt={attempt} library={library.all}/>
+  for at, one in attempt.attempts key at {
+    for part in one.faulty_parts {
+      <Relatives
+        character={one.character}
+        part={part}
+        on.pick={
+          drill.practice(value)
+          router.push("/")
+        }
+      />
+    }
+  }
+}
+
 view BlankSheet() {
-  <Pad strokes={drill.drawing} has_guides={false} on.stroke={drill.add_stroke(value)}>
-    if @is_tracing and drill.turn.is_model_shown {
-      for at, line in drill.word.written(drill.way) key at {
+  <Pad strokes={word_drill.drawing} has_guides={false} on.stroke={word_drill.add_stroke(value)}>
+    if @is_tracing and word_drill.turn.is_model_shown {
+      for at, line in word_drill.word.written(word_drill.way) key at {
         <path class="ink faint" d={path_of(line)}/>
       }
-    } else if drill.drawing.is_empty() {
-      <text class="invitation" x="500" y="930">"Write {drill.way.name} the page"</text>
+    } else if word_drill.drawing.is_empty() {
+      <text class="invitation" x="500" y="930">"Write {word_drill.way.name} the page"</text>
     }
   </Pad>
 }

@@ -4,7 +4,7 @@ import ../marking/hand { shifted, strokes }
 import ../marking/ink { Line, Point }
 import ../tutor/handout { read_handout, write_handout }
 import ../tutoring { open_file, tutors }
-import ../writing { go_on, hand_in, is_model_shown, prompt, standing, write }
+import ../writing { go_on, hand_in, is_model_shown, prompt, skip_to, standing, write }
 
 with test_tabs
 
@@ -17,15 +17,6 @@ const corrected: List<Line> = [swapped[0], swapped[2], swapped[1], swapped[3]]
 
 fn king(drawing: [Line]) -> Character {
   Character { ..tutors(1, "king"), strokes: drawing, parts: [] }
-}
-
-fn skip_to(tab: BrowserTab, meaning: Str) {
-  for _ in 0..60 {
-    if prompt(tab) == meaning { return }
-    tab.click("Skip")
-  }
-
-  panic("it was never asked for")
 }
 
 // Copies it, and writes it three times from memory.

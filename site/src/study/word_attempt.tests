@@ -1,6 +1,8 @@
 import random
+import ../marking/finger { Finger }
 import ../marking/hand { handwritten, model_of, shifted, strokes, without }
 import ../marking/ink { Point, bounds }
+import ../marking/pointer { least_size_on, pad_point, steadied, tremor_on }
 import ../review/wording
 import ../words/setting { in_squares, in_turn, set, set_pieces, sized, word_named }
 import ../words/vocabulary { supplied }
@@ -42,6 +44,20 @@ test "every supplied word is clean when it's set, either way, and in a shaky han
       shaky = in_squares(word.characters.map(one => shaky_in_square(one.strokes, seed)), way)
       expect (word.id, told(set(word.id, way), word.id, way)) == (word.id, [])
       expect (word.id, told(in_turn(shaky), word.id, way)) == (word.id, [])
+    }
+  }
+}
+
+test "every supplied word is clean through a phone's whole pixels, with a finger that rests" {
+  for seed, word in supplied {
+    for way in Way.all {
+      drawing: List<Line> = Finger { size: 328, rest: 20 }.reports(set(word.id, way), seed)
+        .map(pixels => {
+          steadied(pixels.map(at => pad_point(at.x, at.y, 328.0, 328.0)), tremor_on(328.0))
+        })
+
+      found = WordAttempt(drawing, word, way, least_size_on(328.0), true)
+      expect (word.id, way, found.correction_count()) == (word.id, way, 0)
     }
   }
 }

@@ -1,13 +1,12 @@
 // The other characters that have a part in which a mistake was just made.
 import icons { Icon }
 import ../characters/character { Character }
-import ../state/drill
 import ../state/learner
 import ../state/library
 import ../study/reminders { relatives }
 import ./glyph { Glyph }
 
-pub view Relatives(character: Character, part: Str) {
+pub view Relatives(character: Character, part: Str, on.pick: Character) {
   live others = relatives(library.all, character, part).sorted_by(other => not is_waiting(other))
 
   if not @others.is_empty() {
@@ -19,7 +18,7 @@ pub view Relatives(character: Character, part: Str) {
             <button
               class="plain tile"
               aria-label="Practice {other.meaning}"
-              on.click={drill.practice(other)}
+              on.click={on.pick(other)}
             >
               if is_coming_from_memory(other) {
                 <span class="paper cover"><Icon name={icons.eye_off}/></span>
