@@ -4,6 +4,7 @@ import ./characters/character { Character }
 import ./marking/hand { named }
 import ./marking/ink { Line }
 import ./tutor/handout { write_handout }
+import ./words/word { SavedWord }
 import ./writing { write }
 
 pub fn add(tab: BrowserTab, meaning: Str, drawing: [Line]) {
@@ -19,14 +20,23 @@ pub fn tutors(number: Int, meaning: Str) -> Character {
   Character { ..named("休"), id: "00000000-0000-4000-8000-00000000000{number}", meaning }
 }
 
-pub fn with_added(characters: [Character]) -> BrowserTab {
+pub fn tutors_word(number: Int, meaning: Str, characters: [Text]) -> SavedWord {
+  SavedWord {
+    id: "00000000-0000-4000-8000-00000000010{number}",
+    meaning,
+    reading: "yomi",
+    characters,
+  }
+}
+
+pub fn with_added(characters: [Character], words: [SavedWord] = []) -> BrowserTab {
   tab = open_blank_tab()
-  tab.store(:local, "characters", write_handout(characters))
+  tab.store(:local, "characters", write_handout(characters, words))
   tab.visit("/tutor")
   tab
 }
 
-pub fn open_file(tab: BrowserTab, characters: [Character]) {
-  tab.add_file("handout.json", "application/json", write_handout(characters))
+pub fn open_file(tab: BrowserTab, characters: [Character], words: [SavedWord] = []) {
+  tab.add_file("handout.json", "application/json", write_handout(characters, words))
   tab.type(css("input[type=file]"), "handout.json")
 }

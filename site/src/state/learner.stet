@@ -8,13 +8,17 @@ import ./library
 live saved = storage.slot("progress", Progress {})
 
 // It never has a record of strokes that have since changed, even before that has been saved.
-pub live progress = @saved.value.following(library.added)
+pub live progress = {
+  var followed = @saved.value.following(library.added)
+  followed.words.follow(library.added_words)
+  followed
+}
 
 // This hears of a change to the strokes whoever made it. One that the browser wouldn't keep is
 // undone by a reload, so it mustn't cost her the record.
 task follow_library {
   run while library.is_saved
-  restart on library.added
+  restart on library.added, library.added_words
 
   if @progress != @saved.value {
     change(_ => {})
@@ -38,11 +42,13 @@ pub fn cover_word() { @saved_shown_word.set("") }
 
 // A try mustn't go on a record of other strokes, and a first one has to say which it's of.
 fn change(make_change: pure fn(edit Progress)) {
-  added = library.added
+  (added, words) = (library.added, library.added_words)
   @saved.change(it => {
     it.follow(added)
+    it.words.follow(words)
     make_change(edit it)
     it.follow(added)
+    it.words.follow(words)
   })
 }
 

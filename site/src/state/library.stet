@@ -1,12 +1,13 @@
-// The characters that can be asked for: those that a tutor has added, and the built-in ones.
+// The characters and words that can be asked for: those that a tutor has added, and the built-in
+// ones.
 import json { Json }
 import storage
 import ../characters/catalog { built_in }
 import ../characters/character { Character }
 import ../words/vocabulary { supplied }
-import ../words/word { Word }
+import ../words/word { SavedWord, Word, spelled_out }
 
-data Added { characters: List<Character> = [] }
+data Added { characters: List<Character> = [], words: List<SavedWord> = [] }
 Added is Json
 
 // A character that's already there keeps its place.
@@ -17,6 +18,13 @@ fn Added.put(edit self, character: Character) {
   }
 }
 
+fn Added.put_word(edit self, word: SavedWord) {
+  match @words.find_where(other => other.id == word.id) {
+    some(at) => @words[at] = word
+    none => @words.push(word)
+  }
+}
+
 live saved = storage.slot("characters", Added {})
 
 pub live added = @saved.value.characters
@@ -24,14 +32,21 @@ pub live is_saved = not @saved.has_failed
 
 // A tutor adds a character because it's needed, so it's introduced ahead of the built-in ones.
 pub live all: List<Character> = @added + built_in
-pub live words: List<Word> = supplied
+
+// The same goes for words.
+pub live added_words = spelled_out(@saved.value.words, @all)
+pub live words: List<Word> = @added_words + supplied
 
 pub fn find(id: Str) -> Character? { @all.first_where(character => character.id == id) }
 pub fn find_word(id: Str) -> Word? { @words.first_where(word => word.id == id) }
 
 // Returns false if the browser wouldn't keep them.
-pub fn save(characters: [Character]) -> Bool {
-  @saved.change(it => for character in characters { it.put(character) })
+pub fn save(characters: [Character], new_words: [SavedWord] = []) -> Bool {
+  @saved.change(it => {
+    for character in characters { it.put(character) }
+    for word in new_words { it.put_word(word) }
+  })
+
   @is_saved
 }
 

@@ -45,6 +45,14 @@ task follow_other_tabs {
   @turn.is_model_shown = true
 }
 
+// A tutor may change or delete the word while it's being asked for, even from another tab.
+task follow_library {
+  restart on library.words
+
+  latest = library.find_word(@word.id) else return begin_next()
+  if latest != @word { practice(latest) }
+}
+
 pub fn choose_way(chosen: Way) {
   @saved_way.set(chosen)
   @refusal = none

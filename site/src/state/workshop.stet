@@ -67,6 +67,16 @@ pub fn save() {
 pub action delete(character: Character) {
   overlap if running
 
+  users = library.added_words.filter(word => word.characters.any(one => one.id == character.id))
+  if not users.is_empty() {
+    names = users.map(word => "“{word.meaning}”").join(", ")
+    noun = if users.size == 1 { "word" } else { "words" }
+    return toasts.show(
+      "“{character.meaning}” can’t be deleted. It’s in the {noun} {names}.",
+      kind: :error,
+    )
+  }
+
   if @draft.id == character.id and not @has_unsaved_work { begin(Draft("")) }
   library.remove(character.id)
   if not await toasts.show_with_button("Deleted “{character.meaning}”.", "Undo") { return }

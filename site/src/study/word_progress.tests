@@ -1,4 +1,5 @@
 import ../characters/catalog { built_in }
+import ../characters/character { Character }
 import ../marking/hand { model_of, named, shifted, without }
 import ../marking/ink { Line }
 import ../words/setting { in_turn, set, set_pieces, word_named }
@@ -95,4 +96,36 @@ test "a character that's in a word twice gets two tries, and either mistake ends
   write(edit progress, "ママ", without(set("ママ"), each(1, 3)))
   expect progress.record("マ").strokes == Tally { right: 4, wrong: 1 }
   expect progress.record("マ").streak == 0 and progress.words.record("ママ").tries() == 1
+}
+
+type Change = nothing | meaning | characters_meaning | swapped | longer | twin | redrawn
+
+fn changed(word: Word, change: Change) -> Word {
+  [first, second] = word.characters else panic("it has two characters")
+  characters: List<Character> = match change {
+    :nothing => return word
+    :meaning => return Word { ..word, meaning: "other", reading: "other" }
+    :characters_meaning => [first, Character { ..second, meaning: "other", parts: [] }]
+    :swapped => [second, first]
+    :longer => [first, second, second]
+    :twin => [first, Character { ..second, id: "other" }]
+    :redrawn => [first, Character { ..second, strokes: second.strokes.reversed() }]
+  }
+
+  Word { ..word, characters }
+}
+
+test "a word starts over just when its characters or their strokes change, deleted or not" {
+  for change in Change.all {
+    for is_deleted_first in [false, true] {
+      var progress = Progress {}
+      write(edit progress, "日本", set("日本"))
+      progress.words.follow([word_named("日本")])
+      if is_deleted_first { progress.words.follow([]) }
+      before = copy progress.words
+      progress.words.follow([changed(word_named("日本"), change)])
+      is_kept = change is :nothing | :meaning | :characters_meaning
+      expect progress.words == if is_kept { before } else { WordProgress { turn: 1 } }
+    }
+  }
 }

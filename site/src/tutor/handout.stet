@@ -2,12 +2,15 @@
 import json { Json }
 import uuid
 import ../characters/character { Character }
+import ../words/word { SavedWord }
 import ./draft { Draft, prompt_key }
 
-data Handout { characters: List<Character> }
+data Handout { characters: List<Character>, words: List<SavedWord> = [] }
 Handout is Json
 
-pub fn write_handout(characters: [Character]) -> Text { json.encode(Handout { characters }) }
+pub fn write_handout(characters: [Character], words: [SavedWord] = []) -> Text {
+  json.encode(Handout { characters, words })
+}
 
 pub data Contents { accepted: List<Character> = [], refused: Size = 0 }
 
