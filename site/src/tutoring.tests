@@ -1,5 +1,5 @@
 // Steps on the Tutor screen that the page tests share.
-import test_tabs { BrowserTab, css, open_blank_tab }
+import test_tabs { BrowserTab, css, open_blank_tab, role }
 import ./characters/character { Character }
 import ./marking/hand { named }
 import ./marking/ink { Line }
@@ -15,6 +15,20 @@ pub fn add(tab: BrowserTab, meaning: Str, drawing: [Line]) {
 }
 
 pub fn added(tab: BrowserTab) -> List<Text> { tab.texts(css(".added .caption")) }
+
+pub fn pick_character(tab: BrowserTab, meaning: Str) {
+  tab.type("Add a character to the word", meaning)
+  tab.click(role(:option, meaning))
+}
+
+pub fn add_word(tab: BrowserTab, meaning: Str, characters: [Str]) {
+  for character in characters { pick_character(tab, character) }
+  tab.type("Word’s meaning", meaning)
+  tab.type("Word’s reading", "yomi")
+  tab.click("Save word")
+}
+
+pub fn added_words(tab: BrowserTab) -> List<Text> { tab.texts(css(".added-words .caption")) }
 
 pub fn tutors(number: Int, meaning: Str) -> Character {
   Character { ..named("休"), id: "00000000-0000-4000-8000-00000000000{number}", meaning }

@@ -1,4 +1,4 @@
-// Where a tutor adds characters by drawing them.
+// Where a tutor adds characters by drawing them, and words by picking their characters.
 import icons { Icon }
 import ../characters/character { max_strokes }
 import ../state/library
@@ -7,6 +7,7 @@ import ../views/glyph { Glyph, StrokeNumbers, path_of }
 import ../views/handout_buttons { HandoutButtons }
 import ../views/pad { Pad }
 import ../views/part_editor { PartEditor }
+import ../views/word_editor { WordEditor }
 import ./layout { Layout }
 
 view Tutor() at "/tutor" in Layout {
@@ -59,6 +60,7 @@ view Tutor() at "/tutor" in Layout {
       </div>
     </form>
     <AddedCharacters/>
+    <WordEditor/>
   </main>
 }
 

@@ -53,3 +53,7 @@ pub fn save(characters: [Character], new_words: [SavedWord] = []) -> Bool {
 pub fn remove(id: Str) {
   @saved.change(it => it.characters.retain(other => other.id != id))
 }
+
+pub fn remove_word(id: Str) {
+  @saved.change(it => it.words.retain(other => other.id != id))
+}
