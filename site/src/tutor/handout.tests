@@ -1,6 +1,9 @@
 import ../characters/catalog { built_in }
 import ../characters/character { Part }
 import ../marking/hand { named }
+import ../tutoring { tutors_word }
+import ../words/vocabulary { supplied }
+import ../words/word { spelled_out }
 
 fn tutors(number: Int, meaning: Str) -> Character {
   draft = Draft.of(Character {
@@ -71,4 +74,41 @@ test "a file is taken in whole if that leaves no clash, and never leaves one" (
 
 fn after_saving(incoming: [Character], library: [Character]) -> List<Character> {
   library.filter(own => not incoming.any(other => other.id == own.id)) + incoming
+}
+
+test "a word is taken in if its characters are here or in the file, and is otherwise counted" {
+  (nap, pause, clash) = (tutors(1, "nap"), tutors(2, "pause"), tutors(3, "rest"))
+  good = [tutors_word(1, "siesta", ["日", nap.id]), tutors_word(2, "lull", [pause.id, nap.id])]
+  bad = [
+    tutors_word(3, "lacking", ["日", tutors(4, "absent").id]),
+    tutors_word(4, "of one that's left out", ["日", clash.id]),
+    tutors_word(5, " ", ["日", "本"]),
+    tutors_word(6, "Siesta", ["日", "本"]),
+    tutors_word(1, "the same id", ["日", "本"]),
+    SavedWord { ..tutors_word(7, "Japan", ["本", "日"]), reading: "nihon" },
+    SavedWord { ..tutors_word(8, "a supplied id", ["本", "日"]), id: "日本" },
+  ]
+
+  expect read_handout(
+    write_handout([nap, clash], words: good[..] + bad),
+    built_in + [pause],
+    words: supplied,
+  ) == Contents { accepted: [nap], refused: 1, accepted_words: good, refused_words: 7 }
+}
+
+test "a word keeps its prompt if its replacement lacks a character" {
+  own = spelled_out([tutors_word(1, "siesta", ["日", "休"])], built_in)
+  filed = [tutors_word(1, "doze", ["日", "gone"]), tutors_word(2, "siesta", ["休", "日"])]
+  expect read_handout(write_handout([], words: filed), built_in, words: own)
+    == Contents { refused_words: 2 }
+}
+
+test "a file from before there were words opens, and one with too short or long a word doesn't" {
+  nap = tutors(1, "nap")
+  expect read_handout(`{"characters":` + json.encode([nap]) + "}", [])
+    == Contents { accepted: [nap] }
+  text = write_handout([], words: [tutors_word(1, "siesta", ["a", "b"])])
+  for ids in [`["a"]`, `["a","b","a","b","a"]`] {
+    expect read_handout(text.replace(`["a","b"]`, ids), []) is none
+  }
 }

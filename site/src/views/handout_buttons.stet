@@ -1,13 +1,13 @@
-// Downloads the added characters as a file, and opens such a file.
+// Downloads the added characters and words as a file, and opens such a file.
 import browser
 import icons { Icon }
 import uploads
 import widgets/dialog
 import widgets/toasts
-import ../characters/character { Character }
 import ../state/learner
 import ../state/library
-import ../tutor/handout { read_handout, write_handout }
+import ../tutor/handout { Contents, read_handout, write_handout }
+import ../words/word { Word, spelled_out }
 
 // A browser keeps about this much for a page, so a larger file can't be a handout.
 const largest_file = 5_000_000
@@ -25,7 +25,10 @@ task open_chosen {
 
 pub view HandoutButtons() {
   <div class="row">
-    <button disabled={library.added.is_empty()} on.click={download()}>
+    <button
+      disabled={library.added.is_empty() and library.added_words.is_empty()}
+      on.click={download()}
+    >
       <Icon name={icons.download}/>"Download for a learner"
     </button>
     <uploads.FileButton accept=".json" on.files={@chosen.extend(value)}>
@@ -35,45 +38,85 @@ pub view HandoutButtons() {
 }
 
 fn download() {
-  Files.download(File([write_handout(library.added)], "kanji-handout.json"))
+  text = write_handout(library.added, words: library.added_words.map(word => word.saved()))
+  Files.download(File([text], "kanji-handout.json"))
 }
 
 action open(file: File) {
   queue if running
 
   text = if Files.size(file) <= largest_file { await Files.read_text(file) } else { none }
-  contents = read_handout(text else "", library.all)
+  contents = read_handout(text else "", library.all, words: library.words)
     else return toasts.show("That isn’t a file of characters from this page.", kind: :error)
 
-  if not await may_replace(contents.accepted) or not library.save(contents.accepted) { return }
-  summary = "Took in {contents.accepted.size.with_noun("character", "characters")}."
-  if contents.refused == 0 { return toasts.show(summary, kind: :success) }
-  toasts.show(
-    "{summary} Left out {contents.refused} as incomplete or already here.",
-    kind: :warning,
-  )
+  if not await may_replace(contents) { return }
+  if not library.save(contents.accepted, new_words: contents.accepted_words) { return }
+  var summary = "Took in {counted(contents.accepted.size, contents.accepted_words.size)}."
+  if contents.refused + contents.refused_words == 0 { return toasts.show(summary, kind: :success) }
+  if contents.refused > 0 {
+    summary.add(" Left out {contents.refused} as incomplete or already here.")
+  }
+
+  if contents.refused_words > 0 {
+    words = contents.refused_words.with_noun("word", "words")
+    summary.add(" Left out {words} as lacking a character, incomplete or already here.")
+  }
+
+  toasts.show(summary, kind: :warning)
 }
 
 // Nothing says which copy is the newer, so that's left to whoever opens the file.
-fn may_replace(incoming: [Character]) -> Bool {
+fn may_replace(contents: Contents) -> Bool {
+  incoming = contents.accepted
   changed = library.added.filter(own => incoming.any(other => other.id == own.id and other != own))
-  if changed.is_empty() { return true }
-  var detail = "The file has a different version of {names(changed)}."
+  changed_words = library.added_words.filter(own => {
+    contents.accepted_words.any(other => other.id == own.id and other != own.saved())
+  })
+
+  if changed.is_empty() and changed_words.is_empty() { return true }
+  meanings = changed.map(one => one.meaning) + changed_words.map(one => one.meaning)
+  var detail = "The file has a different version of {names(meanings)}."
   starting_over = changed.filter(own => {
     learner.progress.record(own.id).tries() > 0
       and incoming.any(other => other.id == own.id and other.strokes != own.strokes)
   })
 
   if not starting_over.is_empty() {
-    detail.add(" Since the strokes differ, {names(starting_over)} would start over.")
+    detail.add(
+      " Since the strokes differ, {names(starting_over.map(one => one.meaning))} would start over."
+    )
+  }
+
+  respelled = words_starting_over(contents).map(word => word.meaning)
+  if not respelled.is_empty() {
+    detail.add(" Since the characters differ, {names(respelled)} would start over.")
   }
 
   await dialog.confirm(
-    "Replace {changed.size.with_noun("character", "characters")}?",
+    "Replace {counted(changed.size, changed_words.size)}?",
     detail: detail,
     accept: "Replace",
     is_destructive: true,
   )
 }
 
-fn names(characters: [Character]) -> Text { characters.map(one => "“{one.meaning}”").join(", ") }
+// A word needn't be in the file for one of its characters to be.
+fn words_starting_over(contents: Contents) -> List<Word> {
+  written = library.added_words.filter(own => learner.progress.words.record(own.id).tries() > 0)
+  latest = written.map(
+    own => contents.accepted_words.first_where(other => other.id == own.id) else own.saved()
+  )
+  spellings = Map.of(
+    spelled_out(latest, library.all[..] + contents.accepted[..]),
+    word => (word.id, word.spelling()),
+  )
+  written.filter(own => spellings.get(own.id) != own.spelling())
+}
+
+fn counted(characters: Size, words: Size) -> Text {
+  (first, second) =
+    (characters.with_noun("character", "characters"), words.with_noun("word", "words"))
+  if words == 0 { first } else if characters == 0 { second } else { "{first} and {second}" }
+}
+
+fn names(meanings: [Text]) -> Text { meanings.map(meaning => "“{meaning}”").join(", ") }

@@ -30,7 +30,8 @@ pub fn Word.saved(self) -> SavedWord {
   }
 }
 
-// Looks up the words' characters, and leaves out any word that lacks one.
+// Looks up the words' characters, and leaves out any word that lacks one. If two characters have
+// the same id, the later one is used.
 pub fn spelled_out(words: [SavedWord], library: [Character]) -> List<Word> {
   var places = Map<Text, Size>()
   for at, character in library { places[character.id] = at }
