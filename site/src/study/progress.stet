@@ -173,14 +173,98 @@ pub fn Progress.add(edit self, attempt: Attempt, library: [Character]) {
 
 // A word takes no turn in Practice, and nothing there stops waiting because of it.
 pub fn Progress.add_word(edit self, attempt: WordAttempt, library: [Character]) {
+  // Writing a word never makes a character learned, or brings it any nearer to that.
+  claim every id: Text { @record(id).streak <= old @record(id).streak }
+
+  claim every id: Text {
+    is_after_word(old @record(id), @record(id), id, attempt.attempts, @turn)
+  }
+
+  // A faulty part's relatives are left waiting, and nothing else joins or leaves the queue.
+  claim every one in attempt.attempts { has_brought_up(@reminders, one, library) }
+  claim every waiting in old @reminders { @reminders.has(waiting) }
+  claim every waiting in @reminders {
+    (old @reminders).has(waiting)
+      or any one in attempt.attempts { is_due_to(waiting, one, library) }
+  }
+
+  // So the word's own corrections count against no part.
+  claim if attempt.attempts.all(one => one.faulty_parts.is_empty()) {
+    @slips_by_part == old @slips_by_part
+  }
+
+  claim @turn == old @turn and @last == old @last and @models == old @models
+
   @words.add(attempt)
-  for one in attempt.attempts {
+  for at, one in attempt.attempts {
+    invariant every id: Text {
+      is_after_word(old @record(id), @record(id), id, attempt.attempts[..at], @turn)
+    }
+
+    invariant every done in attempt.attempts[..at] { has_brought_up(@reminders, done, library) }
+    invariant every waiting in @reminders {
+      (old @reminders).has(waiting)
+        or any done in attempt.attempts { is_due_to(waiting, done, library) }
+    }
+
+    invariant if attempt.attempts.all(done => done.faulty_parts.is_empty()) {
+      @slips_by_part == old @slips_by_part
+    }
+
     @records.get_or_insert(one.character.id, Record {}).add_in_word(one.mark, @turn)
     @bring_up_relatives(one, library)
   }
 }
 
+// Each time that the character `id` is in the word is one try of it. A mistake in any of those ends
+// its streak, and otherwise it keeps that and its place.
+spec fn is_after_word(
+  before: Record,
+  after: Record,
+  id: Str,
+  attempts: [Attempt],
+  turn: Int,
+) -> Bool {
+  after.tries() == before.tries() + attempts.count(one => one.character.id == id)
+    and if attempts.any(one => one.character.id == id and one.mark.mistakes() > 0) {
+      after.streak == 0 and after.due == turn + 3
+    } else {
+      after.streak == before.streak
+        and after.due == before.due
+        and after.is_new() == before.is_new()
+    }
+}
+
+spec fn has_brought_up(queue: [Reminder], attempt: Attempt, library: [Character]) -> Bool {
+  every part in attempt.faulty_parts {
+    if library.any(other => is_relative(other, attempt.character, part)) {
+      any other in library {
+        is_relative(other, attempt.character, part) and is_waiting(queue, other.id)
+      }
+    }
+  }
+}
+
+spec fn is_due_to(waiting: Reminder, attempt: Attempt, library: [Character]) -> Bool {
+  attempt.faulty_parts.has(waiting.part) and any other in library {
+    other.id == waiting.id and is_relative(other, attempt.character, waiting.part)
+  }
+}
+
 fn Progress.bring_up_relatives(edit self, attempt: Attempt, library: [Character]) {
+  claim has_brought_up(@reminders, attempt, library)
+  claim every waiting in old @reminders { @reminders.has(waiting) }
+  claim every waiting in @reminders {
+    (old @reminders).has(waiting) or is_due_to(waiting, attempt, library)
+  }
+
+  claim if attempt.faulty_parts.is_empty() { @slips_by_part == old @slips_by_part }
+  claim identical(self, Progress {
+    ..old self,
+    reminders: @reminders,
+    slips_by_part: @slips_by_part,
+  })
+
   // A character that she has met makes a better reminder than a new one, and the stalest is best.
   choices = library.sorted_by(other => (@record(other.id).is_new(), @record(other.id).seen))
   for part in attempt.faulty_parts {

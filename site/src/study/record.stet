@@ -99,6 +99,13 @@ pub fn Record.add(edit self, mark: Mark, is_from_memory: Bool, turn: Size) {
 
 // A mistake in a word is like any other. A clean copy there only goes on the tallies.
 pub fn Record.add_in_word(edit self, mark: Mark, turn: Size) {
+  claim counts_the_try(old self, self, mark)
+  claim if mark.mistakes() == 0 {
+    (@streak, @seen, @due, @is_new()) == old (@streak, @seen, @due, @is_new())
+  } else {
+    @streak == 0 and @due == turn + 3
+  }
+
   if not mark.is_perfect() { return @add(mark, false, turn) }
   @count(aspect => verdict(mark, aspect))
   @clean_in_words += 1

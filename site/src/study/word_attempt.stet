@@ -1,7 +1,7 @@
 // All that Check works out from a written word.
 import ../marking/ink { Line }
 import ../marking/pointer { is_too_small }
-import ../review/fault { Aspect, Verdict, faults, verdict }
+import ../review/fault { Aspect, Verdict, faults, mistakes_under, verdict }
 import ../words/division { Division, divide }
 import ../words/way { Way }
 import ../words/word { Word }
@@ -28,6 +28,27 @@ pub fn WordAttempt.new(
   least_size: Int,
   is_from_memory: Bool,
 ) -> WordAttempt fails Refusal {
+  claim if succeeds {
+    result.word == word and result.is_from_memory == is_from_memory
+  }
+
+  // Every stroke belongs to exactly one character, which is marked as if it had been written alone.
+  claim if succeeds {
+    result.pieces.size == word.characters.size
+      and result.attempts.size == word.characters.size
+      and (every line in drawing {
+        any at, piece in result.pieces {
+          piece.has(line) and every other in 0..result.pieces.size {
+            other == at or not result.pieces[other].has(line)
+          }
+        }
+      })
+      and every at, piece in result.pieces {
+        piece == drawing.filter(line => piece.has(line))
+          and identical(result.attempts[at], Attempt(piece, word.characters[at], is_from_memory))
+      }
+  }
+
   Division { pieces, owners } =
     divide(drawing, word.stroke_counts(), way) else fail Refusal.too_few_gaps
   var attempts = List<Attempt>()
@@ -45,6 +66,8 @@ pub fn WordAttempt.correction_count(self) -> Int {
 }
 
 pub fn WordAttempt.is_perfect(self) -> Bool {
+  claim result == (@own.is_empty() and every one in @attempts { one.mark.mistakes() == 0 })
+
   @own.is_empty() and @attempts.all(attempt => attempt.mark.is_perfect())
 }
 
@@ -56,6 +79,10 @@ pub fn WordAttempt.looks_right(self) -> Bool {
 
 // A heading is wrong for the word if it is for any character. It's unjudged if it is for them all.
 pub fn WordAttempt.verdict(self, aspect: Aspect) -> Verdict {
+  claim (result == :wrong)
+    == ((any fault in @own { fault.aspect() == aspect })
+      or any one in @attempts { mistakes_under(one.mark, aspect) > 0 })
+
   outcomes = @attempts.map(attempt => verdict(attempt.mark, aspect))
   if outcomes.has(:wrong) or @own.any(fault => fault.aspect() == aspect) { return :wrong }
   if outcomes.has(:right) { :right } else { :unjudged }

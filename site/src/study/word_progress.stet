@@ -22,8 +22,35 @@ fn WordProgress.is_of_other_spelling(self, word: Word) -> Bool {
 
 // Starts each of a tutor's words over if its characters or their strokes have changed.
 pub fn WordProgress.follow(edit self, added: [Word]) {
+  // Just the records of other spellings go, and they go whole.
+  claim every id: Text {
+    if any one in added { one.id == id and (old self).is_of_other_spelling(one) } {
+      @records.get(id) is none
+    } else {
+      @records.get(id) == (old @records).get(id)
+    }
+  }
+
+  // Each record that's left says which spelling it's of, and a deleted word's still does.
+  claim every one in added {
+    if @records.has(one.id) {
+      any same in added {
+        same.id == one.id and @spellings.get(one.id) == same.spelling()
+      }
+    }
+  }
+
+  claim every id: Text {
+    (any one in added { one.id == id }) or @spellings.get(id) == (old @spellings).get(id)
+  }
+
   changed = added.filter(word => @is_of_other_spelling(word))
-  for word in changed {
+  for at, word in changed {
+    invariant every id: Text {
+      @records.get(id)
+        == if changed[..at].any(one => one.id == id) { none } else { (old @records).get(id) }
+    }
+
     @records.swap_remove(word.id)
     @spellings.swap_remove(word.id)
     if @last == word.id { @last = "" }
@@ -35,6 +62,15 @@ pub fn WordProgress.follow(edit self, added: [Word]) {
 }
 
 pub fn WordProgress.add(edit self, attempt: WordAttempt) {
+  spec id = attempt.word.id
+
+  // Any correction ends the streak, and only memory lengthens it.
+  claim @record(id).streak
+    == if attempt.is_perfect() { old @record(id).streak + Int(attempt.is_from_memory) } else { 0 }
+  claim every other: Text {
+    other == id or @records.get(other) == (old @records).get(other)
+  }
+
   @visit(attempt.word.id)
   edit record = @records.get_or_insert(attempt.word.id, Record {})
   record.count(aspect => attempt.verdict(aspect))
@@ -54,6 +90,8 @@ fn WordProgress.visit(edit self, id: Str) {
 
 pub fn WordProgress.next(self, words: [Word]) -> Word {
   require not words.is_empty()
+  claim words.has(result)
+  claim if words.any(other => other.id != @last) { result.id != @last }
 
   words.min_by(word => (word.id == @last, @record(word.id).urgency(@turn)))
     else panic("there are no words")

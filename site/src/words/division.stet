@@ -1,20 +1,60 @@
 // Cuts a word's ink at its clear gaps, into one piece for each character.
 import ../marking/ink { Line }
-import ./way { Way }
+import ./way { Way, less_ink_has_more_gap, ranked_adds_up, ranks_are_in_range }
 
 // Each piece has its strokes in the order that they were drawn. `owners` says which piece each
 // stroke of the drawing went to.
 pub data Division { pieces: List<List<Line>>, owners: List<Int> }
 
+// Every stroke is in exactly one piece, its owner's, and a piece has nothing else.
+pub spec fn Division.is_of(self, drawing: [Line]) -> Bool {
+  @owners.size == drawing.size
+    and (every at, line in drawing {
+      0 <= @owners[at] < @pieces.size
+        and every place, piece in @pieces { piece.has(line) == (place == @owners[at]) }
+    })
+    and every piece in @pieces {
+      not piece.is_empty() and piece == drawing.filter(line => piece.has(line))
+    }
+}
+
+pub spec fn have_clear_gaps(pieces: [List<Line>], way: Way) -> Bool {
+  every at in 1..pieces.size {
+    not pieces[at - 1].is_empty()
+      and not pieces[at].is_empty()
+      and way.gap(pieces[at - 1], pieces[at]) > 0
+  }
+}
+
 // `wanted` is how many strokes each character has. It's none if there are too few clear gaps.
 pub fn divide(drawing: [Line], wanted: [Size], way: Way) -> Division? {
   require wanted.size >= 2
+  claim if result is some(found) { found.pieces.size == wanted.size and found.is_of(drawing) }
+  claim if result is some(found) { have_clear_gaps(found.pieces, way) }
 
-  edges = try best_cut(gap_widths(drawing, way), wanted)
-  Division {
-    pieces: List.filled_by(wanted.size, at => way.ranked(drawing, edges[at], edges[at + 1])),
-    owners: way.ranks(drawing).map(rank => owner(rank, edges)),
+  cut_at(try best_cut(gap_widths(drawing, way), wanted), drawing, way)
+}
+
+fn cut_at(edges: [Int], drawing: [Line], way: Way) -> Division {
+  proved require edges.size >= 3, is_cut(edges, gap_widths(drawing, way))
+  claim result.pieces.size == edges.size - 1 and result.is_of(drawing)
+  claim have_clear_gaps(result.pieces, way)
+
+  pieces = List.filled_by(edges.size - 1, at => way.ranked(drawing, edges[at], edges[at + 1]))
+  proof ranks_are_in_range(drawing, way)
+  prove every at in 0..edges.size { way.ranked(drawing, 0, edges[at]).size == edges[at] }
+  prove every at in 0..pieces.size { not pieces[at].is_empty() } by {
+    ranked_adds_up(drawing, edges[at], edges[at + 1], way)
   }
+
+  prove every at in 1..pieces.size { way.gap(pieces[at - 1], pieces[at]) > 0 } by {
+    (before, beyond) =
+      (way.ranked(drawing, 0, edges[at]), way.ranked(drawing, edges[at], drawing.size))
+    less_ink_has_more_gap(before, beyond, pieces[at - 1], pieces[at], way)
+  }
+
+  prove every at in 0..pieces.size { pieces[at] == drawing.filter(line => pieces[at].has(line)) }
+  Division { pieces, owners: way.ranks(drawing).map(rank => owner(rank, edges)) }
 }
 
 fn owner(rank: Int, edges: [Int]) -> Int {
@@ -37,20 +77,54 @@ fn gap_after(count: Int, drawing: [Line], way: Way) -> Int {
 // A cut is given by its edges: how many strokes come before each piece, and then how many there
 // are.
 fn best_cut(widths: [Int], wanted: [Size]) -> List<Int>? {
-  gaps = List.filled_by(widths.size, count => count).filter(count => widths[count] > 0)
-  cuts = choices(gaps, wanted.size - 1).map(chosen => [0] + chosen + [widths.size])
+  proved require wanted.size >= 2
+  claim if result is some(edges) { edges.size == wanted.size + 1 and is_cut(edges, widths) }
+
+  cuts = all_cuts(widths.map(width => width > 0), wanted.size)
   cuts.min_by(edges => (miscount(edges, wanted), -total_width(edges, widths)))
 }
 
-// Every way to choose `count` of the gaps, the earliest first. A word needs at most three.
-fn choices(gaps: [Int], count: Int) -> List<List<Int>> {
-  if count <= 0 { return [[]] }
-  var found = List<List<Int>>()
-  for at, gap in gaps {
-    found.append(choices(gaps[at + 1..], count - 1).map(rest => [gap] + rest))
+spec fn is_cut(edges: [Int], widths: [Int]) -> Bool {
+  is_rising(edges)
+    and edges[edges.size - 1] == widths.size
+    and every at in 1..edges.size - 1 { 0 < edges[at] < widths.size and widths[edges[at]] > 0 }
+}
+
+spec fn is_rising(edges: [Int]) -> Bool {
+  edges.size >= 1 and edges[0] == 0 and every j in 0..edges.size {
+    every i in 0..j { edges[i] < edges[j] }
+  }
+}
+
+// Every cut into this many pieces, the earliest first. A word needs at most three gaps.
+fn all_cuts(is_gap: [Bool], pieces: Size) -> List<List<Int>> {
+  proved require pieces >= 2
+  claim every edges in result {
+    edges.size == pieces + 1
+      and is_rising(edges)
+      and edges[pieces] == is_gap.size
+      and every at in 1..pieces { 0 < edges[at] < is_gap.size and is_gap[edges[at]] }
   }
 
-  found
+  var cuts: List<List<Int>> = [[0]]
+  for done in 1..pieces {
+    invariant every edges in cuts {
+      edges.size == done
+        and is_rising(edges)
+        and every at in 1..done { 0 < edges[at] < is_gap.size and is_gap[edges[at]] }
+    }
+
+    var longer = List<List<Int>>()
+    for edges in cuts {
+      for edge in edges[done - 1] + 1..is_gap.size {
+        if is_gap[edge] { longer.push(edges + [edge]) }
+      }
+    }
+
+    cuts = longer
+  }
+
+  cuts.map(edges => edges + [is_gap.size])
 }
 
 // The strokes too many or too few, summed over the pieces.

@@ -30,13 +30,45 @@ fn rank(start: Int, starts: [Int]) -> Int { starts.count(other => other < start)
 
 // A stroke's rank is how many others begin before it along the line. That doesn't depend on when
 // it was drawn, or on the drawing's size or place.
+pub spec fn Way.rank_in(self, line: Line, drawing: [Line]) -> Int {
+  drawing.count(other => @start_of(other) < @start_of(line))
+}
+
 pub fn Way.ranks(self, drawing: [Line]) -> List<Int> {
+  claim result == drawing.map(line => @rank_in(line, drawing))
+
   starts = drawing.map(line => @start_of(line))
   starts.map(start => rank(start, starts))
 }
 
 // The strokes whose ranks are in `from..to`, in the order that they were drawn.
 pub fn Way.ranked(self, drawing: [Line], from: Int, to: Int) -> List<Line> {
+  claim result == drawing.filter(line => from <= @rank_in(line, drawing) < to)
+
   starts = drawing.map(line => @start_of(line))
   drawing.filter(line => from <= rank(@start_of(line), starts) < to)
+}
+
+pub proof fn ranks_are_in_range(drawing: [Line], way: Way) {
+  claim every line in drawing { 0 <= way.rank_in(line, drawing) < drawing.size }
+}
+
+pub proof fn ranked_adds_up(drawing: [Line], from: Int, to: Int, way: Way) {
+  require 0 <= from <= to
+  claim way.ranked(drawing, 0, to).size
+    == way.ranked(drawing, 0, from).size + way.ranked(drawing, from, to).size
+}
+
+// Leaving ink out on either side never narrows a gap.
+pub proof fn less_ink_has_more_gap(
+  before: [Line],
+  beyond: [Line],
+  some_before: [Line],
+  some_beyond: [Line],
+  way: Way,
+) {
+  require not some_before.is_empty(), not some_beyond.is_empty()
+  require every line in some_before { before.has(line) }
+  require every line in some_beyond { beyond.has(line) }
+  claim way.gap(some_before, some_beyond) >= way.gap(before, beyond)
 }

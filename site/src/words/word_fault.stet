@@ -34,13 +34,58 @@ pub fn measures(
 
 // `owners` says which character each stroke belongs to, in the order that they were drawn.
 pub fn word_faults(owners: [Int], sizes: [Measure]) -> List<WordFault> {
+  claim result.all_distinct(fault => fault)
+  claim result.has(:out_of_turn) == any later in 0..owners.size {
+    any at in 0..later { owners[at] > owners[later] }
+  }
+
+  claim every fault: WordFault {
+    fault == :out_of_turn or result.has(fault) == is_shown_by(sizes, fault)
+  }
+
   order: List<WordFault> = if owners.is_sorted() { [] } else { [:out_of_turn] }
   order + shape_faults(sizes)
 }
 
+// The ticket's rules for shape. Each ignores a character that has missing or extra strokes.
+spec fn is_shown_by(sizes: [Measure], fault: WordFault) -> Bool {
+  match fault {
+    :out_of_turn => false
+    :too_close(at) => are_whole(sizes, at, at + 1)
+      and (20 * sizes[at].gap < sizes[at].side or 20 * sizes[at].gap < sizes[at + 1].side)
+    :too_far_apart(at) => are_whole(sizes, at, at + 1)
+      and sizes[at].gap > sizes[at].side
+      and sizes[at].gap > sizes[at + 1].side
+    :too_small(at) => any other in 0..sizes.size {
+      are_whole(sizes, at, other)
+        and 10 * sizes[at].side * sizes[other].model_side
+          < 7 * sizes[other].side * sizes[at].model_side
+    }
+  }
+}
+
+spec fn place_of(fault: WordFault) -> Int {
+  match fault {
+    :out_of_turn => 0
+    :too_close(at) | :too_far_apart(at) | :too_small(at) => at
+  }
+}
+
+spec fn are_whole(sizes: [Measure], at: Int, other: Int) -> Bool {
+  0 <= at < sizes.size and 0 <= other < sizes.size and sizes[at].is_whole and sizes[other].is_whole
+}
+
 fn shape_faults(sizes: [Measure]) -> List<WordFault> {
+  claim result.all_distinct(fault => fault)
+  claim every fault: WordFault { result.has(fault) == is_shown_by(sizes, fault) }
+
   var found = List<WordFault>()
   for at, one in sizes {
+    invariant found.all_distinct(fault => fault)
+    invariant every fault: WordFault {
+      found.has(fault) == (is_shown_by(sizes, fault) and place_of(fault) < at)
+    }
+
     if not one.is_whole { continue }
     if sizes.any(other => other.is_whole and is_dwarfed(one, other)) { found.push(:too_small(at)) }
     if sizes.get(at + 1) is some(next) and next.is_whole {
