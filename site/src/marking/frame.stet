@@ -69,14 +69,14 @@ pub proof fn zoom_is_lost(before: [Line], after: [Line], zoom: Zoom) {
   }
 }
 
-spec fn carries_box(zoom: Zoom, from: Bounds, to: Bounds) -> Bool {
+pub spec fn carries_box(zoom: Zoom, from: Bounds, to: Bounds) -> Bool {
   zoom.down * to.left == zoom.up * from.left + zoom.dx
     and zoom.down * to.right == zoom.up * from.right + zoom.dx
     and zoom.down * to.top == zoom.up * from.top + zoom.dy
     and zoom.down * to.bottom == zoom.up * from.bottom + zoom.dy
 }
 
-proof fn box_follows(before: [Line], after: [Line], zoom: Zoom, from: Bounds, to: Bounds) {
+pub proof fn box_follows(before: [Line], after: [Line], zoom: Zoom, from: Bounds, to: Bounds) {
   require is_zoomed(before, after, zoom), ink.is_tight(from, before), ink.is_tight(to, after)
   claim carries_box(zoom, from, to)
 }

@@ -28,6 +28,8 @@ pub fn WordAttempt.new(
   least_size: Int,
   is_from_memory: Bool,
 ) -> WordAttempt fails Refusal {
+  claim never panics
+  claim terminates
   claim if succeeds {
     result.word == word and result.is_from_memory == is_from_memory
   }

@@ -1,5 +1,6 @@
 // Measures ink along the line of writing, which runs across the page or down it.
 import json { Json }
+import ../marking/frame { Zoom, box_follows, is_zoomed }
 import ../marking/ink { Bounds, Line, bounds }
 
 pub table Way | label: Str {
@@ -71,4 +72,113 @@ pub proof fn less_ink_has_more_gap(
   require every line in some_before { before.has(line) }
   require every line in some_beyond { beyond.has(line) }
   claim way.gap(some_before, some_beyond) >= way.gap(before, beyond)
+}
+
+pub proof fn order_changes_no_box(drawing: [Line], shuffled: [Line]) {
+  require is_permutation(drawing, shuffled), not drawing.is_empty()
+  claim bounds(drawing) == bounds(shuffled)
+}
+
+pub proof fn order_changes_no_rank(
+  drawing: [Line],
+  shuffled: [Line],
+  from: Int,
+  to: Int,
+  way: Way,
+) {
+  require is_permutation(drawing, shuffled)
+  claim is_permutation(way.ranked(drawing, from, to), way.ranked(shuffled, from, to))
+
+  prove every line: Line { way.rank_in(line, drawing) == way.rank_in(line, shuffled) }
+
+  permutation_filter(drawing, shuffled, line => from <= way.rank_in(line, drawing) < to)
+}
+
+pub proof fn zoom_changes_no_rank(before: [Line], after: [Line], zoom: Zoom, way: Way) {
+  require is_zoomed(before, after, zoom)
+  claim every at in 0..before.size {
+    way.rank_in(before[at], before) == way.rank_in(after[at], after)
+  }
+
+  prove every at in 0..before.size {
+    zoom.down * way.start_of(after[at])
+      == zoom.up * way.start_of(before[at]) + if way == :across { zoom.dx } else { zoom.dy }
+  } by {
+    box_follows([before[at]], [after[at]], zoom, bounds([before[at]]), bounds([after[at]]))
+  }
+
+  prove every at in 0..before.size {
+    every other in 0..before.size {
+      (way.start_of(before[other]) < way.start_of(before[at]))
+        == (way.start_of(after[other]) < way.start_of(after[at]))
+    }
+  }
+
+  prove every at in 0..before.size {
+    way.rank_in(before[at], before) == way.rank_in(after[at], after)
+  } by {
+    (start, new_start) = (way.start_of(before[at]), way.start_of(after[at]))
+    like_picks_stay_zoomed(
+      before,
+      after,
+      zoom,
+      other => way.start_of(other) < start,
+      other => way.start_of(other) < new_start,
+    )
+  }
+}
+
+proof fn like_picks_stay_zoomed(
+  before: [Line],
+  after: [Line],
+  zoom: Zoom,
+  picks_before: fn(Line) -> Bool,
+  picks_after: fn(Line) -> Bool,
+) {
+  require is_zoomed(before, after, zoom)
+  require every at in 0..before.size { picks_before(before[at]) == picks_after(after[at]) }
+  claim is_zoomed(before.filter(picks_before), after.filter(picks_after), zoom)
+
+  if before.is_empty() { return }
+  last = before.size - 1
+  like_picks_stay_zoomed(before[..last], after[..last], zoom, picks_before, picks_after)
+}
+
+pub proof fn ranked_stays_zoomed(
+  before: [Line],
+  after: [Line],
+  zoom: Zoom,
+  from: Int,
+  to: Int,
+  way: Way,
+) {
+  require is_zoomed(before, after, zoom)
+  claim is_zoomed(way.ranked(before, from, to), way.ranked(after, from, to), zoom)
+
+  zoom_changes_no_rank(before, after, zoom, way)
+  like_picks_stay_zoomed(
+    before,
+    after,
+    zoom,
+    line => from <= way.rank_in(line, before) < to,
+    line => from <= way.rank_in(line, after) < to,
+  )
+}
+
+pub proof fn gap_follows(
+  first: [Line],
+  second: [Line],
+  new_first: [Line],
+  new_second: [Line],
+  zoom: Zoom,
+  way: Way,
+) {
+  require is_zoomed(first, new_first, zoom),
+    is_zoomed(second, new_second, zoom),
+    not first.is_empty(),
+    not second.is_empty()
+  claim zoom.down * way.gap(new_first, new_second) == zoom.up * way.gap(first, second)
+
+  box_follows(first, new_first, zoom, bounds(first), bounds(new_first))
+  box_follows(second, new_second, zoom, bounds(second), bounds(new_second))
 }
