@@ -35,7 +35,7 @@ pub fn Attempt.new(drawing: [Line], character: Character, is_from_memory: Bool) 
   claim never panics
   claim terminates
   claim result.character == character and result.is_from_memory == is_from_memory
-  claim identical(result.mark, mark(drawing, character))
+  claim mark(drawing, character) returns _ and identical(result.mark, mark(drawing, character))
   claim result.faulty_parts == faulty_parts(result.mark, character, framed(drawing))
 
   found = mark(drawing, character)

@@ -1,12 +1,20 @@
 // All that Check works out from a written word.
+import ../characters/character { Character }
+import ../marking/frame { Zoom, is_zoomed }
 import ../marking/ink { Line }
+import ../marking/mark { Mark, mark, order_counts_only_as_order }
 import ../marking/pointer { is_too_small }
-import ../review/fault { Aspect, Verdict, faults, mistakes_under, verdict }
-import ../words/division { Division, divide }
-import ../words/way { Way }
+import ../review/fault {
+  Aspect, Verdict, faults, mistakes_under, out_of_order_is_only_that, verdict,
+}
+import ../words/division { Division, divide, order_never_moves_the_cut, zoom_never_moves_the_cut }
+import ../words/way { Way, order_changes_no_box }
 import ../words/word { Word }
-import ../words/word_fault { WordFault, measures, word_faults }
-import ./progress { Attempt }
+import ../words/word_fault {
+  WordFault, are_found_by, measures, order_changes_no_measure, word_faults,
+  zoom_changes_no_word_fault,
+}
+import ./progress { Attempt, size_and_place_are_never_recorded }
 import ./refusal { Refusal }
 
 // `pieces` and `attempts` have an item for each character, and `own` has the word's own
@@ -47,8 +55,22 @@ pub fn WordAttempt.new(
       })
       and every at, piece in result.pieces {
         piece == drawing.filter(line => piece.has(line))
-          and identical(result.attempts[at], Attempt(piece, word.characters[at], is_from_memory))
+          and is_marked_alone(result.attempts[at], piece, word.characters[at], is_from_memory)
       }
+  }
+
+  // It's refused for too few gaps, or else for a small piece, and for nothing else.
+  claim divide(drawing, word.stroke_counts(), way) returns _
+    and succeeds
+      == (divide(drawing, word.stroke_counts(), way) is some(found)
+        and not found.pieces.any(piece => is_too_small(piece, least_size)))
+  claim if succeeds and divide(drawing, word.stroke_counts(), way) is some(found) {
+    result.pieces == found.pieces
+      and are_found_by(
+        result.own,
+        found.owners,
+        measures(found.pieces, word.characters, result.marks(), way),
+      )
   }
 
   Division { pieces, owners } =
@@ -62,6 +84,20 @@ pub fn WordAttempt.new(
   sizes = measures(pieces, word.characters, attempts.map(attempt => attempt.mark), way)
   WordAttempt { word, way, pieces, attempts, own: word_faults(owners, sizes), is_from_memory }
 }
+
+spec fn is_marked_alone(
+  attempt: Attempt,
+  piece: [Line],
+  character: Character,
+  is_from_memory: Bool,
+) -> Bool {
+  Attempt(piece, character, is_from_memory) returns _
+    and identical(attempt, Attempt(piece, character, is_from_memory))
+    and mark(piece, character) returns _
+    and identical(attempt.mark, mark(piece, character))
+}
+
+spec fn WordAttempt.marks(self) -> [Mark] { @attempts.map(attempt => attempt.mark) }
 
 pub fn WordAttempt.correction_count(self) -> Int {
   @own.size + @attempts.sum(attempt => faults(attempt.mark).size)
@@ -88,4 +124,95 @@ pub fn WordAttempt.verdict(self, aspect: Aspect) -> Verdict {
   outcomes = @attempts.map(attempt => verdict(attempt.mark, aspect))
   if outcomes.has(:wrong) or @own.any(fault => fault.aspect() == aspect) { return :wrong }
   if outcomes.has(:right) { :right } else { :unjudged }
+}
+
+// A correct word that's drawn out of order is still marked, and only for order.
+pub proof fn a_word_out_of_order_is_only_that(
+  correct: [Line],
+  shuffled: [Line],
+  word: Word,
+  way: Way,
+  least_size: Int,
+  is_from_memory: Bool,
+) {
+  require is_permutation(correct, shuffled)
+  claim if WordAttempt(correct, word, way, least_size, is_from_memory) returns first {
+    not (WordAttempt(shuffled, word, way, least_size, is_from_memory) fails _)
+      and if first.is_perfect()
+          and WordAttempt(shuffled, word, way, least_size, is_from_memory) returns second {
+            (every fault in second.own { fault.aspect() == :order })
+              and every one in second.attempts {
+                every fault in faults(one.mark) { fault.aspect() == :order }
+              }
+          }
+  }
+
+  order_never_moves_the_cut(correct, shuffled, word.stroke_counts(), way)
+  if not (WordAttempt(correct, word, way, least_size, is_from_memory) succeeds) { return }
+  first = WordAttempt(correct, word, way, least_size, is_from_memory)
+  if divide(shuffled, word.stroke_counts(), way) returns some(cut) {
+    prove every at in 0..cut.pieces.size { not is_too_small(cut.pieces[at], least_size) } by {
+      order_changes_no_box(first.pieces[at], cut.pieces[at])
+    }
+  }
+
+  if not (WordAttempt(shuffled, word, way, least_size, is_from_memory) succeeds) { return }
+  second = WordAttempt(shuffled, word, way, least_size, is_from_memory)
+  if not first.is_perfect() { return }
+  prove every at in 0..word.characters.size {
+    second.attempts[at].mark.stroke_mistakes() == 0
+      and every fault in faults(second.attempts[at].mark) { fault.aspect() == :order }
+  } by {
+    order_counts_only_as_order(first.pieces[at], second.pieces[at], word.characters[at])
+    out_of_order_is_only_that(first.pieces[at], second.pieces[at], word.characters[at])
+  }
+
+  order_changes_no_measure(
+    first.pieces,
+    second.pieces,
+    word.characters,
+    first.marks(),
+    second.marks(),
+    way,
+  )
+}
+
+// So long as it's large enough to mark, a word's overall size and position affect nothing.
+pub proof fn a_words_size_and_place_never_count(
+  before: [Line],
+  after: [Line],
+  zoom: Zoom,
+  word: Word,
+  way: Way,
+  least_size: Int,
+  is_from_memory: Bool,
+) {
+  require is_zoomed(before, after, zoom)
+  claim if WordAttempt(before, word, way, least_size, is_from_memory) returns first {
+    if WordAttempt(after, word, way, least_size, is_from_memory) returns second {
+      first.own == second.own and every at in 0..word.characters.size {
+        identical(first.attempts[at], second.attempts[at])
+      }
+    }
+  }
+
+  zoom_never_moves_the_cut(before, after, zoom, word.stroke_counts(), way)
+  if WordAttempt(before, word, way, least_size, is_from_memory) fails _ { return }
+  first = WordAttempt(before, word, way, least_size, is_from_memory)
+  if WordAttempt(after, word, way, least_size, is_from_memory) fails _ { return }
+  second = WordAttempt(after, word, way, least_size, is_from_memory)
+  prove every at in 0..word.characters.size {
+    identical(first.attempts[at], second.attempts[at])
+  } by {
+    size_and_place_are_never_recorded(
+      first.pieces[at],
+      second.pieces[at],
+      zoom,
+      word.characters[at],
+      is_from_memory,
+    )
+  }
+
+  zoom_changes_no_word_fault(first.pieces, second.pieces, zoom, word.characters, first.marks(), way)
+  prove identical(first.marks(), second.marks())
 }

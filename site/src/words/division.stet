@@ -136,6 +136,10 @@ fn all_cuts(is_gap: [Bool], pieces: Size) -> List<List<Int>> {
 
 // The strokes too many or too few, summed over the pieces.
 fn miscount(edges: [Int], wanted: [Size]) -> Int {
+  proved require wanted.size <= max_characters, edges.size == wanted.size + 1
+  proved require every edge in edges { Size.of(edge) is not none }
+  claim never panics
+
   var total = 0
   for at, count in wanted { total += (edges[at + 1] - edges[at] - count).abs() }
   total
