@@ -48,6 +48,11 @@ pub data Letter { id: Text, strokes: Model }
 pub Letter is Json
 
 pub fn Word.spelling(self) -> List<Letter> {
+  claim result.size == @characters.size
+  claim every at, one in @characters {
+    result[at].id == one.id and result[at].strokes == one.strokes
+  }
+
   @characters.map(one => Letter { id: one.id, strokes: one.strokes })
 }
 
