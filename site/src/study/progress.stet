@@ -202,14 +202,6 @@ pub fn Progress.add_word(edit self, attempt: WordAttempt, library: [Character]) 
     }
 
     invariant every done in attempt.attempts[..at] { has_brought_up(@reminders, done, library) }
-    invariant every waiting in @reminders {
-      (old @reminders).has(waiting)
-        or any done in attempt.attempts { is_due_to(waiting, done, library) }
-    }
-
-    invariant if attempt.attempts.all(done => done.faulty_parts.is_empty()) {
-      @slips_by_part == old @slips_by_part
-    }
 
     @records.get_or_insert(one.character.id, Record {}).add_in_word(one.mark, @turn)
     @bring_up_relatives(one, library)

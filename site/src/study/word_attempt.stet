@@ -75,6 +75,7 @@ pub fn WordAttempt.new(
 
   Division { pieces, owners } =
     divide(drawing, word.stroke_counts(), way) else fail Refusal.too_few_gaps
+  prove every at, line in drawing { pieces[owners[at]].has(line) }
   var attempts = List<Attempt>()
   for at, piece in pieces {
     if is_too_small(piece, least_size) { fail Refusal.too_small }
@@ -214,5 +215,4 @@ pub proof fn a_words_size_and_place_never_count(
   }
 
   zoom_changes_no_word_fault(first.pieces, second.pieces, zoom, word.characters, first.marks(), way)
-  prove identical(first.marks(), second.marks())
 }

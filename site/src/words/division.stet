@@ -189,6 +189,7 @@ proof fn order_changes_no_gap(count: Int, drawing: [Line], shuffled: [Line], way
   require is_permutation(drawing, shuffled)
   claim gap_after(count, drawing, way) == gap_after(count, shuffled, way)
 
+  // The same strokes are on each side, so their boxes are the same.
   order_changes_no_rank(drawing, shuffled, 0, count, way)
   order_changes_no_rank(drawing, shuffled, count, drawing.size, way)
   (before, beyond) = (way.ranked(drawing, 0, count), way.ranked(drawing, count, drawing.size))
@@ -259,7 +260,7 @@ spec fn is_scaled(widths: [Width], scaled: [Width], zoom: Zoom) -> Bool {
     and every at in 0..widths.size { zoom.down * scaled[at] == zoom.up * widths[at] }
 }
 
-// Every total grows by the same ratio, so no two cuts change places.
+// Every total grows by the same ratio.
 proof fn scale_keeps_the_best_cut(widths: [Width], scaled: [Width], zoom: Zoom, wanted: [Size]) {
   require is_scaled(widths, scaled, zoom), min_characters <= wanted.size <= max_characters
   claim if best_cut(widths, wanted) returns first {
@@ -275,6 +276,7 @@ proof fn scale_keeps_the_best_cut(widths: [Width], scaled: [Width], zoom: Zoom, 
     total_follows(edges[1..edges.size - 1], widths, scaled, zoom)
   }
 
+  // So any two cuts compare as they did.
   prove every one in cuts {
     every other in cuts {
       (total_width(one, widths) < total_width(other, widths))

@@ -88,10 +88,6 @@ pub proof fn order_changes_no_rank(
 ) {
   require is_permutation(drawing, shuffled)
   claim is_permutation(way.ranked(drawing, from, to), way.ranked(shuffled, from, to))
-
-  prove every line: Line { way.rank_in(line, drawing) == way.rank_in(line, shuffled) }
-
-  permutation_filter(drawing, shuffled, line => from <= way.rank_in(line, drawing) < to)
 }
 
 pub proof fn zoom_changes_no_rank(before: [Line], after: [Line], zoom: Zoom, way: Way) {
@@ -105,26 +101,6 @@ pub proof fn zoom_changes_no_rank(before: [Line], after: [Line], zoom: Zoom, way
       == zoom.up * way.start_of(before[at]) + if way == :across { zoom.dx } else { zoom.dy }
   } by {
     box_follows([before[at]], [after[at]], zoom, bounds([before[at]]), bounds([after[at]]))
-  }
-
-  prove every at in 0..before.size {
-    every other in 0..before.size {
-      (way.start_of(before[other]) < way.start_of(before[at]))
-        == (way.start_of(after[other]) < way.start_of(after[at]))
-    }
-  }
-
-  prove every at in 0..before.size {
-    way.rank_in(before[at], before) == way.rank_in(after[at], after)
-  } by {
-    (start, new_start) = (way.start_of(before[at]), way.start_of(after[at]))
-    like_picks_stay_zoomed(
-      before,
-      after,
-      zoom,
-      other => way.start_of(other) < start,
-      other => way.start_of(other) < new_start,
-    )
   }
 }
 

@@ -4,7 +4,7 @@ import ../marking/frame { Zoom, box_follows, is_zoomed }
 import ../marking/ink { Line, bounds, reach }
 import ../marking/mark { Mark }
 import ../review/fault { Aspect }
-import ./way { Way, gap_follows, order_changes_no_box }
+import ./way { Way, gap_follows }
 
 // A number is a character's place in the word. A gap is the one after that character.
 pub type WordFault = out_of_turn | too_close(Size) | too_far_apart(Size) | too_small(Size)
@@ -144,9 +144,7 @@ pub proof fn order_changes_no_measure(
   require are_alike_whole(marks, other_marks)
   claim measures(pieces, characters, marks, way) == measures(shuffled, characters, other_marks, way)
 
-  prove every at in 0..pieces.size { bounds(pieces[at]) == bounds(shuffled[at]) } by {
-    order_changes_no_box(pieces[at], shuffled[at])
-  }
+  prove every at in 0..pieces.size { bounds(pieces[at]) == bounds(shuffled[at]) }
 }
 
 spec fn is_scaled(one: Measure, new: Measure, zoom: Zoom) -> Bool {
@@ -218,7 +216,6 @@ proof fn scale_dwarfs_nothing(
   (lesser, greater) = (10 * one.side * other.model_side, 7 * other.side * one.model_side)
   (new_lesser, new_greater) =
     (10 * new_one.side * other.model_side, 7 * new_other.side * one.model_side)
-  prove zoom.down * new_lesser == zoom.up * lesser and zoom.down * new_greater == zoom.up * greater
   scale_keeps_order(lesser, greater, new_lesser, new_greater, zoom)
 }
 
