@@ -123,5 +123,6 @@ test "on a tablet, the pad doesn't cover the prompt" {
   tab = open_tab("/")
   tab.resize(780, 700)
   expect not tab.bounding_box(css(".pad")).overlaps(tab.bounding_box(css(".prompt")))
+  expect tab.bounding_box(css(".brand")).height < 40.0
   expect not tab.overflows_horizontally(css("html"))
 }
