@@ -29,17 +29,20 @@ Serve the site at the top of its domain, with index.html as the answer to any un
 
 - **Writing under 50 pixels isn't marked.** That's the longer side of all her ink, along the middle of
   its strokes, as the pad shows it when she presses Check. The page asks her to write it larger. It
-  isn't a try, so her ink stays, and a covered model stays covered. The tutor's pad has no such limit.
+  isn't a try, so her ink stays, and a covered model stays covered. In a word, that goes for each
+  character. The tutor's pad has no such limit.
 - **Shape is lenient.** These are clean copies: many parts at half their width or half their height,
   the 口 of 中 at three fifths, 三 with three equal bars, and 孑 for 子.
 - **A touch that moves at all is ink.** One that moves by a pixel leaves a dot, which is an extra stroke
   unless she undoes it.
 - **Some pictures uncover nothing.** The logo is 正, and the corrections picture any character that hers
   would be read as. Both are always shown, and those characters still count as from memory. The other
-  screens picture every character too, and only uncover the one that's being asked for.
+  screens picture every character too, and only uncover the one that's being asked for. So a character
+  that she has just seen in a word can count as from memory in its next turn, and so can a word.
 - **A browser keeps about 5 MB for the page.** An added character that she has written or skipped is
-  kept twice, so there's room for some 3,500 like the built-in ones. Past that, the page says that it
-  can't save.
+  kept twice, so there's room for some 3,500 like the built-in ones. An added word that she has
+  written or skipped keeps a copy of its characters' strokes, so it takes about as much room as one or
+  two of those. Past that, the page says that it can't save.
 
 ## The rules that it keeps
 
@@ -103,6 +106,29 @@ for granted that Stet's libraries work as they say, and that memory doesn't run 
   it counts against no part.
 - **A part that's found to be too small is corrected,** and that counts against the part. Finding it is
   only tested.
+
+These are proved of words, in the same way.
+
+- **In a marked word, every stroke belongs to exactly one character,** which gets just the mark that its
+  strokes would get alone. There's a clear gap between each piece and the next. Marking a word always
+  ends, and never panics. That it's the best cut, and that one is found whenever there are gaps enough,
+  are only tested, against a slow model.
+- **A correct word drawn out of order is marked only for order.** It's never refused for that, and no
+  stroke goes to another character. The word's own correction of order is there, once, exactly when a
+  stroke came before one of an earlier character.
+- **A word's overall size and position never affect the mark,** so long as it's large enough to mark.
+- **The word's own corrections of shape are just those in "Words" below,** given each piece's measured
+  side and gap. The measuring is only tested.
+- **Writing a word never makes a character learned,** or lengthens its streak. Each time that a
+  character is in the word is one try of it. A mistake in it ends its streak, makes it due in three
+  turns, and leaves a relative waiting for each faulty part that has one. Otherwise its streak and when
+  it's due stay as they were. Nothing else joins or leaves the queue, and no part is counted against
+  unless a character's own mark blames one.
+- **A word is learned only from memory,** and any correction ends its streak. That it isn't from memory
+  once it has been shown is only tested, as are the word's own tallies.
+- **Her record of a word goes when its characters or their strokes change,** each time that her progress
+  is brought up to date with the added words, and no other record goes then. That the page does so after
+  every change is only tested, and so is that a character that's in a word can't be deleted.
 
 Everything else is tested and not proved: finding a wrong direction, the limits on shape, the
 schedule, the tutor's tools, saving and all that's drawn. Among other things, the tests check that
@@ -210,6 +236,7 @@ records and their own count of turns. Each character in a word adds to its own t
   still new there, and comes in its usual place with its model shown.
 - A word takes no turn in Practice, and takes no character out of its queue. The word's own corrections
   count against no character or part.
+- A heading is wrong for a word if it is for any character, or for the word itself.
 - Opening the list of words, or going to another screen, uncovers the word that's being asked for. The
   page opens at Practice, so that only uncovers a word once she has been to Words.
 
@@ -240,10 +267,10 @@ deleted while a word uses it, and Undo can't bring back a word whose character h
   one is taken to be of the strokes that its character has when the page first finds the two together.
 - Each faulty part brings up two relatives, those already met first. Parts are the same if their
   names are, whatever their case, and in full-width letters too.
-- A relative that's flagged "Coming up", and that she has written before, has its picture covered in
+- A relative that's flagged "Coming up", and that isn't new to Practice, has its picture covered in
   every list beside the corrections, whichever mistake brought it up. It's then asked for covered, and
   counts as from memory. Pressing its tile practices it with the model shown, which doesn't count.
-- A tutor's character has at most 30 strokes, and the pad takes 40. Anyone can use the Tutor screen.
+- A tutor's character has at most 30 strokes, and Practice's pad takes 40. Anyone can use the Tutor screen.
 - A tutor's unsaved work outlasts a reload, is the same in every tab, and is only discarded after a
   question. A learner's half-written character isn't kept over a reload.
 - A file that would change characters that are already here asks first, and a no takes in none of it.
@@ -253,10 +280,13 @@ deleted while a word uses it, and Undo can't bring back a word whose character h
 
 It's in site/src. marking/ turns ink into a mark, starting from mark.stet. review/ turns a mark into
 corrections, study/ keeps the record and chooses what's next, characters/ has the models, and tutor/
-makes new ones. None of those has a var or a view. state/ has the vars, and screens/ and views/ draw.
+makes new ones. words/ has the words, cuts their ink and finds their own corrections, and
+study/word_attempt.stet puts that together. None of those has a var or a view. state/ has the vars, and
+screens/ and views/ draw.
 marking/proofs/ shows why the solver's pairs are the cheapest.
 
 The page uses Stet's look, icons, data table, dialog, toasts, combobox, shortcuts and file button. It
 leaves out extra/undo, since Undo only takes back the last stroke, and extra/sortable, since a
 tutor's stroke order is the order in which they drew. The screens are links and not widgets/tabs, so
-that each has an address.
+that each has an address. A word's characters are picked with a plain combobox and not its MultiSelect,
+since a word may have the same one twice.

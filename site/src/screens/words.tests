@@ -254,3 +254,12 @@ test "a character that she has only written in a word is still introduced by Pra
   go_on(tab, "Skip")
   expect prompt(tab) == "mouth" and is_model_shown(tab) and standing(tab).starts_with("New.")
 }
+
+test "pressing things at random breaks nothing" {
+  set_time_limit(120s)
+  tab = open_tab("/words")
+  hand_in(tab, without(set("トル"), 3))
+  tab.run_random_steps(40)
+  tab.visit("/words")
+  expect tab.is_visible("Write the word for")
+}

@@ -1,4 +1,4 @@
-import ../marking/hand { strokes }
+import ../marking/hand { model_of, shifted, strokes }
 import ../marking/ink { Point }
 import ./setting { in_turn, set, set_pieces }
 import ./vocabulary { supplied }
@@ -33,6 +33,17 @@ test "ink that touches has no clear gap, and nor has ink that a stroke reaches o
   expect sizes(strokes(["0,0 10,0", "20,0 30,0", "0,90 30,90"]), [1, 2]) is none
   expect sizes(posts([0, 50]), [1, 1, 1]) is none and sizes([], [1, 1]) is none
   expect sizes(set("日本"), [4, 5], way: :down) is none
+}
+
+test "the cut misleads as README.md says" {
+  (river, mouth) = (model_of("川"), model_of("口"))
+  dot = strokes(["200,50 202,52"])
+
+  // 川 ends at 810, and 口 begins at 200.
+  expect sizes(river + mouth.map(line => shifted(line, 600, 0)), [3, 3]) == [2, 4]
+  expect sizes(river + mouth[..2].map(line => shifted(line, 700, 0)), [3, 3]) == [2, 3]
+  expect sizes(mouth[1..] + (river + dot).map(line => shifted(line, 1000, 0)), [3, 3]) == [3, 3]
+  expect sizes(mouth + mouth.map(line => shifted(line, 500, 0)) + dot, [3, 3]) == [6, 1]
 }
 
 // The ticket's words, taken slowly. It tries every place for each cut.
