@@ -6,11 +6,12 @@ back marked in red, with its strokes, order, direction and shape each judged sep
 
 - **Practice.** Write, and press Check. A new character is shown for you to copy or trace, and comes
   back later to be written from memory. A mistake in a part, such as the tree in 休, brings up other
-  characters that have it. If your 土 would be read as 士, the page says so.
+  characters that have it. If your 土 would be read as 士, the page says so. Switch from All to Starred
+  to practice the ones that you need now.
 - **Words.** Write a whole word or a proof mark on one pad, across or down, with no boxes. Each
   character is corrected, and so are their order, their spacing and their sizes.
 - **Characters** has all 62, by part, and goes through each one stroke by stroke. The last seven are
-  the katakana of the proof marks.
+  the katakana of the proof marks. Star a character on its own page.
 - **Progress** shows how each heading, part, character and word has gone.
 - **Tutor.** Draw a character to add it. The page suggests the parts that it recognizes. Pick two to
   four characters to add a word. Download them all as a file, and open that in a learner's browser.
@@ -192,6 +193,25 @@ rule doesn't cover these, which are left to the limits on each stroke, and may p
   only too narrow or too flat.
 - **Strokes that aren't a named part,** such as the legs of 見.
 
+## Stars
+
+Any character, built in or added, can be starred on its own page, and Characters shows which are. Stars
+are hers, so they aren't in the tutor's file. They outlast Start over, any change to the character, and
+Delete and Undo, but a deleted character's star doesn't count while it's gone. The stars and Practice's
+switch are remembered, and are the same in every tab.
+
+- **Starred needs two stars.** If they fall below two, by a Delete too, the switch goes back to All, and
+  stays there until she chooses Starred again.
+- **With Starred, new characters and reviews are the starred ones,** in the order that All would have
+  them. Practice goes on with them after they're learned.
+- **A mistake in a part still brings up its relatives, starred or not.** The ticket only narrows new
+  characters and reviews, and the brief has that rule. So whatever is waiting is asked for first, even
+  if it was waiting before she switched. One that has no star isn't reviewed until she's back at All.
+- **A change applies from the next character.** The one that's being asked for stays, and so does her
+  ink. A reload or a new tab chooses afresh, as it always has, and so goes by the switch at once.
+- **Starring and switching never change a mark, a tally or a streak.** With All, stars make no difference
+  to what's asked for. They never make any to "Write it" or to Words.
+
 ## Words
 
 A word has two to four characters, and the pad takes its strokes and ten more. Everything is measured
@@ -201,7 +221,8 @@ along the middle of the strokes.
 both sides. The ink is cut at clear gaps, into one piece for each character. The cut that's taken has
 the fewest strokes too many or too few, summed over its pieces. On a tie it has the greatest total width
 of gaps, and then it's the earliest. With too few clear gaps she's asked for them, and otherwise a piece
-that's under 50 pixels is too small to mark. Neither is a try.
+that's under 50 pixels is too small to mark. Neither is a try. She's told just below the pad, clear of her
+ink, as she is in Practice.
 
 **When the cut misleads.** It counts strokes, and never looks at their shapes.
 
