@@ -6,6 +6,7 @@ import ../review/stroke_kind { kind_of }
 import ../state/drill
 import ../state/learner
 import ../state/library
+import ../state/starring
 import ../study/reminders { relatives }
 import ../views/glyph { Demonstration, path_of }
 import ../views/scores { Scores }
@@ -52,9 +53,22 @@ view Introduction(character: Character) {
           <Icon name={icons.pen_line}/>"Write it"
         </button>
         <button on.click={@replays += 1}>"Replay"</button>
+        <StarSwitch id={character.id}/>
       </div>
     </div>
   </div>
+}
+
+view StarSwitch(id: Str) {
+  <label class="star-switch">
+    <input
+      type="checkbox"
+      role="switch"
+      checked={starring.is_starred(id)}
+      on.change={starring.set_star(id, checked)}
+    />
+    "Star"
+  </label>
 }
 
 // A frame for each stroke, with a dot where the pen comes down.
