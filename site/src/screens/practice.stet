@@ -3,6 +3,7 @@ import page
 import ../state/drill
 import ../state/learner
 import ../state/library
+import ../state/starring
 import ../study/progress { Attempt }
 import ../study/refusal { Refusal }
 import ../views/corrections { Corrections }
@@ -42,19 +43,7 @@ view Practice() at "/" in Layout {
     refusal={if drill.was_too_small { Refusal.too_small.message } else { none }}
     on.step={take_step(value)}
   >
-    view prompt() {
-      <Prompt
-        key={drill.character.id}
-        meaning={drill.character.meaning}
-        reading={drill.character.reading}
-        model={[drill.character]}
-        record={learner.progress.record(drill.character.id)}
-        reminder={drill.turn.reminder}
-        is_model_shown={drill.turn.is_model_shown}
-        is_tracing={edit @is_tracing}
-        on.show={drill.show_model()}
-      />
-    }
+    view prompt() { <Question/> }
     view sheet() {
       if drill.attempt is some(attempt) {
         <MarkedSheet mark={attempt.mark} model={attempt.character.strokes} drawing={drill.drawing}/>
@@ -74,6 +63,42 @@ view Practice() at "/" in Layout {
       }
     }
   </Desk>
+}
+
+view Question() {
+  <div class="question">
+    <Prompt
+      key={drill.character.id}
+      meaning={drill.character.meaning}
+      reading={drill.character.reading}
+      model={[drill.character]}
+      record={learner.progress.record(drill.character.id)}
+      reminder={drill.turn.reminder}
+      is_model_shown={drill.turn.is_model_shown}
+      is_tracing={edit @is_tracing}
+      on.show={drill.show_model()}
+    />
+    <StarredSwitch/>
+  </div>
+}
+
+view StarredSwitch() {
+  live is_at_starred = starring.stars.are_in_use(library.all)
+  live can_choose = starring.stars.are_enough(library.all)
+
+  <div class="row">
+    <div class="segmented" role="group" aria-label="Characters to practice">
+      <button aria-pressed={not @is_at_starred} on.click={starring.choose(false)}>"All"</button>
+      <button
+        aria-pressed={@is_at_starred}
+        disabled={not @can_choose}
+        on.click={starring.choose(true)}
+      >
+        "Starred " <span class="number">"{starring.stars.count(library.all)}"</span>
+      </button>
+    </div>
+    if not @can_choose { <small class="muted">"Star at least two characters."</small> }
+  </div>
 }
 
 view Notes(attempt: Attempt) {

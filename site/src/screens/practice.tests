@@ -5,6 +5,7 @@ import ../marking/hand { model_of }
 import ../marking/ink { Line, Point, bounds }
 import ../study/progress { Progress }
 import ../study/record { Record, Tally }
+import ../study/reminders { Reminder }
 import ../writing {
   go_on, hand_in, is_model_shown, pad, prompt, standing, strokes_on_pad, verdicts, write,
   write_on_pixels,
@@ -131,4 +132,19 @@ test "the message goes when her ink or the character changes" {
       expect prompt(tab) == "mouth" and progress.record("木").due == 30
     }
   }
+}
+
+// The others have the tallest prompts: the longest meaning, and a line for what brought one up.
+test "on a phone, the switch and Check are both in view" {
+  set_time_limit(120s)
+  tab = open_blank_tab()
+  tab.resize(phone.0, phone.1)
+  queue = ["校", "本"].map(id => Reminder { id, part: "tree" })
+  tab.store(:local, "progress", json.encode(Progress { reminders: queue[each(0..=2)..] }))
+  tab.visit("/")
+  (switch, check) = (tab.bounding_box(css(".segmented")), tab.bounding_box("Check"))
+  expect switch.y > 0.0 and switch.y + switch.height <= tab.bounding_box(pad).y
+  expect check.y + check.height <= tab.bounding_box(css("nav")).y
+  expect tab.is_visible("Star at least two characters.")
+    and not tab.overflows_horizontally(css("html"))
 }

@@ -6,6 +6,7 @@ import ../study/progress { Attempt }
 import ../study/record { Record }
 import ./learner
 import ./library
+import ./starring
 
 // This leaves room for extra strokes in the largest character, and keeps marking quick.
 const max_drawn = 40
@@ -31,7 +32,7 @@ pub live character = @turn.character
 pub live is_full = @drawing.size >= max_drawn
 live can_check = @attempt is none and not @drawing.is_empty()
 
-fn next_turn() -> Turn { turn_for(learner.progress.next(library.all)) }
+fn next_turn() -> Turn { turn_for(starring.stars.next(learner.progress, library.all)) }
 
 fn turn_for(asked: Character) -> Turn {
   record = learner.progress.record(asked.id)

@@ -41,10 +41,13 @@
 
 /* On a phone the question is kept short, so that Check is in view. */
 @media (max-width: 48rem) {
+  .eyebrow { display: none; }
+  .question { gap: 0.25rem; }
+  .question h1 { font-size: 1.6rem; }
+  .reading { margin: 0; line-height: 1.25; }
+  .standing, .reminder { font-size: 0.82rem; line-height: 1.25; }
+  .model { min-height: 10.5rem; }
   .word { gap: 0.5rem; }
   .word .question { display: flex; flex-wrap: wrap; gap: 0.25rem 0.75rem; align-items: baseline; }
-  .word .eyebrow { display: none; }
-  .word .question h1 { font-size: 1.6rem; }
-  .word .reading { margin: 0; }
   .word .standing { width: 100%; }
 }
