@@ -113,7 +113,7 @@ test "the message goes when her ink or the character changes" {
   expect tab.is_visible(too_small)
   step = each("another stroke", "Undo", "Skip")
   if step == "another stroke" {
-    // It begins on the message, and all her ink together is then large enough.
+    // It begins just above the message, and all her ink together is then large enough.
     write(tab, [[Point { x: 500, y: 940 }, Point { x: 520, y: 940 }]])
   } else {
     tab.click(step)

@@ -170,6 +170,24 @@ test "woman and child can be too close, too far apart, or without a gap at all" 
   expect tab.stored(:local, "progress") == before
 }
 
+test "a refusal is in view and clear of her ink, and moves neither the pad nor Check" {
+  set_time_limit(120s)
+  (width, height) = each((360, 740), (1280, 800))
+  tab = picked("Japan")
+  tab.resize(width, height)
+  tab.click("Down")
+  (sheet, check) = (tab.bounding_box(pad), tab.bounding_box("Check"))
+
+  // The stem of 本 reaches up between the feet of 日.
+  hand_in(tab, sized("日", 330, 10, 490) + sized("本", 235, 470, 525))
+  message = tab.bounding_box(css("[role=alert]", text: no_gap))
+  expect strokes_on_pad(tab) == 9
+    and (tab.bounding_box(pad), tab.bounding_box("Check")) == (sheet, check)
+  expect sheet.y + sheet.height <= message.y and message.y + message.height <= check.y
+  bottom = if width == 360 { tab.bounding_box(css("nav")).y } else { F64(height) }
+  expect check.y + check.height <= bottom and not tab.overflows_horizontally(css("html"))
+}
+
 // 本 is this many pixels across, at half the scale of 日, and half as many pixels from it.
 fn with_small_book(tab: BrowserTab, pixels: F64) -> List<Line> {
   side = (pixels * 1000.0 / tab.bounding_box(pad).width).to_int_clamped(0, 1000)

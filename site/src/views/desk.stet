@@ -36,14 +36,14 @@ pub view Desk(
   <main class="desk" on.keydown={press(event)}>
     prompt()
     <section class="sheet" class.returned={is_checked} aria-label="Your writing">
-      <div class="paper">
-        sheet()
-        if refusal is some(message) { <p class="refusal" role="alert">{message}</p> }
-      </div>
+      <div class="paper">sheet()</div>
       if is_checked {
         <ReviewButtons on.step={on.step(value)}/>
       } else {
-        <WritingButtons has_ink={has_ink} on.step={on.step(value)}/>
+        <div class="below-pad">
+          if refusal is some(message) { <p class="refusal" role="alert">{message}</p> }
+          <WritingButtons has_ink={has_ink} on.step={on.step(value)}/>
+        </div>
         if is_full {
           <p class="alert warning">"The pad is full. Undo a stroke, or clear it."</p>
         }
