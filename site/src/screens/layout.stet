@@ -5,6 +5,7 @@ import widgets/dialog
 import widgets/toasts
 import ../characters/catalog { built_in }
 import ../state/drill
+import ../state/learner
 import ../state/word_drill
 import ../views/glyph { Glyph }
 
@@ -17,7 +18,9 @@ pub view Layout(children: view()) {
   task uncover_model {
     restart on @section, drill.character.id
 
-    if not @section.is_empty() { drill.show_model() }
+    if @section.is_empty() { return }
+    drill.show_model()
+    learner.count_look()
   }
 
   // The same goes for the word. But the page opens at Practice, so merely starting there is no

@@ -12,11 +12,13 @@ import ./starring
 const max_drawn = 40
 
 // `reminder` is the part whose mistake brought this character up. Once the model has been shown,
-// nothing more in this turn counts as written from memory. `record` is as it was at the start.
+// nothing more in this turn counts as written from memory. `record` and `looks` are as they were at
+// the start.
 pub data Turn {
   character: Character,
   reminder: Text?,
   record: Record,
+  looks: Int,
   is_model_shown: Bool,
   was_checked: Bool = false,
 }
@@ -38,12 +40,15 @@ fn turn_for(asked: Character) -> Turn {
   record = learner.progress.record(asked.id)
   reminder = learner.progress.reminders.first_where(one => one.id == asked.id)?.part
   is_model_shown = record.is_new() or learner.shown == asked.id
-  Turn { character: asked, reminder, record, is_model_shown }
+  Turn { character: asked, reminder, record, looks: learner.looks, is_model_shown }
 }
 
-// Another tab may be showing the same model, or have had this turn while this one wasn't looking.
+// Another tab may be showing the same model or every character, or have had this turn while this
+// one wasn't looking.
 task follow_other_tabs {
-  run while learner.shown == @character.id or learner.progress.record(@character.id) != @turn.record
+  run while learner.shown == @character.id
+    or learner.looks != @turn.looks
+    or learner.progress.record(@character.id) != @turn.record
 
   @turn.is_model_shown = true
 }

@@ -3,6 +3,7 @@ import test_tabs { BrowserTab, css, open_blank_tab, open_tab, wait }
 import ../marking/hand { model_of, without }
 import ../study/progress { Progress }
 import ../study/record { Record, Tally }
+import ../study/stars { Stars }
 import ../writing { go_on, hand_in, is_model_shown, prompt, strokes_on_pad, write }
 
 with test_tabs
@@ -194,4 +195,14 @@ test "a look at another screen doesn't uncover the next character" {
   see_tree(tab, :progress)
   go_on(tab, "Skip")
   expect prompt(tab) == "mouth" and not is_model_shown(tab)
+}
+
+test "a look in a new tab uncovers it, even once the switch has that tab ask for another" {
+  tab = asked_for_tree()
+  tab.store(:local, "stars", json.encode(Stars { ids: Set.of(["ト", "ル"]) }))
+  tab.click("Starred 2")
+  other = open_tab("/")
+  expect (prompt(tab), prompt(other)) == ("tree", "katakana to") and not is_model_shown(tab)
+  see_tree(other, each(:characters, :progress, :its_own_screen))
+  expect is_model_shown(tab)
 }

@@ -40,6 +40,13 @@ pub live shown_word = @saved_shown_word.value
 pub fn show_word(id: Str) { @saved_shown_word.set(id) }
 pub fn cover_word() { @saved_shown_word.set("") }
 
+// How often she has gone to a screen that pictures the characters. Once the switch has moved, a new
+// tab may be asking for another character than an old one, so `shown` isn't enough to tell that one.
+live saved_looks = storage.slot("looks", 0)
+pub live looks = @saved_looks.value
+
+pub fn count_look() { @saved_looks.change(it => it += 1) }
+
 // A try mustn't go on a record of other strokes, and a first one has to say which it's of.
 fn change(make_change: pure fn(edit Progress)) {
   (added, words) = (library.added, library.added_words)
