@@ -108,6 +108,21 @@ for granted that Stet's libraries work as they say, and that memory doesn't run 
 - **A part that's found to be too small is corrected,** and that counts against the part. Finding it is
   only tested.
 
+These are proved of stars, in the same way. That the drill asks by this rule, and that the stars and
+the switch are remembered, are only tested.
+
+- **With All, stars make no difference.** The next character is just the one that it would be with none.
+- **With Starred, the next character is starred, or was brought up by a mistake.** What's waiting still
+  comes first. It isn't the one that was just written, if any other is starred. That the rest come in
+  All's order is only tested, against a slow model.
+- **Starred is in use exactly when it's chosen and two starred characters are there.** Choosing it with
+  fewer does nothing, a star that leaves fewer puts the switch back to All, and no star moves it to
+  Starred. A star changes no other, and the switch changes none. That a Delete puts the switch back for
+  good is only tested.
+- **Starring and switching never change a mark, a tally or a streak.** Neither calls the code that writes
+  her progress. That they leave the character, her ink and its corrections, and a covered model covered,
+  is only tested.
+
 These are proved of words, in the same way.
 
 - **In a marked word, every stroke belongs to exactly one character,** which gets just the mark that its
@@ -204,9 +219,9 @@ switch are remembered, and are the same in every tab.
   stays there until she chooses Starred again.
 - **With Starred, new characters and reviews are the starred ones,** in the order that All would have
   them. Practice goes on with them after they're learned.
-- **A mistake in a part still brings up its relatives, starred or not.** The ticket only narrows new
-  characters and reviews, and the brief has that rule. So whatever is waiting is asked for first, even
-  if it was waiting before she switched. One that has no star isn't reviewed until she's back at All.
+- **A mistake in a part still brings up its relatives, starred or not.** Stars only narrow the new
+  characters and the reviews. So whatever is waiting is asked for first, even if it was waiting before
+  she switched. One that has no star isn't reviewed until she's back at All.
 - **A change applies from the next character.** The one that's being asked for stays, and so does her
   ink. A reload or a new tab chooses afresh, as it always has, and so goes by the switch at once.
 - **Starring and switching never change a mark, a tally or a streak.** With All, stars make no difference
@@ -278,8 +293,8 @@ deleted while a word uses it, and Undo can't bring back a word whose character h
   the parts whose boxes its middle is in.
 - A character is learned after three clean copies from memory in a row. A try doesn't count toward
   that once the model has been shown in that turn, in any tab, and any mistake starts the count again.
-  The other screens show the characters, so going to one uncovers the model. Reviews are spaced by how
-  many characters have been asked for, and not by days.
+  The other screens show the characters, so going to one uncovers the model, in every open tab. Reviews
+  are spaced by how many characters have been asked for, and not by days.
 - An added character starts over when its strokes change in any way, their order and direction too,
   and whatever changed them. Its streak and tallies go, and it's asked for as a new one. If a mistake
   had brought it up, it's still waiting. It keeps its record through any other change, and through

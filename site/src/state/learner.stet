@@ -41,7 +41,8 @@ pub fn show_word(id: Str) { @saved_shown_word.set(id) }
 pub fn cover_word() { @saved_shown_word.set("") }
 
 // How often she has gone to a screen that pictures the characters. Once the switch has moved, a new
-// tab may be asking for another character than an old one, so `shown` isn't enough to tell that one.
+// tab may be asking for another character than an old one, so `shown` isn't enough to tell that
+// one.
 live saved_looks = storage.slot("looks", 0)
 pub live looks = @saved_looks.value
 

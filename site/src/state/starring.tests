@@ -221,3 +221,28 @@ test "so does a character that went while the page was closed" {
   tab.store(:local, "characters", write_handout([tutors(1, "nap")]))
   expect switch_of(tab) == "All" and not tab.is_disabled("Starred 2")
 }
+
+test "switching leaves a covered model covered, and a marked character as it was marked" {
+  set_time_limit(120s)
+  tab = practicing(["katakana to", "katakana ru"])
+  _ = carry_on(tab, 2)
+  for choice in ["All", "Starred 2"] { go_on(tab, choice) }
+  hand_in(tab, model_of("ト"))
+  before = tab.stored(:local, "progress")
+  go_on(tab, "All")
+  expect tab.is_visible("Clean copy. Nothing to correct.") and standing(tab) == "1 of 3 from memory"
+  expect tab.stored(:local, "progress") == before
+}
+
+test "a hidden tab that hasn't yet heard of a new character doesn't put the switch back" {
+  hidden = open_tab("/")
+  hidden.hide()
+  tab = open_tab("/")
+  press_stars(tab, ["woman"])
+  go_on(tab, "Tutor")
+  tutoring.open_file(tab, [tutors(1, "nap")])
+  press_stars(tab, ["nap"])
+  go_on(tab, "Starred 2")
+  hidden.show()
+  expect (switch_of(tab), switch_of(hidden)) == ("Starred 2", "Starred 2")
+}
