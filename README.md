@@ -48,106 +48,112 @@ Serve the site at the top of its domain, with index.html as the answer to any un
 ## The rules that it keeps
 
 These are proved for every drawing and every model, except where it says otherwise. The proofs take
-for granted that Stet's libraries work as they say, and that memory doesn't run out.
+for granted that Stet's libraries work as they say, and that memory doesn't run out. Three things are
+only tested, in every rule below:
+
+- **Whether the marker sees what a teacher would.** The proofs say what becomes of a mistake once it's
+  found, and not that the right one is found. A stroke that she did write can be called missing and extra.
+- **The page around the rules.** That's handing them her ink, applying them after each step, saving, and
+  the words and pictures that she's shown.
+- **Whether a try is from memory.** The proofs take the page's word for that. It shouldn't count once
+  the model has been shown, but a reload can cover a model again: see REVIEWS.md.
+
+### Marking
 
 - **Marking always ends, and never panics.** That covers the mark, the list of corrections and the
-  parts that are blamed. How long it takes isn't proved, and nor is putting it into words or pictures.
+  parts that are blamed. How long it takes isn't proved.
 - **Each drawn stroke is paired with at most one model stroke,** and each model stroke with at most
-  one drawn stroke. Once the drawing has been laid over the model, no other pairing costs less, with
-  each cost rounded down to a whole number. How it's laid, and what a pair costs, are only tested. So
-  that they're the pairs that she *meant* is only tested.
+  one drawn stroke. Once the drawing has been laid over the model, no other pairing fits better by the
+  marker's own score. How it's laid, and that score, are only tested.
 - **Extra and missing strokes are always named.** The corrections list a stroke as extra or missing
-  exactly when it's in no pair, and only once. The words that name it are only tested.
+  exactly when it's in no pair, and only once.
 - **Each mistake that's found is one correction.** None is dropped, repeated or made up.
 - **A correct shape drawn out of order is marked only for order.** If a drawing has no corrections,
   the same strokes in any other order have none but for order. There's such a correction exactly when
   two paired strokes were swapped. In any drawing, the order changes neither which ink is paired with
-  which stroke, nor any heading but Order. Which drawings count as correct is only tested.
-- **A correction of order says where the stroke belongs.** One that came too early goes after the
-  highest-numbered stroke that should have come before it, and didn't. One that came too late goes
-  before the lowest-numbered stroke that should have come after it, and didn't. So the two were really
-  drawn the wrong way round, and a missing or an extra stroke is never the place. Several strokes may
-  be sent to the same place. Of any two that were swapped, at least one is corrected, and none twice.
-  If just one stroke is out of turn, the list has one correction of order, and doing as it says gives
-  the model's order. With more, the corrections aren't always the fewest that would do. The words are
-  only tested.
+  which stroke, nor any heading but Order.
+- **A correction of order says where the stroke belongs.** It sends the stroke next to one that it was
+  really swapped with, and it wasn't swapped with any that's numbered between the two. Of any two strokes
+  that were swapped, at least one is corrected, and none twice. If just one stroke is out of turn, there's
+  one such correction, and doing as it says gives the model's order. With more, the corrections aren't
+  always the fewest that would do, and several strokes may be sent to the same place.
+- **Overall size and position never affect the mark.** Two drawings that differ only by an
+  enlargement and a move get identical marks, and have the same parts blamed. That's proved of the
+  strokes that the pad hands on. The screen's pixels come before that, and can tip a close call in small
+  writing: see "Pixels and resting fingers" below.
+- **A wide gap is never a clean copy, once it's been measured.** If the marker measures a part to be
+  over a fifth too far away, or a gap of over a sixth between paired strokes that should meet, then
+  there's a correction under Strokes or Shape.
+- **A mistake is blamed on its own part, and no other.** A part is blamed if one of its strokes is
+  missing, out of turn, backward, misshapen or in a part that's too small. A part that's the whole
+  character is blamed for any mistake but parts standing apart. Nothing else blames a part but an extra
+  stroke. Which parts *that* blames is only tested, and so are the counts under "Parts to watch".
+- **A part that's found to be too small is corrected,** and is blamed.
+- **Parts that stand too far apart bring nothing up.** If that's a drawing's only kind of correction,
+  no part is blamed.
+
+### Her record
+
 - **Strokes, order, direction and shape are tracked separately.** A heading is wrong exactly when
   there's a mistake of its own kind. Otherwise it's right, unless too few strokes were paired to judge
   it. A try adds just that to each of the character's four tallies, and changes no other character's.
   A skip changes no tally or streak. Adding up several characters' tallies is only tested.
-- **A character is learned only from memory.** Its streak grows only by a clean copy that's from
-  memory, any mistake ends it, and it takes three. That a try isn't from memory once the model has
-  been shown, even after a reload or in another tab, is only tested. So is that the lists of relatives
-  never picture one that's flagged as coming up and will be asked for covered.
-- **Her record of a character goes when its strokes change, and no other change to it loses that
-  record.** Each time that her progress is brought up to date with the added characters, just the
-  records of other strokes go, even if the character was deleted in between. The queue and the counts
-  of mistakes by part stay. That the page does so after every change, and that saving a character or
-  opening a file alters no stroke by itself, are only tested.
-- **Overall size and position never affect the mark.** Two drawings that differ only by an
-  enlargement and a move get identical marks, and have the same parts blamed. That's proved of the
-  strokes that the pad hands on. The screen's pixels come before that, and are only tested: see
-  "Pixels and resting fingers" below.
-- **Writing that's too small to mark changes nothing that's recorded.** No handler records a try unless
-  its ink has been found large enough, which is exactly when two of its points are as far apart as the
-  limit, across or down. Measuring the pad, turning 50 pixels into its units, that a covered model stays
-  covered and that larger writing is marked are only tested.
-- **A mistake counts against its own part, and no other.** A part is blamed if one of its strokes is
-  missing, out of turn, backward, misshapen or in a small part. A part that's the whole character is
-  blamed for any mistake but parts standing apart. Nothing else blames a part but an extra stroke,
-  and which parts *that* counts against is only tested.
-- **A mistake in a part brings up another character with that part,** if there is one. Recording it
-  leaves such a character waiting, nothing unrelated is added to the queue, and only the character
-  that was written or skipped leaves it. What's waiting is asked for first, though never the character
-  that was just written. The handlers that take these steps in turn are only tested.
-- **A wide gap is never a clean copy, once it's been measured.** If the marker measures a part to be
-  over a fifth too far away, or a gap of over a sixth between paired strokes that should meet, then
-  there's a correction under Strokes or Shape. That its measure agrees with a ruler is only tested.
-- **Parts that stand too far apart bring nothing up.** If that's a drawing's only kind of correction,
-  it counts against no part.
-- **A part that's found to be too small is corrected,** and that counts against the part. Finding it is
-  only tested.
+- **It takes three clean copies from memory in a row to learn a character.** Nothing else lengthens its
+  streak, and any mistake ends it.
+- **Writing that's too small to mark is never recorded.** On any screen, a try is only recorded once its
+  ink has been found to reach the limit, across or down. That the limit comes to 50 pixels, and that
+  larger writing is marked, are only tested.
+- **A mistake in a part brings up another character with that part,** if there is one. That character
+  joins a queue, and nothing unrelated does. A try or a skip in Practice takes only its own character
+  out. What's waiting is asked for first, though never the character that was just written.
+- **Her record of an added character goes when its strokes change,** even if it was deleted in between.
+  No other change to the character loses that record. The queue and the counts of mistakes by part stay.
+  That saving a character or opening a file alters no stroke by itself is only tested.
 
-These are proved of stars, in the same way. That the drill asks by this rule, and that the stars and
-the switch are remembered, are only tested.
+### Stars and the switch
 
 - **With All, stars make no difference.** The next character is just the one that it would be with none.
-- **With Starred, the next character is starred, or was brought up by a mistake.** What's waiting still
-  comes first. It isn't the one that was just written, if any other is starred. That the rest come in
-  All's order is only tested, against a slow model.
-- **Starred is in use exactly when it's chosen and two starred characters are there.** Choosing it with
-  fewer does nothing, a star that leaves fewer puts the switch back to All, and no star moves it to
-  Starred. A star changes no other, and the switch changes none. That a Delete puts the switch back for
-  good is only tested.
-- **Starring and switching never change a mark, a tally or a streak.** Neither calls the code that writes
-  her progress. That they leave the character, her ink and its corrections, and a covered model covered,
-  is only tested.
+- **With Starred, the next character is starred, or was brought up by a mistake.** It isn't the one that
+  was just written, if any other is starred. What's waiting comes first, starred or not, so a mistake
+  that she keeps making can keep a starred character from ever coming up. That the starred ones come in
+  All's order is only tested.
+- **Starred is in use exactly when it's chosen and at least two characters are starred,** not counting
+  deleted ones. Choosing it with fewer does nothing. Taking off a star that leaves fewer puts the switch
+  back to All, and adding one never moves it to Starred. Starring one character changes no other's star,
+  and the switch changes none. That the switch stays at All after a Delete is undone is only tested.
+- **Starring and switching never change a mark, a tally or a streak.** What's proved is that neither calls
+  the code that writes her progress. That they leave the character that's being asked for, and her ink,
+  is only tested. Switching leaves a covered model covered, but going to a character's page to star it
+  uncovers the model, as any other screen does.
 
-These are proved of words, in the same way.
+### Whole words
 
 - **In a marked word, every stroke belongs to exactly one character,** which gets just the mark that its
-  strokes would get alone. There's a clear gap between each piece and the next. Marking a word always
-  ends, and never panics. That it's the best cut, and that one is found whenever there are gaps enough,
-  are only tested, against a slow model.
+  strokes would get alone. There's a clear gap between each character's ink and the next's. A stroke may
+  go to a character that she didn't mean it for: see "When the cut misleads" below. That the cut is the
+  one in "Dividing her ink", and is found whenever there are gaps enough, is only tested.
+- **Marking a word always ends, and never panics.**
 - **A correct word drawn out of order is marked only for order.** It's never refused for that, and no
   stroke goes to another character. The word's own correction of order is there, once, exactly when a
   stroke came before one of an earlier character.
 - **A word's overall size and position never affect the mark,** so long as it's large enough to mark.
-- **The word's own corrections of shape are just those in "Words" below,** given each piece's measured
-  side and gap. The measuring is only tested.
+- **A word's own corrections of spacing and size are just those in "Words" below,** for the sizes and
+  gaps that the marker measures.
 - **Writing a word never makes a character learned,** or lengthens its streak. Each time that a
   character is in the word is one try of it. A mistake in it ends its streak, makes it due in three
-  turns, and leaves a relative waiting for each faulty part that has one. Otherwise its streak and when
-  it's due stay as they were. Nothing else joins or leaves the queue, and no part is counted against
-  unless a character's own mark blames one.
-- **A word is learned only from memory,** and any correction ends its streak. That it isn't from memory
-  once it has been shown is only tested, as are the word's own tallies.
-- **Her record of a word goes when its characters or their strokes change,** each time that her progress
-  is brought up to date with the added words, and no other record goes then. That the page does so after
-  every change is only tested, and so is that a character that's in a word can't be deleted.
+  turns, and leaves a relative waiting for each blamed part that has one. Otherwise its streak and when
+  it's due stay as they were. Nothing else joins or leaves the queue.
+- **The word's own corrections count against no part.** If no character's mark blames a part, the counts
+  of mistakes by part stay as they were.
+- **A word's streak grows only by a clean copy from memory,** and any correction ends it. The word's own
+  tallies are only tested.
+- **Her record of an added word goes when its characters or their strokes change,** and no other word's
+  goes with it. That a character that's in a word can't be deleted is only tested.
 
-Everything else is tested and not proved: finding a wrong direction, the limits on shape, the
-schedule, the tutor's tools, saving and all that's drawn. Among other things, the tests check that
+### What's only tested
+
+Everything else is tested and not proved: finding a wrong direction, the limits on shape, the schedule,
+the tutor's tools, and covering the picture of a relative that's coming up. The tests check that
 every built-in character passes in shaky handwriting, that none passes for another, and that whichever
 stroke is left out or reversed is the one that's named. They also open a gap at every junction, move
 every part away, shrink parts, double and halve every straight stroke, and write every stroke twice,
