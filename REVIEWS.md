@@ -83,3 +83,102 @@ These follow README.md, but could hurt her.
 - **Shape is lenient in two more ways.** 川 in a mirror, with its sweep on the right, is a clean copy. So
   is 已 for a tutor's 己.
 - **A phone that's held sideways can't show the whole pad.** At 740 by 360, the pad is 510 pixels high.
+
+## 2027-01-09, a second look, at 9e63a32
+
+The code is as it was above, so those bugs stand, and aren't repeated.
+
+**What was tried.** Through the marker: 18 more characters that a tutor might add, with dots, hooks and
+loops and up to 18 strokes; two mistakes at once; corners written as two strokes, or with one leg left
+off; strokes joined, mirrored, and at every length from half to half again; and characters stretched and
+tilted. On the page, mostly in Chromium: a tutor's second file after changes and deletes; a file with a
+byte order mark; saved characters cut short; double clicks, and keys in the middle of a stroke; 200 skips;
+Progress with every row; a word of 116 strokes; dark mode, long prompts and widths from 320 pixels; and
+the proved rules of order and size, on eight faulty drawings, where they held. Nothing panicked. All
+handwriting was simulated, and each bug was seen in Chromium.
+
+Points are on a pad of 100 by 100, with y going down. Any stroke that isn't given is the model's own.
+
+### Bugs, worst first
+
+**1. One stroke that's a quarter short gets the correct strokes corrected, for faults that they don't have.**
+
+- Input: write 石 with its first stroke from (13,19) to (68,17), where the model's goes on to 88.
+- Right answer: a clean copy, as at 80% of its length, or "Stroke 1, the horizontal, is too short.", as at
+  65%. The 口 is just where the model has it, and doesn't cross the sweep. README.md says that "a gap that's
+  better explained by a short stroke is put down to that stroke".
+- It did: four corrections, and none of stroke 1. The sweep "is too far right", strokes 3 and 4 "shouldn’t
+  stick out past stroke 2", and "The part “mouth” is too far from the rest of the character." It blamed
+  "mouth" and brought up its relatives.
+- 右 gets the same four, with its bar from (10,31) to (68,30). 計, with its last stroke from (72,8) to
+  (72,72), is told that a bar of "speech" is too low and that "mouth" is too far away.
+- With the stroke at three quarters, in the tests' shaky hand, a part was said to be too far away in 36 of
+  100 drawings of 石, 23 of 右 and 28 of 計.
+
+**2. A newly added character can take the place of a deleted one, in the learner's words and stars too.**
+
+- Input: a tutor adds "king" (王) and the word "queen" (女王). The learner opens their file, and stars
+  "king". The tutor presses Change on "king" and then Clear, and deletes "queen" and "king". The heading is
+  now "Add a character". They draw 二, and save it as "two", even after a reload. The learner opens the new
+  file, and agrees to Replace.
+- Right answer: "two" is a new character, as the heading said. It has no star, and "queen" is still 女王.
+- It did: it asked about "a different version of “king”", and never named "two" or "queen". Then her "king"
+  was gone, "two" was starred, and Words taught "queen" as 女二.
+- If the tutor saves "two" while "Deleted “king”." is still showing, its Undo does nothing and says nothing,
+  and "king" is lost.
+
+**3. 岩 is a clean copy without the left side of its 山.**
+
+- Input: write 岩 with its second stroke as just a bar, from (22,34) to (77,33).
+- Right answer: a correction, as 山 alone gets for the same mistake. One of its three uprights isn't there,
+  and that's no small hook.
+- It did: "Clean copy. Nothing to correct.", with the flower. So were 18 of 20 in a shaky hand.
+- The page leads her there. If she lifts the pen at that corner, and writes (22,17) to (22,34) and then the
+  bar, the one correction is "Your 2nd stroke, a vertical, is extra."
+
+**4. Lifting the pen at a corner is corrected as a gap, where there's none.**
+
+- Input: write 古 with the corner of its 口 as two strokes, (26,57) to (76,56) and (76,56) to (71,90).
+- Right answer: what 口 alone gets, which has "It turns without lifting the pen.", and Shape right. The ink
+  is the model's, and it all meets.
+- It did: "Your 5th stroke, a vertical, is extra." and "Stroke 4, the turning stroke in “mouth”, should meet
+  stroke 5.", with Shape wrong. Nothing tells her to keep the pen down, and the side that she's told is
+  extra is what closes the box.
+- Through the marker, a split corner also gets "should meet" in 明, 子, 好, 右, 中, 名, 加, 言, 岩, 品, 計
+  and 時.
+
+**5. A short stem in 中 is blamed on its 口.**
+
+- Input: write 中 with its stem from (50,7) to (50,64), so that it stops at the bottom of the box.
+- Right answer: only the stem is corrected, and no part is blamed. If it starts at the top of the box, the
+  one correction is "Stroke 4, the vertical, should cut through stroke 2."
+- It did: as well as calling the stem too short, it said "Stroke 3, the horizontal in “mouth”, should cut
+  through stroke 4.", and blamed "mouth". No change to that bar could mend it, short of moving it up.
+
+**6. 十 at half its width is a clean copy, though a wider one is too narrow.**
+
+- Input: write 十 with its bar from (30,47) to (70,45).
+- Right answer: a correction under Shape. README.md says that "about half again too wide or too narrow"
+  counts, and a bar from 26 to 74 is told so.
+- It did: "Clean copy. Nothing to correct." The range is narrow, and 2 of 20 passed in a shaky hand.
+
+### For the owner to decide
+
+- **Skipping what she knows keeps her from the rest.** Press Skip 200 times, and Practice goes round the same
+  26 characters, up to 上. The other 36 never come. Should a skipped one wait until the new ones have come?
+- **A tutor who corrects a character by deleting it and drawing it again can't get that to her.** She has
+  "king" in a wrong order, and opens the corrected file. It says "Left out 1 as incomplete or already here.",
+  and leaves out a new word that uses it too. It names neither, and she keeps the wrong model.
+- **Redrawing a stroke takes it out of its part, with no warning.** Change a tutor's 休, press Undo stroke,
+  draw the last stroke again and save. A mistake in that stroke no longer brings up any other "tree".
+- **A word can't have a small kana.** A tutor's small ッ is saved at full size. So マット, written properly,
+  is told that its second character "is too small for the rest of the word".
+- **A word needn't be in a line.** With Across, 日 at the top of the pad and 本 at the bottom, a little to its
+  right, is a clean copy.
+- **A mistake in a word costs a character its introduction.** In a fresh browser, swap the strokes of ト in
+  トル. Practice then asks for ト covered, at "0 of 3 from memory", and never as new.
+- **Shape is lenient in two more ways.** 村 with its hook turned to the right is a clean copy. So is キ with
+  its upper bar the longer, at 78 to 62, though README.md says that which bar is longer counts.
+- **If the saved characters are damaged, nothing says so.** With that text cut short, Tutor says "None yet."
+- **At 320 pixels across, Practice and Words scroll sideways.** In Practice, the pad and Check run 13 pixels
+  off the screen.
