@@ -1,6 +1,12 @@
+import ../characters/catalog { built_in }
+import ../characters/character { Character }
+import ../review/fault { Fault, faults }
 import ../review/red_pen { corrections, wrong_headings }
-import ./hand { model_of, named, strokes }
+import ../review/stroke_kind { Kind, kind_of }
+import ./curve { vectors }
+import ./hand { by_a_tutor, handwritten, model_of, named, portion, shifted, strokes }
 import ./ink { Line }
+import ./mark { mark }
 
 // The built-in character, with these in place of one stroke.
 fn rewritten(id: Str, at: Int, notation: [Str]) -> List<Line> {
@@ -36,5 +42,104 @@ test "so are the corners of bright, child and boulder" {
     expect told[0] == "{stroke} {lifted}" and told.size == 3
     expect told[1].starts_with("Your {at + 1}") and told[2].starts_with("Your {at + 2}")
     expect wrong_headings(drawing, named(id)) == [:strokes]
+  }
+}
+
+fn strokes_of_kind(kind: Kind) -> List<(Character, Size)> {
+  built_in.flat_map(character => {
+    List
+      .filled_by(character.strokes.size, at => Size(at))
+      .filter(at => kind_of(character.strokes, at) == kind)
+      .map(at => (character, at))
+  })
+}
+
+// The two pieces of a stroke, where the pen is lifted at its first sharp turn.
+fn at_the_corner(line: Line) -> List<Line> {
+  path = vectors(line)
+  for at in 1..path.size - 1 {
+    (before, after) = (path[at] - path[at - 1], path[at + 1] - path[at])
+    if before.inner(after) < 0.75 * before.length() * after.length() {
+      return [line[..=at], line[at..]]
+    }
+  }
+
+  panic("it has no corner")
+}
+
+fn in_pieces(character: Character, at: Size, pieces: [Line]) -> List<Line> {
+  character.strokes[..at] + pieces + character.strokes[at + 1..]
+}
+
+fn expect_broken(drawing: [Line], character: Character, at: Size) {
+  expected: List<Fault> = [:missing(at), :extra(at), :extra(at + 1)]
+  expect (character.id, faults(mark(drawing, character))) == (character.id, expected)
+}
+
+test "any two strokes that make a turning one are extra, and it's missing, and that's all" {
+  set_time_limit(120s)
+  expect strokes_of_kind(:turning).size > 40
+  for (character, at) in strokes_of_kind(:turning) {
+    line = character.strokes[at]
+    [first, second] = at_the_corner(line) else panic("there are two pieces")
+    ways: List<List<Line>> = [
+      [first, second],
+      [second, first],
+      [first, second.reversed()],
+      [first.reversed(), second],
+      [portion(line, 0, 30), portion(line, 30, 100)],
+      [portion(line, 0, 75), portion(line, 75, 100)],
+    ]
+
+    for pieces in ways {
+      expect_broken(in_pieces(character, at, pieces), character, at)
+    }
+  }
+}
+
+test "so they are in a shaky hand, and for a tutor's model" {
+  set_time_limit(120s)
+  for (character, at) in strokes_of_kind(:turning) {
+    drawing = in_pieces(character, at, at_the_corner(character.strokes[at]))
+    expect_broken(drawing, by_a_tutor(character), at)
+    for seed in 0..8 { expect_broken(handwritten(drawing, seed), character, at) }
+  }
+}
+
+test "every corner of a character can be broken at once" {
+  drawing =
+    model_of("品").flat_map(line => if line.size > 2 { at_the_corner(line) } else { [line] })
+  found = mark(drawing, named("品"))
+  expect (found.missing, found.extra.sorted()) == ([1, 4, 7], [1, 2, 5, 6, 9, 10])
+  expect wrong_headings(drawing, named("品")) == [:strokes]
+}
+
+test "a hooked stroke's separate hook is just extra" {
+  for (character, at) in strokes_of_kind(:hooked) {
+    drawing = in_pieces(character, at, at_the_corner(character.strokes[at]))
+    expect (character.id, faults(mark(drawing, character))) == (character.id, [Fault.extra(at + 1)])
+  }
+}
+
+test "a real gap, a part that stands apart and a wrong order are corrected beside a broken corner" {
+  [bar, stem, left, top, side, _] =
+    rewritten("古", 3, ["26,57 76,56", "76,56 71,90"]) else panic("that's six strokes")
+  expect corrections([bar, stem, left, top, side] + strokes(["29,88 52,88"]), named("古"))[3..]
+    == ["Stroke 5, the horizontal in “mouth”, should meet stroke 4."]
+  expect corrections([stem, bar, left, top, side] + model_of("古")[4..], named("古"))[3..]
+    == ["Stroke 2, the vertical in “ten”, came too early. It goes after stroke 1."]
+
+  broken = rewritten("明", 1, ["11,21 37,20", "37,20 37,72"])
+  drawing = broken[..5] + broken[5..].map(line => shifted(line, 350, 0))
+  expect corrections(drawing, named("明"))[3..] == ["The parts “sun” and “moon” are too far apart."]
+}
+
+test "a stray dot at the end of a turning stroke doesn't break it" {
+  for (character, at) in strokes_of_kind(:turning) {
+    var drawing = handwritten(character.strokes, at)
+    end = drawing[at][drawing[at].size - 1]
+    drawing.push([end] + shifted([end], 40, 40))
+    expect (character.id, faults(mark(drawing, character)))
+      == (character.id, [Fault.extra(drawing.size - 1)])
   }
 }

@@ -4,7 +4,7 @@ import ../characters/catalog { built_in }
 import ../characters/character { Character }
 import ../characters/figure { Figure, drawn, joined }
 import ../tutor/tidy { tidied }
-import ./curve { Curve, Vector }
+import ./curve { Curve, Vector, path_length, vectors }
 import ./ink { Line, Point }
 
 pub fn named(id: Str) -> Character {
@@ -58,6 +58,23 @@ fn spread(edit rng: random.Rng) -> F64 { 2.0 * rng.float() - 1.0 }
 
 pub fn shifted(line: Line, dx: Int, dy: Int) -> Line {
   line.map(point => Point { x: point.x + dx, y: point.y + dy })
+}
+
+// The part of a stroke between two percentages of its length.
+pub fn portion(line: Line, from: Int, to: Int) -> Line {
+  path = vectors(line)
+  percent = path_length(path) / 100.0
+  var kept = List<Vector>(), passed = 0.0
+  for i in 1..path.size {
+    step = path[i] - path[i - 1]
+    (first, last) = (F64(from) * percent - passed, F64(to) * percent - passed)
+    passed += step.length()
+    if first >= step.length() or last <= 0.0 { continue }
+    if kept.is_empty() { kept.push(path[i - 1] + step.with_length(first)) }
+    kept.push(path[i - 1] + step.with_length(min(last, step.length())))
+  }
+
+  kept.map(point => point.rounded())
 }
 
 // The character as a tutor would have drawn it, with the same parts.
