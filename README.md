@@ -64,7 +64,8 @@ only tested, in every rule below:
   parts that are blamed. How long it takes isn't proved.
 - **Each drawn stroke is paired with at most one model stroke,** and each model stroke with at most
   one drawn stroke. Once the drawing has been laid over the model, no other pairing fits better by the
-  marker's own score. How it's laid, and that score, are only tested.
+  marker's own score. How it's laid, and that score, are only tested. A corner in two strokes is paired as
+  one, and then taken out of its pair. Finding such a corner is only tested.
 - **Extra and missing strokes are always named.** The corrections list a stroke as extra or missing
   exactly when it's in no pair, and only once.
 - **Each mistake that's found is one correction.** None is dropped, repeated or made up.
@@ -194,6 +195,14 @@ These are all corrected under Shape, in a tutor's characters too.
   strokes, running on at both ends may be put as a fault of proportion, such as that 十 is too wide.
 - **A stroke that stops short.** In the same way, one that lies along its model is that stroke, down
   to **half** its length. A long one is corrected under Shape, and a dot at half its length may pass.
+
+## A corner in two strokes
+
+Two strokes whose ends meet, to within a sixth of the drawing, may together make a turning stroke of
+the model, in either order and direction. That stroke is then missing, she's told that it turns without
+lifting the pen, and both pieces are extra. The rest is judged with the pieces joined, so Shape is only
+wrong for a fault that's really there, such as a gap. A separate hook on a hooked stroke is just extra,
+and a small one on a turning stroke may be.
 
 ## Parts that are too small
 

@@ -106,6 +106,11 @@ pub fn Curve.before_start(self, distance: F64) -> Vector {
 // Straight or gently curved, with no corner or hook.
 pub fn Curve.is_plain(self) -> Bool { @chord().length() >= 0.92 * @length() }
 
+// It has a corner before its last quarter, where that would only be a hook.
+pub fn Curve.is_turning(self) -> Bool {
+  not @is_plain() and not Curve(@points[..curve_size * 3 / 4]).is_plain()
+}
+
 pub fn Curve.is_bar(self) -> Bool { @is_plain() and @chord().x.abs() > 4.0 * @chord().y.abs() }
 
 pub fn Curve.center(self) -> Vector {

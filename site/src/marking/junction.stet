@@ -7,7 +7,7 @@ import ./pairing { Match }
 // An end of a model's stroke is on another stroke if it's this near, since their ink then touches.
 const touching = 60.0
 
-const widest_gap = F64(frame_size) / 6.0
+pub const widest_gap = F64(frame_size) / 6.0
 
 // A gap between two strokes that should meet at `at`. `stroke` is further from there than
 // `other`, and `strays` counts those of the two that are well away from it.

@@ -1,6 +1,7 @@
 // All that can be told from the ink alone, without knowing which stroke came first.
 import ../characters/character { Character, Part }
 import ./alignment { Placement }
+import ./corner { Joining, joined_up }
 import ./curve { Curve, curves_of, gap }
 import ./fit { Fit }
 import ./frame { framed }
@@ -9,7 +10,7 @@ import ./junction { openings }
 import ./pairing { Pair, is_one_to_one, left_out }
 import ./seam { Split }
 import ./shape { Misshape, Stretch, misshapen, stretch }
-import ./sizing { Sizing, sized_up }
+import ./sizing { Sizing }
 import ./spacing { Closing, closed_up, widest_excess }
 
 // A stroke is only backward if its form is this much closer to the model's when it's turned round.
@@ -53,32 +54,68 @@ pub fn has_wide_gap(ink: [Line], character: Character) -> Bool {
   not openings(fit.matches(ink, curves_of(model)), model).is_empty()
 }
 
+// Each stroke is in one pair, or else is named once, and only a paired one has a direction.
+spec fn Reading.is_of(self, drawn_count: Int, model_count: Int) -> Bool {
+  is_one_to_one(@pairs, drawn_count, model_count)
+    and names_the_unpaired(@pairs, @extra, @missing, drawn_count, model_count)
+    and @extra.all_distinct(at => at)
+    and @missing.all_distinct(at => at)
+    and @backward.all_distinct(at => at)
+    and every at in @backward { @pairs.any(pair => pair.model == at) }
+}
+
+fn Reading.looks_right(self) -> Bool {
+  @extra.is_empty()
+    and @missing.is_empty()
+    and @misshapen.is_empty()
+    and @small.is_empty()
+    and @apart.is_empty()
+    and @stretch is none
+}
+
 // `ink` has been framed, and the character's strokes haven't.
 pub fn read_ink(ink: [Line], character: Character) -> Reading {
   claim never panics
   claim terminates
-  claim is_one_to_one(result.pairs, ink.size, character.strokes.size)
-  claim names_the_unpaired(
-    result.pairs, result.extra, result.missing, ink.size, character.strokes.size,
-  )
-  claim result.extra.all_distinct(at => at) and result.missing.all_distinct(at => at)
-  claim result.backward.all_distinct(at => at)
-  claim every at in result.backward { result.pairs.any(pair => pair.model == at) }
+  claim result.is_of(ink.size, character.strokes.size)
   claim every part in result.small { character.parts.has(part) }
-  claim if sized_up(ink, framed(character.strokes), character.parts) returns sizing {
-    result.pairs == sizing.spacing.fit.pairs and result.small == sizing.small
+  claim if joined_up(ink, framed(character.strokes), character.parts) returns joining {
+    result.pairs == joining.pairs() and result.small == joining.sizing.small
   }
 
-  claim if has_wide_gap(ink, character) returns true {
-    result.missing.size + result.misshapen.size + result.small.size + result.apart.size > 0
-      or result.stretch is not none
-  }
+  claim if has_wide_gap(ink, character) returns true { not result.looks_right() }
 
   model = framed(character.strokes)
+  joining = joined_up(ink, model, character.parts)
+  as_written(read_sized(joining.sizing, model), joining, ink.size, model.size)
+}
+
+// Of a broken stroke, she's only told that it's missing, and of any gap that its ink really leaves.
+fn as_written(joined: Reading, joining: Joining, drawn_count: Size, model_count: Size) -> Reading {
+  proved require joining.sizing.spacing.fit.is_of(joining.origins.size, model_count)
+
+  pairs = joining.pairs()
+  Reading {
+    ..joined,
+    pairs,
+    extra: left_out(drawn_count, pairs.map(pair => pair.drawn)),
+    missing: left_out(model_count, pairs.map(pair => pair.model)),
+    backward: joined.backward.filter(at => not joining.broken.has(at)),
+    misshapen: joined.misshapen.filter(found => {
+      found.flaw is :should_meet(_) or not joining.broken.has(found.stroke)
+    }),
+  }
+}
+
+fn read_sized(sizing: Sizing, model: [Line]) -> Reading {
+  proved require sizing.spacing.fit.is_of(sizing.ink.size, model.size)
+  claim result.is_of(sizing.ink.size, model.size)
+  claim result.pairs == sizing.spacing.fit.pairs and result.small == sizing.small
+
   targets = curves_of(model)
-  Sizing { small, ink: enlarged, spacing } = sized_up(ink, model, character.parts)
+  Sizing { small, ink, spacing } = sizing
   Fit { placement, placed, pairs, .. } = spacing.fit
-  matches = spacing.fit.matches(enlarged, targets)
+  matches = spacing.fit.matches(ink, targets)
   unmet = openings(matches, model)
   apart = spacing.apart(unmet)
 
@@ -88,7 +125,6 @@ pub fn read_ink(ink: [Line], character: Character) -> Reading {
 
   missing = left_out(model.size, pairs.map(pair => pair.model))
   prove if apart.is_empty() { identical(unexplained, unmet) }
-  prove if small.is_empty() { identical(matches, spacing.fit.matches(ink, targets)) }
 
   // A misshapen stroke can drag the placement out of proportion, so that's only trusted without
   // one.

@@ -23,19 +23,14 @@ fn curve_of(lines: [Line], at: Size) -> Curve { Curve.of_line(framed(lines)[at])
 pub fn kind_of(lines: [Line], at: Size) -> Kind {
   curve = curve_of(lines, at)
   chord = curve.chord()
-  if not curve.is_plain() {
-    return if is_hooked(curve) { :hooked } else { :turning }
-  }
-
+  if curve.is_turning() { return :turning }
+  if not curve.is_plain() { return :hooked }
   if curve.is_bar() { return :horizontal }
   if chord.y.abs() > 6.0 * chord.x.abs() { return :vertical }
   if curve.length() <= longest_dot { return :dot }
   if chord.x * chord.y > 0.0 { return :right_sweep }
   if chord.y > 0.0 { :left_sweep } else { :rising }
 }
-
-// It only turns in its last quarter.
-fn is_hooked(curve: Curve) -> Bool { Curve(curve.points[..curve.points.size * 3 / 4]).is_plain() }
 
 pub fn course_of(lines: [Line], at: Size) -> Text {
   chord = curve_of(lines, at).chord()
