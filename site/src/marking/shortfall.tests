@@ -1,6 +1,12 @@
+import ../characters/catalog { built_in }
+import ../characters/character { Character }
+import ../review/fault { faults }
 import ../review/red_pen { blamed, corrections }
-import ./hand { model_of, named, shifted, strokes }
+import ../study/progress { Attempt }
+import ./curve { Curve }
+import ./hand { by_a_tutor, handwritten, model_of, named, portion, shifted, strokes }
 import ./ink { Line }
+import ./mark { mark }
 
 // The built-in character, with one stroke written otherwise.
 fn rewritten(id: Str, at: Int, notation: Str) -> List<Line> {
@@ -27,4 +33,84 @@ test "a short stem isn't blamed on the bar that it doesn't reach" {
   expect blamed(drawing, named("中")) == []
   expect corrections(rewritten("本", 1, "50,8 50,71"), named("本"))
     == ["Stroke 2, the vertical in “tree”, is too short."]
+}
+
+// Only that stroke is corrected, and only its parts are blamed.
+fn is_put_down_to(at: Size, drawing: [Line], character: Character) -> Bool {
+  attempt = Attempt(drawing, character, false)
+  is_fair = faults(attempt.mark).all(fault => match fault {
+    :misshapen(found) => found.stroke == at
+    :stretched(_) => drawing.size <= 3
+    else => false
+  })
+
+  is_fair and attempt.faulty_parts.all(name => character.strokes_of(name).has(at))
+}
+
+fn cut_short(lines: [Line], at: Size, from: Int, to: Int) -> List<Line> {
+  lines[..at] + [portion(lines[at], from, to)] + lines[at + 1..]
+}
+
+test "whichever plain stroke is short, at either end or both, no other is corrected" {
+  set_time_limit(120s)
+  percent = each(50, 60, 70, 75, 85)
+  var misjudged = List<(Text, Int, Int)>()
+  for character in built_in {
+    for at, line in character.strokes {
+      if not Curve.of_line(line).is_plain() { continue }
+      for from in [0, (100 - percent) / 2, 100 - percent] {
+        drawing = cut_short(character.strokes, at, from, from + percent)
+        if not is_put_down_to(at, drawing, character) { misjudged.push((character.id, at, from)) }
+      }
+    }
+  }
+
+  expect (misjudged.size, misjudged) == (0, [])
+}
+
+test "nor in a shaky hand, or for a tutor's model" {
+  set_time_limit(120s)
+  var misjudged = List<(Text, Int, Int)>()
+  for original in built_in {
+    tutors = by_a_tutor(original)
+    for at, line in original.strokes {
+      if line.size > 2 { continue }
+      for (from, to) in [(0, 55), (0, 75), (35, 100)] {
+        shaky = cut_short(handwritten(original.strokes, at), at, from, to)
+        if not is_put_down_to(at, shaky, original)
+            or not is_put_down_to(at, cut_short(tutors.strokes, at, from, to), tutors) {
+          misjudged.push((original.id, at, to - from))
+        }
+      }
+    }
+  }
+
+  expect (misjudged.size, misjudged) == (0, [])
+}
+
+test "a stroke that's only out of place doesn't get another called short" {
+  set_time_limit(120s)
+  for character in built_in.filter(one => one.strokes.size > 3) {
+    for at, line in character.strokes {
+      for (dx, dy) in [(150, 0), (0, -150)] {
+        var drawing: List<Line> = copy character.strokes
+        drawing[at] = shifted(line, dx, dy)
+        found = mark(drawing, character).misshapen
+        expect (character.id, at, found.any(one => one.flaw == :too_short))
+          == (character.id, at, false)
+      }
+    }
+  }
+}
+
+test "a short stroke excuses neither a part that stands apart nor a wrong order or direction" {
+  short = rewritten("石", 0, "13,19 68,17")
+  far = short[..2] + short[2..].map(line => shifted(line, 0, 300))
+  expect corrections(far, named("石"))
+    .has("The part “mouth” is too far from the rest of the character.")
+  expect corrections([short[1], short[0].reversed()] + short[2..], named("石")) == [
+    "Stroke 2, the left sweep, came too early. It goes after stroke 1.",
+    "Stroke 1, the horizontal, was drawn backward. It runs from left to right.",
+    "Stroke 1, the horizontal, is too short.",
+  ]
 }
