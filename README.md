@@ -194,7 +194,11 @@ These are all corrected under Shape, in a tutor's characters too.
   told that it's too long, or what it shouldn't stick out past. In a character of two or three
   strokes, running on at both ends may be put as a fault of proportion, such as that 十 is too wide.
 - **A stroke that stops short.** In the same way, one that lies along its model is that stroke, down
-  to **half** its length. A long one is corrected under Shape, and a dot at half its length may pass.
+  to **half** its length. A long one is corrected under Shape, and a dot at half its length may pass. If
+  the rest are right, it's the only stroke that's corrected, and only its parts are blamed. In a character
+  of two or three strokes, it may be put as a fault of proportion. In a shaky hand, about 1 such drawing
+  in 1,000 is still misjudged, mostly in those characters. So is a bar that's about halved, in a tutor's
+  character that has a shorter bar close beside it: the two can be taken for each other, out of order.
 
 ## A corner in two strokes
 

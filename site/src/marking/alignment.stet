@@ -1,7 +1,7 @@
 // Lays a drawing over its model. Matching their boxes isn't enough, since one missing or stray
 // stroke changes the box, and would put every other stroke in the wrong place.
 import ./curve { Curve, Vector, gap }
-import ./pairing { Pair, cost, is_one_to_one, is_overrun, pair_up, total_cost }
+import ./pairing { Match, Pair, cost, is_one_to_one, is_overrun, pair_up, total_cost }
 
 const anchors_tried = 4
 const guesses_refined = 6
@@ -108,6 +108,18 @@ fn pulls(trial: Trial, drawn: [Curve], model: [Curve]) -> List<Pull> {
   }
 
   found
+}
+
+// The placement that suits these strokes where they were written, when another is the wrong length.
+pub fn laid_by(matches: [Match]) -> Placement? {
+  var found = List<Pull>()
+  for one in matches {
+    for i, from in Curve(one.ink).points {
+      found.push(Pull { from, to: one.model.points[i], weight: 1.0 })
+    }
+  }
+
+  best_fit(found, most_stretch_with_overrun)
 }
 
 // Weighted least squares. It's none if the pulls don't settle a size.

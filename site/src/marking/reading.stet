@@ -10,6 +10,7 @@ import ./junction { openings }
 import ./pairing { Pair, is_one_to_one, left_out }
 import ./seam { Split }
 import ./shape { Misshape, Stretch, misshapen, stretch }
+import ./shortfall { shortfall }
 import ./sizing { Sizing }
 import ./spacing { Closing, closed_up, widest_excess }
 
@@ -87,7 +88,41 @@ pub fn read_ink(ink: [Line], character: Character) -> Reading {
 
   model = framed(character.strokes)
   joining = joined_up(ink, model, character.parts)
-  as_written(read_sized(joining.sizing, model), joining, ink.size, model.size)
+  reading = as_written(read_sized(joining.sizing, model), joining, ink.size, model.size)
+  put_down_to_one(reading, joining.sizing, model, character.parts) else reading
+}
+
+// One short stroke can make the right ones look wrong. So if the drawing would look right with that
+// stroke at its full length, it's the only one that's corrected.
+fn put_down_to_one(reading: Reading, sizing: Sizing, model: [Line], parts: [Part]) -> Reading? {
+  proved require sizing.spacing.fit.is_of(sizing.ink.size, model.size)
+
+  // It only changes which faults of shape she's told of, and never whether there are any.
+  claim if result is some(narrowed) {
+    not reading.looks_right()
+      and not narrowed.looks_right()
+      and (narrowed.pairs, narrowed.extra, narrowed.missing, narrowed.backward, narrowed.small)
+        == (reading.pairs, reading.extra, reading.missing, reading.backward, reading.small)
+  }
+
+  if reading.extra.size + reading.missing.size + reading.small.size > 0 { return none }
+
+  // Among so few strokes, a short one can't be told from a character that's out of proportion.
+  is_stretched = reading.stretch is not none and model.size > 3
+  is_whole_corrected = is_stretched or not reading.apart.is_empty()
+  if not is_whole_corrected and reading.misshapen.is_empty() { return none }
+
+  short = try shortfall(sizing.ink, sizing.spacing.fit, model, parts)
+  is_fair = not is_whole_corrected and reading.misshapen.all(found => found.stroke == short.stroke)
+  if is_fair or not read_sized(short.made_up, model).looks_right() { return none }
+  Reading {
+    ..reading,
+    misshapen: short.flaws,
+    apart: [],
+    stretch: none,
+    placement: short.placement,
+    closings: [],
+  }
 }
 
 // Of a broken stroke, she's only told that it's missing, and of any gap that its ink really leaves.
