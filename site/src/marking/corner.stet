@@ -4,12 +4,12 @@ import ../characters/character { Part }
 import ./curve { Curve, Vector, curves_of, vectors }
 import ./ink { Line }
 import ./junction { widest_gap }
-import ./pairing { Pair, cost, is_one_to_one, left_out }
+import ./pairing { Pair, cost, is_one_to_one, left_out, most_cost }
 import ./sizing { Sizing, sized_up }
 
-// Two pieces make a stroke if they cost under `most_cost` as one, and any single stroke would cost
-// twice as much and `least_saving` more. These are squared distances in the frame.
-const most_cost = 240.0 * 240.0
+// Two pieces make a stroke if they cost under `most_joined_cost` as one, and any single stroke
+// would cost twice as much and `least_saving` more. These are squared distances in the frame.
+const most_joined_cost = 240.0 * 240.0
 const least_saving = 70.0 * 70.0
 
 // `ink` is the drawing with its pieces joined, and `sizing` is that of `ink`. `origins` says which
@@ -49,9 +49,11 @@ pub fn joined_up(ink: [Line], model: [Line], parts: [Part]) -> Joining {
     origins = left_out(ink.size, joins.map(join => join.short))
     joined = origins.map(at => joins.first_where(join => join.long == at)?.line else ink[at])
 
-    // Unless joining fits better, the pieces only happened to meet.
+    // Unless joining fits better, the pieces only happened to meet. One may have been standing in
+    // for a missing stroke, so a pair that's lost counts for only half.
     better = sized_up(joined, model, parts)
-    if better.spacing.fit.cost < sizing.spacing.fit.cost {
+    lost = max(sizing.spacing.fit.pairs.size - better.spacing.fit.pairs.size, 0)
+    if better.spacing.fit.cost - F64(lost) * F64(most_cost) / 2.0 < sizing.spacing.fit.cost {
       broken = better.spacing.fit.pairs
         .filter(pair => joins.any(join => join.long == origins[pair.drawn]))
         .filter(pair => targets[pair.model].is_turning())
@@ -112,7 +114,8 @@ fn turn_made_by(whole: Curve, singles: [Curve], model: [Curve]) -> Size? {
   model.find_where(target => {
     if target.is_plain() { return false }
     together = cost(whole, target)
-    together < most_cost and singles.all(one => cost(one, target) > 2.0 * together + least_saving)
+    together < most_joined_cost
+      and singles.all(one => cost(one, target) > 2.0 * together + least_saving)
   })
 }
 

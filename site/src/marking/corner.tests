@@ -4,7 +4,7 @@ import ../review/fault { Fault, faults }
 import ../review/red_pen { corrections, wrong_headings }
 import ../review/stroke_kind { Kind, kind_of }
 import ./curve { vectors }
-import ./hand { by_a_tutor, handwritten, model_of, named, portion, shifted, strokes }
+import ./hand { by_a_tutor, handwritten, model_of, named, portion, shifted, strokes, without }
 import ./ink { Line }
 import ./mark { mark }
 
@@ -112,6 +112,14 @@ test "every corner of a character can be broken at once" {
   found = mark(drawing, named("品"))
   expect (found.missing, found.extra.sorted()) == ([1, 4, 7], [1, 2, 5, 6, 9, 10])
   expect wrong_headings(drawing, named("品")) == [:strokes]
+}
+
+test "a piece doesn't stand in for another stroke that's missing" {
+  broken = in_pieces(named("計"), 5, at_the_corner(model_of("計")[5]))
+  for at in 0..5 {
+    expected: List<Fault> = [:missing(at), :missing(5), :extra(4), :extra(5)]
+    expect faults(mark(without(broken, at), named("計"))) == expected
+  }
 }
 
 test "a hooked stroke's separate hook is just extra" {
