@@ -281,3 +281,25 @@ test "pressing things at random breaks nothing" {
   tab.visit("/words")
   expect tab.is_visible("Write the word for")
 }
+
+test "on a phone, a stroke that's left out of the longest word is named, and not called small" {
+  set_time_limit(120s)
+  (at, told) =
+    each((6, "Stroke 3, the left sweep, is missing."), (7, "Stroke 1, the left sweep, is missing."))
+
+  tab = picked("delete and close up")
+  tab.resize(360, 740)
+  tab.click("Down")
+  hand_in(tab, without(word_named("トルツメ").written(:down), at))
+  expect corrections(tab) == [told]
+}
+
+test "on a phone, a whole character of 40 pixels is too small, and so is a word of such" {
+  set_time_limit(120s)
+  tab = picked("Japan")
+  tab.resize(360, 740)
+  side = (40_000.0 / tab.bounding_box(pad).width).to_int_clamped(0, 1000)
+  book = each(sized("本", 400, 300, side * 5 / 2), without(sized("本", 400, 300, side), 4))
+  hand_in(tab, sized("日", 250, 300, side) + book)
+  expect tab.is_visible("That’s too small to mark. Write it larger.")
+}
