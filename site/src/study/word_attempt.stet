@@ -59,11 +59,11 @@ pub fn WordAttempt.new(
       }
   }
 
-  // It's refused for too few gaps, or else for a small piece, and for nothing else.
+  // It's refused for too few gaps, or else for small writing, and for nothing else.
   claim divide(drawing, word.stroke_counts(), way) returns _
     and succeeds
       == (divide(drawing, word.stroke_counts(), way) is some(found)
-        and not found.pieces.any(piece => is_too_small(piece, least_size)))
+        and is_large_enough(found.pieces, word.characters, least_size))
   claim if succeeds and divide(drawing, word.stroke_counts(), way) is some(found) {
     result.pieces == found.pieces
       and are_found_by(
@@ -84,6 +84,15 @@ pub fn WordAttempt.new(
 
   sizes = measures(pieces, word.characters, attempts.map(attempt => attempt.mark), way)
   WordAttempt { word, way, pieces, attempts, own: word_faults(owners, sizes), is_from_memory }
+}
+
+// Some character reaches the limit, and so does each one that has strokes enough.
+spec fn is_large_enough(pieces: [List<Line>], characters: [Character], least_size: Int) -> Bool {
+  require pieces.size == characters.size, every piece in pieces { not piece.is_empty() }
+
+  (any piece in pieces { not is_too_small(piece, least_size) }) and every at, piece in pieces {
+    if piece.size >= characters[at].strokes.size { not is_too_small(piece, least_size) }
+  }
 }
 
 spec fn is_marked_alone(

@@ -70,6 +70,26 @@ test "the model that she can trace is a clean copy, and large enough for a phone
   }
 }
 
+test "a word that fills a phone's pad is never too small, whichever stroke is left out" {
+  set_time_limit(120s)
+  var refused = List<(Text, Way, Int)>()
+  for word in supplied {
+    for way in Way.all {
+      for at in 0..word.written(way).size {
+        drawing = without(word.written(way), at)
+        found = WordAttempt(drawing, word, way, least_size_on(328.0), false) catch _ {
+          refused.push((word.id, way, at))
+          continue
+        }
+
+        expect found.verdict(:strokes) == :wrong
+      }
+    }
+  }
+
+  expect refused == []
+}
+
 test "a missing stroke is listed under its own character" {
   expect told(without(set("川口"), 5), "川口") == ["2: Stroke 3, the horizontal, is missing."]
   expect told(without(set("日本"), 4), "日本")
