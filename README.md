@@ -31,7 +31,7 @@ Serve the site at the top of its domain, with index.html as the answer to any un
 - **Writing under 50 pixels isn't marked.** That's the longer side of all her ink, along the middle of
   its strokes, as the pad shows it when she presses Check. The page asks her to write it larger. It
   isn't a try, so her ink stays, and a covered model stays covered. In a word, that goes for each
-  character. The tutor's pad has no such limit.
+  character, except that one with too few strokes is marked if another reaches 50 pixels. The tutor's pad has no such limit.
 - **Shape is lenient.** These are clean copies: many parts at half their width or half their height,
   the 口 of 中 at three fifths, 三 with three equal bars, and 孑 for 子.
 - **A touch that moves at all is ink.** One that moves by a pixel leaves a dot, which is an extra stroke
@@ -102,7 +102,8 @@ only tested, in every rule below:
 - **It takes three clean copies from memory in a row to learn a character.** Nothing else lengthens its
   streak, and any mistake ends it.
 - **Writing that's too small to mark is never recorded.** On any screen, a try is only recorded once its
-  ink has been found to reach the limit, across or down. That the limit comes to 50 pixels, and that
+  ink has been found to reach the limit, across or down. In a word, a character with too few strokes is
+  let off exactly when another reaches it. That the limit comes to 50 pixels, and that
   larger writing is marked, are only tested.
 - **A mistake in a part brings up another character with that part,** if there is one. That character
   joins a queue, and nothing unrelated does. A try or a skip in Practice takes only its own character
@@ -255,7 +256,8 @@ along the middle of the strokes.
 both sides. The ink is cut at clear gaps, into one piece for each character. The cut that's taken has
 the fewest strokes too many or too few, summed over its pieces. On a tie it has the greatest total width
 of gaps, and then it's the earliest. With too few clear gaps she's asked for them, and otherwise a piece
-that's under 50 pixels is too small to mark. Neither is a try. She's told just below the pad, clear of her
+that's under 50 pixels is too small to mark, unless it has too few strokes and another piece reaches 50.
+Neither refusal is a try. She's told just below the pad, clear of her
 ink, as she is in Practice.
 
 **When the cut misleads.** It counts strokes, and never looks at their shapes.
@@ -269,7 +271,7 @@ ink, as she is in Practice.
 - **A missing stroke, in a word that's tightly spaced.** If the 口 of 川口 lacks a stroke, and is nearer
   to 川 than the strokes of 川 are to each other, it's given the last of those.
 - **A stray mark.** It goes to a neighbor, as an extra stroke. If two characters overlap, it may be
-  taken for a whole character, and she's then told that her writing is too small.
+  taken for a whole character. She's then told of missing and extra strokes, and it counts against both.
 
 **Marking.** Each piece is marked as if it had been written alone, so "your 4th stroke" counts within
 its character. The word also gets corrections of its own, and any correction ends its streak.

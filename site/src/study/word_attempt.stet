@@ -28,7 +28,8 @@ pub data WordAttempt {
   is_from_memory: Bool,
 }
 
-// A piece that's under `least_size` both ways is too small to mark.
+// A piece that's under `least_size` both ways is too small to mark. But one that has too few
+// strokes may only be small for want of them, so it's marked if another piece is large enough.
 pub fn WordAttempt.new(
   drawing: [Line],
   word: Word,
@@ -76,9 +77,11 @@ pub fn WordAttempt.new(
   Division { pieces, owners } =
     divide(drawing, word.stroke_counts(), way) else fail Refusal.too_few_gaps
   prove every at, line in drawing { pieces[owners[at]].has(line) }
+  if pieces.all(piece => is_too_small(piece, least_size)) { fail Refusal.too_small }
   var attempts = List<Attempt>()
   for at, piece in pieces {
-    if is_too_small(piece, least_size) { fail Refusal.too_small }
+    lacks_strokes = piece.size < word.characters[at].strokes.size
+    if not lacks_strokes and is_too_small(piece, least_size) { fail Refusal.too_small }
     attempts.push(Attempt(piece, word.characters[at], is_from_memory))
   }
 
@@ -161,7 +164,10 @@ pub proof fn a_word_out_of_order_is_only_that(
   if not (WordAttempt(correct, word, way, least_size, is_from_memory) succeeds) { return }
   first = WordAttempt(correct, word, way, least_size, is_from_memory)
   if divide(shuffled, word.stroke_counts(), way) returns some(cut) {
-    prove every at in 0..cut.pieces.size { not is_too_small(cut.pieces[at], least_size) } by {
+    prove every at in 0..cut.pieces.size {
+      cut.pieces[at].size == first.pieces[at].size
+        and is_too_small(cut.pieces[at], least_size) == is_too_small(first.pieces[at], least_size)
+    } by {
       order_changes_no_box(first.pieces[at], cut.pieces[at])
     }
   }
