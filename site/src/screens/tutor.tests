@@ -1,10 +1,10 @@
-import test_tabs { css, open_tab, wait }
+import test_tabs { BrowserTab, css, open_tab, wait }
 import ../characters/character { Character }
 import ../marking/hand { model_of, strokes, without }
 import ../marking/ink { Line }
 import ../tutor/handout { write_handout }
-import ../tutoring { add, added, open_file, tutors, with_added }
-import ../writing { corrections, hand_in, prompt, strokes_on_pad, write }
+import ../tutoring { add, add_word, added, added_words, open_file, tutors, with_added }
+import ../writing { corrections, go_on, hand_in, prompt, strokes_on_pad, write }
 
 with test_tabs
 
@@ -223,4 +223,60 @@ test "a file changes nothing that's saved without a yes, whatever differs in it"
   expect tab.is_visible("Replace 1 character?")
   tab.press("escape")
   expect tab.stored(:local, "characters") == write_handout([nap, pause])
+}
+
+const king = strokes(["18,16 82,15", "50,16 50,85", "24,50 76,49", "9,86 91,85"])
+const two = strokes(["25,30 75,30", "10,72 90,72"])
+
+fn hand_over(tutor: BrowserTab, learner: BrowserTab) {
+  go_on(tutor, "Download for a learner")
+  files = tutor.downloads()
+  learner.visit("/tutor")
+  learner.add_file("{files.size}.json", "application/json", files[files.size - 1].body)
+  learner.type(css("input[type=file]"), "{files.size}.json")
+}
+
+fn open_page_of(tab: BrowserTab, meaning: Str) {
+  tab.visit("/tutor")
+  tab.click(css(".added a", text: meaning))
+}
+
+test "a character that's drawn after a Delete doesn't take the deleted one's star or words" {
+  set_time_limit(120s)
+  (tutor, learner) = (open_tab("/tutor"), open_tab("/tutor", browser: "learner"))
+  add(tutor, "king", king)
+  add_word(tutor, "queen", ["woman", "king"])
+  hand_over(tutor, learner)
+  open_page_of(learner, "king")
+  learner.click("Star")
+
+  for button in ["Change king", "Clear", "Delete the word queen", "Delete king"] {
+    go_on(tutor, button)
+  }
+
+  tutor.reload()
+  expect prompt(tutor) == "Add a character"
+  add(tutor, "two", two)
+  hand_over(tutor, learner)
+  expect learner.is_visible("Took in 1 character.") and added(learner) == ["king", "two"]
+  learner.click("Change the word queen")
+  expect learner.texts(css(".picked-characters .caption")) == ["woman", "king"]
+  for meaning in ["king", "two"] {
+    open_page_of(learner, meaning)
+    expect learner.is_checked("Star") == (meaning == "king")
+  }
+}
+
+test "Undo brings a deleted character back beside a new one, unless they'd have the same prompt" {
+  set_time_limit(120s)
+  meaning = each("two", "King")
+  tab = open_tab("/tutor")
+  add(tab, "king", king)
+  for button in ["Change king", "Clear", "Delete king"] { go_on(tab, button) }
+  add(tab, meaning, two)
+  go_on(tab, "Undo")
+  expect added(tab) == if meaning == "two" { ["two", "king"] } else { ["King"] }
+  expect (meaning == "King") == tab.is_visible(
+    "“king” can’t be brought back. Another character has this meaning and reading, so nobody could tell which to write."
+  )
 }

@@ -80,3 +80,17 @@ test "if the browser can't keep a word, it stays in the form" {
   add_word(tab, "trees", ["tree", "tree"])
   expect picked(tab) == ["tree", "tree"] and not tab.is_visible("Saved “trees”.")
 }
+
+test "Undo brings a deleted word back beside a new one, unless they'd have the same prompt" {
+  meaning = each("doze", "Siesta")
+  tab = with_added([nap], words: [siesta])
+  tab.click("Change the word siesta")
+  tab.click("Remove character 1")
+  tab.click("Delete the word siesta")
+  add_word(tab, meaning, ["tree"])
+  go_on(tab, "Undo")
+  expect added_words(tab) == if meaning == "doze" { ["doze", "siesta"] } else { ["Siesta"] }
+  expect (meaning == "Siesta") == tab.is_visible(
+    "“siesta” can’t be brought back. Another word has this meaning and reading, so nobody could tell which to write."
+  )
+}
