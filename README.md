@@ -330,6 +330,9 @@ deleted while a word uses it, and Undo can't bring back a word whose character h
 - A tutor's character has at most 30 strokes, and Practice's pad takes 40. Anyone can use the Tutor screen.
 - A tutor's unsaved work outlasts a reload, is the same in every tab, and is only discarded after a
   question. A learner's half-written character isn't kept over a reload.
+- Whatever is saved under "Add a character" or "Add a word" is new, even if it began as a change to one
+  that has since been deleted. It takes over no star, record or place in a word. Undo brings back the
+  deleted one, unless another now has its meaning and reading, and then it says so.
 - A file that would change characters that are already here asks first, and a no takes in none of it.
   The question names those that she has written and that would start over.
 

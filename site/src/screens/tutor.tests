@@ -173,12 +173,10 @@ test "Clear and Cancel do throw the work away, once the tutor has agreed" {
   expect added(tab) == ["nap"]
 }
 
-test "Undo doesn't bring a deleted character back over one that has been saved since" {
+test "Undo doesn't bring a deleted character back over one that a file has brought since" {
   tab = with_added([tutors(1, "nap")])
-  tab.click("Change nap")
-  tab.type("Meaning", "doze")
   tab.click("Delete nap")
-  tab.click("Save character")
+  open_file(tab, [tutors(1, "doze")])
   wait(1s)
   tab.click("Undo")
   expect added(tab) == ["doze"]

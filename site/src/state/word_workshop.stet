@@ -45,7 +45,8 @@ pub fn reopen(word: Word) {
 }
 
 pub fn save() {
-  if @draft.id.is_empty() {
+  // The draft may still have the id of one that has been deleted, which a learner may still have.
+  if @original is none {
     id = "{uuid.v4(Random.bytes(16))}"
     change(it => it.id = copy id)
   }
@@ -67,7 +68,7 @@ pub action delete(word: Word) {
   library.remove_word(word.id)
   if not await toasts.show_with_button("Deleted “{word.meaning}”.", "Undo") { return }
 
-  // In the meantime it may have been saved again, or one of its characters deleted.
+  // In the meantime a file may have brought it back, or it may no longer be fit to save.
   if library.find_word(word.id) is not none { return }
   if WordDraft.of(word.saved()).problem(@known, library.words) is some(obstacle) {
     return toasts.show("“{word.meaning}” can’t be brought back. {obstacle.message}", kind: :error)

@@ -49,7 +49,8 @@ pub fn reopen(character: Character) {
 }
 
 pub fn save() {
-  if @draft.id.is_empty() {
+  // The draft may still have the id of one that has been deleted, which a learner may still have.
+  if @original is none {
     id = "{uuid.v4(Random.bytes(16))}"
     change(it => it.id = copy id)
   }
@@ -81,6 +82,12 @@ pub action delete(character: Character) {
   library.remove(character.id)
   if not await toasts.show_with_button("Deleted “{character.meaning}”.", "Undo") { return }
 
-  // Changes to it may have been saved in the meantime.
-  if library.find(character.id) is none { _ = library.save([character]) }
+  // In the meantime a file may have brought it back, or another may have taken its prompt.
+  if library.find(character.id) is not none { return }
+  if Draft.of(character).problem(library.all) is some(obstacle) {
+    message = "“{character.meaning}” can’t be brought back. {obstacle.message}"
+    return toasts.show(message, kind: :error)
+  }
+
+  _ = library.save([character])
 }

@@ -1,5 +1,5 @@
 import json { Json }
-import test_tabs { BrowserTab, open_tab }
+import test_tabs { BrowserTab, css, open_tab, role }
 import ../tutoring { tutors, tutors_word, with_added }
 import ../writing { go_on }
 
@@ -36,12 +36,12 @@ test "whatever is saved under Add is new, and no two have one prompt, whatever c
   var used = Set.of([deleted.id])
   for step in [each(Step.nothing, Step.rename, Step.reload, Step.undo), Step.save, Step.undo] {
     before = entries(tab, form)
-    is_adding = tab.is_visible("Add a {noun}")
+    is_adding = tab.texts(css("h1, h2")).has("Add a {noun}")
     match step {
       :rename => tab.type(field, "doze")
       :save => go_on(tab, "Save {noun}")
       :reload => tab.reload()
-      :undo => if other.is_visible("Undo") { go_on(other, "Undo") }
+      :undo => if other.is_visible(role(:button, "Undo")) { go_on(other, "Undo") }
       :nothing => {}
     }
 
