@@ -1,10 +1,11 @@
 import json
 import test_tabs { BrowserTab, css, open_blank_tab, open_tab, wait }
+import ../characters/catalog { built_in }
 import ../marking/hand { model_of, without }
 import ../study/progress { Progress }
 import ../study/record { Record, Tally }
 import ../study/stars { Stars }
-import ../writing { go_on, hand_in, is_model_shown, prompt, strokes_on_pad, write }
+import ../writing { go_on, hand_in, is_model_shown, prompt, standing, strokes_on_pad, write }
 
 with test_tabs
 
@@ -205,4 +206,30 @@ test "a look in a new tab uncovers it, even once the switch has that tab ask for
   expect (prompt(tab), prompt(other)) == ("tree", "katakana to") and not is_model_shown(tab)
   see_tree(other, each(:characters, :progress, :its_own_screen))
   expect is_model_shown(tab)
+}
+
+fn copy_next(tab: BrowserTab) {
+  asked = built_in.first_where(one => one.meaning == prompt(tab)) else panic("it's built in")
+  hand_in(tab, asked.strokes)
+  go_on(tab, "Next")
+}
+
+test "a model that she has been shown is still uncovered after Write it on another, and a reload" {
+  set_time_limit(120s)
+  tab = open_tab("/")
+  for _ in 0..4 { copy_next(tab) }
+  expect prompt(tab) == "tree" and not is_model_shown(tab)
+  tab.click("Show me")
+  tab.visit("/characters/山")
+  tab.click("Write it")
+  tab.reload()
+  expect prompt(tab) == "tree" and is_model_shown(tab)
+  hand_in(tab, model_of("木"))
+  expect standing(tab) == "0 of 3 from memory"
+
+  go_on(tab, "Next")
+  for _ in 0..3 { copy_next(tab) }
+  expect prompt(tab) == "tree" and not is_model_shown(tab)
+  hand_in(tab, model_of("木"))
+  expect standing(tab) == "1 of 3 from memory"
 }

@@ -3,7 +3,9 @@ import test_tabs { BrowserTab, css, open_blank_tab, open_tab }
 import ../study/progress { Progress }
 import ../study/record { Tally }
 import ../words/setting { set, sized }
-import ../writing { go_on, hand_in, is_model_shown, pick, prompt, standing, strokes_on_pad }
+import ../writing {
+  go_on, hand_in, is_model_shown, pick, prompt, skip_to, standing, strokes_on_pad,
+}
 
 with test_tabs
 
@@ -95,4 +97,19 @@ test "the keys do nothing behind the list" {
   tab.press("n")
   tab.click("Close")
   expect prompt(tab) == "delete"
+}
+
+test "a word that she has been shown is still uncovered after she picks another, and a reload" {
+  set_time_limit(120s)
+  tab = open_tab("/words")
+  hand_in(tab, set("トル"))
+  go_on(tab, "Next")
+  skip_to(tab, "delete")
+  expect not is_model_shown(tab)
+  tab.click("Show me")
+  pick(tab, "Japan")
+  tab.reload()
+  expect prompt(tab) == "delete" and is_model_shown(tab)
+  hand_in(tab, set("トル"))
+  expect standing(tab) == "0 of 3 from memory"
 }
