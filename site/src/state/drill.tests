@@ -233,3 +233,42 @@ test "a model that she has been shown is still uncovered after Write it on anoth
   hand_in(tab, model_of("木"))
   expect standing(tab) == "1 of 3 from memory"
 }
+
+type Move = show_me | write_it(is_starred: Bool) | move_switch | look_in_a_new_tab | reload | skip
+
+test "a model stays uncovered until she writes or skips, however many she's shown" (
+  moves: List<Move>,
+) {
+  set_time_limit(120s)
+  var saved = Progress { turn: 4 }
+  for id in ["木", "口", "ト", "ル"] { saved.records[id] = Record { strokes: Tally { right: 1 } } }
+  tab = open_blank_tab()
+  tab.store(:local, "progress", json.encode(saved))
+  tab.store(:local, "stars", json.encode(Stars { ids: Set.of(["ト", "ル"]) }))
+  tab.visit("/")
+
+  // Whatever she has done, it ends with a reload at each side of the switch.
+  var seen = Set<Text>(), is_at_starred = false
+  for move in moves.first_items(5) + [Move.reload, Move.move_switch, Move.reload] {
+    match move {
+      :show_me => if not is_model_shown(tab) { tab.click("Show me") }
+      :write_it(is_starred) => {
+        tab.visit(if is_starred { "/characters/ル" } else { "/characters/山" })
+        go_on(tab, "Write it")
+      }
+      :move_switch => {
+        is_at_starred = not is_at_starred
+        go_on(tab, if is_at_starred { "Starred 2" } else { "All" })
+      }
+      :look_in_a_new_tab => open_tab("/characters").close()
+      :reload => tab.reload()
+      :skip => {
+        go_on(tab, "Skip")
+        seen = Set()
+        expect is_model_shown(tab) == standing(tab).starts_with("New.")
+      }
+    }
+
+    if is_model_shown(tab) { seen.add(prompt(tab)) } else { expect not seen.has(prompt(tab)) }
+  }
+}

@@ -113,3 +113,13 @@ test "a word that she has been shown is still uncovered after she picks another,
   hand_in(tab, set("トル"))
   expect standing(tab) == "0 of 3 from memory"
 }
+
+test "a word stays uncovered however many others she picks, and they're covered in the next turn" {
+  set_time_limit(120s)
+  tab = asked_for_delete()
+  for meaning in ["close up", "Japan", "girl"][..each(1..=3)] { pick(tab, meaning) }
+  tab.reload()
+  expect prompt(tab) == "delete" and is_model_shown(tab)
+  go_on(tab, "Skip")
+  expect prompt(tab) == "close up" and not is_model_shown(tab)
+}
