@@ -15,6 +15,7 @@ import ./study/word_attempt { WordAttempt }
 // word, another character's will do for one that has too few strokes.
 claim before study.Progress.add(_, attempt, _) { study.Attempt.new returned attempt }
 claim before study.Progress.add_word(_, attempt, _) { WordAttempt.new returned attempt }
+
 claim before study.Attempt.new(drawing, character, _) {
   is_too_small(drawing, _) returned false
     or (drawing.size < character.strokes.size and is_too_small(_, _) returned false)

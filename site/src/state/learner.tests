@@ -136,7 +136,7 @@ type Step =
 
 fn saved_king(tab: BrowserTab) -> Character? {
   contents = try read_handout(try tab.stored(:local, "characters"), [])
-  contents.accepted.first_where(one => one.id != queen.id)
+  contents.accepted.first_where(one => one.id == king(swapped).id)
 }
 
 fn take_step(tab: BrowserTab, step: Step) {
@@ -153,7 +153,13 @@ fn take_step(tab: BrowserTab, step: Step) {
       tab.click("Change {current.meaning}")
       tab.type("Reading", "{current.reading}u")
       if is_shortened and current.strokes.size > 1 { tab.click("Undo stroke") }
-      if is_deleted_first { tab.click("Delete {current.meaning}") }
+
+      // It's then saved as another character, which gets no record.
+      if is_deleted_first {
+        tab.click("Delete {current.meaning}")
+        tab.type("Meaning", "heir")
+      }
+
       tab.click("Save character")
     }
     :delete(is_undone) => {
