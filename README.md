@@ -56,7 +56,7 @@ only tested, in every rule below:
 - **The page around the rules.** That's handing them her ink, applying them after each step, saving, and
   the words and pictures that she's shown.
 - **Whether a try is from memory.** The proofs take the page's word for that. It shouldn't count once
-  the model has been shown, but a reload can cover a model again: see REVIEWS.md.
+  the model has been shown in that turn.
 
 ### Marking
 
@@ -314,6 +314,7 @@ deleted while a word uses it, and Undo can't bring back a word whose character h
   the parts whose boxes its middle is in.
 - A character is learned after three clean copies from memory in a row. A try doesn't count toward
   that once the model has been shown in that turn, in any tab, and any mistake starts the count again.
+  However many models she's shown, each stays uncovered until she writes or skips, even over a reload.
   The other screens show the characters, so going to one uncovers the model, in every open tab. Reviews
   are spaced by how many characters have been asked for, and not by days.
 - An added character starts over when its strokes change in any way, their order and direction too,

@@ -39,18 +39,18 @@ fn next_turn() -> Turn { turn_for(starring.stars.next(learner.progress, library.
 fn turn_for(asked: Character) -> Turn {
   record = learner.progress.record(asked.id)
   reminder = learner.progress.reminders.first_where(one => one.id == asked.id)?.part
-  is_model_shown = record.is_new() or learner.shown == asked.id
+  is_model_shown = record.is_new() or learner.shown.has(asked.id)
   Turn { character: asked, reminder, record, looks: learner.looks, is_model_shown }
 }
 
 // Another tab may be showing the same model or every character, or have had this turn while this
 // one wasn't looking.
 task follow_other_tabs {
-  run while learner.shown == @character.id
+  run while learner.shown.has(@character.id)
     or learner.looks != @turn.looks
     or learner.progress.record(@character.id) != @turn.record
 
-  @turn.is_model_shown = true
+  show_model()
 }
 
 // A tutor may change or delete the character while it's being asked for, even from another tab.
@@ -100,7 +100,6 @@ pub fn move_on() {
   // After Try again, the character has already had its turn, and a miss should still come back
   // soon.
   if not @turn.was_checked { learner.skip(@character.id) }
-  learner.cover()
   begin_next()
 }
 

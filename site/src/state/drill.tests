@@ -272,3 +272,21 @@ test "a model stays uncovered until she writes or skips, however many she's show
     if is_model_shown(tab) { seen.add(prompt(tab)) } else { expect not seen.has(prompt(tab)) }
   }
 }
+
+test "writing a character covers those that she was shown before, even with a reload for Next" {
+  set_time_limit(120s)
+  tab = asked_for_tree()
+  tab.click("Show me")
+  tab.visit("/characters/山")
+  tab.click("Write it")
+  hand_in(tab, model_of("山"))
+  tab.reload()
+  expect prompt(tab) == "tree" and not is_model_shown(tab)
+}
+
+test "a model that an earlier version of the page saved as shown is still uncovered" {
+  tab = asked_for_tree()
+  tab.store(:local, "shown", `"木"`)
+  tab.reload()
+  expect prompt(tab) == "tree" and is_model_shown(tab)
+}

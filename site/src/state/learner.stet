@@ -1,4 +1,5 @@
 // The learner's progress, which is kept in the browser.
+import json { Json }
 import storage
 import ../characters/character { Character }
 import ../study/progress { Attempt, Progress }
@@ -25,20 +26,27 @@ task follow_library {
   }
 }
 
-// The character whose model has been shown in this turn. It's saved so that a reload can't cover
-// it.
-live saved_shown = storage.slot("shown", Text())
-pub live shown = @saved_shown.value
+data Shown { ids: List<Text> = [] }
+Shown is Json
 
-pub fn show(id: Str) { @saved_shown.set(id) }
-pub fn cover() { @saved_shown.set("") }
+// The characters whose models have been shown since she last wrote or skipped one. They're saved so
+// that a reload can't cover them.
+live saved_shown = storage.slot("shown", Shown {}, from_text: read_shown)
+pub live shown = @saved_shown.value.ids
 
-// The same, for the word that's being asked for.
-live saved_shown_word = storage.slot("shown_word", Text())
-pub live shown_word = @saved_shown_word.value
+pub fn show(id: Str) { @saved_shown.change(it => _ = it.ids.push_unique(id)) }
 
-pub fn show_word(id: Str) { @saved_shown_word.set(id) }
-pub fn cover_word() { @saved_shown_word.set("") }
+// The same, for words.
+live saved_shown_words = storage.slot("shown_word", Shown {}, from_text: read_shown)
+pub live shown_words = @saved_shown_words.value.ids
+
+pub fn show_word(id: Str) { @saved_shown_words.change(it => _ = it.ids.push_unique(id)) }
+
+// Earlier versions of the page saved just one.
+fn read_shown(text: Str) -> Shown? {
+  if json.try_decode<Text>(text) is some(id) { return Shown { ids: [id] } }
+  json.try_decode<Shown>(text)
+}
 
 // How often she has gone to a screen that pictures the characters. Once the switch has moved, a new
 // tab may be asking for another character than an old one, so `shown` isn't enough to tell that
@@ -60,12 +68,24 @@ fn change(make_change: pure fn(edit Progress)) {
   })
 }
 
-pub fn add(attempt: Attempt, characters: [Character]) { change(it => it.add(attempt, characters)) }
-pub fn skip(id: Str) { change(it => it.skip(id)) }
+pub fn add(attempt: Attempt, characters: [Character]) {
+  change(it => it.add(attempt, characters))
+  @saved_shown.set(Shown {})
+}
+
+pub fn skip(id: Str) {
+  change(it => it.skip(id))
+  @saved_shown.set(Shown {})
+}
 
 pub fn add_word(attempt: WordAttempt, characters: [Character]) {
   change(it => it.add_word(attempt, characters))
+  @saved_shown_words.set(Shown {})
 }
 
-pub fn skip_word(id: Str) { change(it => it.words.skip(id)) }
+pub fn skip_word(id: Str) {
+  change(it => it.words.skip(id))
+  @saved_shown_words.set(Shown {})
+}
+
 pub fn forget() { @saved.set(Progress {}) }

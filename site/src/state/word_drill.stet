@@ -34,15 +34,16 @@ fn next_turn() -> Turn { turn_for(learner.progress.words.next(library.words)) }
 
 fn turn_for(asked: Word) -> Turn {
   record = learner.progress.words.record(asked.id)
-  Turn { word: asked, record, is_model_shown: record.is_new() or learner.shown_word == asked.id }
+  is_model_shown = record.is_new() or learner.shown_words.has(asked.id)
+  Turn { word: asked, record, is_model_shown }
 }
 
 // Another tab may be showing the same model, or have had this turn while this one wasn't looking.
 task follow_other_tabs {
-  run while learner.shown_word == @word.id
+  run while learner.shown_words.has(@word.id)
     or learner.progress.words.record(@word.id) != @turn.record
 
-  @turn.is_model_shown = true
+  show_model()
 }
 
 // A tutor may change or delete the word while it's being asked for, even from another tab.
@@ -100,7 +101,6 @@ pub fn check(pad_width: F64) {
 pub fn move_on() {
   // After Try again, the word has already had its turn, and a miss should still come back soon.
   if not @turn.was_checked { learner.skip_word(@word.id) }
-  learner.cover_word()
   begin_next()
 }
 
