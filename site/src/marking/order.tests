@@ -1,6 +1,6 @@
 import ../characters/catalog { built_in }
-import ../review/red_pen { corrections }
-import ./hand { by_a_tutor, model_of, named }
+import ../review/red_pen { corrections, wrong_headings }
+import ./hand { by_a_tutor, model_of, named, strokes }
 import ./mark { mark }
 
 // `sequence` has the model's strokes as they were drawn.
@@ -100,4 +100,14 @@ test "in any order, with any strokes left out, the nearest stroke passed is the 
       expect sequence[..turn].filter(earlier => earlier > stroke).min() == other
     }
   }
+}
+
+test "going over the bar of tree again isn't a wrong order, and hides no other" {
+  [bar, again] = strokes(["17,35 83,34", "14,33 86,31"]) else panic("that's two strokes")
+  [_, stem, left, right] = model_of("木") else panic("a tree has four strokes")
+  said = corrections([bar, stem, left, right, again], named("木"))
+  expect said.size == 1 and said[0].ends_with("stroke, a horizontal, is extra.")
+  expect wrong_headings([bar, stem, left, right, again], named("木")) == [:strokes]
+  expect corrections([bar, stem, right, left, again], named("木"))
+    == [said[0], "Stroke 4, the right sweep, came too early. It goes after stroke 3."]
 }
