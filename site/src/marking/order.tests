@@ -1,6 +1,8 @@
 import ../characters/catalog { built_in }
+import ../review/fault { verdict }
 import ../review/red_pen { corrections, wrong_headings }
-import ./hand { by_a_tutor, model_of, named, strokes }
+import ./hand { by_a_tutor, handwritten, model_of, named, portion, strokes }
+import ./ink { Line }
 import ./mark { mark }
 
 // `sequence` has the model's strokes as they were drawn.
@@ -110,4 +112,52 @@ test "going over the bar of tree again isn't a wrong order, and hides no other" 
   expect wrong_headings([bar, stem, left, right, again], named("木")) == [:strokes]
   expect corrections([bar, stem, right, left, again], named("木"))
     == [said[0], "Stroke 4, the right sweep, came too early. It goes after stroke 3."]
+}
+
+test "whichever stroke she goes over, in a shaky hand or to make it longer, the order isn't wrong" {
+  set_time_limit(120s)
+  var misjudged = List<(Text, Int)>()
+  for character in built_in {
+    for at, line in character.strokes {
+      var drawings = List.filled_by(3, seed => handwritten(character.strokes + [line], at + seed))
+      drawings.push(character.strokes + [line.reversed()])
+      drawings.push(character.strokes + [line])
+      drawings[4][at] = portion(line, 0, 60)
+      for drawing in drawings {
+        found = mark(drawing, character)
+        if found.extra.size != 1 or not found.misordered.is_empty() {
+          misjudged.push((character.id, at))
+        }
+      }
+    }
+  }
+
+  expect (misjudged.size, misjudged) == (0, [])
+}
+
+test "two other strokes that are swapped are still corrected, and just once" {
+  set_time_limit(120s)
+  for character in built_in {
+    for at, line in character.strokes {
+      others = List.filled_by(character.strokes.size, one => Size(one)).filter(one => one != at)
+      [.., first, second] = others else continue
+      var drawing = handwritten(character.strokes + [line], at)
+      drawing.swap(first, second)
+      expect (character.id, at, mark(drawing, character).misordered)
+        == (character.id, at, [Misorder { stroke: second, other: first }])
+    }
+  }
+}
+
+test "a dot on a stroke, or a stroke across it, doesn't excuse its order" {
+  [bar, stem, left, right] = model_of("木") else panic("a tree has four strokes")
+  for stray in strokes(["20,33 26,33", "22,12 22,52"]) {
+    expect mark([stem, left, right, bar, stray], named("木")).misordered
+      == [Misorder { stroke: 0, other: 1 }]
+  }
+}
+
+test "there's no order to judge if one of two strokes has been gone over" {
+  [bar, stem] = model_of("十") else panic("a ten has two strokes")
+  expect verdict(mark([stem, bar, bar], named("十")), :order) == :unjudged
 }
