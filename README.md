@@ -34,6 +34,9 @@ Serve the site at the top of its domain, with index.html as the answer to any un
   character, except that one with too few strokes is marked if another reaches 50 pixels. The tutor's pad has no such limit.
 - **Shape is lenient.** These are clean copies: many parts at half their width or half their height,
   the 口 of 中 at three fifths, 三 with three equal bars, and 孑 for 子.
+- **A stroke that she goes over again isn't judged for order.** One copy is extra, and which one is a
+  guess. So that stroke is left out, even if it was really out of turn, and if that leaves just one, Order
+  is neither right nor wrong. To go over a stroke, the shorter copy has to run along about half the longer.
 - **A touch that moves at all is ink.** One that moves by a pixel leaves a dot, which is an extra stroke
   unless she undoes it.
 - **Some pictures uncover nothing.** The logo is 正, and the corrections picture any character that hers
@@ -71,7 +74,8 @@ only tested, in every rule below:
 - **Each mistake that's found is one correction.** None is dropped, repeated or made up.
 - **A correct shape drawn out of order is marked only for order.** If a drawing has no corrections,
   the same strokes in any other order have none but for order. There's such a correction exactly when
-  two paired strokes were swapped. In any drawing, the order changes neither which ink is paired with
+  two paired strokes were swapped, leaving out any that an extra stroke goes over, here and in the next
+  rule. With no extra stroke none is left out, and finding the rest is only tested. In any drawing, the order changes neither which ink is paired with
   which stroke, nor any heading but Order.
 - **A correction of order says where the stroke belongs.** It sends the stroke next to one that it was
   really swapped with, and it wasn't swapped with any that's numbered between the two. Of any two strokes
@@ -96,7 +100,7 @@ only tested, in every rule below:
 ### Her record
 
 - **Strokes, order, direction and shape are tracked separately.** A heading is wrong exactly when
-  there's a mistake of its own kind. Otherwise it's right, unless too few strokes were paired to judge
+  there's a mistake of its own kind. Otherwise it's right, unless too few strokes are left to judge
   it. A try adds just that to each of the character's four tallies, and changes no other character's.
   A skip changes no tally or streak. Adding up several characters' tallies is only tested.
 - **It takes three clean copies from memory in a row to learn a character.** Nothing else lengthens its

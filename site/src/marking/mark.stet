@@ -8,6 +8,7 @@ import ./order {
 }
 import ./pairing { Pair, is_one_to_one }
 import ./reading { Reading, has_wide_gap, names_the_unpaired, read_ink }
+import ./retracing { retraced }
 import ./seam { Split }
 import ./shape { Misshape, Stretch }
 import ./sorting { Sorted, sort_strokes }
@@ -15,11 +16,12 @@ import ./spacing { Closing }
 
 // `extra` and a pair's `drawn` count the strokes as they were drawn. Every other number is that of
 // a stroke of the model. `placement` lays the drawing on the model once the `small` parts have been
-// enlarged, and `closings` have been made.
+// enlarged, and `closings` have been made. `retraced` has the strokes that an extra one goes over.
 pub data Mark {
   pairs: List<Pair>,
   extra: List<Size>,
   missing: List<Size>,
+  retraced: List<Size>,
   misordered: List<Misorder>,
   backward: List<Size>,
   misshapen: List<Misshape>,
@@ -28,6 +30,17 @@ pub data Mark {
   stretch: Stretch?,
   placement: Placement,
   closings: List<Closing>,
+}
+
+// Which of two copies is the extra one is a guess, so nobody can say when that stroke was drawn.
+pub fn Mark.judged_for_order(self) -> List<Pair> { leaving_out(@retraced, @pairs) }
+
+fn leaving_out(strokes: [Size], pairs: [Pair]) -> List<Pair> {
+  claim every pair: Pair {
+    result.has(pair) == (pairs.has(pair) and not strokes.has(pair.model))
+  }
+
+  pairs.filter(pair => not strokes.has(pair.model))
 }
 
 // How many mistakes of each kind were found. Claims are stated by these and not by the code's own
@@ -67,12 +80,13 @@ pub fn mark(drawing: [Line], character: Character) -> Mark {
   claim names_the_unpaired(
     result.pairs, result.extra, result.missing, drawing.size, character.strokes.size,
   )
-  claim result.misordered.is_empty() == is_in_order(result.pairs)
-  claim every slip in result.misordered { is_true_of(slip, result.pairs) }
-  claim covers_every_swap(result.misordered, result.pairs)
+  claim if result.extra.is_empty() { result.judged_for_order() == result.pairs }
+  claim result.misordered.is_empty() == is_in_order(result.judged_for_order())
+  claim every slip in result.misordered { is_true_of(slip, result.judged_for_order()) }
+  claim covers_every_swap(result.misordered, result.judged_for_order())
   claim result.misordered.all_distinct(slip => slip.stroke)
-  claim if is_one_slip(result.pairs) {
-    result.misordered.size == 1 and is_mended_by(result.misordered[0], result.pairs)
+  claim if is_one_slip(result.judged_for_order()) {
+    result.misordered.size == 1 and is_mended_by(result.misordered[0], result.judged_for_order())
   }
 
   // No stroke is named twice as extra, missing or backward, and a missing one has no direction.
@@ -99,12 +113,13 @@ fn mark_framed(lines: [Line], character: Character) -> Mark {
   claim names_the_unpaired(
     result.pairs, result.extra, result.missing, lines.size, character.strokes.size,
   )
-  claim result.misordered.is_empty() == is_in_order(result.pairs)
-  claim every slip in result.misordered { is_true_of(slip, result.pairs) }
-  claim covers_every_swap(result.misordered, result.pairs)
+  claim if result.extra.is_empty() { result.judged_for_order() == result.pairs }
+  claim result.misordered.is_empty() == is_in_order(result.judged_for_order())
+  claim every slip in result.misordered { is_true_of(slip, result.judged_for_order()) }
+  claim covers_every_swap(result.misordered, result.judged_for_order())
   claim result.misordered.all_distinct(slip => slip.stroke)
-  claim if is_one_slip(result.pairs) {
-    result.misordered.size == 1 and is_mended_by(result.misordered[0], result.pairs)
+  claim if is_one_slip(result.judged_for_order()) {
+    result.misordered.size == 1 and is_mended_by(result.misordered[0], result.judged_for_order())
   }
 
   claim result.extra.all_distinct(at => at) and result.missing.all_distinct(at => at)
@@ -119,6 +134,7 @@ fn mark_framed(lines: [Line], character: Character) -> Mark {
   reading = read_ink(ink, character)
   pairs = reading.pairs.map(pair => Pair { drawn: turns[pair.drawn], model: pair.model })
   extra = reading.extra.map(at => turns[at])
+  gone_over = retraced(reading.extra, reading.pairs, ink)
 
   // No two strokes have the same turn, so renumbering can't turn a paired stroke into an extra one.
   prove every at in 0..lines.size { extra.has(turns[at]) == reading.extra.has(at) }
@@ -127,7 +143,8 @@ fn mark_framed(lines: [Line], character: Character) -> Mark {
     pairs,
     extra,
     missing: reading.missing,
-    misordered: misordered(pairs),
+    retraced: gone_over,
+    misordered: misordered(leaving_out(gone_over, pairs)),
     backward: reading.backward,
     misshapen: reading.misshapen,
     small: reading.small,

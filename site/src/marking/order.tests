@@ -2,7 +2,6 @@ import ../characters/catalog { built_in }
 import ../review/fault { verdict }
 import ../review/red_pen { corrections, wrong_headings }
 import ./hand { by_a_tutor, handwritten, model_of, named, portion, strokes }
-import ./ink { Line }
 import ./mark { mark }
 
 // `sequence` has the model's strokes as they were drawn.

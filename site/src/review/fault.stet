@@ -132,7 +132,7 @@ pub spec fn mistakes_under(mark: Mark, aspect: Aspect) -> Int {
 pub spec fn earns_credit(mark: Mark, aspect: Aspect) -> Bool {
   mark.mistakes() == 0
     or (mistakes_under(mark, aspect) == 0
-      and (aspect != :order or mark.pairs.size >= 2)
+      and (aspect != :order or mark.judged_for_order().size >= 2)
       and (aspect == :strokes or mark.pairs.size >= 1))
 }
 
@@ -144,13 +144,13 @@ pub fn verdict(mark: Mark, aspect: Aspect) -> Verdict {
   found = faults(mark)
   proof each_heading_is_listed(mark, found, aspect)
   if found.any(fault => fault.aspect() == aspect) { return :wrong }
-  pairs_needed = match aspect {
-    :strokes => 0
-    :order => 2
-    :direction | :shape => 1
+  can_be_judged = match aspect {
+    :strokes => true
+    :order => mark.judged_for_order().size >= 2
+    :direction | :shape => not mark.pairs.is_empty()
   }
 
-  if mark.pairs.size >= pairs_needed or mark.is_perfect() { :right } else { :unjudged }
+  if can_be_judged or mark.is_perfect() { :right } else { :unjudged }
 }
 
 proof fn each_heading_is_listed(mark: Mark, found: [Fault], aspect: Aspect) {
@@ -201,9 +201,9 @@ pub proof fn order_has_its_own_heading(
 // One stroke out of turn gets one correction of order in the list, and obeying it mends the order.
 pub proof fn one_slip_is_one_correction(drawing: [Line], character: Character) {
   claim if mark.mark(drawing, character) returns found {
-    if is_one_slip(found.pairs) {
+    if is_one_slip(found.judged_for_order()) {
       faults(found).count(fault => fault is :misordered(_)) == 1 and every fault in faults(found) {
-        if fault is :misordered(slip) { is_mended_by(slip, found.pairs) }
+        if fault is :misordered(slip) { is_mended_by(slip, found.judged_for_order()) }
       }
     }
   }

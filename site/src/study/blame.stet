@@ -1,14 +1,11 @@
 // Finds the parts of a character in which a mistake was made.
 import ../characters/character { Character, Part }
-import ../marking/curve { Curve, curves_of, gap }
+import ../marking/curve { Curve, curves_of }
 import ../marking/ink { Line, bounds }
 import ../marking/mark { Mark }
-import ../marking/pairing { Pair }
+import ../marking/retracing { gone_over }
 import ../review/fault { Fault, faults, is_found_in }
 import ../review/overlay { overlay }
-
-// One stroke goes over another if their points are this near on the whole, in the frame.
-const same_ink = 60.0
 
 spec fn is_of(mark: Mark, drawing: [Line]) -> Bool {
   (every at in mark.extra { at < drawing.size })
@@ -124,17 +121,4 @@ fn has_stray_stroke(part: Part, mark: Mark, character: Character, drawing: [Line
     some(stroke) => part.strokes.has(stroke)
     none => box.holds(Curve.of_line(shown.drawing[at]).center().rounded())
   })
-}
-
-// The stroke of the model whose ink `extra` repeats.
-fn gone_over(extra: Curve, pairs: [Pair], drawn: [Curve]) -> Size? {
-  proved require every pair in pairs { pair.drawn < drawn.size }
-
-  misfits = pairs.map(pair => {
-    difference = gap(extra, drawn[pair.drawn])
-    (difference.place + difference.form, pair.model)
-  })
-
-  (misfit, stroke) = try misfits.min_by(((misfit, _)) => misfit)
-  if misfit <= same_ink * same_ink { stroke } else { none }
 }
