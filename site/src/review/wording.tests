@@ -26,6 +26,13 @@ test "a missing stroke is named with its part, and an extra one by when it was d
   expect corrections(model_of("本"), "木") == ["Your 5th stroke, a horizontal, is extra."]
 }
 
+test "a missing dot is called a dot, and a small sweep is still a sweep" {
+  expect corrections(without(model_of("ツ"), 1), "ツ") == ["Stroke 2, the dot, is missing."]
+  expect corrections(without(model_of("下"), 2), "下") == ["Stroke 3, the dot, is missing."]
+  expect corrections(without(model_of("森"), 11), "森")
+    == ["Stroke 12, the right sweep in “tree”, is missing."]
+}
+
 test "a corner that's written as two strokes is explained" {
   expect corrections(strokes(["30,30 30,70", "30,30 70,30", "70,30 70,70", "30,70 70,70"]), "口")
     == [
