@@ -1,6 +1,8 @@
-import ../marking/hand { model_of, named, strokes, without }
+import ../characters/catalog { built_in }
+import ../marking/hand { by_a_tutor, model_of, named, strokes, without }
 import ../marking/mark { mark }
 import ./fault { faults }
+import ./stroke_kind { Kind }
 
 fn corrections(drawing: [Line], id: Str) -> List<Text> {
   faults(mark(drawing, named(id))).map(fault => describe(fault, named(id), drawing))
@@ -16,6 +18,24 @@ test "strokes are called what a teacher would call them" {
   expect kinds("子") == ["turning stroke", "hooked stroke", "horizontal"]
   expect kinds("村")[3..] == ["dot", "horizontal", "hooked stroke", "dot"]
   expect kinds("人") == ["left sweep", "right sweep"]
+}
+
+// Each stroke of this kind, as its character and its number.
+fn all_of_kind(kind: Kind, characters: [Character]) -> List<Text> {
+  characters.flat_map(character => {
+    List
+      .filled_by(character.strokes.size, at => Size(at))
+      .filter(at => kind_of(character.strokes, at) == kind)
+      .map(at => "{character.id}{at + 1}")
+  })
+}
+
+test "these are all the dots and all the right sweeps, and a tutor's hand doesn't swap them" {
+  dots = "火1 下3 白1 林4 名3 村4 村7 言1 畑2 畑4 計1 時10 校4 校7 校8 森8 ツ1 ツ2"
+  sweeps = "木4 人2 本4 休6 大3 火4 文4 林8 体6 分2 天4 未5 末5 校10 森4 森12 ト2 メ2 マ2"
+  expect all_of_kind(:dot, built_in).join(" ") == dots
+  expect all_of_kind(:right_sweep, built_in).join(" ") == sweeps
+  expect all_of_kind(:right_sweep, built_in.map(by_a_tutor)).join(" ") == sweeps
 }
 
 test "a missing stroke is named with its part, and an extra one by when it was drawn" {
