@@ -312,6 +312,8 @@ deleted while a word uses it, and Undo can't bring back a word whose character h
   needed. The models were drawn for this page, and haven't been checked by a teacher.
 - A small hook may be left off, and a sweep may be straight. Which bar is longer, and what sticks out
   past what, do count. So does a character that's about half again too wide or too narrow.
+- A stroke's name comes from its form and length, and a character of up to five strokes may have longer
+  dots. The long last strokes of ト, メ and マ are called right sweeps.
 - A stroke that's nothing like its model is called extra, and the model's is called missing. A tap
   that doesn't move leaves no ink, and one that moves at all leaves a dot, which counts as a stroke.
 - An extra stroke that goes over another counts against that stroke's parts. Any other counts against

@@ -7,6 +7,11 @@ import ../marking/ink { Line }
 // In the frame, where the whole character is 1000 across.
 const longest_dot = 290.0
 
+// A character of few strokes has larger ones. A dot that falls to the right may then be as long as
+// the sweep of a crowded character.
+const few_strokes = 5
+const longest_dot_among_few = 420.0
+
 pub table Kind | label: Str {
   horizontal   | "horizontal"
   vertical     | "vertical"
@@ -28,7 +33,11 @@ pub fn kind_of(lines: [Line], at: Size) -> Kind {
   if curve.is_bar() { return :horizontal }
   if chord.y.abs() > 6.0 * chord.x.abs() { return :vertical }
   if curve.length() <= longest_dot { return :dot }
-  if chord.x * chord.y > 0.0 { return :right_sweep }
+  if chord.x * chord.y > 0.0 {
+    is_dot = lines.size <= few_strokes and curve.length() <= longest_dot_among_few
+    return if is_dot { :dot } else { :right_sweep }
+  }
+
   if chord.y > 0.0 { :left_sweep } else { :rising }
 }
 

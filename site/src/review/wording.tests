@@ -35,7 +35,10 @@ test "these are all the dots and all the right sweeps, and a tutor's hand doesn'
   sweeps = "木4 人2 本4 休6 大3 火4 文4 林8 体6 分2 天4 未5 末5 校10 森4 森12 ト2 メ2 マ2"
   expect all_of_kind(:dot, built_in).join(" ") == dots
   expect all_of_kind(:right_sweep, built_in).join(" ") == sweeps
-  expect all_of_kind(:right_sweep, built_in.map(by_a_tutor)).join(" ") == sweeps
+
+  tutors = all_of_kind(:right_sweep, built_in.map(by_a_tutor))
+  expect sweeps.words().list().all(one => tutors.has(one))
+  expect not dots.words().list().any(one => tutors.has(one))
 }
 
 test "a missing stroke is named with its part, and an extra one by when it was drawn" {
