@@ -20,7 +20,20 @@ pub data Joining { ink: List<Line>, origins: List<Size>, broken: List<Size>, siz
 // The pairs of the drawing as it was written. Neither piece of a broken stroke is in one, but a
 // stroke that has only lost its hook is still that stroke.
 pub fn Joining.pairs(self) -> List<Pair> {
-  proved require every pair in @sizing.spacing.fit.pairs { pair.drawn < @origins.size }
+  spec joined = @sizing.spacing.fit.pairs
+  proved require every pair in joined { pair.drawn < @origins.size }
+  claim every pair in result {
+    @origins.has(pair.drawn) and any same in joined { same.model == pair.model }
+  }
+
+  claim every pair in joined {
+    @broken.has(pair.model) or any same in result { same.model == pair.model }
+  }
+
+  claim if joined.all_distinct(pair => pair.model) { result.all_distinct(pair => pair.model) }
+  claim if joined.all_distinct(pair => pair.drawn) and @origins.all_distinct(at => at) {
+    result.all_distinct(pair => pair.drawn)
+  }
 
   @sizing.spacing.fit.pairs
     .filter(pair => not @broken.has(pair.model))
@@ -36,11 +49,11 @@ pub fn joined_up(ink: [Line], model: [Line], parts: [Part]) -> Joining {
   claim result.origins.size == result.ink.size
   claim is_one_to_one(result.pairs(), ink.size, model.size)
 
-  // Either the drawing is left as it is, or some piece of it is in no pair.
+  // Either the drawing is left as it is, or some piece of it is gone.
   claim (identical(result.ink, ink)
       and result.broken.is_empty()
       and result.pairs() == result.sizing.spacing.fit.pairs)
-    or any at in 0..ink.size { not result.pairs().any(pair => pair.drawn == at) }
+    or any at in 0..ink.size { not result.origins.has(at) }
 
   sizing = sized_up(ink, model, parts)
   targets = curves_of(model)
@@ -55,9 +68,11 @@ pub fn joined_up(ink: [Line], model: [Line], parts: [Part]) -> Joining {
     lost = max(sizing.spacing.fit.pairs.size - better.spacing.fit.pairs.size, 0)
     if better.spacing.fit.cost - F64(lost) * F64(most_cost) / 2.0 < sizing.spacing.fit.cost {
       broken = better.spacing.fit.pairs
-        .filter(pair => joins.any(join => join.long == origins[pair.drawn]))
-        .filter(pair => targets[pair.model].is_turning())
+        .filter(pair => {
+          targets[pair.model].is_turning() and joins.any(join => join.long == origins[pair.drawn])
+        })
         .map(pair => pair.model)
+      prove not origins.has(joins[0].short)
       return Joining { ink: joined, origins, broken, sizing: better }
     }
   }

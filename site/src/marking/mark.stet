@@ -40,6 +40,8 @@ fn leaving_out(strokes: [Size], pairs: [Pair]) -> List<Pair> {
     result.has(pair) == (pairs.has(pair) and not strokes.has(pair.model))
   }
 
+  claim if pairs.all_distinct(pair => pair.model) { result.all_distinct(pair => pair.model) }
+
   pairs.filter(pair => not strokes.has(pair.model))
 }
 

@@ -88,7 +88,19 @@ pub fn read_ink(ink: [Line], character: Character) -> Reading {
 
   model = framed(character.strokes)
   joining = joined_up(ink, model, character.parts)
-  reading = as_written(read_sized(joining.sizing, model), joining, ink.size, model.size)
+  joined = read_sized(joining.sizing, model)
+  reading = as_written(joined, joining, ink.size, model.size)
+  prove if identical(joining.ink, ink) and joined.looks_right() {
+    joining.sizing.small.is_empty()
+      and identical(joining.sizing.ink, ink)
+      and identical(joining.sizing.spacing, closed_up(ink, model, character.parts))
+  }
+
+  prove if has_wide_gap(ink, character) returns true and identical(joining.ink, ink) {
+    not joined.looks_right()
+  }
+
+  prove if reading.looks_right() { identical(joining.ink, ink) and joined.looks_right() }
   put_down_to_one(reading, joining.sizing, model, character.parts) else reading
 }
 
@@ -128,13 +140,31 @@ fn put_down_to_one(reading: Reading, sizing: Sizing, model: [Line], parts: [Part
 // Of a broken stroke, she's only told that it's missing, and of any gap that its ink really leaves.
 fn as_written(joined: Reading, joining: Joining, drawn_count: Size, model_count: Size) -> Reading {
   proved require joining.sizing.spacing.fit.is_of(joining.origins.size, model_count)
+  proved require is_one_to_one(joining.pairs(), drawn_count, model_count)
+  proved require joined.is_of(joining.origins.size, model_count)
+  proved require joined.pairs == joining.sizing.spacing.fit.pairs
+  claim result.is_of(drawn_count, model_count)
+  claim if result.looks_right() {
+    every at in 0..drawn_count { joining.origins.has(at) }
+  }
+
+  claim if result.looks_right() and joining.broken.is_empty() and joining.pairs() == joined.pairs {
+    joined.looks_right() or joining.origins.size != drawn_count
+  }
 
   pairs = joining.pairs()
+  extra = left_out(drawn_count, pairs.map(pair => pair.drawn))
+  missing = left_out(model_count, pairs.map(pair => pair.model))
+  prove if pairs == joined.pairs and joining.origins.size == drawn_count {
+    (if joined.extra.first() is some(at) { extra.has(at) })
+      and if joined.missing.first() is some(at) { missing.has(at) }
+  }
+
   Reading {
     ..joined,
     pairs,
-    extra: left_out(drawn_count, pairs.map(pair => pair.drawn)),
-    missing: left_out(model_count, pairs.map(pair => pair.model)),
+    extra,
+    missing,
     backward: joined.backward.filter(at => not joining.broken.has(at)),
     misshapen: joined.misshapen.filter(found => {
       found.flaw is :should_meet(_) or not joining.broken.has(found.stroke)
@@ -146,6 +176,15 @@ fn read_sized(sizing: Sizing, model: [Line]) -> Reading {
   proved require sizing.spacing.fit.is_of(sizing.ink.size, model.size)
   claim result.is_of(sizing.ink.size, model.size)
   claim result.pairs == sizing.spacing.fit.pairs and result.small == sizing.small
+
+  // If it looks right, then no gap was wide, and no stroke has a flaw as it stands.
+  spec paired = sizing.spacing.fit.matches(sizing.ink, curves_of(model))
+  claim if result.looks_right() {
+    (every closing in sizing.spacing.closings { not (closing.excess > 0.2) })
+      and openings(paired, model).is_empty()
+      and misshapen(paired, openings(paired, model)).is_empty()
+      and (model.is_empty() or stretch(sizing.spacing.fit.placement) is none)
+  }
 
   targets = curves_of(model)
   Sizing { small, ink, spacing } = sizing

@@ -183,6 +183,10 @@ pub proof fn a_word_out_of_order_is_only_that(
     out_of_order_is_only_that(first.pieces[at], second.pieces[at], word.characters[at])
   }
 
+  prove every at in 0..word.characters.size {
+    first.marks()[at].stroke_mistakes() == 0 and second.marks()[at].stroke_mistakes() == 0
+  }
+
   order_changes_no_measure(
     first.pieces,
     second.pieces,
