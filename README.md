@@ -31,9 +31,15 @@ Serve the site at the top of its domain, with index.html as the answer to any un
 - **Writing under 50 pixels isn't marked.** That's the longer side of all her ink, along the middle of
   its strokes, as the pad shows it when she presses Check. The page asks her to write it larger. It
   isn't a try, so her ink stays, and a covered model stays covered. In a word, that goes for each
-  character, except that one with too few strokes is marked if another reaches 50 pixels. The tutor's pad has no such limit.
+  character, except that one with too few strokes is marked if another reaches 50 pixels. The tutor's
+  pad has no such limit.
 - **Shape is lenient.** These are clean copies: many parts at half their width or half their height,
-  the 口 of 中 at three fifths, 三 with three equal bars, and 孑 for 子.
+  the 口 of 中 at three fifths, 三 with nearly equal bars, 孑 for 子, and 已 for a tutor's 己. So are 岩
+  without the left side of its 山, 十 at half its width, 川 in a mirror, 村 with its hook turned to the
+  right, and キ with its upper bar the longer.
+- **A character of very few strokes can get the wrong correction.** A tutor's 二 with the wrong bar longer
+  is told of a missing stroke and an extra one. A tutor's 一 that rises by 10° is called too narrow. Of
+  two strokes, one that's too long may be taken for the other being short, or the other way round.
 - **A stroke that she goes over again isn't judged for order.** One copy is extra, and which one is a
   guess. So that stroke is left out, even if it was really out of turn, and if that leaves just one, Order
   is neither right nor wrong. To go over a stroke, the shorter copy has to run along about half the longer.
@@ -43,6 +49,22 @@ Serve the site at the top of its domain, with index.html as the answer to any un
   would be read as. Both are always shown, and those characters still count as from memory. The other
   screens picture every character too, and only uncover the one that's being asked for. So a character
   that she has just seen in a word can count as from memory in its next turn, and so can a word.
+- **Some characters may never come up.** If she only skips, Practice goes round the first 26. With
+  Starred, a mistake that she keeps making keeps its relatives ahead of her stars.
+- **A mistake in a word costs a character its introduction.** Practice then asks for it covered, and never
+  as new.
+- **In a word, a missing stroke can be blamed on the next character,** even when she traces the model: see
+  "When the cut misleads".
+- **A word needn't be in a line.** Only its gaps along the line of writing are measured.
+- **A word can't have a small kana.** A tutor's ッ is saved at full size, so written properly it's too small.
+- **A tutor should correct a character with Change.** One that's deleted and drawn again is new, so a
+  learner who has the old one under that meaning and reading keeps it. Her browser leaves out the new one
+  as "already here", with any new word that uses it, and names neither.
+- **Redrawing a stroke takes it out of its parts,** with no warning. The tutor has to pick it again.
+- **Small screens.** On a touch phone of 360 by 740 pixels, the bottom bar covers a third of Practice's
+  buttons. At 320 across, Practice and Words scroll sideways. A phone on its side can't show the whole pad.
+- **If the saved characters are damaged, nothing says so.** Tutor says "None yet."
+- **Check is slow with thousands of added characters.** With 2,000, a faulty drawing takes seconds.
 - **A browser keeps about 5 MB for the page.** An added character that she has written or skipped is
   kept twice, so there's room for some 3,500 like the built-in ones. An added word that she has
   written or skipped keeps a copy of its characters' strokes, so it takes about as much room as one or
@@ -58,7 +80,7 @@ only tested, in every rule below:
   found, and not that the right one is found. A stroke that she did write can be called missing and extra.
 - **The page around the rules.** That's handing them her ink, applying them after each step, saving, and
   the words and pictures that she's shown.
-- **Whether a try is from memory.** The proofs take the page's word for that. It shouldn't count once
+- **Whether a try is from memory.** The proofs take the page's word for that. It doesn't count once
   the model has been shown in that turn.
 
 ### Marking
@@ -72,11 +94,11 @@ only tested, in every rule below:
 - **Extra and missing strokes are always named.** The corrections list a stroke as extra or missing
   exactly when it's in no pair, and only once.
 - **Each mistake that's found is one correction.** None is dropped, repeated or made up.
-- **A correct shape drawn out of order is marked only for order.** If a drawing has no corrections,
-  the same strokes in any other order have none but for order. There's such a correction exactly when
-  two paired strokes were swapped, leaving out any that an extra stroke goes over, here and in the next
-  rule. With no extra stroke none is left out, and finding the rest is only tested. In any drawing, the order changes neither which ink is paired with
-  which stroke, nor any heading but Order.
+- **A correct shape drawn out of order is marked only for order.** If a drawing has no corrections, the
+  same strokes in any other order have none but for order. There's such a correction exactly when two
+  paired strokes were swapped, leaving out any that an extra stroke goes over, here and in the next
+  rule. With no extra stroke none is left out, and finding the rest is only tested. In any drawing, the
+  order changes neither which ink is paired with which stroke, nor any heading but Order.
 - **A correction of order says where the stroke belongs.** It sends the stroke next to one that it was
   really swapped with, and it wasn't swapped with any that's numbered between the two. Of any two strokes
   that were swapped, at least one is corrected, and none twice. If just one stroke is out of turn, there's
@@ -159,11 +181,11 @@ only tested, in every rule below:
 ### What's only tested
 
 Everything else is tested and not proved: finding a wrong direction, the limits on shape, the schedule,
-the tutor's tools, and covering the picture of a relative that's coming up. The tests check that
-every built-in character passes in shaky handwriting, that none passes for another, and that whichever
-stroke is left out or reversed is the one that's named. They also open a gap at every junction, move
-every part away, shrink parts, double and halve every straight stroke, and write every stroke twice,
-and check what's said. Gaps and small parts are tried at generated sizes too, and in generated
+the tutor's tools, and covering the picture of a relative that's coming up. The tests check that every
+built-in character passes in shaky handwriting, that none passes for another, and that whichever stroke
+is left out or reversed is the one that's named. They also open a gap at every junction, move every part
+away, shrink parts, double and halve every straight stroke, break every corner, and write every stroke
+twice, and check what's said. Gaps and small parts are tried at generated sizes too, and in generated
 characters of two parts, where none may be a clean copy. The handwriting is simulated, so the limits in
 marking/ haven't been tried on real hands.
 
@@ -184,7 +206,8 @@ at 60. Smaller writing does worse, which is why it isn't marked.
 
 ## Gaps, and long and short strokes
 
-These are all corrected under Shape, in a tutor's characters too.
+These are all corrected under Shape, in a tutor's characters too. One stroke that's long and another
+that's short, as in the 二 of "Limits", can be too much for the last two rules.
 
 - **Strokes that should meet.** Where a stroke of the model begins or ends on another (to within 6%
   of the model's longer side), a gap of more than **a sixth** of the drawing's longer side gets one
@@ -272,8 +295,9 @@ ink, as she is in Practice.
   the other way from the switch.
 - **A stroke too few in one character, and one too many in the next.** If a gap inside either makes the
   counts come out right, a stroke is handed to the wrong character.
-- **A missing stroke, in a word that's tightly spaced.** If the 口 of 川口 lacks a stroke, and is nearer
-  to 川 than the strokes of 川 are to each other, it's given the last of those.
+- **A missing stroke, beside a character that has a gap of its own.** If the 口 of 川口 lacks a stroke, and
+  is nearer to 川 than the strokes of 川 are to each other, it's given the last of those. The page's own
+  models are spaced like that, so it can happen when she traces 川口, 三日, トル or トルツメ.
 - **A stray mark.** It goes to a neighbor, as an extra stroke. If two characters overlap, it may be
   taken for a whole character. She's then told of missing and extra strokes, and it counts against both.
 
@@ -310,8 +334,9 @@ deleted while a word uses it, and Undo can't bring back a word whose character h
 
 - Readings are in Roman letters, and characters are drawn from their strokes, so no Japanese font is
   needed. The models were drawn for this page, and haven't been checked by a teacher.
-- A small hook may be left off, and a sweep may be straight. Which bar is longer, and what sticks out
-  past what, do count. So does a character that's about half again too wide or too narrow.
+- A small hook may be left off, and a sweep may be straight. What sticks out past what does count, and
+  so does which bar is longer, if the model's is over a third longer. A character that's about half again
+  too wide or too narrow is usually corrected too, but see "Limits".
 - A stroke's name comes from its form and length, and a character of up to five strokes may have longer
   dots. The long last strokes of ト, メ and マ are called right sweeps.
 - A stroke that's nothing like its model is called extra, and the model's is called missing. A tap
