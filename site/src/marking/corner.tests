@@ -4,14 +4,11 @@ import ../review/fault { Fault, faults }
 import ../review/red_pen { corrections, wrong_headings }
 import ../review/stroke_kind { Kind, kind_of }
 import ./curve { vectors }
-import ./hand { by_a_tutor, handwritten, model_of, named, portion, shifted, strokes, without }
+import ./hand {
+  by_a_tutor, handwritten, model_of, named, portion, replaced, rewritten, shifted, strokes, without,
+}
 import ./ink { Line }
 import ./mark { mark }
-
-// The built-in character, with these in place of one stroke.
-fn rewritten(id: Str, at: Int, notation: [Str]) -> List<Line> {
-  model_of(id)[..at] + strokes(notation) + model_of(id)[at + 1..]
-}
 
 const lifted = "is missing. It turns without lifting the pen."
 
@@ -31,7 +28,7 @@ test "the corner of old, written as two strokes, is corrected as that of mouth i
   expect wrong_headings(rewritten("古", 3, [top, side]), named("古")) == [:strokes]
 }
 
-test "so are the corners of bright, child and boulder" {
+test "a broken corner in bright, child or boulder is one missing stroke and two extra ones" {
   for (id, at, pieces, stroke) in [
     ("明", 1, ["11,21 37,20", "37,20 37,72"], "Stroke 2, the turning stroke in “sun”,"),
     ("子", 0, ["25,14 74,12", "74,12 51,34"], "Stroke 1, the turning stroke,"),
@@ -67,10 +64,6 @@ fn at_the_corner(line: Line) -> List<Line> {
   panic("it has no corner")
 }
 
-fn in_pieces(character: Character, at: Size, pieces: [Line]) -> List<Line> {
-  character.strokes[..at] + pieces + character.strokes[at + 1..]
-}
-
 fn expect_broken(drawing: [Line], character: Character, at: Size) {
   expected: List<Fault> = [:missing(at), :extra(at), :extra(at + 1)]
   expect (character.id, faults(mark(drawing, character))) == (character.id, expected)
@@ -92,15 +85,15 @@ test "any two strokes that make a turning one are extra, and it's missing, and t
     ]
 
     for pieces in ways {
-      expect_broken(in_pieces(character, at, pieces), character, at)
+      expect_broken(replaced(character.strokes, at, pieces), character, at)
     }
   }
 }
 
-test "so they are in a shaky hand, and for a tutor's model" {
+test "a broken corner is only missing and extra in a shaky hand, and for a tutor's model" {
   set_time_limit(120s)
   for (character, at) in strokes_of_kind(:turning) {
-    drawing = in_pieces(character, at, at_the_corner(character.strokes[at]))
+    drawing = replaced(character.strokes, at, at_the_corner(character.strokes[at]))
     expect_broken(drawing, by_a_tutor(character), at)
     for seed in 0..8 { expect_broken(handwritten(drawing, seed), character, at) }
   }
@@ -115,7 +108,7 @@ test "every corner of a character can be broken at once" {
 }
 
 test "a piece doesn't stand in for another stroke that's missing" {
-  broken = in_pieces(named("計"), 5, at_the_corner(model_of("計")[5]))
+  broken = replaced(model_of("計"), 5, at_the_corner(model_of("計")[5]))
   for at in 0..5 {
     expected: List<Fault> = [:missing(at), :missing(5), :extra(4), :extra(5)]
     expect faults(mark(without(broken, at), named("計"))) == expected
@@ -124,7 +117,7 @@ test "a piece doesn't stand in for another stroke that's missing" {
 
 test "a hooked stroke's separate hook is just extra" {
   for (character, at) in strokes_of_kind(:hooked) {
-    drawing = in_pieces(character, at, at_the_corner(character.strokes[at]))
+    drawing = replaced(character.strokes, at, at_the_corner(character.strokes[at]))
     expect (character.id, faults(mark(drawing, character))) == (character.id, [Fault.extra(at + 1)])
   }
 }

@@ -21,7 +21,17 @@ pub fn model_of(id: Str) -> List<Line> { named(id).strokes }
 // Strokes in the notation of the built-in characters.
 pub fn strokes(notation: [Str]) -> List<Line> { drawn(notation).strokes }
 
-pub fn without(lines: [Line], at: Int) -> List<Line> { lines[..at] + lines[at + 1..] }
+// The drawing, with these in place of one stroke.
+pub fn replaced(lines: [Line], at: Int, others: [Line]) -> List<Line> {
+  lines[..at] + others + lines[at + 1..]
+}
+
+pub fn without(lines: [Line], at: Int) -> List<Line> { replaced(lines, at, []) }
+
+// A built-in character, with the strokes of `notation` in place of one of its own.
+pub fn rewritten(id: Str, at: Int, notation: [Str]) -> List<Line> {
+  replaced(model_of(id), at, strokes(notation))
+}
 
 // The whole character leans and is a little out of proportion. Each stroke is also a little off in
 // its place, its length and its angle, and shakes.

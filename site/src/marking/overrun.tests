@@ -2,7 +2,7 @@ import ../characters/catalog { built_in }
 import ../characters/character { Character }
 import ../review/red_pen { corrections, wrong_headings }
 import ./curve { Curve, vectors }
-import ./hand { by_a_tutor, handwritten, named, strokes }
+import ./hand { by_a_tutor, handwritten, named, portion, strokes }
 import ./ink { Line }
 
 const shell = ["18,12 21,62", "18,13 83,11 80,63", "50,13 50,95", "20,36 81,35", "21,59 80,58"]
@@ -117,20 +117,15 @@ test "a stroke that stops halfway is too short, and not missing" {
   ) == ["Stroke 2, the vertical, is too short."]
 }
 
-// The pen follows just these of the stroke's sixteen points.
-fn stretch_of(line: Line, from: Int, to: Int) -> Line {
-  Curve.of_line(line).points[from..=to].map(point => point.rounded())
-}
-
 test "any half of a plain stroke is that stroke, in a shaky hand and for a tutor's model" {
   set_time_limit(120s)
   var misread = List<(Text, Size, Int)>()
   for original in built_in {
     for at in plain_strokes(original) {
       for character in [copy original, by_a_tutor(original)] {
-        for (from, to) in [(0, 8), (7, 15), (4, 11), (0, 10)] {
+        for (from, to) in [(0, 53), (47, 100), (27, 73), (0, 66)] {
           var drawing = handwritten(character.strokes, at)
-          drawing[at] = stretch_of(drawing[at], from, to)
+          drawing[at] = portion(drawing[at], from, to)
           if wrong_headings(drawing, character).any(aspect => aspect != :shape) {
             misread.push((character.id, at, from))
           }

@@ -1,6 +1,6 @@
 import random
 import ../characters/catalog { built_in }
-import ./hand { handwritten, model_of, named, strokes, without }
+import ./hand { handwritten, model_of, named, rewritten, strokes, without }
 import ./ink { Line, Point }
 import ./mark { mark }
 
@@ -10,9 +10,7 @@ fn flaws(drawing: [Line], id: Str) -> List<(Size, Flaw)> {
 
 // The character, with one stroke written otherwise.
 fn flaws_with(id: Str, at: Int, notation: Str) -> List<(Size, Flaw)> {
-  var drawing = model_of(id)
-  drawing[at] = strokes([notation])[0]
-  flaws(drawing, id)
+  flaws(rewritten(id, at, [notation]), id)
 }
 
 test "ordinary handwriting is marked perfect" {

@@ -4,18 +4,13 @@ import ../review/fault { faults }
 import ../review/red_pen { blamed, corrections }
 import ../study/progress { Attempt }
 import ./curve { Curve }
-import ./hand { by_a_tutor, handwritten, model_of, named, portion, shifted, strokes }
+import ./hand { by_a_tutor, handwritten, model_of, named, portion, replaced, rewritten, shifted }
 import ./ink { Line }
 import ./mark { mark }
 
-// The built-in character, with one stroke written otherwise.
-fn rewritten(id: Str, at: Int, notation: Str) -> List<Line> {
-  model_of(id)[..at] + strokes([notation]) + model_of(id)[at + 1..]
-}
-
 test "a bar that's a quarter short doesn't put the mouth too far away" {
   (id, at, line) = each(("石", 0, "13,19 68,17"), ("右", 1, "10,31 68,30"), ("計", 8, "72,8 72,72"))
-  drawing = rewritten(id, at, line)
+  drawing = rewritten(id, at, [line])
   told = corrections(drawing, named(id))
   expect told.size <= 1 and told.all(one => one.starts_with("Stroke {at + 1},"))
   expect not blamed(drawing, named(id)).has("mouth")
@@ -28,10 +23,10 @@ test "a mouth that really stands apart is still told so" {
 }
 
 test "a short stem isn't blamed on the bar that it doesn't reach" {
-  drawing = rewritten("中", 3, "50,7 50,64")
+  drawing = rewritten("中", 3, ["50,7 50,64"])
   expect corrections(drawing, named("中")) == ["Stroke 4, the vertical, is too short."]
   expect blamed(drawing, named("中")) == []
-  expect corrections(rewritten("本", 1, "50,8 50,71"), named("本"))
+  expect corrections(rewritten("本", 1, ["50,8 50,71"]), named("本"))
     == ["Stroke 2, the vertical in “tree”, is too short."]
 }
 
@@ -47,10 +42,6 @@ fn is_put_down_to(at: Size, drawing: [Line], character: Character) -> Bool {
   is_fair and attempt.faulty_parts.all(name => character.strokes_of(name).has(at))
 }
 
-fn cut_short(lines: [Line], at: Size, from: Int, to: Int) -> List<Line> {
-  lines[..at] + [portion(lines[at], from, to)] + lines[at + 1..]
-}
-
 test "whichever plain stroke is short, at either end or both, no other is corrected" {
   set_time_limit(120s)
   percent = each(50, 60, 70, 75, 85)
@@ -59,7 +50,7 @@ test "whichever plain stroke is short, at either end or both, no other is correc
     for at, line in character.strokes {
       if not Curve.of_line(line).is_plain() { continue }
       for from in [0, (100 - percent) / 2, 100 - percent] {
-        drawing = cut_short(character.strokes, at, from, from + percent)
+        drawing = replaced(character.strokes, at, [portion(line, from, from + percent)])
         if not is_put_down_to(at, drawing, character) { misjudged.push((character.id, at, from)) }
       }
     }
@@ -68,17 +59,18 @@ test "whichever plain stroke is short, at either end or both, no other is correc
   expect (misjudged.size, misjudged) == (0, [])
 }
 
-test "nor in a shaky hand, or for a tutor's model" {
+test "a short stroke gets no other corrected in a shaky hand, or for a tutor's model" {
   set_time_limit(120s)
   var misjudged = List<(Text, Int, Int)>()
   for original in built_in {
     tutors = by_a_tutor(original)
     for at, line in original.strokes {
       if line.size > 2 { continue }
+      shaky = handwritten(original.strokes, at)
       for (from, to) in [(0, 55), (0, 75), (35, 100)] {
-        shaky = cut_short(handwritten(original.strokes, at), at, from, to)
-        if not is_put_down_to(at, shaky, original)
-            or not is_put_down_to(at, cut_short(tutors.strokes, at, from, to), tutors) {
+        hers = replaced(shaky, at, [portion(shaky[at], from, to)])
+        theirs = replaced(tutors.strokes, at, [portion(tutors.strokes[at], from, to)])
+        if not is_put_down_to(at, hers, original) or not is_put_down_to(at, theirs, tutors) {
           misjudged.push((original.id, at, to - from))
         }
       }
@@ -104,7 +96,7 @@ test "a stroke that's only out of place doesn't get another called short" {
 }
 
 test "a short stroke excuses neither a part that stands apart nor a wrong order or direction" {
-  short = rewritten("石", 0, "13,19 68,17")
+  short = rewritten("石", 0, ["13,19 68,17"])
   far = short[..2] + short[2..].map(line => shifted(line, 0, 300))
   expect corrections(far, named("石"))
     .has("The part “mouth” is too far from the rest of the character.")

@@ -210,7 +210,7 @@ test "no part under seven tenths is a clean copy, in any character of two parts"
   shrinking.expect_corrected(character, character.parts[Int(not is_first)])
 }
 
-test "nor in a built-in character, beside two or more other strokes" (
+test "no built-in part under seven tenths is a clean copy, beside two or more other strokes" (
   which: u8,
   shrinking: Shrinking,
 ) {

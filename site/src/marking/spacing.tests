@@ -262,7 +262,7 @@ test "no two parts that are over a fifth too far apart are a clean copy" (
   layout.expect_corrected(percent, seed)
 }
 
-test "nor is a built-in character whose part is that far away" (
+test "no built-in character whose part is over a fifth too far away is a clean copy" (
   which: u8,
   percent: Wide,
   seed: u16,

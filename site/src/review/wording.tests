@@ -1,12 +1,7 @@
 import ../characters/catalog { built_in }
 import ../marking/hand { by_a_tutor, model_of, named, strokes, without }
-import ../marking/mark { mark }
-import ./fault { faults }
+import ./red_pen { corrections }
 import ./stroke_kind { Kind }
-
-fn corrections(drawing: [Line], id: Str) -> List<Text> {
-  faults(mark(drawing, named(id))).map(fault => describe(fault, named(id), drawing))
-}
 
 fn kinds(id: Str) -> List<Text> {
   List.filled_by(model_of(id).size, at => kind_of(model_of(id), at).label)
@@ -42,22 +37,25 @@ test "these are all the dots and all the right sweeps, and a tutor's hand doesn'
 }
 
 test "a missing stroke is named with its part, and an extra one by when it was drawn" {
-  expect corrections(without(model_of("休"), 4), "休")
+  expect corrections(without(model_of("休"), 4), named("休"))
     == ["Stroke 5, the left sweep in “tree”, is missing."]
-  expect corrections(without(model_of("岩"), 7), "岩")
+  expect corrections(without(model_of("岩"), 7), named("岩"))
     == ["Stroke 8, the horizontal in “mouth”, is missing."]
-  expect corrections(model_of("本"), "木") == ["Your 5th stroke, a horizontal, is extra."]
+  expect corrections(model_of("本"), named("木")) == ["Your 5th stroke, a horizontal, is extra."]
 }
 
 test "a missing dot is called a dot, and a small sweep is still a sweep" {
-  expect corrections(without(model_of("ツ"), 1), "ツ") == ["Stroke 2, the dot, is missing."]
-  expect corrections(without(model_of("下"), 2), "下") == ["Stroke 3, the dot, is missing."]
-  expect corrections(without(model_of("森"), 11), "森")
+  expect corrections(without(model_of("ツ"), 1), named("ツ")) == ["Stroke 2, the dot, is missing."]
+  expect corrections(without(model_of("下"), 2), named("下")) == ["Stroke 3, the dot, is missing."]
+  expect corrections(without(model_of("森"), 11), named("森"))
     == ["Stroke 12, the right sweep in “tree”, is missing."]
 }
 
 test "a corner that's written as two strokes is explained" {
-  expect corrections(strokes(["30,30 30,70", "30,30 70,30", "70,30 70,70", "30,70 70,70"]), "口")
+  expect corrections(
+    strokes(["30,30 30,70", "30,30 70,30", "70,30 70,70", "30,70 70,70"]),
+    named("口"),
+  )
     == [
       "Stroke 2, the turning stroke, is missing. It turns without lifting the pen.",
       "Your 2nd stroke, a horizontal, is extra.",
@@ -67,15 +65,15 @@ test "a corner that's written as two strokes is explained" {
 
 test "a correction says what to do instead" {
   [a, b, c, d] = model_of("木") else panic("a tree has four strokes")
-  expect corrections([b, a, c, d], "木")
+  expect corrections([b, a, c, d], named("木"))
     == ["Stroke 2, the vertical, came too early. It goes after stroke 1."]
-  expect corrections([b, c, d, a], "木")
+  expect corrections([b, c, d, a], named("木"))
     == ["Stroke 1, the horizontal, came too late. It goes before stroke 2."]
-  expect corrections([a.reversed(), b, c.reversed(), d], "木") == [
+  expect corrections([a.reversed(), b, c.reversed(), d], named("木")) == [
     "Stroke 1, the horizontal, was drawn backward. It runs from left to right.",
     "Stroke 3, the left sweep, was drawn backward. It runs from top right to bottom left.",
   ]
-  expect corrections(strokes(["33,32 67,32"]) + [b, c, d], "木")
+  expect corrections(strokes(["33,32 67,32"]) + [b, c, d], named("木"))
     == ["Stroke 1, the horizontal, is too short."]
 }
 

@@ -55,7 +55,7 @@ test "a perfect character that's 20 pixels across isn't told that it's wrong" {
   expect tab.is_visible(too_small)
 }
 
-test "at 45 pixels it isn't a try, and at 55 it's a clean copy from memory" {
+test "writing of 45 pixels isn't a try, and at 55 it's a clean copy from memory" {
   set_time_limit(120s)
   tab = asked_for("木", 0, each(desktop, phone))
   before = tab.stored(:local, "progress")

@@ -56,7 +56,7 @@ test "a learned character starts over when a tutor corrects its order" {
   expect standing(tab).starts_with("New.") and is_model_shown(tab)
 }
 
-test "it stays learned with another meaning and a part, and after Delete and Undo" {
+test "a character stays learned with another meaning and a part, and after Delete and Undo" {
   set_time_limit(120s)
   tab = open_tab("/tutor")
   tutoring.add(tab, "king", swapped)
@@ -74,7 +74,7 @@ test "it stays learned with another meaning and a part, and after Delete and Und
   expect tab.texts(css("tbody tr")) == ["ruler 4 100% 100% 100% 100%"]
 }
 
-test "the same file leaves it learned, and a corrected one starts it over after a yes" {
+test "the same file leaves a character learned, and a corrected one starts it over after a yes" {
   set_time_limit(120s)
   tab = open_tab("/tutor")
   open_file(tab, [king(swapped)])
@@ -207,7 +207,7 @@ test "her record lasts until the strokes first differ, however they come to, and
   }
 }
 
-test "the question names just those that she has written and whose strokes differ" {
+test "a file's question says that just the written characters whose strokes differ start over" {
   jack = tutors(3, "jack")
   tab = with_old_records()
   open_file(tab, [jack])
@@ -236,7 +236,7 @@ test "a deleted character starts over if it comes back with other strokes, and s
   }
 }
 
-test "strokes that were changed while the page was closed start it over too" {
+test "a character starts over if its strokes were changed while the page was closed" {
   with_old_records().close()
   tab = open_blank_tab()
   tab.store(:local, "characters", write_handout([king(corrected), queen]))

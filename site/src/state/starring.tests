@@ -209,7 +209,7 @@ test "a Delete that leaves one star puts the switch at All, and Undo doesn't put
   expect switch_of(tab) == "All" and not tab.is_disabled("Starred 2")
 }
 
-test "so does a character that went while the page was closed" {
+test "a starred character that went while the page was closed puts the switch at All for good" {
   first = with_added([tutors(1, "nap")])
   press_stars(first, ["nap", "woman"])
   go_on(first, "Starred 2")
