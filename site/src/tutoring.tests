@@ -1,11 +1,18 @@
 // Steps on the Tutor screen that the page tests share.
 import test_tabs { BrowserTab, css, open_blank_tab, role }
 import ./characters/character { Character }
-import ./marking/hand { named }
+import ./marking/hand { named, strokes }
 import ./marking/ink { Line }
 import ./tutor/handout { write_handout }
 import ./words/word { SavedWord }
-import ./writing { write }
+import ./writing { go_on, write }
+
+// 王, which isn't built in.
+pub const king = strokes(["20,20 80,18", "50,19 50,83", "26,51 74,49", "10,84 90,82"])
+
+// An added character, and an added word that has it.
+pub const nap = tutors(1, "nap")
+pub const siesta = tutors_word(1, "siesta", ["日", nap.id])
 
 pub fn add(tab: BrowserTab, meaning: Str, drawing: [Line]) {
   write(tab, drawing)
@@ -50,7 +57,18 @@ pub fn with_added(characters: [Character], words: [SavedWord] = []) -> BrowserTa
   tab
 }
 
-pub fn open_file(tab: BrowserTab, characters: [Character], words: [SavedWord] = []) {
-  tab.add_file("handout.json", "application/json", write_handout(characters, words))
+pub fn open_text(tab: BrowserTab, text: Str) {
+  tab.add_file("handout.json", "application/json", text)
   tab.type(css("input[type=file]"), "handout.json")
+}
+
+pub fn open_file(tab: BrowserTab, characters: [Character], words: [SavedWord] = []) {
+  open_text(tab, write_handout(characters, words))
+}
+
+// Downloads the tutor's file, and returns its text.
+pub fn downloaded(tab: BrowserTab) -> Text {
+  go_on(tab, "Download for a learner")
+  files = tab.downloads()
+  files[files.size - 1].body.utf8_lossy()
 }

@@ -1,10 +1,48 @@
 // Steps that the page tests share.
-import test_tabs { BrowserTab, css, role, wait }
+import json
+import test_tabs { BrowserTab, css, open_blank_tab, role, wait }
 import ./marking/curve { Vector }
 import ./marking/finger { Finger }
+import ./marking/hand { named }
 import ./marking/ink { Line }
+import ./study/progress { Progress }
+import ./study/record { Record, Tally }
+import ./words/setting { word_named }
 
 pub const pad = css(".pad")
+
+// Opens the page in a browser that has saved this progress.
+pub fn opened_with(saved: Progress, address: Str = "/", window: (Int, Int)? = none) -> BrowserTab {
+  tab = open_blank_tab()
+  if window is some((width, height)) { tab.resize(width, height) }
+  tab.store(:local, "progress", json.encode(saved))
+  tab.visit(address)
+  tab
+}
+
+// These built-in characters and words have been copied, and are due to be written from memory.
+pub fn having_copied(ids: [Str], streak: Size = 0) -> Progress {
+  var saved = Progress { turn: 4 }
+  for id in ids {
+    record = Record { streak, strokes: Tally { right: 1 + streak } }
+    if id.char_count() == 1 { saved.records[id] = record } else { saved.words.records[id] = record }
+  }
+
+  saved
+}
+
+// Opens Practice or Words, which asks for the first of these, covered.
+pub fn asked_for(ids: [Str], streak: Size = 0, window: (Int, Int)? = none) -> BrowserTab {
+  (address, meaning) = if ids[0].char_count() == 1 {
+    ("/", named(ids[0]).meaning)
+  } else {
+    ("/words", word_named(ids[0]).meaning)
+  }
+
+  tab = opened_with(having_copied(ids, streak), address, window)
+  expect prompt(tab) == meaning and not is_model_shown(tab)
+  tab
+}
 
 pub fn write(tab: BrowserTab, strokes: [Line]) {
   for line in strokes {

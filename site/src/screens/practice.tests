@@ -4,11 +4,10 @@ import ../marking/finger { Finger }
 import ../marking/hand { model_of }
 import ../marking/ink { Line, Point, bounds }
 import ../study/progress { Progress }
-import ../study/record { Record, Tally }
 import ../study/reminders { Reminder }
 import ../writing {
-  go_on, hand_in, is_model_shown, pad, prompt, standing, strokes_on_pad, verdicts, write,
-  write_on_pixels,
+  asked_for, go_on, hand_in, is_model_shown, opened_with, pad, prompt, standing, strokes_on_pad,
+  verdicts, write, write_on_pixels,
 }
 
 with test_tabs
@@ -16,18 +15,6 @@ with test_tabs
 const too_small = "That’s too small to mark. Write it larger."
 const desktop = (1280, 800)
 const phone = (360, 740)
-
-// The character is asked for covered, in a window of this size.
-fn asked_for(id: Str, streak: Size, window: (Int, Int)) -> BrowserTab {
-  var saved = Progress { turn: 4 }
-  saved.records[id] = Record { streak, strokes: Tally { right: 1 + streak } }
-  tab = open_blank_tab()
-  tab.resize(window.0, window.1)
-  tab.store(:local, "progress", json.encode(saved))
-  tab.visit("/")
-  expect not is_model_shown(tab)
-  tab
-}
 
 // Stretches a drawing to be this many pixels wide and high on the tab's pad.
 fn stretched(tab: BrowserTab, drawing: [Line], width: F64, height: F64) -> List<Line> {
@@ -48,7 +35,7 @@ fn across(tab: BrowserTab, id: Str, pixels: F64) -> List<Line> {
 }
 
 test "a perfect character that's 20 pixels across isn't told that it's wrong" {
-  tab = asked_for("子", 2, desktop)
+  tab = asked_for(["子"], streak: 2, window: desktop)
   write_on_pixels(tab, model_of("子"), Finger { size: 20, left: 100, top: 100 })
   tab.click("Check")
   expect (verdicts(tab), standing(tab)) == ([], "2 of 3 from memory")
@@ -57,7 +44,7 @@ test "a perfect character that's 20 pixels across isn't told that it's wrong" {
 
 test "writing of 45 pixels isn't a try, and at 55 it's a clean copy from memory" {
   set_time_limit(120s)
-  tab = asked_for("木", 0, each(desktop, phone))
+  tab = asked_for(["木"], window: each(desktop, phone))
   before = tab.stored(:local, "progress")
   hand_in(tab, across(tab, "木", 45.0))
   expect tab.is_visible(too_small) and strokes_on_pad(tab) == 4 and not is_model_shown(tab)
@@ -69,14 +56,14 @@ test "writing of 45 pixels isn't a try, and at 55 it's a clean copy from memory"
 }
 
 test "a wide, flat character is marked, since its longer side is over the limit" {
-  tab = asked_for("三", 0, desktop)
+  tab = asked_for(["三"], window: desktop)
   hand_in(tab, stretched(tab, model_of("三"), 120.0, 30.0))
   expect verdicts(tab).size == 4 and not tab.is_visible(too_small)
 }
 
 test "the limit is 50 pixels across or down, on either pad, by the button or the key" {
   set_time_limit(120s)
-  tab = asked_for("十", 2, each(desktop, phone))
+  tab = asked_for(["十"], streak: 2, window: each(desktop, phone))
   (width, height, is_by_key) = each((51.0, 10.0, true), (10.0, 51.0, false))
   before = tab.stored(:local, "progress")
   for drawing in [
@@ -93,7 +80,7 @@ test "the limit is 50 pixels across or down, on either pad, by the button or the
 }
 
 test "it's the size when she presses Check that counts, and not when she wrote" {
-  tab = asked_for("十", 0, desktop)
+  tab = asked_for(["十"], window: desktop)
   write(tab, across(tab, "十", 60.0))
   tab.resize(phone.0, phone.1)
   tab.click("Check")
@@ -107,7 +94,7 @@ test "it's the size when she presses Check that counts, and not when she wrote" 
 
 test "the message goes when her ink or the character changes" {
   set_time_limit(120s)
-  tab = asked_for("木", 0, desktop)
+  tab = asked_for(["木"], window: desktop)
   expect tab.texts(css(".invitation")) == ["Write here"]
   hand_in(tab, across(tab, "木", 30.0))
   expect tab.is_visible(too_small)
@@ -137,11 +124,8 @@ test "the message goes when her ink or the character changes" {
 // The others have the tallest prompts: the longest meaning, and a line for what brought one up.
 test "on a phone, the switch and Check are both in view" {
   set_time_limit(120s)
-  tab = open_blank_tab()
-  tab.resize(phone.0, phone.1)
   queue = ["校", "本"].map(id => Reminder { id, part: "tree" })
-  tab.store(:local, "progress", json.encode(Progress { reminders: queue[each(0..=2)..] }))
-  tab.visit("/")
+  tab = opened_with(Progress { reminders: queue[each(0..=2)..] }, window: phone)
   (switch, check) = (tab.bounding_box(css(".segmented")), tab.bounding_box("Check"))
   expect switch.y > 0.0 and switch.y + switch.height <= tab.bounding_box(pad).y
   expect check.y + check.height <= tab.bounding_box(css("nav")).y

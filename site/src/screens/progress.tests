@@ -1,9 +1,8 @@
-import json
 import test_tabs { BrowserTab, css, open_blank_tab, open_tab }
 import ../marking/hand { model_of, without }
 import ../study/progress { Progress }
 import ../study/record { Record, Tally }
-import ../writing { hand_in, prompt, standing }
+import ../writing { hand_in, opened_with, prompt, standing }
 
 with test_tabs
 
@@ -26,10 +25,7 @@ fn with_history() -> BrowserTab {
   saved.slips_by_part["mouth"] = 1
   saved.slips_by_part["tree"] = 3
 
-  tab = open_blank_tab()
-  tab.store(:local, "progress", json.encode(saved))
-  tab.visit("/progress")
-  tab
+  opened_with(saved, "/progress")
 }
 
 test "the totals add up each heading over the characters" {
@@ -95,9 +91,7 @@ test "words have a table of their own, and Start over forgets them too" {
   saved.words.records["トル"] = Record { streak: 1, strokes: tally(1, 1), order: tally(2, 0) }
   saved.words.records["ツメ"] = Record { due: 30 }
   saved.words.records["gone"] = Record { streak: 5, strokes: tally(5, 0) }
-  tab = open_blank_tab()
-  tab.store(:local, "progress", json.encode(saved))
-  tab.visit("/progress")
+  tab = opened_with(saved, "/progress")
   expect tab.is_visible("2 of 24 words written, and 1 learned.")
   expect tab.texts(css(".words tbody tr")) == ["Japan 4 100% – – 25%", "delete 2 50% 100% – –"]
   expect tab.count(css(".words .done")) == 4 and tab.count(css(".words .glyphs svg")) == 4

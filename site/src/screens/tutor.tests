@@ -3,7 +3,10 @@ import ../characters/character { Character }
 import ../marking/hand { model_of, strokes, without }
 import ../marking/ink { Line }
 import ../tutor/handout { write_handout }
-import ../tutoring { add, add_word, added, added_words, open_file, tutors, with_added }
+import ../tutoring {
+  add, add_word, added, added_words, downloaded, king, nap, open_file, open_text, tutors,
+  with_added,
+}
 import ../writing { corrections, go_on, hand_in, prompt, strokes_on_pad, write }
 
 with test_tabs
@@ -115,15 +118,13 @@ test "a file carries the characters to a learner's browser, and opening it twice
   tutor = open_tab("/tutor")
   expect tutor.is_disabled("Download for a learner")
   add(tutor, "cross", model_of("十"))
-  tutor.click("Download for a learner")
+  text = downloaded(tutor)
 
   learner = open_tab("/tutor", browser: "learner")
-  learner.add_file("notes.json", "application/json", "[1, 2]")
-  learner.add_file("handout.json", "application/json", tutor.downloads()[0].body)
-  learner.type(css("input[type=file]"), "notes.json")
+  open_text(learner, "[1, 2]")
   expect learner.is_visible("That isn’t a file of characters from this page.")
     and added(learner) == []
-  for _ in 0..2 { learner.type(css("input[type=file]"), "handout.json") }
+  for _ in 0..2 { open_text(learner, text) }
   expect learner.is_visible("Took in 1 character.") and added(learner) == ["cross"]
 }
 
@@ -139,7 +140,7 @@ test "a character that's half drawn is still there after a reload" {
 
 test "no one step loses a tutor's unsaved work, unless they say that it may" {
   set_time_limit(120s)
-  tab = with_added([tutors(1, "nap"), tutors(2, "pause")])
+  tab = with_added([nap, tutors(2, "pause")])
   tab.click("Change nap")
   tab.click("Undo stroke")
   tab.type("Meaning", "doze")
@@ -162,7 +163,7 @@ test "no one step loses a tutor's unsaved work, unless they say that it may" {
 }
 
 test "Clear and Cancel do throw the work away, once the tutor has agreed" {
-  tab = with_added([tutors(1, "nap")])
+  tab = with_added([nap])
   tab.click("Change nap")
   tab.type("Meaning", "doze")
   button = each("Clear", "Cancel")
@@ -174,7 +175,7 @@ test "Clear and Cancel do throw the work away, once the tutor has agreed" {
 }
 
 test "Undo doesn't bring a deleted character back over one that a file has brought since" {
-  tab = with_added([tutors(1, "nap")])
+  tab = with_added([nap])
   tab.click("Delete nap")
   open_file(tab, [tutors(1, "doze")])
   wait(1s)
@@ -183,7 +184,7 @@ test "Undo doesn't bring a deleted character back over one that a file has broug
 }
 
 test "two tabs work on one draft, so neither saves over the other's changes" {
-  tab = with_added([tutors(1, "nap")])
+  tab = with_added([nap])
   other = open_tab("/tutor")
   tab.click("Change nap")
   tab.type("Meaning", "doze")
@@ -196,11 +197,11 @@ test "two tabs work on one draft, so neither saves over the other's changes" {
 
 test "opening an older file asks before it replaces a character that has been changed since" {
   tab = with_added([tutors(1, "doze")])
-  open_file(tab, [tutors(1, "nap")])
+  open_file(tab, [nap])
   expect added(tab) == ["doze"]
   tab.click("Cancel")
   expect added(tab) == ["doze"]
-  open_file(tab, [tutors(1, "nap")])
+  open_file(tab, [nap])
   wait(1s)
   tab.click("Replace")
   expect added(tab) == ["nap"]
@@ -208,7 +209,7 @@ test "opening an older file asks before it replaces a character that has been ch
 
 test "a file changes nothing that's saved without a yes, whatever differs in it" {
   set_time_limit(120s)
-  (nap, pause) = (tutors(1, "nap"), tutors(2, "pause"))
+  pause = tutors(2, "pause")
   other = each(
     Character { ..nap, meaning: "doze" },
     Character { ..nap, reading: "hirune" },
@@ -223,16 +224,7 @@ test "a file changes nothing that's saved without a yes, whatever differs in it"
   expect tab.stored(:local, "characters") == write_handout([nap, pause])
 }
 
-const king = strokes(["18,16 82,15", "50,16 50,85", "24,50 76,49", "9,86 91,85"])
 const two = strokes(["25,30 75,30", "10,72 90,72"])
-
-fn hand_over(tutor: BrowserTab, learner: BrowserTab) {
-  go_on(tutor, "Download for a learner")
-  files = tutor.downloads()
-  learner.visit("/tutor")
-  learner.add_file("{files.size}.json", "application/json", files[files.size - 1].body)
-  learner.type(css("input[type=file]"), "{files.size}.json")
-}
 
 fn open_page_of(tab: BrowserTab, meaning: Str) {
   tab.visit("/tutor")
@@ -244,7 +236,7 @@ test "a character that's drawn after a Delete doesn't take the deleted one's sta
   (tutor, learner) = (open_tab("/tutor"), open_tab("/tutor", browser: "learner"))
   add(tutor, "king", king)
   add_word(tutor, "queen", ["woman", "king"])
-  hand_over(tutor, learner)
+  open_text(learner, downloaded(tutor))
   open_page_of(learner, "king")
   learner.click("Star")
 
@@ -255,7 +247,8 @@ test "a character that's drawn after a Delete doesn't take the deleted one's sta
   tutor.reload()
   expect prompt(tutor) == "Add a character"
   add(tutor, "two", two)
-  hand_over(tutor, learner)
+  learner.visit("/tutor")
+  open_text(learner, downloaded(tutor))
   expect learner.is_visible("Took in 1 character.") and added(learner) == ["king", "two"]
   learner.click("Change the word queen")
   expect learner.texts(css(".picked-characters .caption")) == ["woman", "king"]

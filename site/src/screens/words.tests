@@ -6,8 +6,8 @@ import ../marking/ink { Line, bounds }
 import ../study/progress { Attempt, Progress }
 import ../words/setting { in_turn, set, set_pieces, sized, word_named }
 import ../writing {
-  corrections, go_on, hand_in, is_model_shown, pad, pick, prompt, skip_to, standing, strokes_on_pad,
-  verdicts, write,
+  corrections, go_on, hand_in, is_model_shown, opened_with, pad, pick, prompt, skip_to, standing,
+  strokes_on_pad, verdicts, write,
 }
 
 with test_tabs
@@ -223,9 +223,7 @@ test "learning a word teaches no character, and a mistake in it goes to Practice
     saved.add(Attempt(model_of(id), named(id), true), built_in)
   }
 
-  tab = open_blank_tab()
-  tab.store(:local, "progress", json.encode(saved))
-  tab.visit("/words")
+  tab = opened_with(saved, "/words")
   pick(tab, "Japan")
   for _ in 0..4 {
     skip_to(tab, "Japan")

@@ -2,10 +2,10 @@ import json
 import test_tabs { BrowserTab, css, open_blank_tab, open_tab, wait }
 import ../characters/catalog { built_in }
 import ../marking/hand { model_of, without }
-import ../study/progress { Progress }
-import ../study/record { Record, Tally }
 import ../study/stars { Stars }
-import ../writing { go_on, hand_in, is_model_shown, prompt, standing, strokes_on_pad, write }
+import ../writing {
+  asked_for, go_on, hand_in, is_model_shown, prompt, standing, strokes_on_pad, write,
+}
 
 with test_tabs
 
@@ -128,26 +128,15 @@ test "on a phone, picking a relative far down the page brings the new prompt int
   expect tab.bounding_box(css("h1")).y > 50.0
 }
 
-// The tree and the mouth have been written once, and are due to be written from memory.
-fn asked_for_tree() -> BrowserTab {
-  var saved = Progress { turn: 4 }
-  for id in ["木", "口"] { saved.records[id] = Record { strokes: Tally { right: 1 } } }
-  tab = open_blank_tab()
-  tab.store(:local, "progress", json.encode(saved))
-  tab.visit("/")
-  expect prompt(tab) == "tree" and not is_model_shown(tab)
-  tab
-}
-
 test "a character isn't learned by writing it once in each of three tabs" {
   set_time_limit(120s)
-  tabs = [asked_for_tree(), open_tab("/"), open_tab("/")]
+  tabs = [asked_for(["木", "口"]), open_tab("/"), open_tab("/")]
   for tab in tabs { hand_in(tab, model_of("木")) }
   expect tabs[2].texts(css(".standing")) == ["1 of 3 from memory"]
 }
 
 test "a character that she has just looked up isn't from memory" {
-  tab = asked_for_tree()
+  tab = asked_for(["木", "口"])
   tab.click("Characters")
   tab.click("tree")
   tab.click("Practice")
@@ -174,7 +163,7 @@ test "once she has seen the model anywhere, in any tab, it stays uncovered for t
   set_time_limit(120s)
   sight: Sight = each(:show_me, :characters, :progress, :its_own_screen)
   sequel: Sequel = each(:nothing, :reload, :skip, :another_character)
-  tab = asked_for_tree()
+  tab = asked_for(["木", "口"])
   other = open_tab("/")
   see_tree(other, sight)
   expect is_model_shown(other)
@@ -192,14 +181,14 @@ test "once she has seen the model anywhere, in any tab, it stays uncovered for t
 }
 
 test "a look at another screen doesn't uncover the next character" {
-  tab = asked_for_tree()
+  tab = asked_for(["木", "口"])
   see_tree(tab, :progress)
   go_on(tab, "Skip")
   expect prompt(tab) == "mouth" and not is_model_shown(tab)
 }
 
 test "a look in a new tab uncovers it, even once the switch has that tab ask for another" {
-  tab = asked_for_tree()
+  tab = asked_for(["木", "口"])
   tab.store(:local, "stars", json.encode(Stars { ids: Set.of(["ト", "ル"]) }))
   tab.click("Starred 2")
   other = open_tab("/")
@@ -240,12 +229,8 @@ test "a model stays uncovered until she writes or skips, however many she's show
   moves: List<Move>,
 ) {
   set_time_limit(120s)
-  var saved = Progress { turn: 4 }
-  for id in ["木", "口", "ト", "ル"] { saved.records[id] = Record { strokes: Tally { right: 1 } } }
-  tab = open_blank_tab()
-  tab.store(:local, "progress", json.encode(saved))
+  tab = asked_for(["木", "口", "ト", "ル"])
   tab.store(:local, "stars", json.encode(Stars { ids: Set.of(["ト", "ル"]) }))
-  tab.visit("/")
 
   // Whatever she has done, it ends with a reload at each side of the switch.
   var seen = Set<Text>(), is_at_starred = false
@@ -275,7 +260,7 @@ test "a model stays uncovered until she writes or skips, however many she's show
 
 test "writing a character covers those that she was shown before, even with a reload for Next" {
   set_time_limit(120s)
-  tab = asked_for_tree()
+  tab = asked_for(["木", "口"])
   tab.click("Show me")
   tab.visit("/characters/山")
   tab.click("Write it")
@@ -285,7 +270,7 @@ test "writing a character covers those that she was shown before, even with a re
 }
 
 test "a model that an earlier version of the page saved as shown is still uncovered" {
-  tab = asked_for_tree()
+  tab = asked_for(["木", "口"])
   tab.store(:local, "shown", `"木"`)
   tab.reload()
   expect prompt(tab) == "tree" and is_model_shown(tab)

@@ -3,7 +3,7 @@ import test_tabs { BrowserTab, css, open_blank_tab, open_tab, wait }
 import ../marking/hand { shifted, strokes }
 import ../marking/ink { Line, Point }
 import ../tutor/handout { read_handout, write_handout }
-import ../tutoring { open_file, tutors }
+import ../tutoring { king, open_file, tutors }
 import ../writing { go_on, hand_in, is_model_shown, prompt, skip_to, standing, write }
 
 with test_tabs
@@ -12,10 +12,9 @@ const as_learned = "1 of 63 characters written, and 1 learned."
 const as_new = "0 of 63 characters written, and 0 learned."
 
 // 王 as a tutor first drew it, with its second and third strokes swapped.
-const swapped = strokes(["20,20 80,18", "26,51 74,49", "50,19 50,83", "10,84 90,82"])
-const corrected: List<Line> = [swapped[0], swapped[2], swapped[1], swapped[3]]
+const swapped: List<Line> = [king[0], king[2], king[1], king[3]]
 
-fn king(drawing: [Line]) -> Character {
+fn king_written(drawing: [Line]) -> Character {
   Character { ..tutors(1, "king"), strokes: drawing, parts: [] }
 }
 
@@ -46,7 +45,7 @@ test "a learned character starts over when a tutor corrects its order" {
   learn_king(tab)
   tab.click("Change king")
   for _ in 0..3 { tab.click("Undo stroke") }
-  write(tab, corrected[1..])
+  write(tab, king[1..])
   tab.click("Save character")
   expect summary(tab) == as_new
   tab.reload()
@@ -77,15 +76,15 @@ test "a character stays learned with another meaning and a part, and after Delet
 test "the same file leaves a character learned, and a corrected one starts it over after a yes" {
   set_time_limit(120s)
   tab = open_tab("/tutor")
-  open_file(tab, [king(swapped)])
+  open_file(tab, [king_written(swapped)])
   learn_king(tab)
-  open_file(tab, [king(swapped)])
+  open_file(tab, [king_written(swapped)])
   expect summary(tab) == as_learned
-  open_file(tab, [king(corrected)])
+  open_file(tab, [king_written(king)])
   expect tab.has_text(css("dialog"), "“king” would start over")
   go_on(tab, "Cancel")
   expect summary(tab) == as_learned
-  open_file(tab, [king(corrected)])
+  open_file(tab, [king_written(king)])
   go_on(tab, "Replace")
   expect summary(tab) == as_new
 }
@@ -95,9 +94,9 @@ const queen = tutors(2, "queen")
 // King, queen and tree are learned, as the page saved that before it kept any strokes with it.
 fn with_old_records() -> BrowserTab {
   record = `{"streak":3,"seen":5,"due":55,"strokes":{"right":4,"wrong":0}}`
-  records = [king(swapped).id, queen.id, "木"].map(id => "\"{id}\":{record}").join(",")
+  records = [king_written(swapped).id, queen.id, "木"].map(id => "\"{id}\":{record}").join(",")
   tab = open_blank_tab()
-  tab.store(:local, "characters", write_handout([king(swapped), queen]))
+  tab.store(:local, "characters", write_handout([king_written(swapped), queen]))
   tab.store(:local, "progress", `{"turn":9,"slips_by_part":{"tree":2},"records":{` + records + "}}")
   tab.visit("/tutor")
   tab
@@ -116,12 +115,12 @@ type Version = same | renamed | with_a_part | reordered | reversed | nudged
 
 fn king_as(version: Version) -> Character {
   match version {
-    :same => king(swapped)
-    :renamed => Character { ..king(swapped), meaning: "ruler", reading: "ou" }
-    :with_a_part => Character { ..king(swapped), parts: [queen.parts[0]] }
-    :reordered => king(corrected)
-    :reversed => king([swapped[0].reversed()] + swapped[1..])
-    :nudged => king(swapped[..3] + [shifted(swapped[3], 1, 0)])
+    :same => king_written(swapped)
+    :renamed => Character { ..king_written(swapped), meaning: "ruler", reading: "ou" }
+    :with_a_part => Character { ..king_written(swapped), parts: [queen.parts[0]] }
+    :reordered => king_written(king)
+    :reversed => king_written([swapped[0].reversed()] + swapped[1..])
+    :nudged => king_written(swapped[..3] + [shifted(swapped[3], 1, 0)])
   }
 }
 
@@ -136,7 +135,7 @@ type Step =
 
 fn saved_king(tab: BrowserTab) -> Character? {
   contents = try read_handout(try tab.stored(:local, "characters"), [])
-  contents.accepted.first_where(one => one.id == king(swapped).id)
+  contents.accepted.first_where(one => one.id == king_written(swapped).id)
 }
 
 fn take_step(tab: BrowserTab, step: Step) {
@@ -229,8 +228,8 @@ test "a deleted character starts over if it comes back with other strokes, and s
   tab = with_old_records()
   tab.click("Delete king")
   tab.reload()
-  for drawing in [corrected, swapped] {
-    open_file(tab, [king(drawing)])
+  for drawing in [king, swapped] {
+    open_file(tab, [king_written(drawing)])
     if tab.is_visible("Replace") { go_on(tab, "Replace") }
     expect tries(tab) == ["queen 4", "tree 4"]
   }
@@ -239,7 +238,7 @@ test "a deleted character starts over if it comes back with other strokes, and s
 test "a character starts over if its strokes were changed while the page was closed" {
   with_old_records().close()
   tab = open_blank_tab()
-  tab.store(:local, "characters", write_handout([king(corrected), queen]))
+  tab.store(:local, "characters", write_handout([king_written(king), queen]))
   tab.visit("/")
   expect prompt(tab) == "king" and standing(tab).starts_with("New.") and is_model_shown(tab)
 }
@@ -250,7 +249,7 @@ test "a change that the browser wouldn't keep doesn't cost her the record" {
   tab = with_old_records()
   expect tab.bounding_box(css("main")).width > 0.0  // Only Chromium's storage has a size.
   tab.store(:local, "filler", "x".repeat(5 * 1024 * 1024 - 8000))
-  open_file(tab, [king([List.filled_by(1000, x => Point { x, y: 500 })])])
+  open_file(tab, [king_written([List.filled_by(1000, x => Point { x, y: 500 })])])
   go_on(tab, "Replace")
   expect tries(tab) == ["queen 4", "tree 4"]
   tab.reload()

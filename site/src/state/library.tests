@@ -1,14 +1,11 @@
 import test_tabs
 import ../marking/hand { model_of }
 import ../tutor/handout { write_handout }
-import ../tutoring { tutors, tutors_word, with_added }
+import ../tutoring { nap, siesta, tutors, tutors_word, with_added }
 import ../words/setting { in_squares, in_turn }
 import ../writing { hand_in, is_model_shown, prompt, standing, strokes_on_pad, write }
 
 with test_tabs
-
-const nap = tutors(1, "nap")
-const siesta = tutors_word(1, "siesta", ["日", nap.id])
 
 test "a tutor's word comes first, and the drill follows it as it changes or goes" {
   set_time_limit(120s)

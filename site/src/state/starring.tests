@@ -2,7 +2,7 @@ import test_tabs { BrowserTab, css, open_blank_tab, open_tab }
 import ../characters/catalog { built_in }
 import ../marking/hand { model_of, strokes, without }
 import ../tutor/handout { write_handout }
-import ../tutoring { tutors, with_added }
+import ../tutoring { downloaded, king, nap, open_text, tutors, with_added }
 import ../writing {
   corrections, go_on, hand_in, is_model_shown, prompt, standing, strokes_on_pad, write,
 }
@@ -10,7 +10,6 @@ import ../writing {
 with test_tabs
 
 const too_few = "Star at least two characters."
-const king = strokes(["20,20 80,18", "50,19 50,83", "26,51 74,49", "10,84 90,82"])
 
 // Presses Star on each one's own page, with no reload. It leaves the tab at Practice.
 fn press_stars(tab: BrowserTab, meanings: [Str]) {
@@ -71,10 +70,8 @@ test "an added character's star outlasts a redrawing, Delete and Undo, and doesn
   tab.click("Undo")
   expect starred(other) == ["king", "mountain", "woman"] and other.is_visible("Starred 3")
 
-  tab.click("Download for a learner")
   elsewhere = open_tab("/tutor", browser: "elsewhere")
-  elsewhere.add_file("handout.json", "application/json", tab.downloads()[0].body)
-  elsewhere.type(css("input[type=file]"), "handout.json")
+  open_text(elsewhere, downloaded(tab))
   expect tutoring.added(elsewhere) == ["king"] and starred(elsewhere) == []
 }
 
@@ -198,7 +195,7 @@ test "the stars and the switch outlast a reload and Start over, and are the same
 }
 
 test "a Delete that leaves one star puts the switch at All, and Undo doesn't put it back" {
-  tab = with_added([tutors(1, "nap")])
+  tab = with_added([nap])
   press_stars(tab, ["nap", "woman"])
   go_on(tab, "Starred 2")
   other = open_tab("/tutor")
@@ -210,7 +207,7 @@ test "a Delete that leaves one star puts the switch at All, and Undo doesn't put
 }
 
 test "a starred character that went while the page was closed puts the switch at All for good" {
-  first = with_added([tutors(1, "nap")])
+  first = with_added([nap])
   press_stars(first, ["nap", "woman"])
   go_on(first, "Starred 2")
   first.close()
@@ -218,7 +215,7 @@ test "a starred character that went while the page was closed puts the switch at
   tab.store(:local, "characters", write_handout([]))
   tab.visit("/")
   expect (switch_of(tab), prompt(tab)) == ("All", "tree")
-  tab.store(:local, "characters", write_handout([tutors(1, "nap")]))
+  tab.store(:local, "characters", write_handout([nap]))
   expect switch_of(tab) == "All" and not tab.is_disabled("Starred 2")
 }
 
@@ -240,7 +237,7 @@ test "a hidden tab that hasn't yet heard of a new character doesn't put the swit
   tab = open_tab("/")
   press_stars(tab, ["woman"])
   go_on(tab, "Tutor")
-  tutoring.open_file(tab, [tutors(1, "nap")])
+  tutoring.open_file(tab, [nap])
   press_stars(tab, ["nap"])
   go_on(tab, "Starred 2")
   hidden.show()

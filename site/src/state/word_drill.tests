@@ -1,35 +1,14 @@
-import json
 import test_tabs { BrowserTab, css, open_blank_tab, open_tab }
-import ../study/progress { Progress }
-import ../study/record { Tally }
 import ../words/setting { set, sized }
 import ../writing {
-  go_on, hand_in, is_model_shown, pick, prompt, skip_to, standing, strokes_on_pad,
+  asked_for, go_on, hand_in, having_copied, is_model_shown, opened_with, pick, prompt, skip_to,
+  standing, strokes_on_pad,
 }
 
 with test_tabs
 
-// The first two words have been written once, and are due to be written from memory.
-fn opened_at(address: Str) -> BrowserTab {
-  var saved = Progress {}
-  for id in ["トル", "ツメ"] {
-    saved.words.records[id] = Record { strokes: Tally { right: 1 } }
-  }
-
-  tab = open_blank_tab()
-  tab.store(:local, "progress", json.encode(saved))
-  tab.visit(address)
-  tab
-}
-
-fn asked_for_delete() -> BrowserTab {
-  tab = opened_at("/words")
-  expect prompt(tab) == "delete" and not is_model_shown(tab)
-  tab
-}
-
 test "a covered word is pictured nowhere, and counts as from memory just once in its turn" {
-  tab = asked_for_delete()
+  tab = asked_for(["トル", "ツメ"])
   expect tab.count(css("main .ink")) == 0
   hand_in(tab, set("トル"))
   expect standing(tab) == "1 of 3 from memory"
@@ -45,7 +24,7 @@ test "ink that's refused stays, the model stays covered, and nothing is saved" {
     (sized("ト", 100, 100, 160) + sized("ル", 250, 100, 70), Refusal.too_small.message),
   )
 
-  tab = asked_for_delete()
+  tab = asked_for(["トル", "ツメ"])
   before = tab.stored(:local, "progress")
   hand_in(tab, ink)
   expect tab.texts(css("[role=alert]")).has(message) and not is_model_shown(tab)
@@ -55,7 +34,7 @@ test "ink that's refused stays, the model stays covered, and nothing is saved" {
 }
 
 test "a word that she picks is shown, and doesn't count as from memory" {
-  tab = asked_for_delete()
+  tab = asked_for(["トル", "ツメ"])
   pick(tab, "close up")
   expect prompt(tab) == "close up" and is_model_shown(tab)
   hand_in(tab, set("ツメ"))
@@ -65,7 +44,7 @@ test "a word that she picks is shown, and doesn't count as from memory" {
 test "once she could have seen the word, in any tab, it stays uncovered for the turn" {
   set_time_limit(120s)
   sight = each("Show me", "Pick a word", "Practice", "Characters", "Progress", "Tutor")
-  tab = asked_for_delete()
+  tab = asked_for(["トル", "ツメ"])
   other = open_tab("/words")
   other.click(sight)
   expect is_model_shown(tab)
@@ -78,20 +57,20 @@ test "once she could have seen the word, in any tab, it stays uncovered for the 
 
 test "opening the page at Practice doesn't uncover the word, as any other screen does" {
   address = each("/", "/progress")
-  tab = opened_at(address)
+  tab = opened_with(having_copied(["トル", "ツメ"]), address)
   tab.click("Words")
   expect prompt(tab) == "delete" and is_model_shown(tab) == (address != "/")
 }
 
 test "a word isn't learned by writing it once in each of three tabs" {
   set_time_limit(120s)
-  tabs = [asked_for_delete(), open_tab("/words"), open_tab("/words")]
+  tabs = [asked_for(["トル", "ツメ"]), open_tab("/words"), open_tab("/words")]
   for tab in tabs { hand_in(tab, set("トル")) }
   expect standing(tabs[2]) == "1 of 3 from memory"
 }
 
 test "the keys do nothing behind the list" {
-  tab = asked_for_delete()
+  tab = asked_for(["トル", "ツメ"])
   hand_in(tab, set("トル"))
   tab.click("Pick a word")
   tab.press("n")
@@ -116,7 +95,7 @@ test "a word that she has been shown is still uncovered after she picks another,
 
 test "a word stays uncovered however many others she picks, and they're covered in the next turn" {
   set_time_limit(120s)
-  tab = asked_for_delete()
+  tab = asked_for(["トル", "ツメ"])
   for meaning in ["close up", "Japan", "girl"][..each(1..=3)] { pick(tab, meaning) }
   tab.reload()
   expect prompt(tab) == "delete" and is_model_shown(tab)

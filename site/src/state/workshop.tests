@@ -1,6 +1,6 @@
 import json { Json }
 import test_tabs { BrowserTab, css, open_tab, role }
-import ../tutoring { tutors, tutors_word, with_added }
+import ../tutoring { nap, tutors, tutors_word, with_added }
 import ../writing { go_on }
 
 with test_tabs
@@ -26,7 +26,7 @@ test "whatever is saved under Add is new, and no two have one prompt, whatever c
     (Form.words, "the word siesta", "word", "Word’s meaning"),
   )
 
-  tab = with_added([tutors(1, "nap")], words: [tutors_word(1, "siesta", ["日", "本"])])
+  tab = with_added([nap], words: [tutors_word(1, "siesta", ["日", "本"])])
   deleted = entries(tab, form)[0]
   tab.click("Change {named}")
   tab.type(field, deleted.meaning.upper_ascii())

@@ -1,22 +1,16 @@
 import ../characters/catalog { built_in }
 import ../characters/character { Part }
 import ../marking/hand { named }
-import ../tutoring { tutors_word }
+import ../tutoring { tutors, tutors_word }
 import ../words/vocabulary { supplied }
 import ../words/word { spelled_out }
 
-fn tutors(number: Int, meaning: Str) -> Character {
-  draft = Draft.of(Character {
-    ..named("休"),
-    id: "00000000-0000-4000-8000-00000000000{number}",
-    meaning,
-  })
-
-  draft.finish([]) catch _ { panic("the draft is complete") }
+fn finished(number: Int, meaning: Str) -> Character {
+  Draft.of(tutors(number, meaning)).finish([]) catch _ { panic("the draft is complete") }
 }
 
 test "a handout reads back, also where its characters are already in the library" {
-  characters = [tutors(1, "nap"), tutors(2, "pause")]
+  characters = [finished(1, "nap"), finished(2, "pause")]
   expect read_handout(write_handout(characters), built_in + characters)
     == Contents { accepted: characters }
 }
@@ -24,31 +18,31 @@ test "a handout reads back, also where its characters are already in the library
 test "a character is left out if it has a built-in one's id, or any other's prompt" {
   characters = [
     Character { ..named("木"), meaning: "wood" },
-    tutors(1, "rest"),
-    tutors(2, "nap"),
-    tutors(3, "Nap"),
+    finished(1, "rest"),
+    finished(2, "nap"),
+    finished(3, "Nap"),
   ]
   expect read_handout(write_handout(characters), built_in)
-    == Contents { accepted: [tutors(2, "nap")], refused: 3 }
+    == Contents { accepted: [finished(2, "nap")], refused: 3 }
 }
 
 test "a damaged file is refused whole" {
-  text = write_handout([tutors(1, "nap")])
+  text = write_handout([finished(1, "nap")])
   expect read_handout(text[..text.size - 1], []) is none
   expect read_handout(text.replace("[2,3,4,5]", "[2,3,4,6]"), []) is none
   expect read_handout(`{"turn": 3}`, []) is none
 }
 
 test "a prompt that the tutor has moved to another character is taken in" {
-  swapped = [tutors(1, "pause"), tutors(2, "nap")]
-  expect read_handout(write_handout(swapped), built_in + [tutors(1, "nap"), tutors(2, "pause")])
+  swapped = [finished(1, "pause"), finished(2, "nap")]
+  expect read_handout(write_handout(swapped), built_in + [finished(1, "nap"), finished(2, "pause")])
     == Contents { accepted: swapped }
 }
 
 type Few = Int where 0 <= it <= 3
 
 fn characters_of(entries: [(Few, Few)]) -> List<Character> {
-  entries.first_items(6).map(((number, meaning)) => tutors(number, "meaning {meaning}"))
+  entries.first_items(6).map(((number, meaning)) => finished(number, "meaning {meaning}"))
 }
 
 fn are_distinct(characters: [Character]) -> Bool {
@@ -77,10 +71,10 @@ fn after_saving(incoming: [Character], library: [Character]) -> List<Character> 
 }
 
 test "a word is taken in if its characters are here or in the file, and is otherwise counted" {
-  (nap, pause, clash) = (tutors(1, "nap"), tutors(2, "pause"), tutors(3, "rest"))
+  (nap, pause, clash) = (finished(1, "nap"), finished(2, "pause"), finished(3, "rest"))
   good = [tutors_word(1, "siesta", ["日", nap.id]), tutors_word(2, "lull", [pause.id, nap.id])]
   bad = [
-    tutors_word(3, "lacking", ["日", tutors(4, "absent").id]),
+    tutors_word(3, "lacking", ["日", finished(4, "absent").id]),
     tutors_word(4, "of one that's left out", ["日", clash.id]),
     tutors_word(5, " ", ["日", "本"]),
     tutors_word(6, "Siesta", ["日", "本"]),
@@ -104,7 +98,7 @@ test "a word keeps its prompt if its replacement lacks a character" {
 }
 
 test "a file from before there were words opens, and one with too short or long a word doesn't" {
-  nap = tutors(1, "nap")
+  nap = finished(1, "nap")
   expect read_handout(`{"characters":` + json.encode([nap]) + "}", [])
     == Contents { accepted: [nap] }
   text = write_handout([], words: [tutors_word(1, "siesta", ["a", "b"])])

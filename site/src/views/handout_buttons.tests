@@ -4,19 +4,15 @@ import ../characters/character { Character }
 import ../marking/hand { model_of, named, strokes }
 import ../study/progress { Progress }
 import ../study/record { Record, Tally }
-import ../tutoring { add, add_word, added_words, open_file, tutors, tutors_word, with_added }
+import ../tutoring {
+  add, add_word, added_words, downloaded, king, nap, open_file, open_text, siesta, tutors,
+  tutors_word, with_added,
+}
 import ../words/setting { in_squares, in_turn }
 import ../words/word { SavedWord }
 import ../writing { go_on, hand_in, skip_to, standing, write }
 
 with test_tabs
-
-const king = strokes(["20,20 80,18", "50,19 50,83", "26,51 74,49", "10,84 90,82"])
-
-fn open_text(tab: BrowserTab, text: Str) {
-  tab.add_file("handout.json", "application/json", text)
-  tab.type(css("input[type=file]"), "handout.json")
-}
 
 // The meaning and the tries in each row of Progress, and the words' streaks. It ends at Tutor.
 fn records(tab: BrowserTab) -> (List<Text>, Int) {
@@ -32,8 +28,7 @@ test "a tutor's word travels, is learned, and starts over only when a character 
   tutor = open_tab("/tutor")
   add(tutor, "king", king)
   add_word(tutor, "queen", ["woman", "king"])
-  tutor.click("Download for a learner")
-  text = tutor.downloads()[0].body.utf8_lossy()
+  text = downloaded(tutor)
 
   tab = open_tab("/tutor", browser: "learner")
   open_text(tab, text)
@@ -74,8 +69,6 @@ test "a tutor's word travels, is learned, and starts over only when a character 
     )
 }
 
-const nap = tutors(1, "nap")
-const siesta = tutors_word(1, "siesta", ["日", nap.id])
 const lull = tutors_word(2, "lull", [nap.id, "日"])
 
 // She has written "siesta", and not "lull".
@@ -90,8 +83,7 @@ fn with_siesta() -> BrowserTab {
 
 test "a file of words alone can be downloaded, and opening it again changes nothing" {
   tab = with_added([], words: [tutors_word(1, "holiday", ["休", "日"])])
-  tab.click("Download for a learner")
-  open_text(tab, tab.downloads()[0].body.utf8_lossy())
+  open_text(tab, downloaded(tab))
   expect tab.is_visible("Took in 1 word.") and added_words(tab) == ["holiday"]
 }
 

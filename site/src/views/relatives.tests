@@ -1,4 +1,3 @@
-import json
 import random
 import test_tabs { BrowserTab, css, open_blank_tab, open_tab }
 import ../characters/catalog { built_in }
@@ -6,7 +5,7 @@ import ../marking/hand { model_of, named, without }
 import ../study/progress { Progress }
 import ../study/record { Record, Tally }
 import ../study/reminders { Reminder }
-import ../writing { go_on, hand_in, is_model_shown, prompt, standing }
+import ../writing { go_on, hand_in, is_model_shown, opened_with, prompt, standing }
 
 with test_tabs
 
@@ -72,9 +71,7 @@ test "just the relatives that come up covered have no picture, in any list" {
   set_time_limit(120s)
   (id, seed) = each(("休", 1), ("休", 2), ("明", 3), ("男", 4), ("本", 5))
   written = named(id)
-  tab = open_blank_tab()
-  tab.store(:local, "progress", json.encode(any_history(written.part_names(), seed)))
-  tab.visit("/characters/{id}")
+  tab = opened_with(any_history(written.part_names(), seed), "/characters/{id}")
   tab.click("Write it")
   hand_in(tab, written.strokes.map(line => line.reversed()))
   expect tab.count(css(".relatives")) == written.part_names().size

@@ -1,11 +1,10 @@
 import test_tabs { BrowserTab, css, open_tab, wait }
-import ../tutoring { add_word, added_words, pick_character, tutors, tutors_word, with_added }
+import ../tutoring {
+  add_word, added_words, nap, pick_character, siesta, tutors, tutors_word, with_added,
+}
 import ../writing { go_on, prompt }
 
 with test_tabs
-
-const nap = tutors(1, "nap")
-const siesta = tutors_word(1, "siesta", ["日", nap.id])
 
 fn picked(tab: BrowserTab) -> List<Text> { tab.texts(css(".picked-characters .caption")) }
 fn problems(tab: BrowserTab) -> List<Text> { tab.texts(css("form .alert")) }
