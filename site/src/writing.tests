@@ -97,6 +97,19 @@ pub fn skip_to(tab: BrowserTab, meaning: Str) {
   panic("it was never asked for")
 }
 
+// Presses Star on each one's own page, with no reload. It leaves the tab at Practice.
+pub fn press_stars(tab: BrowserTab, meanings: [Str]) {
+  for meaning in meanings {
+    go_on(tab, "Characters")
+    go_on(tab, meaning)
+    go_on(tab, "Star")
+  }
+
+  go_on(tab, "Practice")
+}
+
+pub fn switch_of(tab: BrowserTab) -> Text { tab.texts(css(".segmented [aria-pressed=true]")).join("") }
+
 pub fn is_model_shown(tab: BrowserTab) -> Bool { tab.is_visible(role(:img, "The model")) }
 pub fn standing(tab: BrowserTab) -> Text { tab.texts(css(".standing")).join("") }
 pub fn strokes_on_pad(tab: BrowserTab) -> Int { tab.count(css(".pad .drawn")) }

@@ -1,11 +1,12 @@
 import ../characters/catalog { built_in }
 import ../characters/character { Character }
 import ../review/fault { Fault, faults }
-import ../review/red_pen { corrections, wrong_headings }
+import ../review/red_pen { blamed, corrections, wrong_headings }
 import ../review/stroke_kind { Kind, kind_of }
 import ./curve { vectors }
 import ./hand {
-  by_a_tutor, handwritten, model_of, named, portion, replaced, rewritten, shifted, strokes, without,
+  at_the_corner, by_a_tutor, handwritten, model_of, named, portion, replaced, rewritten, shifted,
+  strokes, without,
 }
 import ./ink { Line }
 import ./mark { mark }
@@ -49,19 +50,6 @@ fn strokes_of_kind(kind: Kind) -> List<(Character, Size)> {
       .filter(at => kind_of(character.strokes, at) == kind)
       .map(at => (character, at))
   })
-}
-
-// The two pieces of a stroke, where the pen is lifted at its first sharp turn.
-fn at_the_corner(line: Line) -> List<Line> {
-  path = vectors(line)
-  for at in 1..path.size - 1 {
-    (before, after) = (path[at] - path[at - 1], path[at + 1] - path[at])
-    if before.inner(after) < 0.75 * before.length() * after.length() {
-      return [line[..=at], line[at..]]
-    }
-  }
-
-  panic("it has no corner")
 }
 
 fn expect_broken(drawing: [Line], character: Character, at: Size) {
@@ -143,4 +131,18 @@ test "a stray dot at the end of a turning stroke doesn't break it" {
     expect (character.id, faults(mark(drawing, character)))
       == (character.id, [Fault.extra(drawing.size - 1)])
   }
+}
+
+test "a broken corner, a backward stroke and one that's gone over are each corrected, in order" {
+  broken = rewritten("古", 3, ["26,57 76,56", "76,56 71,90"])
+  drawing = replaced(broken, 1, [broken[1].reversed()]) + broken[..1]
+  expect corrections(drawing, named("古")) == [
+    "Stroke 4, the turning stroke in “mouth”, {lifted}",
+    "Your 4th stroke, a horizontal, is extra.",
+    "Your 5th stroke, a vertical, is extra.",
+    "Your 7th stroke, a horizontal, is extra.",
+    "Stroke 2, the vertical in “ten”, was drawn backward. It runs from top to bottom.",
+  ]
+  expect wrong_headings(drawing, named("古")) == [:strokes, :direction]
+  expect blamed(drawing, named("古")) == ["ten", "mouth"]
 }

@@ -87,6 +87,19 @@ pub fn portion(line: Line, from: Int, to: Int) -> Line {
   kept.map(point => point.rounded())
 }
 
+// The two pieces of a stroke, where the pen is lifted at its first sharp turn.
+pub fn at_the_corner(line: Line) -> List<Line> {
+  path = vectors(line)
+  for at in 1..path.size - 1 {
+    (before, after) = (path[at] - path[at - 1], path[at + 1] - path[at])
+    if before.inner(after) < 0.75 * before.length() * after.length() {
+      return [line[..=at], line[at..]]
+    }
+  }
+
+  panic("it has no corner")
+}
+
 // The character as a tutor would have drawn it, with the same parts.
 pub fn by_a_tutor(character: Character) -> Character {
   Character { ..character, strokes: tidied(handwritten(character.strokes, 4)) }

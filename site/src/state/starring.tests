@@ -3,24 +3,11 @@ import ../characters/catalog { built_in }
 import ../marking/hand { model_of, strokes, without }
 import ../tutor/handout { write_handout }
 import ../tutoring { downloaded, king, nap, open_text, tutors, with_added }
-import ../writing {
-  corrections, go_on, hand_in, is_model_shown, prompt, standing, strokes_on_pad, write,
-}
+import ../writing { corrections, go_on, hand_in, is_model_shown, press_stars, prompt, standing, strokes_on_pad, switch_of, write }
 
 with test_tabs
 
 const too_few = "Star at least two characters."
-
-// Presses Star on each one's own page, with no reload. It leaves the tab at Practice.
-fn press_stars(tab: BrowserTab, meanings: [Str]) {
-  for meaning in meanings {
-    go_on(tab, "Characters")
-    go_on(tab, meaning)
-    go_on(tab, "Star")
-  }
-
-  go_on(tab, "Practice")
-}
 
 // Those that Characters shows as starred. It leaves the tab at Practice.
 fn starred(tab: BrowserTab) -> List<Text> {
@@ -74,8 +61,6 @@ test "an added character's star outlasts a redrawing, Delete and Undo, and doesn
   open_text(elsewhere, downloaded(tab))
   expect tutoring.added(elsewhere) == ["king"] and starred(elsewhere) == []
 }
-
-fn switch_of(tab: BrowserTab) -> Text { tab.texts(css(".segmented [aria-pressed=true]")).join("") }
 
 // In a fresh browser, it stars these, chooses Starred and skips "tree".
 fn practicing(meanings: [Str]) -> BrowserTab {

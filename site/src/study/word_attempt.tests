@@ -1,6 +1,8 @@
 import random
 import ../marking/finger { Finger }
-import ../marking/hand { handwritten, model_of, shifted, strokes, without }
+import ../marking/hand {
+  at_the_corner, handwritten, model_of, replaced, rewritten, shifted, strokes, without,
+}
 import ../marking/ink { Point, bounds }
 import ../marking/pointer { least_size_on, pad_point, steadied, tremor_on }
 import ../review/wording
@@ -99,6 +101,18 @@ test "a missing stroke is listed under its own character" {
     expect found.correction_count() == 1 and found.attempts[1].mark.missing == [1]
     expect verdicts(found) == [:wrong, :right, :right, :right]
   }
+}
+
+test "a broken corner in one character and a short stem in the next are each told to their own" {
+  sun = replaced(model_of("日"), 1, at_the_corner(model_of("日")[1]))
+  drawing = in_turn(in_squares([sun, rewritten("本", 1, ["50,8 50,71"])], :across))
+  expect told(drawing, "日本") == [
+    "1: Stroke 2, the turning stroke, is missing. It turns without lifting the pen.",
+    "1: Your 2nd stroke, a horizontal, is extra.",
+    "1: Your 3rd stroke, a vertical, is extra.",
+    "2: Stroke 2, the vertical in “tree”, is too short.",
+  ]
+  expect verdicts(checked(drawing, "日本")) == [:wrong, :right, :right, :wrong]
 }
 
 test "an extra stroke is counted within its character" {
