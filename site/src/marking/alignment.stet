@@ -1,6 +1,6 @@
 // Lays a drawing over its model. Matching their boxes isn't enough, since one missing or stray
 // stroke changes the box, and would put every other stroke in the wrong place.
-import ./curve { Curve, Vector, gap }
+import ./curve { Curve, Vector, compare }
 import ./pairing { Match, Pair, cost, is_one_to_one, is_overrun, pair_up, total_cost }
 
 const anchors_tried = 4
@@ -101,7 +101,7 @@ fn pulls(trial: Trial, drawn: [Curve], model: [Curve]) -> List<Pull> {
     (placed, target) = (trial.placed[pair.drawn], model[pair.model])
     if is_overrun(placed, target) { continue }
     weight = (doubtful_cost / (doubtful_cost + cost(placed, target))).powi(2)
-    facing = if gap(placed, target).is_reversed { target.reversed() } else { target }
+    facing = if compare(placed, target).is_reversed { target.reversed() } else { target }
     for i, from in drawn[pair.drawn].points {
       found.push(Pull { from, to: facing.points[i], weight })
     }

@@ -3,7 +3,7 @@
 import ../characters/character { Part }
 import ./curve { Curve, Vector, curves_of, vectors }
 import ./ink { Line }
-import ./junction { widest_gap }
+import ./junction { most_gap }
 import ./pairing { Pair, cost, is_one_to_one, left_out, most_cost }
 import ./sizing { Sizing, sized_up }
 
@@ -139,7 +139,7 @@ fn end_to_end(long: [Vector], short: [Vector]) -> List<Vector>? {
   proved require not long.is_empty(), not short.is_empty()
   claim if result is some(path) { not path.is_empty() }
 
-  var joined: List<Vector>? = none, least = widest_gap
+  var joined: List<Vector>? = none, least = most_gap
   for piece in [short.list(), short.reversed()] {
     after = (piece[0] - long[long.size - 1]).length()
     before = (long[0] - piece[piece.size - 1]).length()

@@ -133,9 +133,9 @@ pub fn Curve.moved(self, move: fn(Vector) -> Vector) -> Curve {
 // How two curves differ. `place` is the squared distance between their centers. `form` is the mean
 // squared distance between their points once the centers coincide, taken from whichever ends suit.
 // `form_if_turned` takes it from the other ends.
-pub data Gap { place: F64, form: F64, form_if_turned: F64, is_reversed: Bool }
+pub data Difference { place: F64, form: F64, form_if_turned: F64, is_reversed: Bool }
 
-pub fn gap(curve: Curve, model: Curve) -> Gap {
+pub fn compare(curve: Curve, model: Curve) -> Difference {
   offset = curve.center() - model.center()
   var forward = 0.0, backward = 0.0
   for i, point in model.points {
@@ -143,7 +143,7 @@ pub fn gap(curve: Curve, model: Curve) -> Gap {
     backward += (curve.points[curve_size - 1 - i] - offset - point).squared()
   }
 
-  Gap {
+  Difference {
     place: offset.squared(),
     form: min(forward, backward) / F64(curve_size),
     form_if_turned: max(forward, backward) / F64(curve_size),

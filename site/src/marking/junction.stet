@@ -7,7 +7,8 @@ import ./pairing { Match }
 // An end of a model's stroke is on another stroke if it's this near, since their ink then touches.
 const touching = 60.0
 
-pub const widest_gap = F64(frame_size) / 6.0
+// Two strokes of a drawing still meet if the white between them is no wider than this.
+pub const most_gap = F64(frame_size) / 6.0
 
 // A gap between two strokes that should meet at `at`. `stroke` is further from there than
 // `other`, and `strays` counts those of the two that are well away from it.
@@ -86,13 +87,13 @@ fn opening_at_start(one: Match, other: Match) -> Opening? {
   // A stroke that starts too early passes through the other and leaves no gap, so all of its first
   // half counts.
   points = Curve(one.ink).points
-  if points[..=points.size / 2].any(point => path_distance(point, other.ink) <= widest_gap) {
+  if points[..=points.size / 2].any(point => path_distance(point, other.ink) <= most_gap) {
     return none
   }
 
   at = one.model.start()
   (stray, other_stray) = ((one.drawn.start() - at).length(), path_distance(at, other.drawn.points))
-  strays = [stray, other_stray].count(distance => distance > widest_gap / 2.0)
+  strays = [stray, other_stray].count(distance => distance > most_gap / 2.0)
   if stray >= other_stray {
     Opening { stroke: one.stroke, other: other.stroke, strays, at }
   } else {

@@ -1,6 +1,6 @@
 // Decides which drawn stroke is meant for which model stroke, once the two lie over each other.
 import ./assignment { cheapest_assignment, is_square, saving }
-import ./curve { Curve, Vector, gap }
+import ./curve { Curve, Vector, compare }
 import ./overrun { overrun_offset }
 
 // Two strokes that cost this much aren't paired. It's a squared distance in the frame.
@@ -46,7 +46,7 @@ pub fn Match.new(stroke: Size, ink: [Vector], drawn: Curve, model: Curve) -> Mat
   proved require not ink.is_empty()
   claim result.stroke == stroke
 
-  if gap(drawn, model).is_reversed {
+  if compare(drawn, model).is_reversed {
     Match { stroke, ink: ink.reversed(), drawn: drawn.reversed(), model }
   } else {
     Match { stroke, ink, drawn, model }
@@ -63,7 +63,7 @@ pub fn Match.reversed(self) -> Match {
 }
 
 pub fn cost(drawn: Curve, model: Curve) -> F64 {
-  usual = misfit(drawn, model)
+  usual = plain_cost(drawn, model)
   if usual <= overrun_cost { return usual }
   if overrun_offset(drawn, model) is some(offset) { return min(usual, overrun_cost + offset) }
   if usual <= shortfall_cost { return usual }
@@ -74,10 +74,13 @@ pub fn cost(drawn: Curve, model: Curve) -> F64 {
 }
 
 // The stroke lies along its model, and one of the two runs on well past the other.
-pub fn is_overrun(drawn: Curve, model: Curve) -> Bool { cost(drawn, model) < misfit(drawn, model) }
+pub fn is_overrun(drawn: Curve, model: Curve) -> Bool {
+  cost(drawn, model) < plain_cost(drawn, model)
+}
 
-fn misfit(drawn: Curve, model: Curve) -> F64 {
-  difference = gap(drawn, model)
+// With no allowance for a stroke that runs on or stops short.
+fn plain_cost(drawn: Curve, model: Curve) -> F64 {
+  difference = compare(drawn, model)
   min(difference.place + form_weight * difference.form, too_far)
 }
 

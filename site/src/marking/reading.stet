@@ -2,7 +2,7 @@
 import ../characters/character { Character, Part }
 import ./alignment { Placement }
 import ./corner { Joining, joined_up }
-import ./curve { Curve, curves_of, gap }
+import ./curve { Curve, compare, curves_of }
 import ./fit { Fit }
 import ./frame { framed }
 import ./ink { Line }
@@ -221,6 +221,6 @@ fn read_sized(sizing: Sizing, model: [Line]) -> Reading {
 
 // A stroke that lies across its model has the wrong shape, and runs neither way along it.
 fn runs_backward(drawn: Curve, model: Curve) -> Bool {
-  difference = gap(drawn, model)
+  difference = compare(drawn, model)
   difference.is_reversed and difference.form < clear_margin * difference.form_if_turned
 }

@@ -1,5 +1,5 @@
 // Finds the strokes that she has gone over again.
-import ./curve { Curve, curves_of, gap, path_distance }
+import ./curve { Curve, compare, curves_of, path_distance }
 import ./ink { Line }
 import ./pairing { Pair }
 
@@ -26,16 +26,17 @@ pub fn gone_over(extra: Curve, pairs: [Pair], drawn: [Curve]) -> Size? {
   proved require every pair in pairs { pair.drawn < drawn.size }
 
   under = pairs.filter(pair => goes_over(extra, drawn[pair.drawn]))
-  under.min_by(pair => misfit(extra, drawn[pair.drawn]))?.model
+  under.min_by(pair => separation(extra, drawn[pair.drawn]))?.model
 }
 
 fn goes_over(one: Curve, other: Curve) -> Bool {
-  if misfit(one, other) <= same_ink * same_ink { return true }
+  if separation(one, other) <= same_ink * same_ink { return true }
   if one.length() <= other.length() { runs_along(one, other) } else { runs_along(other, one) }
 }
 
-fn misfit(one: Curve, other: Curve) -> F64 {
-  difference = gap(one, other)
+// The mean squared distance between their points.
+fn separation(one: Curve, other: Curve) -> F64 {
+  difference = compare(one, other)
   difference.place + difference.form
 }
 

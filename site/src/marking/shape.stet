@@ -2,7 +2,7 @@
 // where the whole character is 1000 across.
 import ./alignment { Placement }
 import ./crossing { Crossing, crossing }
-import ./curve { Curve, Vector, gap }
+import ./curve { Curve, Vector, compare }
 import ./junction { Opening }
 import ./pairing { Match }
 
@@ -76,7 +76,7 @@ fn form_flaw(one: Match) -> Flaw? {
   if drawn.length() == 0.0 { return none }
   scale = model.length() / drawn.length()
   room = (form_room * model.length()).clamp(least_form_room, most_form_room)
-  if gap(drawn.moved(point => point * scale), model).form <= room * room { return none }
+  if compare(drawn.moved(point => point * scale), model).form <= room * room { return none }
 
   (chord, model_chord) = (drawn.chord(), model.chord())
   is_aligned = chord.inner(model_chord) >= aligned * chord.length() * model_chord.length()

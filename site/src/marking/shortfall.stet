@@ -2,7 +2,7 @@
 // model is laid on those others, since the short one would drag it away from them.
 import ../characters/character { Part }
 import ./alignment { Placement, laid_by }
-import ./curve { Curve, Vector, curves_of, gap }
+import ./curve { Curve, Vector, compare, curves_of }
 import ./fit { Fit }
 import ./frame { framed }
 import ./ink { Line }
@@ -39,7 +39,7 @@ pub fn shortfall(ink: [Line], fit: Fit, model: [Line], parts: [Part]) -> Shortfa
   }
 
   matches = fit.matches(ink, curves_of(model))
-  odd = try matches.filter_map(one => suspect(one, matches)).min_by(one => one.misfit)
+  odd = try matches.filter_map(one => suspect(one, matches)).min_by(one => one.unexplained)
   if not odd.is_short { return none }
 
   // If that fits little better, then a gap or a stretch only made the stroke look short.
@@ -55,20 +55,20 @@ pub fn shortfall(ink: [Line], fit: Fit, model: [Line], parts: [Part]) -> Shortfa
   Shortfall { stroke: odd.stroke, placement: odd.placement, flaws, made_up }
 }
 
-// Suppose that only `stroke` is wrong, by being short, long or out of place. `misfit` is what that
-// leaves unexplained, as a sum of squared distances.
-type Suspect { stroke: Size, placement: Placement, misfit: F64, is_short: Bool }
+// Suppose that only `stroke` is wrong, by being short, long or out of place. `unexplained` is what
+// that doesn't account for, as a sum of squared distances.
+type Suspect { stroke: Size, placement: Placement, unexplained: F64, is_short: Bool }
 
 fn suspect(odd: Match, matches: [Match]) -> Suspect? {
   others = matches.filter(one => one.stroke != odd.stroke)
   placement = try laid_by(others)
   strays = others.map(one => {
-    difference = gap(placed(one, placement), one.model)
+    difference = compare(placed(one, placement), one.model)
     difference.place + difference.form
   })
 
   drawn = placed(odd, placement)
-  difference = gap(drawn, odd.model)
+  difference = compare(drawn, odd.model)
   if_short = overrun_offset(odd.model, drawn) else F64.infinity()
   if_long = overrun_offset(drawn, odd.model) else F64.infinity()
   if_moved = difference.form + place_weight * difference.place
@@ -77,7 +77,7 @@ fn suspect(odd: Match, matches: [Match]) -> Suspect? {
   Suspect {
     stroke: odd.stroke,
     placement,
-    misfit: strays.sum() + min(if_short, min(if_long, if_moved)),
+    unexplained: strays.sum() + min(if_short, min(if_long, if_moved)),
     is_short: scale(odd) < full_share * others.sum(scale) / F64(others.size)
       and (strays + [if_short]).all(stray => lacking > telling_ratio * stray.sqrt()),
   }

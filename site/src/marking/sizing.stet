@@ -31,7 +31,7 @@ pub fn sized_up(ink: [Line], model: [Line], parts: [Part]) -> Sizing {
   (drawn, targets) = (curves_of(ink), curves_of(model))
   has_gap = not spacing.closings.is_empty()
   for pairs in likely_pairings(spacing.fit.pairs, drawn, targets) {
-    found = growths(parts, as_written(pairs, drawn, targets), has_gap)
+    found = growths(parts, by_scale(pairs, drawn, targets), has_gap)
     if found.is_empty() { continue }
     var enlarged = ink.list()
     for growth in found {
@@ -42,7 +42,7 @@ pub fn sized_up(ink: [Line], model: [Line], parts: [Part]) -> Sizing {
     // made them look so.
     better = closed_up(enlarged, model, parts)
     small = found.map(growth => growth.part)
-    confirmed = growths(parts, as_written(better.fit.pairs, drawn, targets), has_gap)
+    confirmed = growths(parts, by_scale(better.fit.pairs, drawn, targets), has_gap)
     if better.fit.cost < spacing.fit.cost and confirmed.map(growth => growth.part) == small {
       return Sizing { small, ink: enlarged, spacing: better }
     }
@@ -69,7 +69,7 @@ fn likely_pairings(pairs: [Pair], drawn: [Curve], model: [Curve]) -> List<List<P
 type Written { stroke: Size, scale: F64, drawn: Vector, model: Vector }
 
 // The smallest scale comes first. A speck has none, and is left out.
-fn as_written(pairs: [Pair], drawn: [Curve], model: [Curve]) -> List<Written> {
+fn by_scale(pairs: [Pair], drawn: [Curve], model: [Curve]) -> List<Written> {
   proved require is_one_to_one(pairs, drawn.size, model.size)
   claim every one in result { pairs.any(pair => pair.model == one.stroke) }
 
@@ -110,7 +110,7 @@ fn growth_of(part: Part, parts: [Part], written: [Written], has_gap: Bool) -> Gr
   own = written.filter(one => part.strokes.has(one.stroke))
   rest = written.filter(one => not part.strokes.has(one.stroke))
   if own.size < 2 { return none }
-  larger = yardsticks(rest, parts, has_gap).filter(other => is_too_small(own, other))
+  larger = yardsticks(rest, parts, has_gap).filter(other => is_small_beside(own, other))
   wanted = try larger.map(other => middle_scale(other)).max()
   offset = center(own, one => one.model) - center(rest, one => one.model)
   Growth {
@@ -131,7 +131,7 @@ fn yardsticks(rest: [Written], parts: [Part], has_gap: Bool) -> List<List<Writte
 }
 
 // It has to be small beside most of the others, and not just beside one that has run on.
-fn is_too_small(own: [Written], others: [Written]) -> Bool {
+fn is_small_beside(own: [Written], others: [Written]) -> Bool {
   middle_scale(own) < least_share * middle_scale(others)
     and 2 * others.count(other => own.all(one => one.scale < full_share * other.scale))
       > others.size

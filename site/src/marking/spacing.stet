@@ -45,7 +45,7 @@ pub fn widest_excess(ink: [Line], model: [Line], parts: [Part]) -> F64? {
   (paths, targets) = (paths_of(ink), curves_of(model))
   open = seams(parts, targets)
   pairs = surest_pairs(Fit(paths, targets), open, paths, targets)
-  (_, widest) = try widest_gap(open, pairs, paths, targets)
+  (_, widest) = try widest_closing(open, pairs, paths, targets)
   widest.excess
 }
 
@@ -80,7 +80,7 @@ pub fn closed_up(ink: [Line], model: [Line], parts: [Part]) -> Spacing {
     decreases open.size
 
     pairs = surest_pairs(fit, open, paths, targets)
-    (at, widest) = widest_gap(open, pairs, paths, targets) else break
+    (at, widest) = widest_closing(open, pairs, paths, targets) else break
     closed = with_shift(paths, widest.shift, members(widest.seam.split.strokes, pairs, paths))
     closed_fit = Fit(closed, targets)
 
@@ -98,7 +98,7 @@ pub fn closed_up(ink: [Line], model: [Line], parts: [Part]) -> Spacing {
 }
 
 // The closing, and which of the seams it's at.
-fn widest_gap(
+fn widest_closing(
   open: [Seam],
   pairs: [Pair],
   paths: [List<Vector>],

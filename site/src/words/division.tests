@@ -46,7 +46,7 @@ test "the cut misleads as README.md says" {
   expect sizes(mouth + mouth.map(line => shifted(line, 500, 0)) + dot, [3, 3]) == [6, 1]
 }
 
-// The ticket's words, taken slowly. It tries every place for each cut.
+// README.md's rule for dividing her ink, taken slowly. It tries every place for each cut.
 fn slow_division(drawing: [Line], wanted: [Size], way: Way) -> List<List<Line>>? {
   spans = drawing.map(line => {
     places = line.map(point => if way == :across { point.x } else { point.y })

@@ -25,7 +25,7 @@ pub fn set_pieces(word: Word, way: Way) -> List<List<Line>> {
 
 pub fn in_turn(pieces: [List<Line>]) -> List<Line> { pieces.flat_map(piece => piece) }
 
-// A supplied word, as the ticket's cases set it.
+// A supplied word, with each character's model in a square of its own.
 pub fn set(id: Str, way: Way = :across) -> List<Line> { in_turn(set_pieces(word_named(id), way)) }
 
 // A built-in character whose ink begins at `left` and `top`, and has this longer side.

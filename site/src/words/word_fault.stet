@@ -59,7 +59,8 @@ pub spec fn are_found_by(own: [WordFault], owners: [Int], sizes: [Measure]) -> B
     and own == (if owners.is_sorted() { [] } else { [WordFault.out_of_turn] }) + shape_faults(sizes)
 }
 
-// The ticket's rules for shape. Each ignores a character that has missing or extra strokes.
+// A word's own rules of spacing and size. Each ignores a character that has missing or extra
+// strokes.
 spec fn is_shown_by(sizes: [Measure], fault: WordFault) -> Bool {
   match fault {
     :out_of_turn => false
