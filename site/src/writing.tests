@@ -108,7 +108,9 @@ pub fn press_stars(tab: BrowserTab, meanings: [Str]) {
   go_on(tab, "Practice")
 }
 
-pub fn switch_of(tab: BrowserTab) -> Text { tab.texts(css(".segmented [aria-pressed=true]")).join("") }
+pub fn switch_of(tab: BrowserTab) -> Text {
+  tab.texts(css(".segmented [aria-pressed=true]")).join("")
+}
 
 pub fn is_model_shown(tab: BrowserTab) -> Bool { tab.is_visible(role(:img, "The model")) }
 pub fn standing(tab: BrowserTab) -> Text { tab.texts(css(".standing")).join("") }

@@ -3,7 +3,6 @@ import ../characters/character { Character }
 import ../review/fault { Fault, faults }
 import ../review/red_pen { blamed, corrections, wrong_headings }
 import ../review/stroke_kind { Kind, kind_of }
-import ./curve { vectors }
 import ./hand {
   at_the_corner, by_a_tutor, handwritten, model_of, named, portion, replaced, rewritten, shifted,
   strokes, without,

@@ -2,7 +2,7 @@ import ../characters/catalog { built_in }
 import ../characters/character { Character }
 import ../review/fault { faults }
 import ../review/red_pen { blamed, corrections }
-import ../study/progress { Attempt }
+import ../study/attempt { Attempt }
 import ./curve { Curve }
 import ./hand { by_a_tutor, handwritten, model_of, named, portion, replaced, rewritten, shifted }
 import ./ink { Line }

@@ -2,7 +2,7 @@
 import ../characters/character { Character }
 import ../marking/ink { Line }
 import ../marking/mark { mark }
-import ../study/progress { Attempt }
+import ../study/attempt { Attempt }
 import ./fault { Aspect, faults, verdict }
 import ./wording { describe }
 

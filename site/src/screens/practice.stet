@@ -4,7 +4,7 @@ import ../state/drill
 import ../state/learner
 import ../state/library
 import ../state/starring
-import ../study/progress { Attempt }
+import ../study/attempt { Attempt }
 import ../study/refusal { Refusal }
 import ../views/corrections { Corrections }
 import ../views/desk { Advice, Desk, Step }

@@ -3,7 +3,8 @@ import test_tabs { BrowserTab, css, open_blank_tab, open_tab }
 import ../characters/catalog { built_in }
 import ../marking/hand { model_of, named, strokes, without }
 import ../marking/ink { Line, bounds }
-import ../study/progress { Attempt, Progress }
+import ../study/attempt { Attempt }
+import ../study/progress { Progress }
 import ../words/setting { in_turn, set, set_pieces, sized, word_named }
 import ../writing {
   corrections, go_on, hand_in, is_model_shown, opened_with, pad, pick, prompt, skip_to, standing,

@@ -2,7 +2,7 @@
 import ../characters/character { Character }
 import ../marking/ink { Line }
 import ../marking/pointer { is_too_small, least_size_on }
-import ../study/progress { Attempt }
+import ../study/attempt { Attempt }
 import ../study/record { Record }
 import ./learner
 import ./library

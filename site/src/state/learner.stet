@@ -2,7 +2,8 @@
 import json { Json }
 import storage
 import ../characters/character { Character }
-import ../study/progress { Attempt, Progress }
+import ../study/attempt { Attempt }
+import ../study/progress { Progress }
 import ../study/word_attempt { WordAttempt }
 import ./library
 

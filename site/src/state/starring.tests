@@ -3,7 +3,10 @@ import ../characters/catalog { built_in }
 import ../marking/hand { model_of, strokes, without }
 import ../tutor/handout { write_handout }
 import ../tutoring { downloaded, king, nap, open_text, tutors, with_added }
-import ../writing { corrections, go_on, hand_in, is_model_shown, press_stars, prompt, standing, strokes_on_pad, switch_of, write }
+import ../writing {
+  corrections, go_on, hand_in, is_model_shown, press_stars, prompt, standing, strokes_on_pad,
+  switch_of, write,
+}
 
 with test_tabs
 

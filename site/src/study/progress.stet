@@ -1,10 +1,7 @@
 // All that's remembered about the learner, and what it says she should write next.
 import json { Json }
 import ../characters/character { Character, Model }
-import ../marking/frame { Zoom, framed, is_zoomed }
-import ../marking/ink { Line }
-import ../marking/mark { Mark, mark }
-import ./blame { faulty_parts }
+import ./attempt { Attempt }
 import ./record { Record, counts_the_try, streak_after }
 import ./reminders { Reminder, is_relative, is_waiting, remind }
 import ./word_attempt { WordAttempt }
@@ -22,47 +19,6 @@ pub data Progress {
 }
 
 pub Progress is Json
-
-pub data Attempt {
-  character: Character,
-  mark: Mark,
-  faulty_parts: List<Text>,
-  is_from_memory: Bool,
-}
-
-// All that Check works out from a drawing.
-pub fn Attempt.new(drawing: [Line], character: Character, is_from_memory: Bool) -> Attempt {
-  claim never panics
-  claim terminates
-  claim result.character == character and result.is_from_memory == is_from_memory
-  claim mark(drawing, character) returns _ and identical(result.mark, mark(drawing, character))
-  claim result.faulty_parts == faulty_parts(result.mark, character, framed(drawing))
-
-  found = mark(drawing, character)
-  Attempt {
-    character,
-    mark: found,
-    faulty_parts: faulty_parts(found, character, framed(drawing)),
-    is_from_memory,
-  }
-}
-
-// Overall size and position affect nothing that's recorded, down to the parts that are blamed.
-pub proof fn size_and_place_are_never_recorded(
-  before: [Line],
-  after: [Line],
-  zoom: Zoom,
-  character: Character,
-  is_from_memory: Bool,
-) {
-  require is_zoomed(before, after, zoom)
-  claim identical(
-    Attempt(before, character, is_from_memory),
-    Attempt(after, character, is_from_memory),
-  )
-
-  frame.zoom_is_lost(before, after, zoom)
-}
 
 pub fn Progress.record(self, id: Str) -> Record { @records.get(id) else Record {} }
 
@@ -136,20 +92,10 @@ pub proof fn a_record_lasts_as_long_as_its_strokes(
 pub fn Progress.add(edit self, attempt: Attempt, library: [Character]) {
   spec written = attempt.character
 
-  // A mistake in a part that's shared leaves another character with that part waiting.
-  claim every part in attempt.faulty_parts {
-    if library.any(other => is_relative(other, written, part)) {
-      any other in library {
-        is_relative(other, written, part) and is_waiting(@reminders, other.id)
-      }
-    }
-  }
-
-  // Nothing else is ever brought up.
+  // A faulty part's relatives are left waiting, and nothing else is ever brought up.
+  claim has_brought_up(@reminders, attempt, library)
   claim every one in @reminders {
-    (old @reminders).has(one)
-      or (attempt.faulty_parts.has(one.part)
-        and any other in library { other.id == one.id and is_relative(other, written, one.part) })
+    (old @reminders).has(one) or is_due_to(one, attempt, library)
   }
 
   claim @last == written.id and @models == old @models
@@ -227,6 +173,7 @@ spec fn is_after_word(
     }
 }
 
+// For each faulty part that's shared, another character with that part is waiting.
 spec fn has_brought_up(queue: [Reminder], attempt: Attempt, library: [Character]) -> Bool {
   every part in attempt.faulty_parts {
     if library.any(other => is_relative(other, attempt.character, part)) {
@@ -237,6 +184,7 @@ spec fn has_brought_up(queue: [Reminder], attempt: Attempt, library: [Character]
   }
 }
 
+// It's waiting because it shares a faulty part with the character that was written.
 spec fn is_due_to(waiting: Reminder, attempt: Attempt, library: [Character]) -> Bool {
   attempt.faulty_parts.has(waiting.part) and any other in library {
     other.id == waiting.id and is_relative(other, attempt.character, waiting.part)

@@ -1,6 +1,7 @@
 import ../characters/catalog { built_in }
 import ../marking/hand { model_of, named, without }
 import ./record { Tally }
+import ../marking/ink { Line }
 
 fn write(edit progress: Progress, id: Str, drawing: [Line], is_from_memory: Bool = true) {
   progress.add(Attempt(drawing, named(id), is_from_memory), built_in)

@@ -1,7 +1,7 @@
 import random
 import ../characters/catalog { built_in }
 import ../marking/hand { without }
-import ./progress { Attempt }
+import ./attempt { Attempt }
 
 // The first one that's starred or waiting, of all the characters in the order that All has them.
 fn slow_next(stars: Stars, progress: Progress) -> Character {

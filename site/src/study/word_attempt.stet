@@ -14,7 +14,7 @@ import ../words/word_fault {
   WordFault, are_found_by, measures, order_changes_no_measure, word_faults,
   zoom_changes_no_word_fault,
 }
-import ./progress { Attempt, size_and_place_are_never_recorded }
+import ./attempt { Attempt, size_and_place_are_never_recorded }
 import ./refusal { Refusal }
 
 // `pieces` and `attempts` have an item for each character, and `own` has the word's own

@@ -4,7 +4,8 @@ import ../marking/hand { model_of, named, shifted, without }
 import ../marking/ink { Line }
 import ../words/setting { in_turn, set, set_pieces, word_named }
 import ../words/vocabulary { supplied }
-import ./progress { Attempt, Progress }
+import ./attempt { Attempt }
+import ./progress { Progress }
 import ./record { Tally }
 
 fn write(edit progress: Progress, id: Str, drawing: [Line], is_from_memory: Bool = true) {
