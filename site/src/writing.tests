@@ -1,4 +1,5 @@
 // Steps that the page tests share.
+import format { Flat }
 import json
 import test_tabs { BrowserTab, css, open_blank_tab, role, wait }
 import ./marking/curve { Vector }
@@ -7,6 +8,7 @@ import ./marking/hand { named }
 import ./marking/ink { Line }
 import ./study/progress { Progress }
 import ./study/record { Record, Tally }
+import ./study/schedule { Schedule }
 import ./words/setting { word_named }
 
 pub const pad = css(".pad")
@@ -22,10 +24,11 @@ pub fn opened_with(saved: Progress, address: Str = "/", window: (Int, Int)? = no
 
 // These built-in characters and words have been copied, and are due to be written from memory.
 pub fn having_copied(ids: [Str], streak: Size = 0) -> Progress {
-  var saved = Progress { turn: 4 }
+  var saved = Progress { schedule: Flat(Schedule { turn: 4 }) }
   for id in ids {
     record = Record { streak, strokes: Tally { right: 1 + streak } }
-    if id.char_count() == 1 { saved.records[id] = record } else { saved.words.records[id] = record }
+    edit schedule = if id.char_count() == 1 { saved.schedule } else { saved.words.schedule }
+    schedule.value.records[id] = record
   }
 
   saved

@@ -26,7 +26,7 @@ view ProgressScreen() at "/progress" in Layout {
         <h1>"Progress"</h1>
         <p>"{@written.size} of {library.all.size} characters written, and {@learned} learned."</p>
       </hgroup>
-      if learner.progress.turn > 0 or learner.progress.words.turn > 0 {
+      if learner.progress.has_begun() {
         <button on.click={await start_over()}>"Start over"</button>
       }
     </header>

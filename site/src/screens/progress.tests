@@ -1,7 +1,9 @@
+import format { Flat }
 import test_tabs { BrowserTab, css, open_blank_tab, open_tab }
 import ../marking/hand { model_of, without }
 import ../study/progress { Progress }
 import ../study/record { Record, Tally }
+import ../study/schedule { Schedule }
 import ../writing { hand_in, opened_with, prompt, standing }
 
 with test_tabs
@@ -10,8 +12,8 @@ fn tally(right: Size, wrong: Size) -> Tally { Tally { right, wrong } }
 
 // One character is learned, one has been tried, one was only skipped, and one has been deleted.
 fn with_history() -> BrowserTab {
-  var saved = Progress { turn: 9 }
-  saved.records["木"] = Record {
+  var saved = Progress { schedule: Flat(Schedule { turn: 9 }) }
+  saved.schedule.value.records["木"] = Record {
     streak: 3,
     strokes: tally(6, 0),
     order: tally(3, 3),
@@ -19,9 +21,19 @@ fn with_history() -> BrowserTab {
     shape: tally(4, 2),
   }
 
-  saved.records["口"] = Record { strokes: tally(0, 2), direction: tally(2, 0), shape: tally(1, 1) }
-  saved.records["人"] = Record { due: 30 }
-  saved.records["gone"] = Record { streak: 5, strokes: tally(5, 0), order: tally(5, 0) }
+  saved.schedule.value.records["口"] = Record {
+    strokes: tally(0, 2),
+    direction: tally(2, 0),
+    shape: tally(1, 1),
+  }
+
+  saved.schedule.value.records["人"] = Record { due: 30 }
+  saved.schedule.value.records["gone"] = Record {
+    streak: 5,
+    strokes: tally(5, 0),
+    order: tally(5, 0),
+  }
+
   saved.slips_by_part["mouth"] = 1
   saved.slips_by_part["tree"] = 3
 
@@ -86,11 +98,21 @@ test "a damaged record doesn't stop the drill" {
 
 test "words have a table of their own, and Start over forgets them too" {
   var saved = Progress {}
-  saved.words.turn = 3
-  saved.words.records["日本"] = Record { streak: 3, strokes: tally(4, 0), shape: tally(1, 3) }
-  saved.words.records["トル"] = Record { streak: 1, strokes: tally(1, 1), order: tally(2, 0) }
-  saved.words.records["ツメ"] = Record { due: 30 }
-  saved.words.records["gone"] = Record { streak: 5, strokes: tally(5, 0) }
+  saved.words.schedule.value.turn = 3
+  saved.words.schedule.value.records["日本"] = Record {
+    streak: 3,
+    strokes: tally(4, 0),
+    shape: tally(1, 3),
+  }
+
+  saved.words.schedule.value.records["トル"] = Record {
+    streak: 1,
+    strokes: tally(1, 1),
+    order: tally(2, 0),
+  }
+
+  saved.words.schedule.value.records["ツメ"] = Record { due: 30 }
+  saved.words.schedule.value.records["gone"] = Record { streak: 5, strokes: tally(5, 0) }
   tab = opened_with(saved, "/progress")
   expect tab.is_visible("2 of 24 words written, and 1 learned.")
   expect tab.texts(css(".words tbody tr")) == ["Japan 4 100% – – 25%", "delete 2 50% 100% – –"]

@@ -10,11 +10,7 @@ import ./library
 live saved = storage.slot("progress", Progress {})
 
 // It never has a record of strokes that have since changed, even before that has been saved.
-pub live progress = {
-  var followed = @saved.value.following(library.added)
-  followed.words.follow(library.added_words)
-  followed
-}
+pub live progress = @saved.value.following(library.added, library.added_words)
 
 // This hears of a change to the strokes whoever made it. One that the browser wouldn't keep is
 // undone by a reload, so it mustn't cost her the record.
@@ -61,11 +57,9 @@ pub fn count_look() { @saved_looks.change(it => it += 1) }
 fn change(make_change: pure fn(edit Progress)) {
   (added, words) = (library.added, library.added_words)
   @saved.change(it => {
-    it.follow(added)
-    it.words.follow(words)
+    it.follow(added, words)
     make_change(edit it)
-    it.follow(added)
-    it.words.follow(words)
+    it.follow(added, words)
   })
 }
 
@@ -85,7 +79,7 @@ pub fn add_word(attempt: WordAttempt, characters: [Character]) {
 }
 
 pub fn skip_word(id: Str) {
-  change(it => it.words.skip(id))
+  change(it => it.skip_word(id))
   @saved_shown_words.set(Shown {})
 }
 

@@ -1,16 +1,18 @@
 // All that's remembered about the learner, and what it says she should write next.
+import format { Flat }
 import json { Json }
 import ../characters/character { Character, Model }
+import ../words/word { Word }
 import ./attempt { Attempt }
 import ./record { Record, counts_the_try, streak_after }
 import ./reminders { Reminder, is_relative, is_waiting, remind }
+import ./schedule { Schedule, has_followed, keeps_all_but }
 import ./word_attempt { WordAttempt }
 import ./word_progress { WordProgress }
 
 pub data Progress {
-  turn: Size = 0,
-  last: Text = "",
-  records: Map<Text, Record> = Map(),
+  // Flat saves the schedule's fields as if they were this record's own.
+  schedule: Flat<Schedule> = Flat(Schedule {}),
   reminders: List<Reminder> = [],
   slips_by_part: Map<Text, Size> = Map(),
   // The strokes that each added character's record is of. Like the record, they outlast a Delete.
@@ -20,52 +22,39 @@ pub data Progress {
 
 pub Progress is Json
 
-pub fn Progress.record(self, id: Str) -> Record { @records.get(id) else Record {} }
+pub fn Progress.record(self, id: Str) -> Record { @schedule.value.record(id) }
 
-fn Progress.is_of_other_strokes(self, character: Character) -> Bool {
-  @models.get(character.id) is some(model) and model != character.strokes
+// She has written or skipped something.
+pub fn Progress.has_begun(self) -> Bool {
+  @schedule.value.turn > 0 or @words.schedule.value.turn > 0
 }
 
-// Starts each of a tutor's characters over if its strokes have changed. A record that has no model
-// yet is taken to be of the strokes that its character has now.
-pub fn Progress.follow(edit self, added: [Character]) {
-  // Just the records of other strokes go, and they go whole.
-  claim every id: Text {
-    if any one in added { one.id == id and (old self).is_of_other_strokes(one) } {
-      @records.get(id) is none
-    } else {
-      @records.get(id) == (old @records).get(id)
-    }
-  }
-
-  // Each record that's left says which strokes it's of, and a deleted character's still does.
-  claim every one in added {
-    if @records.has(one.id) {
-      any same in added { same.id == one.id and @models.get(one.id) == same.strokes }
-    }
-  }
-
-  claim every id: Text {
-    (any one in added { one.id == id }) or @models.get(id) == (old @models).get(id)
-  }
-
+// Starts each of a tutor's characters over if its strokes have changed, and each of their words if
+// its characters or their strokes have.
+pub fn Progress.follow(edit self, added: [Character], added_words: [Word]) {
+  claim has_followed(
+    added,
+    old @schedule.value.records,
+    old @models,
+    @schedule.value.records,
+    @models,
+  )
+  claim has_followed(
+    added_words,
+    old @words.schedule.value.records,
+    old @words.spellings,
+    @words.schedule.value.records,
+    @words.spellings,
+  )
   claim @reminders == old @reminders and @slips_by_part == old @slips_by_part
 
-  redrawn = added.filter(character => @is_of_other_strokes(character))
-  for character in redrawn {
-    @records.swap_remove(character.id)
-    @models.swap_remove(character.id)
-    if @last == character.id { @last = "" }
-  }
-
-  for character in added {
-    if @records.has(character.id) { @models[character.id] = character.strokes }
-  }
+  @schedule.value.follow(edit @models, added)
+  @words.schedule.value.follow(edit @words.spellings, added_words)
 }
 
-pub fn Progress.following(self, added: [Character]) -> Progress {
+pub fn Progress.following(self, added: [Character], added_words: [Word]) -> Progress {
   var followed = copy self
-  followed.follow(added)
+  followed.follow(added, added_words)
   followed
 }
 
@@ -78,15 +67,17 @@ pub proof fn a_record_lasts_as_long_as_its_strokes(
   after: [Character],
   was: Character,
   now: Character,
+  words: [Word],
 ) {
   require was.id == now.id and before.has(was) and after.has(now)
   require every one in before { one.id != was.id or one == was }
   require every one in between { one.id != was.id }
   require every one in after { one.id != was.id or one == now }
 
-  spec earned = progress.following(before)
-  claim earned.following(between).following(after).records.get(was.id)
-    == if now.strokes == was.strokes { earned.records.get(was.id) } else { none }
+  spec earned = progress.following(before, words)
+  spec kept = earned.following(between, words).following(after, words)
+  claim kept.schedule.value.records.get(was.id)
+    == if now.strokes == was.strokes { earned.schedule.value.records.get(was.id) } else { none }
 }
 
 pub fn Progress.add(edit self, attempt: Attempt, library: [Character]) {
@@ -98,22 +89,23 @@ pub fn Progress.add(edit self, attempt: Attempt, library: [Character]) {
     (old @reminders).has(one) or is_due_to(one, attempt, library)
   }
 
-  claim @last == written.id and @models == old @models
+  claim @schedule.value.last == written.id and @models == old @models
 
   // The try goes on this character's record, and on no other.
   claim counts_the_try(old @record(written.id), @record(written.id), attempt.mark)
   claim @record(written.id).streak
     == streak_after(old @record(written.id).streak, attempt.mark, attempt.is_from_memory)
-  claim every other: Text {
-    other == written.id or @records.get(other) == (old @records).get(other)
-  }
+  claim keeps_all_but(written.id, old @schedule.value, @schedule.value)
 
   // Whatever else was waiting still is.
   claim every one in old @reminders { one.id == written.id or @reminders.has(one) }
 
   id = attempt.character.id
-  @visit(id)
-  @records.get_or_insert(id, Record {}).add(attempt.mark, attempt.is_from_memory, @turn)
+  @stop_waiting(id)
+  edit schedule = @schedule.value
+  schedule.visit(id)
+  edit record = schedule.records.get_or_insert(id, Record {})
+  record.add(attempt.mark, attempt.is_from_memory, schedule.turn)
   @bring_up_relatives(attempt, library)
 }
 
@@ -123,7 +115,7 @@ pub fn Progress.add_word(edit self, attempt: WordAttempt, library: [Character]) 
   claim every id: Text { @record(id).streak <= old @record(id).streak }
 
   claim every id: Text {
-    is_after_word(old @record(id), @record(id), id, attempt.attempts, @turn)
+    is_after_word(old @record(id), @record(id), id, attempt.attempts, @schedule.value.turn)
   }
 
   // A faulty part's relatives are left waiting, and nothing else joins or leaves the queue.
@@ -139,17 +131,19 @@ pub fn Progress.add_word(edit self, attempt: WordAttempt, library: [Character]) 
     @slips_by_part == old @slips_by_part
   }
 
-  claim @turn == old @turn and @last == old @last and @models == old @models
+  claim @schedule.value.turn == old @schedule.value.turn
+  claim @schedule.value.last == old @schedule.value.last and @models == old @models
 
   @words.add(attempt)
   for at, one in attempt.attempts {
     invariant every id: Text {
-      is_after_word(old @record(id), @record(id), id, attempt.attempts[..at], @turn)
+      is_after_word(old @record(id), @record(id), id, attempt.attempts[..at], @schedule.value.turn)
     }
 
     invariant every done in attempt.attempts[..at] { has_brought_up(@reminders, done, library) }
 
-    @records.get_or_insert(one.character.id, Record {}).add_in_word(one.mark, @turn)
+    edit schedule = @schedule.value
+    schedule.records.get_or_insert(one.character.id, Record {}).add_in_word(one.mark, schedule.turn)
     @bring_up_relatives(one, library)
   }
 }
@@ -216,30 +210,25 @@ fn Progress.bring_up_relatives(edit self, attempt: Attempt, library: [Character]
 pub fn Progress.skip(edit self, id: Str) {
   // A skip is neither a clean copy nor a mistake.
   claim Record { ..@record(id), seen: 0, due: 0 } == Record { ..old @record(id), seen: 0, due: 0 }
-  claim every other: Text {
-    other == id or @records.get(other) == (old @records).get(other)
-  }
-
+  claim keeps_all_but(id, old @schedule.value, @schedule.value)
   claim @reminders == (old @reminders).filter(one => one.id != id)
   claim @models == old @models
 
-  @visit(id)
-  @records.get_or_insert(id, Record {}).skip(@turn)
+  @stop_waiting(id)
+  @schedule.value.skip(id)
 }
 
-// Several tries at one character are one turn.
-fn Progress.visit(edit self, id: Str) {
-  if id != @last { @turn += 1 }
-  @last = id
-  @reminders.retain(one => one.id != id)
-}
+pub fn Progress.skip_word(edit self, id: Str) { @words.schedule.value.skip(id) }
+
+fn Progress.stop_waiting(edit self, id: Str) { @reminders.retain(one => one.id != id) }
 
 // What's waiting comes first, then what's due, then something new, and then what's nearest due.
 pub fn Progress.next(self, library: [Character]) -> Character {
   require not library.is_empty()
+  spec last = @schedule.value.last
   claim library.has(result)
-  claim if library.any(other => other.id != @last) { result.id != @last }
-  claim if library.any(other => other.id != @last and is_waiting(@reminders, other.id)) {
+  claim if library.any(other => other.id != last) { result.id != last }
+  claim if library.any(other => other.id != last and is_waiting(@reminders, other.id)) {
     is_waiting(@reminders, result.id)
   }
 
@@ -247,7 +236,7 @@ pub fn Progress.next(self, library: [Character]) -> Character {
 }
 
 fn Progress.urgency(self, id: Str) -> (Int, Int) {
-  if id == @last { return (4, 0) }
+  if id == @schedule.value.last { return (4, 0) }
   if @reminders.find_where(one => one.id == id) is some(place) { return (0, place) }
-  @record(id).urgency(@turn)
+  @record(id).urgency(@schedule.value.turn)
 }

@@ -36,7 +36,7 @@ test "making the same mistake again doesn't lengthen the queue" {
   var progress = Progress {}
   for _ in 0..3 { write(edit progress, "休", without(model_of("休"), 4)) }
   expect progress.reminders.map(one => one.id) == ["木", "本"]
-  expect (progress.turn, progress.slips_by_part.get("tree")) == (1, 3)
+  expect (progress.schedule.value.turn, progress.slips_by_part.get("tree")) == (1, 3)
 }
 
 test "relatives that she has met come up before those that she hasn't" {
@@ -96,8 +96,29 @@ test "a character whose strokes have changed is asked for just as a newly added 
     for _ in 0..3 { progress.add(Attempt(first.strokes, first, true), [first]) }
   }
 
-  progress.follow([first])
+  progress.follow([first], [])
   expect progress.next([first] + built_in).id == "木"
-  progress.follow([second])
-  expect progress == Progress { turn: 1 } and progress.next([second] + built_in) == second
+  progress.follow([second], [])
+  expect progress == Progress { schedule: Flat(Schedule { turn: 1 }) }
+    and progress.next([second] + built_in) == second
+}
+
+test "progress is saved under the names that browsers already have" {
+  record = `{"streak":2,"seen":1,"due":21,"strokes":{"right":3,"wrong":1},`
+    + `"order":{"right":4,"wrong":0},"direction":{"right":4,"wrong":0},`
+    + `"shape":{"right":2,"wrong":2},"clean_in_words":0}`
+  model = `[[{"x":0,"y":0},{"x":9,"y":0}]]`
+  text = `{"turn":7,"last":"a","records":{"a":`
+    + record
+    + `},"reminders":[],"slips_by_part":{},`
+    + `"models":{"a":`
+    + model
+    + `},"words":{"turn":5,"last":"b","records":{"b":`
+    + record
+    + `},"spellings":{"b":[{"id":"a","strokes":`
+    + model
+    + `}]}}}`
+  saved = json.decode<Progress>(text)
+  expect (saved.record("a").due, saved.words.record("b").due) == (21, 21)
+  expect json.encode(saved) == text and json.decode<Progress>(`{"words":{}}`) == Progress {}
 }

@@ -63,13 +63,12 @@ pub fn Stars.next(self, progress: Progress, library: [Character]) -> Character {
   }
 
   // No choice of stars keeps a lesson from her, or asks again for what she has just seen.
-  claim if library.any(one => one.id != progress.last and is_waiting(progress.reminders, one.id)) {
+  spec last = progress.schedule.value.last
+  claim if library.any(one => one.id != last and is_waiting(progress.reminders, one.id)) {
     is_waiting(progress.reminders, result.id)
   }
 
-  claim if library.any(one => one.id != progress.last and @ids.has(one.id)) {
-    result.id != progress.last
-  }
+  claim if library.any(one => one.id != last and @ids.has(one.id)) { result.id != last }
 
   if not @are_in_use(library) { return progress.next(library) }
   waiting = Set.of(progress.reminders.map(one => one.id))

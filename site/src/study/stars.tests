@@ -8,7 +8,8 @@ fn slow_next(stars: Stars, progress: Progress) -> Character {
   var rest = built_in
   loop {
     first = progress.next(rest)
-    is_brought_up = progress.reminders.any(one => one.id == first.id) and first.id != progress.last
+    is_brought_up =
+      progress.reminders.any(one => one.id == first.id) and first.id != progress.schedule.value.last
     if stars.ids.has(first.id) or is_brought_up { return first }
     rest.retain(one => one.id != first.id)
   }
@@ -24,7 +25,7 @@ test "Starred keeps All's order, through mistakes, skips, and changes to the sta
 
     stars.choose(rng.below(6) > 0, built_in)
     asked = stars.next(progress, built_in)
-    expect asked.id != progress.last
+    expect asked.id != progress.schedule.value.last
     expect asked
       == if stars.is_chosen { slow_next(stars, progress) } else { progress.next(built_in) }
     turns_starred += Int(stars.is_chosen)
@@ -48,5 +49,5 @@ test "ト first comes at turn 275 with All, and at once with Starred" {
     if asked.id == "ト" { break }
   }
 
-  expect progress.turn == if stars.is_chosen { 1 } else { 275 }
+  expect progress.schedule.value.turn == if stars.is_chosen { 1 } else { 275 }
 }

@@ -39,15 +39,16 @@ test "a new word comes back three turns later, and in the end every word is lear
 }
 
 test "a skipped word is put off, and isn't a try" {
-  var words = WordProgress {}
-  words.skip("トル")
+  var progress = Progress {}
+  progress.skip_word("トル")
+  words = progress.words
   expect words.record("トル") == Record { seen: 1, due: 26 } and words.next(supplied).id == "ツメ"
 }
 
 test "after clean words, Practice still introduces every character in order, the katakana last" {
   var progress = Progress {}
   _ = carry_on(edit progress, 12)
-  expect progress.record("ト").tries() > 0 and progress.turn == 0
+  expect progress.record("ト").tries() > 0 and progress.schedule.value.turn == 0
   var introduced = List<Text>()
   for _ in 0..400 {
     id = progress.next(built_in).id
@@ -121,12 +122,13 @@ test "a word starts over just when its characters or their strokes change, delet
     for is_deleted_first in [false, true] {
       var progress = Progress {}
       write(edit progress, "日本", set("日本"))
-      progress.words.follow([word_named("日本")])
-      if is_deleted_first { progress.words.follow([]) }
+      progress.follow([], [word_named("日本")])
+      if is_deleted_first { progress.follow([], []) }
       before = copy progress.words
-      progress.words.follow([changed(word_named("日本"), change)])
+      progress.follow([], [changed(word_named("日本"), change)])
       is_kept = change is :nothing | :meaning | :characters_meaning
-      expect progress.words == if is_kept { before } else { WordProgress { turn: 1 } }
+      expect progress.words
+        == if is_kept { before } else { WordProgress { schedule: Flat(Schedule { turn: 1 }) } }
     }
   }
 }

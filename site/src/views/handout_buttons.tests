@@ -74,7 +74,7 @@ const lull = tutors_word(2, "lull", [nap.id, "日"])
 // She has written "siesta", and not "lull".
 fn with_siesta() -> BrowserTab {
   var saved = Progress {}
-  saved.words.records[siesta.id] = Record { streak: 3, strokes: Tally { right: 4 } }
+  saved.words.schedule.value.records[siesta.id] = Record { streak: 3, strokes: Tally { right: 4 } }
   tab = with_added([nap], words: [siesta, lull])
   tab.store(:local, "progress", json.encode(saved))
   tab.reload()

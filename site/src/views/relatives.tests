@@ -1,3 +1,4 @@
+import format { Flat }
 import random
 import test_tabs { BrowserTab, css, open_blank_tab, open_tab }
 import ../characters/catalog { built_in }
@@ -5,6 +6,7 @@ import ../marking/hand { model_of, named, without }
 import ../study/progress { Progress }
 import ../study/record { Record, Tally }
 import ../study/reminders { Reminder }
+import ../study/schedule { Schedule }
 import ../writing { go_on, hand_in, is_model_shown, opened_with, prompt, standing }
 
 with test_tabs
@@ -49,13 +51,16 @@ test "pressing a covered relative shows its model, and that doesn't count" {
 // Each character is new, or has only been skipped, or has been written. Some that have one of
 // `parts` are already waiting, because of a mistake in another part.
 fn any_history(parts: [Text], seed: Int) -> Progress {
-  var rng = random.new(seed), progress = Progress { turn: 9 }
+  var rng = random.new(seed), progress = Progress { schedule: Flat(Schedule { turn: 9 }) }
   for one in built_in {
     match rng.below(4) {
       0 => {}
-      1 => progress.records[one.id] = Record { due: 30 }
-      2 => progress.records[one.id] = Record { strokes: Tally { wrong: 1 } }
-      else => progress.records[one.id] = Record { streak: 3, strokes: Tally { right: 4 } }
+      1 => progress.schedule.value.records[one.id] = Record { due: 30 }
+      2 => progress.schedule.value.records[one.id] = Record { strokes: Tally { wrong: 1 } }
+      else => progress.schedule.value.records[one.id] = Record {
+        streak: 3,
+        strokes: Tally { right: 4 },
+      }
     }
 
     if parts.any(part => one.has_part(part)) and rng.below(3) == 0 {
