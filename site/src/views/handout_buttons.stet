@@ -7,7 +7,7 @@ import widgets/toasts
 import ../state/learner
 import ../state/library
 import ../tutor/handout { Contents, read_handout, write_handout }
-import ../words/word { Word, spelled_out }
+import ../tutor/replacement { Replacement }
 
 // A browser keeps about this much for a page, so a larger file can't be a handout.
 const largest_file = 5_000_000
@@ -67,50 +67,25 @@ action open(file: File) {
 
 // Nothing says which copy is the newer, so that's left to whoever opens the file.
 fn may_replace(contents: Contents) -> Bool {
-  incoming = contents.accepted
-  changed = library.added.filter(own => incoming.any(other => other.id == own.id and other != own))
-  changed_words = library.added_words.filter(own => {
-    contents.accepted_words.any(other => other.id == own.id and other != own.saved())
-  })
+  Replacement { changed, starting_over } =
+    Replacement(contents, library.all, library.added, library.added_words, learner.progress)
+  if changed.is_empty() { return true }
 
-  if changed.is_empty() and changed_words.is_empty() { return true }
-  meanings = changed.map(one => one.meaning) + changed_words.map(one => one.meaning)
-  var detail = "The file has a different version of {names(meanings)}."
-  starting_over = changed.filter(own => {
-    learner.progress.record(own.id).tries() > 0
-      and incoming.any(other => other.id == own.id and other.strokes != own.strokes)
-  })
-
-  if not starting_over.is_empty() {
-    detail.add(
-      " Since the strokes differ, {names(starting_over.map(one => one.meaning))} would start over."
-    )
+  var detail = "The file has a different version of {names(changed.characters + changed.words)}."
+  if not starting_over.characters.is_empty() {
+    detail.add(" Since the strokes differ, {names(starting_over.characters)} would start over.")
   }
 
-  respelled = words_starting_over(contents).map(word => word.meaning)
-  if not respelled.is_empty() {
-    detail.add(" Since the characters differ, {names(respelled)} would start over.")
+  if not starting_over.words.is_empty() {
+    detail.add(" Since the characters differ, {names(starting_over.words)} would start over.")
   }
 
   await dialog.confirm(
-    "Replace {counted(changed.size, changed_words.size)}?",
+    "Replace {counted(changed.characters.size, changed.words.size)}?",
     detail: detail,
     accept: "Replace",
     is_destructive: true,
   )
-}
-
-// A word needn't be in the file for one of its characters to be.
-fn words_starting_over(contents: Contents) -> List<Word> {
-  written = library.added_words.filter(own => learner.progress.words.record(own.id).tries() > 0)
-  latest = written.map(
-    own => contents.accepted_words.first_where(other => other.id == own.id) else own.saved()
-  )
-  spellings = Map.of(
-    spelled_out(latest, library.all[..] + contents.accepted[..]),
-    word => (word.id, word.spelling()),
-  )
-  written.filter(own => spellings.get(own.id) != own.spelling())
 }
 
 fn counted(characters: Size, words: Size) -> Text {
