@@ -20,7 +20,7 @@ pub data Joining { ink: List<Line>, origins: List<Size>, broken: List<Size>, siz
 // The pairs of the drawing as it was written. Neither piece of a broken stroke is in one, but a
 // stroke that has only lost its hook is still that stroke.
 pub fn Joining.pairs(self) -> List<Pair> {
-  spec joined = @sizing.spacing.fit.pairs
+  spec joined = @sizing.fit.pairs
   proved require every pair in joined { pair.drawn < @origins.size }
   claim every pair in result {
     @origins.has(pair.drawn) and any same in joined { same.model == pair.model }
@@ -35,7 +35,7 @@ pub fn Joining.pairs(self) -> List<Pair> {
     result.all_distinct(pair => pair.drawn)
   }
 
-  @sizing.spacing.fit.pairs
+  @sizing.fit.pairs
     .filter(pair => not @broken.has(pair.model))
     .map(pair => Pair { drawn: @origins[pair.drawn], model: pair.model })
 }
@@ -52,12 +52,12 @@ pub fn joined_up(ink: [Line], model: [Line], parts: [Part]) -> Joining {
   // Either the drawing is left as it is, or some piece of it is gone.
   claim (identical(result.ink, ink)
       and result.broken.is_empty()
-      and result.pairs() == result.sizing.spacing.fit.pairs)
+      and result.pairs() == result.sizing.fit.pairs)
     or any at in 0..ink.size { not result.origins.has(at) }
 
   sizing = sized_up(ink, model, parts)
   targets = curves_of(model)
-  joins = likely_joins(ink, sizing.spacing.fit.placed, targets)
+  joins = likely_joins(ink, sizing.fit.placed, targets)
   if not joins.is_empty() {
     origins = left_out(ink.size, joins.map(join => join.short))
     joined = origins.map(at => joins.first_where(join => join.long == at)?.line else ink[at])
@@ -65,9 +65,9 @@ pub fn joined_up(ink: [Line], model: [Line], parts: [Part]) -> Joining {
     // Unless joining fits better, the pieces only happened to meet. One may have been standing in
     // for a missing stroke, so a pair that's lost counts for only half.
     better = sized_up(joined, model, parts)
-    lost = max(sizing.spacing.fit.pairs.size - better.spacing.fit.pairs.size, 0)
-    if better.spacing.fit.cost - F64(lost) * F64(most_cost) / 2.0 < sizing.spacing.fit.cost {
-      broken = better.spacing.fit.pairs
+    lost = max(sizing.fit.pairs.size - better.fit.pairs.size, 0)
+    if better.fit.cost - F64(lost) * F64(most_cost) / 2.0 < sizing.fit.cost {
+      broken = better.fit.pairs
         .filter(pair => {
           targets[pair.model].is_turning() and joins.any(join => join.long == origins[pair.drawn])
         })

@@ -1,6 +1,7 @@
 // Marks a drawing against its model, and states the rules that every mark keeps.
 import ../characters/character { Character, Part }
 import ./alignment { Placement }
+import ./flaw { Misshape, Stretch }
 import ./frame { Zoom, framed, is_zoomed }
 import ./ink { Line }
 import ./order {
@@ -10,7 +11,6 @@ import ./pairing { Pair, is_one_to_one }
 import ./reading { Reading, has_wide_gap, names_the_unpaired, read_ink }
 import ./retracing { retraced }
 import ./seam { Split }
-import ./shape { Misshape, Stretch }
 import ./sorting { Sorted, sort_strokes }
 import ./spacing { Closing }
 

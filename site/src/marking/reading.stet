@@ -4,15 +4,15 @@ import ./alignment { Placement }
 import ./corner { Joining, joined_up }
 import ./curve { Curve, compare, curves_of }
 import ./fit { Fit }
+import ./flaw { Misshape, Stretch, misshapen, stretch }
 import ./frame { framed }
 import ./ink { Line }
 import ./junction { openings }
 import ./pairing { Pair, is_one_to_one, left_out }
 import ./seam { Split }
-import ./shape { Misshape, Stretch, misshapen, stretch }
 import ./shortfall { shortfall }
 import ./sizing { Sizing }
-import ./spacing { Closing, closed_up, widest_excess }
+import ./spacing { Closing, closed_up, parts_apart, widest_excess }
 
 // A stroke is only backward if its form is this much closer to the model's when it's turned round.
 const clear_margin = 0.6
@@ -93,7 +93,7 @@ pub fn read_ink(ink: [Line], character: Character) -> Reading {
   prove if identical(joining.ink, ink) and joined.looks_right() {
     joining.sizing.small.is_empty()
       and identical(joining.sizing.ink, ink)
-      and identical(joining.sizing.spacing, closed_up(ink, model, character.parts))
+      and identical(joining.sizing.fit, closed_up(ink, model, character.parts).fit)
   }
 
   prove if has_wide_gap(ink, character) returns true and identical(joining.ink, ink) {
@@ -107,7 +107,7 @@ pub fn read_ink(ink: [Line], character: Character) -> Reading {
 // One short stroke can make the right ones look wrong. So if the drawing would look right with that
 // stroke at its full length, it's the only one that's corrected.
 fn put_down_to_one(reading: Reading, sizing: Sizing, model: [Line], parts: [Part]) -> Reading? {
-  proved require sizing.spacing.fit.is_of(sizing.ink.size, model.size)
+  proved require sizing.fit.is_of(sizing.ink.size, model.size)
 
   // It only changes which faults of shape she's told of, and never whether there are any.
   claim if result is some(narrowed) {
@@ -124,7 +124,7 @@ fn put_down_to_one(reading: Reading, sizing: Sizing, model: [Line], parts: [Part
   is_whole_corrected = is_stretched or not reading.apart.is_empty()
   if not is_whole_corrected and reading.misshapen.is_empty() { return none }
 
-  short = try shortfall(sizing.ink, sizing.spacing.fit, model, parts)
+  short = try shortfall(sizing.ink, sizing.fit, model, parts)
   is_fair = not is_whole_corrected and reading.misshapen.all(found => found.stroke == short.stroke)
   if is_fair or not read_sized(short.made_up, model).looks_right() { return none }
   Reading {
@@ -139,10 +139,10 @@ fn put_down_to_one(reading: Reading, sizing: Sizing, model: [Line], parts: [Part
 
 // Of a broken stroke, she's only told that it's missing, and of any gap that its ink really leaves.
 fn as_written(joined: Reading, joining: Joining, drawn_count: Size, model_count: Size) -> Reading {
-  proved require joining.sizing.spacing.fit.is_of(joining.origins.size, model_count)
+  proved require joining.sizing.fit.is_of(joining.origins.size, model_count)
   proved require is_one_to_one(joining.pairs(), drawn_count, model_count)
   proved require joined.is_of(joining.origins.size, model_count)
-  proved require joined.pairs == joining.sizing.spacing.fit.pairs
+  proved require joined.pairs == joining.sizing.fit.pairs
   claim result.is_of(drawn_count, model_count)
   claim if result.looks_right() {
     every at in 0..drawn_count { joining.origins.has(at) }
@@ -173,25 +173,25 @@ fn as_written(joined: Reading, joining: Joining, drawn_count: Size, model_count:
 }
 
 fn read_sized(sizing: Sizing, model: [Line]) -> Reading {
-  proved require sizing.spacing.fit.is_of(sizing.ink.size, model.size)
+  proved require sizing.fit.is_of(sizing.ink.size, model.size)
   claim result.is_of(sizing.ink.size, model.size)
-  claim result.pairs == sizing.spacing.fit.pairs and result.small == sizing.small
+  claim result.pairs == sizing.fit.pairs and result.small == sizing.small
 
   // If it looks right, then no gap was wide, and no stroke has a flaw as it stands.
-  spec paired = sizing.spacing.fit.matches(sizing.ink, curves_of(model))
+  spec paired = sizing.fit.matches(sizing.ink, curves_of(model))
   claim if result.looks_right() {
-    (every closing in sizing.spacing.closings { not (closing.excess > 0.2) })
+    (every closing in sizing.closings { not (closing.excess > 0.2) })
       and openings(paired, model).is_empty()
       and misshapen(paired, openings(paired, model)).is_empty()
-      and (model.is_empty() or stretch(sizing.spacing.fit.placement) is none)
+      and (model.is_empty() or stretch(sizing.fit.placement) is none)
   }
 
   targets = curves_of(model)
-  Sizing { small, ink, spacing } = sizing
-  Fit { placement, placed, pairs, .. } = spacing.fit
-  matches = spacing.fit.matches(ink, targets)
+  Sizing { small, ink, closings, fit } = sizing
+  Fit { placement, placed, pairs, .. } = fit
+  matches = fit.matches(ink, targets)
   unmet = openings(matches, model)
-  apart = spacing.apart(unmet)
+  apart = parts_apart(closings, unmet)
 
   // Strokes that don't meet because their parts are apart have had their correction.
   unexplained = unmet.filter(open => not apart.any(split => split.divides(open.stroke, open.other)))
@@ -215,7 +215,7 @@ fn read_sized(sizing: Sizing, model: [Line]) -> Reading {
     apart,
     stretch: if is_placement_trusted { stretch(placement) } else { none },
     placement,
-    closings: spacing.closings,
+    closings,
   }
 }
 

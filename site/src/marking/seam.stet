@@ -2,7 +2,7 @@
 import ../characters/character { Part }
 import ./crossing { crossing }
 import ./curve { Curve, Vector }
-import ./shape { clear_crossing }
+import ./flaw { clear_crossing }
 
 // A part that overlaps the rest is to one side if their middles are this far apart, in the frame.
 const least_offset = 100.0

@@ -1,5 +1,6 @@
 import random
 import ../characters/catalog { built_in }
+import ./flaw { Flaw, Misshape }
 import ./hand { handwritten, model_of, named, rewritten, strokes, without }
 import ./ink { Line, Point }
 import ./mark { mark }

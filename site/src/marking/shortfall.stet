@@ -4,12 +4,12 @@ import ../characters/character { Part }
 import ./alignment { Placement, laid_by }
 import ./curve { Curve, Vector, compare, curves_of }
 import ./fit { Fit }
+import ./flaw { Misshape, misshapen }
 import ./frame { framed }
 import ./ink { Line }
 import ./junction { openings }
 import ./overrun { overrun_offset }
 import ./pairing { Match }
-import ./shape { Misshape, misshapen }
 import ./sizing { Sizing, sized_up }
 
 // A stroke is short if it's written at under `full_share` of the others' scale, and what it lacks
@@ -35,7 +35,7 @@ pub fn shortfall(ink: [Line], fit: Fit, model: [Line], parts: [Part]) -> Shortfa
   claim if result is some(short) {
     not short.flaws.is_empty()
       and (every found in short.flaws { found.stroke == short.stroke })
-      and short.made_up.spacing.fit.is_of(short.made_up.ink.size, model.size)
+      and short.made_up.fit.is_of(short.made_up.ink.size, model.size)
   }
 
   matches = fit.matches(ink, curves_of(model))
@@ -44,7 +44,7 @@ pub fn shortfall(ink: [Line], fit: Fit, model: [Line], parts: [Part]) -> Shortfa
 
   // If that fits little better, then a gap or a stretch only made the stroke look short.
   made_up = sized_up(odd.made_up(matches), model, parts)
-  if made_up.spacing.fit.cost >= most_cost_left * fit.cost { return none }
+  if made_up.fit.cost >= most_cost_left * fit.cost { return none }
 
   laid = matches.map(one => Match(one.stroke, one.ink, placed(one, odd.placement), one.model))
   var flaws = misshapen(laid, openings(laid, model)).filter(found => found.stroke == odd.stroke)

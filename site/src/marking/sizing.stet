@@ -2,17 +2,19 @@
 // without that fault.
 import ../characters/character { Part }
 import ./curve { Curve, Vector, curves_of, paths_of, vectors }
+import ./fit { Fit }
 import ./ink { Line, bounds }
 import ./pairing { Pair, is_cheapest, is_one_to_one, left_out }
-import ./spacing { Spacing, closed_up, members }
+import ./spacing { Closing, closed_up, members }
 
 // A part is too small if it's written at under `least_share` of the scale of the rest, and none of
 // its strokes has `full_share`. If one has, it's the others that are short.
 const least_share = 0.7
 const full_share = 0.85
 
-// `ink` is the drawing with its `small` parts enlarged, and `spacing` is that of `ink`.
-pub data Sizing { small: List<Part>, ink: List<Line>, spacing: Spacing }
+// `ink` is the drawing with its `small` parts enlarged. `fit` is that of `ink`, once `closings` have
+// closed its gaps.
+pub data Sizing { small: List<Part>, ink: List<Line>, closings: List<Closing>, fit: Fit }
 
 // `ink` and `model` have both been framed.
 pub fn sized_up(ink: [Line], model: [Line], parts: [Part]) -> Sizing {
@@ -21,11 +23,13 @@ pub fn sized_up(ink: [Line], model: [Line], parts: [Part]) -> Sizing {
   claim result.ink.size == ink.size
   claim every part in result.small { parts.has(part) }
   claim if result.small.is_empty() {
-    identical(result.ink, ink) and identical(result.spacing, closed_up(ink, model, parts))
+    identical(result.ink, ink)
+      and identical(result.closings, closed_up(ink, model, parts).closings)
+      and identical(result.fit, closed_up(ink, model, parts).fit)
   }
 
-  claim is_cheapest(result.spacing.fit.pairs, result.spacing.fit.placed, curves_of(model))
-  claim result.spacing.fit.is_of(ink.size, model.size)
+  claim is_cheapest(result.fit.pairs, result.fit.placed, curves_of(model))
+  claim result.fit.is_of(ink.size, model.size)
 
   spacing = closed_up(ink, model, parts)
   (drawn, targets) = (curves_of(ink), curves_of(model))
@@ -44,11 +48,11 @@ pub fn sized_up(ink: [Line], model: [Line], parts: [Part]) -> Sizing {
     small = found.map(growth => growth.part)
     confirmed = growths(parts, by_scale(better.fit.pairs, drawn, targets), has_gap)
     if better.fit.cost < spacing.fit.cost and confirmed.map(growth => growth.part) == small {
-      return Sizing { small, ink: enlarged, spacing: better }
+      return Sizing { small, ink: enlarged, closings: better.closings, fit: better.fit }
     }
   }
 
-  Sizing { small: [], ink, spacing }
+  Sizing { small: [], ink, closings: spacing.closings, fit: spacing.fit }
 }
 
 // If the model was fitted to a small part, the other strokes may be too large to be paired. So if

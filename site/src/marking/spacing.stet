@@ -3,11 +3,11 @@ import ../characters/character { Part }
 import ./band { widest_band }
 import ./curve { Curve, Vector, curves_of, have_points, path_distance, paths_of }
 import ./fit { Fit }
+import ./flaw { misshapen, stretch }
 import ./ink { Line }
 import ./junction { Opening, openings }
 import ./pairing { Pair, is_cheapest, is_one_to_one }
 import ./seam { Seam, Split, are_under, longer_side, seams }
-import ./shape { misshapen, stretch }
 
 // How much wider than the model's a gap may be, as shares of the closed-up character's longer side.
 // One that's between the two is closed up, and not corrected.
@@ -22,16 +22,16 @@ pub data Spacing { fit: Fit, closings: List<Closing> }
 
 // The parts to correct, each once, though it may be away both across and down. A smaller gap counts
 // too if it alone keeps two strokes from meeting, since it's the part that has to move.
-pub fn Spacing.apart(self, unmet: [Opening]) -> List<Split> {
-  claim every closing in @closings {
+pub fn parts_apart(closings: [Closing], unmet: [Opening]) -> List<Split> {
+  claim every closing in closings {
     if closing.excess > 0.2 { result.has(closing.seam.split) }
   }
 
-  claim every split in result { @closings.any(closing => closing.seam.split == split) }
+  claim every split in result { closings.any(closing => closing.seam.split == split) }
   claim result.all_distinct(split => split)
 
   var found = List<Split>()
-  for closing in @closings {
+  for closing in closings {
     split = closing.seam.split
     is_only_cause = unmet.any(open => open.strays == 0 and split.divides(open.stroke, open.other))
     if closing.excess > most_excess or is_only_cause { found.push_unique(split) }

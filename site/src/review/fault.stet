@@ -1,10 +1,10 @@
 // A mark as a list of corrections, each under one of the four headings that are tracked separately.
 import ../characters/character { Character, Part }
+import ../marking/flaw { Misshape, Stretch }
 import ../marking/ink { Line }
 import ../marking/mark { Mark }
 import ../marking/order { Misorder, is_mended_by, is_one_slip }
 import ../marking/seam { Split }
-import ../marking/shape { Misshape, Stretch }
 
 pub table Aspect | label: Str {
   strokes        | "Strokes"

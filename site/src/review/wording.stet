@@ -1,9 +1,9 @@
 // Puts a correction into words.
 import ../characters/character { Character }
+import ../marking/flaw { Flaw }
 import ../marking/ink { Line }
 import ../marking/order { Misorder }
 import ../marking/seam { Split }
-import ../marking/shape { Flaw }
 import ./fault { Fault }
 import ./stroke_kind { course_of, kind_of }
 

@@ -1,5 +1,5 @@
-// Judges the shape and proportion of strokes that have been paired. Distances are in the frame,
-// where the whole character is 1000 across.
+// Finds the flaws of shape and proportion in strokes that have been paired. Distances are in the
+// frame, where the whole character is 1000 across.
 import ./alignment { Placement }
 import ./crossing { Crossing, crossing }
 import ./curve { Curve, Vector, compare }
