@@ -1,22 +1,20 @@
 // Marks a drawing against its model, and states the rules that every mark keeps.
-import ../characters/character { Character, Part }
-import ./alignment { Placement }
-import ./flaw { Misshape, Stretch }
+import ../characters/character { Character }
+import ./corner { joined_up }
+import ./curve { curves_of }
+import ./direction { backward_strokes }
 import ./frame { Zoom, framed, is_zoomed }
 import ./ink { Line }
 import ./order {
   Misorder, covers_every_swap, is_in_order, is_mended_by, is_one_slip, is_true_of, misordered,
 }
-import ./pairing { Pair, is_one_to_one }
-import ./reading { Reading, has_wide_gap, names_the_unpaired, read_ink }
+import ./pairing { Pair, is_one_to_one, left_out }
 import ./retracing { retraced }
-import ./seam { Split }
+import ./shape { Shape, has_wide_gap, judge_shape }
 import ./sorting { Sorted, sort_strokes }
-import ./spacing { Closing }
 
 // `extra` and a pair's `drawn` count the strokes as they were drawn. Every other number is that of
-// a stroke of the model. `placement` lays the drawing on the model once the `small` parts have been
-// enlarged, and `closings` have been made. `retraced` has the strokes that an extra one goes over.
+// a stroke of the model. `retraced` has the strokes that an extra one goes over.
 pub data Mark {
   pairs: List<Pair>,
   extra: List<Size>,
@@ -24,12 +22,7 @@ pub data Mark {
   retraced: List<Size>,
   misordered: List<Misorder>,
   backward: List<Size>,
-  misshapen: List<Misshape>,
-  small: List<Part>,
-  apart: List<Split>,
-  stretch: Stretch?,
-  placement: Placement,
-  closings: List<Closing>,
+  shape: Shape,
 }
 
 // Which of two copies is the extra one is a guess, so nobody can say when that stroke was drawn.
@@ -50,7 +43,8 @@ fn leaving_out(strokes: [Size], pairs: [Pair]) -> List<Pair> {
 pub spec fn Mark.stroke_mistakes(self) -> Int { @missing.size + @extra.size }
 
 pub spec fn Mark.shape_mistakes(self) -> Int {
-  @misshapen.size + @small.size + @apart.size + (if @stretch is none { 0 } else { 1 })
+  Shape { misshapen, small, apart, stretch, .. } = @shape
+  misshapen.size + small.size + apart.size + (if stretch is none { 0 } else { 1 })
 }
 
 pub spec fn Mark.mistakes(self) -> Int {
@@ -61,12 +55,7 @@ pub spec fn Mark.mistakes(self) -> Int {
 pub fn Mark.looks_right(self) -> Bool {
   claim result == (@stroke_mistakes() + @shape_mistakes() == 0)
 
-  @extra.is_empty()
-    and @missing.is_empty()
-    and @misshapen.is_empty()
-    and @small.is_empty()
-    and @apart.is_empty()
-    and @stretch is none
+  @extra.is_empty() and @missing.is_empty() and @shape.is_right()
 }
 
 pub fn Mark.is_perfect(self) -> Bool {
@@ -101,70 +90,61 @@ pub fn mark(drawing: [Line], character: Character) -> Mark {
     not result.looks_right()
   }
 
-  claim every part in result.small { character.parts.has(part) }
+  claim every part in result.shape.small { character.parts.has(part) }
 
-  mark_framed(framed(drawing), character)
-}
-
-// The strokes are sorted by their coordinates before they're read, so nothing that's read from
-// them can depend on the order in which they were drawn, even where two pairings tie.
-fn mark_framed(lines: [Line], character: Character) -> Mark {
-  claim never panics
-  claim terminates
-  claim is_one_to_one(result.pairs, lines.size, character.strokes.size)
-  claim names_the_unpaired(
-    result.pairs, result.extra, result.missing, lines.size, character.strokes.size,
-  )
-  claim if result.extra.is_empty() { result.judged_for_order() == result.pairs }
-  claim result.misordered.is_empty() == is_in_order(result.judged_for_order())
-  claim every slip in result.misordered { is_true_of(slip, result.judged_for_order()) }
-  claim covers_every_swap(result.misordered, result.judged_for_order())
-  claim result.misordered.all_distinct(slip => slip.stroke)
-  claim if is_one_slip(result.judged_for_order()) {
-    result.misordered.size == 1 and is_mended_by(result.misordered[0], result.judged_for_order())
+  // The pairs and the small parts are just those that the third stage finds.
+  spec sorted = sort_strokes(framed(drawing)).ink
+  claim if joined_up(sorted, framed(character.strokes), character.parts) returns joining {
+    is_same_ink(result.pairs, framed(drawing), joining.pairs(), sorted)
+      and result.shape.small == joining.sizing.small
   }
 
-  claim result.extra.all_distinct(at => at) and result.missing.all_distinct(at => at)
-  claim result.backward.all_distinct(at => at)
-  claim every at in result.backward { result.pairs.any(pair => pair.model == at) }
-  claim if read_ink(sort_strokes(lines).ink, character) returns reading {
-    repeats(result, reading)
-      and is_same_ink(result.pairs, lines, reading.pairs, sort_strokes(lines).ink)
-  }
+  // 1. Take out the size and the position.
+  (lines, model) = (framed(drawing), framed(character.strokes))
 
+  // 2. Take out the order. Nothing that's found from `ink` can then depend on which stroke came
+  // first, even where two pairings tie.
   Sorted { ink, turns } = sort_strokes(lines)
-  reading = read_ink(ink, character)
-  pairs = reading.pairs.map(pair => Pair { drawn: turns[pair.drawn], model: pair.model })
-  extra = reading.extra.map(at => turns[at])
-  gone_over = retraced(reading.extra, reading.pairs, ink)
+
+  // 3. Pair the strokes with the model's. That's done with any broken corner joined, any small part
+  // enlarged and any wide gap closed, so that one such fault doesn't spoil the rest.
+  joining = joined_up(ink, model, character.parts)
+  paired = joining.pairs()
+
+  // 4. Whatever is in no pair is extra or missing.
+  unpaired = left_out(ink.size, paired.map(pair => pair.drawn))
+  missing = left_out(model.size, paired.map(pair => pair.model))
+
+  // 5. Judge the direction and the shape.
+  backward = backward_strokes(joining, curves_of(model))
+  shape = judge_shape(joining, unpaired.is_empty() and missing.is_empty(), model, character.parts)
+
+  // 6. Number the strokes as they were drawn again, and judge the order.
+  pairs = paired.map(pair => Pair { drawn: turns[pair.drawn], model: pair.model })
+  extra = unpaired.map(at => turns[at])
+  gone_over = retraced(unpaired, paired, ink)
+  slips = misordered(leaving_out(gone_over, pairs))
 
   // No two strokes have the same turn, so renumbering can't turn a paired stroke into an extra one.
-  prove every at in 0..lines.size { extra.has(turns[at]) == reading.extra.has(at) }
+  prove every at in 0..lines.size { extra.has(turns[at]) == unpaired.has(at) }
 
-  Mark {
-    pairs,
-    extra,
-    missing: reading.missing,
-    retraced: gone_over,
-    misordered: misordered(leaving_out(gone_over, pairs)),
-    backward: reading.backward,
-    misshapen: reading.misshapen,
-    small: reading.small,
-    apart: reading.apart,
-    stretch: reading.stretch,
-    placement: reading.placement,
-    closings: reading.closings,
-  }
+  Mark { pairs, extra, missing, retraced: gone_over, misordered: slips, backward, shape }
 }
 
-spec fn repeats(found: Mark, reading: Reading) -> Bool {
-  found.extra.size == reading.extra.size
-    and found.missing == reading.missing
-    and found.backward == reading.backward
-    and found.misshapen == reading.misshapen
-    and found.small == reading.small
-    and found.apart == reading.apart
-    and found.stretch == reading.stretch
+// A stroke is listed as extra or missing exactly when it's in no pair.
+spec fn names_the_unpaired(
+  pairs: [Pair],
+  extra: [Size],
+  missing: [Size],
+  drawn_count: Int,
+  model_count: Int,
+) -> Bool {
+  (every at: Size {
+    extra.has(at) == (at < drawn_count and not pairs.any(p => p.drawn == at))
+  })
+    and every at: Size {
+      missing.has(at) == (at < model_count and not pairs.any(p => p.model == at))
+    }
 }
 
 // Each stroke of the model is paired with the same ink in both, whenever that was drawn.
@@ -199,10 +179,7 @@ pub proof fn order_counts_only_as_order(drawing: [Line], shuffled: [Line], chara
         and first.extra.size == second.extra.size
         and first.missing == second.missing
         and first.backward == second.backward
-        and first.misshapen == second.misshapen
-        and first.small == second.small
-        and first.apart == second.apart
-        and first.stretch == second.stretch
+        and identical(first.shape, second.shape)
     }
   }
 

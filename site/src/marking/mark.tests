@@ -55,7 +55,7 @@ test "any scribble can be marked against any model" (drawing: List<Line>, model:
   found = mark(drawing, character_of(model))
   expect found.pairs.size + found.extra.size == drawing.size
   expect found.pairs.size + found.missing.size == model.size
-  expect found.placement.scale.x > 0.0 and found.placement.scale.y > 0.0
+  expect found.shape.placement.scale.x > 0.0 and found.shape.placement.scale.y > 0.0
 }
 
 test "any two strokes that are swapped are marked for order" {

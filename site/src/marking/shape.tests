@@ -1,12 +1,12 @@
 import random
 import ../characters/catalog { built_in }
-import ./flaw { Flaw, Misshape }
+import ./flaw { Flaw }
 import ./hand { handwritten, model_of, named, rewritten, strokes, without }
 import ./ink { Line, Point }
 import ./mark { mark }
 
 fn flaws(drawing: [Line], id: Str) -> List<(Size, Flaw)> {
-  mark(drawing, named(id)).misshapen.map(found => (found.stroke, found.flaw))
+  mark(drawing, named(id)).shape.misshapen.map(found => (found.stroke, found.flaw))
 }
 
 // The character, with one stroke written otherwise.
@@ -19,7 +19,7 @@ test "ordinary handwriting is marked perfect" {
   for character in built_in {
     for seed in 0..20 {
       found = mark(handwritten(character.strokes, seed), character)
-      if not found.is_perfect() { refused.push((character.id, seed, found.misshapen)) }
+      if not found.is_perfect() { refused.push((character.id, seed, found.shape.misshapen)) }
     }
   }
 
@@ -78,7 +78,7 @@ test "leaving a stroke out doesn't spoil the shape of the rest" {
   for character in built_in {
     for at in 0..character.strokes.size {
       found = mark(without(character.strokes, at), character)
-      expect (character.id, found.misshapen, found.stretch) == (character.id, [], none)
+      expect (character.id, found.shape.misshapen, found.shape.stretch) == (character.id, [], none)
     }
   }
 }
@@ -121,11 +121,11 @@ test "a hook may be left off, and a sweep may be straight" {
 
 test "a character that's stretched is told so once, and its strokes aren't blamed" {
   wide: List<Line> = model_of("日").map(line => line.map(p => Point { x: 2 * p.x, y: p.y }))
-  expect (mark(wide, named("日")).stretch, flaws(wide, "日")) == (:too_wide, [])
+  expect (mark(wide, named("日")).shape.stretch, flaws(wide, "日")) == (:too_wide, [])
   tall: List<Line> = model_of("休").map(line => line.map(p => Point { x: p.x, y: 2 * p.y }))
-  expect (mark(tall, named("休")).stretch, flaws(tall, "休")) == (:too_narrow, [])
+  expect (mark(tall, named("休")).shape.stretch, flaws(tall, "休")) == (:too_narrow, [])
 }
 
 test "bars of the wrong lengths aren't taken for a stretched character" {
-  expect mark(handwritten(model_of("士"), 1), named("土")).stretch is none
+  expect mark(handwritten(model_of("士"), 1), named("土")).shape.stretch is none
 }

@@ -87,7 +87,7 @@ test "a stroke that's only out of place doesn't get another called short" {
       for (dx, dy) in [(150, 0), (0, -150)] {
         var drawing: List<Line> = copy character.strokes
         drawing[at] = shifted(line, dx, dy)
-        found = mark(drawing, character).misshapen
+        found = mark(drawing, character).shape.misshapen
         expect (character.id, at, found.any(one => one.flaw == :too_short))
           == (character.id, at, false)
       }

@@ -12,8 +12,8 @@ import ./spacing { Closing, closed_up, members }
 const least_share = 0.7
 const full_share = 0.85
 
-// `ink` is the drawing with its `small` parts enlarged. `fit` is that of `ink`, once `closings` have
-// closed its gaps.
+// `ink` is the drawing with its `small` parts enlarged. `fit` is that of `ink`, once `closings`
+// have closed its gaps.
 pub data Sizing { small: List<Part>, ink: List<Line>, closings: List<Closing>, fit: Fit }
 
 // `ink` and `model` have both been framed.

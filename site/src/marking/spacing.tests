@@ -5,7 +5,7 @@ import ./frame { framed }
 import ./hand { Compound, by_a_tutor, character_of, handwritten, named, shifted, strokes, without }
 import ./ink { Line, bounds }
 import ./mark { mark }
-import ./reading { has_wide_gap }
+import ./shape { has_wide_gap }
 
 // Moves some strokes by these percentages of the model's longer side.
 fn moved(

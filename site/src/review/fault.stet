@@ -64,10 +64,10 @@ pub spec fn is_found_in(mark: Mark, fault: Fault) -> Bool {
     :extra(at) => mark.extra.has(at)
     :misordered(slip) => mark.misordered.has(slip)
     :backward(at) => mark.backward.has(at)
-    :misshapen(found) => mark.misshapen.has(found)
-    :small(part) => mark.small.has(part)
-    :apart(split) => mark.apart.has(split)
-    :stretched(way) => mark.stretch == way
+    :misshapen(found) => mark.shape.misshapen.has(found)
+    :small(part) => mark.shape.small.has(part)
+    :apart(split) => mark.shape.apart.has(split)
+    :stretched(way) => mark.shape.stretch == way
   }
 }
 
@@ -77,10 +77,10 @@ pub spec fn all_found(mark: Mark) -> [Fault] {
     + mark.extra.map(at => Fault.extra(at))
     + mark.misordered.map(slip => Fault.misordered(slip))
     + mark.backward.map(at => Fault.backward(at))
-    + mark.misshapen.map(found => Fault.misshapen(found))
-    + mark.small.map(part => Fault.small(part))
-    + mark.apart.map(split => Fault.apart(split))
-    + if mark.stretch is some(way) { [Fault.stretched(way)] } else { [] }
+    + mark.shape.misshapen.map(found => Fault.misshapen(found))
+    + mark.shape.small.map(part => Fault.small(part))
+    + mark.shape.apart.map(split => Fault.apart(split))
+    + if mark.shape.stretch is some(way) { [Fault.stretched(way)] } else { [] }
 }
 
 pub fn faults(mark: Mark) -> List<Fault> {
@@ -93,7 +93,7 @@ pub fn faults(mark: Mark) -> List<Fault> {
 
   claim every at: Size { result.has(:missing(at)) == mark.missing.has(at) }
   claim every at: Size { result.has(:extra(at)) == mark.extra.has(at) }
-  claim every part in mark.small { result.has(:small(part)) }
+  claim every part in mark.shape.small { result.has(:small(part)) }
   claim result.any(fault => fault.aspect() == :order) == not mark.misordered.is_empty()
   claim result.is_empty() == mark.is_perfect()
   claim if mark.looks_right() and mark.backward.is_empty() {
@@ -108,10 +108,10 @@ pub fn faults(mark: Mark) -> List<Fault> {
   found.append(extra.map(at => Fault.extra(at)))
   found.append(slips.map(slip => Fault.misordered(slip)))
   found.append(mark.backward.map(at => Fault.backward(at)))
-  found.append(mark.misshapen.map(misshape => Fault.misshapen(misshape)))
-  found.append(mark.small.map(part => Fault.small(part)))
-  found.append(mark.apart.map(split => Fault.apart(split)))
-  if mark.stretch is some(stretch) { found.push(:stretched(stretch)) }
+  found.append(mark.shape.misshapen.map(misshape => Fault.misshapen(misshape)))
+  found.append(mark.shape.small.map(part => Fault.small(part)))
+  found.append(mark.shape.apart.map(split => Fault.apart(split)))
+  if mark.shape.stretch is some(stretch) { found.push(:stretched(stretch)) }
   prove if mark.misordered.first() is some(slip) { found.has(:misordered(slip)) }
   found
 }
@@ -161,10 +161,10 @@ proof fn each_heading_is_listed(mark: Mark, found: [Fault], aspect: Aspect) {
   prove if mark.extra.first() is some(at) { found.has(:extra(at)) }
   prove if mark.misordered.first() is some(slip) { found.has(:misordered(slip)) }
   prove if mark.backward.first() is some(at) { found.has(:backward(at)) }
-  prove if mark.misshapen.first() is some(misshape) { found.has(:misshapen(misshape)) }
-  prove if mark.small.first() is some(part) { found.has(:small(part)) }
-  prove if mark.apart.first() is some(split) { found.has(:apart(split)) }
-  prove if mark.stretch is some(way) { found.has(:stretched(way)) }
+  prove if mark.shape.misshapen.first() is some(misshape) { found.has(:misshapen(misshape)) }
+  prove if mark.shape.small.first() is some(part) { found.has(:small(part)) }
+  prove if mark.shape.apart.first() is some(split) { found.has(:apart(split)) }
+  prove if mark.shape.stretch is some(way) { found.has(:stretched(way)) }
 }
 
 // The brief's own rule, from the pad to the list of corrections.

@@ -34,14 +34,16 @@ fn laid_over(drawing: [Line], model: [Line], mark: Mark) -> List<Line> {
   frame_center = Vector { x: F64(frame_size), y: F64(frame_size) } / 2.0
   lines = framed(model)
   List.filled_by(lines.size, at => vectors(lines[at]).map(point => {
-    (center + (mark.placement.undo(point) - shift_of(at, mark) - frame_center) * scale).rounded()
+    (
+      center + (mark.shape.placement.undo(point) - shift_of(at, mark) - frame_center) * scale
+    ).rounded()
   }))
 }
 
 // Each part of the model goes under the drawing's, however far that is from the rest.
 fn shift_of(stroke: Size, mark: Mark) -> Vector {
   var total = Vector {}
-  for closing in mark.closings {
+  for closing in mark.shape.closings {
     if closing.seam.split.strokes.has(stroke) { total += closing.shift }
   }
 

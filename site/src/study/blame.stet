@@ -17,14 +17,14 @@ spec fn is_wrong(stroke: Size, mark: Mark) -> Bool {
   mark.missing.has(stroke)
     or mark.misordered.any(slip => slip.stroke == stroke)
     or mark.backward.has(stroke)
-    or mark.misshapen.any(found => found.stroke == stroke)
-    or mark.small.any(part => part.strokes.has(stroke))
+    or mark.shape.misshapen.any(found => found.stroke == stroke)
+    or mark.shape.small.any(part => part.strokes.has(stroke))
 }
 
 // A part that's the whole character answers for every mistake but a gap between its own parts.
 spec fn has_mistake(part: Part, mark: Mark, character: Character) -> Bool {
   part.strokes.any(stroke => is_wrong(stroke, mark))
-    or (part.strokes.size == character.strokes.size and mark.mistakes() > mark.apart.size)
+    or (part.strokes.size == character.strokes.size and mark.mistakes() > mark.shape.apart.size)
 }
 
 // `drawing` has been framed.
@@ -41,7 +41,7 @@ pub fn faulty_parts(mark: Mark, character: Character, drawing: [Line]) -> List<T
   }
 
   claim every part in character.parts {
-    if mark.small.has(part) { result.has(part.name) }
+    if mark.shape.small.has(part) { result.has(part.name) }
   }
 
   // No part is blamed for another's mistake, and no slip is counted twice.
@@ -63,7 +63,7 @@ pub fn faulty_parts(mark: Mark, character: Character, drawing: [Line]) -> List<T
   found = faults(mark).filter(fault => fault is not :apart(_))
   proof faults_are_the_mistakes(mark, faults(mark), found)
   prove every part in character.parts {
-    if mark.small.has(part) {
+    if mark.shape.small.has(part) {
       is_wrong(part.strokes[0], mark) and has_mistake(part, mark, character)
     }
   }
@@ -89,7 +89,7 @@ pub fn faulty_parts(mark: Mark, character: Character, drawing: [Line]) -> List<T
 proof fn faults_are_the_mistakes(mark: Mark, all: [Fault], found: [Fault]) {
   require every fault: Fault { all.has(fault) == is_found_in(mark, fault) }
   require found == all.filter(fault => fault is not :apart(_))
-  claim found.is_empty() == (mark.mistakes() == mark.apart.size)
+  claim found.is_empty() == (mark.mistakes() == mark.shape.apart.size)
   claim every stroke: Size {
     is_wrong(stroke, mark) == found.any(fault => fault.strokes().has(stroke))
   }
@@ -98,9 +98,9 @@ proof fn faults_are_the_mistakes(mark: Mark, all: [Fault], found: [Fault]) {
   prove every at in mark.extra { found.has(:extra(at)) }
   prove every slip in mark.misordered { found.has(:misordered(slip)) }
   prove every at in mark.backward { found.has(:backward(at)) }
-  prove every misshape in mark.misshapen { found.has(:misshapen(misshape)) }
-  prove every part in mark.small { found.has(:small(part)) }
-  prove if mark.stretch is some(way) { found.has(:stretched(way)) }
+  prove every misshape in mark.shape.misshapen { found.has(:misshapen(misshape)) }
+  prove every part in mark.shape.small { found.has(:small(part)) }
+  prove if mark.shape.stretch is some(way) { found.has(:stretched(way)) }
 }
 
 fn is_on_a_stroke_of(part: Part, fault: Fault) -> Bool {

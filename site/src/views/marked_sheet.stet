@@ -34,7 +34,7 @@ pub view MarkedInk(mark: Mark, shown: Overlay, is_fine: Bool = false) {
       <path class="ink drawn" class.lit={@wrong.has(Size(at))} d={path_of(line)}/>
     }
     for at in mark.backward { <Arrow line={shown.model[at]} is_fine={is_fine}/> }
-    for at, split in mark.apart key at { <CloseUp bridge={shown.bridge(split, mark)}/> }
+    for at, split in mark.shape.apart key at { <CloseUp bridge={shown.bridge(split, mark)}/> }
   </g>
 }
 
