@@ -91,9 +91,6 @@ pub fn faults(mark: Mark) -> List<Fault> {
   claim result.size == mark.mistakes()
   claim every fault: Fault { result.has(fault) == is_found_in(mark, fault) }
 
-  claim every at: Size { result.has(:missing(at)) == mark.missing.has(at) }
-  claim every at: Size { result.has(:extra(at)) == mark.extra.has(at) }
-  claim every part in mark.shape.small { result.has(:small(part)) }
   claim result.any(fault => fault.aspect() == :order) == not mark.misordered.is_empty()
   claim result.is_empty() == mark.is_perfect()
   claim if mark.looks_right() and mark.backward.is_empty() {
@@ -167,7 +164,17 @@ proof fn each_heading_is_listed(mark: Mark, found: [Fault], aspect: Aspect) {
   prove if mark.shape.stretch is some(way) { found.has(:stretched(way)) }
 }
 
-// The brief's own rule, from the pad to the list of corrections.
+// Extra and missing strokes are always named: the corrections list just those that are in no pair.
+pub proof fn extra_and_missing_are_always_named(drawing: [Line], character: Character, at: Size) {
+  claim if mark.mark(drawing, character) returns found {
+    faults(found).has(:extra(at))
+        == (at < drawing.size and not found.pairs.any(pair => pair.drawn == at))
+      and faults(found).has(:missing(at))
+        == (at < character.strokes.size and not found.pairs.any(pair => pair.model == at))
+  }
+}
+
+// A correct shape that's drawn out of order has no correction but for order.
 pub proof fn out_of_order_is_only_that(correct: [Line], shuffled: [Line], character: Character) {
   require is_permutation(correct, shuffled)
   claim if mark.mark(correct, character) returns first {

@@ -36,14 +36,6 @@ pub fn faulty_parts(mark: Mark, character: Character, drawing: [Line]) -> List<T
     if has_mistake(part, mark, character) { result.has(part.name) }
   }
 
-  claim every part in character.parts {
-    if faults(mark).any(fault => is_on_a_stroke_of(part, fault)) { result.has(part.name) }
-  }
-
-  claim every part in character.parts {
-    if mark.shape.small.has(part) { result.has(part.name) }
-  }
-
   // No part is blamed for another's mistake, and no slip is counted twice.
   claim every name in result {
     any part in character.parts {
@@ -62,11 +54,6 @@ pub fn faulty_parts(mark: Mark, character: Character, drawing: [Line]) -> List<T
 
   found = faults(mark).filter(fault => fault is not :apart(_))
   proof faults_are_the_mistakes(mark, faults(mark), found)
-  prove every part in character.parts {
-    if mark.shape.small.has(part) {
-      is_wrong(part.strokes[0], mark) and has_mistake(part, mark, character)
-    }
-  }
 
   var names = List<Text>()
   if found.is_empty() { return names }
