@@ -14,7 +14,8 @@ pub fn backward_strokes(joining: Joining, model: [Curve]) -> List<Size> {
   fit = joining.sizing.fit
   fit.pairs
     .filter(pair => {
-      not joining.broken.has(pair.model) and runs_backward(fit.placed[pair.drawn], model[pair.model])
+      not joining.broken.has(pair.model)
+        and runs_backward(fit.placed[pair.drawn], model[pair.model])
     })
     .map(pair => pair.model)
 }

@@ -46,7 +46,7 @@ view Introduction(character: Character) {
         <button
           class="primary"
           on.click={
-            drill.practice(character)
+            drill.turn.practice(character)
             router.push("/")
           }
         >

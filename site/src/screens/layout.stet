@@ -4,37 +4,11 @@ import router
 import widgets/dialog
 import widgets/toasts
 import ../characters/catalog { built_in }
-import ../state/drill
-import ../state/learner
-import ../state/word_drill
 import ../views/glyph { Glyph }
 
 live section = router.segments().first() else ""
 
 pub view Layout(children: view()) {
-  var has_been_to_words = false
-
-  // The other screens show characters beside their meanings, so going there is like Show me.
-  task uncover_model {
-    restart on @section, drill.character.id
-
-    if @section.is_empty() { return }
-    drill.show_model()
-    learner.count_look()
-  }
-
-  // The same goes for the word. But the page opens at Practice, so merely starting there is no
-  // look.
-  task uncover_word {
-    restart on @section, word_drill.word.id
-
-    if @section == "words" {
-      @has_been_to_words = true
-    } else if @has_been_to_words or not @section.is_empty() {
-      word_drill.show_model()
-    }
-  }
-
   <div class="shell">
     <header>
       <a class="brand" href="/">

@@ -5,7 +5,6 @@ import ../state/learner
 import ../state/library
 import ../state/starring
 import ../study/attempt { Attempt }
-import ../study/refusal { Refusal }
 import ../views/corrections { Corrections }
 import ../views/desk { Advice, Desk, Step }
 import ../views/glyph { path_of }
@@ -19,11 +18,11 @@ var is_tracing = false
 
 fn take_step(step: Step) {
   match step {
-    :undo => drill.undo()
-    :clear => drill.clear()
+    :undo => drill.turn.undo()
+    :clear => drill.turn.clear()
     // The window may have been resized since she wrote, so the pad is measured now.
     :check => if page.rect(".pad") is some(pad) { drill.check(pad.width) }
-    :next => drill.move_on()
+    :next => drill.turn.move_on()
   }
 }
 
@@ -37,22 +36,26 @@ view Practice() at "/" in Layout {
 
   <title>"Kanji Stroke by Stroke"</title>
   <Desk
-    is_checked={drill.attempt is not none}
-    has_ink={not drill.drawing.is_empty()}
-    is_full={drill.is_full}
-    refusal={if drill.was_too_small { Refusal.too_small.message } else { none }}
+    is_checked={drill.turn.attempt is not none}
+    has_ink={not drill.turn.drawing.is_empty()}
+    is_full={drill.turn.is_full}
+    refusal={drill.turn.refusal}
     on.step={take_step(value)}
   >
     view prompt() { <Question/> }
     view sheet() {
-      if drill.attempt is some(attempt) {
-        <MarkedSheet mark={attempt.mark} model={attempt.character.strokes} drawing={drill.drawing}/>
+      if drill.turn.attempt is some(attempt) {
+        <MarkedSheet
+          mark={attempt.mark}
+          model={attempt.character.strokes}
+          drawing={drill.turn.drawing}
+        />
       } else {
         <BlankSheet key={drill.character.id}/>
       }
     }
     view notes() {
-      if drill.attempt is some(attempt) {
+      if drill.turn.attempt is some(attempt) {
         <Notes attempt={attempt}/>
       } else {
         <Advice
@@ -73,10 +76,10 @@ view Question() {
       reading={drill.character.reading}
       model={[drill.character]}
       record={learner.progress.record(drill.character.id)}
-      reminder={drill.turn.reminder}
-      is_model_shown={drill.turn.is_model_shown}
+      reminder={drill.reminder}
+      is_model_shown={drill.turn.cover.is_lifted}
       is_tracing={edit @is_tracing}
-      on.show={drill.show_model()}
+      on.show={drill.turn.cover.lift()}
     />
     <StarredSwitch/>
   </div>
@@ -105,19 +108,19 @@ view Notes(attempt: Attempt) {
   <Corrections
     mark={attempt.mark}
     character={attempt.character}
-    drawing={drill.drawing}
+    drawing={drill.turn.drawing}
     library={library.all}
   />
   for part in attempt.faulty_parts {
-    <Relatives character={attempt.character} part={part} on.pick={drill.practice(value)}/>
+    <Relatives character={attempt.character} part={part} on.pick={drill.turn.practice(value)}/>
   }
 }
 
 view BlankSheet() {
-  <Pad strokes={drill.drawing} on.stroke={drill.add_stroke(value)}>
-    if @is_tracing and drill.turn.is_model_shown {
+  <Pad strokes={drill.turn.drawing} on.stroke={drill.turn.add_stroke(value)}>
+    if @is_tracing and drill.turn.cover.is_lifted {
       for at, line in drill.character.strokes key at { <path class="ink faint" d={path_of(line)}/> }
-    } else if drill.drawing.is_empty() {
+    } else if drill.turn.drawing.is_empty() {
       <text class="invitation" x="500" y="930">"Write here"</text>
     }
   </Pad>

@@ -60,8 +60,8 @@ fn start_over() {
     is_destructive: true,
   ) {
     learner.forget()
-    drill.begin_next()
-    word_drill.begin_next()
+    drill.turn.begin_next()
+    word_drill.turn.begin_next()
   }
 }
 

@@ -2,6 +2,7 @@
 import icons { Icon }
 import page
 import router
+import ../state/covers { EveryModelInView }
 import ../state/drill
 import ../state/learner
 import ../state/library
@@ -22,23 +23,15 @@ var is_tracing = false
 
 fn take_step(step: Step) {
   match step {
-    :undo => word_drill.undo()
-    :clear => word_drill.clear()
+    :undo => word_drill.turn.undo()
+    :clear => word_drill.turn.clear()
     :check => if page.rect(".pad") is some(pad) { word_drill.check(pad.width) }
-    :next => word_drill.move_on()
+    :next => word_drill.turn.move_on()
   }
 }
 
 view Words() at "/words" in Layout {
   var is_picking = false
-
-  // The list pictures every word beside its meaning, so opening it is like Show me.
-  task uncover_model {
-    run while @is_picking
-    restart on word_drill.word.id
-
-    word_drill.show_model()
-  }
 
   task show_prompt {
     restart on word_drill.word.id
@@ -48,22 +41,22 @@ view Words() at "/words" in Layout {
 
   <title>"Words"</title>
   <Desk
-    is_checked={word_drill.attempt is not none}
-    has_ink={not word_drill.drawing.is_empty()}
-    is_full={word_drill.is_full}
-    refusal={if word_drill.refusal is some(why) { why.message } else { none }}
+    is_checked={word_drill.turn.attempt is not none}
+    has_ink={not word_drill.turn.drawing.is_empty()}
+    is_full={word_drill.turn.is_full}
+    refusal={word_drill.turn.refusal}
     on.step={take_step(value)}
   >
     view prompt() { <Question on.pick={@is_picking = true}/> }
     view sheet() {
-      if word_drill.attempt is some(attempt) {
+      if word_drill.turn.attempt is some(attempt) {
         <MarkedWord attempt={attempt}/>
       } else {
         <div class="fine"><BlankSheet key={word_drill.word.id}/></div>
       }
     }
     view notes() {
-      if word_drill.attempt is some(attempt) {
+      if word_drill.turn.attempt is some(attempt) {
         <Notes attempt={attempt}/>
       } else {
         <Advice
@@ -75,9 +68,10 @@ view Words() at "/words" in Layout {
     }
   </Desk>
   if @is_picking {
+    <EveryModelInView over={word_drill.turn.cover}/>
     <WordList
       on.pick={
-        word_drill.practice(value)
+        word_drill.turn.practice(value)
         @is_picking = false
       }
       on.close={@is_picking = false}
@@ -93,9 +87,9 @@ view Question(on.pick) {
       reading={word_drill.word.reading}
       model={word_drill.word.characters}
       record={learner.progress.words.record(word_drill.word.id)}
-      is_model_shown={word_drill.turn.is_model_shown}
+      is_model_shown={word_drill.turn.cover.is_lifted}
       is_tracing={edit @is_tracing}
-      on.show={word_drill.show_model()}
+      on.show={word_drill.turn.cover.lift()}
     />
     <div class="row">
       <div class="segmented" role="group" aria-label="Line of writing">
@@ -118,7 +112,7 @@ view Notes(attempt: WordAttempt) {
         character={one.character}
         part={part}
         on.pick={
-          drill.practice(value)
+          drill.turn.practice(value)
           router.push("/")
         }
       />
@@ -127,12 +121,16 @@ view Notes(attempt: WordAttempt) {
 }
 
 view BlankSheet() {
-  <Pad strokes={word_drill.drawing} has_guides={false} on.stroke={word_drill.add_stroke(value)}>
-    if @is_tracing and word_drill.turn.is_model_shown {
+  <Pad
+    strokes={word_drill.turn.drawing}
+    has_guides={false}
+    on.stroke={word_drill.turn.add_stroke(value)}
+  >
+    if @is_tracing and word_drill.turn.cover.is_lifted {
       for at, line in word_drill.word.written(word_drill.way) key at {
         <path class="ink faint" d={path_of(line)}/>
       }
-    } else if word_drill.drawing.is_empty() {
+    } else if word_drill.turn.drawing.is_empty() {
       <text class="invitation" x="500" y="930">"Write {word_drill.way.name} the page"</text>
     }
   </Pad>

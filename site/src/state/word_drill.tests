@@ -4,6 +4,7 @@ import ../writing {
   asked_for, go_on, hand_in, having_copied, is_model_shown, opened_with, pick, prompt, skip_to,
   standing, strokes_on_pad,
 }
+import ../study/refusal { Refusal }
 
 with test_tabs
 

@@ -1,6 +1,7 @@
 // What a drill looks like: a prompt, the sheet with its buttons and keys, and notes in the margin.
 import icons { Icon }
 import widgets/shortcuts { Command }
+import ../study/refusal { Refusal }
 
 pub type Step = undo | clear | check | next
 
@@ -9,7 +10,7 @@ pub view Desk(
   is_checked: Bool,
   has_ink: Bool,
   is_full: Bool,
-  refusal: Str?,
+  refusal: Refusal?,
   on.step: Step,
   prompt: view(),
   sheet: view(),
@@ -41,7 +42,7 @@ pub view Desk(
         <ReviewButtons on.step={on.step(value)}/>
       } else {
         <div class="below-pad">
-          if refusal is some(message) { <p class="refusal" role="alert">{message}</p> }
+          if refusal is some(why) { <p class="refusal" role="alert">{why.message}</p> }
           <WritingButtons has_ink={has_ink} on.step={on.step(value)}/>
         </div>
         if is_full {
