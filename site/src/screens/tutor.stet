@@ -17,7 +17,7 @@ view Tutor() at "/tutor" in Layout {
   <main class="desk">
     <hgroup>
       <h1>
-        if workshop.original is some(saved) {
+        if workshop.bench.original is some(saved) {
           "Change “{saved.meaning}”"
         } else {
           "Add a character"
@@ -26,7 +26,7 @@ view Tutor() at "/tutor" in Layout {
       <p>"Draw it as it should be written. Your order and direction become the model."</p>
     </hgroup>
     <ModelSheet key={workshop.draft.id} active_part={@active_part}/>
-    <form on.submit={workshop.save()}>
+    <form on.submit={workshop.bench.save()}>
       <div class="prompt-fields">
         <label>
           "Meaning"
@@ -49,13 +49,15 @@ view Tutor() at "/tutor" in Layout {
         </label>
       </div>
       <PartEditor active={edit @active_part}/>
-      if workshop.problem is some(problem) {
-        <p class="alert danger" role="alert">{problem.message}</p>
+      if workshop.bench.problem is some(problem) {
+        <p class="alert danger" role="alert">{problem}</p>
       }
       <div class="tools">
         <button class="primary">"Save character"</button>
-        if workshop.original is not none {
-          <button type="button" class="ghost" on.click={await workshop.cancel()}>"Cancel"</button>
+        if workshop.bench.original is not none {
+          <button type="button" class="ghost" on.click={await workshop.bench.cancel()}>
+            "Cancel"
+          </button>
         }
       </div>
     </form>
@@ -113,7 +115,7 @@ view AddedCharacters() {
             <button
               class="ghost icon small"
               aria-label="Change {character.meaning}"
-              on.click={await workshop.reopen(character)}
+              on.click={await workshop.bench.reopen(character)}
             >
               <Icon name={icons.pencil}/>
             </button>

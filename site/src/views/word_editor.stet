@@ -9,9 +9,9 @@ import ./word_list { Glyphs }
 
 pub view WordEditor() {
   <div class="columns">
-    <form on.submit={workshop.save()}>
+    <form on.submit={workshop.bench.save()}>
       <h2>
-        if workshop.original is some(saved) {
+        if workshop.bench.original is some(saved) {
           "Change the word “{saved.meaning}”"
         } else {
           "Add a word"
@@ -40,17 +40,17 @@ pub view WordEditor() {
           />
         </label>
       </div>
-      if workshop.problem is some(problem) {
-        <p class="alert danger" role="alert">{problem.message}</p>
+      if workshop.bench.problem is some(problem) {
+        <p class="alert danger" role="alert">{problem}</p>
       }
       <div class="tools">
         <button class="primary">"Save word"</button>
-        if workshop.original is not none {
+        if workshop.bench.original is not none {
           <button
             type="button"
             class="ghost"
             aria-label="Cancel word"
-            on.click={await workshop.cancel()}
+            on.click={await workshop.bench.cancel()}
           >
             "Cancel"
           </button>
@@ -144,14 +144,14 @@ view AddedWords() {
             <button
               class="ghost icon small"
               aria-label="Change the word {word.meaning}"
-              on.click={await workshop.reopen(word)}
+              on.click={await workshop.bench.reopen(word.saved())}
             >
               <Icon name={icons.pencil}/>
             </button>
             <button
               class="ghost icon small"
               aria-label="Delete the word {word.meaning}"
-              on.click={workshop.delete(word)}
+              on.click={workshop.bench.delete(word.saved())}
             >
               <Icon name={icons.trash_2}/>
             </button>
