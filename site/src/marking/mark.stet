@@ -10,7 +10,7 @@ import ./order {
 }
 import ./pairing { Pair, is_one_to_one, left_out }
 import ./retracing { retraced }
-import ./shape { Shape, has_wide_gap, judge_shape }
+import ./shape { Shape, a_wide_gap_is_seen, has_wide_gap, judge_shape }
 import ./sorting { Sorted, sort_strokes }
 
 // `extra` and a pair's `drawn` count the strokes as they were drawn. Every other number is that of
@@ -34,6 +34,7 @@ fn leaving_out(strokes: [Size], pairs: [Pair]) -> List<Pair> {
   }
 
   claim if pairs.all_distinct(pair => pair.model) { result.all_distinct(pair => pair.model) }
+  claim if strokes.is_empty() { result == pairs }
 
   pairs.filter(pair => not strokes.has(pair.model))
 }
@@ -118,17 +119,35 @@ pub fn mark(drawing: [Line], character: Character) -> Mark {
   // 5. Judge the direction and the shape.
   backward = backward_strokes(joining, curves_of(model))
   shape = judge_shape(joining, unpaired.is_empty() and missing.is_empty(), model, character.parts)
+  proof a_wide_gap_is_seen(ink, character, joining, unpaired)
 
   // 6. Number the strokes as they were drawn again, and judge the order.
   pairs = paired.map(pair => Pair { drawn: turns[pair.drawn], model: pair.model })
   extra = unpaired.map(at => turns[at])
   gone_over = retraced(unpaired, paired, ink)
   slips = misordered(leaving_out(gone_over, pairs))
-
-  // No two strokes have the same turn, so renumbering can't turn a paired stroke into an extra one.
-  prove every at in 0..lines.size { extra.has(turns[at]) == unpaired.has(at) }
+  proof renumbering_names_the_same(paired, unpaired, missing, turns, model.size)
 
   Mark { pairs, extra, missing, retraced: gone_over, misordered: slips, backward, shape }
+}
+
+// No two strokes have the same turn, so renumbering can't turn a paired stroke into an extra one.
+proof fn renumbering_names_the_same(
+  paired: [Pair],
+  unpaired: [Size],
+  missing: [Size],
+  turns: [Size],
+  model_count: Int,
+) {
+  require turns.all_distinct(turn => turn), is_one_to_one(paired, turns.size, model_count)
+  require every turn: Size { turns.has(turn) == (turn < turns.size) }
+  require names_the_unpaired(paired, unpaired, missing, turns.size, model_count)
+
+  spec extra = unpaired.map(at => turns[at])
+  spec pairs = paired.map(pair => Pair { drawn: turns[pair.drawn], model: pair.model })
+  claim names_the_unpaired(pairs, extra, missing, turns.size, model_count)
+
+  prove every at in 0..turns.size { extra.has(turns[at]) == unpaired.has(at) }
 }
 
 // A stroke is listed as extra or missing exactly when it's in no pair.

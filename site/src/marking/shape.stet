@@ -1,7 +1,7 @@
 // Decides what she's told under Shape, once her strokes have been paired.
 import ../characters/character { Character, Part }
 import ./alignment { Placement }
-import ./corner { Joining }
+import ./corner { Joining, joined_up }
 import ./curve { curves_of }
 import ./flaw { Misshape, Stretch, misshapen, stretch }
 import ./frame { framed }
@@ -33,29 +33,39 @@ pub fn judge_shape(joining: Joining, is_complete: Bool, model: [Line], parts: [P
   claim never panics
   claim terminates
   claim result.small == joining.sizing.small
-  claim if result.is_right() and joining.broken.is_empty() { is_flawless(joining.sizing, model) }
+  claim if result.is_right()
+      and joining.broken.is_empty()
+      and not joining.sizing.fit.pairs.is_empty() {
+    is_flawless(joining.sizing, model)
+  }
 
   seen = shape_of(joining.sizing, model, joining.broken)
   if not is_complete or not seen.small.is_empty() { return seen }
   put_down_to_one(seen, joining.sizing, model, parts) else seen
 }
 
-// No gap was wide, and no stroke has a flaw as it stands.
+// No part was small, no gap was wide, and no stroke has a flaw as it stands.
 pub spec fn is_flawless(sizing: Sizing, model: [Line]) -> Bool {
+  opaque
+
   require sizing.fit.is_of(sizing.ink.size, model.size)
 
   paired = sizing.fit.matches(sizing.ink, curves_of(model))
-  (every closing in sizing.closings { not (closing.excess > 0.2) })
+  sizing.small.is_empty()
+    and (every closing in sizing.closings { not (closing.excess > 0.2) })
     and openings(paired, model).is_empty()
+    and misshapen(paired, openings(paired, model)) returns _
     and misshapen(paired, openings(paired, model)).is_empty()
-    and (sizing.fit.pairs.is_empty() or stretch(sizing.fit.placement) is none)
+    and stretch(sizing.fit.placement) is none
 }
 
 // Every fault of shape, taken at face value. `broken` has the strokes that were written in pieces.
 fn shape_of(sizing: Sizing, model: [Line], broken: [Size]) -> Shape {
   proved require sizing.fit.is_of(sizing.ink.size, model.size)
   claim result.small == sizing.small
-  claim if result.is_right() and broken.is_empty() { is_flawless(sizing, model) }
+  claim if result.is_right() and broken.is_empty() and not sizing.fit.pairs.is_empty() {
+    is_flawless(sizing, model)
+  }
 
   Sizing { small, ink, closings, fit } = sizing
   matches = fit.matches(ink, curves_of(model))
@@ -114,4 +124,33 @@ pub fn has_wide_gap(ink: [Line], character: Character) -> Bool {
   if widest_excess(ink, model, character.parts) is some(excess) and excess > 0.2 { return true }
   fit = closed_up(ink, model, character.parts).fit
   not openings(fit.matches(ink, curves_of(model)), model).is_empty()
+}
+
+// If any pieces were joined, one is left over as an extra stroke. If none was, and no part was
+// enlarged, the drawing is judged just as `has_wide_gap` measures it.
+pub proof fn a_wide_gap_is_seen(
+  ink: [Line],
+  character: Character,
+  joining: Joining,
+  extra: [Size],
+) {
+  spec model = framed(character.strokes)
+
+  require joined_up(ink, model, character.parts) returns _
+  require identical(joining, joined_up(ink, model, character.parts))
+  require every at in 0..ink.size {
+    extra.has(at) or joining.pairs().any(pair => pair.drawn == at)
+  }
+
+  claim if has_wide_gap(ink, character) returns true and extra.is_empty() {
+    joining.broken.is_empty() and not is_flawless(joining.sizing, model)
+  }
+
+  if not extra.is_empty() { return }
+  prove every at in 0..ink.size { joining.origins.has(at) }
+  prove identical(joining.ink, ink) and joining.broken.is_empty()
+  if not joining.sizing.small.is_empty() { return }
+  prove identical(joining.sizing.ink, ink)
+  prove identical(joining.sizing.fit, closed_up(ink, model, character.parts).fit)
+  prove identical(joining.sizing.closings, closed_up(ink, model, character.parts).closings)
 }

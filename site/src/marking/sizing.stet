@@ -24,6 +24,7 @@ pub fn sized_up(ink: [Line], model: [Line], parts: [Part]) -> Sizing {
   claim every part in result.small { parts.has(part) }
   claim if result.small.is_empty() {
     identical(result.ink, ink)
+      and closed_up(ink, model, parts) returns _
       and identical(result.closings, closed_up(ink, model, parts).closings)
       and identical(result.fit, closed_up(ink, model, parts).fit)
   }

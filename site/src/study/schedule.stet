@@ -56,13 +56,36 @@ pub fn Schedule.follow<T: Changeable>(edit self, edit forms: Map<Text, T.Form>, 
   claim has_followed(added, old @records, old forms, @records, forms)
 
   changed = added.filter(one => has_changed(one, forms))
-  for one in changed {
+  for at, one in changed {
+    invariant every id: Text {
+      if changed[..at].any(done => done.id() == id) {
+        @records.get(id) is none and forms.get(id) is none
+      } else {
+        @records.get(id) == (old @records).get(id) and forms.get(id) == (old forms).get(id)
+      }
+    }
+
     @records.swap_remove(one.id())
     forms.swap_remove(one.id())
     if @last == one.id() { @last = "" }
   }
 
-  for one in added {
+  for at, one in added {
+    invariant every id: Text {
+      forms.get(id) == (old forms).get(id) or any same in added {
+        same.id() == id and (forms.get(id) is none or forms.get(id) == same.form())
+      }
+    }
+
+    invariant every same in added {
+      not has_changed(same, forms)
+        or added.any(twin => twin.id() == same.id() and forms.get(same.id()) == twin.form())
+    }
+
+    invariant every done in added[..at] {
+      if @records.has(done.id()) { forms.has(done.id()) }
+    }
+
     if @records.has(one.id()) and not forms.has(one.id()) { forms[one.id()] = one.form() }
   }
 }
