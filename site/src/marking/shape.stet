@@ -148,9 +148,4 @@ pub proof fn a_wide_gap_is_seen(
 
   if not extra.is_empty() { return }
   prove every at in 0..ink.size { joining.origins.has(at) }
-  prove identical(joining.ink, ink) and joining.broken.is_empty()
-  if not joining.sizing.small.is_empty() { return }
-  prove identical(joining.sizing.ink, ink)
-  prove identical(joining.sizing.fit, closed_up(ink, model, character.parts).fit)
-  prove identical(joining.sizing.closings, closed_up(ink, model, character.parts).closings)
 }

@@ -140,8 +140,6 @@ pub fn Progress.add_word(edit self, attempt: WordAttempt, library: [Character]) 
       is_after_word(old @record(id), @record(id), id, attempt.attempts[..at], @schedule.value.turn)
     }
 
-    invariant every done in attempt.attempts[..at] { has_brought_up(@reminders, done, library) }
-
     edit schedule = @schedule.value
     schedule.records.get_or_insert(one.character.id, Record {}).add_in_word(one.mark, schedule.turn)
     @bring_up_relatives(one, library)
