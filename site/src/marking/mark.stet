@@ -65,6 +65,7 @@ pub fn Mark.is_perfect(self) -> Bool {
   @looks_right() and @misordered.is_empty() and @backward.is_empty()
 }
 
+// The claims are the rules that every mark keeps, and the six stages follow them.
 pub fn mark(drawing: [Line], character: Character) -> Mark {
   claim never panics
   claim terminates

@@ -80,6 +80,23 @@ pub proof fn a_record_lasts_as_long_as_its_strokes(
     == if now.strokes == was.strokes { earned.schedule.value.records.get(was.id) } else { none }
 }
 
+// Her record of a word lasts just as long as its characters and their strokes do.
+pub proof fn a_words_record_lasts_as_long_as_its_spelling(
+  progress: Progress,
+  was: Word,
+  now: Word,
+) {
+  require was.id == now.id
+
+  spec earned = progress.following([], [was])
+  claim earned.following([], [now]).words.schedule.value.records.get(was.id)
+    == if now.spelling() == was.spelling() {
+      earned.words.schedule.value.records.get(was.id)
+    } else {
+      none
+    }
+}
+
 pub fn Progress.add(edit self, attempt: Attempt, library: [Character]) {
   spec written = attempt.character
 
