@@ -13,6 +13,17 @@ test "a well written character is a clean copy" {
   expect verdicts(tab) == ["Strokes right", "Order right", "Direction right", "Shape right"]
 }
 
+test "the two drawings at the top of README.md get the answers that it gives" {
+  tab = open_tab("/")
+  tree = strokes(["15,30 85,30", "50,10 50,90", "50,30 15,80", "50,30 85,80"])
+  hand_in(tab, tree)
+  expect tab.is_visible("Clean copy. Nothing to correct.")
+  tab.click("Try again")
+  hand_in(tab, [tree[1], tree[0]] + tree[2..])
+  expect tab.is_visible("Legible, with 1 correction")
+  expect corrections(tab) == ["Stroke 2, the vertical, came too early. It goes after stroke 1."]
+}
+
 test "a correct shape, tiny, in a corner and out of order, is marked only for order" {
   tab = open_tab("/")
   var tiny: List<Line> =
